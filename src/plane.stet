@@ -1,0 +1,46 @@
+// Places and directions on a page, and a table with a value for each place.
+
+pub type Axis = horizontal | vertical
+
+pub table Direction | axis: Axis  | rows: Int | columns: Int {
+  up                | :vertical   | -1        | 0
+  down              | :vertical   | 1         | 0
+  left              | :horizontal | 0         | -1
+  right             | :horizontal | 0         | 1
+}
+
+pub const sideways: [Direction; 2] = [:left, :right]
+pub const upright: [Direction; 2] = [:up, :down]
+
+pub fn Direction.opposite(self) -> Direction {
+  match self {
+    :up => :down
+    :down => :up
+    :left => :right
+    :right => :left
+  }
+}
+
+// A row and a display column, counted from 0. It may be off the page.
+pub data Spot { row: Int, column: Int }
+
+pub fn Spot.step(self, direction: Direction, distance: Int = 1) -> Spot {
+  Spot { row: @row + direction.rows * distance, column: @column + direction.columns * distance }
+}
+
+// Rows may differ in length. Every spot beyond them has the value `margin`.
+pub data Plane<T: Plain> { rows: List<List<T>>, margin: T }
+
+pub fn Plane.at(self, spot: Spot) -> T {
+  row = @rows.get(spot.row) else return @margin
+  row.get(spot.column) else @margin
+}
+
+pub fn Plane.set(edit self, spot: Spot, value: T) { @rows[spot.row][spot.column] = value }
+
+// Visits every spot on the page, in reading order.
+pub fn Plane.each(self, visit: fn(Spot, T)) {
+  for row, values in @rows {
+    for column, value in values { visit(Spot { row, column }, value) }
+  }
+}
