@@ -21,22 +21,18 @@ pub fn lay_out(text: Str, tab_width: TabWidth) -> Plane<Char> {
   Plane { rows, margin: ' ' }
 }
 
-// Copies the text, with any replacement that's given for a spot. Only a single character that's one
-// column wide can be replaced, so tabs, accents and line endings always survive.
-pub fn rewrite(text: Str, tab_width: TabWidth, replacement: fn(Spot) -> Char?) -> Text {
+// Copies the text, replacing each character for which `char_at` differs from what `lay_out` gave.
+// Only what's one column wide can be replaced, so tabs and line endings always survive.
+pub fn rewrite(text: Str, tab_width: TabWidth, char_at: fn(Spot) -> Char) -> Text {
   var output = "", row = 0
   for line in text.split('\n') {
     if row > 0 { output.push('\n') }
     var column = 0
     for grapheme in unicode.graphemes(line) {
       columns = width(grapheme, column, tab_width)
-      is_replaceable = columns == 1 and grapheme.char_count() == 1
-      if is_replaceable and replacement(Spot { row, column }) is some(char) {
-        output.push_char(char)
-      } else {
-        output.add(grapheme)
-      }
-
+      before = stand_in(grapheme)
+      after = if columns == 1 { char_at(Spot { row, column }) } else { before }
+      if after == before { output.add(grapheme) } else { output.push_char(after) }
       column += columns
     }
 

@@ -26,10 +26,13 @@ test "a mark with an accent isn't read as that mark" {
 }
 
 test "a replacement lands on its display column" {
-  text = rewrite("日a\r\n\tb\nxyzw", 2, spot => if spot.column == 2 { '#' } else { none })
-  expect text == "日#\r\n\t#\nxy#w"
+  text = "日a\r\n\tb\nxyzw"
+  chars = lay_out(text, 2)
+  rewritten = rewrite(text, 2, spot => if spot.column == 2 { '#' } else { chars.at(spot) })
+  expect rewritten == "日#\r\n\t#\nxy#w"
 }
 
 test "a text with no replacements is copied exactly" (text: Text, tab_width: TabWidth) {
-  expect rewrite(text, tab_width, _ => none) == text
+  chars = lay_out(text, tab_width)
+  expect rewrite(text, tab_width, spot => chars.at(spot)) == text
 }

@@ -1,0 +1,24 @@
+// Turns drawing characters back into ones on the keyboard.
+
+import ./glyphs { arms_of, pointing, typed_head }
+import ./plane { Plane, Spot }
+
+pub fn typed_char(chars: Plane<Char>, spot: Spot) -> Char {
+  // No line is left drawn, and whatever could be typed already stays as it is.
+  claim arms_of(result).is_empty()
+  claim if chars.at(spot) <= '~' { result == chars.at(spot) }
+
+  char = chars.at(spot)
+  if char <= '~' { return char }
+
+  if pointing(char) is some(direction) {
+    // With no line behind it, it belongs to a label, as in "▲ 5%".
+    behind = chars.at(spot.step(direction.opposite()))
+    return if arms_of(behind).has(direction) { typed_head(direction) } else { char }
+  }
+
+  arms = arms_of(char)
+  if arms.is_empty() { return char }
+  if arms.turns() { return '+' }
+  if arms.left and arms.right { '-' } else if arms.up and arms.down { '|' } else { '+' }
+}

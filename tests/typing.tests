@@ -1,0 +1,21 @@
+import redraw { to_typed }
+
+test "every style of box is typed the same way" {
+  drawn = each(
+    "┌─┬─┐\n│a│b│\n├─┼─┤\n└─┴─┘",
+    "┏━┳━┓\n┃a┃b┃\n┣━╋━┫\n┗━┻━┛",
+    "╔═╤═╗\n║a│b║\n╟─┼─╢\n╚═╧═╝",
+    "╭┄┬╌╮\n┆a╎b┊\n├┈┼─┤\n╰─┴─╯",
+  )
+  expect to_typed(drawn) == "+-+-+\n|a|b|\n+-+-+\n+-+-+"
+}
+
+test "an arrowhead on a line is typed" {
+  expect to_typed("a ◄──► b ◀─▶ c ←─→ d") == "a <--> b <-> c <-> d"
+  expect to_typed("日▲\n\t│\n  ▼", tab_width: 2) == "日^\n\t|\n  v"
+}
+
+test "an arrow in a label isn't" {
+  label = each("▲ 5%", "a → b", "► play", "café — 日本語", "")
+  expect to_typed("│ {label} │") == "| {label} |"
+}
