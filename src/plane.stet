@@ -44,3 +44,22 @@ pub fn Plane.each(self, visit: fn(Spot, T)) {
     for column, value in values { visit(Spot { row, column }, value) }
   }
 }
+
+// Returns a plane of the same shape that has one value everywhere.
+pub fn filled_like<T: Plain, Value: Plain>(plane: Plane<T>, value: Value) -> Plane<Value> {
+  Plane { rows: plane.rows.map(row => List.filled(row.size, value)), margin: value }
+}
+
+// Counts the spots that match, from `first` up to one that doesn't or the edge of the page.
+pub fn Plane.count_while(self, first: Spot, heading: Direction, matches: fn(T) -> Bool) -> Int {
+  var count = 0
+  while @contains(first.step(heading, count)) and matches(@at(first.step(heading, count))) {
+    count += 1
+  }
+
+  count
+}
+
+fn Plane.contains(self, spot: Spot) -> Bool {
+  @rows.get(spot.row) is some(row) and 0 <= spot.column < row.size
+}

@@ -1,0 +1,47 @@
+// Sorts a page's characters into the pieces that a diagram could be made of.
+
+import ./glyphs { Arms, arms_of }
+import ./joints { is_joint }
+import ./plane { Axis, Direction, Plane, Spot, filled_like }
+import ./runs { Run, Verdict, judge_bars, judge_hyphens }
+
+// A hyphen or a bar. One that's certain is drawn even if it connects to nothing.
+pub data Stroke { axis: Axis, is_certain: Bool }
+
+// `text` is a blank, or part of a label.
+pub type Piece = text | stroke(Stroke) | joint | drawn(Arms)
+
+// Whether a line could leave the piece on that side.
+pub fn Piece.reaches(self, direction: Direction) -> Bool {
+  match self {
+    :text => false
+    :stroke(stroke) => stroke.axis == direction.axis
+    :joint => true
+    :drawn(arms) => arms.has(direction)
+  }
+}
+
+pub fn find_pieces(chars: Plane<Char>) -> Plane<Piece> {
+  var pieces = filled_like(chars, Piece.text)
+  chars.each((spot, char) => {
+    if char == '-' and Run.starting_at(chars, spot, :right) is some(run) {
+      place_run(edit pieces, run, judge_hyphens(chars, run))
+    } else if char == '|' and Run.starting_at(chars, spot, :down) is some(run) {
+      place_run(edit pieces, run, judge_bars(chars, run))
+    } else if is_joint(chars, spot) {
+      pieces.set(spot, :joint)
+    } else if not arms_of(char).is_empty() {
+      pieces.set(spot, :drawn(arms_of(char)))
+    }
+  })
+
+  pieces
+}
+
+fn place_run(edit pieces: Plane<Piece>, run: Run, verdict: Verdict) {
+  if verdict == :punctuation { return }
+  stroke = Stroke { axis: run.heading.axis, is_certain: verdict == :certain }
+  for distance in 0..run.length {
+    pieces.set(run.first.step(run.heading, distance), :stroke(stroke))
+  }
+}

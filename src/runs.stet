@@ -1,0 +1,69 @@
+// Judges whether an unbroken run of hyphens or of bars is a line, by its length and its ends.
+
+import ./joints { is_joint }
+import ./marks { has_stroke_or_plus, has_text_near, is_minus_sign, is_word }
+import ./plane { Direction, Plane, Spot, sideways }
+
+// A possible line is drawn only if it connects to a diagram. Punctuation never is.
+pub type Verdict = punctuation | possible | certain
+
+pub data Run { first: Spot, heading: Direction, length: Int }
+
+// The run's outermost mark in one direction, and the character beyond it.
+data End { spot: Spot, outward: Direction, beyond: Char }
+
+// Returns the run that starts at the spot, or none if the spot is partway along one.
+pub fn Run.starting_at(chars: Plane<Char>, first: Spot, heading: Direction) -> Run? {
+  mark = chars.at(first)
+  if chars.at(first.step(heading.opposite())) == mark { return none }
+  Run { first, heading, length: chars.count_while(first, heading, char => char == mark) }
+}
+
+fn Run.ends(self, chars: Plane<Char>) -> [End; 2] {
+  last = @first.step(@heading, @length - 1)
+  [End.of(chars, @first, @heading.opposite()), End.of(chars, last, @heading)]
+}
+
+fn End.of(chars: Plane<Char>, spot: Spot, outward: Direction) -> End {
+  End { spot, outward, beyond: chars.at(spot.step(outward)) }
+}
+
+// Up to three hyphens are a dash in prose.
+const longest_dash = 3
+
+pub fn judge_hyphens(chars: Plane<Char>, run: Run) -> Verdict {
+  [left, right] = run.ends(chars)
+  if run.length == 1 and is_part_of_word(chars, left, right) { return :punctuation }
+  if is_anchored(chars, run, left, right) or is_anchored(chars, run, right, left) {
+    return :certain
+  }
+
+  // A word on one side only makes it something like "drwx------" or "-----BEGIN".
+  if run.length > longest_dash and is_word(left.beyond) == is_word(right.beyond) { return :certain }
+  if run.length >= 2 and left.beyond is ']' | ')' and right.beyond is '[' | '(' { return :certain }
+  :possible
+}
+
+// True of the hyphen in "well-known", "-v" and "+-5", but not of those in "+-Title-+".
+fn is_part_of_word(chars: Plane<Char>, left: End, right: End) -> Bool {
+  if is_minus_sign(chars, right.spot) { return true }
+  [left, right].any(end => is_word(end.beyond))
+    and not [left, right].any(end => has_stroke_or_plus(chars, end.spot, end.outward))
+}
+
+// Whether what's at the near end shows that these hyphens are a line.
+fn is_anchored(chars: Plane<Char>, run: Run, near: End, far: End) -> Bool {
+  is_joint(chars, near.spot.step(near.outward)) and run.length >= 2 and not is_word(far.beyond)
+}
+
+pub fn judge_bars(chars: Plane<Char>, run: Run) -> Verdict {
+  // Bars in code line up by chance, but they have text next to them.
+  var is_clear = true
+  for distance in 0..run.length {
+    spot = run.first.step(:down, distance)
+    if sideways.any(side => has_text_near(chars, spot, side)) { is_clear = false }
+  }
+
+  joins_two_things = run.ends(chars).all(end => end.beyond != ' ')
+  if is_clear and (run.length >= 2 or joins_two_things) { :certain } else { :possible }
+}

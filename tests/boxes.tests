@@ -1,0 +1,79 @@
+import redraw { to_drawn }
+import ./pictures { expect_redrawn, expect_unchanged }
+
+test "a grid has every kind of junction" {
+  expect_redrawn("""
+    +---+---+  ¦ ┌───┬───┐
+    | a | b |  ¦ │ a │ b │
+    +---+---+  ¦ ├───┼───┤
+    |c-d|e+f|  ¦ │c-d│e+f│
+    +---+---+  ¦ └───┴───┘
+    """)
+}
+
+test "a plus sign gets exactly the arms that have a line" {
+  arms = each(1..16)
+  up = if (arms & 8) != 0 { "  |\n  |\n" } else { "" }
+  down = if (arms & 4) != 0 { "\n  |\n  |" } else { "" }
+  left = if (arms & 2) != 0 { "--" } else { "  " }
+  right = if (arms & 1) != 0 { "--" } else { "" }
+
+  // At the very end of a vertical line it's a label, like a battery's terminal.
+  junction = " ╶╴─+┌┐┬+└┘┴│├┤┼".char_list()[arms]
+  expected = "{up}{left}{junction}{right}{down}".replace("-", "─").replace("|", "│")
+  expect to_drawn("{up}{left}+{right}{down}") == expected
+}
+
+test "boxes may be tiny, flat or touching" {
+  expect_redrawn("""
+    +-++-+  +--+  ¦ ┌─┐┌─┐  ┌──┐
+    |a||b|  +--+  ¦ │a││b│  └──┘
+    +-++-+        ¦ └─┘└─┘
+    """)
+}
+
+test "a packet's ticks become junctions only where its fields meet" {
+  expect_redrawn("""
+    +-+-+-+-+-+  ¦ ┌───┬─────┐
+    |Ver| Len |  ¦ │Ver│ Len │
+    +-+-+-+-+-+  ¦ ├───┴─────┤
+    |         |  ¦ │         │
+    +  Token  +  ¦ │  Token  │
+    |         |  ¦ │         │
+    +-+-+-+-+-+  ¦ └─────────┘
+    """)
+}
+
+test "a box may have a title, and be in a comment" {
+  expect_redrawn("""
+    // +-Title-+ +- my-app -+  ¦ // ┌─Title─┐ ┌─ my-app ─┐
+    // |       | |          |  ¦ // │       │ │          │
+    // +-------+ +----------+  ¦ // └───────┘ └──────────┘
+    """)
+}
+
+test "lines are traced by display column" {
+  label = each("日本", "cafe\u{301}", "👩\u{200d}🔬ok", "a\t ")
+  expect to_drawn("+----+\r\n|{label}|\r\n+----+\r\n", tab_width: 4)
+    == "┌────┐\r\n│{label}│\r\n└────┘\r\n"
+}
+
+test "a line needs no corner" {
+  expect_redrawn("""
+    a ---- b  [c]--[d]  ¦ a ──── b  [c]──[d]
+    |                   ¦ │
+    e------f            ¦ e──────f
+    """)
+}
+
+test "a half-drawn diagram is finished" {
+  expect_redrawn("""
+    ┌──--+  ╔═-+  ¦ ┌────┐  ╔═─┐
+    | ok │  ║  |  ¦ │ ok │  ║  │
+    +────┘  ╚══╝  ¦ └────┘  ╚══╝
+    """)
+}
+
+test "a finished diagram is kept, even with loose arms" {
+  expect_unchanged(each("┼ ├─ ╭╮\n─│─  ╰╯", ".\n├── a-b\n└── c++"))
+}

@@ -1,0 +1,96 @@
+import redraw { to_drawn }
+import unicode
+import ./pictures { expect_redrawn, expect_unchanged }
+
+const labels: List<Text> = [
+  "well-known",
+  "state-of-the-art",
+  "a - b",
+  "a -- b",
+  "a--b",
+  "wait --- what",
+  "-",
+  "-5",
+  "-v",
+  "--verbose",
+  "- item",
+  "i--",
+  "2027-01-08",
+  "-rw-r--r--",
+  "+",
+  "a+b",
+  "1 + 2",
+  "+1",
+  "C++",
+  "C++-style",
+  "i++",
+  "+-5",
+  "x+-y",
+  "+/-",
+  "i--+j",
+  "a|b",
+  "cat | grep",
+  "a || b",
+  "[-a|--all]",
+  "p->next",
+  "a -> b",
+  "x <- y",
+  "<-ch",
+  "a <-> b",
+  "List<T>",
+  "x^2",
+  "v",
+  "v1.0",
+  "very vivid",
+  "`--flag`",
+  "'--'",
+  "e\u{301}-mail",
+  "前-後",
+]
+
+test "a label on its own is left alone" { expect_unchanged(each(labels)) }
+
+test "a label in a box is left alone, however tight the box" {
+  label = each(labels)
+  padding = each("", " ")
+  inside = "{padding}{label}{padding}"
+  width = unicode.display_width(inside)
+  (typed, drawn, blank) = ("-".repeat(width), "─".repeat(width), " ".repeat(width))
+  spare_rows = each(0, 1)
+  expect to_drawn("+{typed}+\n|{inside}|\n{"|{blank}|\n".repeat(spare_rows)}+{typed}+")
+    == "┌{drawn}┐\n│{inside}│\n{"│{blank}│\n".repeat(spare_rows)}└{drawn}┘"
+}
+
+test "a label is left alone wherever a line runs into it" {
+  // A bar, and each of those in the next test, really is part of a line that passes through it.
+  label = each(labels.filter(label => not label.has('|') and label is not "v" | "+" | "i--+j"))
+  for column in 0..label.size {
+    line = "{" ".repeat(column)}|\n".repeat(2)
+    expect to_drawn("{line}{label}\n{line}").lines()[2] == label
+  }
+}
+
+test "marks that fit a line on both sides are part of it" {
+  expect_redrawn("""
+    |     |   ¦ │     │
+    |     |   ¦ │     │
+    +  i--+j  ¦ │  i──┤j
+    |     |   ¦ │     │
+    """)
+}
+
+test "marks that line up by chance aren't a diagram" {
+  expect_unchanged(
+    each(
+      "",
+      "- one\n- two\n+ three\n+ four",
+      "cat a | sort\ncat b | uniq\ncat c | head",
+      "match x with\n| A -> 1\n| B -> 2",
+      "-a|--all\n-b|--both",
+      "--- a/file\n+++ b/file\n@@ -1 +1 @@",
+      " a.c | 5 ++---\n b.c | 2 +-",
+      "drwx------ 2 me",
+      "-----BEGIN CERTIFICATE-----",
+    )
+  )
+}
