@@ -41,7 +41,7 @@ pub fn Diagram.connects(self, spot: Spot, direction: Direction) -> Bool {
 
 fn Diagram.is_certain(self, spot: Spot) -> Bool {
   match @pieces.at(spot) {
-    :text => false
+    :text | :head(_) => false
     :stroke(stroke) => stroke.is_certain
     :joint => @connections(spot).turns()
     :drawn(_) => true

@@ -33,8 +33,17 @@ pub fn has_stroke_or_plus(chars: Plane<Char>, spot: Spot, direction: Direction) 
   has_stroke(chars, spot, direction) or chars.at(spot.step(direction)) == '+'
 }
 
-// Whether there's text on that side with at most one space before it, as there is within a label.
 pub fn has_text_near(chars: Plane<Char>, spot: Spot, side: Direction) -> Bool {
+  is_text(nearest(chars, spot, side))
+}
+
+// The left has to be a word, or else the "//" that starts a comment would count.
+pub fn is_amid_text(chars: Plane<Char>, spot: Spot) -> Bool {
+  is_word(nearest(chars, spot, :left)) and has_text_near(chars, spot, :right)
+}
+
+// Looks past a single space, since that's what separates the parts of one label.
+fn nearest(chars: Plane<Char>, spot: Spot, side: Direction) -> Char {
   next = chars.at(spot.step(side))
-  is_text(if next == ' ' { chars.at(spot.step(side, 2)) } else { next })
+  if next == ' ' { chars.at(spot.step(side, 2)) } else { next }
 }

@@ -1,6 +1,7 @@
 // Sorts a page's characters into the pieces that a diagram could be made of.
 
 import ./glyphs { Arms, arms_of }
+import ./heads { head_at }
 import ./joints { is_joint }
 import ./plane { Axis, Direction, Plane, Spot, filled_like }
 import ./runs { Run, Verdict, judge_bars, judge_hyphens }
@@ -9,7 +10,7 @@ import ./runs { Run, Verdict, judge_bars, judge_hyphens }
 pub data Stroke { axis: Axis, is_certain: Bool }
 
 // `text` is a blank, or part of a label.
-pub type Piece = text | stroke(Stroke) | joint | drawn(Arms)
+pub type Piece = text | stroke(Stroke) | joint | head(Direction) | drawn(Arms)
 
 // Whether a line could leave the piece on that side.
 pub fn Piece.reaches(self, direction: Direction) -> Bool {
@@ -17,6 +18,7 @@ pub fn Piece.reaches(self, direction: Direction) -> Bool {
     :text => false
     :stroke(stroke) => stroke.axis == direction.axis
     :joint => true
+    :head(heading) => heading.axis == direction.axis
     :drawn(arms) => arms.has(direction)
   }
 }
@@ -30,6 +32,8 @@ pub fn find_pieces(chars: Plane<Char>) -> Plane<Piece> {
       place_run(edit pieces, run, judge_bars(chars, run))
     } else if is_joint(chars, spot) {
       pieces.set(spot, :joint)
+    } else if head_at(chars, spot) is some(direction) {
+      pieces.set(spot, :head(direction))
     } else if not arms_of(char).is_empty() {
       pieces.set(spot, :drawn(arms_of(char)))
     }

@@ -1,7 +1,8 @@
 // Judges whether an unbroken run of hyphens or of bars is a line, by its length and its ends.
 
+import ./heads { head_at }
 import ./joints { is_joint }
-import ./marks { has_stroke_or_plus, has_text_near, is_minus_sign, is_word }
+import ./marks { has_stroke_or_plus, has_text_near, is_amid_text, is_minus_sign, is_text, is_word }
 import ./plane { Direction, Plane, Spot, sideways }
 
 // A possible line is drawn only if it connects to a diagram. Punctuation never is.
@@ -28,6 +29,12 @@ fn End.of(chars: Plane<Char>, spot: Spot, outward: Direction) -> End {
   End { spot, outward, beyond: chars.at(spot.step(outward)) }
 }
 
+fn End.has_head(self, chars: Plane<Char>) -> Bool {
+  head_at(chars, @spot.step(@outward)) == @outward
+}
+
+fn End.has_joint(self, chars: Plane<Char>) -> Bool { is_joint(chars, @spot.step(@outward)) }
+
 // Up to three hyphens are a dash in prose.
 const longest_dash = 3
 
@@ -53,10 +60,41 @@ fn is_part_of_word(chars: Plane<Char>, left: End, right: End) -> Bool {
 
 // Whether what's at the near end shows that these hyphens are a line.
 fn is_anchored(chars: Plane<Char>, run: Run, near: End, far: End) -> Bool {
-  is_joint(chars, near.spot.step(near.outward)) and run.length >= 2 and not is_word(far.beyond)
+  // A single hyphen is too like an operator, as in "p->next".
+  if run.length == 1 { return false }
+  near.has_head(chars)
+    or (near.has_joint(chars) and not is_word(far.beyond))
+    or resumes_as_arrow(chars, run, near)
+}
+
+// Whether a label follows, and then the rest of an arrow, as in "--yes-->" and "--- not yet --->".
+fn resumes_as_arrow(chars: Plane<Char>, run: Run, end: End) -> Bool {
+  is_spaced = end.beyond == ' '
+  var spot = end.spot.step(end.outward, if is_spaced { 2 } else { 1 })
+  loop {
+    word_length = chars.count_while(spot, end.outward, is_text)
+    if word_length == 0 { return false }
+    spot = spot.step(end.outward, word_length)
+    gap = chars.at(spot)
+    shaft = if is_spaced { spot.step(end.outward) } else { spot }
+    if (gap == ' ') == is_spaced and starts_arrow(chars, shaft, end.outward) { return true }
+
+    // After just two hyphens, several words are likelier to be an aside in a sentence.
+    if gap != '-' and not (gap == ' ' and run.length > 2) { return false }
+    spot = spot.step(end.outward)
+  }
+}
+
+fn starts_arrow(chars: Plane<Char>, spot: Spot, heading: Direction) -> Bool {
+  length = chars.count_while(spot, heading, char => char == '-')
+  length >= 2 and head_at(chars, spot.step(heading, length)) == heading
 }
 
 pub fn judge_bars(chars: Plane<Char>, run: Run) -> Verdict {
+  ends = run.ends(chars)
+  is_operator = run.length == 1 and is_amid_text(chars, run.first)
+  if not is_operator and ends.any(end => end.has_head(chars)) { return :certain }
+
   // Bars in code line up by chance, but they have text next to them.
   var is_clear = true
   for distance in 0..run.length {
@@ -64,6 +102,6 @@ pub fn judge_bars(chars: Plane<Char>, run: Run) -> Verdict {
     if sideways.any(side => has_text_near(chars, spot, side)) { is_clear = false }
   }
 
-  joins_two_things = run.ends(chars).all(end => end.beyond != ' ')
+  joins_two_things = ends.all(end => end.beyond != ' ')
   if is_clear and (run.length >= 2 or joins_two_things) { :certain } else { :possible }
 }

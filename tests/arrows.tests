@@ -1,0 +1,80 @@
+import ./pictures { expect_redrawn, expect_unchanged }
+
+test "arrows point all four ways" {
+  expect_redrawn("""
+    a --> b<--c <---> d  ¦ a ──► b◄──c ◄───► d
+    |     ^       e   |  ¦ │     ▲       e   │
+    v     |           V  ¦ ▼     │           ▼
+    """)
+}
+
+test "a short arrow counts when it's part of a diagram" {
+  expect_redrawn("""
+    |       ^      ¦ │       ▲
+    +-> a <-+--+   ¦ └─► a ◄─┴──┐
+               v   ¦            ▼
+    """)
+}
+
+test "an arrow connects to the junction that it points at" {
+  expect_redrawn("""
+    a --->+    ¦ a ───►┐
+          |    ¦       │
+          v    ¦       ▼
+       +--+--+ ¦    ┌──┴──┐
+       |     | ¦    │     │
+    """)
+}
+
+test "an arrowhead may sit in a border" {
+  expect_redrawn("""
+       |     ¦    │
+    +--v--+  ¦ ┌──▼──┐
+    | vat |  ¦ │ vat │
+    +-----+  ¦ └─────┘
+    """)
+}
+
+test "an arrow may have a label" {
+  expect_redrawn("""
+    a --yes--> b         ¦ a ──yes──► b
+    a <-- re-try -- b    ¦ a ◄── re-try ── b
+    a --- not yet --> b  ¦ a ─── not yet ──► b
+    | no                 ¦ │ no
+    v way                ¦ ▼ way
+    """)
+}
+
+test "a flag or a dash near an arrow isn't its tail" {
+  expect_redrawn("""
+    --force --> yes             ¦ --force ──► yes
+    so -- as ever a --> b       ¦ so -- as ever a ──► b
+    x <-- this is it -- really  ¦ x ◄── this is it -- really
+    """)
+}
+
+test "a v under a line stays a letter if it's part of a label" {
+  expect_redrawn("""
+    |     |     |     |     |     |  ¦ │     │     │     │     │     │
+    |     |     |     |     |     |  ¦ │     │     │     │     │     │
+    via  -v   a v b   v2  env     v. ¦ via  -v   a v b   v2  env     v.
+    """)
+}
+
+test "a V between a packet's ticks stays a letter" {
+  expect_redrawn("""
+    +-+-+-+  ¦ ┌───┬─┐
+    | V |v|  ¦ │ V │v│
+    +-+-+-+  ¦ └───┴─┘
+    """)
+}
+
+test "an arrowhead needs a line behind it" {
+  expect_unchanged(each("v\n|", "|\n^", "|\n v", "+\nv", "x | y\n  ^", "> quote\n> more"))
+}
+
+test "an arrowhead that's already drawn keeps its style" {
+  expect_redrawn("a ←-- b --▶ c  ¦ a ←── b ──▶ c")
+}
+
+test "a line may carry on after an arrowhead" { expect_redrawn("| ¦ │\nv ¦ ▼\n| ¦ │") }
