@@ -1,6 +1,7 @@
 // Traces which pieces connect, starting from those that can only be part of a diagram.
 
 import ./glyphs { Arms }
+import ./marks { is_floor }
 import ./pieces { Piece, find_pieces }
 import ./plane { Direction, Plane, Spot, filled_like }
 
@@ -36,7 +37,23 @@ pub fn Diagram.connects(self, spot: Spot, direction: Direction) -> Bool {
 
   // Joints that are side by side are the corners of two boxes.
   if here is :joint and there is :joint { return direction.axis == :vertical }
-  here.reaches(direction) and there.reaches(direction.opposite())
+  (here.reaches(direction) and there.reaches(direction.opposite()))
+    or @ends_against_line(spot, direction)
+    or @ends_against_line(spot.step(direction), direction.opposite())
+}
+
+// Whether a typed line runs into the side of another line, with no plus sign to mark the place.
+fn Diagram.ends_against_line(self, spot: Spot, heading: Direction) -> Bool {
+  :stroke(stroke) = @pieces.at(spot) else return false
+  ahead = spot.step(heading)
+  if stroke.axis != heading.axis or @pieces.at(ahead) is not :stroke(_) | :drawn(_) { return false }
+  match stroke.axis {
+    :horizontal => stroke.is_certain
+    :vertical => {
+      is_line = stroke.is_certain or @pieces.at(spot.step(heading.opposite())).reaches(heading)
+      is_line and is_floor(@chars, ahead)
+    }
+  }
 }
 
 fn Diagram.is_certain(self, spot: Spot) -> Bool {

@@ -1,15 +1,23 @@
 // Chooses the drawing character for each piece of a traced diagram.
 
 import ./diagram { Diagram }
-import ./glyphs { drawn_head }
+import ./glyphs { Arms, drawn_head }
 import ./plane { Spot }
 
 pub fn drawn_char(diagram: Diagram, spot: Spot) -> Char {
   char = diagram.chars.at(spot)
   match diagram.piece(spot) {
-    :text | :drawn(_) => char
+    :text => char
     :head(direction) => if char <= '~' { drawn_head(direction) } else { char }
-    :stroke(stroke) => if stroke.axis == :horizontal { '─' } else { '│' }
     :joint => diagram.connections(spot).glyph()
+    :stroke(stroke) => {
+      arms = diagram.connections(spot)
+      if arms.turns() { arms.glyph() } else if stroke.axis == :horizontal { '─' } else { '│' }
+    }
+    :drawn(arms) => {
+      // Only the light style has a character for every set of arms.
+      if char != arms.glyph() { return char }
+      Arms.toward(direction => arms.has(direction) or diagram.connects(spot, direction)).glyph()
+    }
   }
 }

@@ -2,7 +2,7 @@
 
 import unicode
 import ./glyphs { arms_of }
-import ./plane { Direction, Plane, Spot }
+import ./plane { Direction, Plane, Spot, sideways }
 
 pub fn is_word(char: Char) -> Bool {
   char == '_' or unicode.is_letter(char) or unicode.is_digit(char)
@@ -31,6 +31,23 @@ pub fn is_minus_sign(chars: Plane<Char>, spot: Spot) -> Bool {
 
 pub fn has_stroke_or_plus(chars: Plane<Char>, spot: Spot, direction: Direction) -> Bool {
   has_stroke(chars, spot, direction) or chars.at(spot.step(direction)) == '+'
+}
+
+// Up to three hyphens are a dash in prose.
+pub const longest_dash = 3
+
+// Whether this is part of a horizontal line that a vertical one could end against.
+pub fn is_floor(chars: Plane<Char>, spot: Spot) -> Bool {
+  if chars.at(spot) != '-' and not arms_of(chars.at(spot)).has_horizontal() { return false }
+  var length = 1
+  for side in sideways {
+    for distance in 0..longest_dash {
+      if not has_stroke_or_plus(chars, spot.step(side, distance), side) { break }
+      length += 1
+    }
+  }
+
+  length > longest_dash
 }
 
 pub fn has_text_near(chars: Plane<Char>, spot: Spot, side: Direction) -> Bool {

@@ -1,8 +1,12 @@
 // Judges whether an unbroken run of hyphens or of bars is a line, by its length and its ends.
 
+import ./glyphs { arms_of }
 import ./heads { head_at }
 import ./joints { is_joint }
-import ./marks { has_stroke_or_plus, has_text_near, is_amid_text, is_minus_sign, is_text, is_word }
+import ./marks {
+  has_stroke_or_plus, has_text_near, is_amid_text, is_floor, is_minus_sign, is_text, is_word,
+  longest_dash,
+}
 import ./plane { Direction, Plane, Spot, sideways }
 
 // A possible line is drawn only if it connects to a diagram. Punctuation never is.
@@ -35,8 +39,7 @@ fn End.has_head(self, chars: Plane<Char>) -> Bool {
 
 fn End.has_joint(self, chars: Plane<Char>) -> Bool { is_joint(chars, @spot.step(@outward)) }
 
-// Up to three hyphens are a dash in prose.
-const longest_dash = 3
+fn End.has_wall(self) -> Bool { @beyond == '|' or arms_of(@beyond).has_vertical() }
 
 pub fn judge_hyphens(chars: Plane<Char>, run: Run) -> Verdict {
   [left, right] = run.ends(chars)
@@ -60,11 +63,21 @@ fn is_part_of_word(chars: Plane<Char>, left: End, right: End) -> Bool {
 
 // Whether what's at the near end shows that these hyphens are a line.
 fn is_anchored(chars: Plane<Char>, run: Run, near: End, far: End) -> Bool {
+  if near.has_wall() and leaves_wall(chars, run, far) { return true }
+
   // A single hyphen is too like an operator, as in "p->next".
   if run.length == 1 { return false }
   near.has_head(chars)
     or (near.has_joint(chars) and not is_word(far.beyond))
     or resumes_as_arrow(chars, run, near)
+}
+
+// Hyphens may also touch a wall because their box is tight, as in "|--verbose|" and "|- item|".
+fn leaves_wall(chars: Plane<Char>, run: Run, far: End) -> Bool {
+  far.has_head(chars)
+    or far.has_joint(chars)
+    or (run.length >= 2 and not is_text(far.beyond))
+    or (run.length >= 3 and far.outward == :right)
 }
 
 // Whether a label follows, and then the rest of an arrow, as in "--yes-->" and "--- not yet --->".
@@ -95,6 +108,8 @@ pub fn judge_bars(chars: Plane<Char>, run: Run) -> Verdict {
   is_operator = run.length == 1 and is_amid_text(chars, run.first)
   if not is_operator and ends.any(end => end.has_head(chars)) { return :certain }
 
+  if ends.any(end => is_wall_on_floor(chars, run, end)) { return :certain }
+
   // Bars in code line up by chance, but they have text next to them.
   var is_clear = true
   for distance in 0..run.length {
@@ -104,4 +119,11 @@ pub fn judge_bars(chars: Plane<Char>, run: Run) -> Verdict {
 
   joins_two_things = ends.all(end => end.beyond != ' ')
   if is_clear and (run.length >= 2 or joins_two_things) { :certain } else { :possible }
+}
+
+// A single bar counts only at the floor's end, since "cat | grep" in a box has a floor too.
+fn is_wall_on_floor(chars: Plane<Char>, run: Run, end: End) -> Bool {
+  floor = end.spot.step(end.outward)
+  is_floor(chars, floor)
+    and (run.length >= 2 or not sideways.all(side => has_stroke_or_plus(chars, floor, side)))
 }

@@ -1,0 +1,50 @@
+import ./pictures { expect_redrawn }
+
+test "a line that leaves a wall is joined to it, and an arrowhead isn't" {
+  expect_redrawn("""
+    +---+    +---+  +---+  ¦ ┌───┐    ┌───┐  ┌───┐
+    | a |--->| b |->| c |  ¦ │ a ├───►│ b ├─►│ c │
+    |   |----|   |--|   |  ¦ │   ├────┤   ├──┤   │
+    +---+    +---+  +---+  ¦ └───┘    └───┘  └───┘
+    """)
+}
+
+test "a line that leaves a floor is joined to it, and an arrowhead isn't" {
+  expect_redrawn("""
+    +-------+  ¦ ┌───────┐
+    | a | b |  ¦ │ a | b │
+    +-------+  ¦ └─┬───┬─┘
+      |   |    ¦   │   │
+      |   v    ¦   │   ▼
+    +-------+  ¦ ┌─┴─────┐
+    |       |  ¦ │       │
+    """)
+}
+
+test "a box needs no plus signs" {
+  expect_redrawn("""
+    -------  |-----|  ¦ ┌─────┐  ┌─────┐
+    | a-b |  | c|d |  ¦ │ a-b │  │ c|d │
+    -------  |-----|  ¦ └─────┘  └─────┘
+    """)
+}
+
+test "a sequence diagram" {
+  expect_redrawn("""
+    client      server  ¦ client      server
+      |           |     ¦   │           │
+      |---SYN---->|     ¦   ├───SYN────►│
+      |<-- ACK ---|     ¦   │◄── ACK ───┤
+      |           |     ¦   │           │
+    """)
+}
+
+test "a line that's typed onto a finished diagram is joined to it" {
+  expect_redrawn("""
+    ┌───┐--> a  ╔═╗       ¦ ┌───┬──► a  ╔═╗
+    │   │--> b  ║ ║--> c  ¦ │   ├──► b  ║ ║──► c
+    └───┘       ╚═╝       ¦ └─┬─┘       ╚═╝
+      |                   ¦   │
+      v                   ¦   ▼
+    """)
+}
