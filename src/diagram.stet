@@ -1,7 +1,7 @@
 // Traces which pieces connect, starting from those that can only be part of a diagram.
 
 import ./glyphs { Arms }
-import ./marks { is_floor }
+import ./marks { is_floor, is_text }
 import ./pieces { Piece, find_pieces }
 import ./plane { Direction, Plane, Spot, filled_like }
 
@@ -29,7 +29,14 @@ pub fn Diagram.piece(self, spot: Spot) -> Piece {
 }
 
 pub fn Diagram.connections(self, spot: Spot) -> Arms {
-  Arms.toward(direction => @connects(spot, direction))
+  arms = Arms.toward(direction => @connects(spot, direction))
+  Arms { ..arms, up: arms.up or (arms.right and not arms.left and @hangs_from_label(spot)) }
+}
+
+// A tree's trunk starts at its parent's name. These marks show that by their shape, unlike a plus.
+fn Diagram.hangs_from_label(self, spot: Spot) -> Bool {
+  above = spot.step(:up)
+  @chars.at(spot) is '|' | '`' | '\\' and is_text(@chars.at(above)) and @pieces.at(above) is :text
 }
 
 pub fn Diagram.connects(self, spot: Spot, direction: Direction) -> Bool {

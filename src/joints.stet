@@ -1,11 +1,24 @@
 // Tells the marks at which lines meet from the same marks in labels.
 
 import ./glyphs { pointing }
-import ./marks { has_stroke, has_stroke_or_plus, has_text_near, is_word }
+import ./marks {
+  has_later_in_row, has_stroke, has_stroke_or_plus, has_text_near, is_floor, is_indented, is_text,
+  is_word,
+}
 import ./plane { Direction, Plane, Spot, sideways, upright }
 
 pub fn is_joint(chars: Plane<Char>, spot: Spot) -> Bool {
-  chars.at(spot) == '+' and is_plus_a_joint(chars, spot)
+  match chars.at(spot) {
+    '+' => is_plus_a_joint(chars, spot)
+    '.' | ',' => sideways.any(side => is_bend(chars, spot, :down, side))
+    '\'' => sideways.any(side => is_bend(chars, spot, :up, side))
+    '/' => is_bend(chars, spot, :down, :right) or is_bend(chars, spot, :up, :left)
+    '\\' => is_bend(chars, spot, :down, :left)
+      or is_bend(chars, spot, :up, :right)
+      or is_elbow(chars, spot)
+    '`' => is_bend(chars, spot, :up, :right) or is_elbow(chars, spot)
+    else => false
+  }
 }
 
 fn is_plus_a_joint(chars: Plane<Char>, spot: Spot) -> Bool {
@@ -30,4 +43,23 @@ fn is_plus_a_joint(chars: Plane<Char>, spot: Spot) -> Bool {
 fn has_arrow_tip(chars: Plane<Char>, spot: Spot, side: Direction) -> Bool {
   next = spot.step(side)
   pointing(chars.at(next)) == side.opposite() and has_stroke(chars, next, side)
+}
+
+// These marks are common in labels, so they need a clear line on both of their sides.
+fn is_bend(chars: Plane<Char>, spot: Spot, vertical: Direction, side: Direction) -> Bool {
+  has_stroke(chars, spot, vertical)
+    and has_stroke(chars, spot, side)
+    and is_floor(chars, spot.step(side))
+}
+
+// Whether this starts a tree's last branch, as in "`-- name" and "\- name".
+fn is_elbow(chars: Plane<Char>, spot: Spot) -> Bool {
+  first = spot.step(:right)
+  if not has_stroke(chars, spot, :right) or not is_indented(chars, spot) { return false }
+
+  // With a second backtick, it's quoted code such as `--flag`.
+  if chars.at(spot) == '`' and has_later_in_row(chars, spot, char => char == '`') { return false }
+  if has_stroke_or_plus(chars, spot, :up) { return true }
+  length = chars.count_while(first, :right, char => char == '-')
+  is_text(chars.at(spot.step(:up))) and chars.at(first.step(:right, length)) == ' '
 }

@@ -13,6 +13,8 @@ pub fn is_text(char: Char) -> Bool {
   char is not ' ' | '-' | '|' | '+' and arms_of(char).is_empty()
 }
 
+pub fn is_wall(char: Char) -> Bool { char == '|' or arms_of(char).has_vertical() }
+
 // Whether the next character that way is a hyphen, a bar or a drawn line that comes toward the
 // spot.
 pub fn has_stroke(chars: Plane<Char>, spot: Spot, direction: Direction) -> Bool {
@@ -57,6 +59,17 @@ pub fn has_text_near(chars: Plane<Char>, spot: Spot, side: Direction) -> Bool {
 // The left has to be a word, or else the "//" that starts a comment would count.
 pub fn is_amid_text(chars: Plane<Char>, spot: Spot) -> Bool {
   is_word(nearest(chars, spot, :left)) and has_text_near(chars, spot, :right)
+}
+
+// Whether the spot has space before it and doesn't follow a word, as at the start of a tree's
+// branch.
+pub fn is_indented(chars: Plane<Char>, spot: Spot) -> Bool {
+  chars.at(spot.step(:left)) == ' ' and not is_word(nearest(chars, spot, :left))
+}
+
+pub fn has_later_in_row(chars: Plane<Char>, spot: Spot, matches: fn(Char) -> Bool) -> Bool {
+  skipped = chars.count_while(spot.step(:right), :right, char => not matches(char))
+  matches(chars.at(spot.step(:right, skipped + 1)))
 }
 
 // Looks past a single space, since that's what separates the parts of one label.

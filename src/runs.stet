@@ -1,11 +1,10 @@
 // Judges whether an unbroken run of hyphens or of bars is a line, by its length and its ends.
 
-import ./glyphs { arms_of }
 import ./heads { head_at }
 import ./joints { is_joint }
 import ./marks {
-  has_stroke_or_plus, has_text_near, is_amid_text, is_floor, is_minus_sign, is_text, is_word,
-  longest_dash,
+  has_later_in_row, has_stroke_or_plus, has_text_near, is_amid_text, is_floor, is_indented,
+  is_minus_sign, is_text, is_wall, is_word, longest_dash,
 }
 import ./plane { Direction, Plane, Spot, sideways }
 
@@ -39,8 +38,6 @@ fn End.has_head(self, chars: Plane<Char>) -> Bool {
 
 fn End.has_joint(self, chars: Plane<Char>) -> Bool { is_joint(chars, @spot.step(@outward)) }
 
-fn End.has_wall(self) -> Bool { @beyond == '|' or arms_of(@beyond).has_vertical() }
-
 pub fn judge_hyphens(chars: Plane<Char>, run: Run) -> Verdict {
   [left, right] = run.ends(chars)
   if run.length == 1 and is_part_of_word(chars, left, right) { return :punctuation }
@@ -63,7 +60,10 @@ fn is_part_of_word(chars: Plane<Char>, left: End, right: End) -> Bool {
 
 // Whether what's at the near end shows that these hyphens are a line.
 fn is_anchored(chars: Plane<Char>, run: Run, near: End, far: End) -> Bool {
-  if near.has_wall() and leaves_wall(chars, run, far) { return true }
+  if is_wall(near.beyond)
+      and (leaves_wall(chars, run, far) or leaves_trunk(chars, run, near, far)) {
+    return true
+  }
 
   // A single hyphen is too like an operator, as in "p->next".
   if run.length == 1 { return false }
@@ -78,6 +78,17 @@ fn leaves_wall(chars: Plane<Char>, run: Run, far: End) -> Bool {
     or far.has_joint(chars)
     or (run.length >= 2 and not is_text(far.beyond))
     or (run.length >= 3 and far.outward == :right)
+}
+
+// "|- name" and "|--name" are a tree's branches if they're under something, and no wall closes them
+// in.
+fn leaves_trunk(chars: Plane<Char>, run: Run, near: End, far: End) -> Bool {
+  trunk = near.spot.step(near.outward)
+  near.outward == :left
+    and (run.length >= 2 or far.beyond == ' ')
+    and is_indented(chars, trunk)
+    and chars.at(trunk.step(:up)) != ' '
+    and not has_later_in_row(chars, trunk, is_wall)
 }
 
 // Whether a label follows, and then the rest of an arrow, as in "--yes-->" and "--- not yet --->".

@@ -1,6 +1,8 @@
 // Turns drawing characters back into ones on the keyboard.
 
 import ./glyphs { arms_of, pointing, typed_head }
+import ./heads { head_at }
+import ./marks { is_text }
 import ./plane { Plane, Spot }
 
 pub fn typed_char(chars: Plane<Char>, spot: Spot) -> Char {
@@ -15,6 +17,12 @@ pub fn typed_char(chars: Plane<Char>, spot: Spot) -> Char {
     // With no line behind it, it belongs to a label, as in "▲ 5%".
     behind = chars.at(spot.step(direction.opposite()))
     return if arms_of(behind).has(direction) { typed_head(direction) } else { char }
+  }
+
+  // A plus sign would lose the arm by which a tree hangs from its parent's name.
+  above = chars.at(spot.step(:up))
+  if char is '├' | '└' and is_text(above) and head_at(chars, spot.step(:up)) is none {
+    return if char == '├' { '|' } else { '`' }
   }
 
   arms = arms_of(char)
