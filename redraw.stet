@@ -6,16 +6,48 @@ pub module
 import ./src/layout { lay_out, rewrite }
 import ./src/diagram { Diagram }
 import ./src/drawing { drawn_char }
+import ./src/misses { find_misses }
+import ./src/plane { Spot }
 import ./src/typing { typed_char }
 
 // The distance between tab stops, from 1 to 255 columns.
 pub type TabWidth = layout.TabWidth
 
-// Replaces typed lines and corners with drawing characters.
-export fn to_drawn(text: Str, tab_width: TabWidth = 8) -> Text {
-  diagram = Diagram.trace(lay_out(text, tab_width))
-  rewrite(text, tab_width, spot => drawn_char(diagram, spot))
+// A place in the text. Both numbers count from 1, and the column is a display column.
+pub data Position { row: Int, column: Int }
+
+// A line that ends one column away from a corner that it was probably meant to meet.
+pub data NearMiss { line_end: Position, corner: Position }
+
+// `near_misses` are in the reading order of their lines' ends.
+pub data Redrawn { text: Text, near_misses: List<NearMiss> }
+
+pub Position is Shown {
+  fn text(self) -> Text { "{@row}:{@column}" }
 }
+
+pub NearMiss is Shown {
+  fn text(self) -> Text {
+    "{@line_end}: this line misses the corner at {@corner} by one column"
+  }
+}
+
+// Replaces typed lines, corners and arrowheads with drawing characters, and finds the lines that
+// miss their corner by one column. The text may also hold prose, code and finished diagrams.
+export fn to_drawn(text: Str, tab_width: TabWidth = 8) -> Redrawn {
+  diagram = Diagram.trace(lay_out(text, tab_width))
+  misses = find_misses(diagram)
+  missed_corners = Set.of(misses.map(miss => miss.corner))
+  Redrawn {
+    text: rewrite(text, tab_width, spot => drawn_char(diagram, missed_corners, spot)),
+    near_misses: misses.map(miss => NearMiss {
+      line_end: position_of(miss.line_end),
+      corner: position_of(miss.corner),
+    }),
+  }
+}
+
+fn position_of(spot: Spot) -> Position { Position { row: spot.row + 1, column: spot.column + 1 } }
 
 // Replaces drawn lines with `-`, `|` and `+`, and the arrowheads on them with `<`, `>`, `^` and
 // `v`.

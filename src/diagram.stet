@@ -1,9 +1,9 @@
 // Traces which pieces connect, starting from those that can only be part of a diagram.
 
 import ./glyphs { Arms }
-import ./marks { is_floor, is_text }
+import ./marks { is_corner_mark, is_floor, is_text }
 import ./pieces { Piece, find_pieces }
-import ./plane { Direction, Plane, Spot, filled_like }
+import ./plane { Direction, Plane, Spot, filled_like, sideways }
 
 pub type Diagram { pub readonly chars: Plane<Char>, pieces: Plane<Piece>, is_traced: Plane<Bool> }
 
@@ -58,9 +58,18 @@ fn Diagram.ends_against_line(self, spot: Spot, heading: Direction) -> Bool {
     :horizontal => stroke.is_certain
     :vertical => {
       is_line = stroke.is_certain or @pieces.at(spot.step(heading.opposite())).reaches(heading)
-      is_line and is_floor(@chars, ahead)
+      is_line and is_floor(@chars, ahead) and not @is_beside_free_corner(ahead, heading.opposite())
     }
   }
+}
+
+// A line that lands here was probably meant for that corner, and joining it would hide the slip.
+fn Diagram.is_beside_free_corner(self, floor: Spot, toward_line: Direction) -> Bool {
+  sideways.any(side => {
+    corner = floor.step(side)
+    is_corner_mark(@chars.at(corner))
+      and not @pieces.at(corner.step(toward_line)).reaches(toward_line.opposite())
+  })
 }
 
 fn Diagram.is_certain(self, spot: Spot) -> Bool {

@@ -13,6 +13,7 @@ pub fn is_text(char: Char) -> Bool {
   char is not ' ' | '-' | '|' | '+' and arms_of(char).is_empty()
 }
 
+pub fn is_corner_mark(char: Char) -> Bool { char == '+' or arms_of(char).turns() }
 pub fn is_wall(char: Char) -> Bool { char == '|' or arms_of(char).has_vertical() }
 
 // Whether the next character that way is a hyphen, a bar or a drawn line that comes toward the

@@ -21,7 +21,7 @@ test "a plus sign gets exactly the arms that have a line" {
   // At the very end of a vertical line it's a label, like a battery's terminal.
   junction = " ╶╴─+┌┐┬+└┘┴│├┤┼".char_list()[arms]
   expected = "{up}{left}{junction}{right}{down}".replace("-", "─").replace("|", "│")
-  expect to_drawn("{up}{left}+{right}{down}") == expected
+  expect to_drawn("{up}{left}+{right}{down}").text == expected
 }
 
 test "boxes may be tiny, flat or touching" {
@@ -54,7 +54,7 @@ test "a box may have a title, and be in a comment" {
 
 test "lines are traced by display column" {
   label = each("日本", "cafe\u{301}", "👩\u{200d}🔬ok", "a\t ")
-  expect to_drawn("+----+\r\n|{label}|\r\n+----+\r\n", tab_width: 4)
+  expect to_drawn("+----+\r\n|{label}|\r\n+----+\r\n", tab_width: 4).text
     == "┌────┐\r\n│{label}│\r\n└────┘\r\n"
 }
 
@@ -75,5 +75,6 @@ test "a half-drawn diagram is finished" {
 }
 
 test "a finished diagram is kept, even with loose arms" {
-  expect_unchanged(each("┼ ├─ ╭╮\n─│─  ╰╯", ".\n├── a-b\n└── c++"))
+  expect_redrawn("┼ ├─ ╭╮ ¦ ┼ ├─ ╭╮\n─│─  ╰╯ ¦ ─│─  ╰╯", "1:4 by 1:6, 2:2 by 1:3")
+  expect_unchanged(".\n├── a-b\n└── c++")
 }

@@ -57,7 +57,7 @@ test "a label in a box is left alone, however tight the box" {
   width = unicode.display_width(inside)
   (typed, drawn, blank) = ("-".repeat(width), "─".repeat(width), " ".repeat(width))
   spare_rows = each(0, 1)
-  expect to_drawn("+{typed}+\n|{inside}|\n{"|{blank}|\n".repeat(spare_rows)}+{typed}+")
+  expect to_drawn("+{typed}+\n|{inside}|\n{"|{blank}|\n".repeat(spare_rows)}+{typed}+").text
     == "┌{drawn}┐\n│{inside}│\n{"│{blank}│\n".repeat(spare_rows)}└{drawn}┘"
 }
 
@@ -66,7 +66,7 @@ test "a label is left alone wherever a line runs into it" {
   label = each(labels.filter(label => not label.has('|') and label is not "v" | "+" | "i--+j"))
   for column in 0..label.size {
     line = "{" ".repeat(column)}|\n".repeat(2)
-    expect to_drawn("{line}{label}\n{line}").lines()[2] == label
+    expect to_drawn("{line}{label}\n{line}").text.lines()[2] == label
   }
 }
 

@@ -1,9 +1,10 @@
 // Helpers for tests that show a diagram before and after.
 
-import redraw { to_drawn }
+import redraw { Redrawn, to_drawn }
 
 // Each row of the picture is a typed row, then a ¦, then the same row as it should be drawn.
-pub fn expect_redrawn(picture: Str) {
+// Near misses are listed as in "2:8 by 1:7, 2:8 by 3:7", with the line's end before its corner.
+pub fn expect_redrawn(picture: Str, near_misses: Str = "") {
   var typed = List<Str>(), drawn = List<Str>()
   for row in picture.lines() {
     (before, after) = row.cut_text("¦")
@@ -11,7 +12,11 @@ pub fn expect_redrawn(picture: Str) {
     drawn.push((after else panic("every row has a ¦")).trim_prefix(" "))
   }
 
-  expect to_drawn(typed.join("\n")) == drawn.join("\n")
+  redrawn = to_drawn(typed.join("\n"))
+  expect redrawn.text == drawn.join("\n")
+  expect redrawn.near_misses.map(miss => "{miss.line_end} by {miss.corner}").join(", ")
+    == near_misses
+  expect to_drawn(redrawn.text) == redrawn
 }
 
-pub fn expect_unchanged(text: Str) { expect to_drawn(text) == text }
+pub fn expect_unchanged(text: Str) { expect to_drawn(text) == Redrawn { text, near_misses: [] } }

@@ -41,7 +41,7 @@ test "a plus sign reaches up only to a line" {
 test "a drawn tree survives being typed" {
   tree = ".\n├── a\n│   └── b\n└── c\n    ├── d\n    └── e"
   expect to_typed(tree) == ".\n|-- a\n|   `-- b\n+-- c\n    |-- d\n    +-- e"
-  expect to_drawn(to_typed(tree)) == tree
+  expect to_drawn(to_typed(tree)).text == tree
 }
 
 test "dots, quotes and slashes may be corners" {

@@ -1,0 +1,67 @@
+import redraw { to_drawn }
+import ./pictures { expect_redrawn }
+
+test "a wall that's one column too far" {
+  picture = """
+    +-----+   ¦ ┌─────+
+    | wide |  ¦ │ wide |
+    +-----+   ¦ └─────+
+    """
+  expect_redrawn(picture, "2:8 by 1:7, 2:8 by 3:7")
+}
+
+test "a wall that's one column short isn't joined to the floor" {
+  picture = """
+    +-----+  ¦ ┌─────+
+    | a  |   ¦ │ a  │
+    | b  |   ¦ │ b  │
+    +-----+  ¦ └─────+
+    """
+  expect_redrawn(picture, "2:6 by 1:7, 3:6 by 4:7")
+}
+
+test "an arrow that misses its tee" {
+  picture = """
+    +---+---+  ¦ ┌───+───┐
+    |    |  |  ¦ │    │  │
+         v     ¦      ▼
+    """
+  expect_redrawn(picture, "2:6 by 1:5")
+}
+
+test "a missed junction keeps the arms that do connect" {
+  picture = """
+    |   |   |  ¦ │   │   │
+    +---+---+  ¦ ├───┴───┤
+    | a  | b|  ¦ │ a  | b│
+    """
+  expect_redrawn(picture, "3:6 by 2:5")
+}
+
+test "a horizontal line that stops one column short" {
+  picture = """
+    +---- +  ¦ ┌──── +
+    |     |  ¦ │     │
+    + ----+  ¦ + ────┘
+    """
+  expect_redrawn(picture, "1:5 by 1:7, 3:3 by 3:1")
+}
+
+test "a finished diagram is checked too" { expect_redrawn("┌─┐ ¦ ┌─┐\n│  │ ¦ │  │", "2:4 by 1:3") }
+
+test "two columns is no near miss, and nor is a corner that has its line" {
+  expect_redrawn("""
+    +-----+    +--+   ¦ ┌─────╴    ┌──┐
+    |       |  |  ||  ¦ │       |  │  │|
+    """)
+}
+
+test "positions are display columns" {
+  misses = to_drawn("\t+---+\n\t|日本|", tab_width: 4).near_misses
+  expect misses.map(miss => "{miss}") == ["2:10: this line misses the corner at 1:9 by one column"]
+}
+
+test "a redrawn diagram can be mended and redrawn" {
+  mended = to_drawn(to_drawn("+---+\n| a  |\n+---+").text.replace("a  ", "a "))
+  expect mended.text == "┌───┐\n│ a │\n└───┘" and mended.near_misses.is_empty()
+}
