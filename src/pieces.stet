@@ -3,6 +3,7 @@
 import ./glyphs { Arms, arms_of }
 import ./heads { head_at }
 import ./joints { is_joint }
+import ./markup { find_markup }
 import ./plane { Axis, Direction, Plane, Spot, filled_like }
 import ./runs { Run, Verdict, judge_bars, judge_hyphens }
 
@@ -39,6 +40,7 @@ pub fn find_pieces(chars: Plane<Char>) -> Plane<Piece> {
     }
   })
 
+  for spot in find_markup(chars) { pieces.set(spot, :text) }
   pieces
 }
 

@@ -36,6 +36,11 @@ fn End.has_head(self, chars: Plane<Char>) -> Bool {
   head_at(chars, @spot.step(@outward)) == @outward
 }
 
+fn End.ends_row(self, chars: Plane<Char>) -> Bool {
+  blanks = chars.count_while(@spot.step(@outward), @outward, char => char == ' ')
+  chars.at(@spot.step(@outward, blanks + 1)) == ' '
+}
+
 fn End.has_joint(self, chars: Plane<Char>) -> Bool { is_joint(chars, @spot.step(@outward)) }
 
 pub fn judge_hyphens(chars: Plane<Char>, run: Run) -> Verdict {
@@ -44,6 +49,9 @@ pub fn judge_hyphens(chars: Plane<Char>, run: Run) -> Verdict {
   if is_anchored(chars, run, left, right) or is_anchored(chars, run, right, left) {
     return :certain
   }
+
+  // Alone on its row, it underlines a heading or divides a document.
+  if left.ends_row(chars) and right.ends_row(chars) { return :possible }
 
   // A word on one side only makes it something like "drwx------" or "-----BEGIN".
   if run.length > longest_dash and is_word(left.beyond) == is_word(right.beyond) { return :certain }
