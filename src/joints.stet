@@ -2,7 +2,7 @@
 
 import ./glyphs { pointing }
 import ./marks {
-  has_later_in_row, has_stroke, has_stroke_or_plus, has_text_near, is_floor, is_indented, is_text,
+  has_later_in_row, has_stroke, has_stroke_or_plus, is_clear, is_floor, is_indented, is_text,
   is_word,
 }
 import ./plane { Direction, Plane, Spot, sideways, upright }
@@ -24,20 +24,21 @@ pub fn is_joint(chars: Plane<Char>, spot: Spot) -> Bool {
 fn is_plus_a_joint(chars: Plane<Char>, spot: Spot) -> Bool {
   if not sideways.any(side => has_stroke(chars, spot, side) or has_arrow_tip(chars, spot, side)) {
     // It's a sum or a bullet, unless it stands alone in the middle of a vertical line.
-    return upright.all(direction => has_stroke(chars, spot, direction))
-      and not sideways.any(
-        side => has_text_near(chars, spot, side) or chars.at(spot.step(side)) != ' '
-      )
+    return upright.all(direction => has_stroke(chars, spot, direction)) and is_clear(chars, spot)
   }
 
-  neighbors = [chars.at(spot.step(:left)), chars.at(spot.step(:right))]
-  if not neighbors.any(char => char == '+' or is_word(char)) { return true }
+  if not sideways.any(side => touches_label(chars, spot, side)) { return true }
 
   // It's something like "C++-style" or "x+-y", unless it's plainly a corner.
   upright.any(direction => has_stroke(chars, spot, direction))
     and sideways.any(
       side => has_stroke(chars, spot, side) and has_stroke_or_plus(chars, spot.step(side), side)
     )
+}
+
+fn touches_label(chars: Plane<Char>, spot: Spot, side: Direction) -> Bool {
+  next = chars.at(spot.step(side))
+  (next == '+' or is_text(next)) and not has_arrow_tip(chars, spot, side)
 }
 
 fn has_arrow_tip(chars: Plane<Char>, spot: Spot, side: Direction) -> Bool {
@@ -47,9 +48,9 @@ fn has_arrow_tip(chars: Plane<Char>, spot: Spot, side: Direction) -> Bool {
 
 // These marks are common in labels, so they need a clear line on both of their sides.
 fn is_bend(chars: Plane<Char>, spot: Spot, vertical: Direction, side: Direction) -> Bool {
-  has_stroke(chars, spot, vertical)
-    and has_stroke(chars, spot, side)
-    and is_floor(chars, spot.step(side))
+  if not has_stroke(chars, spot, vertical) or not has_stroke(chars, spot, side) { return false }
+  first = spot.step(side)
+  is_floor(chars, first) or chars.count_while(first, side, char => char == '-') >= 3
 }
 
 // Whether this starts a tree's last branch, as in "`-- name" and "\- name".
@@ -61,5 +62,6 @@ fn is_elbow(chars: Plane<Char>, spot: Spot) -> Bool {
   if chars.at(spot) == '`' and has_later_in_row(chars, spot, char => char == '`') { return false }
   if has_stroke_or_plus(chars, spot, :up) { return true }
   length = chars.count_while(first, :right, char => char == '-')
-  is_text(chars.at(spot.step(:up))) and chars.at(first.step(:right, length)) == ' '
+  gap = first.step(:right, length)
+  is_text(chars.at(spot.step(:up))) and chars.at(gap) == ' ' and is_text(chars.at(gap.step(:right)))
 }

@@ -53,13 +53,19 @@ pub fn is_floor(chars: Plane<Char>, spot: Spot) -> Bool {
   length > longest_dash
 }
 
-pub fn has_text_near(chars: Plane<Char>, spot: Spot, side: Direction) -> Bool {
+fn has_text_near(chars: Plane<Char>, spot: Spot, side: Direction) -> Bool {
   is_text(nearest(chars, spot, side))
 }
 
-// The left has to be a word, or else the "//" that starts a comment would count.
+// Whether nothing touches the spot from either side, and no label is one space away.
+pub fn is_clear(chars: Plane<Char>, spot: Spot) -> Bool {
+  sideways.all(side => chars.at(spot.step(side)) == ' ' and not has_text_near(chars, spot, side))
+}
+
+// The marks that start a comment don't count as text on the left.
 pub fn is_amid_text(chars: Plane<Char>, spot: Spot) -> Bool {
-  is_word(nearest(chars, spot, :left)) and has_text_near(chars, spot, :right)
+  sideways.all(side => has_text_near(chars, spot, side))
+    and nearest(chars, spot, :left) is not '/' | '#' | '*' | ';' | '%' | '!'
 }
 
 // Whether the spot has space before it and doesn't follow a word, as at the start of a tree's

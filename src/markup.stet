@@ -43,7 +43,7 @@ fn has_two_hyphens(line: [Char]) -> Bool {
   false
 }
 
-// Returns the hyphens of each "<!--", and of the "-->" that closes it.
+// Returns the hyphens of each "<!--", and the whole of the "-->" that closes it.
 fn html_comment_ends(chars: Plane<Char>) -> List<Spot> {
   var spots = List<Spot>(), is_in_comment = false
   chars.each((spot, _) => {
@@ -55,6 +55,7 @@ fn html_comment_ends(chars: Plane<Char>) -> List<Spot> {
         }
       }
 
+      if is_in_comment { spots.push(spot.step(:right, 2)) }
       is_in_comment = not is_in_comment
     }
   })

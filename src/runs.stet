@@ -3,7 +3,7 @@
 import ./heads { head_at }
 import ./joints { is_joint }
 import ./marks {
-  has_later_in_row, has_stroke_or_plus, has_text_near, is_amid_text, is_floor, is_indented,
+  has_later_in_row, has_stroke, has_stroke_or_plus, is_amid_text, is_clear, is_floor, is_indented,
   is_minus_sign, is_text, is_wall, is_word, longest_dash,
 }
 import ./plane { Direction, Plane, Spot, sideways }
@@ -53,6 +53,8 @@ pub fn judge_hyphens(chars: Plane<Char>, run: Run) -> Verdict {
   // Alone on its row, it underlines a heading or divides a document.
   if left.ends_row(chars) and right.ends_row(chars) { return :possible }
 
+  if is_in_string(chars, left, right) { return :possible }
+
   // A word on one side only makes it something like "drwx------" or "-----BEGIN".
   if run.length > longest_dash and is_word(left.beyond) == is_word(right.beyond) { return :certain }
   if run.length >= 2 and left.beyond is ']' | ')' and right.beyond is '[' | '(' { return :certain }
@@ -64,6 +66,12 @@ fn is_part_of_word(chars: Plane<Char>, left: End, right: End) -> Bool {
   if is_minus_sign(chars, right.spot) { return true }
   [left, right].any(end => is_word(end.beyond))
     and not [left, right].any(end => has_stroke_or_plus(chars, end.spot, end.outward))
+}
+
+// Whether they touch a quote, or follow an escape such as \n.
+fn is_in_string(chars: Plane<Char>, left: End, right: End) -> Bool {
+  [left, right].any(end => end.beyond is '"' | '\'' | '`')
+    or (is_word(left.beyond) and chars.at(left.spot.step(:left, 2)) == '\\')
 }
 
 // Whether what's at the near end shows that these hyphens are a line.
@@ -123,26 +131,29 @@ fn starts_arrow(chars: Plane<Char>, spot: Spot, heading: Direction) -> Bool {
 }
 
 pub fn judge_bars(chars: Plane<Char>, run: Run) -> Verdict {
-  ends = run.ends(chars)
+  [top, bottom] = run.ends(chars)
   is_operator = run.length == 1 and is_amid_text(chars, run.first)
-  if not is_operator and ends.any(end => end.has_head(chars)) { return :certain }
-
-  if ends.any(end => is_wall_on_floor(chars, run, end)) { return :certain }
-
-  // Bars in code line up by chance, but they have text next to them.
-  var is_clear = true
-  for distance in 0..run.length {
-    spot = run.first.step(:down, distance)
-    if sideways.any(side => has_text_near(chars, spot, side)) { is_clear = false }
+  if not is_operator and (top.has_head(chars) or bottom.has_head(chars)) { return :certain }
+  if stands_on_floor(chars, run, top, bottom) or stands_on_floor(chars, run, bottom, top) {
+    return :certain
   }
 
-  joins_two_things = ends.all(end => end.beyond != ' ')
-  if is_clear and (run.length >= 2 or joins_two_things) { :certain } else { :possible }
+  // Bars in code line up by chance, but they have text next to them.
+  for distance in 0..run.length {
+    if not is_clear(chars, run.first.step(:down, distance)) { return :possible }
+  }
+
+  joins_two_things = top.beyond != ' ' and bottom.beyond != ' '
+  if run.length >= 2 or joins_two_things { :certain } else { :possible }
 }
 
-// A single bar counts only at the floor's end, since "cat | grep" in a box has a floor too.
-fn is_wall_on_floor(chars: Plane<Char>, run: Run, end: End) -> Bool {
-  floor = end.spot.step(end.outward)
-  is_floor(chars, floor)
-    and (run.length >= 2 or not sideways.all(side => has_stroke_or_plus(chars, floor, side)))
+fn stands_on_floor(chars: Plane<Char>, run: Run, near: End, far: End) -> Bool {
+  floor = near.spot.step(near.outward)
+  if not is_floor(chars, floor) { return false }
+
+  // A single bar needs more than that, since "cat | grep" in a box has a floor too.
+  is_at_end = not sideways.all(side => has_stroke_or_plus(chars, floor, side))
+  heads_column =
+    has_stroke(chars, floor, near.outward) and not is_floor(chars, far.spot.step(far.outward))
+  run.length >= 2 or is_at_end or heads_column
 }

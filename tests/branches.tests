@@ -48,3 +48,11 @@ test "a line that's typed onto a finished diagram is joined to it" {
       v                   ¦   ▼
     """)
 }
+
+test "a table's columns reach its heading" {
+  expect_redrawn("""
+    // n | name  ¦ // n │ name
+    // --------  ¦ // ──┼─────
+    // 1 | one   ¦ // 1 │ one
+    """)
+}

@@ -94,3 +94,17 @@ test "marks that line up by chance aren't a diagram" {
     )
   )
 }
+
+test "operators and strings in source code are left alone" {
+  expect_unchanged(
+    each(
+      "if a == 1 ||\n   b == 2 ||\n   c == 300 \{",
+      "plain = \" -+.0\"\nsharp = \" -+.0#\"",
+      "mask = f() | g()\n    last = v",
+      "first(input, x)\nsecond(a, `-",
+      `operators = "<=+-|^"`,
+      `parts = split('-----')`,
+      `start = "\n-----BEGIN "`,
+    )
+  )
+}

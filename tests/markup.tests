@@ -31,3 +31,5 @@ test "the end of an HTML comment isn't an arrow" {
     one ----->             ¦ one ----->
     """)
 }
+
+test "nor is the end of an empty one" { expect_redrawn("<!-->--> <!----> ¦ <!-->──► <!---->") }

@@ -57,3 +57,10 @@ test "quotes and escapes aren't branches" {
     each("pass\n`-- x` to it", "a name\nls \\- list", "rule\n|-x| = x", "given\nG |- e")
   )
 }
+
+test "a short line may bend at a slash" {
+  expect_redrawn("""
+    a <---\\  ¦ a ◄───┐
+          |   ¦       │
+    """)
+}
