@@ -1,7 +1,7 @@
 // Traces which pieces connect, starting from those that can only be part of a diagram.
 
 import ./glyphs { Arms }
-import ./marks { is_corner_mark, is_floor, is_text }
+import ./marks { is_corner_mark, is_flat, is_floor, is_text }
 import ./pieces { Piece, find_pieces }
 import ./plane { Direction, Plane, Spot, filled_like, sideways }
 
@@ -67,9 +67,18 @@ fn Diagram.ends_against_line(self, spot: Spot, heading: Direction) -> Bool {
 fn Diagram.is_beside_free_corner(self, floor: Spot, toward_line: Direction) -> Bool {
   sideways.any(side => {
     corner = floor.step(side)
-    is_corner_mark(@chars.at(corner))
-      and not @pieces.at(corner.step(toward_line)).reaches(toward_line.opposite())
+    if not is_corner_mark(@chars.at(corner)) or @has_line(corner, toward_line) { return false }
+
+    // A box's corner is complete, unless the wall at the floor's other end carries on.
+    away = side.opposite()
+    length = @chars.count_while(floor, away, is_flat)
+    not @has_line(corner, toward_line.opposite())
+      or @has_line(floor.step(away, length), toward_line)
   })
+}
+
+fn Diagram.has_line(self, spot: Spot, direction: Direction) -> Bool {
+  @pieces.at(spot.step(direction)).reaches(direction.opposite())
 }
 
 fn Diagram.is_certain(self, spot: Spot) -> Bool {

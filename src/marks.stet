@@ -14,6 +14,7 @@ pub fn is_text(char: Char) -> Bool {
 }
 
 pub fn is_corner_mark(char: Char) -> Bool { char == '+' or arms_of(char).turns() }
+pub fn is_flat(char: Char) -> Bool { char == '-' or arms_of(char) == arms_of('─') }
 pub fn is_wall(char: Char) -> Bool { char == '|' or arms_of(char).has_vertical() }
 
 // Whether the next character that way is a hyphen, a bar or a drawn line that comes toward the

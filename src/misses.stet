@@ -12,6 +12,8 @@ pub fn find_misses(diagram: Diagram) -> List<Miss> {
   diagram.chars.each((line_end, char) => {
     // A wall that misses both its corners connects to nothing, so the tracing never reached it.
     if char != '|' and diagram.piece(line_end) is not :stroke(_) | :drawn(_) { return }
+    if is_corner_mark(char) { return }
+
     for heading in upright {
       if not is_loose(diagram, line_end, heading) { continue }
       for side in sideways {

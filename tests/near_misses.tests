@@ -1,5 +1,5 @@
 import redraw { to_drawn }
-import ./pictures { expect_redrawn }
+import ./pictures { expect_redrawn, expect_unchanged }
 
 test "a wall that's one column too far" {
   picture = """
@@ -65,3 +65,25 @@ test "a redrawn diagram can be mended and redrawn" {
   mended = to_drawn(to_drawn("+---+\n| a  |\n+---+").text.replace("a  ", "a "))
   expect mended.text == "┌───┐\n│ a │\n└───┘" and mended.near_misses.is_empty()
 }
+
+test "a line may leave a box right beside its corner" {
+  expect_redrawn("""
+    |   |  ¦ │   │
+    +---+  ¦ └┬──┘
+     |     ¦  │
+     v     ¦  ▼
+    """)
+}
+
+test "but not if it's the wall of the next row" {
+  picture = """
+    |     |  ¦ │     │
+    +-----+  ¦ ├─────┘
+    |    |   ¦ │    │
+    +-----+  ¦ ├─────┐
+    |     |  ¦ │     │
+    """
+  expect_redrawn(picture, "3:6 by 2:7, 3:6 by 4:7")
+}
+
+test "the ticks of two scales aren't lines" { expect_unchanged(" ├──┼──┤\n├──┼──┤") }
