@@ -35,6 +35,20 @@ pub NearMiss is Shown {
 // Replaces typed lines, corners and arrowheads with drawing characters, and finds the lines that
 // miss their corner by one column. The text may also hold prose, code and finished diagrams.
 export fn to_drawn(text: Str, tab_width: TabWidth = 8) -> Redrawn {
+  claim redraw_once(result.text, tab_width) == result
+  claim if redraw_once(text, tab_width).text == text { result == redraw_once(text, tab_width) }
+
+  // A line that has been drawn can settle the doubt about a mark beside it, so the text isn't
+  // finished until a pass changes nothing. That's nearly always the second one.
+  var current: Text = text
+  loop {
+    redrawn = redraw_once(current, tab_width)
+    if redrawn.text == current { return redrawn }
+    current = redrawn.text
+  }
+}
+
+fn redraw_once(text: Str, tab_width: TabWidth) -> Redrawn {
   diagram = Diagram.trace(lay_out(text, tab_width))
   misses = find_misses(diagram)
   missed_corners = Set.of(misses.map(miss => miss.corner))

@@ -1,6 +1,6 @@
 // Tells arrowheads from letters and signs.
 
-import ./glyphs { pointing }
+import ./glyphs { arms_of, pointing }
 import ./joints { is_joint }
 import ./marks { has_stroke, is_amid_text, is_text }
 import ./plane { Direction, Plane, Spot, sideways }
@@ -15,7 +15,8 @@ pub fn head_at(chars: Plane<Char>, spot: Spot) -> Direction? {
   }
 
   // Between two joints it's a label, like the "| V |" of a packet's header.
-  leaves_joint = is_joint(chars, spot.step(behind)) and not is_joint(chars, spot.step(direction))
+  ahead = chars.at(spot.step(direction))
+  leaves_joint = is_joint(chars, spot.step(behind)) and ahead != '+' and arms_of(ahead).is_empty()
   if (has_shaft or leaves_joint) and stands_alone(chars, spot) { direction } else { none }
 }
 

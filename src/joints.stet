@@ -58,10 +58,21 @@ fn is_elbow(chars: Plane<Char>, spot: Spot) -> Bool {
   first = spot.step(:right)
   if not has_stroke(chars, spot, :right) or not is_indented(chars, spot) { return false }
 
-  // With a second backtick, it's quoted code such as `--flag`.
-  if chars.at(spot) == '`' and has_later_in_row(chars, spot, char => char == '`') { return false }
-  if has_stroke_or_plus(chars, spot, :up) { return true }
+  if opens_code_span(chars, spot) { return false }
+
+  above = spot.step(:up)
+  if has_stroke(chars, spot, :up) or (chars.at(above) == '+' and is_plus_a_joint(chars, above)) {
+    return true
+  }
+
   length = chars.count_while(first, :right, char => char == '-')
   gap = first.step(:right, length)
-  is_text(chars.at(spot.step(:up))) and chars.at(gap) == ' ' and is_text(chars.at(gap.step(:right)))
+  is_text(chars.at(above)) and chars.at(gap) == ' ' and is_text(chars.at(gap.step(:right)))
+}
+
+// True of the first backtick in `--flag`.
+fn opens_code_span(chars: Plane<Char>, spot: Spot) -> Bool {
+  if chars.at(spot) != '`' { return false }
+  last = spot.step(:right, chars.count_while(spot.step(:right), :right, char => char != '`'))
+  chars.at(last) != ' ' and chars.at(last.step(:right)) == '`'
 }

@@ -1,6 +1,7 @@
 // Finds markup that looks like a diagram, and would stop working if it were redrawn.
 
-import ./marks { is_wall, is_word }
+import ./glyphs { arms_of }
+import ./marks { is_word }
 import ./plane { Plane, Spot, sideways }
 
 pub fn find_markup(chars: Plane<Char>) -> List<Spot> {
@@ -21,12 +22,14 @@ fn markdown_tables(chars: Plane<Char>) -> List<Spot> {
 
 fn is_table_header(rows: [List<Char>], row: Int) -> Bool {
   // With a line above it, it's a row of a box or of a sequence diagram.
-  if rows.get(row - 1) is some(above) and (above.any(is_wall) or has_two_hyphens(above)) {
+  if rows.get(row - 1) is some(above) and (above.any(is_structural) or has_two_hyphens(above)) {
     return false
   }
 
   rows[row].any(is_word) and rows.get(row + 1) is some(below) and is_delimiter_row(below)
 }
+
+fn is_structural(char: Char) -> Bool { char is '|' | '+' or not arms_of(char).is_empty() }
 
 fn is_delimiter_row(line: [Char]) -> Bool {
   // The table may be in a comment or a quotation.
