@@ -14,5 +14,5 @@ test "a repeated pattern is settled all at once" {
 test "a drawn line may settle a mark beside it" {
   text = "--|+\n|+|"
   expect redraw_once(text, 8).text == "──┐+\n|+│"
-  expect to_drawn(text).text == "┬─┐+\n│+│"
+  expect to_drawn(text).text == "┌─┐+\n│+│"
 }

@@ -36,7 +36,9 @@ pub fn Diagram.connections(self, spot: Spot) -> Arms {
 // A tree's trunk starts at its parent's name. These marks show that by their shape, unlike a plus.
 fn Diagram.hangs_from_label(self, spot: Spot) -> Bool {
   above = spot.step(:up)
-  @chars.at(spot) is '|' | '`' | '\\' and is_text(@chars.at(above)) and @pieces.at(above) is :text
+  @chars.at(spot) is '|' | '`' | '\\' | '│' | '├' | '└'
+    and is_text(@chars.at(above))
+    and @pieces.at(above) is :text
 }
 
 pub fn Diagram.connects(self, spot: Spot, direction: Direction) -> Bool {

@@ -2,7 +2,7 @@
 
 import ./diagram { Diagram }
 import ./glyphs { Arms, drawn_head }
-import ./plane { Spot }
+import ./plane { Direction, Spot }
 
 pub fn drawn_char(diagram: Diagram, missed_corners: Set<Spot>, spot: Spot) -> Char {
   char = diagram.chars.at(spot)
@@ -19,9 +19,11 @@ pub fn drawn_char(diagram: Diagram, missed_corners: Set<Spot>, spot: Spot) -> Ch
       if arms.turns() { arms.glyph() } else if stroke.axis == :horizontal { '─' } else { '│' }
     }
     :drawn(arms) => {
-      // Only the light style has a character for every set of arms.
-      if char != arms.glyph() { return char }
-      Arms.toward(direction => arms.has(direction) or diagram.connects(spot, direction)).glyph()
+      // It changes only if a typed line joins it, and only the light style has every junction.
+      joined = diagram.connections(spot)
+      has_new_arm =
+        Direction.all.any(direction => joined.has(direction) and not arms.has(direction))
+      if has_new_arm and joined.turns() and char == arms.glyph() { joined.glyph() } else { char }
     }
   }
 }

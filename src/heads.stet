@@ -2,11 +2,21 @@
 
 import ./glyphs { arms_of, pointing }
 import ./joints { is_joint }
-import ./marks { has_stroke, is_amid_text, is_text }
+import ./marks { has_stroke, is_amid_text }
 import ./plane { Direction, Plane, Spot, sideways }
 
 // Returns where the character points, if it's placed as an arrowhead would be.
 pub fn head_at(chars: Plane<Char>, spot: Spot) -> Direction? {
+  // The only letter that's ever an arrowhead is a v with no letter or digit next to it.
+  spec is_alphanumeric = chars.at(spot) is 'a'..='z' | 'A'..='Z' | '0'..='9'
+  claim if is_alphanumeric and result is not none {
+    chars.at(spot) is 'v' | 'V'
+      and result == :down
+      and chars.at(spot.step(:up)) != ' '
+      and chars.at(spot.step(:left)) is not 'a'..='z' | 'A'..='Z' | '0'..='9'
+      and chars.at(spot.step(:right)) is not 'a'..='z' | 'A'..='Z' | '0'..='9'
+  }
+
   direction = try pointing(chars.at(spot))
   behind = direction.opposite()
   has_shaft = has_stroke(chars, spot, behind)
@@ -14,15 +24,21 @@ pub fn head_at(chars: Plane<Char>, spot: Spot) -> Direction? {
     return if has_shaft { direction } else { none }
   }
 
+  // One that's drawn already can't be a letter or a sign.
+  follows_joint = is_joint(chars, spot.step(behind))
+  if chars.at(spot) > '~' {
+    return if has_shaft or follows_joint { direction } else { none }
+  }
+
   // Between two joints it's a label, like the "| V |" of a packet's header.
   ahead = chars.at(spot.step(direction))
-  leaves_joint = is_joint(chars, spot.step(behind)) and ahead != '+' and arms_of(ahead).is_empty()
+  leaves_joint = follows_joint and ahead != '+' and arms_of(ahead).is_empty()
   if (has_shaft or leaves_joint) and stands_alone(chars, spot) { direction } else { none }
 }
 
 // Rules out "very", "x^2", "-v" and "let v = 1", but not the v in a border such as "+--v--+".
 fn stands_alone(chars: Plane<Char>, spot: Spot) -> Bool {
-  not sideways.any(side => is_text(chars.at(spot.step(side))) or chars.at(spot.step(side)) == '+')
-    and has_stroke(chars, spot, :left) == has_stroke(chars, spot, :right)
+  if sideways.all(side => has_stroke(chars, spot, side)) { return true }
+  sideways.all(side => chars.at(spot.step(side)) is ' ' | '|' | '│')
     and not is_amid_text(chars, spot)
 }

@@ -1,10 +1,7 @@
 // Tells the marks at which lines meet from the same marks in labels.
 
 import ./glyphs { pointing }
-import ./marks {
-  has_later_in_row, has_stroke, has_stroke_or_plus, is_clear, is_floor, is_indented, is_text,
-  is_word,
-}
+import ./marks { has_stroke, has_stroke_or_plus, is_clear, is_floor, is_indented, is_text }
 import ./plane { Direction, Plane, Spot, sideways, upright }
 
 pub fn is_joint(chars: Plane<Char>, spot: Spot) -> Bool {
@@ -37,8 +34,9 @@ fn is_plus_a_joint(chars: Plane<Char>, spot: Spot) -> Bool {
 }
 
 fn touches_label(chars: Plane<Char>, spot: Spot, side: Direction) -> Bool {
-  next = chars.at(spot.step(side))
-  (next == '+' or is_text(next)) and not has_arrow_tip(chars, spot, side)
+  chars.at(spot.step(side)) is not ' ' | '|' | '│'
+    and not has_stroke(chars, spot, side)
+    and not has_arrow_tip(chars, spot, side)
 }
 
 fn has_arrow_tip(chars: Plane<Char>, spot: Spot, side: Direction) -> Bool {
@@ -57,7 +55,6 @@ fn is_bend(chars: Plane<Char>, spot: Spot, vertical: Direction, side: Direction)
 fn is_elbow(chars: Plane<Char>, spot: Spot) -> Bool {
   first = spot.step(:right)
   if not has_stroke(chars, spot, :right) or not is_indented(chars, spot) { return false }
-
   if opens_code_span(chars, spot) { return false }
 
   above = spot.step(:up)

@@ -50,10 +50,10 @@ pub fn judge_hyphens(chars: Plane<Char>, run: Run) -> Verdict {
     return :certain
   }
 
+  if is_in_string(chars, left, right) { return :possible }
+
   // Alone on its row, it underlines a heading or divides a document.
   if left.ends_row(chars) and right.ends_row(chars) { return :possible }
-
-  if is_in_string(chars, left, right) { return :possible }
 
   // A word on one side only makes it something like "drwx------" or "-----BEGIN".
   if run.length > longest_dash and is_word(left.beyond) == is_word(right.beyond) { return :certain }

@@ -78,3 +78,10 @@ test "an arrowhead that's already drawn keeps its style" {
 }
 
 test "a line may carry on after an arrowhead" { expect_redrawn("| ¦ │\nv ¦ ▼\n| ¦ │") }
+
+test "a drawn arrowhead counts even if a label touches it" {
+  expect_redrawn("""
+    --+    ¦ ──┐
+      ▼no  ¦   ▼no
+    """)
+}

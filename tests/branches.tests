@@ -56,3 +56,11 @@ test "a table's columns reach its heading" {
     // 1 | one   ¦ // 1 │ one
     """)
 }
+
+test "a drawn line that's joined at its end makes a corner" {
+  expect_redrawn("""
+    a ─────  ¦ a ────┐
+          |  ¦       │
+          v  ¦       ▼
+    """)
+}

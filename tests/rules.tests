@@ -1,0 +1,140 @@
+// Checks the rules in NOTES.md on scribbles, by looking only at what goes in and what comes out.
+
+import random
+import redraw { to_drawn, to_typed }
+import unicode
+
+// A side of a cell, with the characters that have an arm on it and the ones that could meet that
+// arm.
+data Side { rows: Int, columns: Int, with_arm: Text, meeting: Text }
+
+const sides: List<Side> = [
+  Side { rows: -1, columns: 0, with_arm: "│└┘├┤┴┼╵", meeting: "│┌┐├┤┬┼╷▲▼" },
+  Side { rows: 1, columns: 0, with_arm: "│┌┐├┤┬┼╷", meeting: "│└┘├┤┴┼╵▲▼" },
+  Side { rows: 0, columns: -1, with_arm: "─┐┘┤┬┴┼╴", meeting: "─┌└├┬┴┼╶◄►" },
+  Side { rows: 0, columns: 1, with_arm: "─┌└├┬┴┼╶", meeting: "─┐┘┤┬┴┼╴◄►" },
+]
+
+// Returns each visible grapheme by its row and display column, counted from 1.
+fn cells(text: Str) -> Map<(Int, Int), Text> {
+  var found = Map<(Int, Int), Text>()
+  for row, line in text.lines() {
+    var column = 0
+    for grapheme in unicode.graphemes(line) {
+      found[(row + 1, column + 1)] = grapheme
+      column += if grapheme == "\t" { 8 - column % 8 } else { unicode.display_width(grapheme) }
+    }
+  }
+
+  found
+}
+
+fn check_rules(text: Str) {
+  redrawn = to_drawn(text)
+  (before, after) = (cells(text), cells(redrawn.text))
+  expect after.keys() == before.keys()
+  expect cells(to_typed(redrawn.text)).keys() == before.keys()
+  expect to_drawn(redrawn.text) == redrawn
+
+  for miss in redrawn.near_misses {
+    offset = (
+      (miss.corner.row - miss.line_end.row).abs(),
+      (miss.corner.column - miss.line_end.column).abs(),
+    )
+    expect offset == (1, 1) or offset == (0, 2)
+  }
+
+  var faults = List<Text>()
+  for (row, column), was in before {
+    now = cell(after, row, column)
+    if now == was { continue }
+    is_right = may_become(was, now)
+      and (now != "▼" or "│┌┐├┤┬┼╷+".contains(cell(after, row - 1, column)))
+      and (was != "+" or has_exact_arms(after, row, column))
+    if not is_right {
+      faults.push("{was} became {now} at {row}:{column} of\n{text}")
+    }
+  }
+
+  expect faults == []
+}
+
+fn cell(cells: Map<(Int, Int), Text>, row: Int, column: Int) -> Text {
+  cells.get((row, column)) else " "
+}
+
+fn may_become(was: Str, now: Str) -> Bool {
+  is_line = sides.any(side => side.with_arm.contains(now))
+  match was {
+    "v" | "V" => now == "▼"
+    "^" => now == "▲"
+    "<" => now == "◄"
+    ">" => now == "►"
+    "-" | "|" | "+" | "." | "," | "'" | "`" | "/" | "\\" => is_line
+    // What's drawn already changes only to meet a new line.
+    else => sides.any(side => side.with_arm.contains(was))
+      and sides.any(side => side.with_arm.contains(now) and not side.with_arm.contains(was))
+  }
+}
+
+fn has_exact_arms(after: Map<(Int, Int), Text>, row: Int, column: Int) -> Bool {
+  sides.all(side => {
+    var neighbor = cell(after, row + side.rows, column + side.columns)
+
+    // An arrowhead that points here is a line only if there's one behind it.
+    if neighbor == "▼" and side.rows == -1 {
+      behind = cell(after, row - 2, column)
+      neighbor = if behind is "▲" | "▼" { " " } else { behind }
+    }
+
+    // A corner that was missed stays a plus sign, which doesn't show its arms.
+    neighbor == "+"
+      or side.with_arm.contains(cell(after, row, column)) == side.meeting.contains(neighbor)
+  })
+}
+
+test "the rules hold on every small grid" {
+  set_time_limit(120s)
+  marks = [" ", "-", "|", "+", "v"]
+  for number in 0..5.pow(6) {
+    grid = List.filled_by(6, place => marks[number / 5.pow(place) % 5])
+    for width in [2, 3] {
+      check_rules(grid.chunks(width).map(row => row.join("")).join("\n"))
+    }
+  }
+}
+
+const palettes: List<Text> = [
+  "  --|+",
+  "   ----||++av^<>",
+  "    -----|||++a5vV^<>`.,'/\\",
+  "   ---||++v>─│┌┘├┬▼\t日e\u{301}",
+]
+
+test "the rules hold on scribbles" (seed: u32) {
+  set_time_limit(120s)
+  var rng = random.new(seed)
+  for palette in palettes {
+    marks = unicode.graphemes(palette).list()
+    var text = ""
+    for _ in 0..8 {
+      for _ in 0..16 { text.add(marks[rng.below(marks.size)]) }
+      text.push('\n')
+    }
+
+    check_rules(text)
+  }
+}
+
+test "a v doesn't become an arrowhead once the line beside it has turned away" {
+  check_rules("  |  ||\n  +---v\n   || +<---a")
+}
+
+test "a plus sign doesn't become a joint once the one beside it is drawn" {
+  check_rules("  ││\n ├++--\n  ▼\n--+--\n  |")
+}
+
+test "any text beside a box keeps its place" (label: Text) {
+  text = "+--+{label}\n|  |{label}-->\n+--+"
+  expect cells(to_drawn(text).text).keys() == cells(text).keys()
+}
