@@ -1,0 +1,13 @@
+import redraw { to_drawn }
+
+test "very long lines are traced" {
+  set_time_limit(120s)
+  length = 100_000
+  expect to_drawn("{"-".repeat(length)}>").text == "{"─".repeat(length)}►"
+  expect to_drawn("{"|\n".repeat(length)}v").text == "{"│\n".repeat(length)}▼"
+}
+
+test "every near miss of a long table is reported" {
+  set_time_limit(120s)
+  expect to_drawn("+---+\n| a  |\n".repeat(10_000) + "+---+").near_misses.size == 20_000
+}
