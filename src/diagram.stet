@@ -1,7 +1,7 @@
 // Traces which pieces connect, starting from those that can only be part of a diagram.
 
 import ./glyphs { Arms }
-import ./marks { is_corner_mark, is_flat, is_floor, is_text }
+import ./marks { has_stroke, is_corner_mark, is_flat, is_floor, is_text }
 import ./pieces { Piece, find_pieces }
 import ./plane { Direction, Plane, Spot, filled_like, sideways }
 
@@ -44,11 +44,24 @@ fn Diagram.hangs_from_label(self, spot: Spot) -> Bool {
 pub fn Diagram.connects(self, spot: Spot, direction: Direction) -> Bool {
   (here, there) = (@pieces.at(spot), @pieces.at(spot.step(direction)))
 
-  // Joints that are side by side are the corners of two boxes.
-  if here is :joint and there is :joint { return direction.axis == :vertical }
+  // Joints that touch are the corners of two boxes, except along a trunk or a flat box's side.
+  if here is :joint and there is :joint {
+    return direction.axis == :vertical
+      and not (@closes_box(spot, direction.opposite())
+        and @closes_box(spot.step(direction), direction))
+  }
+
   (here.reaches(direction) and there.reaches(direction.opposite()))
     or @ends_against_line(spot, direction)
     or @ends_against_line(spot.step(direction), direction.opposite())
+}
+
+// Whether the joint has a wall in that direction, and a floor that leads to another corner.
+fn Diagram.closes_box(self, joint: Spot, toward_wall: Direction) -> Bool {
+  has_stroke(@chars, joint, toward_wall) and sideways.any(side => {
+    length = @chars.count_while(joint.step(side), side, is_flat)
+    length > 0 and is_corner_mark(@chars.at(joint.step(side, length + 1)))
+  })
 }
 
 // Whether a typed line runs into the side of another line, with no plus sign to mark the place.

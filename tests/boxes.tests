@@ -78,3 +78,12 @@ test "a finished diagram is kept, even with loose arms" {
   expect_redrawn("┼ ├─ ╭╮ ¦ ┼ ├─ ╭╮\n─│─  ╰╯ ¦ ─│─  ╰╯", "1:4 by 1:6, 2:2 by 1:3")
   expect_unchanged(".\n├── a-b\n└── c++")
 }
+
+test "stacked boxes stay apart, but a trunk's branches don't" {
+  expect_redrawn("""
+    | a |    |      ¦ │ a │    │
+    +---+    +-- c  ¦ └───┘    ├── c
+    +-----+  +-- d  ¦ ┌─────┐  ├── d
+    | b   |  |      ¦ │ b   │  │
+    """)
+}
