@@ -1,7 +1,7 @@
 // Traces which pieces connect, starting from those that can only be part of a diagram.
 
 import ./glyphs { Arms }
-import ./marks { has_stroke, is_corner_mark, is_flat, is_floor, is_text }
+import ./marks { has_stroke, is_corner_mark, is_flat, is_floor, is_in_border, is_text }
 import ./pieces { Piece, find_pieces }
 import ./plane { Direction, Plane, Spot, filled_like, sideways }
 
@@ -49,6 +49,12 @@ pub fn Diagram.connects(self, spot: Spot, direction: Direction) -> Bool {
     return direction.axis == :vertical
       and not (@closes_box(spot, direction.opposite())
         and @closes_box(spot.step(direction), direction))
+  }
+
+  // A border carries on through an arrowhead that sits in it.
+  if direction.axis == :horizontal {
+    if here is :head(_) and is_in_border(@chars, spot) { return there is not :text }
+    if there is :head(_) and is_in_border(@chars, spot.step(direction)) { return here is not :text }
   }
 
   (here.reaches(direction) and there.reaches(direction.opposite()))

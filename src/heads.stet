@@ -2,7 +2,7 @@
 
 import ./glyphs { arms_of, pointing }
 import ./joints { is_joint }
-import ./marks { has_stroke, is_amid_text }
+import ./marks { has_stroke, is_amid_text, is_in_border }
 import ./plane { Direction, Plane, Spot, sideways }
 
 // Returns where the character points, if it's placed as an arrowhead would be.
@@ -38,7 +38,7 @@ pub fn head_at(chars: Plane<Char>, spot: Spot) -> Direction? {
 
 // Rules out "very", "x^2", "-v" and "let v = 1", but not the v in a border such as "+--v--+".
 fn stands_alone(chars: Plane<Char>, spot: Spot) -> Bool {
-  if sideways.all(side => has_stroke(chars, spot, side)) { return true }
+  if is_in_border(chars, spot) { return true }
   sideways.all(side => chars.at(spot.step(side)) is ' ' | '|' | '│')
     and not is_amid_text(chars, spot)
 }

@@ -1,7 +1,7 @@
 // Tells the marks at which lines meet from the same marks in labels.
 
 import ./glyphs { pointing }
-import ./marks { has_stroke, has_stroke_or_plus, is_clear, is_floor, is_indented, is_text }
+import ./marks { has_long_stroke, has_stroke, is_clear, is_floor, is_indented, is_text }
 import ./plane { Direction, Plane, Spot, sideways, upright }
 
 pub fn is_joint(chars: Plane<Char>, spot: Spot) -> Bool {
@@ -28,9 +28,7 @@ fn is_plus_a_joint(chars: Plane<Char>, spot: Spot) -> Bool {
 
   // It's something like "C++-style" or "x+-y", unless it's plainly a corner.
   upright.any(direction => has_stroke(chars, spot, direction))
-    and sideways.any(
-      side => has_stroke(chars, spot, side) and has_stroke_or_plus(chars, spot.step(side), side)
-    )
+    and sideways.any(side => has_long_stroke(chars, spot, side))
 }
 
 fn touches_label(chars: Plane<Char>, spot: Spot, side: Direction) -> Bool {

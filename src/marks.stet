@@ -37,6 +37,16 @@ pub fn has_stroke_or_plus(chars: Plane<Char>, spot: Spot, direction: Direction) 
   has_stroke(chars, spot, direction) or chars.at(spot.step(direction)) == '+'
 }
 
+// Whether the stroke on that side carries on, unlike the hyphen in a word.
+pub fn has_long_stroke(chars: Plane<Char>, spot: Spot, side: Direction) -> Bool {
+  has_stroke(chars, spot, side) and has_stroke_or_plus(chars, spot.step(side), side)
+}
+
+// Whether a horizontal line comes up to the spot from both sides.
+pub fn is_in_border(chars: Plane<Char>, spot: Spot) -> Bool {
+  sideways.all(side => has_long_stroke(chars, spot, side))
+}
+
 // Up to three hyphens are a dash in prose.
 pub const longest_dash = 3
 

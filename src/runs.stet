@@ -3,8 +3,8 @@
 import ./heads { head_at }
 import ./joints { is_joint }
 import ./marks {
-  has_later_in_row, has_stroke, has_stroke_or_plus, is_amid_text, is_clear, is_floor, is_indented,
-  is_minus_sign, is_text, is_wall, is_word, longest_dash,
+  has_later_in_row, has_stroke, has_stroke_or_plus, is_amid_text, is_clear, is_floor, is_in_border,
+  is_indented, is_minus_sign, is_text, is_wall, is_word, longest_dash,
 }
 import ./plane { Direction, Plane, Spot, sideways }
 
@@ -152,7 +152,9 @@ fn stands_on_floor(chars: Plane<Char>, run: Run, near: End, far: End) -> Bool {
   if not is_floor(chars, floor) { return false }
 
   // A single bar needs more than that, since "cat | grep" in a box has a floor too.
-  is_at_end = not sideways.all(side => has_stroke_or_plus(chars, floor, side))
+  is_at_end = not sideways.all(
+    side => has_stroke_or_plus(chars, floor, side) or is_in_border(chars, floor.step(side))
+  )
   heads_column =
     has_stroke(chars, floor, near.outward) and not is_floor(chars, far.spot.step(far.outward))
   run.length >= 2 or is_at_end or heads_column

@@ -85,3 +85,13 @@ test "a drawn arrowhead counts even if a label touches it" {
       ▼no  ¦   ▼no
     """)
 }
+
+test "a border doesn't end at an arrowhead that sits in it" {
+  expect_redrawn("""
+         ||      ¦      ││
+         ||      ¦      ││
+    +----v----+  ¦ ┌────▼┴───┐
+    |  a|b    |  ¦ │  a|b    │
+    +---------+  ¦ └─────────┘
+    """)
+}

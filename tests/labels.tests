@@ -42,6 +42,7 @@ const labels: List<Text> = [
   "v",
   "v1.0",
   "very vivid",
+  "us-v-them",
   "`--flag`",
   "'--'",
   "e\u{301}-mail",
