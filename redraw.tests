@@ -4,6 +4,7 @@ test "a repeated pattern is settled all at once" {
   text = each(
     "  |--\n -+- \n-|<-a\n".repeat(20),
     " || \n----\n".repeat(20),
+    "----- -+\n|-|+|-|-\n".repeat(20),
     "^ >v\n+-v+\n".repeat(20),
     "|    ".repeat(20) + "\n" + "`--  ".repeat(20),
   )

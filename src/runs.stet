@@ -152,10 +152,14 @@ fn stands_on_floor(chars: Plane<Char>, run: Run, near: End, far: End) -> Bool {
   if not is_floor(chars, floor) { return false }
 
   // A single bar needs more than that, since "cat | grep" in a box has a floor too.
-  is_at_end = not sideways.all(
-    side => has_stroke_or_plus(chars, floor, side) or is_in_border(chars, floor.step(side))
-  )
+  is_at_end = not sideways.all(side => carries_on(chars, floor, side))
   heads_column =
     has_stroke(chars, floor, near.outward) and not is_floor(chars, far.spot.step(far.outward))
   run.length >= 2 or is_at_end or heads_column
+}
+
+fn carries_on(chars: Plane<Char>, floor: Spot, side: Direction) -> Bool {
+  next = floor.step(side)
+  has_stroke_or_plus(chars, floor, side)
+    or (head_at(chars, next) is not none and is_in_border(chars, next))
 }
