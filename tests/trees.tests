@@ -64,3 +64,25 @@ test "a short line may bend at a slash" {
           |   ¦       │
     """)
 }
+
+test "a name isn't joined to the branches above and below it" {
+  expect_redrawn("""
+    .              ¦ .
+    |---.git       ¦ ├───.git
+    |   |---hooks  ¦ │   ├───hooks
+    |   `---info   ¦ │   └───info
+    |-- v          ¦ ├── v
+    |   |-- a      ¦ │   └── a
+    |-- +page      ¦ ├── +page
+    `-- a----b     ¦ └── a----b
+    """)
+}
+
+test "a branch that's named with a hyphen isn't a Markdown table's rule" {
+  expect_redrawn("""
+    *      ¦ *
+    |-- a  ¦ ├── a
+    |-- -  ¦ ├── -
+    `-- b  ¦ └── b
+    """)
+}
