@@ -1,0 +1,67 @@
+// Builds trees whose shape is known, and writes each one both ways without the package's help.
+
+import random
+import redraw { Redrawn, to_drawn }
+
+// `indent` is how far a child's mark is to the right of its parent's.
+data Style { mark: Text, last_mark: Text, hyphens: Int, gap: Text, indent: Int }
+
+const styles: List<Style> = [
+  Style { mark: "|", last_mark: "`", hyphens: 2, gap: " ", indent: 4 },
+  Style { mark: "|", last_mark: "|", hyphens: 2, gap: " ", indent: 4 },
+]
+
+const margins: List<Text> = ["", "    ", "\t", "// ", "# ", " * ", "-- ", "> ", "[INFO] "]
+
+const names: List<Text> = [
+  "app", "left-pad", "c++", "g++-12", "x+-y", "my--vg", "i--", "a - b", "a + b", "v", "V", "c++ v",
+  "2fa", "2*[getty]", ".git", "/usr", "@types/node", "日本",
+]
+
+data Row { typed: Text, drawn: Text }
+
+fn pick(edit rng: random.Rng, choices: [Text]) -> Text { choices[rng.below(choices.size)] }
+
+// Returns the rows of one to three branches, with up to `depth` more levels below them.
+fn branches(edit rng: random.Rng, style: Style, depth: Int) -> List<Row> {
+  var rows = List<Row>()
+  count = 1 + rng.below(3)
+  for index in 0..count {
+    is_last = index == count - 1
+    has_children = depth > 0 and rng.below(2) == 0
+    name = style.gap + pick(edit rng, names)
+    (mark, junction) = if is_last { (style.last_mark, "└") } else { (style.mark, "├") }
+    rows.push(Row {
+      typed: "{mark}{"-".repeat(style.hyphens)}{name}",
+      drawn: "{junction}{"─".repeat(style.hyphens)}{name}",
+    })
+
+    if not has_children { continue }
+    trunk = if is_last { " " } else { "|" }
+    rows.append(indented(branches(edit rng, style, depth - 1), trunk.pad_end(style.indent)))
+  }
+
+  rows
+}
+
+fn indented(rows: [Row], indent: Str) -> List<Row> {
+  rows.map(row => Row { typed: indent + row.typed, drawn: indent.replace("|", "│") + row.drawn })
+}
+
+fn expect_converts(rows: [Row]) {
+  typed = rows.map(row => row.typed).join("\n")
+  expected = Redrawn { text: rows.map(row => row.drawn).join("\n"), near_misses: [] }
+  expect to_drawn(typed) == expected
+  expect to_drawn(expected.text) == expected
+}
+
+test "every branch is drawn and hangs from its parent, and every name is kept" (seed: u32) {
+  set_time_limit(120s)
+  var rng = random.new(seed)
+  for style in styles {
+    root = pick(edit rng, names)
+    var rows: List<Row> = [Row { typed: root, drawn: root }]
+    rows.append(branches(edit rng, style, rng.below(5)))
+    expect_converts(indented(rows, pick(edit rng, margins)))
+  }
+}
