@@ -6,7 +6,7 @@
 
 ## Rules that always hold
 1. Nothing moves: every character keeps its row and its display column.
-2. My labels are left alone, with their hyphens, bars and plus signs.
+2. My labels, and the names in my trees, are left alone, with their hyphens, bars and plus signs.
 3. A junction has exactly the arms that connect to neighboring lines, apart from the top of a tree (see above).
 4. A letter changes only when it's the arrowhead at the end of a line.
 5. Redrawing a finished diagram changes nothing.
@@ -20,6 +20,8 @@
 - `.` `,` `'` `` ` `` `/` and `\` are square corners where a vertical line and a clear horizontal one meet at them. Diagonals and lines of `=`, `_` or `~` aren't converted.
 - A single bar amid a box's text is a label's, unless a plus sign marks it as a wall.
 - Four or more hyphens are a line even with no corner, so `// ------` is redrawn. They aren't if they're alone on their row, touch a quote, or touch a word on one side only.
+- A branch is a line from a trunk to a name, with or without an arrowhead. A line that resumes after its label and ends at a corner is a box's side instead.
+- A mark that starts a branch's name, as in `.git`, `+page` or `v`, is text, unless a plain vertical line makes it a corner or an arrowhead.
 - A drawn character changes only when a typed line joins it, and only if it's light and square.
 - A near miss is a vertical line that ends one column to the side of a plus sign or a drawn junction that lacks it, or a horizontal one that stops one space short. Each end is reported, so a misplaced wall gives two.
 - A line that leaves a box beside a complete corner isn't a near miss.

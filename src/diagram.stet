@@ -28,6 +28,8 @@ pub fn Diagram.piece(self, spot: Spot) -> Piece {
   if @is_traced.at(spot) { @pieces.at(spot) } else { :text }
 }
 
+pub fn Diagram.is_name(self, spot: Spot) -> Bool { @pieces.at(spot) is :name }
+
 pub fn Diagram.connections(self, spot: Spot) -> Arms {
   arms = Arms.toward(direction => @connects(spot, direction))
   Arms { ..arms, up: arms.up or (arms.right and not arms.left and @hangs_from_label(spot)) }
@@ -38,7 +40,7 @@ fn Diagram.hangs_from_label(self, spot: Spot) -> Bool {
   above = spot.step(:up)
   @chars.at(spot) is '|' | '`' | '\\' | '│' | '├' | '└'
     and is_text(@chars.at(above))
-    and @pieces.at(above) is :text
+    and @pieces.at(above).is_label()
 }
 
 pub fn Diagram.connects(self, spot: Spot, direction: Direction) -> Bool {
@@ -53,8 +55,10 @@ pub fn Diagram.connects(self, spot: Spot, direction: Direction) -> Bool {
 
   // A border carries on through an arrowhead that sits in it.
   if direction.axis == :horizontal {
-    if here is :head(_) and is_in_border(@chars, spot) { return there is not :text }
-    if there is :head(_) and is_in_border(@chars, spot.step(direction)) { return here is not :text }
+    if here is :head(_) and is_in_border(@chars, spot) { return not there.is_label() }
+    if there is :head(_) and is_in_border(@chars, spot.step(direction)) {
+      return not here.is_label()
+    }
   }
 
   (here.reaches(direction) and there.reaches(direction.opposite()))
@@ -104,7 +108,7 @@ fn Diagram.has_line(self, spot: Spot, direction: Direction) -> Bool {
 
 fn Diagram.is_certain(self, spot: Spot) -> Bool {
   match @pieces.at(spot) {
-    :text | :head(_) => false
+    :text | :name | :head(_) => false
     :stroke(stroke) => stroke.is_certain
     :joint => @connections(spot).turns()
     :drawn(_) => true

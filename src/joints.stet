@@ -66,7 +66,7 @@ fn is_elbow(chars: Plane<Char>, spot: Spot) -> Bool {
 }
 
 // True of the first backtick in `--flag`.
-fn opens_code_span(chars: Plane<Char>, spot: Spot) -> Bool {
+pub fn opens_code_span(chars: Plane<Char>, spot: Spot) -> Bool {
   if chars.at(spot) != '`' { return false }
   last = spot.step(:right, chars.count_while(spot.step(:right), :right, char => char != '`'))
   chars.at(last) != ' ' and chars.at(last.step(:right)) == '`'

@@ -35,7 +35,18 @@ fn is_delimiter_row(line: [Char]) -> Bool {
   // The table may be in a comment or a quotation.
   start = line.find_where(char => char is not ' ' | '/' | '!' | '#' | '*' | '>') else return false
   cells = line[start..]
+
+  // "|-- -" is a branch whose name is a hyphen.
+  if cells[0] == '|' and has_gap_between_hyphens(cells) { return false }
   cells.has('|') and cells.has('-') and cells.all(char => char is '|' | '-' | ':' | ' ')
+}
+
+fn has_gap_between_hyphens(line: [Char]) -> Bool {
+  for column in 2..line.size {
+    if line[column - 2..=column] == ['-', ' ', '-'] { return true }
+  }
+
+  false
 }
 
 fn has_two_hyphens(line: [Char]) -> Bool {

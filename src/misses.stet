@@ -51,5 +51,6 @@ fn lacks_vertical_line(diagram: Diagram, corner: Spot, direction: Direction) -> 
 
 fn is_on_vertical_line(diagram: Diagram, corner: Spot) -> Bool {
   is_corner_mark(diagram.chars.at(corner))
+    and not diagram.is_name(corner)
     and upright.any(direction => has_stroke(diagram.chars, corner, direction))
 }

@@ -6,17 +6,20 @@ import ./joints { is_joint }
 import ./markup { find_markup }
 import ./plane { Axis, Direction, Plane, Spot, filled_like }
 import ./runs { Run, Verdict, judge_bars, judge_hyphens }
+import ./trees { place_trees }
 
 // A hyphen or a bar. One that's certain is drawn even if it connects to nothing.
 pub data Stroke { axis: Axis, is_certain: Bool }
 
-// `text` is a blank, or part of a label.
-pub type Piece = text | stroke(Stroke) | joint | head(Direction) | drawn(Arms)
+// `text` is a blank, or part of a label. So is `name`, which follows a branch.
+pub type Piece = text | name | stroke(Stroke) | joint | head(Direction) | drawn(Arms)
+
+pub fn Piece.is_label(self) -> Bool { self is :text | :name }
 
 // Whether a line could leave the piece on that side.
 pub fn Piece.reaches(self, direction: Direction) -> Bool {
   match self {
-    :text => false
+    :text | :name => false
     :stroke(stroke) => stroke.axis == direction.axis
     :joint => true
     :head(heading) => heading.axis == direction.axis
@@ -40,6 +43,7 @@ pub fn find_pieces(chars: Plane<Char>) -> Plane<Piece> {
     }
   })
 
+  place_trees(chars, edit pieces)
   for spot in find_markup(chars) { pieces.set(spot, :text) }
   pieces
 }

@@ -1,0 +1,154 @@
+// Finds the lines that lead from a mark to a name, as a tree's branches do.
+
+import ./glyphs { arms_of, pointing }
+import ./heads { head_at }
+import ./joints { is_joint, opens_code_span }
+import ./marks { has_stroke, is_corner_mark, is_flat, is_text, is_wall, is_word, longest_dash }
+import ./plane { Direction, Plane, Spot }
+
+// `length` counts the hyphens after the mark. Whether it's in a tree depends on its trunk.
+pub data Branch { mark: Spot, length: Int, name: Spot }
+
+// Each is found by its mark.
+pub type Branches = Map<Spot, Branch>
+
+// Returns them in reverse reading order, since a branch may lead on to a later one.
+pub fn find_branches(chars: Plane<Char>) -> Branches {
+  var branches = Branches()
+  for row, line in reverse chars.rows {
+    for column in reverse 0..line.size {
+      mark = Spot { row, column }
+      if starts_line(chars, mark) and branch_at(chars, branches, mark) is some(branch) {
+        branches[mark] = branch
+      }
+    }
+  }
+
+  branches
+}
+
+// Returns how many columns the name takes up, stopping before anything that could be a line.
+pub fn Branch.name_length(self, chars: Plane<Char>) -> Int {
+  var length = 0, hyphens = 0
+  loop {
+    spot = @name.step(:right, length)
+    char = chars.at(spot)
+    is_junction = char == '+' and length > 0 and (hyphens > 0 or is_joint(chars, spot))
+    is_drawn = not arms_of(char).is_empty() or (char > '~' and pointing(char) is not none)
+    if char is '|' | '<' | '>' | '[' | '(' or is_junction or is_drawn { return length - hyphens }
+
+    if char == ' ' {
+      if hyphens > longest_dash { return length - hyphens }
+      next = spot.step(:right)
+      if not is_word(chars.at(next)) or not starts_name(chars, next) { return length }
+    }
+
+    length += 1
+    hyphens = if char == '-' { hyphens + 1 } else { 0 }
+  }
+}
+
+// Whether a line comes into the mark from the left, as in "init-+-cron".
+fn is_fork(chars: Plane<Char>, mark: Spot) -> Bool { is_flat(chars.at(mark.step(:left))) }
+
+// Whether it has nothing just before it but indentation, other trunks or a comment's marks.
+fn is_after_margin(chars: Plane<Char>, mark: Spot) -> Bool {
+  is_spaced = chars.at(mark.step(:left)) == ' '
+  before = chars.at(mark.step(:left, 2))
+  if is_spaced and (before == ' ' or is_wall(before)) { return true }
+  if is_word(chars.at(mark.step(:left))) { return false }
+
+  // A comment that starts with a word, or has no space after it, is known by the row above.
+  for distance in 1..=mark.column {
+    spot = mark.step(:left, distance)
+    char = chars.at(spot)
+    is_repeated = char == chars.at(spot.step(:up)) and char is not '"' | '\''
+    if is_trunk_mark(char) or not (is_repeated or (is_spaced and not is_word(char))) {
+      return false
+    }
+  }
+
+  true
+}
+
+// These start a tree's last branch.
+fn is_elbow_mark(char: Char) -> Bool { char is '`' | '\\' }
+
+fn is_trunk_mark(char: Char) -> Bool { char == '+' or is_elbow_mark(char) or is_wall(char) }
+
+fn starts_line(chars: Plane<Char>, mark: Spot) -> Bool {
+  if not is_trunk_mark(chars.at(mark)) or not is_flat(chars.at(mark.step(:right))) { return false }
+  before = chars.at(mark.step(:left))
+  if is_flat(before) or is_wall(before) { return not is_elbow_mark(chars.at(mark)) }
+  before == ' ' or is_after_margin(chars, mark)
+}
+
+fn branch_at(chars: Plane<Char>, later: Branches, mark: Spot) -> Branch? {
+  length = chars.count_while(mark.step(:right), :right, is_flat)
+  end = mark.step(:right, length + 1)
+  if onward_branch(chars, later, end) is some(onward) {
+    return Branch { mark, length, name: onward.name }
+  }
+
+  // The line may end in an arrowhead, or turn down to its children as in "+-+ name".
+  turns_down = is_corner_mark(chars.at(end))
+    and (chars.at(end) != '+' or chars.at(end.step(:right)) == ' ')
+    and later.has(end.step(:down))
+  gap = if turns_down or head_at(chars, end) == :right { end.step(:right) } else { end }
+  name = gap.step(:right, chars.count_while(gap, :right, char => char == ' '))
+  if opens_code_span(chars, mark) or not starts_name(chars, name) or is_title(chars, later, name) {
+    return none
+  }
+
+  Branch { mark, length, name }
+}
+
+// With a wall above it, the place where a line carries on is the bottom of a box.
+fn onward_branch(chars: Plane<Char>, later: Branches, spot: Spot) -> Branch? {
+  if has_stroke(chars, spot, :up) { none } else { later.get(spot) }
+}
+
+// A name may start with a mark, as ".git" and "+page" do, unless that's a corner or an arrowhead.
+fn starts_name(chars: Plane<Char>, spot: Spot) -> Bool {
+  (char, next) = (chars.at(spot), chars.at(spot.step(:right)))
+  if char is ' ' | '|' or not arms_of(char).is_empty() { return false }
+
+  touches_line = is_flat(chars.at(spot.step(:left)))
+  if touches_line and not is_text(next) and (char is '.' | '\'' or is_joint(chars, spot)) {
+    return false
+  }
+
+  if char == '+' {
+    is_on_line = has_bare_wall(chars, spot, :up) or has_bare_wall(chars, spot, :down)
+    return not has_stroke(chars, spot, :right)
+      and not (is_on_line and (touches_line or not is_text(next)))
+  }
+
+  if head_at(chars, spot) is some(heading) and heading.axis == :vertical {
+    return not has_bare_wall(chars, spot, heading.opposite())
+  }
+
+  not (is_joint(chars, spot) and has_bare_wall(chars, spot, :up))
+}
+
+// Whether a vertical line comes to the spot, and not just the mark of a neighboring branch.
+fn has_bare_wall(chars: Plane<Char>, spot: Spot, direction: Direction) -> Bool {
+  has_stroke(chars, spot, direction) and not is_flat(chars.at(spot.step(direction).step(:right)))
+}
+
+// Whether the line resumes after the name and ends at a corner, as in "+-- Title --+".
+fn is_title(chars: Plane<Char>, later: Branches, name: Spot) -> Bool {
+  for column in name.column + 1..chars.rows[name.row].size {
+    spot = Spot { row: name.row, column }
+    char = chars.at(spot)
+
+    // With no wall to meet, as in "\---v---/", these marks aren't joints.
+    closes_brace =
+      char is '/' | '\'' and is_fork(chars, spot) and chars.at(spot.step(:right)) == ' '
+    if is_wall(char) or closes_brace or starts_line(chars, spot) or is_joint(chars, spot) {
+      return is_fork(chars, spot) and onward_branch(chars, later, spot) is none
+    }
+  }
+
+  false
+}
