@@ -30,10 +30,10 @@ test "a trunk stops at its last branch" {
     """)
 }
 
-test "a plus sign reaches up only to a line" {
+test "a plus sign reaches up to a name or a line" {
   expect_redrawn("""
     root    root   ¦ root    root
-    +-- a   |      ¦ ┌── a   │
+    +-- a   |      ¦ ├── a   │
     +-- b   +-- c  ¦ └── b   └── c
     """)
 }
@@ -85,4 +85,59 @@ test "a branch that's named with a hyphen isn't a Markdown table's rule" {
     |-- -  ¦ ├── -
     `-- b  ¦ └── b
     """)
+}
+
+test "a first branch that's typed with a plus sign reaches up to its parent" {
+  expect_redrawn("""
+    app            ¦ app
+    +- junit       ¦ ├─ junit
+    |  +- core     ¦ │  ├─ core
+    |  \\- mock-it ¦ │  └─ mock-it
+    \\- log        ¦ └─ log
+    """)
+  expect_redrawn("""
+    // app       ¦ // app
+    // +-- only  ¦ // └── only
+    """)
+}
+
+test "a box's corner doesn't reach up, and nor does a trunk that ends in a bar" {
+  expect_redrawn("""
+    Parts          ¦ Parts
+    +-- Title --+  ¦ ┌── Title ──┐
+    |-id: int   |  ¦ │-id: int   │
+    +-----------+  ¦ └───────────┘
+                   ¦
+    Fields         ¦ Fields
+    +---- minute   ¦ ┌──── minute
+    | +-- hour     ¦ │ ┌── hour
+    | |            ¦ │ │
+    5 4            ¦ 5 4
+    """)
+}
+
+test "a first branch that's typed with a bar keeps its arm if the trunk overhangs" {
+  expect_redrawn("""
+    app        ¦ app
+    |-- src    ¦ ├── src
+    |-- docs   ¦ ├── docs
+    |   |-- a  ¦ │   └── a
+    """)
+}
+
+test "a branch may end in an arrowhead, or lead on to another" {
+  expect_redrawn("""
+    app      app       ¦ app      app
+    +--> a   +--+-- a  ¦ ├──► a   ├──┬── a
+    +--> b   |  +-- b  ¦ └──► b   │  └── b
+             +-- c     ¦          └── c
+    """)
+}
+
+test "a sum under other text isn't an only child" {
+  expect_unchanged(each("within\n+- 0.5%", "the mean\nx +- y", "\\.    46\n\\-    45"))
+}
+
+test "a tree that's already drawn isn't given an arm" {
+  expect_unchanged(each("app\n┌── a\n└── b", "app\n╶── a", "app\n│── a\n│── b"))
 }
