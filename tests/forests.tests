@@ -9,14 +9,24 @@ data Style { mark: Text, last_mark: Text, hyphens: Int, gap: Text, indent: Int }
 const styles: List<Style> = [
   Style { mark: "|", last_mark: "`", hyphens: 2, gap: " ", indent: 4 },
   Style { mark: "|", last_mark: "|", hyphens: 2, gap: " ", indent: 4 },
+  Style { mark: "+", last_mark: "`", hyphens: 2, gap: " ", indent: 4 },
+  Style { mark: "+", last_mark: "+", hyphens: 2, gap: " ", indent: 4 },
+  Style { mark: "+", last_mark: "\\", hyphens: 1, gap: " ", indent: 3 },
+  Style { mark: "+", last_mark: "+", hyphens: 1, gap: " ", indent: 3 },
+  Style { mark: "+", last_mark: "\\", hyphens: 3, gap: " ", indent: 5 },
 ]
 
-const margins: List<Text> = ["", "    ", "\t", "// ", "# ", " * ", "-- ", "> ", "[INFO] "]
+const margins: List<Text> = [
+  "", "    ", "\t", "// ", "# ", " * ", "-- ", "> ", "[INFO] ", "//", "REM ",
+]
 
 const names: List<Text> = [
   "app", "left-pad", "c++", "g++-12", "x+-y", "my--vg", "i--", "a - b", "a + b", "v", "V", "c++ v",
   "2fa", "2*[getty]", ".git", "/usr", "@types/node", "日本",
 ]
+
+// Without a gap, these couldn't be told from the branch or from a quotation.
+const spaced_names: List<Text> = ["-v", "--flag", "+page", "+", "-", "+-5", "..", "bob's"]
 
 data Row { typed: Text, drawn: Text }
 
@@ -29,7 +39,7 @@ fn branches(edit rng: random.Rng, style: Style, depth: Int) -> List<Row> {
   for index in 0..count {
     is_last = index == count - 1
     has_children = depth > 0 and rng.below(2) == 0
-    name = style.gap + pick(edit rng, names)
+    name = style.gap + pick(edit rng, if style.gap == "" { names } else { names + spaced_names })
     (mark, junction) = if is_last { (style.last_mark, "└") } else { (style.mark, "├") }
     rows.push(Row {
       typed: "{mark}{"-".repeat(style.hyphens)}{name}",
@@ -59,9 +69,31 @@ test "every branch is drawn and hangs from its parent, and every name is kept" (
   set_time_limit(120s)
   var rng = random.new(seed)
   for style in styles {
-    root = pick(edit rng, names)
+    root = pick(edit rng, names + [".", "--flag"])
     var rows: List<Row> = [Row { typed: root, drawn: root }]
     rows.append(branches(edit rng, style, rng.below(5)))
     expect_converts(indented(rows, pick(edit rng, margins)))
   }
+}
+
+test "a caption makes no difference to a figure that isn't a tree" {
+  figure = each(
+    "#-----#\n| a-b |\n#-----#",
+    "#-- Title --#\n|-id: int   |\n#-- foot ---#",
+    "#-Title-+\n|-id    |\n`-------'",
+    "#-- a --+-- b --+\n|       |       |\n#-- c --+-- d --+ note",
+    "#---+ note\n|   |\n#---+ note",
+    "#---+--> a\n|   |\n#---+--> b",
+    "#-- Title --+\n|           |\n+-----------+\n|\n`-- a",
+    "#---- +\n|     |\n#---- +",
+    "#-- Title --#",
+    "#-- Title\n| text\n#--------",
+    "#---- minute\n| #-- hour\n| |\n5 4",
+    "#-- a\n#-- b\n|",
+    "#-- a\n#-- b\n|\nv",
+    "#-- a\nv",
+  ).replace("#", each("+", "|"))
+  margin = each("", "// ")
+  text = margin + figure.replace("\n", "\n{margin}")
+  expect to_drawn("{margin}Caption\n{text}").text == "{margin}Caption\n{to_drawn(text).text}"
 }
