@@ -1,16 +1,17 @@
 # Notes
 
 ## Open questions
-- Should a tree's first branch reach up to the name above it? SPEC.md gives a junction exactly the arms that connect to lines, and a name isn't a line. So `+-- a` right under a name becomes `┌── a`, or `╶── a` if it's the only branch. But `|--`, `` `-- `` and `\--` were typed with an upward stroke, and they keep it.
-- Are Markdown tables and underlined headings diagrams? They're taken not to be, since redrawing them would break the document.
+- Should a trunk that's left running beside its last branch's children count as ending in a bar? Listings that use `|--` for every branch often end with a row such as `|   |-- a`. The rule is that a trunk that ends in a bar doesn't reach up, but that would cut these off from their root. So if the first branch is typed with a bar, and the trunk stops beside a deeper branch, it keeps its arm. With a plus sign it doesn't get one.
 
 ## Rules that always hold
 1. Nothing moves: every character keeps its row and its display column.
 2. My labels, and the names in my trees, are left alone, with their hyphens, bars and plus signs.
-3. A junction has exactly the arms that connect to neighboring lines, apart from the top of a tree (see above).
+3. A junction has exactly the arms that connect to neighboring lines, apart from a tree's first branch, which also reaches up to the name directly above it, whichever mark it was typed with. A box's corner doesn't, and nor does a trunk that ends in a bar or an arrowhead.
 4. A letter changes only when it's the arrowhead at the end of a line.
-5. Redrawing a finished diagram changes nothing.
+5. Redrawing a finished diagram changes nothing, and a tree that's already drawn stays as it is.
 6. A line that misses its corner by one column is pointed out, and never joined by a guess.
+7. In a tree, at any depth, indented or in a comment, every branch is drawn and hangs from its parent, and there's no near miss.
+8. Markdown tables and underlined headings aren't diagrams, and stay as they are.
 
 ## Other rules
 - A line that ends against the side of another is joined to it, even with no plus sign. An arrow's tip joins only a corner mark.
@@ -22,6 +23,7 @@
 - Four or more hyphens are a line even with no corner, so `// ------` is redrawn. They aren't if they're alone on their row, touch a quote, or touch a word on one side only.
 - A branch is a line from a trunk to a name, with or without an arrowhead. A line that resumes after its label and ends at a corner is a box's side instead.
 - A mark that starts a branch's name, as in `.git`, `+page` or `v`, is text, unless a plain vertical line makes it a corner or an arrowhead.
+- An only child has to follow indentation, a trunk or a comment's marks. `+-` before a number, as in `+- 5`, isn't one.
 - A drawn character changes only when a typed line joins it, and only if it's light and square.
 - A near miss is a vertical line that ends one column to the side of a plus sign or a drawn junction that lacks it, or a horizontal one that stops one space short. Each end is reported, so a misplaced wall gives two.
 - A line that leaves a box beside a complete corner isn't a near miss.

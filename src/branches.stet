@@ -27,6 +27,14 @@ pub fn find_branches(chars: Plane<Char>) -> Branches {
   branches
 }
 
+// Whether the name touches the hyphens.
+pub fn Branch.is_tight(self) -> Bool { @name == @mark.step(:right, @length + 1) }
+
+// True of "|-v".
+pub fn Branch.looks_like_option(self, chars: Plane<Char>) -> Bool {
+  @length == 1 and @is_tight() and chars.at(@mark.step(:right)) == '-'
+}
+
 // Returns how many columns the name takes up, stopping before anything that could be a line.
 pub fn Branch.name_length(self, chars: Plane<Char>) -> Int {
   var length = 0, hyphens = 0
@@ -49,10 +57,10 @@ pub fn Branch.name_length(self, chars: Plane<Char>) -> Int {
 }
 
 // Whether a line comes into the mark from the left, as in "init-+-cron".
-fn is_fork(chars: Plane<Char>, mark: Spot) -> Bool { is_flat(chars.at(mark.step(:left))) }
+pub fn is_fork(chars: Plane<Char>, mark: Spot) -> Bool { is_flat(chars.at(mark.step(:left))) }
 
 // Whether it has nothing just before it but indentation, other trunks or a comment's marks.
-fn is_after_margin(chars: Plane<Char>, mark: Spot) -> Bool {
+pub fn is_after_margin(chars: Plane<Char>, mark: Spot) -> Bool {
   is_spaced = chars.at(mark.step(:left)) == ' '
   before = chars.at(mark.step(:left, 2))
   if is_spaced and (before == ' ' or is_wall(before)) { return true }
@@ -72,7 +80,7 @@ fn is_after_margin(chars: Plane<Char>, mark: Spot) -> Bool {
 }
 
 // These start a tree's last branch.
-fn is_elbow_mark(char: Char) -> Bool { char is '`' | '\\' }
+pub fn is_elbow_mark(char: Char) -> Bool { char is '`' | '\\' }
 
 fn is_trunk_mark(char: Char) -> Bool { char == '+' or is_elbow_mark(char) or is_wall(char) }
 

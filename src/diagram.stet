@@ -28,17 +28,18 @@ pub fn Diagram.piece(self, spot: Spot) -> Piece {
   if @is_traced.at(spot) { @pieces.at(spot) } else { :text }
 }
 
-pub fn Diagram.is_name(self, spot: Spot) -> Bool { @pieces.at(spot) is :name }
+pub fn Diagram.is_name(self, spot: Spot) -> Bool { @pieces.at(spot) is :name | :parent }
 
 pub fn Diagram.connections(self, spot: Spot) -> Arms {
   arms = Arms.toward(direction => @connects(spot, direction))
   Arms { ..arms, up: arms.up or (arms.right and not arms.left and @hangs_from_label(spot)) }
 }
 
-// A tree's trunk starts at its parent's name. These marks show that by their shape, unlike a plus.
+// A tree's trunk starts at its parent's name. Some marks show that by their shape alone.
 fn Diagram.hangs_from_label(self, spot: Spot) -> Bool {
   above = spot.step(:up)
-  @chars.at(spot) is '|' | '`' | '\\' | '│' | '├' | '└'
+  if @pieces.at(above) is :parent { return true }
+  @chars.at(spot) is '`' | '\\' | '├' | '└'
     and is_text(@chars.at(above))
     and @pieces.at(above).is_label()
 }
@@ -108,7 +109,7 @@ fn Diagram.has_line(self, spot: Spot, direction: Direction) -> Bool {
 
 fn Diagram.is_certain(self, spot: Spot) -> Bool {
   match @pieces.at(spot) {
-    :text | :name | :head(_) => false
+    :text | :name | :parent | :head(_) => false
     :stroke(stroke) => stroke.is_certain
     :joint => @connections(spot).turns()
     :drawn(_) => true

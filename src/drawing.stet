@@ -7,7 +7,7 @@ import ./plane { Direction, Spot }
 pub fn drawn_char(diagram: Diagram, missed_corners: Set<Spot>, spot: Spot) -> Char {
   char = diagram.chars.at(spot)
   match diagram.piece(spot) {
-    :text | :name => char
+    :text | :name | :parent => char
     :head(direction) => if char <= '~' { drawn_head(direction) } else { char }
     :joint => {
       // A corner that was missed would turn into a straight line, so it waits to be mended.

@@ -11,15 +11,16 @@ import ./trees { place_trees }
 // A hyphen or a bar. One that's certain is drawn even if it connects to nothing.
 pub data Stroke { axis: Axis, is_certain: Bool }
 
-// `text` is a blank, or part of a label. So is `name`, which follows a branch.
-pub type Piece = text | name | stroke(Stroke) | joint | head(Direction) | drawn(Arms)
+// `text` is a blank, or part of a label. So are `name`, which follows a branch, and `parent`, which
+// a tree's first branch reaches up to.
+pub type Piece = text | name | parent | stroke(Stroke) | joint | head(Direction) | drawn(Arms)
 
-pub fn Piece.is_label(self) -> Bool { self is :text | :name }
+pub fn Piece.is_label(self) -> Bool { self is :text | :name | :parent }
 
 // Whether a line could leave the piece on that side.
 pub fn Piece.reaches(self, direction: Direction) -> Bool {
   match self {
-    :text | :name => false
+    :text | :name | :parent => false
     :stroke(stroke) => stroke.axis == direction.axis
     :joint => true
     :head(heading) => heading.axis == direction.axis
@@ -44,7 +45,10 @@ pub fn find_pieces(chars: Plane<Char>) -> Plane<Piece> {
   })
 
   place_trees(chars, edit pieces)
-  for spot in find_markup(chars) { pieces.set(spot, :text) }
+  for spot in find_markup(chars) {
+    if pieces.at(spot) is not :parent { pieces.set(spot, :text) }
+  }
+
   pieces
 }
 

@@ -1,12 +1,24 @@
-// Settles the marks in a tree that are doubtful on their own.
+// Finds the trunks that end in a branch, and settles the marks that are doubtful on their own.
 
-import ./branches { Branch, find_branches }
-import ./pieces { Piece }
-import ./plane { Plane }
+import ./branches { Branch, Branches, find_branches, is_after_margin, is_elbow_mark, is_fork }
+import ./glyphs { arms_of }
+import ./marks { has_stroke, is_floor, is_text, is_word }
+import ./pieces { Piece, Stroke }
+import ./plane { Direction, Plane, Spot, sideways }
+
+// A vertical line, and the branches on it from the top down.
+data Trunk { top: Spot, bottom: Spot, branches: List<Branch> }
 
 pub fn place_trees(chars: Plane<Char>, edit pieces: Plane<Piece>) {
   branches = find_branches(chars)
   for _, branch in branches { place_name(chars, edit pieces, branch) }
+
+  overhangs = find_overhangs(chars, branches)
+  for mark in reverse branches.keys() {
+    trunk = Trunk.starting_at(chars, pieces, branches, mark) else continue
+    is_overhanging = chars.at(trunk.top) == '|' and overhangs.has(trunk.bottom)
+    if trunk.ends_in_branch(chars) or is_overhanging { place_trunk(chars, edit pieces, trunk) }
+  }
 }
 
 // A name is text, even where the branches above and below make it look like part of a line.
@@ -15,4 +27,146 @@ fn place_name(chars: Plane<Char>, edit pieces: Plane<Piece>, branch: Branch) {
   for distance in 0..branch.name_length(chars) {
     pieces.set(branch.name.step(:right, distance), :name)
   }
+}
+
+// Returns the bars at which a trunk stops beside a deeper branch, like the first in "|   `-- name".
+// People who type every branch as "|--" often run the trunk on beside the last one's children.
+fn find_overhangs(chars: Plane<Char>, branches: Branches) -> Set<Spot> {
+  var bars = Set<Spot>()
+  for mark, _ in branches {
+    for distance in 1..=chars.count_while(mark.step(:left), :left, char => char is ' ' | '|') {
+      spot = mark.step(:left, distance)
+      if chars.at(spot) == '|' and chars.at(spot.step(:down)) != '|' { bars.add(spot) }
+    }
+  }
+
+  bars
+}
+
+// Returns the trunk whose first branch is at the mark, or none if that has an earlier one.
+fn Trunk.starting_at(
+  chars: Plane<Char>,
+  pieces: Plane<Piece>,
+  branches: Branches,
+  mark: Spot,
+) -> Trunk? {
+  if pieces.at(mark) is :name | :parent { return none }
+  var top = mark, bottom = mark
+  while goes_down(chars, pieces, branches, top.step(:up)) {
+    top = top.step(:up)
+    if branches.has(top) { return none }
+  }
+
+  while goes_down(chars, pieces, branches, bottom) { bottom = bottom.step(:down) }
+
+  var trunk = Trunk { top, bottom, branches: [] }
+  for row in mark.row..=bottom.row {
+    branch = branches.get(Spot { row, column: mark.column }) else continue
+    if not branch.looks_like_option(chars) { trunk.branches.push(branch) }
+  }
+
+  trunk
+}
+
+// Whether a trunk passes from the spot to the one below it.
+fn goes_down(chars: Plane<Char>, pieces: Plane<Piece>, branches: Branches, spot: Spot) -> Bool {
+  could_reach(chars, pieces, branches, spot, :down)
+    and could_reach(chars, pieces, branches, spot.step(:down), :up)
+}
+
+// Unlike `Piece.reaches`, this counts the mark of a branch that was taken for text.
+fn could_reach(
+  chars: Plane<Char>,
+  pieces: Plane<Piece>,
+  branches: Branches,
+  spot: Spot,
+  direction: Direction,
+) -> Bool {
+  piece = pieces.at(spot)
+  piece.reaches(direction)
+    or (piece is :text and is_doubtful(chars.at(spot)) and branches.has(spot))
+}
+
+// These marks are taken for text unless something shows that they're in a diagram.
+fn is_doubtful(char: Char) -> Bool { char == '+' or is_elbow_mark(char) }
+
+fn Trunk.ends_in_branch(self, chars: Plane<Char>) -> Bool {
+  last = @branches.last() else return false
+  last.mark == @bottom and (@top != @bottom or can_stand_alone(chars, last))
+}
+
+// With no trunk to vouch for it, a branch mustn't be a sum.
+fn can_stand_alone(chars: Plane<Char>, branch: Branch) -> Bool {
+  if not is_doubtful(chars.at(branch.mark)) { return true }
+  if branch.is_tight() or not is_after_margin(chars, branch.mark) { return false }
+
+  // One hyphen could also be a tolerance such as "+- 5", or an entry in a table of escapes.
+  if branch.length > 1 { return true }
+  is_tolerance = chars.at(branch.mark) == '+'
+    and chars.at(branch.name).is_digit()
+    and not has_in_word(chars, branch.name, char => is_word(char) and not char.is_digit())
+  not is_tolerance and chars.at(branch.name.step(:left, 2)) != ' '
+}
+
+fn has_in_word(chars: Plane<Char>, start: Spot, matches: fn(Char) -> Bool) -> Bool {
+  skipped = chars.count_while(start, :right, char => char != ' ' and not matches(char))
+  matches(chars.at(start.step(:right, skipped)))
+}
+
+fn place_trunk(chars: Plane<Char>, edit pieces: Plane<Piece>, trunk: Trunk) {
+  has_parent = join_parent(chars, edit pieces, trunk)
+
+  // Bars also frame text, so their hyphens are left to be judged one by one.
+  if not has_parent or chars.at(trunk.bottom) == '|' { return }
+  for branch in trunk.branches {
+    place_hyphens(chars, edit pieces, branch)
+    if is_doubtful(chars.at(branch.mark)) { pieces.set(branch.mark, :joint) }
+  }
+}
+
+fn place_hyphens(chars: Plane<Char>, edit pieces: Plane<Piece>, branch: Branch) {
+  for distance in 1..=branch.length {
+    spot = branch.mark.step(:right, distance)
+    if chars.at(spot) == '-' {
+      pieces.set(spot, :stroke(Stroke { axis: :horizontal, is_certain: true }))
+    }
+  }
+}
+
+// Hangs the trunk from the name above it. Returns false if there's none.
+fn join_parent(chars: Plane<Char>, edit pieces: Plane<Piece>, trunk: Trunk) -> Bool {
+  (top, above) = (chars.at(trunk.top), trunk.top.step(:up))
+  is_typed = top == '|' or is_doubtful(top)
+  if not is_typed and not arms_of(top).up { return false }
+
+  // If a line comes into the trunk from the left, that's where its parent is.
+  if trunk.branches.any(branch => is_fork(chars, branch.mark)) { return false }
+
+  starts_with_branch = trunk.branches.first()?.mark == trunk.top
+  if starts_with_branch and is_name(chars, pieces, above) {
+    pieces.set(above, :parent)
+    return true
+  }
+
+  false
+}
+
+fn is_name(chars: Plane<Char>, pieces: Plane<Piece>, spot: Spot) -> Bool {
+  match pieces.at(spot) {
+    :name => chars.at(spot) != ' '
+    // A plus sign under a line will turn out to be a joint.
+    :text => chars.at(spot) != ' ' and not (chars.at(spot) == '+' and has_stroke(chars, spot, :up))
+    :stroke(stroke) => chars.at(spot) == '-' and not stroke.is_certain and is_in_word(chars, spot)
+    else => false
+  }
+}
+
+// True of the hyphens in "my--app" and "--flag".
+fn is_in_word(chars: Plane<Char>, hyphen: Spot) -> Bool {
+  if is_floor(chars, hyphen) { return false }
+  ends = sideways.map(side => {
+    chars.at(hyphen.step(side, chars.count_while(hyphen, side, char => char == '-')))
+  })
+
+  ends.any(is_text) and ends.all(end => end == ' ' or is_text(end))
 }

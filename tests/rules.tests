@@ -89,8 +89,19 @@ fn has_exact_arms(after: Map<(Int, Int), Text>, row: Int, column: Int) -> Bool {
 
     // A corner that was missed stays a plus sign, which doesn't show its arms.
     neighbor == "+"
+      or (side.rows == -1 and is_first_branch(after, row, column))
       or side.with_arm.contains(cell(after, row, column)) == side.meeting.contains(neighbor)
   })
+}
+
+// Whether it's under something visible, and starts a trunk that ends in a branch.
+fn is_first_branch(after: Map<(Int, Int), Text>, row: Int, column: Int) -> Bool {
+  above = cell(after, row - 1, column)
+  if above == " " or sides.any(side => side.with_arm.contains(above)) { return false }
+
+  var bottom = row
+  while cell(after, bottom, column) is "├" | "│" { bottom += 1 }
+  cell(after, row, column) is "├" | "└" and cell(after, bottom, column) == "└"
 }
 
 test "the rules hold on every small grid" {
