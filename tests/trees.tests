@@ -141,3 +141,24 @@ test "a sum under other text isn't an only child" {
 test "a tree that's already drawn isn't given an arm" {
   expect_unchanged(each("app\n┌── a\n└── b", "app\n╶── a", "app\n│── a\n│── b"))
 }
+
+test "an only child needs no space before its name" {
+  expect_redrawn("""
+    project        ¦ project
+    +---src        ¦ ├───src
+    |   \\---main  ¦ │   └───main
+    \\---docs      ¦ └───docs
+        \\---old   ¦     └───old
+    """)
+}
+
+test "a quotation, a string or a picture under other text isn't an only child" {
+  expect_unchanged(
+    each(
+      "pass\n`--all' to it",
+      "// a test key\nkey = `-----BEGIN",
+      "the first half\n\\---v---/",
+      " .--.\n `--.__",
+    )
+  )
+}
