@@ -14,6 +14,9 @@ const styles: List<Style> = [
   Style { mark: "+", last_mark: "\\", hyphens: 1, gap: " ", indent: 3 },
   Style { mark: "+", last_mark: "+", hyphens: 1, gap: " ", indent: 3 },
   Style { mark: "+", last_mark: "\\", hyphens: 3, gap: " ", indent: 5 },
+  Style { mark: "+", last_mark: "\\", hyphens: 3, gap: "", indent: 4 },
+  Style { mark: "+", last_mark: "+", hyphens: 3, gap: "", indent: 4 },
+  Style { mark: "|", last_mark: "`", hyphens: 2, gap: "", indent: 3 },
 ]
 
 const margins: List<Text> = [
