@@ -71,3 +71,14 @@ pub fn opens_code_span(chars: Plane<Char>, spot: Spot) -> Bool {
   last = spot.step(:right, chars.count_while(spot.step(:right), :right, char => char != '`'))
   chars.at(last) != ' ' and chars.at(last.step(:right)) == '`'
 }
+
+// True of a backtick that's closed on its row, as in `-v` and `-q'.
+pub fn opens_quotation(chars: Plane<Char>, spot: Spot) -> Bool {
+  if chars.at(spot) != '`' { return false }
+  length = chars.count_while(spot.step(:right), :right, char => char is not '`' | '\'')
+  end = spot.step(:right, length + 1)
+
+  // A later backtick may start a branch of the tree alongside.
+  starts_branch = chars.at(end.step(:left)) == ' ' and chars.at(end.step(:right)) == '-'
+  chars.at(end) == '\'' or (chars.at(end) == '`' and not starts_branch)
+}

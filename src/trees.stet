@@ -2,6 +2,7 @@
 
 import ./branches { Branch, Branches, find_branches, is_after_margin, is_elbow_mark, is_fork }
 import ./glyphs { arms_of }
+import ./joints { opens_quotation }
 import ./marks { has_stroke, is_floor, is_text, is_word }
 import ./pieces { Piece, Stroke }
 import ./plane { Direction, Plane, Spot, sideways }
@@ -95,10 +96,14 @@ fn Trunk.ends_in_branch(self, chars: Plane<Char>) -> Bool {
   last.mark == @bottom and (@top != @bottom or can_stand_alone(chars, last))
 }
 
-// With no trunk to vouch for it, a branch mustn't be a sum.
+// With no trunk to vouch for it, a branch mustn't be a sum, a quotation or part of a picture.
 fn can_stand_alone(chars: Plane<Char>, branch: Branch) -> Bool {
   if not is_doubtful(chars.at(branch.mark)) { return true }
-  if branch.is_tight() or not is_after_margin(chars, branch.mark) { return false }
+  if not is_after_margin(chars, branch.mark) { return false }
+  if branch.is_tight() {
+    return not opens_quotation(chars, branch.mark)
+      and has_in_word(chars, branch.name, char => char != '_' and (is_word(char) or char > '~'))
+  }
 
   // One hyphen could also be a tolerance such as "+- 5", or an entry in a table of escapes.
   if branch.length > 1 { return true }
