@@ -162,3 +162,24 @@ test "a quotation, a string or a picture under other text isn't an only child" {
     )
   )
 }
+
+test "a child under the last hyphen of its parent's branch is joined to it" {
+  expect_redrawn("""
+    app            ¦ app
+    +-- left-pad   ¦ ├─┐ left-pad
+    | +-- util     ¦ │ ├── util
+    | `-- core     ¦ │ └── core
+    `-- c++        ¦ └─┐ c++
+      `-- read-me  ¦   └── read-me
+    """)
+}
+
+test "a drawn hyphen is joined only to a child that's typed" {
+  expect_redrawn("""
+    app        ¦ app
+    ├── a      ¦ ├── a
+    │ └── b    ¦ │ └── b
+    └── c      ¦ └─┐ c
+      `-- new  ¦   └── new
+    """)
+}
