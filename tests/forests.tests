@@ -17,6 +17,10 @@ const styles: List<Style> = [
   Style { mark: "+", last_mark: "\\", hyphens: 3, gap: "", indent: 4 },
   Style { mark: "+", last_mark: "+", hyphens: 3, gap: "", indent: 4 },
   Style { mark: "|", last_mark: "`", hyphens: 2, gap: "", indent: 3 },
+  Style { mark: "+", last_mark: "`", hyphens: 2, gap: " ", indent: 2 },
+  Style { mark: "+", last_mark: "+", hyphens: 2, gap: " ", indent: 2 },
+  Style { mark: "|", last_mark: "|", hyphens: 2, gap: " ", indent: 2 },
+  Style { mark: "|", last_mark: "\\", hyphens: 2, gap: "", indent: 2 },
 ]
 
 const margins: List<Text> = [
@@ -44,9 +48,10 @@ fn branches(edit rng: random.Rng, style: Style, depth: Int) -> List<Row> {
     has_children = depth > 0 and rng.below(2) == 0
     name = style.gap + pick(edit rng, if style.gap == "" { names } else { names + spaced_names })
     (mark, junction) = if is_last { (style.last_mark, "└") } else { (style.mark, "├") }
+    end = if has_children and style.indent == style.hyphens { "┐" } else { "─" }
     rows.push(Row {
       typed: "{mark}{"-".repeat(style.hyphens)}{name}",
-      drawn: "{junction}{"─".repeat(style.hyphens)}{name}",
+      drawn: "{junction}{"─".repeat(style.hyphens - 1)}{end}{name}",
     })
 
     if not has_children { continue }
