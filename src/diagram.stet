@@ -111,7 +111,7 @@ fn Diagram.is_certain(self, spot: Spot) -> Bool {
   match @pieces.at(spot) {
     :text | :name | :parent | :head(_) => false
     :stroke(stroke) => stroke.is_certain
-    :joint => @connections(spot).turns()
+    :joint | :tree_joint(_) => @connections(spot).turns()
     :drawn(_) => true
   }
 }

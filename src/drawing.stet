@@ -9,7 +9,7 @@ pub fn drawn_char(diagram: Diagram, missed_corners: Set<Spot>, spot: Spot) -> Ch
   match diagram.piece(spot) {
     :text | :name | :parent => char
     :head(direction) => if char <= '~' { drawn_head(direction) } else { char }
-    :joint => {
+    :joint | :tree_joint(_) => {
       // A corner that was missed would turn into a straight line, so it waits to be mended.
       arms = diagram.connections(spot)
       if not arms.turns() and missed_corners.has(spot) { char } else { arms.glyph() }

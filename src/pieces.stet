@@ -12,8 +12,16 @@ import ./trees { place_trees }
 pub data Stroke { axis: Axis, is_certain: Bool }
 
 // `text` is a blank, or part of a label. So are `name`, which follows a branch, and `parent`, which
-// a tree's first branch reaches up to.
-pub type Piece = text | name | parent | stroke(Stroke) | joint | head(Direction) | drawn(Arms)
+// a tree's first branch reaches up to. A `tree_joint` can have no arms but the given ones.
+pub type Piece =
+  | text
+  | name
+  | parent
+  | stroke(Stroke)
+  | joint
+  | tree_joint(Arms)
+  | head(Direction)
+  | drawn(Arms)
 
 pub fn Piece.is_label(self) -> Bool { self is :text | :name | :parent }
 
@@ -24,7 +32,7 @@ pub fn Piece.reaches(self, direction: Direction) -> Bool {
     :stroke(stroke) => stroke.axis == direction.axis
     :joint => true
     :head(heading) => heading.axis == direction.axis
-    :drawn(arms) => arms.has(direction)
+    :tree_joint(arms) | :drawn(arms) => arms.has(direction)
   }
 }
 

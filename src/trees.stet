@@ -1,9 +1,9 @@
 // Finds the trunks that end in a branch, and settles the marks that are doubtful on their own.
 
 import ./branches { Branch, Branches, find_branches, is_after_margin, is_elbow_mark, is_fork }
-import ./glyphs { arms_of }
+import ./glyphs { Arms, arms_of }
 import ./joints { opens_quotation }
-import ./marks { has_stroke, is_floor, is_text, is_word }
+import ./marks { has_stroke, is_flat, is_floor, is_text, is_word }
 import ./pieces { Piece, Stroke }
 import ./plane { Direction, Plane, Spot, sideways }
 
@@ -14,11 +14,14 @@ pub fn place_trees(chars: Plane<Char>, edit pieces: Plane<Piece>) {
   branches = find_branches(chars)
   for _, branch in branches { place_name(chars, edit pieces, branch) }
 
+  // In reading order, a parent is settled before its children.
   overhangs = find_overhangs(chars, branches)
   for mark in reverse branches.keys() {
     trunk = Trunk.starting_at(chars, pieces, branches, mark) else continue
     is_overhanging = chars.at(trunk.top) == '|' and overhangs.has(trunk.bottom)
-    if trunk.ends_in_branch(chars) or is_overhanging { place_trunk(chars, edit pieces, trunk) }
+    if trunk.ends_in_branch(chars) or is_overhanging {
+      place_trunk(chars, edit pieces, branches, trunk)
+    }
   }
 }
 
@@ -118,8 +121,8 @@ fn has_in_word(chars: Plane<Char>, start: Spot, matches: fn(Char) -> Bool) -> Bo
   matches(chars.at(start.step(:right, skipped)))
 }
 
-fn place_trunk(chars: Plane<Char>, edit pieces: Plane<Piece>, trunk: Trunk) {
-  has_parent = join_parent(chars, edit pieces, trunk)
+fn place_trunk(chars: Plane<Char>, edit pieces: Plane<Piece>, branches: Branches, trunk: Trunk) {
+  has_parent = join_parent(chars, edit pieces, branches, trunk)
 
   // Bars also frame text, so their hyphens are left to be judged one by one.
   if not has_parent or chars.at(trunk.bottom) == '|' { return }
@@ -138,8 +141,13 @@ fn place_hyphens(chars: Plane<Char>, edit pieces: Plane<Piece>, branch: Branch) 
   }
 }
 
-// Hangs the trunk from the name above it. Returns false if there's none.
-fn join_parent(chars: Plane<Char>, edit pieces: Plane<Piece>, trunk: Trunk) -> Bool {
+// Hangs the trunk from the name or the last hyphen above it. Returns false if there's neither.
+fn join_parent(
+  chars: Plane<Char>,
+  edit pieces: Plane<Piece>,
+  branches: Branches,
+  trunk: Trunk,
+) -> Bool {
   (top, above) = (chars.at(trunk.top), trunk.top.step(:up))
   is_typed = top == '|' or is_doubtful(top)
   if not is_typed and not arms_of(top).up { return false }
@@ -153,7 +161,20 @@ fn join_parent(chars: Plane<Char>, edit pieces: Plane<Piece>, trunk: Trunk) -> B
     return true
   }
 
-  false
+  if not starts_with_branch and top is not '|' | '│' { return false }
+  parent = branch_ending_at(chars, branches, above) else return false
+  can_change = chars.at(above) == '-' or (chars.at(above) == '─' and is_typed)
+  if not can_change or pieces.at(parent.mark) is :text | :name { return false }
+  place_hyphens(chars, edit pieces, parent)
+  pieces.set(above, :tree_joint(Arms { left: true, right: true, down: true }))
+  true
+}
+
+// Returns the branch of two or more hyphens whose last one is at the spot.
+fn branch_ending_at(chars: Plane<Char>, branches: Branches, spot: Spot) -> Branch? {
+  if is_flat(chars.at(spot.step(:right))) { return none }
+  length = chars.count_while(spot, :left, is_flat)
+  if length < 2 { none } else { branches.get(spot.step(:left, length)) }
 }
 
 fn is_name(chars: Plane<Char>, pieces: Plane<Piece>, spot: Spot) -> Bool {
