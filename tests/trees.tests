@@ -183,3 +183,48 @@ test "a drawn hyphen is joined only to a child that's typed" {
       `-- new  ¦   └── new
     """)
 }
+
+test "one hyphen with no space is a branch if its trunk ends in a backtick branch" {
+  expect_redrawn("""
+    sda          ¦ sda
+    |-sda1       ¦ ├─sda1
+    `-sda2       ¦ └─sda2
+      `-vg-root  ¦   └─vg-root
+    """)
+  expect_redrawn("""
+    init-+-cron   ¦ init─┬─cron
+         |-getty  ¦      ├─getty
+         `-sshd   ¦      └─sshd
+    """)
+}
+
+test "trees of one hyphen may stand side by side, or in a box" {
+  expect_redrawn("""
+    +-----------+  ¦ ┌───────────┐
+    | a     d   |  ¦ │ a     d   │
+    | |-b   |-e |  ¦ │ ├─b   ├─e │
+    | `-c   `-f |  ¦ │ └─c   └─f │
+    +-----------+  ¦ └───────────┘
+    """)
+}
+
+test "options and quotations aren't branches" {
+  expect_unchanged(
+    each(
+      "Give it\n`-v` or, as older\n`-q' pages say, none.",
+      "usage\n|-v\n|-q",
+      "usage\n|-v\n\\-q",
+      "usage\n|-v\n`-o file' writes it",
+      "usage\n\\-v",
+      "`-v",
+    )
+  )
+}
+
+test "a quotation under a trunk keeps its backtick" {
+  expect_redrawn("""
+    app        ¦ app
+    |-- a      ¦ └── a
+    `-q' hush  ¦ `-q' hush
+    """)
+}
