@@ -2,6 +2,7 @@
 
 import random
 import redraw { Redrawn, to_drawn }
+import unicode
 
 // `indent` is how far a child's mark is to the right of its parent's.
 data Style { mark: Text, last_mark: Text, hyphens: Int, gap: Text, indent: Int }
@@ -21,6 +22,8 @@ const styles: List<Style> = [
   Style { mark: "+", last_mark: "+", hyphens: 2, gap: " ", indent: 2 },
   Style { mark: "|", last_mark: "|", hyphens: 2, gap: " ", indent: 2 },
   Style { mark: "|", last_mark: "\\", hyphens: 2, gap: "", indent: 2 },
+  Style { mark: "|", last_mark: "`", hyphens: 1, gap: "", indent: 2 },
+  Style { mark: "+", last_mark: "`", hyphens: 1, gap: "", indent: 2 },
 ]
 
 const margins: List<Text> = [
@@ -82,6 +85,41 @@ test "every branch is drawn and hangs from its parent, and every name is kept" (
     rows.append(branches(edit rng, style, rng.below(5)))
     expect_converts(indented(rows, pick(edit rng, margins)))
   }
+}
+
+// Returns the rows of a tree whose first child is beside its parent, as in "init-+-cron".
+fn processes(edit rng: random.Rng, depth: Int) -> List<Row> {
+  // A name that ends in a hyphen couldn't be told from the line that follows it.
+  name = pick(edit rng, names.filter(name => not name.ends_with("-")))
+  if depth == 0 { return [Row { typed: name, drawn: name }] }
+
+  var rows = List<Row>()
+  blank = " ".repeat(unicode.display_width(name) + 1)
+  count = 2 + rng.below(2)
+  for index in 0..count {
+    is_last = index == count - 1
+    (typed, drawn) = if index == 0 {
+      ("{name}-+-", "{name}─┬─")
+    } else if is_last {
+      ("{blank}`-", "{blank}└─")
+    } else {
+      ("{blank}|-", "{blank}├─")
+    }
+
+    child_depth = rng.below(depth)
+    child = processes(edit rng, child_depth)
+    rows.push(Row { typed: typed + child[0].typed, drawn: drawn + child[0].drawn })
+    rows.append(indented(child[1..], blank + (if is_last { "  " } else { "| " })))
+  }
+
+  rows
+}
+
+test "so is every branch of a process tree" (seed: u32) {
+  set_time_limit(120s)
+  var rng = random.new(seed)
+  rows = processes(edit rng, 4)
+  expect_converts(indented(rows, pick(edit rng, margins)))
 }
 
 test "a caption makes no difference to a figure that isn't a tree" {
