@@ -54,11 +54,27 @@ Tracing starts from marks that plainly belong to a diagram, and takes in whateve
 | Boxes, bordered tables and trees | Markdown tables, underlined headings and rules |
 | `a --> b`, `a --yes--> b` | `a -> b`, `p->next`, `<!-- note -->` |
 | `a ---- b`, `[a]--[b]` | `well-known`, `--flag`, `a --- b`, `"-----"` |
+| `\|-sda1` on a trunk that ends in `` `-sda2 `` | `\|-v` on any other trunk, `` `-v` ``, `` `-q' `` |
 | A plus sign where lines meet | `1 + 2`, `C++`, `+-5` |
 | Bars that reach a corner, or stand clear of text | `cat \| grep`, `a \|\| b` |
 | A `v` alone under a line | `very`, `-v`, `let v = 1` |
 
 These are judgments about shapes, and the package knows no programming language. So `-->` in a string is redrawn too, and in source code it's best to pass just the comments. NOTES.md has the finer rules.
+
+## Trees
+
+A tree's first branch reaches up to the name directly above it, and a child under the last hyphen of its parent's branch is joined to that hyphen. A tree may be indented or in a comment.
+
+    app              app              sda           sda
+    +-- left-pad     ├─┐ left-pad     |-sda1        ├─sda1
+    | `-- core       │ └── core       `-sda2        └─sda2
+    `-- c++          └── c++            `-vg-root     └─vg-root
+
+There are some limits:
+- A branch of one hyphen with no space looks like an option, so it counts only where its trunk ends in a backtick branch. A backtick that opens a quotation, closed on that row by a backtick or an apostrophe, isn't such a branch. So a trunk whose last branch is `` `-bob's `` is left unfinished.
+- A trunk that ends in a bar or an arrowhead doesn't reach up to a name. NOTES.md has one exception.
+- The three hyphens in a process tree's `sshd---bash` stay typed, as they would in a name.
+- An escaped option that starts a row under other text, such as Markdown's `\--all`, is taken for an only child.
 
 ## What's proved, and what's tested
 
@@ -68,6 +84,6 @@ Proved, for calls that return:
 - The only ASCII letter or digit that's taken for an arrowhead is a `v` or `V` with something above it, and no ASCII letter or digit next to it. That it ends a line, and that nothing else changes a letter, is only tested.
 - The character that `to_typed` chooses for a place is never a drawn horizontal or vertical line, and is the same one if that was printable ASCII. Putting those back into the text is only tested.
 
-Also only tested: that every character keeps its row and column, that labels are left alone, and which near misses are found. The tests have pictures, generated mazes with known answers, every grid of 2 by 3 or 3 by 2 of the commonest marks, and random scribbles.
+Also only tested: that every character keeps its row and column, that labels and names are left alone, that a tree's branches are drawn and hang from their parents, and which near misses are found. The tests have pictures, generated mazes and trees with known answers, every grid of 2 by 3 or 3 by 2 of the commonest marks, and random scribbles.
 
 It isn't proved that a call never panics, or how long it takes. Ten megabytes of solid diagrams took about 2 seconds and 300 MB.

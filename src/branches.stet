@@ -2,7 +2,7 @@
 
 import ./glyphs { arms_of, pointing }
 import ./heads { head_at }
-import ./joints { is_joint, opens_code_span }
+import ./joints { is_joint, opens_code_span, opens_quotation }
 import ./marks { has_stroke, is_corner_mark, is_flat, is_text, is_wall, is_word, longest_dash }
 import ./plane { Direction, Plane, Spot }
 
@@ -104,11 +104,11 @@ fn branch_at(chars: Plane<Char>, later: Branches, mark: Spot) -> Branch? {
     and later.has(end.step(:down))
   gap = if turns_down or head_at(chars, end) == :right { end.step(:right) } else { end }
   name = gap.step(:right, chars.count_while(gap, :right, char => char == ' '))
-  if opens_code_span(chars, mark) or not starts_name(chars, name) or is_title(chars, later, name) {
-    return none
-  }
-
-  Branch { mark, length, name }
+  branch = Branch { mark, length, name }
+  is_quoted = opens_code_span(chars, mark)
+    or (branch.looks_like_option(chars) and opens_quotation(chars, mark))
+  if is_quoted or not starts_name(chars, name) or is_title(chars, later, name) { return none }
+  branch
 }
 
 // With a wall above it, the place where a line carries on is the bottom of a box.

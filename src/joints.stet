@@ -1,7 +1,7 @@
 // Tells the marks at which lines meet from the same marks in labels.
 
 import ./glyphs { pointing }
-import ./marks { has_long_stroke, has_stroke, is_clear, is_floor, is_indented, is_text }
+import ./marks { has_long_stroke, has_stroke, is_clear, is_floor, is_indented, is_text, is_word }
 import ./plane { Direction, Plane, Spot, sideways, upright }
 
 pub fn is_joint(chars: Plane<Char>, spot: Spot) -> Bool {
@@ -54,6 +54,7 @@ fn is_elbow(chars: Plane<Char>, spot: Spot) -> Bool {
   first = spot.step(:right)
   if not has_stroke(chars, spot, :right) or not is_indented(chars, spot) { return false }
   if opens_code_span(chars, spot) { return false }
+  if is_word(chars.at(first.step(:right))) and opens_quotation(chars, spot) { return false }
 
   above = spot.step(:up)
   if has_stroke(chars, spot, :up) or (chars.at(above) == '+' and is_plus_a_joint(chars, above)) {

@@ -63,10 +63,12 @@ fn Trunk.starting_at(
 
   while goes_down(chars, pieces, branches, bottom) { bottom = bottom.step(:down) }
 
+  // "|-v" is an option, unless its trunk ends in a backtick branch.
+  ends_in_backtick = chars.at(bottom) == '`' and branches.has(bottom)
   var trunk = Trunk { top, bottom, branches: [] }
   for row in mark.row..=bottom.row {
     branch = branches.get(Spot { row, column: mark.column }) else continue
-    if not branch.looks_like_option(chars) { trunk.branches.push(branch) }
+    if ends_in_backtick or not branch.looks_like_option(chars) { trunk.branches.push(branch) }
   }
 
   trunk
@@ -74,8 +76,14 @@ fn Trunk.starting_at(
 
 // Whether a trunk passes from the spot to the one below it.
 fn goes_down(chars: Plane<Char>, pieces: Plane<Piece>, branches: Branches, spot: Spot) -> Bool {
+  below = spot.step(:down)
+  if is_elbow_mark(chars.at(spot)) and branches.has(spot) {
+    is_sibling = branches.has(below) and not is_fork(chars, below)
+    if not is_sibling and chars.at(below) is not '|' | '│' { return false }
+  }
+
   could_reach(chars, pieces, branches, spot, :down)
-    and could_reach(chars, pieces, branches, spot.step(:down), :up)
+    and could_reach(chars, pieces, branches, below, :up)
 }
 
 // Unlike `Piece.reaches`, this counts the mark of a branch that was taken for text.
@@ -123,12 +131,21 @@ fn has_in_word(chars: Plane<Char>, start: Spot, matches: fn(Char) -> Bool) -> Bo
 
 fn place_trunk(chars: Plane<Char>, edit pieces: Plane<Piece>, branches: Branches, trunk: Trunk) {
   has_parent = join_parent(chars, edit pieces, branches, trunk)
+  is_plainly_tree = match chars.at(trunk.bottom) {
+    '|' => false  // Bars also frame text, so their hyphens are left to be judged one by one.
+    '`' => has_parent or trunk.top != trunk.bottom
+    else => has_parent
+  }
 
-  // Bars also frame text, so their hyphens are left to be judged one by one.
-  if not has_parent or chars.at(trunk.bottom) == '|' { return }
+  if not is_plainly_tree { return }
   for branch in trunk.branches {
     place_hyphens(chars, edit pieces, branch)
     if is_doubtful(chars.at(branch.mark)) { pieces.set(branch.mark, :joint) }
+  }
+
+  // What's below the last branch belongs to the next one up the tree.
+  if is_elbow_mark(chars.at(trunk.bottom)) {
+    pieces.set(trunk.bottom, :tree_joint(Arms { up: true, right: true }))
   }
 }
 
