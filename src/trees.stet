@@ -74,8 +74,10 @@ fn Trunk.starting_at(
   trunk
 }
 
-// Whether a trunk passes from the spot to the one below it.
+// Whether a trunk passes from the spot to the one below it. An arrowhead ends it.
 fn goes_down(chars: Plane<Char>, pieces: Plane<Piece>, branches: Branches, spot: Spot) -> Bool {
+  if pieces.at(spot) is :head(_) { return false }
+
   below = spot.step(:down)
   if is_elbow_mark(chars.at(spot)) and branches.has(spot) {
     is_sibling = branches.has(below) and not is_fork(chars, below)

@@ -147,6 +147,8 @@ test "a plus sign doesn't become a joint once the one beside it is drawn" {
 
 test "a drawn arrowhead isn't part of a branch's name" { check_rules("     +--\n|-- a▼") }
 
+test "a trunk ends at an arrowhead, even if a branch follows" { check_rules(".\n+->-v\nv\n`-   a") }
+
 test "any text beside a box keeps its place" (label: Text) {
   text = "+--+{label}\n|  |{label}-->\n+--+"
   expect cells(to_drawn(text).text).keys() == cells(text).keys()
