@@ -96,7 +96,8 @@ fn has_exact_arms(after: Map<(Int, Int), Text>, row: Int, column: Int) -> Bool {
 
 // Whether it's under something visible, and starts a trunk that ends in a branch.
 fn is_first_branch(after: Map<(Int, Int), Text>, row: Int, column: Int) -> Bool {
-  above = cell(after, row - 1, column)
+  is_under_wide = unicode.display_width(cell(after, row - 1, column - 1)) == 2
+  above = cell(after, row - 1, if is_under_wide { column - 1 } else { column })
   if above == " " or sides.any(side => side.with_arm.contains(above)) { return false }
 
   var bottom = row
@@ -148,6 +149,8 @@ test "a plus sign doesn't become a joint once the one beside it is drawn" {
 test "a drawn arrowhead isn't part of a branch's name" { check_rules("     +--\n|-- a▼") }
 
 test "a trunk ends at an arrowhead, even if a branch follows" { check_rules(".\n+->-v\nv\n`-   a") }
+
+test "a first branch may be under the right half of a wide character" { check_rules("日\n +-- a") }
 
 test "any text beside a box keeps its place" (label: Text) {
   text = "+--+{label}\n|  |{label}-->\n+--+"
