@@ -6,6 +6,8 @@ test "a repeated pattern is settled all at once" {
     " || \n----\n".repeat(20),
     "----- -+\n|-|+|-|-\n".repeat(20),
     "^ >v\n+-v+\n".repeat(20),
+    "a".repeat(80) + "\n" + "|`-a".repeat(20),
+    "|\n+\n`- a\n".repeat(20),
     "|    ".repeat(20) + "\n" + "`--  ".repeat(20),
   )
 
