@@ -172,7 +172,9 @@ fn join_parent(
   if not is_typed and not arms_of(top).up { return false }
 
   // If a line comes into the trunk from the left, that's where its parent is.
-  if trunk.branches.any(branch => is_fork(chars, branch.mark)) { return false }
+  for distance in 0..=trunk.bottom.row - trunk.top.row {
+    if is_fork(chars, trunk.top.step(:down, distance)) { return false }
+  }
 
   starts_with_branch = trunk.branches.first()?.mark == trunk.top
   if starts_with_branch and is_name(chars, pieces, above) {
