@@ -100,9 +100,14 @@ fn is_first_branch(after: Map<(Int, Int), Text>, row: Int, column: Int) -> Bool 
   above = cell(after, row - 1, if is_under_wide { column - 1 } else { column })
   if above == " " or sides.any(side => side.with_arm.contains(above)) { return false }
 
+  // A last branch that was drawn as ├ already keeps its loose arm.
   var bottom = row
-  while cell(after, bottom, column) is "├" | "│" { bottom += 1 }
-  cell(after, row, column) is "├" | "└" and cell(after, bottom, column) == "└"
+  while cell(after, bottom, column) is "├" | "│"
+      and sides[1].meeting.contains(cell(after, bottom + 1, column)) {
+    bottom += 1
+  }
+
+  cell(after, row, column) is "├" | "└" and cell(after, bottom, column) is "├" | "└"
 }
 
 test "the rules hold on every small grid" {
@@ -151,6 +156,10 @@ test "a drawn arrowhead isn't part of a branch's name" { check_rules("     +--\n
 test "a trunk ends at an arrowhead, even if a branch follows" { check_rules(".\n+->-v\nv\n`-   a") }
 
 test "a first branch may be under the right half of a wide character" { check_rules("日\n +-- a") }
+
+test "a trunk may end in a branch that was drawn with a loose arm" {
+  check_rules("app\n+-- a\n├── b")
+}
 
 test "any text beside a box keeps its place" (label: Text) {
   text = "+--+{label}\n|  |{label}-->\n+--+"
