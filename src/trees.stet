@@ -203,17 +203,16 @@ fn is_name(chars: Plane<Char>, pieces: Plane<Piece>, spot: Spot) -> Bool {
     :name => chars.at(spot) != ' '
     // A plus sign under a line will turn out to be a joint.
     :text => chars.at(spot) != ' ' and not (chars.at(spot) == '+' and has_stroke(chars, spot, :up))
-    :stroke(stroke) => chars.at(spot) == '-' and not stroke.is_certain and is_in_word(chars, spot)
+    :stroke(stroke) =>
+      chars.at(spot) == '-' and not stroke.is_certain and is_in_word(chars, pieces, spot)
     else => false
   }
 }
 
 // True of the hyphens in "my--app" and "--flag".
-fn is_in_word(chars: Plane<Char>, hyphen: Spot) -> Bool {
+fn is_in_word(chars: Plane<Char>, pieces: Plane<Piece>, hyphen: Spot) -> Bool {
   if is_floor(chars, hyphen) { return false }
-  ends = sideways.map(side => {
-    chars.at(hyphen.step(side, chars.count_while(hyphen, side, char => char == '-')))
-  })
-
-  ends.any(is_text) and ends.all(end => end == ' ' or is_text(end))
+  ends =
+    sideways.map(side => hyphen.step(side, chars.count_while(hyphen, side, char => char == '-')))
+  ends.any(end => is_text(chars.at(end))) and ends.all(end => pieces.at(end).is_label())
 }

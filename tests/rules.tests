@@ -161,6 +161,8 @@ test "a trunk may end in a branch that was drawn with a loose arm" {
   check_rules("app\n+-- a\n├── b")
 }
 
+test "a line that an arrow points at isn't a parent's name" { check_rules("--<---\n+-- a") }
+
 test "any text beside a box keeps its place" (label: Text) {
   text = "+--+{label}\n|  |{label}-->\n+--+"
   expect cells(to_drawn(text).text).keys() == cells(text).keys()
