@@ -19,7 +19,7 @@ pub fn place_trees(chars: Plane<Char>, edit pieces: Plane<Piece>) {
   for mark in reverse branches.keys() {
     trunk = Trunk.starting_at(chars, pieces, branches, mark) else continue
     is_overhanging = chars.at(trunk.top) == '|' and overhangs.has(trunk.bottom)
-    if trunk.ends_in_branch(chars) or is_overhanging {
+    if trunk.ends_in_branch(chars, pieces) or is_overhanging {
       place_trunk(chars, edit pieces, branches, trunk)
     }
   }
@@ -104,9 +104,16 @@ fn could_reach(
 // These marks are taken for text unless something shows that they're in a diagram.
 fn is_doubtful(char: Char) -> Bool { char == '+' or is_elbow_mark(char) }
 
-fn Trunk.ends_in_branch(self, chars: Plane<Char>) -> Bool {
+fn Trunk.ends_in_branch(self, chars: Plane<Char>, pieces: Plane<Piece>) -> Bool {
   last = @branches.last() else return false
-  last.mark == @bottom and (@top != @bottom or can_stand_alone(chars, last))
+  if last.mark != @bottom { return false }
+
+  // Bars also frame text, as in "|- item |", so their hyphens have to be a line on their own.
+  if chars.at(@bottom) is '|' | '│' {
+    return pieces.at(@bottom.step(:right)) is :stroke(stroke) and stroke.is_certain
+  }
+
+  @top != @bottom or can_stand_alone(chars, last)
 }
 
 // With no trunk to vouch for it, a branch mustn't be a sum, a quotation or part of a picture.
@@ -134,7 +141,7 @@ fn has_in_word(chars: Plane<Char>, start: Spot, matches: fn(Char) -> Bool) -> Bo
 fn place_trunk(chars: Plane<Char>, edit pieces: Plane<Piece>, branches: Branches, trunk: Trunk) {
   has_parent = join_parent(chars, edit pieces, branches, trunk)
   is_plainly_tree = match chars.at(trunk.bottom) {
-    '|' => false  // Bars also frame text, so their hyphens are left to be judged one by one.
+    '|' => false  // Bars also frame text, so their hyphens are judged one by one.
     '`' => has_parent or trunk.top != trunk.bottom
     else => has_parent
   }

@@ -138,6 +138,7 @@ test "a caption makes no difference to a figure that isn't a tree" {
     "#-- a\n#-- b\n|",
     "#-- a\n#-- b\n|\nv",
     "#-- a\nv",
+    "#-- Title\n|- item |",
     "    #-- a\nx --+\n    +-- b",
     "#-- a\n|\nv\n+-- b",
   ).replace("#", each("+", "|"))
