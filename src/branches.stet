@@ -82,7 +82,9 @@ pub fn is_after_margin(chars: Plane<Char>, mark: Spot) -> Bool {
 // These start a tree's last branch.
 pub fn is_elbow_mark(char: Char) -> Bool { char is '`' | '\\' }
 
-fn is_trunk_mark(char: Char) -> Bool { char == '+' or is_elbow_mark(char) or is_wall(char) }
+fn is_trunk_mark(char: Char) -> Bool {
+  char is '+' | '|' | '│' or is_elbow_mark(char) or (is_wall(char) and arms_of(char).right)
+}
 
 fn starts_line(chars: Plane<Char>, mark: Spot) -> Bool {
   if not is_trunk_mark(chars.at(mark)) or not is_flat(chars.at(mark.step(:right))) { return false }

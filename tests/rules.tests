@@ -163,6 +163,8 @@ test "a trunk may end in a branch that was drawn with a loose arm" {
 
 test "a line that an arrow points at isn't a parent's name" { check_rules("--<---\n+-- a") }
 
+test "a corner that turns left isn't a branch" { check_rules("app\n+-- a\n┘── b") }
+
 test "any text beside a box keeps its place" (label: Text) {
   text = "+--+{label}\n|  |{label}-->\n+--+"
   expect cells(to_drawn(text).text).keys() == cells(text).keys()
