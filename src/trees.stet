@@ -208,8 +208,12 @@ fn branch_ending_at(chars: Plane<Char>, branches: Branches, spot: Spot) -> Branc
 fn is_name(chars: Plane<Char>, pieces: Plane<Piece>, spot: Spot) -> Bool {
   match pieces.at(spot) {
     :name => chars.at(spot) != ' '
-    // A plus sign under a line will turn out to be a joint.
-    :text => chars.at(spot) != ' ' and not (chars.at(spot) == '+' and has_stroke(chars, spot, :up))
+    // With an arm below them, these two would turn into a joint and an arrowhead.
+    :text => match chars.at(spot) {
+      '+' => not has_stroke(chars, spot, :up)
+      '^' => sideways.any(side => is_text(chars.at(spot.step(side))))
+      else => chars.at(spot) != ' '
+    }
     :stroke(stroke) =>
       chars.at(spot) == '-' and not stroke.is_certain and is_in_word(chars, pieces, spot)
     else => false

@@ -165,6 +165,8 @@ test "a line that an arrow points at isn't a parent's name" { check_rules("--<--
 
 test "a corner that turns left isn't a branch" { check_rules("app\n+-- a\n┘── b") }
 
+test "a caret doesn't become an arrowhead by being a parent" { check_rules("+--\n^\n+- a") }
+
 test "any text beside a box keeps its place" (label: Text) {
   text = "+--+{label}\n|  |{label}-->\n+--+"
   expect cells(to_drawn(text).text).keys() == cells(text).keys()
