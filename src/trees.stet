@@ -64,7 +64,8 @@ fn Trunk.starting_at(
   while goes_down(chars, pieces, branches, bottom) { bottom = bottom.step(:down) }
 
   // "|-v" is an option, unless its trunk ends in a backtick branch.
-  ends_in_backtick = chars.at(bottom) == '`' and branches.has(bottom)
+  ends_in_backtick =
+    chars.at(bottom) == '`' and branches.has(bottom) and not opens_quotation(chars, bottom)
   var trunk = Trunk { top, bottom, branches: [] }
   for row in mark.row..=bottom.row {
     branch = branches.get(Spot { row, column: mark.column }) else continue

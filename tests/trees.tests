@@ -228,3 +228,8 @@ test "a quotation under a trunk keeps its backtick" {
     `-q' hush  ¦ `-q' hush
     """)
 }
+
+test "a quotation of any length doesn't make the option above it a branch" {
+  hyphens = "-".repeat(each(1..=3))
+  expect to_drawn("usage\n|-v\n`{hyphens}all{each("'", "`")} lists").text.contains("-v\n")
+}
