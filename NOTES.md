@@ -20,10 +20,11 @@
 - A plus sign with one horizontal line becomes half a line, such as `╴`, and one on a straight line becomes part of it. One that only ends a vertical line stays a plus sign.
 - `.` `,` `'` `` ` `` `/` and `\` are square corners where a vertical line and a clear horizontal one meet at them. Diagonals and lines of `=`, `_` or `~` aren't converted.
 - A single bar amid a box's text is a label's, unless a plus sign marks it as a wall.
-- Four or more hyphens are a line even with no corner, so `// ------` is redrawn. They aren't if they're alone on their row, touch a quote, or touch a word on one side only.
+- Four or more hyphens are a line even with no corner, so `// ------` is redrawn. They aren't if they're alone on their row, touch a quote, touch a word on one side only, or are inside a branch's name.
 - A branch is a line from a trunk to a name, with or without an arrowhead. A line that resumes after its label and ends at a corner is a box's side instead.
 - A mark that starts a branch's name, as in `.git`, `+page` or `v`, is text, unless a plain vertical line makes it a corner or an arrowhead.
 - A child under the last hyphen of its parent's branch is joined to it, if that branch has two or more. If both are drawn already, they stay apart.
+- A trunk that a line enters from the left, as in `init-+-cron`, doesn't also reach up to a name.
 - An only child has to follow indentation, a trunk or a comment's marks. `+-` before a number, as in `+- 5`, isn't one. With no space before its name, that name needs a letter, a digit or a character outside ASCII, and a backtick mustn't open a quotation.
 - A drawn character changes only when a typed line joins it, and only if it's light and square.
 - A near miss is a vertical line that ends one column to the side of a plus sign or a drawn junction that lacks it, or a horizontal one that stops one space short. Each end is reported, so a misplaced wall gives two.

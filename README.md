@@ -86,4 +86,4 @@ Proved, for calls that return:
 
 Also only tested: that every character keeps its row and column, that labels and names are left alone, that a tree's branches are drawn and hang from their parents, and which near misses are found. The tests have pictures, generated mazes and trees with known answers, every grid of 2 by 3 or 3 by 2 of the commonest marks, and random scribbles.
 
-It isn't proved that a call never panics, or how long it takes. Ten megabytes of solid diagrams took about 2 seconds and 300 MB.
+It isn't proved that a call never panics, or how long it takes. Ten megabytes of solid boxes took about 3 seconds and 300 MB, and of the shortest branches about 5 seconds and 600 MB.
