@@ -9,6 +9,8 @@ test "a repeated pattern is settled all at once" {
     "a".repeat(80) + "\n" + "|`-a".repeat(20),
     "|\n+\n`- a\n".repeat(20),
     "|    ".repeat(20) + "\n" + "`--  ".repeat(20),
+    [" ^->", "-- `", "`+  "].map(row => row.repeat(20)).join("\n"),
+    ["a ||-", "`--- "].map(row => row.repeat(20)).join("\n"),
   )
 
   expect redraw_once(redraw_once(text, 8).text, 8).text == to_drawn(text).text

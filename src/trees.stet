@@ -12,7 +12,9 @@ data Trunk { top: Spot, bottom: Spot, branches: List<Branch> }
 
 pub fn place_trees(chars: Plane<Char>, edit pieces: Plane<Piece>) {
   branches = find_branches(chars)
-  for _, branch in branches { place_name(chars, edit pieces, branch) }
+  for _, branch in branches {
+    if not starts_elbow(chars, branches, branch.name) { place_name(chars, edit pieces, branch) }
+  }
 
   // In reading order, a parent is settled before its children.
   overhangs = find_overhangs(chars, branches)
@@ -23,6 +25,11 @@ pub fn place_trees(chars: Plane<Char>, edit pieces: Plane<Piece>) {
       place_trunk(chars, edit pieces, branches, trunk)
     }
   }
+}
+
+// True of both backticks in "`-- `-- a", where the second is a branch and not the first one's name.
+fn starts_elbow(chars: Plane<Char>, branches: Branches, spot: Spot) -> Bool {
+  is_elbow_mark(chars.at(spot)) and branches.get(spot) is some(branch) and not branch.is_tight()
 }
 
 // A name is text, even where the branches above and below make it look like part of a line.
