@@ -1,6 +1,7 @@
 # Notes
 
 ## Open questions
+- Is it right to stop after 32 passes? A few repeated patterns of stray marks give up one copy to each pass, so their time grew with the square of their size. Stopping partway would break rule 5. So a paragraph that's still changing then is left as it was typed, even if there's a tree in it, which is an exception to rule 7. Nothing tells the caller. The other paragraphs are drawn as usual.
 - Should a trunk that's left running beside its last branch's children count as ending in a bar? Listings that use `|--` for every branch often end with a row such as `|   |-- a`. The rule is that a trunk that ends in a bar doesn't reach up, but that would cut these off from their root. So if the first branch is typed with a bar, and the trunk stops beside a deeper branch, it keeps its arm. With a plus sign it doesn't get one.
 
 ## Rules that always hold
@@ -31,4 +32,5 @@
 - A line that leaves a box beside a complete corner isn't a near miss.
 - A plus sign that was missed stays typed, so that it can be mended, unless it's a corner even without that line.
 - `to_typed` loses a line's style, and writes each junction as `+`, apart from a tree's first branch. It types an arrowhead only if a drawn line is behind it.
+- Paragraphs, which are separated by blank rows, don't affect each other, unless an HTML comment spans them.
 - Rows end at a line feed. A character of ambiguous width takes one column, and a terminal's color codes count as text.

@@ -61,6 +61,8 @@ Tracing starts from marks that plainly belong to a diagram, and takes in whateve
 
 These are judgments about shapes, and the package knows no programming language. So `-->` in a string is redrawn too, and in source code it's best to pass just the comments. NOTES.md has the finer rules.
 
+A line that's been drawn can settle a mark beside it, so tracing is repeated until nothing changes, which nearly always takes two passes. A paragraph that's still changing after 32 is left as it was typed. The only ones known are long, repeated patterns of stray marks.
+
 ## Trees
 
 A tree's first branch reaches up to the name directly above it, and a child under the last hyphen of its parent's branch is joined to that hyphen. A tree may be indented or in a comment.
@@ -79,7 +81,7 @@ There are some limits:
 ## What's proved, and what's tested
 
 Proved, for calls that return:
-- Redrawing the text that `to_drawn` returned gives the same text and the same near misses. That holds because it's checked on every call, which repeats its tracing until nothing changes.
+- Redrawing the text that `to_drawn` returned gives the same text and the same near misses. That holds because it's checked on every call.
 - The character that's chosen for a set of arms has exactly those arms, going by a second table of the drawing characters. Finding which arms connect is only tested.
 - The only ASCII letter or digit that's taken for an arrowhead is a `v` or `V` with something above it, and no ASCII letter or digit next to it. That it ends a line, and that nothing else changes a letter, is only tested.
 - The character that `to_typed` chooses for a place is never a drawn horizontal or vertical line, and is the same one if that was printable ASCII. Putting those back into the text is only tested.

@@ -4,9 +4,8 @@
 pub module
 
 import ./src/layout { lay_out, rewrite }
-import ./src/diagram { Diagram }
-import ./src/drawing { drawn_char }
-import ./src/misses { find_misses }
+import ./src/misses { Miss }
+import ./src/passes { Drawing, draw }
 import ./src/plane { Spot }
 import ./src/typing { typed_char }
 
@@ -35,30 +34,23 @@ pub NearMiss is Shown {
 // Replaces typed lines, corners and arrowheads with drawing characters, and finds the lines that
 // miss their corner by one column. The text may also hold prose, code and finished diagrams.
 export fn to_drawn(text: Str, tab_width: TabWidth = 8) -> Redrawn {
-  claim redraw_once(result.text, tab_width) == result
-  claim if redraw_once(text, tab_width).text == text { result == redraw_once(text, tab_width) }
+  typed = lay_out(text, tab_width)
+  drawing = draw(typed)
+  if drawing.chars == typed { return Redrawn.of(text, drawing) }
 
-  // A line that has been drawn can settle the doubt about a mark beside it, so the text isn't
-  // finished until a pass changes nothing. That's nearly always the second one.
-  var current: Text = text
-  loop {
-    redrawn = redraw_once(current, tab_width)
-    if redrawn.text == current { return redrawn }
-    current = redrawn.text
-  }
+  // No text is known to fail this check. It stands in for proofs that Unicode's rules measure a
+  // drawn mark as they do a typed one, and that paragraphs don't affect each other.
+  drawn = rewrite(text, tab_width, spot => drawing.chars.at(spot))
+  is_sound = lay_out(drawn, tab_width) == drawing.chars and drawing.is_stable()
+  if is_sound { Redrawn.of(drawn, drawing) } else { Redrawn.of(text, Drawing.of(typed)) }
 }
 
-fn redraw_once(text: Str, tab_width: TabWidth) -> Redrawn {
-  diagram = Diagram.trace(lay_out(text, tab_width))
-  misses = find_misses(diagram)
-  missed_corners = Set.of(misses.map(miss => miss.corner))
-  Redrawn {
-    text: rewrite(text, tab_width, spot => drawn_char(diagram, missed_corners, spot)),
-    near_misses: misses.map(miss => NearMiss {
-      line_end: position_of(miss.line_end),
-      corner: position_of(miss.corner),
-    }),
-  }
+fn Redrawn.of(take text: Text, drawing: Drawing) -> Redrawn {
+  Redrawn { text, near_misses: drawing.misses.map(near_miss_of) }
+}
+
+fn near_miss_of(miss: Miss) -> NearMiss {
+  NearMiss { line_end: position_of(miss.line_end), corner: position_of(miss.corner) }
 }
 
 fn position_of(spot: Spot) -> Position { Position { row: spot.row + 1, column: spot.column + 1 } }

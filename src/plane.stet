@@ -50,6 +50,15 @@ pub fn filled_like<T: Plain, Value: Plain>(plane: Plane<T>, value: Value) -> Pla
   Plane { rows: plane.rows.map(row => List.filled(row.size, value)), margin: value }
 }
 
+// Returns a plane of the same shape and margin, with a new value for each spot.
+pub fn mapped<T: Plain>(plane: Plane<T>, value_at: fn(Spot) -> T) -> Plane<T> {
+  rows = List.filled_by(
+    plane.rows.size,
+    row => List.filled_by(plane.rows[row].size, column => value_at(Spot { row, column })),
+  )
+  Plane { rows, margin: plane.margin }
+}
+
 // Counts the spots that match, from `first` up to one that doesn't or the edge of the page.
 pub fn Plane.count_while(self, first: Spot, heading: Direction, matches: fn(T) -> Bool) -> Int {
   var count = 0

@@ -24,3 +24,28 @@ test "very long and very deep trees are drawn" {
 
   expect to_drawn(typed).text == drawn
 }
+
+test "a long row of last branches is drawn" {
+  set_time_limit(120s)
+  drawn = to_drawn([" ^->", "-- `", "`+  "].map(row => row.repeat(3600)).join("\n"))
+  expect drawn.text.lines()[1] == "--{" ╶──".repeat(3599)} `"
+}
+
+// Each pass draws one more copy of this, apart from the last, whose line is too short.
+fn slow_pattern(copies: Int) -> Text {
+  ["^`|^^", "-+`-+"].map(row => row.repeat(copies)).join("\n")
+}
+
+test "a pattern that takes a pass for each copy is drawn, up to a limit" {
+  expect to_drawn(slow_pattern(32)).text.count("└") == 31
+  expect to_drawn(slow_pattern(33)).text == slow_pattern(33)
+}
+
+test "beyond that limit, only its own paragraph is left as it was typed" {
+  set_time_limit(120s)
+  (pattern, gap) = (slow_pattern(200), each("\n\n", "\r\n \t\r\n"))
+  redrawn = to_drawn(["a --> b", pattern, "+--+\n|a  |", pattern].join(gap))
+  expect redrawn.text == ["a ──► b", pattern, "┌──+\n│a  |", pattern].join(gap)
+  expect redrawn.near_misses.map(miss => "{miss.line_end} by {miss.corner}") == ["7:5 by 6:4"]
+  expect to_drawn(redrawn.text) == redrawn
+}

@@ -1,4 +1,6 @@
-// If each pass settled only the next copy of a pattern, the time would grow with the text's square.
+import ./layout { lay_out }
+
+// If each pass settled only the next copy of a pattern, a long one would be left as it was typed.
 // These all did that once.
 test "a repeated pattern is settled all at once" {
   text = each(
@@ -13,11 +15,13 @@ test "a repeated pattern is settled all at once" {
     ["a ||-", "`--- "].map(row => row.repeat(20)).join("\n"),
   )
 
-  expect redraw_once(redraw_once(text, 8).text, 8).text == to_drawn(text).text
+  typed = lay_out(text, 8)
+  drawing = draw(typed)
+  expect drawing.is_finished and drawing.chars == redraw_once(redraw_once(typed).chars).chars
 }
 
 test "a drawn line may settle a mark beside it" {
-  text = "--|+\n|+|"
-  expect redraw_once(text, 8).text == "──┐+\n|+│"
-  expect to_drawn(text).text == "┌─┐+\n│+│"
+  typed = lay_out("--|+\n|+|", 8)
+  expect redraw_once(typed).chars == lay_out("──┐+\n|+│", 8)
+  expect draw(typed).chars == lay_out("┌─┐+\n│+│", 8)
 }

@@ -1,0 +1,65 @@
+// Redraws a page over and over, until that changes nothing.
+
+import ./diagram { Diagram }
+import ./drawing { drawn_char }
+import ./misses { Miss, find_misses }
+import ./plane { Plane, mapped }
+
+// A line that has been drawn can settle the doubt about a mark beside it, so the second pass is
+// nearly always the last. But a repeated pattern of marks may give up just one copy to each pass,
+// and with no limit its time would grow with the square of its size.
+pub const max_passes = 32
+
+// A page and its near misses. It's finished if a pass would change nothing in it.
+pub data Drawing { chars: Plane<Char>, misses: List<Miss>, is_finished: Bool }
+
+// A paragraph that's still changing after `max_passes` is left as it was typed.
+pub fn draw(typed: Plane<Char>) -> Drawing {
+  claim result == Drawing.of(result.chars)
+  claim if Drawing.of(typed).is_finished { result.chars == typed }
+
+  var last = redraw_once(typed)
+  for count in 2..=max_passes {
+    invariant if last.is_finished { last == Drawing.of(last.chars) }
+    invariant if Drawing.of(typed).is_finished { last.is_finished and last.chars == typed }
+
+    if last.is_finished { break }
+    next = redraw_once(last.chars)
+    if count == max_passes and not next.is_finished {
+      return Drawing.of(keep_settled(typed, last.chars, next.chars))
+    }
+
+    last = next
+  }
+
+  last
+}
+
+// Takes the page as it stands.
+pub fn Drawing.of(take chars: Plane<Char>) -> Drawing { Drawing { ..redraw_once(chars), chars } }
+
+// Whether drawing it again would give the same page.
+pub fn Drawing.is_stable(self) -> Bool { @is_finished or draw(@chars).chars == @chars }
+
+// The near misses are those that the page had before the pass.
+fn redraw_once(before: Plane<Char>) -> Drawing {
+  diagram = Diagram.trace(before)
+  misses = find_misses(diagram)
+  missed_corners = Set.of(misses.map(miss => miss.corner))
+  chars = mapped(before, spot => drawn_char(diagram, missed_corners, spot))
+  Drawing { is_finished: chars == before, chars, misses }
+}
+
+// Takes each paragraph from `last` if `next` has it the same, and otherwise from `typed`. No line
+// crosses a blank row, so each paragraph is drawn just as it would be without the others.
+fn keep_settled(typed: Plane<Char>, last: Plane<Char>, next: Plane<Char>) -> Plane<Char> {
+  var rows = List<List<Char>>()
+  for row, line in typed.rows {
+    if row + 1 < typed.rows.size and line.any(char => char != ' ') { continue }
+    start = rows.size
+    is_settled = last.rows[start..=row] == next.rows[start..=row]
+    rows.extend(if is_settled { last.rows[start..=row] } else { typed.rows[start..=row] })
+  }
+
+  Plane { rows, margin: typed.margin }
+}
