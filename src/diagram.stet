@@ -85,7 +85,7 @@ fn Diagram.ends_against_line(self, spot: Spot, heading: Direction) -> Bool {
   ahead = spot.step(heading)
   if stroke.axis != heading.axis or @pieces.at(ahead) is not :stroke(_) | :drawn(_) { return false }
   match stroke.axis {
-    :horizontal => stroke.is_certain
+    :horizontal => stroke.is_certain or @is_traced.at(spot)
     :vertical => {
       is_line = stroke.is_certain or @pieces.at(spot.step(heading.opposite())).reaches(heading)
       is_line and is_floor(@chars, ahead) and not @is_beside_free_corner(ahead, heading.opposite())

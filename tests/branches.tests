@@ -64,3 +64,11 @@ test "a drawn line that's joined at its end makes a corner" {
           v  ¦       ▼
     """)
 }
+
+test "hyphens that are drawn for another reason are joined to the wall that they end at" {
+  expect_redrawn("""
+     |   |     ¦  │   │
+     |   |     ¦  │   │
+    a----|-->  ¦ a└───┴──►
+    """)
+}
