@@ -188,7 +188,7 @@ fn join_parent(
 
   // If a line comes into the trunk from the left, that's where its parent is.
   for distance in 0..=trunk.bottom.row - trunk.top.row {
-    if is_fork(chars, trunk.top.step(:down, distance)) { return false }
+    if has_stroke(chars, trunk.top.step(:down, distance), :left) { return false }
   }
 
   starts_with_branch = trunk.branches.first()?.mark == trunk.top

@@ -233,3 +233,11 @@ test "a quotation of any length doesn't make the option above it a branch" {
   hyphens = "-".repeat(each(1..=3))
   expect to_drawn("usage\n|-v\n`{hyphens}all{each("'", "`")} lists").text.contains("-v\n")
 }
+
+test "a trunk that a drawn corner enters from the left doesn't reach up to a name" {
+  expect_redrawn("""
+    |app    ¦ │app
+    ||-- a  ¦ │┌── a
+    └+-- b  ¦ └┴── b
+    """)
+}
