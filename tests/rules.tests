@@ -3,17 +3,8 @@
 import random
 import redraw { to_drawn, to_typed }
 import unicode
-
-// A side of a cell, with the characters that have an arm on it and the ones that could meet that
-// arm.
-data Side { rows: Int, columns: Int, with_arm: Text, meeting: Text }
-
-const sides: List<Side> = [
-  Side { rows: -1, columns: 0, with_arm: "│└┘├┤┴┼╵", meeting: "│┌┐├┤┬┼╷▲▼" },
-  Side { rows: 1, columns: 0, with_arm: "│┌┐├┤┬┼╷", meeting: "│└┘├┤┴┼╵▲▼" },
-  Side { rows: 0, columns: -1, with_arm: "─┐┘┤┬┴┼╴", meeting: "─┌└├┬┴┼╶◄►" },
-  Side { rows: 0, columns: 1, with_arm: "─┌└├┬┴┼╶", meeting: "─┐┘┤┬┴┼╴◄►" },
-]
+import ./arms { wrong_arms }
+import ./pages { Page, Pages, Side }
 
 // Returns each visible grapheme by its row and display column, counted from 1.
 fn cells(text: Str) -> Map<(Int, Int), Text> {
@@ -48,15 +39,22 @@ fn check_rules(text: Str) {
   for (row, column), was in before {
     now = cell(after, row, column)
     if now == was { continue }
-    is_right = may_become(was, now)
-      and (now != "▼" or "│┌┐├┤┬┼╷+".contains(cell(after, row - 1, column)))
-      and (was != "+" or has_exact_arms(after, row, column))
+    is_right =
+      may_become(was, now) and (now != "▼" or "│┌┐├┤┬┼╷+".contains(cell(after, row - 1, column)))
     if not is_right {
       faults.push("{was} became {now} at {row}:{column} of\n{text}")
     }
   }
 
   expect faults == []
+
+  pages = Pages {
+    before: Page.of(text),
+    after: Page.of(redrawn.text),
+    near_misses: redrawn.near_misses,
+  }
+
+  expect (text, wrong_arms(pages)) == (text, [])
 }
 
 fn cell(cells: Map<(Int, Int), Text>, row: Int, column: Int) -> Text {
@@ -64,7 +62,7 @@ fn cell(cells: Map<(Int, Int), Text>, row: Int, column: Int) -> Text {
 }
 
 fn may_become(was: Str, now: Str) -> Bool {
-  is_line = sides.any(side => side.with_arm.contains(now))
+  is_line = Side.all.any(side => side.with_arm.contains(now))
   match was {
     "v" | "V" => now == "▼"
     "^" => now == "▲"
@@ -72,42 +70,9 @@ fn may_become(was: Str, now: Str) -> Bool {
     ">" => now == "►"
     "-" | "|" | "+" | "." | "," | "'" | "`" | "/" | "\\" => is_line
     // What's drawn already changes only to meet a new line.
-    else => sides.any(side => side.with_arm.contains(was))
-      and sides.any(side => side.with_arm.contains(now) and not side.with_arm.contains(was))
+    else => Side.all.any(side => side.with_arm.contains(was))
+      and Side.all.any(side => side.with_arm.contains(now) and not side.with_arm.contains(was))
   }
-}
-
-fn has_exact_arms(after: Map<(Int, Int), Text>, row: Int, column: Int) -> Bool {
-  sides.all(side => {
-    var neighbor = cell(after, row + side.rows, column + side.columns)
-
-    // An arrowhead that points here is a line only if there's one behind it.
-    if neighbor == "▼" and side.rows == -1 {
-      behind = cell(after, row - 2, column)
-      neighbor = if behind is "▲" | "▼" { " " } else { behind }
-    }
-
-    // A corner that was missed stays a plus sign, which doesn't show its arms.
-    neighbor == "+"
-      or (side.rows == -1 and is_first_branch(after, row, column))
-      or side.with_arm.contains(cell(after, row, column)) == side.meeting.contains(neighbor)
-  })
-}
-
-// Whether it's under something visible, and starts a trunk that ends in a branch.
-fn is_first_branch(after: Map<(Int, Int), Text>, row: Int, column: Int) -> Bool {
-  is_under_wide = unicode.display_width(cell(after, row - 1, column - 1)) == 2
-  above = cell(after, row - 1, if is_under_wide { column - 1 } else { column })
-  if above == " " or sides.any(side => side.with_arm.contains(above)) { return false }
-
-  // A last branch that was drawn as ├ already keeps its loose arm.
-  var bottom = row
-  while cell(after, bottom, column) is "├" | "│"
-      and sides[1].meeting.contains(cell(after, bottom + 1, column)) {
-    bottom += 1
-  }
-
-  cell(after, row, column) is "├" | "└" and cell(after, bottom, column) is "├" | "└"
 }
 
 test "the rules hold on every small grid" {
@@ -125,6 +90,7 @@ const palettes: List<Text> = [
   "  --|+",
   "   ----||++av^<>",
   "    -----|||++a5vV^<>`.,'/\\",
+  "      ----|++`\\aaa",
   "   ---||++v>─│┌┘├┬▼\t日e\u{301}",
 ]
 
