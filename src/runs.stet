@@ -65,7 +65,14 @@ pub fn judge_hyphens(chars: Plane<Char>, run: Run) -> Verdict {
 fn is_part_of_word(chars: Plane<Char>, left: End, right: End) -> Bool {
   if is_minus_sign(chars, right.spot) { return true }
   [left, right].any(end => is_word(end.beyond))
-    and not [left, right].any(end => has_stroke_or_plus(chars, end.spot, end.outward))
+    and not [left, right].any(end => leads_on(chars, end))
+}
+
+// Whether a line carries on from the end, even if that's after an arrowhead, as in "a->+".
+fn leads_on(chars: Plane<Char>, end: End) -> Bool {
+  tip = if end.has_head(chars) { end.spot.step(end.outward) } else { end.spot }
+  has_stroke_or_plus(chars, tip, end.outward)
+    or (tip != end.spot and head_at(chars, tip.step(end.outward)) is not none)
 }
 
 // Whether they touch a quote, or follow an escape such as \n.

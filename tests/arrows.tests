@@ -95,3 +95,10 @@ test "a border doesn't end at an arrowhead that sits in it" {
     +---------+  ¦ └─────────┘
     """)
 }
+
+test "a short arrow that starts at a word is drawn whole, or not at all" {
+  expect_redrawn("""
+    a->+  p->+q  ¦ a─►┐  p->+q
+       |         ¦    │
+    """)
+}
