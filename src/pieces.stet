@@ -57,6 +57,13 @@ pub fn find_pieces(chars: Plane<Char>) -> Plane<Piece> {
     if pieces.at(spot) is not :parent { pieces.set(spot, :text) }
   }
 
+  // The line behind an arrowhead may have turned out to be part of a name or of a table.
+  chars.each((spot, _) => {
+    if pieces.at(spot) is :head(heading) and pieces.at(spot.step(heading.opposite())).is_label() {
+      pieces.set(spot, :text)
+    }
+  })
+
   pieces
 }
 

@@ -102,3 +102,12 @@ test "a short arrow that starts at a word is drawn whole, or not at all" {
        |         ¦    │
     """)
 }
+
+test "a v under a Markdown table's bar stays a letter" {
+  expect_redrawn("""
+    a | b  ¦ a | b
+    --|--  ¦ --|--
+      v    ¦   v
+      +--  ¦   ╶──
+    """)
+}
