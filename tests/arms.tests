@@ -103,10 +103,12 @@ fn arm_to_parent(pages: Pages, mark: Place) -> Arm {
   }
 
   var bottom = mark
-  while after.has_arm(bottom, :down)
-      and after.is_met(bottom, :down)
-      and reaches(before, bottom, :down)
-      and reaches(before, bottom.go(:down), :up) {
+  while after.has_arm(bottom, :down) and after.is_met(bottom, :down) {
+    // A trunk that runs into the side of a line may end there.
+    if not reaches(before, bottom, :down) or not reaches(before, bottom.go(:down), :up) {
+      return :allowed
+    }
+
     bottom = bottom.go(:down)
     if after.has_arm(bottom, :left) { return :wrong }
   }

@@ -4,6 +4,7 @@ import random
 import redraw { to_drawn, to_typed }
 import unicode
 import ./arms { wrong_arms }
+import ./arrowheads { wrong_arrowheads }
 import ./pages { Page, Pages, Side }
 
 // Returns each visible grapheme by its row and display column, counted from 1.
@@ -39,9 +40,7 @@ fn check_rules(text: Str) {
   for (row, column), was in before {
     now = cell(after, row, column)
     if now == was { continue }
-    is_right =
-      may_become(was, now) and (now != "▼" or "│┌┐├┤┬┼╷+".contains(cell(after, row - 1, column)))
-    if not is_right {
+    if not may_become(was, now) {
       faults.push("{was} became {now} at {row}:{column} of\n{text}")
     }
   }
@@ -54,7 +53,7 @@ fn check_rules(text: Str) {
     near_misses: redrawn.near_misses,
   }
 
-  expect (text, wrong_arms(pages)) == (text, [])
+  expect (text, wrong_arms(pages) + wrong_arrowheads(pages)) == (text, [])
 }
 
 fn cell(cells: Map<(Int, Int), Text>, row: Int, column: Int) -> Text {
