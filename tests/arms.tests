@@ -1,9 +1,6 @@
 // Says which arms each new junction should have, by looking only at the pages before and after.
 
-import ./pages { Page, Pages, Place, Side, opposite, sideways, upright }
-
-// Some neighbors could fairly be read either way.
-type Arm = needed | allowed | wrong
+import ./pages { Page, Pages, Place, Side, Verdict, opposite, sideways, upright }
 
 pub fn wrong_arms(pages: Pages) -> List<Text> {
   var faults = List<Text>()
@@ -24,7 +21,7 @@ pub fn wrong_arms(pages: Pages) -> List<Text> {
   faults
 }
 
-fn arm(pages: Pages, place: Place, side: Side) -> Arm {
+fn arm(pages: Pages, place: Place, side: Side) -> Verdict {
   Pages { before, after, .. } = pages
   next = place.go(side)
   has_end = reaches(before, place, side)
@@ -92,7 +89,7 @@ fn could_be_name(page: Page, place: Place) -> Bool {
   page.at(place) is "v" | "V" | "^" and page.start_of_row(place).trim_end().ends_with("-")
 }
 
-fn arm_to_parent(pages: Pages, mark: Place) -> Arm {
+fn arm_to_parent(pages: Pages, mark: Place) -> Verdict {
   Pages { before, after, .. } = pages
   if not after.has_arm(mark, :right) or after.has_arm(mark, :left) { return :wrong }
 

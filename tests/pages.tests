@@ -1,10 +1,17 @@
 // Reads a text as a terminal shows it, without the package's help.
 
-import redraw { NearMiss }
+import redraw { NearMiss, Position }
 import unicode
 
 // A row and a display column, counted from 1.
 pub data Place { row: Int, column: Int }
+
+pub fn Place.of(position: Position) -> Place {
+  Place { row: position.row, column: position.column }
+}
+
+// What a rule says of an arm or a near miss. Some shapes could fairly be read either way.
+pub type Verdict = needed | allowed | wrong
 
 // A side of a cell, with the characters that have an arm on it.
 pub table Side | rows: Int | columns: Int | with_arm: Str {
@@ -106,5 +113,5 @@ pub fn Pages.changes(self) -> List<Place> {
 }
 
 pub fn Pages.is_missed(self, corner: Place) -> Bool {
-  @near_misses.any(miss => miss.corner.row == corner.row and miss.corner.column == corner.column)
+  @near_misses.any(miss => Place.of(miss.corner) == corner)
 }

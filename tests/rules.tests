@@ -5,6 +5,7 @@ import redraw { to_drawn, to_typed }
 import unicode
 import ./arms { wrong_arms }
 import ./arrowheads { wrong_arrowheads }
+import ./eaten { eaten_labels }
 import ./pages { Page, Pages, Side }
 
 // Returns each visible grapheme by its row and display column, counted from 1.
@@ -53,7 +54,7 @@ fn check_rules(text: Str) {
     near_misses: redrawn.near_misses,
   }
 
-  expect (text, wrong_arms(pages) + wrong_arrowheads(pages)) == (text, [])
+  expect (text, wrong_arms(pages) + wrong_arrowheads(pages) + eaten_labels(pages)) == (text, [])
 }
 
 fn cell(cells: Map<(Int, Int), Text>, row: Int, column: Int) -> Text {
@@ -90,6 +91,7 @@ const palettes: List<Text> = [
   "   ----||++av^<>",
   "    -----|||++a5vV^<>`.,'/\\",
   "      ----|++`\\aaa",
+  "     aaa5---|+",
   "   ---||++v>─│┌┘├┬▼\t日e\u{301}",
 ]
 
