@@ -6,6 +6,7 @@ import unicode
 import ./arms { wrong_arms }
 import ./arrowheads { wrong_arrowheads }
 import ./eaten { eaten_labels }
+import ./misses { wrong_misses }
 import ./pages { Page, Pages, Side }
 
 // Returns each visible grapheme by its row and display column, counted from 1.
@@ -24,41 +25,28 @@ fn cells(text: Str) -> Map<(Int, Int), Text> {
 
 fn check_rules(text: Str) {
   redrawn = to_drawn(text)
-  (before, after) = (cells(text), cells(redrawn.text))
-  expect after.keys() == before.keys()
-  expect cells(to_typed(redrawn.text)).keys() == before.keys()
+  places = cells(text).keys()
+  expect cells(redrawn.text).keys() == places
+  expect cells(to_typed(redrawn.text)).keys() == places
   expect to_drawn(redrawn.text) == redrawn
 
-  for miss in redrawn.near_misses {
-    offset = (
-      (miss.corner.row - miss.line_end.row).abs(),
-      (miss.corner.column - miss.line_end.column).abs(),
-    )
-    expect offset == (1, 1) or offset == (0, 2)
-  }
+  (before, after) = (Page.of(text), Page.of(redrawn.text))
+  pages = Pages { before, after, near_misses: redrawn.near_misses }
+  faults = wrong_changes(pages)
+    + wrong_arrowheads(pages)
+    + eaten_labels(pages)
+    + wrong_arms(pages)
+    + wrong_misses(pages)
 
-  var faults = List<Text>()
-  for (row, column), was in before {
-    now = cell(after, row, column)
-    if now == was { continue }
-    if not may_become(was, now) {
-      faults.push("{was} became {now} at {row}:{column} of\n{text}")
-    }
-  }
-
-  expect faults == []
-
-  pages = Pages {
-    before: Page.of(text),
-    after: Page.of(redrawn.text),
-    near_misses: redrawn.near_misses,
-  }
-
-  expect (text, wrong_arms(pages) + wrong_arrowheads(pages) + eaten_labels(pages)) == (text, [])
+  // The text is here so that a failure shows it.
+  expect (text, faults) == (text, [])
 }
 
-fn cell(cells: Map<(Int, Int), Text>, row: Int, column: Int) -> Text {
-  cells.get((row, column)) else " "
+fn wrong_changes(pages: Pages) -> List<Text> {
+  pages.changes().filter_map(place => {
+    (was, now) = (pages.before.at(place), pages.after.at(place))
+    if may_become(was, now) { none } else { "{was} became {now}, at {place}" }
+  })
 }
 
 fn may_become(was: Str, now: Str) -> Bool {

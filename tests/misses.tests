@@ -1,0 +1,89 @@
+// Says which near misses a redrawn page has, by looking only at that page.
+
+import ./pages { Page, Pages, Place, Side, Verdict, opposite, sideways, upright }
+
+pub fn wrong_misses(pages: Pages) -> List<Text> {
+  page = pages.after
+  reported = pages.near_misses.map(miss => (Place.of(miss.line_end), Place.of(miss.corner)))
+  var faults = List<Text>(), possible = List<(Place, Place)>()
+  for end in page.places() {
+    for heading in Side.all {
+      if not page.has_arm(end, heading) and not (page.at(end) == "|" and upright.has(heading)) {
+        continue
+      }
+
+      corners: List<Place> = if upright.has(heading) {
+        sideways.map(side => end.go(heading).go(side))
+      } else {
+        [end.go(heading, 2)]
+      }
+
+      for corner in corners {
+        verdict = judge(page, end, heading, corner)
+        if verdict == :wrong { continue }
+        if reported.has((end, corner)) {
+          possible.push((end, corner))
+        } else if verdict == :needed and not could_have_table(page) {
+          faults.push("a near miss is left out, at {end} by {corner}")
+        }
+      }
+    }
+  }
+
+  // These were found in reading order, and each just once.
+  if reported != possible { faults.push("the near misses are wrong, at {reported}") }
+  faults
+}
+
+fn judge(page: Page, end: Place, heading: Side, corner: Place) -> Verdict {
+  is_plus = page.at(corner) == "+"
+  if page.is_junction(end) or not (is_plus or page.is_junction(corner)) { return :wrong }
+
+  ahead = end.go(heading)
+  if sideways.has(heading) {
+    has_wall = upright.any(side => page.is_met(corner, side) or page.at(corner.go(side)) == "|")
+    if page.at(ahead) != " " or not has_wall { return :wrong }
+
+    return if could_be_name(page, corner) { :allowed } else { :needed }
+  }
+
+  // The line has to end, and the corner has to have a floor but no wall on that side.
+  back = opposite(heading)
+  could_have_floor =
+    sideways.any(side => joins(page, corner, side) or "◄►▲▼+".contains(page.at(corner.go(side))))
+  if (page.is_met(end, heading) and page.at(end) != "|")
+      or joins(page, corner, back)
+      or not could_have_floor {
+    return :wrong
+  }
+
+  touches_label = is_plus
+    and sideways.any(side => page.at(corner.go(side)) != " " and not page.is_met(corner, side))
+  is_plain = page.at(ahead) is " " | "─" | "a" and page.at(corner.go(back)) is " " | "─"
+  if is_plain
+      and sideways.any(side => joins(page, corner, side))
+      and not could_be_name(page, corner)
+      and not touches_label {
+    :needed
+  } else {
+    :allowed
+  }
+}
+
+fn joins(page: Page, corner: Place, side: Side) -> Bool {
+  (page.at(corner) == "+" or page.has_arm(corner, side)) and page.is_met(corner, side)
+}
+
+// A plus sign may be a tree's root, or be in the name that follows a branch.
+fn could_be_name(page: Page, place: Place) -> Bool {
+  if page.at(place) != "+" { return false }
+  if page.at(place.go(:down)) is "├" | "└" { return true }
+  is_corner = page.start_of_row(place).ends_with("──") and page.at(place.go(:right)) == " "
+  not is_corner
+    and page.start_of_row(place).char_list().any(char => "+|│`\\┌└├┬┴┼".contains("{char}"))
+}
+
+// What's in a Markdown table isn't traced, even if it's drawn.
+fn could_have_table(page: Page) -> Bool {
+  page.rows.any(row => row.has("|") and row.has("-") and row.all(cell => "|-:>/ ".contains(cell)))
+}
