@@ -4,7 +4,7 @@ import ./glyphs { arms_of, pointing }
 import ./heads { head_at }
 import ./joints { is_joint, opens_code_span, opens_quotation }
 import ./marks { has_stroke, is_corner_mark, is_flat, is_text, is_wall, is_word, longest_dash }
-import ./plane { Direction, Plane, Spot }
+import ./plane { Direction, Page, Spot }
 
 // `length` counts the hyphens after the mark. Whether it's in a tree depends on its trunk.
 pub data Branch { mark: Spot, length: Int, name: Spot }
@@ -13,7 +13,7 @@ pub data Branch { mark: Spot, length: Int, name: Spot }
 pub type Branches = Map<Spot, Branch>
 
 // Returns them in reverse reading order, since a branch may lead on to a later one.
-pub fn find_branches(chars: Plane<Char>) -> Branches {
+pub fn find_branches(chars: Page) -> Branches {
   var branches = Branches()
   for row, line in reverse chars.rows {
     for column in reverse 0..line.size {
@@ -31,12 +31,12 @@ pub fn find_branches(chars: Plane<Char>) -> Branches {
 pub fn Branch.is_tight(self) -> Bool { @name == @mark.step(:right, @length + 1) }
 
 // True of "|-v".
-pub fn Branch.looks_like_option(self, chars: Plane<Char>) -> Bool {
+pub fn Branch.looks_like_option(self, chars: Page) -> Bool {
   @length == 1 and @is_tight() and chars.at(@mark.step(:right)) == '-'
 }
 
 // Returns how many columns the name takes up, stopping before anything that could be a line.
-pub fn Branch.name_length(self, chars: Plane<Char>) -> Int {
+pub fn Branch.name_length(self, chars: Page) -> Int {
   var length = 0, hyphens = 0
   loop {
     spot = @name.step(:right, length)
@@ -57,10 +57,10 @@ pub fn Branch.name_length(self, chars: Plane<Char>) -> Int {
 }
 
 // Whether a line comes into the mark from the left, as in "init-+-cron".
-pub fn is_fork(chars: Plane<Char>, mark: Spot) -> Bool { is_flat(chars.at(mark.step(:left))) }
+pub fn is_fork(chars: Page, mark: Spot) -> Bool { is_flat(chars.at(mark.step(:left))) }
 
 // Whether it has nothing just before it but indentation, other trunks or a comment's marks.
-pub fn is_after_margin(chars: Plane<Char>, mark: Spot) -> Bool {
+pub fn is_after_margin(chars: Page, mark: Spot) -> Bool {
   is_spaced = chars.at(mark.step(:left)) == ' '
   before = chars.at(mark.step(:left, 2))
   if is_spaced and (before == ' ' or is_wall(before)) { return true }
@@ -86,14 +86,14 @@ fn is_trunk_mark(char: Char) -> Bool {
   char is '+' | '|' | '│' or is_elbow_mark(char) or (is_wall(char) and arms_of(char).right)
 }
 
-fn starts_line(chars: Plane<Char>, mark: Spot) -> Bool {
+fn starts_line(chars: Page, mark: Spot) -> Bool {
   if not is_trunk_mark(chars.at(mark)) or not is_flat(chars.at(mark.step(:right))) { return false }
   before = chars.at(mark.step(:left))
   if is_flat(before) or is_wall(before) { return not is_elbow_mark(chars.at(mark)) }
   before == ' ' or is_after_margin(chars, mark)
 }
 
-fn branch_at(chars: Plane<Char>, later: Branches, mark: Spot) -> Branch? {
+fn branch_at(chars: Page, later: Branches, mark: Spot) -> Branch? {
   length = chars.count_while(mark.step(:right), :right, is_flat)
   end = mark.step(:right, length + 1)
   if onward_branch(chars, later, end) is some(onward) {
@@ -114,12 +114,12 @@ fn branch_at(chars: Plane<Char>, later: Branches, mark: Spot) -> Branch? {
 }
 
 // With a wall above it, the place where a line carries on is the bottom of a box.
-fn onward_branch(chars: Plane<Char>, later: Branches, spot: Spot) -> Branch? {
+fn onward_branch(chars: Page, later: Branches, spot: Spot) -> Branch? {
   if has_stroke(chars, spot, :up) { none } else { later.get(spot) }
 }
 
 // A name may start with a mark, as ".git" and "+page" do, unless that's a corner or an arrowhead.
-fn starts_name(chars: Plane<Char>, spot: Spot) -> Bool {
+fn starts_name(chars: Page, spot: Spot) -> Bool {
   (char, next) = (chars.at(spot), chars.at(spot.step(:right)))
   if char is ' ' | '|' or not arms_of(char).is_empty() { return false }
 
@@ -142,12 +142,12 @@ fn starts_name(chars: Plane<Char>, spot: Spot) -> Bool {
 }
 
 // Whether a vertical line comes to the spot, and not just the mark of a neighboring branch.
-fn has_bare_wall(chars: Plane<Char>, spot: Spot, direction: Direction) -> Bool {
+fn has_bare_wall(chars: Page, spot: Spot, direction: Direction) -> Bool {
   has_stroke(chars, spot, direction) and not is_flat(chars.at(spot.step(direction).step(:right)))
 }
 
 // Whether the line resumes after the name and ends at a corner, as in "+-- Title --+".
-fn is_title(chars: Plane<Char>, later: Branches, name: Spot) -> Bool {
+fn is_title(chars: Page, later: Branches, name: Spot) -> Bool {
   for column in name.column + 1..chars.rows[name.row].size {
     spot = Spot { row: name.row, column }
     char = chars.at(spot)

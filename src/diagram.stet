@@ -3,15 +3,11 @@
 import ./glyphs { Arms }
 import ./marks { has_stroke, is_corner_mark, is_flat, is_floor, is_in_border, is_text }
 import ./pieces { Piece, find_pieces }
-import ./plane { Direction, Plane, Spot, filled_like, sideways }
+import ./plane { Direction, Page, Plane, Spot, filled_like, sideways }
 
-pub type Diagram {
-  pub readonly chars: read Plane<Char>,
-  pieces: Plane<Piece>,
-  is_traced: Plane<Bool>,
-}
+pub type Diagram { pub readonly chars: read Page, pieces: Plane<Piece>, is_traced: Plane<Bool> }
 
-pub fn Diagram.trace(chars: Plane<Char>) -> Diagram {
+pub fn Diagram.trace(chars: Page) -> Diagram {
   pieces = find_pieces(chars)
   is_traced = filled_like(chars, false)
   var diagram = Diagram { chars, pieces, is_traced }, pending = List<Spot>()

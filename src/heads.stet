@@ -3,10 +3,10 @@
 import ./glyphs { arms_of, pointing }
 import ./joints { is_joint }
 import ./marks { has_stroke, is_amid_text, is_in_border }
-import ./plane { Direction, Plane, Spot, sideways }
+import ./plane { Direction, Page, Spot, sideways }
 
 // Returns where the character points, if it's placed as an arrowhead would be.
-pub fn head_at(chars: Plane<Char>, spot: Spot) -> Direction? {
+pub fn head_at(chars: Page, spot: Spot) -> Direction? {
   // The only letter that's ever an arrowhead is a v with no letter or digit next to it.
   spec is_alphanumeric = chars.at(spot) is 'a'..='z' | 'A'..='Z' | '0'..='9'
   claim if is_alphanumeric and result is not none {
@@ -37,7 +37,7 @@ pub fn head_at(chars: Plane<Char>, spot: Spot) -> Direction? {
 }
 
 // Rules out "very", "x^2", "-v" and "let v = 1", but not the v in a border such as "+--v--+".
-fn stands_alone(chars: Plane<Char>, spot: Spot) -> Bool {
+fn stands_alone(chars: Page, spot: Spot) -> Bool {
   if is_in_border(chars, spot) { return true }
   sideways.all(side => chars.at(spot.step(side)) is ' ' | '|' | '│')
     and not is_amid_text(chars, spot)

@@ -2,9 +2,9 @@
 
 import ./glyphs { pointing }
 import ./marks { has_long_stroke, has_stroke, is_clear, is_floor, is_indented, is_text, is_word }
-import ./plane { Direction, Plane, Spot, sideways, upright }
+import ./plane { Direction, Page, Spot, sideways, upright }
 
-pub fn is_joint(chars: Plane<Char>, spot: Spot) -> Bool {
+pub fn is_joint(chars: Page, spot: Spot) -> Bool {
   match chars.at(spot) {
     '+' => is_plus_a_joint(chars, spot)
     '.' | ',' => sideways.any(side => is_bend(chars, spot, :down, side))
@@ -18,7 +18,7 @@ pub fn is_joint(chars: Plane<Char>, spot: Spot) -> Bool {
   }
 }
 
-fn is_plus_a_joint(chars: Plane<Char>, spot: Spot) -> Bool {
+fn is_plus_a_joint(chars: Page, spot: Spot) -> Bool {
   if not sideways.any(side => has_stroke(chars, spot, side) or has_arrow_tip(chars, spot, side)) {
     // It's a sum or a bullet, unless it stands alone in the middle of a vertical line.
     return upright.all(direction => has_stroke(chars, spot, direction)) and is_clear(chars, spot)
@@ -31,26 +31,26 @@ fn is_plus_a_joint(chars: Plane<Char>, spot: Spot) -> Bool {
     and sideways.any(side => has_long_stroke(chars, spot, side))
 }
 
-fn touches_label(chars: Plane<Char>, spot: Spot, side: Direction) -> Bool {
+fn touches_label(chars: Page, spot: Spot, side: Direction) -> Bool {
   chars.at(spot.step(side)) is not ' ' | '|' | '│'
     and not has_stroke(chars, spot, side)
     and not has_arrow_tip(chars, spot, side)
 }
 
-fn has_arrow_tip(chars: Plane<Char>, spot: Spot, side: Direction) -> Bool {
+fn has_arrow_tip(chars: Page, spot: Spot, side: Direction) -> Bool {
   next = spot.step(side)
   pointing(chars.at(next)) == side.opposite() and has_stroke(chars, next, side)
 }
 
 // These marks are common in labels, so they need a clear line on both of their sides.
-fn is_bend(chars: Plane<Char>, spot: Spot, vertical: Direction, side: Direction) -> Bool {
+fn is_bend(chars: Page, spot: Spot, vertical: Direction, side: Direction) -> Bool {
   if not has_stroke(chars, spot, vertical) or not has_stroke(chars, spot, side) { return false }
   first = spot.step(side)
   is_floor(chars, first) or chars.count_while(first, side, char => char == '-') >= 3
 }
 
 // Whether this starts a tree's last branch, as in "`-- name" and "\- name".
-fn is_elbow(chars: Plane<Char>, spot: Spot) -> Bool {
+fn is_elbow(chars: Page, spot: Spot) -> Bool {
   first = spot.step(:right)
   if not has_stroke(chars, spot, :right) or not is_indented(chars, spot) { return false }
   if opens_code_span(chars, spot) { return false }
@@ -67,14 +67,14 @@ fn is_elbow(chars: Plane<Char>, spot: Spot) -> Bool {
 }
 
 // True of the first backtick in `--flag`.
-pub fn opens_code_span(chars: Plane<Char>, spot: Spot) -> Bool {
+pub fn opens_code_span(chars: Page, spot: Spot) -> Bool {
   if chars.at(spot) != '`' { return false }
   last = spot.step(:right, chars.count_while(spot.step(:right), :right, char => char != '`'))
   chars.at(last) != ' ' and chars.at(last.step(:right)) == '`'
 }
 
 // True of a backtick that's closed on its row, as in `-v` and `-q'.
-pub fn opens_quotation(chars: Plane<Char>, spot: Spot) -> Bool {
+pub fn opens_quotation(chars: Page, spot: Spot) -> Bool {
   if chars.at(spot) != '`' { return false }
   length = chars.count_while(spot.step(:right), :right, char => char is not '`' | '\'')
   end = spot.step(:right, length + 1)

@@ -1,13 +1,13 @@
 // Lays a text out in display columns, and puts replacements back where they belong.
 
 import unicode
-import ./plane { Plane, Spot }
+import ./plane { Page, Plane, Spot }
 
 // Every column that a tab skips takes memory, which is why there's an upper limit.
 pub type TabWidth = Int where 1 <= it <= 255
 
 // Returns the character that shows in each column of each row.
-pub fn lay_out(text: Str, tab_width: TabWidth) -> Plane<Char> {
+pub fn lay_out(text: Str, tab_width: TabWidth) -> Page {
   var rows = List<List<Char>>()
   for line in text.split('\n') {
     var row = List<Char>()

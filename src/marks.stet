@@ -2,7 +2,7 @@
 
 import unicode
 import ./glyphs { arms_of }
-import ./plane { Direction, Plane, Spot, sideways }
+import ./plane { Direction, Page, Spot, sideways }
 
 pub fn is_word(char: Char) -> Bool {
   char == '_' or unicode.is_letter(char) or unicode.is_digit(char)
@@ -19,7 +19,7 @@ pub fn is_wall(char: Char) -> Bool { char == '|' or arms_of(char).has_vertical()
 
 // Whether the next character that way is a hyphen, a bar or a drawn line that comes toward the
 // spot.
-pub fn has_stroke(chars: Plane<Char>, spot: Spot, direction: Direction) -> Bool {
+pub fn has_stroke(chars: Page, spot: Spot, direction: Direction) -> Bool {
   next = chars.at(spot.step(direction))
   match next {
     '-' => direction.axis == :horizontal and not is_minus_sign(chars, spot.step(direction))
@@ -29,21 +29,21 @@ pub fn has_stroke(chars: Plane<Char>, spot: Spot, direction: Direction) -> Bool 
 }
 
 // Whether the hyphen at the spot is a single one that comes before a number.
-pub fn is_minus_sign(chars: Plane<Char>, spot: Spot) -> Bool {
+pub fn is_minus_sign(chars: Page, spot: Spot) -> Bool {
   chars.at(spot.step(:right)).is_digit() and chars.at(spot.step(:left)) != '-'
 }
 
-pub fn has_stroke_or_plus(chars: Plane<Char>, spot: Spot, direction: Direction) -> Bool {
+pub fn has_stroke_or_plus(chars: Page, spot: Spot, direction: Direction) -> Bool {
   has_stroke(chars, spot, direction) or chars.at(spot.step(direction)) == '+'
 }
 
 // Whether the stroke on that side carries on, unlike the hyphen in a word.
-pub fn has_long_stroke(chars: Plane<Char>, spot: Spot, side: Direction) -> Bool {
+pub fn has_long_stroke(chars: Page, spot: Spot, side: Direction) -> Bool {
   has_stroke(chars, spot, side) and has_stroke_or_plus(chars, spot.step(side), side)
 }
 
 // Whether a horizontal line comes up to the spot from both sides.
-pub fn is_in_border(chars: Plane<Char>, spot: Spot) -> Bool {
+pub fn is_in_border(chars: Page, spot: Spot) -> Bool {
   sideways.all(side => has_long_stroke(chars, spot, side))
 }
 
@@ -51,7 +51,7 @@ pub fn is_in_border(chars: Plane<Char>, spot: Spot) -> Bool {
 pub const longest_dash = 3
 
 // Whether this is part of a horizontal line that a vertical one could end against.
-pub fn is_floor(chars: Plane<Char>, spot: Spot) -> Bool {
+pub fn is_floor(chars: Page, spot: Spot) -> Bool {
   if chars.at(spot) != '-' and not arms_of(chars.at(spot)).has_horizontal() { return false }
   var length = 1
   for side in sideways {
@@ -64,34 +64,34 @@ pub fn is_floor(chars: Plane<Char>, spot: Spot) -> Bool {
   length > longest_dash
 }
 
-fn has_text_near(chars: Plane<Char>, spot: Spot, side: Direction) -> Bool {
+fn has_text_near(chars: Page, spot: Spot, side: Direction) -> Bool {
   is_text(nearest(chars, spot, side))
 }
 
 // Whether nothing touches the spot from either side, and no label is one space away.
-pub fn is_clear(chars: Plane<Char>, spot: Spot) -> Bool {
+pub fn is_clear(chars: Page, spot: Spot) -> Bool {
   sideways.all(side => chars.at(spot.step(side)) == ' ' and not has_text_near(chars, spot, side))
 }
 
 // The marks that start a comment don't count as text on the left.
-pub fn is_amid_text(chars: Plane<Char>, spot: Spot) -> Bool {
+pub fn is_amid_text(chars: Page, spot: Spot) -> Bool {
   sideways.all(side => has_text_near(chars, spot, side))
     and nearest(chars, spot, :left) is not '/' | '#' | '*' | ';' | '%' | '!'
 }
 
 // Whether the spot has space before it and doesn't follow a word, as at the start of a tree's
 // branch.
-pub fn is_indented(chars: Plane<Char>, spot: Spot) -> Bool {
+pub fn is_indented(chars: Page, spot: Spot) -> Bool {
   chars.at(spot.step(:left)) == ' ' and not is_word(nearest(chars, spot, :left))
 }
 
-pub fn has_later_in_row(chars: Plane<Char>, spot: Spot, matches: fn(Char) -> Bool) -> Bool {
+pub fn has_later_in_row(chars: Page, spot: Spot, matches: fn(Char) -> Bool) -> Bool {
   skipped = chars.count_while(spot.step(:right), :right, char => not matches(char))
   matches(chars.at(spot.step(:right, skipped + 1)))
 }
 
 // Looks past a single space, since that's what separates the parts of one label.
-fn nearest(chars: Plane<Char>, spot: Spot, side: Direction) -> Char {
+fn nearest(chars: Page, spot: Spot, side: Direction) -> Char {
   next = chars.at(spot.step(side))
   if next == ' ' { chars.at(spot.step(side, 2)) } else { next }
 }

@@ -2,13 +2,11 @@
 
 import ./glyphs { arms_of }
 import ./marks { is_word }
-import ./plane { Plane, Spot, sideways }
+import ./plane { Page, Spot, sideways }
 
-pub fn find_markup(chars: Plane<Char>) -> List<Spot> {
-  markdown_tables(chars) + html_comment_ends(chars)
-}
+pub fn find_markup(chars: Page) -> List<Spot> { markdown_tables(chars) + html_comment_ends(chars) }
 
-fn markdown_tables(chars: Plane<Char>) -> List<Spot> {
+fn markdown_tables(chars: Page) -> List<Spot> {
   var spots = List<Spot>(), is_in_table = false
   for row, line in chars.rows {
     is_in_table = line.has('|') and (is_in_table or is_table_header(chars.rows, row))
@@ -58,7 +56,7 @@ fn has_two_hyphens(line: [Char]) -> Bool {
 }
 
 // Returns the hyphens of each "<!--", and the whole of the "-->" that closes it.
-fn html_comment_ends(chars: Plane<Char>) -> List<Spot> {
+fn html_comment_ends(chars: Page) -> List<Spot> {
   var spots = List<Spot>(), is_in_comment = false
   chars.each((spot, _) => {
     if spells(chars, spot, if is_in_comment { "-->" } else { "<!--" }) {
@@ -77,7 +75,7 @@ fn html_comment_ends(chars: Plane<Char>) -> List<Spot> {
   spots
 }
 
-fn spells(chars: Plane<Char>, spot: Spot, ascii: Str) -> Bool {
+fn spells(chars: Page, spot: Spot, ascii: Str) -> Bool {
   for distance, byte in ascii.bytes {
     if chars.at(spot.step(:right, distance)) != Char(byte) { return false }
   }

@@ -3,7 +3,7 @@
 import ./diagram { Diagram }
 import ./drawing { drawn_char }
 import ./misses { Miss, find_misses }
-import ./plane { Plane, mapped }
+import ./plane { Page, Plane, mapped }
 
 // A line that has been drawn can settle the doubt about a mark beside it, so the second pass is
 // nearly always the last. But a repeated pattern of marks may give up just one copy to each pass,
@@ -11,10 +11,10 @@ import ./plane { Plane, mapped }
 pub const max_passes = 32
 
 // A page and its near misses. It's finished if a pass would change nothing in it.
-pub data Drawing { chars: Plane<Char>, misses: List<Miss>, is_finished: Bool }
+pub data Drawing { chars: Page, misses: List<Miss>, is_finished: Bool }
 
 // A paragraph that's still changing after `max_passes` is left as it was typed.
-pub fn draw(typed: Plane<Char>) -> Drawing {
+pub fn draw(typed: Page) -> Drawing {
   claim result == Drawing.of(result.chars)
   claim if Drawing.of(typed).is_finished { result.chars == typed }
 
@@ -36,13 +36,13 @@ pub fn draw(typed: Plane<Char>) -> Drawing {
 }
 
 // Takes the page as it stands.
-pub fn Drawing.of(take chars: Plane<Char>) -> Drawing { Drawing { ..redraw_once(chars), chars } }
+pub fn Drawing.of(take chars: Page) -> Drawing { Drawing { ..redraw_once(chars), chars } }
 
 // Whether drawing it again would give the same page.
 pub fn Drawing.is_stable(self) -> Bool { @is_finished or draw(@chars).chars == @chars }
 
 // The near misses are those that the page had before the pass.
-fn redraw_once(before: Plane<Char>) -> Drawing {
+fn redraw_once(before: Page) -> Drawing {
   diagram = Diagram.trace(before)
   misses = find_misses(diagram)
   missed_corners = Set.of(misses.map(miss => miss.corner))
@@ -52,7 +52,7 @@ fn redraw_once(before: Plane<Char>) -> Drawing {
 
 // Takes each paragraph from `last` if `next` has it the same, and otherwise from `typed`. No line
 // crosses a blank row, so each paragraph is drawn just as it would be without the others.
-fn keep_settled(typed: Plane<Char>, last: Plane<Char>, next: Plane<Char>) -> Plane<Char> {
+fn keep_settled(typed: Page, last: Page, next: Page) -> Page {
   var rows = List<List<Char>>()
   for row, line in typed.rows {
     if row + 1 < typed.rows.size and line.any(char => char != ' ') { continue }

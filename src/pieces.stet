@@ -4,7 +4,7 @@ import ./glyphs { Arms, arms_of }
 import ./heads { head_at }
 import ./joints { is_joint }
 import ./markup { find_markup }
-import ./plane { Axis, Direction, Plane, Spot, filled_like }
+import ./plane { Axis, Direction, Page, Plane, Spot, filled_like }
 import ./runs { Run, Verdict, judge_bars, judge_hyphens }
 import ./trees { place_trees }
 
@@ -36,7 +36,7 @@ pub fn Piece.reaches(self, direction: Direction) -> Bool {
   }
 }
 
-pub fn find_pieces(chars: Plane<Char>) -> Plane<Piece> {
+pub fn find_pieces(chars: Page) -> Plane<Piece> {
   var pieces = filled_like(chars, Piece.text)
   chars.each((spot, char) => {
     if char == '-' and Run.starting_at(chars, spot, :right) is some(run) {

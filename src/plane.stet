@@ -31,6 +31,9 @@ pub fn Spot.step(self, direction: Direction, distance: Int = 1) -> Spot {
 // Rows may differ in length. Every spot beyond them has the value `margin`.
 pub data Plane<T: Plain> { rows: List<List<T>>, margin: T }
 
+// The character that shows in each column of each row. Everything off the page is blank.
+pub type Page = Plane<Char> where it.margin == ' '
+
 pub fn Plane.at(self, spot: Spot) -> T {
   row = @rows.get(spot.row) else return @margin
   row.get(spot.column) else @margin
@@ -52,10 +55,11 @@ pub fn filled_like<T: Plain, Value: Plain>(plane: Plane<T>, value: Value) -> Pla
 
 // Returns a plane of the same shape and margin, with a new value for each spot.
 pub fn mapped<T: Plain>(plane: Plane<T>, value_at: fn(Spot) -> T) -> Plane<T> {
-  rows = List.filled_by(
-    plane.rows.size,
-    row => List.filled_by(plane.rows[row].size, column => value_at(Spot { row, column })),
-  )
+  var rows = List<List<T>>()
+  for row, values in plane.rows {
+    rows.push(List.filled_by(values.size, column => value_at(Spot { row, column })))
+  }
+
   Plane { rows, margin: plane.margin }
 }
 

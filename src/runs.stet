@@ -6,7 +6,7 @@ import ./marks {
   has_later_in_row, has_stroke, has_stroke_or_plus, is_amid_text, is_clear, is_floor, is_in_border,
   is_indented, is_minus_sign, is_text, is_wall, is_word, longest_dash,
 }
-import ./plane { Direction, Plane, Spot, sideways }
+import ./plane { Direction, Page, Spot, sideways }
 
 // A possible line is drawn only if it connects to a diagram. Punctuation never is.
 pub type Verdict = punctuation | possible | certain
@@ -17,33 +17,31 @@ pub data Run { first: Spot, heading: Direction, length: Int }
 data End { spot: Spot, outward: Direction, beyond: Char }
 
 // Returns the run that starts at the spot, or none if the spot is partway along one.
-pub fn Run.starting_at(chars: Plane<Char>, first: Spot, heading: Direction) -> Run? {
+pub fn Run.starting_at(chars: Page, first: Spot, heading: Direction) -> Run? {
   mark = chars.at(first)
   if chars.at(first.step(heading.opposite())) == mark { return none }
   Run { first, heading, length: chars.count_while(first, heading, char => char == mark) }
 }
 
-fn Run.ends(self, chars: Plane<Char>) -> [End; 2] {
+fn Run.ends(self, chars: Page) -> [End; 2] {
   last = @first.step(@heading, @length - 1)
   [End.of(chars, @first, @heading.opposite()), End.of(chars, last, @heading)]
 }
 
-fn End.of(chars: Plane<Char>, spot: Spot, outward: Direction) -> End {
+fn End.of(chars: Page, spot: Spot, outward: Direction) -> End {
   End { spot, outward, beyond: chars.at(spot.step(outward)) }
 }
 
-fn End.has_head(self, chars: Plane<Char>) -> Bool {
-  head_at(chars, @spot.step(@outward)) == @outward
-}
+fn End.has_head(self, chars: Page) -> Bool { head_at(chars, @spot.step(@outward)) == @outward }
 
-fn End.ends_row(self, chars: Plane<Char>) -> Bool {
+fn End.ends_row(self, chars: Page) -> Bool {
   blanks = chars.count_while(@spot.step(@outward), @outward, char => char == ' ')
   chars.at(@spot.step(@outward, blanks + 1)) == ' '
 }
 
-fn End.has_joint(self, chars: Plane<Char>) -> Bool { is_joint(chars, @spot.step(@outward)) }
+fn End.has_joint(self, chars: Page) -> Bool { is_joint(chars, @spot.step(@outward)) }
 
-pub fn judge_hyphens(chars: Plane<Char>, run: Run) -> Verdict {
+pub fn judge_hyphens(chars: Page, run: Run) -> Verdict {
   [left, right] = run.ends(chars)
   if run.length == 1 and is_part_of_word(chars, left, right) { return :punctuation }
   if is_anchored(chars, run, left, right) or is_anchored(chars, run, right, left) {
@@ -62,27 +60,27 @@ pub fn judge_hyphens(chars: Plane<Char>, run: Run) -> Verdict {
 }
 
 // True of the hyphen in "well-known", "-v" and "+-5", but not of those in "+-Title-+".
-fn is_part_of_word(chars: Plane<Char>, left: End, right: End) -> Bool {
+fn is_part_of_word(chars: Page, left: End, right: End) -> Bool {
   if is_minus_sign(chars, right.spot) { return true }
   [left, right].any(end => is_word(end.beyond))
     and not [left, right].any(end => leads_on(chars, end))
 }
 
 // Whether a line carries on from the end, even if that's after an arrowhead, as in "a->+".
-fn leads_on(chars: Plane<Char>, end: End) -> Bool {
+fn leads_on(chars: Page, end: End) -> Bool {
   tip = if end.has_head(chars) { end.spot.step(end.outward) } else { end.spot }
   has_stroke_or_plus(chars, tip, end.outward)
     or (tip != end.spot and head_at(chars, tip.step(end.outward)) is not none)
 }
 
 // Whether they touch a quote, or follow an escape such as \n.
-fn is_in_string(chars: Plane<Char>, left: End, right: End) -> Bool {
+fn is_in_string(chars: Page, left: End, right: End) -> Bool {
   [left, right].any(end => end.beyond is '"' | '\'' | '`')
     or (is_word(left.beyond) and chars.at(left.spot.step(:left, 2)) == '\\')
 }
 
 // Whether what's at the near end shows that these hyphens are a line.
-fn is_anchored(chars: Plane<Char>, run: Run, near: End, far: End) -> Bool {
+fn is_anchored(chars: Page, run: Run, near: End, far: End) -> Bool {
   if is_wall(near.beyond)
       and (leaves_wall(chars, run, far) or leaves_trunk(chars, run, near, far)) {
     return true
@@ -96,7 +94,7 @@ fn is_anchored(chars: Plane<Char>, run: Run, near: End, far: End) -> Bool {
 }
 
 // Hyphens may also touch a wall because their box is tight, as in "|--verbose|" and "|- item|".
-fn leaves_wall(chars: Plane<Char>, run: Run, far: End) -> Bool {
+fn leaves_wall(chars: Page, run: Run, far: End) -> Bool {
   far.has_head(chars)
     or far.has_joint(chars)
     or (run.length >= 2 and not is_text(far.beyond))
@@ -105,7 +103,7 @@ fn leaves_wall(chars: Plane<Char>, run: Run, far: End) -> Bool {
 
 // "|- name" and "|--name" are a tree's branches if they're under something, and no wall closes them
 // in.
-fn leaves_trunk(chars: Plane<Char>, run: Run, near: End, far: End) -> Bool {
+fn leaves_trunk(chars: Page, run: Run, near: End, far: End) -> Bool {
   trunk = near.spot.step(near.outward)
   near.outward == :left
     and (run.length >= 2 or far.beyond == ' ')
@@ -115,7 +113,7 @@ fn leaves_trunk(chars: Plane<Char>, run: Run, near: End, far: End) -> Bool {
 }
 
 // Whether a label follows, and then the rest of an arrow, as in "--yes-->" and "--- not yet --->".
-fn resumes_as_arrow(chars: Plane<Char>, run: Run, end: End) -> Bool {
+fn resumes_as_arrow(chars: Page, run: Run, end: End) -> Bool {
   is_spaced = end.beyond == ' '
   var spot = end.spot.step(end.outward, if is_spaced { 2 } else { 1 })
   loop {
@@ -132,12 +130,12 @@ fn resumes_as_arrow(chars: Plane<Char>, run: Run, end: End) -> Bool {
   }
 }
 
-fn starts_arrow(chars: Plane<Char>, spot: Spot, heading: Direction) -> Bool {
+fn starts_arrow(chars: Page, spot: Spot, heading: Direction) -> Bool {
   length = chars.count_while(spot, heading, char => char == '-')
   length >= 2 and head_at(chars, spot.step(heading, length)) == heading
 }
 
-pub fn judge_bars(chars: Plane<Char>, run: Run) -> Verdict {
+pub fn judge_bars(chars: Page, run: Run) -> Verdict {
   [top, bottom] = run.ends(chars)
   is_operator = run.length == 1 and is_amid_text(chars, run.first)
   if not is_operator and (top.has_head(chars) or bottom.has_head(chars)) { return :certain }
@@ -154,7 +152,7 @@ pub fn judge_bars(chars: Plane<Char>, run: Run) -> Verdict {
   if run.length >= 2 or joins_two_things { :certain } else { :possible }
 }
 
-fn stands_on_floor(chars: Plane<Char>, run: Run, near: End, far: End) -> Bool {
+fn stands_on_floor(chars: Page, run: Run, near: End, far: End) -> Bool {
   floor = near.spot.step(near.outward)
   if not is_floor(chars, floor) { return false }
 
@@ -165,7 +163,7 @@ fn stands_on_floor(chars: Plane<Char>, run: Run, near: End, far: End) -> Bool {
   run.length >= 2 or is_at_end or heads_column
 }
 
-fn carries_on(chars: Plane<Char>, floor: Spot, side: Direction) -> Bool {
+fn carries_on(chars: Page, floor: Spot, side: Direction) -> Bool {
   next = floor.step(side)
   has_stroke_or_plus(chars, floor, side)
     or (head_at(chars, next) is not none and is_in_border(chars, next))

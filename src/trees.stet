@@ -5,12 +5,12 @@ import ./glyphs { Arms, arms_of }
 import ./joints { opens_quotation }
 import ./marks { has_stroke, is_flat, is_floor, is_text, is_word }
 import ./pieces { Piece, Stroke }
-import ./plane { Direction, Plane, Spot, sideways }
+import ./plane { Direction, Page, Plane, Spot, sideways }
 
 // A vertical line, and the branches on it from the top down.
 data Trunk { top: Spot, bottom: Spot, branches: List<Branch> }
 
-pub fn place_trees(chars: Plane<Char>, edit pieces: Plane<Piece>) {
+pub fn place_trees(chars: Page, edit pieces: Plane<Piece>) {
   branches = find_branches(chars)
   for _, branch in branches {
     if not starts_elbow(chars, branches, branch.name) { place_name(chars, edit pieces, branch) }
@@ -28,12 +28,12 @@ pub fn place_trees(chars: Plane<Char>, edit pieces: Plane<Piece>) {
 }
 
 // True of both backticks in "`-- `-- a", where the second is a branch and not the first one's name.
-fn starts_elbow(chars: Plane<Char>, branches: Branches, spot: Spot) -> Bool {
+fn starts_elbow(chars: Page, branches: Branches, spot: Spot) -> Bool {
   is_elbow_mark(chars.at(spot)) and branches.get(spot) is some(branch) and not branch.is_tight()
 }
 
 // A name is text, even where the branches above and below make it look like part of a line.
-fn place_name(chars: Plane<Char>, edit pieces: Plane<Piece>, branch: Branch) {
+fn place_name(chars: Page, edit pieces: Plane<Piece>, branch: Branch) {
   if pieces.at(branch.name) is :name { return }  // Many branches may lead on to one name.
   for distance in 0..branch.name_length(chars) {
     pieces.set(branch.name.step(:right, distance), :name)
@@ -42,7 +42,7 @@ fn place_name(chars: Plane<Char>, edit pieces: Plane<Piece>, branch: Branch) {
 
 // Returns the bars at which a trunk stops beside a deeper branch, like the first in "|   `-- name".
 // People who type every branch as "|--" often run the trunk on beside the last one's children.
-fn find_overhangs(chars: Plane<Char>, branches: Branches) -> Set<Spot> {
+fn find_overhangs(chars: Page, branches: Branches) -> Set<Spot> {
   var bars = Set<Spot>()
   for mark, _ in branches {
     for distance in 1..=chars.count_while(mark.step(:left), :left, char => char is ' ' | '|') {
@@ -55,12 +55,7 @@ fn find_overhangs(chars: Plane<Char>, branches: Branches) -> Set<Spot> {
 }
 
 // Returns the trunk whose first branch is at the mark, or none if that has an earlier one.
-fn Trunk.starting_at(
-  chars: Plane<Char>,
-  pieces: Plane<Piece>,
-  branches: Branches,
-  mark: Spot,
-) -> Trunk? {
+fn Trunk.starting_at(chars: Page, pieces: Plane<Piece>, branches: Branches, mark: Spot) -> Trunk? {
   if pieces.at(mark) is :name | :parent { return none }
   var top = mark, bottom = mark
   while goes_down(chars, pieces, branches, top.step(:up)) {
@@ -83,7 +78,7 @@ fn Trunk.starting_at(
 }
 
 // Whether a trunk passes from the spot to the one below it. An arrowhead ends it.
-fn goes_down(chars: Plane<Char>, pieces: Plane<Piece>, branches: Branches, spot: Spot) -> Bool {
+fn goes_down(chars: Page, pieces: Plane<Piece>, branches: Branches, spot: Spot) -> Bool {
   if pieces.at(spot) is :head(_) { return false }
 
   below = spot.step(:down)
@@ -98,7 +93,7 @@ fn goes_down(chars: Plane<Char>, pieces: Plane<Piece>, branches: Branches, spot:
 
 // Unlike `Piece.reaches`, this counts the mark of a branch that was taken for text.
 fn could_reach(
-  chars: Plane<Char>,
+  chars: Page,
   pieces: Plane<Piece>,
   branches: Branches,
   spot: Spot,
@@ -112,7 +107,7 @@ fn could_reach(
 // These marks are taken for text unless something shows that they're in a diagram.
 fn is_doubtful(char: Char) -> Bool { char == '+' or is_elbow_mark(char) }
 
-fn Trunk.ends_in_branch(self, chars: Plane<Char>, pieces: Plane<Piece>) -> Bool {
+fn Trunk.ends_in_branch(self, chars: Page, pieces: Plane<Piece>) -> Bool {
   last = @branches.last() else return false
   if last.mark != @bottom { return false }
 
@@ -125,7 +120,7 @@ fn Trunk.ends_in_branch(self, chars: Plane<Char>, pieces: Plane<Piece>) -> Bool 
 }
 
 // With no trunk to vouch for it, a branch mustn't be a sum, a quotation or part of a picture.
-fn can_stand_alone(chars: Plane<Char>, branch: Branch) -> Bool {
+fn can_stand_alone(chars: Page, branch: Branch) -> Bool {
   if not is_doubtful(chars.at(branch.mark)) { return true }
   if not is_after_margin(chars, branch.mark) { return false }
   if branch.is_tight() {
@@ -141,12 +136,12 @@ fn can_stand_alone(chars: Plane<Char>, branch: Branch) -> Bool {
   not is_tolerance and chars.at(branch.name.step(:left, 2)) != ' '
 }
 
-fn has_in_word(chars: Plane<Char>, start: Spot, matches: fn(Char) -> Bool) -> Bool {
+fn has_in_word(chars: Page, start: Spot, matches: fn(Char) -> Bool) -> Bool {
   skipped = chars.count_while(start, :right, char => char != ' ' and not matches(char))
   matches(chars.at(start.step(:right, skipped)))
 }
 
-fn place_trunk(chars: Plane<Char>, edit pieces: Plane<Piece>, branches: Branches, trunk: Trunk) {
+fn place_trunk(chars: Page, edit pieces: Plane<Piece>, branches: Branches, trunk: Trunk) {
   has_parent = join_parent(chars, edit pieces, branches, trunk)
   is_plainly_tree = match chars.at(trunk.bottom) {
     '|' => false  // Bars also frame text, so their hyphens are judged one by one.
@@ -166,7 +161,7 @@ fn place_trunk(chars: Plane<Char>, edit pieces: Plane<Piece>, branches: Branches
   }
 }
 
-fn place_hyphens(chars: Plane<Char>, edit pieces: Plane<Piece>, branch: Branch) {
+fn place_hyphens(chars: Page, edit pieces: Plane<Piece>, branch: Branch) {
   for distance in 1..=branch.length {
     spot = branch.mark.step(:right, distance)
     if chars.at(spot) == '-' {
@@ -176,12 +171,7 @@ fn place_hyphens(chars: Plane<Char>, edit pieces: Plane<Piece>, branch: Branch) 
 }
 
 // Hangs the trunk from the name or the last hyphen above it. Returns false if there's neither.
-fn join_parent(
-  chars: Plane<Char>,
-  edit pieces: Plane<Piece>,
-  branches: Branches,
-  trunk: Trunk,
-) -> Bool {
+fn join_parent(chars: Page, edit pieces: Plane<Piece>, branches: Branches, trunk: Trunk) -> Bool {
   (top, above) = (chars.at(trunk.top), trunk.top.step(:up))
   is_typed = top == '|' or is_doubtful(top)
   if not is_typed and not arms_of(top).up { return false }
@@ -207,13 +197,13 @@ fn join_parent(
 }
 
 // Returns the branch of two or more hyphens whose last one is at the spot.
-fn branch_ending_at(chars: Plane<Char>, branches: Branches, spot: Spot) -> Branch? {
+fn branch_ending_at(chars: Page, branches: Branches, spot: Spot) -> Branch? {
   if is_flat(chars.at(spot.step(:right))) { return none }
   length = chars.count_while(spot, :left, is_flat)
   if length < 2 { none } else { branches.get(spot.step(:left, length)) }
 }
 
-fn is_name(chars: Plane<Char>, pieces: Plane<Piece>, spot: Spot) -> Bool {
+fn is_name(chars: Page, pieces: Plane<Piece>, spot: Spot) -> Bool {
   match pieces.at(spot) {
     :name => chars.at(spot) != ' '
     // With an arm below them, these two would turn into a joint and an arrowhead.
@@ -229,7 +219,7 @@ fn is_name(chars: Plane<Char>, pieces: Plane<Piece>, spot: Spot) -> Bool {
 }
 
 // True of the hyphens in "my--app" and "--flag".
-fn is_in_word(chars: Plane<Char>, pieces: Plane<Piece>, hyphen: Spot) -> Bool {
+fn is_in_word(chars: Page, pieces: Plane<Piece>, hyphen: Spot) -> Bool {
   if is_floor(chars, hyphen) { return false }
   ends =
     sideways.map(side => hyphen.step(side, chars.count_while(hyphen, side, char => char == '-')))

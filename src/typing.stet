@@ -3,9 +3,9 @@
 import ./glyphs { arms_of, pointing, typed_head }
 import ./heads { head_at }
 import ./marks { is_text }
-import ./plane { Plane, Spot }
+import ./plane { Page, Spot }
 
-pub fn typed_char(chars: Plane<Char>, spot: Spot) -> Char {
+pub fn typed_char(chars: Page, spot: Spot) -> Char {
   // No line is left drawn, and whatever could be typed already stays as it is.
   claim arms_of(result).is_empty()
   claim if chars.at(spot) <= '~' { result == chars.at(spot) }
