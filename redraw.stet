@@ -3,6 +3,7 @@
 
 pub module
 
+import ./src/changes { is_drawn_from }
 import ./src/layout { lay_out, rewrite }
 import ./src/misses { Miss }
 import ./src/passes { Drawing, draw }
@@ -34,6 +35,10 @@ pub NearMiss is Shown {
 // Replaces typed lines, corners and arrowheads with drawing characters, and finds the lines that
 // miss their corner by one column. The text may also hold prose, code and finished diagrams.
 export fn to_drawn(text: Str, tab_width: TabWidth = 8) -> Redrawn {
+  // Only marks change, and each stays in its place. The only letter that does is a v that stands
+  // apart from text, under a drawn line.
+  claim is_drawn_from(lay_out(text, tab_width), lay_out(result.text, tab_width))
+
   typed = lay_out(text, tab_width)
   drawing = draw(typed)
   if drawing.chars == typed { return Redrawn.of(text, drawing) }

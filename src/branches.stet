@@ -1,5 +1,6 @@
 // Finds the lines that lead from a mark to a name, as a tree's branches do.
 
+import ./changes { is_alphanumeric }
 import ./glyphs { arms_of, pointing }
 import ./heads { head_at }
 import ./joints { is_joint, opens_code_span, opens_quotation }
@@ -12,11 +13,34 @@ pub data Branch { mark: Spot, length: Int, name: Spot }
 // Each is found by its mark.
 pub type Branches = Map<Spot, Branch>
 
+// Whether the mark is followed by that much of a line, and the name is on the page.
+pub spec fn Branch.is_on(self, chars: Page) -> Bool {
+  could_be_mark = chars.at(@mark) != ' ' and not is_alphanumeric(chars.at(@mark))
+  could_be_mark
+    and chars.at(@name) != ' '
+    and 1 <= @length <= Size.max_items()
+    and every spot: Spot {
+      if spot.row == @mark.row and @mark.column < spot.column <= @mark.column + @length {
+        is_flat(chars.at(spot))
+      }
+    }
+}
+
+pub spec fn are_on(chars: Page, branches: Branches) -> Bool {
+  every mark, branch in branches { branch.mark == mark and branch.is_on(chars) }
+}
+
 // Returns them in reverse reading order, since a branch may lead on to a later one.
 pub fn find_branches(chars: Page) -> Branches {
+  claim are_on(chars, result)
+
   var branches = Branches()
   for row, line in reverse chars.rows {
+    invariant are_on(chars, branches)
+
     for column in reverse 0..line.size {
+      invariant are_on(chars, branches)
+
       mark = Spot { row, column }
       if starts_line(chars, mark) and branch_at(chars, branches, mark) is some(branch) {
         branches[mark] = branch
@@ -94,6 +118,9 @@ fn starts_line(chars: Page, mark: Spot) -> Bool {
 }
 
 fn branch_at(chars: Page, later: Branches, mark: Spot) -> Branch? {
+  proved require are_on(chars, later) and starts_line(chars, mark)
+  claim if result is some(found) { found.mark == mark and found.is_on(chars) }
+
   length = chars.count_while(mark.step(:right), :right, is_flat)
   end = mark.step(:right, length + 1)
   if onward_branch(chars, later, end) is some(onward) {
@@ -120,6 +147,8 @@ fn onward_branch(chars: Page, later: Branches, spot: Spot) -> Branch? {
 
 // A name may start with a mark, as ".git" and "+page" do, unless that's a corner or an arrowhead.
 fn starts_name(chars: Page, spot: Spot) -> Bool {
+  claim if result { chars.at(spot) != ' ' }
+
   (char, next) = (chars.at(spot), chars.at(spot.step(:right)))
   if char is ' ' | '|' or not arms_of(char).is_empty() { return false }
 

@@ -2,17 +2,22 @@
 
 import ./glyphs { Arms }
 import ./marks { has_stroke, is_corner_mark, is_flat, is_floor, is_in_border, is_text }
-import ./pieces { Piece, find_pieces }
-import ./plane { Direction, Page, Plane, Spot, filled_like, sideways }
+import ./pieces { Piece, all_fit, find_pieces, fits }
+import ./plane { Direction, Page, Plane, Spot, filled_like, has_same_shape, sideways }
 
 pub type Diagram { pub readonly chars: read Page, pieces: Plane<Piece>, is_traced: Plane<Bool> }
+  claim all_fit(@chars, @pieces) and has_same_shape(@chars, @is_traced)
 
 pub fn Diagram.trace(chars: Page) -> Diagram {
+  claim result.chars == chars
+
   pieces = find_pieces(chars)
   is_traced = filled_like(chars, false)
   var diagram = Diagram { chars, pieces, is_traced }, pending = List<Spot>()
   diagram.chars.each((spot, _) => if diagram.is_certain(spot) { pending.push(spot) })
   while pending.pop() is some(spot) {
+    invariant diagram.chars == chars
+
     if diagram.is_traced.at(spot) { continue }
     diagram.is_traced.set(spot, true)
     for direction in Direction.all {
@@ -25,6 +30,8 @@ pub fn Diagram.trace(chars: Page) -> Diagram {
 
 // A piece that the tracing never reached is text after all.
 pub fn Diagram.piece(self, spot: Spot) -> Piece {
+  claim fits(@chars, spot, result)
+
   if @is_traced.at(spot) { @pieces.at(spot) } else { :text }
 }
 

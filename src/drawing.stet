@@ -1,26 +1,48 @@
 // Chooses the drawing character for each piece of a traced diagram.
 
+import ./changes { is_fair_step, is_one_pass }
 import ./diagram { Diagram }
 import ./glyphs { Arms, arms_of, drawn_head }
-import ./plane { Direction, Spot }
+import ./plane { Direction, Page, Spot, has_same_shape }
 
-pub fn drawn_char(diagram: Diagram, missed_corners: Set<Spot>, spot: Spot) -> Char {
-  :head(direction) = diagram.piece(spot) else return drawn_line(diagram, missed_corners, spot)
+pub fn drawn_page(diagram: Diagram, missed_corners: Set<Spot>) -> Page {
+  claim is_one_pass(diagram.chars, result)
 
-  // If its shaft is a corner that stays typed, it waits for that to be mended.
-  char = diagram.chars.at(spot)
-  shaft = drawn_line(diagram, missed_corners, spot.step(direction.opposite()))
-  if char <= '~' and arms_of(shaft).has(direction) { drawn_head(direction) } else { char }
+  var page = copy diagram.chars
+  diagram.chars.each((spot, _) => {
+    invariant has_same_shape(diagram.chars, page) and page.margin == ' '
+    invariant every other: Spot { is_fair_step(diagram.chars, other, page.at(other)) }
+    invariant every other: Spot {
+      diagram.chars.at(other) is not 'v' | 'V' or page.at(other) == diagram.chars.at(other)
+    }
+
+    page.set(spot, drawn_line(diagram, missed_corners, spot))
+  })
+
+  // If an arrowhead's shaft is a corner that stays typed, it waits for that to be mended.
+  diagram.chars.each((spot, char) => {
+    invariant is_one_pass(diagram.chars, page) and page.margin == ' '
+
+    :head(heading) = diagram.piece(spot) else return
+    has_shaft = arms_of(page.at(spot.step(heading.opposite()))).has(heading)
+    if char <= '~' and has_shaft { page.set(spot, drawn_head(heading)) }
+  })
+
+  page
 }
 
 fn drawn_line(diagram: Diagram, missed_corners: Set<Spot>, spot: Spot) -> Char {
+  claim is_fair_step(diagram.chars, spot, result)
+  claim if diagram.chars.at(spot) is 'v' | 'V' { result == diagram.chars.at(spot) }
+
   char = diagram.chars.at(spot)
   match diagram.piece(spot) {
     :text | :name | :parent | :head(_) => char
     :joint | :tree_joint(_) => {
       // A corner that was missed would turn into a straight line, so it waits to be mended.
       arms = diagram.connections(spot)
-      if not arms.turns() and missed_corners.has(spot) { char } else { arms.glyph() }
+      waits = not arms.turns() and missed_corners.has(spot)
+      if waits or arms.is_empty() { char } else { arms.glyph() }
     }
     :stroke(stroke) => {
       arms = diagram.connections(spot)
@@ -31,7 +53,11 @@ fn drawn_line(diagram: Diagram, missed_corners: Set<Spot>, spot: Spot) -> Char {
       joined = diagram.connections(spot)
       has_new_arm =
         Direction.all.any(direction => joined.has(direction) and not arms.has(direction))
-      if has_new_arm and joined.turns() and char == arms.glyph() { joined.glyph() } else { char }
+
+      // An arrowhead may have been a letter, so it never loses the line that it ends.
+      drops_shaft = arms.down and not joined.down and diagram.chars.at(spot.step(:down)) == '▼'
+      can_change = joined.turns() and char == arms.glyph() and not drops_shaft
+      if has_new_arm and can_change { joined.glyph() } else { char }
     }
   }
 }

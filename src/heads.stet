@@ -1,5 +1,6 @@
 // Tells arrowheads from letters and signs.
 
+import ./changes { stands_apart }
 import ./glyphs { arms_of, pointing }
 import ./joints { is_joint }
 import ./marks { has_stroke, is_amid_text, is_in_border }
@@ -15,6 +16,11 @@ pub fn head_at(chars: Page, spot: Spot) -> Direction? {
       and chars.at(spot.step(:up)) != ' '
       and chars.at(spot.step(:left)) is not 'a'..='z' | 'A'..='Z' | '0'..='9'
       and chars.at(spot.step(:right)) is not 'a'..='z' | 'A'..='Z' | '0'..='9'
+  }
+
+  claim if result is some(heading) {
+    pointing(chars.at(spot)) == heading
+      and (chars.at(spot) is not 'v' | 'V' or stands_apart(chars, spot.row, spot.column))
   }
 
   direction = try pointing(chars.at(spot))

@@ -1,10 +1,16 @@
 // Tells the marks at which lines meet from the same marks in labels.
 
+import ./changes { is_inside_word }
 import ./glyphs { pointing }
 import ./marks { has_long_stroke, has_stroke, is_clear, is_floor, is_indented, is_text, is_word }
 import ./plane { Direction, Page, Spot, sideways, upright }
 
 pub fn is_joint(chars: Page, spot: Spot) -> Bool {
+  claim if result {
+    chars.at(spot) is '+' | '.' | ',' | '\'' | '`' | '/' | '\\'
+      and not is_inside_word(chars, spot.row, spot.column)
+  }
+
   match chars.at(spot) {
     '+' => is_plus_a_joint(chars, spot)
     '.' | ',' => sideways.any(side => is_bend(chars, spot, :down, side))

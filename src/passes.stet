@@ -1,9 +1,10 @@
 // Redraws a page over and over, until that changes nothing.
 
+import ./changes { is_drawn_from, is_fair_at, is_one_pass, one_more_pass }
 import ./diagram { Diagram }
-import ./drawing { drawn_char }
+import ./drawing { drawn_page }
 import ./misses { Miss, find_misses }
-import ./plane { Page, Plane, mapped }
+import ./plane { Page, Plane, Spot }
 
 // A line that has been drawn can settle the doubt about a mark beside it, so the second pass is
 // nearly always the last. But a repeated pattern of marks may give up just one copy to each pass,
@@ -15,16 +16,19 @@ pub data Drawing { chars: Page, misses: List<Miss>, is_finished: Bool }
 
 // A paragraph that's still changing after `max_passes` is left as it was typed.
 pub fn draw(typed: Page) -> Drawing {
+  claim is_drawn_from(typed, result.chars)
   claim result == Drawing.of(result.chars)
   claim if Drawing.of(typed).is_finished { result.chars == typed }
 
   var last = redraw_once(typed)
   for count in 2..=max_passes {
+    invariant is_drawn_from(typed, last.chars)
     invariant if last.is_finished { last == Drawing.of(last.chars) }
     invariant if Drawing.of(typed).is_finished { last.is_finished and last.chars == typed }
 
     if last.is_finished { break }
     next = redraw_once(last.chars)
+    proof one_more_pass(typed, last.chars, next.chars)
     if count == max_passes and not next.is_finished {
       return Drawing.of(keep_settled(typed, last.chars, next.chars))
     }
@@ -43,18 +47,35 @@ pub fn Drawing.is_stable(self) -> Bool { @is_finished or draw(@chars).chars == @
 
 // The near misses are those that the page had before the pass.
 fn redraw_once(before: Page) -> Drawing {
+  claim is_one_pass(before, result.chars)
+
   diagram = Diagram.trace(before)
   misses = find_misses(diagram)
   missed_corners = Set.of(misses.map(miss => miss.corner))
-  chars = mapped(before, spot => drawn_char(diagram, missed_corners, spot))
+  chars = drawn_page(diagram, missed_corners)
   Drawing { is_finished: chars == before, chars, misses }
 }
 
 // Takes each paragraph from `last` if `next` has it the same, and otherwise from `typed`. No line
 // crosses a blank row, so each paragraph is drawn just as it would be without the others.
 fn keep_settled(typed: Page, last: Page, next: Page) -> Page {
+  proved require is_drawn_from(typed, last)
+  claim is_drawn_from(typed, result)
+
   var rows = List<List<Char>>()
   for row, line in typed.rows {
+    invariant rows.size <= row and (row < typed.rows.size or rows.size == row)
+    invariant every spot: Spot {
+      if spot.row < rows.size {
+        is_fair_at(typed, Plane { rows, margin: ' ' }, spot.row, spot.column)
+      }
+    }
+
+    invariant every done in 0..rows.size { rows[done].size == typed.rows[done].size }
+    invariant rows.size == 0
+      or rows.size == typed.rows.size
+      or typed.rows[rows.size - 1].all(char => char == ' ')
+
     if row + 1 < typed.rows.size and line.any(char => char != ' ') { continue }
     start = rows.size
     is_settled = last.rows[start..=row] == next.rows[start..=row]

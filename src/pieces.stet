@@ -1,10 +1,11 @@
 // Sorts a page's characters into the pieces that a diagram could be made of.
 
-import ./glyphs { Arms, arms_of }
+import ./changes { char_at, could_be_line, is_inside_word, stands_apart }
+import ./glyphs { Arms, arms_of, pointing }
 import ./heads { head_at }
 import ./joints { is_joint }
 import ./markup { find_markup }
-import ./plane { Axis, Direction, Page, Plane, Spot, filled_like }
+import ./plane { Axis, Direction, Page, Plane, Spot, filled_like, has_same_shape }
 import ./runs { Run, Verdict, judge_bars, judge_hyphens }
 import ./trees { place_trees }
 
@@ -36,9 +37,38 @@ pub fn Piece.reaches(self, direction: Direction) -> Bool {
   }
 }
 
+// Whether the character at the spot could be that piece.
+pub spec fn fits(chars: Page, spot: Spot, piece: Piece) -> Bool {
+  char = char_at(chars, spot.row, spot.column)
+  is_in_word = char is '-' | '+' and is_inside_word(chars, spot.row, spot.column)
+  match piece {
+    :text | :name | :parent => true
+    :stroke(stroke) => if stroke.axis == :vertical {
+      char == '|'
+    } else {
+      char == '-' and not is_in_word
+    }
+    :joint | :tree_joint(_) =>
+      could_be_line(char) and (char <= '~' or char == '─') and not is_in_word
+    :head(heading) => pointing(char) == heading
+      and (char is not 'v' | 'V' or stands_apart(chars, spot.row, spot.column))
+    :drawn(arms) => arms == arms_of(char) and not arms.is_empty()
+  }
+}
+
+pub spec fn all_fit(chars: Page, pieces: Plane<Piece>) -> Bool {
+  has_same_shape(chars, pieces)
+    and pieces.margin == :text
+    and every spot: Spot { fits(chars, spot, pieces.at(spot)) }
+}
+
 pub fn find_pieces(chars: Page) -> Plane<Piece> {
+  claim all_fit(chars, result)
+
   var pieces = filled_like(chars, Piece.text)
   chars.each((spot, char) => {
+    invariant all_fit(chars, pieces)
+
     if char == '-' and Run.starting_at(chars, spot, :right) is some(run) {
       place_run(edit pieces, run, judge_hyphens(chars, run))
     } else if char == '|' and Run.starting_at(chars, spot, :down) is some(run) {
@@ -54,11 +84,15 @@ pub fn find_pieces(chars: Page) -> Plane<Piece> {
 
   place_trees(chars, edit pieces)
   for spot in find_markup(chars) {
+    invariant all_fit(chars, pieces)
+
     if pieces.at(spot) is not :parent { pieces.set(spot, :text) }
   }
 
   // The line behind an arrowhead may have turned out to be part of a name or of a table.
   chars.each((spot, _) => {
+    invariant all_fit(chars, pieces)
+
     if pieces.at(spot) is :head(heading) and pieces.at(spot.step(heading.opposite())).is_label() {
       pieces.set(spot, :text)
     }
@@ -68,9 +102,24 @@ pub fn find_pieces(chars: Page) -> Plane<Piece> {
 }
 
 fn place_run(edit pieces: Plane<Piece>, run: Run, verdict: Verdict) {
+  spec stroke_piece =
+    Piece.stroke(Stroke { axis: run.heading.axis, is_certain: verdict == :certain })
+  proved require run.heading is :right | :down
+  claim has_same_shape(old pieces, pieces) and pieces.margin == old pieces.margin
+  claim every spot: Spot {
+    pieces.at(spot) == (old pieces).at(spot)
+      or (verdict != :punctuation and pieces.at(spot) == stroke_piece and run.covers(spot))
+  }
+
   if verdict == :punctuation { return }
   stroke = Stroke { axis: run.heading.axis, is_certain: verdict == :certain }
   for distance in 0..run.length {
+    invariant has_same_shape(old pieces, pieces) and pieces.margin == old pieces.margin
+    invariant every spot: Spot {
+      pieces.at(spot) == (old pieces).at(spot)
+        or (pieces.at(spot) == stroke_piece and run.covers(spot))
+    }
+
     pieces.set(run.first.step(run.heading, distance), :stroke(stroke))
   }
 }

@@ -39,7 +39,19 @@ pub fn Plane.at(self, spot: Spot) -> T {
   row.get(spot.column) else @margin
 }
 
-pub fn Plane.set(edit self, spot: Spot, value: T) { @rows[spot.row][spot.column] = value }
+pub fn Plane.set(edit self, spot: Spot, value: T) {
+  claim has_same_shape(old self, self) and identical(@margin, old @margin)
+  claim every other: Spot {
+    identical(@at(other), if other == spot { value } else { (old self).at(other) })
+  }
+
+  @rows[spot.row][spot.column] = value
+}
+
+pub spec fn has_same_shape<A: Plain, B: Plain>(first: Plane<A>, second: Plane<B>) -> Bool {
+  first.rows.size == second.rows.size
+    and every row in 0..first.rows.size { first.rows[row].size == second.rows[row].size }
+}
 
 // Visits every spot on the page, in reading order.
 pub fn Plane.each(self, visit: fn(Spot, T)) {
@@ -50,29 +62,27 @@ pub fn Plane.each(self, visit: fn(Spot, T)) {
 
 // Returns a plane of the same shape that has one value everywhere.
 pub fn filled_like<T: Plain, Value: Plain>(plane: Plane<T>, value: Value) -> Plane<Value> {
+  claim has_same_shape(plane, result) and identical(result.margin, value)
+  claim every spot: Spot { identical(result.at(spot), value) }
+
   Plane { rows: plane.rows.map(row => List.filled(row.size, value)), margin: value }
-}
-
-// Returns a plane of the same shape and margin, with a new value for each spot.
-pub fn mapped<T: Plain>(plane: Plane<T>, value_at: fn(Spot) -> T) -> Plane<T> {
-  var rows = List<List<T>>()
-  for row, values in plane.rows {
-    rows.push(List.filled_by(values.size, column => value_at(Spot { row, column })))
-  }
-
-  Plane { rows, margin: plane.margin }
 }
 
 // Counts the spots that match, from `first` up to one that doesn't or the edge of the page.
 pub fn Plane.count_while(self, first: Spot, heading: Direction, matches: fn(T) -> Bool) -> Int {
   var count = 0
   while @contains(first.step(heading, count)) and matches(@at(first.step(heading, count))) {
+    invariant 0 <= count <= Size.max_items() and (count == 0 or @contains(first))
+    invariant every distance in 0..count {
+      @contains(first.step(heading, distance)) and matches(@at(first.step(heading, distance)))
+    }
+
     count += 1
   }
 
   count
 }
 
-fn Plane.contains(self, spot: Spot) -> Bool {
+pub fn Plane.contains(self, spot: Spot) -> Bool {
   @rows.get(spot.row) is some(row) and 0 <= spot.column < row.size
 }

@@ -1,5 +1,6 @@
 // Judges whether an unbroken run of hyphens or of bars is a line, by its length and its ends.
 
+import ./changes { is_inside_word }
 import ./heads { head_at }
 import ./joints { is_joint }
 import ./marks {
@@ -16,8 +17,26 @@ pub data Run { first: Spot, heading: Direction, length: Int }
 // The run's outermost mark in one direction, and the character beyond it.
 data End { spot: Spot, outward: Direction, beyond: Char }
 
+pub spec fn Run.covers(self, spot: Spot) -> Bool {
+  if @heading == :right {
+    spot.row == @first.row and @first.column <= spot.column < @first.column + @length
+  } else {
+    spot.column == @first.column and @first.row <= spot.row < @first.row + @length
+  }
+}
+
 // Returns the run that starts at the spot, or none if the spot is partway along one.
 pub fn Run.starting_at(chars: Page, first: Spot, heading: Direction) -> Run? {
+  proved require heading is :right | :down and chars.at(first) != ' '
+  claim if result is some(run) {
+    run.first == first
+      and run.heading == heading
+      and 1 <= run.length <= Size.max_items()
+      and every spot: Spot {
+        if run.covers(spot) { chars.at(spot) == chars.at(first) }
+      }
+  }
+
   mark = chars.at(first)
   if chars.at(first.step(heading.opposite())) == mark { return none }
   Run { first, heading, length: chars.count_while(first, heading, char => char == mark) }
@@ -42,6 +61,12 @@ fn End.ends_row(self, chars: Page) -> Bool {
 fn End.has_joint(self, chars: Page) -> Bool { is_joint(chars, @spot.step(@outward)) }
 
 pub fn judge_hyphens(chars: Page, run: Run) -> Verdict {
+  claim if run.length == 1
+      and run.heading == :right
+      and is_inside_word(chars, run.first.row, run.first.column) {
+    result == :punctuation
+  }
+
   [left, right] = run.ends(chars)
   if run.length == 1 and is_part_of_word(chars, left, right) { return :punctuation }
   if is_anchored(chars, run, left, right) or is_anchored(chars, run, right, left) {

@@ -1,24 +1,37 @@
 // Finds the trunks that end in a branch, and settles the marks that are doubtful on their own.
 
-import ./branches { Branch, Branches, find_branches, is_after_margin, is_elbow_mark, is_fork }
+import ./branches {
+  Branch, Branches, are_on, find_branches, is_after_margin, is_elbow_mark, is_fork,
+}
 import ./glyphs { Arms, arms_of }
 import ./joints { opens_quotation }
 import ./marks { has_stroke, is_flat, is_floor, is_text, is_word }
-import ./pieces { Piece, Stroke }
+import ./pieces { Piece, Stroke, all_fit }
 import ./plane { Direction, Page, Plane, Spot, sideways }
 
 // A vertical line, and the branches on it from the top down.
 data Trunk { top: Spot, bottom: Spot, branches: List<Branch> }
 
+spec fn Trunk.is_on(self, chars: Page) -> Bool {
+  every branch in @branches { branch.is_on(chars) }
+}
+
 pub fn place_trees(chars: Page, edit pieces: Plane<Piece>) {
+  proved require all_fit(chars, pieces)
+  claim all_fit(chars, pieces)
+
   branches = find_branches(chars)
   for _, branch in branches {
+    invariant all_fit(chars, pieces)
+
     if not starts_elbow(chars, branches, branch.name) { place_name(chars, edit pieces, branch) }
   }
 
   // In reading order, a parent is settled before its children.
   overhangs = find_overhangs(chars, branches)
   for mark in reverse branches.keys() {
+    invariant all_fit(chars, pieces)
+
     trunk = Trunk.starting_at(chars, pieces, branches, mark) else continue
     is_overhanging = chars.at(trunk.top) == '|' and overhangs.has(trunk.bottom)
     if trunk.ends_in_branch(chars, pieces) or is_overhanging {
@@ -34,8 +47,13 @@ fn starts_elbow(chars: Page, branches: Branches, spot: Spot) -> Bool {
 
 // A name is text, even where the branches above and below make it look like part of a line.
 fn place_name(chars: Page, edit pieces: Plane<Piece>, branch: Branch) {
+  proved require all_fit(chars, pieces)
+  claim all_fit(chars, pieces)
+
   if pieces.at(branch.name) is :name { return }  // Many branches may lead on to one name.
   for distance in 0..branch.name_length(chars) {
+    invariant all_fit(chars, pieces)
+
     pieces.set(branch.name.step(:right, distance), :name)
   }
 }
@@ -56,6 +74,9 @@ fn find_overhangs(chars: Page, branches: Branches) -> Set<Spot> {
 
 // Returns the trunk whose first branch is at the mark, or none if that has an earlier one.
 fn Trunk.starting_at(chars: Page, pieces: Plane<Piece>, branches: Branches, mark: Spot) -> Trunk? {
+  proved require are_on(chars, branches)
+  claim if result is some(found) { found.is_on(chars) }
+
   if pieces.at(mark) is :name | :parent { return none }
   var top = mark, bottom = mark
   while goes_down(chars, pieces, branches, top.step(:up)) {
@@ -70,6 +91,8 @@ fn Trunk.starting_at(chars: Page, pieces: Plane<Piece>, branches: Branches, mark
     chars.at(bottom) == '`' and branches.has(bottom) and not opens_quotation(chars, bottom)
   var trunk = Trunk { top, bottom, branches: [] }
   for row in mark.row..=bottom.row {
+    invariant trunk.is_on(chars)
+
     branch = branches.get(Spot { row, column: mark.column }) else continue
     if ends_in_backtick or not branch.looks_like_option(chars) { trunk.branches.push(branch) }
   }
@@ -142,6 +165,9 @@ fn has_in_word(chars: Page, start: Spot, matches: fn(Char) -> Bool) -> Bool {
 }
 
 fn place_trunk(chars: Page, edit pieces: Plane<Piece>, branches: Branches, trunk: Trunk) {
+  proved require all_fit(chars, pieces) and are_on(chars, branches) and trunk.is_on(chars)
+  claim all_fit(chars, pieces)
+
   has_parent = join_parent(chars, edit pieces, branches, trunk)
   is_plainly_tree = match chars.at(trunk.bottom) {
     '|' => false  // Bars also frame text, so their hyphens are judged one by one.
@@ -151,6 +177,8 @@ fn place_trunk(chars: Page, edit pieces: Plane<Piece>, branches: Branches, trunk
 
   if not is_plainly_tree { return }
   for branch in trunk.branches {
+    invariant all_fit(chars, pieces)
+
     place_hyphens(chars, edit pieces, branch)
     if is_doubtful(chars.at(branch.mark)) { pieces.set(branch.mark, :joint) }
   }
@@ -162,7 +190,12 @@ fn place_trunk(chars: Page, edit pieces: Plane<Piece>, branches: Branches, trunk
 }
 
 fn place_hyphens(chars: Page, edit pieces: Plane<Piece>, branch: Branch) {
+  proved require all_fit(chars, pieces) and branch.is_on(chars)
+  claim all_fit(chars, pieces)
+
   for distance in 1..=branch.length {
+    invariant all_fit(chars, pieces)
+
     spot = branch.mark.step(:right, distance)
     if chars.at(spot) == '-' {
       pieces.set(spot, :stroke(Stroke { axis: :horizontal, is_certain: true }))
@@ -172,6 +205,9 @@ fn place_hyphens(chars: Page, edit pieces: Plane<Piece>, branch: Branch) {
 
 // Hangs the trunk from the name or the last hyphen above it. Returns false if there's neither.
 fn join_parent(chars: Page, edit pieces: Plane<Piece>, branches: Branches, trunk: Trunk) -> Bool {
+  proved require all_fit(chars, pieces) and are_on(chars, branches) and trunk.is_on(chars)
+  claim all_fit(chars, pieces)
+
   (top, above) = (chars.at(trunk.top), trunk.top.step(:up))
   is_typed = top == '|' or is_doubtful(top)
   if not is_typed and not arms_of(top).up { return false }
