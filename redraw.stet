@@ -5,7 +5,7 @@ pub module
 
 import ./src/changes { is_drawn_from }
 import ./src/layout { lay_out, rewrite }
-import ./src/misses { Miss }
+import ./src/misses { Miss, is_near_miss }
 import ./src/passes { Drawing, draw }
 import ./src/plane { Spot }
 import ./src/typing { typed_char }
@@ -38,6 +38,23 @@ export fn to_drawn(text: Str, tab_width: TabWidth = 8) -> Redrawn {
   // Only marks change, and each stays in its place. The only letter that does is a v that stands
   // apart from text, under a drawn line.
   claim is_drawn_from(lay_out(text, tab_width), lay_out(result.text, tab_width))
+
+  // A line and a corner stand at each near miss in the returned text, and they're in reading order.
+  spec page = lay_out(result.text, tab_width)
+  claim every miss in result.near_misses {
+    is_near_miss(
+      page,
+      miss.line_end.row - 1,
+      miss.line_end.column - 1,
+      miss.corner.row - 1,
+      miss.corner.column - 1,
+    )
+  }
+
+  claim every at in 1..result.near_misses.size {
+    (earlier, later) = (result.near_misses[at - 1].line_end, result.near_misses[at].line_end)
+    earlier.row < later.row or (earlier.row == later.row and earlier.column <= later.column)
+  }
 
   typed = lay_out(text, tab_width)
   drawing = draw(typed)

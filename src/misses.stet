@@ -1,40 +1,108 @@
 // Finds the lines that miss their corner by one column.
 
+import ./changes { char_at }
 import ./diagram { Diagram }
+import ./glyphs { arms_of }
 import ./marks { has_stroke, is_corner_mark }
-import ./plane { Direction, Spot, sideways, upright }
+import ./plane { Direction, Page, Spot, sideways, upright }
 
 pub data Miss { line_end: Spot, corner: Spot }
 
+// Whether a line ends at the one place, and a corner stands one column from where it's heading.
+pub spec fn is_near_miss(
+  page: Page,
+  row: Int,
+  column: Int,
+  corner_row: Int,
+  corner_column: Int,
+) -> Bool {
+  (end, corner) = (char_at(page, row, column), char_at(page, corner_row, corner_column))
+  (down, right) = (corner_row - row, corner_column - column)
+  arms = arms_of(end)
+  heads_up_or_down =
+    (down == -1 and (end == '|' or arms.up)) or (down == 1 and (end == '|' or arms.down))
+  heads_sideways = down == 0
+    and ((right == -2 and (end == '-' or arms.left)) or (right == 2 and (end == '-' or arms.right)))
+  stops_short = heads_sideways and char_at(page, row, column + right / 2) == ' '
+  (corner == '+' or arms_of(corner).turns())
+    and not arms.turns()
+    and (stops_short or (heads_up_or_down and right is -1 | 1))
+}
+
+pub spec fn are_near_misses(page: Page, misses: [Miss]) -> Bool {
+  are_real = every miss in misses {
+    is_near_miss(page, miss.line_end.row, miss.line_end.column, miss.corner.row, miss.corner.column)
+  }
+
+  are_real
+    and every at in 1..misses.size { not is_before(misses[at].line_end, misses[at - 1].line_end) }
+}
+
+spec fn is_before(first: Spot, second: Spot) -> Bool {
+  first.row < second.row or (first.row == second.row and first.column < second.column)
+}
+
 // Returns them in the reading order of their lines' ends.
 pub fn find_misses(diagram: Diagram) -> List<Miss> {
+  claim are_near_misses(diagram.chars, result)
+
   var misses = List<Miss>()
-  diagram.chars.each((line_end, char) => {
-    // A wall that misses both its corners connects to nothing, so the tracing never reached it.
-    if char != '|' and diagram.piece(line_end) is not :stroke(_) | :drawn(_) { return }
-    if is_corner_mark(char) { return }
+  for row, line in diagram.chars.rows {
+    invariant are_near_misses(diagram.chars, misses)
+    invariant every miss in misses { miss.line_end.row < row }
 
-    for heading in upright {
-      if not is_loose(diagram, line_end, heading) { continue }
-      for side in sideways {
-        corner = line_end.step(heading).step(side)
-        if lacks_vertical_line(diagram, corner, heading.opposite()) {
-          misses.push(Miss { line_end, corner })
-        }
-      }
+    for column, char in line {
+      invariant are_near_misses(diagram.chars, misses)
+      invariant every miss in misses { is_before(miss.line_end, Spot { row, column }) }
+
+      // A wall that misses both its corners connects to nothing, so the tracing never reached it.
+      line_end = Spot { row, column }
+      is_line = char == '|' or diagram.piece(line_end) is :stroke(_) | :drawn(_)
+      if is_line and not is_corner_mark(char) { misses.append(misses_at(diagram, line_end)) }
     }
+  }
 
-    for heading in sideways {
-      corner = line_end.step(heading, 2)
-      stops_short =
-        diagram.chars.at(line_end.step(heading)) == ' ' and is_loose(diagram, line_end, heading)
-      if stops_short and is_on_vertical_line(diagram, corner) {
+  misses
+}
+
+fn misses_at(diagram: Diagram, line_end: Spot) -> List<Miss> {
+  proved require not is_corner_mark(diagram.chars.at(line_end))
+  claim are_all_at(diagram.chars, line_end, result)
+
+  var misses = List<Miss>()
+  for heading in upright {
+    invariant are_all_at(diagram.chars, line_end, misses)
+
+    if not is_loose(diagram, line_end, heading) { continue }
+    for side in sideways {
+      invariant are_all_at(diagram.chars, line_end, misses)
+
+      corner = line_end.step(heading).step(side)
+      if lacks_vertical_line(diagram, corner, heading.opposite()) {
         misses.push(Miss { line_end, corner })
       }
     }
-  })
+  }
+
+  for heading in sideways {
+    invariant are_all_at(diagram.chars, line_end, misses)
+
+    corner = line_end.step(heading, 2)
+    stops_short =
+      diagram.chars.at(line_end.step(heading)) == ' ' and is_loose(diagram, line_end, heading)
+    if stops_short and is_on_vertical_line(diagram, corner) {
+      misses.push(Miss { line_end, corner })
+    }
+  }
 
   misses
+}
+
+spec fn are_all_at(page: Page, end: Spot, misses: [Miss]) -> Bool {
+  every miss in misses {
+    miss.line_end == end
+      and is_near_miss(page, end.row, end.column, miss.corner.row, miss.corner.column)
+  }
 }
 
 // Whether a line leaves the spot in that direction, and meets nothing.

@@ -3,7 +3,7 @@
 import ./changes { is_drawn_from, is_fair_at, is_one_pass, one_more_pass }
 import ./diagram { Diagram }
 import ./drawing { drawn_page }
-import ./misses { Miss, find_misses }
+import ./misses { Miss, are_near_misses, find_misses }
 import ./plane { Page, Plane, Spot }
 
 // A line that has been drawn can settle the doubt about a mark beside it, so the second pass is
@@ -17,12 +17,14 @@ pub data Drawing { chars: Page, misses: List<Miss>, is_finished: Bool }
 // A paragraph that's still changing after `max_passes` is left as it was typed.
 pub fn draw(typed: Page) -> Drawing {
   claim is_drawn_from(typed, result.chars)
+  claim are_near_misses(result.chars, result.misses)
   claim result == Drawing.of(result.chars)
   claim if Drawing.of(typed).is_finished { result.chars == typed }
 
   var last = redraw_once(typed)
   for count in 2..=max_passes {
     invariant is_drawn_from(typed, last.chars)
+    invariant if last.is_finished { are_near_misses(last.chars, last.misses) }
     invariant if last.is_finished { last == Drawing.of(last.chars) }
     invariant if Drawing.of(typed).is_finished { last.is_finished and last.chars == typed }
 
@@ -47,7 +49,8 @@ pub fn Drawing.is_stable(self) -> Bool { @is_finished or draw(@chars).chars == @
 
 // The near misses are those that the page had before the pass.
 fn redraw_once(before: Page) -> Drawing {
-  claim is_one_pass(before, result.chars)
+  claim is_one_pass(before, result.chars) and are_near_misses(before, result.misses)
+  claim result.is_finished == (result.chars == before)
 
   diagram = Diagram.trace(before)
   misses = find_misses(diagram)
