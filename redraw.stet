@@ -3,7 +3,7 @@
 
 pub module
 
-import ./src/changes { is_drawn_from }
+import ./src/changes { differs_only_by, is_drawn_from, may_draw, may_type }
 import ./src/layout { lay_out, rewrite }
 import ./src/misses { Miss, is_near_miss }
 import ./src/passes { Drawing, draw }
@@ -35,8 +35,11 @@ pub NearMiss is Shown {
 // Replaces typed lines, corners and arrowheads with drawing characters, and finds the lines that
 // miss their corner by one column. The text may also hold prose, code and finished diagrams.
 export fn to_drawn(text: Str, tab_width: TabWidth = 8) -> Redrawn {
-  // Only marks change, and each stays in its place. The only letter that does is a v that stands
-  // apart from text, under a drawn line.
+  // Marks are swapped one for one. Every other character, such as a tab or a line feed, is kept.
+  claim differs_only_by(text.char_list(), result.text.char_list(), (was, now) => may_draw(was, now))
+
+  // Each stays in its row and column. A hyphen or a plus sign inside a word doesn't change, and a
+  // letter does only if it's a v that stands apart from text, under a drawn line.
   claim is_drawn_from(lay_out(text, tab_width), lay_out(result.text, tab_width))
 
   // A line and a corner stand at each near miss in the returned text, and they're in reading order.
@@ -62,7 +65,7 @@ export fn to_drawn(text: Str, tab_width: TabWidth = 8) -> Redrawn {
 
   // No text is known to fail this check. It stands in for proofs that Unicode's rules measure a
   // drawn mark as they do a typed one, and that paragraphs don't affect each other.
-  drawn = rewrite(text, tab_width, spot => drawing.chars.at(spot))
+  drawn = rewrite(text, tab_width, typed, spot => drawing.chars.at(spot))
   is_sound = lay_out(drawn, tab_width) == drawing.chars and drawing.is_stable()
   if is_sound { Redrawn.of(drawn, drawing) } else { Redrawn.of(text, Drawing.of(typed)) }
 }
@@ -80,6 +83,8 @@ fn position_of(spot: Spot) -> Position { Position { row: spot.row + 1, column: s
 // Replaces drawn lines with `-`, `|` and `+`, and the arrowheads on them with `<`, `>`, `^` and
 // `v`.
 export fn to_typed(text: Str, tab_width: TabWidth = 8) -> Text {
+  claim differs_only_by(text.char_list(), result.char_list(), (was, now) => may_type(was, now))
+
   chars = lay_out(text, tab_width)
-  rewrite(text, tab_width, spot => typed_char(chars, spot))
+  rewrite(text, tab_width, chars, spot => typed_char(chars, spot))
 }

@@ -32,6 +32,26 @@ pub spec fn may_draw(was: Char, now: Char) -> Bool {
   }
 }
 
+// Whether `to_typed` may put the one character in place of the other.
+pub spec fn may_type(was: Char, now: Char) -> Bool {
+  now == was or match was {
+    '▲' | '↑' => now == '^'
+    '▼' | '↓' => now == 'v'
+    '◄' | '◀' | '←' => now == '<'
+    '►' | '▶' | '→' => now == '>'
+    else => '─' <= was <= '╿' and now is '-' | '|' | '+' | '`'
+  }
+}
+
+// Whether the texts match character for character, apart from the swaps that are allowed.
+pub spec fn differs_only_by(
+  before: [Char],
+  after: [Char],
+  may_swap: fn(Char, Char) -> Bool,
+) -> Bool {
+  after.size == before.size and every at in 0..before.size { may_swap(before[at], after[at]) }
+}
+
 // Whether the place has a letter or a digit on both sides, like the hyphen in "well-known".
 pub spec fn is_inside_word(page: Page, row: Int, column: Int) -> Bool {
   is_alphanumeric(char_at(page, row, column - 1))

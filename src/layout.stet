@@ -8,41 +8,103 @@ pub type TabWidth = Int where 1 <= it <= 255
 
 // Returns the character that shows in each column of each row.
 pub fn lay_out(text: Str, tab_width: TabWidth) -> Page {
-  var rows = List<List<Char>>()
-  for line in text.split('\n') {
-    var row = List<Char>()
-    for grapheme in unicode.graphemes(line) {
+  var rows = List<List<Char>>(), row = List<Char>(), rest = text
+  while not rest.is_empty() {
+    grapheme = first_grapheme(rest)
+    rest = rest[grapheme.size..]
+    if ends_row(grapheme) {
+      rows.push(replace(edit row, []))
+    } else {
       row.grow_by(width(grapheme, row.size, tab_width), stand_in(grapheme))
     }
-
-    rows.push(row)
   }
 
+  rows.push(row)
   Plane { rows, margin: ' ' }
 }
 
-// Copies the text, replacing each character for which `char_at` differs from what `lay_out` gave.
-// Only what's one column wide can be replaced, so tabs and line endings always survive.
-pub fn rewrite(text: Str, tab_width: TabWidth, char_at: fn(Spot) -> Char) -> Text {
-  var output = "", row = 0
-  for line in text.split('\n') {
-    if row > 0 { output.push('\n') }
-    var column = 0
-    for grapheme in unicode.graphemes(line) {
-      columns = width(grapheme, column, tab_width)
-      before = stand_in(grapheme)
-      after = if columns == 1 { char_at(Spot { row, column }) } else { before }
-      if after == before { output.add(grapheme) } else { output.push_char(after) }
-      column += columns
+// Copies the text, whose layout is `chars`, replacing each character for which `char_at` has
+// another. Only a whole grapheme of one column can be replaced, so tabs, accents and line endings
+// survive.
+pub fn rewrite(text: Str, tab_width: TabWidth, chars: Page, char_at: fn(Spot) -> Char?) -> Text {
+  claim is_rewritten(utf8_chars(text), utf8_chars(result), chars, char_at)
+
+  var output = "", spot = Spot { row: 0, column: 0 }, rest = text
+  spec var done: List<Int> = []
+  while not rest.is_empty() {
+    invariant utf8_chars(text) == done + utf8_chars(rest)
+    invariant is_rewritten(done, utf8_chars(output), chars, char_at)
+
+    grapheme = first_grapheme(rest)
+    proof utf8_chars_cut(rest, grapheme.size)
+    prove grapheme == rest.bytes[..grapheme.size]
+    rest = rest[grapheme.size..]
+    columns = width(grapheme, spot.column, tab_width)
+    before = chars.at(spot)
+    after = if columns == 1 { char_at(spot) else before } else { before }
+    spec written = utf8_chars(output)
+    if after != before and is_just(grapheme, before) {
+      proof utf8_push(output, Int(after))
+      output.push_char(after)
+      prove utf8_chars(output) == written + [Int(after)]
+      prove is_replaced(Int(before), Int(after), chars, char_at)
+    } else {
+      proof utf8_chars_join(output, grapheme)
+      output.add(grapheme)
+      prove utf8_chars(output) == written + utf8_chars(grapheme)
     }
 
-    row += 1
+    spec done = done + utf8_chars(grapheme)
+    spot = if ends_row(grapheme) {
+      Spot { row: spot.row + 1, column: 0 }
+    } else {
+      spot.step(:right, columns)
+    }
   }
 
   output
 }
 
+// Whether the code points match one for one, apart from those that `char_at` replaced.
+pub spec fn is_rewritten(
+  before: [Int],
+  after: [Int],
+  chars: Page,
+  char_at: fn(Spot) -> Char?,
+) -> Bool {
+  after.size == before.size and every at in 0..before.size {
+    after[at] == before[at] or is_replaced(before[at], after[at], chars, char_at)
+  }
+}
+
+pub spec fn is_replaced(before: Int, after: Int, chars: Page, char_at: fn(Spot) -> Char?) -> Bool {
+  any spot: Spot {
+    Int(chars.at(spot)) == before and char_at(spot) is some(char) and Int(char) == after
+  }
+}
+
+fn is_just(grapheme: Str, char: Char) -> Bool {
+  claim if result { utf8_chars(grapheme) == [Int(char)] }
+
+  var rest = grapheme
+  rest.next_char() == char and rest.is_empty()
+}
+
+// Unlike the library's iterator, this is proved to move on. ASCII has a shortcut, for speed.
+fn first_grapheme(text: Str) -> Str {
+  claim text.starts_with(result)
+    and text.is_boundary(result.size)
+    and (text.is_empty() or result.size > 0)
+
+  is_plain = text.size >= 2 and ' ' <= text[0] <= '~' and text[1] <= '~'
+  if is_plain { text[..1] } else { unicode.first_graphemes(text, 1) }
+}
+
+// A carriage return and the line feed after it are one grapheme.
+fn ends_row(grapheme: Str) -> Bool { grapheme.bytes.last() == '\n' }
+
 fn width(grapheme: Str, column: Int, tab_width: TabWidth) -> Int {
+  if grapheme.size == 1 and ' ' <= grapheme[0] <= '~' { return 1 }
   if grapheme == "\t" { tab_width - column % tab_width } else { unicode.display_width(grapheme) }
 }
 

@@ -28,11 +28,18 @@ test "a mark with an accent isn't read as that mark" {
 test "a replacement lands on its display column" {
   text = "日a\r\n\tb\nxyzw"
   chars = lay_out(text, 2)
-  rewritten = rewrite(text, 2, spot => if spot.column == 2 { '#' } else { chars.at(spot) })
+  rewritten = rewrite(text, 2, chars, spot => if spot.column == 2 { '#' } else { chars.at(spot) })
   expect rewritten == "日#\r\n\t#\nxy#w"
 }
 
 test "a text with no replacements is copied exactly" (text: Text, tab_width: TabWidth) {
   chars = lay_out(text, tab_width)
-  expect rewrite(text, tab_width, spot => chars.at(spot)) == text
+  expect rewrite(text, tab_width, chars, spot => chars.at(spot)) == text
+}
+
+test "a row has the columns of the library's graphemes" (text: Text) {
+  line = text.replace("\n", "").replace("\t", "")
+  rows = lay_out("{line}\r\n{line}", 8).rows
+  columns = unicode.graphemes(line).map(grapheme => unicode.display_width(grapheme)).sum()
+  expect rows.map(row => row.size) == [columns, columns]
 }

@@ -72,6 +72,7 @@ pub fn filled_like<T: Plain, Value: Plain>(plane: Plane<T>, value: Value) -> Pla
 pub fn Plane.count_while(self, first: Spot, heading: Direction, matches: fn(T) -> Bool) -> Int {
   var count = 0
   while @contains(first.step(heading, count)) and matches(@at(first.step(heading, count))) {
+    decreases Size.max_items() - count
     invariant 0 <= count <= Size.max_items() and (count == 0 or @contains(first))
     invariant every distance in 0..count {
       @contains(first.step(heading, distance)) and matches(@at(first.step(heading, distance)))

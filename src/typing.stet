@@ -1,22 +1,25 @@
 // Turns drawing characters back into ones on the keyboard.
 
+import ./changes { may_type }
 import ./glyphs { arms_of, pointing, typed_head }
 import ./heads { head_at }
 import ./marks { is_text }
 import ./plane { Page, Spot }
 
-pub fn typed_char(chars: Page, spot: Spot) -> Char {
+// Returns none if the character stays as it is.
+pub fn typed_char(chars: Page, spot: Spot) -> Char? {
   // No line is left drawn, and whatever could be typed already stays as it is.
-  claim arms_of(result).is_empty()
-  claim if chars.at(spot) <= '~' { result == chars.at(spot) }
+  spec now = result else chars.at(spot)
+  claim arms_of(now).is_empty() and may_type(chars.at(spot), now)
+  claim if chars.at(spot) <= '~' { now == chars.at(spot) }
 
   char = chars.at(spot)
-  if char <= '~' { return char }
+  if char <= '~' { return none }
 
   if pointing(char) is some(direction) {
     // With no line behind it, it belongs to a label, as in "▲ 5%".
     behind = chars.at(spot.step(direction.opposite()))
-    return if arms_of(behind).has(direction) { typed_head(direction) } else { char }
+    return if arms_of(behind).has(direction) { typed_head(direction) } else { none }
   }
 
   // A plus sign would lose the arm by which a tree hangs from its parent's name.
@@ -26,7 +29,7 @@ pub fn typed_char(chars: Page, spot: Spot) -> Char {
   }
 
   arms = arms_of(char)
-  if arms.is_empty() { return char }
+  if arms.is_empty() { return none }
   if arms.turns() { return '+' }
   if arms.left and arms.right { '-' } else if arms.up and arms.down { '|' } else { '+' }
 }
