@@ -35,6 +35,8 @@ pub NearMiss is Shown {
 // Replaces typed lines, corners and arrowheads with drawing characters, and finds the lines that
 // miss their corner by one column. The text may also hold prose, code and finished diagrams.
 export fn to_drawn(text: Str, tab_width: TabWidth = 8) -> Redrawn {
+  claim terminates
+
   // Marks are swapped one for one. Every other character, such as a tab or a line feed, is kept.
   claim differs_only_by(text.char_list(), result.text.char_list(), (was, now) => may_draw(was, now))
 
@@ -83,6 +85,7 @@ fn position_of(spot: Spot) -> Position { Position { row: spot.row + 1, column: s
 // Replaces drawn lines with `-`, `|` and `+`, and the arrowheads on them with `<`, `>`, `^` and
 // `v`.
 export fn to_typed(text: Str, tab_width: TabWidth = 8) -> Text {
+  claim terminates
   claim differs_only_by(text.char_list(), result.char_list(), (was, now) => may_type(was, now))
 
   chars = lay_out(text, tab_width)

@@ -63,6 +63,8 @@ pub fn Branch.looks_like_option(self, chars: Page) -> Bool {
 pub fn Branch.name_length(self, chars: Page) -> Int {
   var length = 0, hyphens = 0
   loop {
+    decreases @name.room(:right) - length
+
     spot = @name.step(:right, length)
     char = chars.at(spot)
     is_junction = char == '+' and length > 0 and (hyphens > 0 or is_joint(chars, spot))

@@ -16,6 +16,7 @@ pub fn Diagram.trace(chars: Page) -> Diagram {
   var diagram = Diagram { chars, pieces, is_traced }, pending = List<Spot>()
   diagram.chars.each((spot, _) => if diagram.is_certain(spot) { pending.push(spot) })
   while pending.pop() is some(spot) {
+    decreases (diagram.untraced_count(), pending.size)
     invariant diagram.chars == chars
 
     if diagram.is_traced.at(spot) { continue }
@@ -26,6 +27,10 @@ pub fn Diagram.trace(chars: Page) -> Diagram {
   }
 
   diagram
+}
+
+spec fn Diagram.untraced_count(self) -> Int {
+  @is_traced.rows.sum(row => row.count(is_traced => not is_traced))
 }
 
 // A piece that the tracing never reached is text after all.

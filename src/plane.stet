@@ -28,6 +28,18 @@ pub fn Spot.step(self, direction: Direction, distance: Int = 1) -> Spot {
   Spot { row: @row + direction.rows * distance, column: @column + direction.columns * distance }
 }
 
+// How many steps it could take that way before it's off the largest page. Scans end by using it up.
+pub spec fn Spot.room(self, heading: Direction) -> Int {
+  steps = match heading {
+    :up => @row + 1
+    :down => Size.max_items() - @row
+    :left => @column + 1
+    :right => Size.max_items() - @column
+  }
+
+  max(steps, 0)
+}
+
 // Rows may differ in length. Every spot beyond them has the value `margin`.
 pub data Plane<T: Plain> { rows: List<List<T>>, margin: T }
 

@@ -142,6 +142,8 @@ fn resumes_as_arrow(chars: Page, run: Run, end: End) -> Bool {
   is_spaced = end.beyond == ' '
   var spot = end.spot.step(end.outward, if is_spaced { 2 } else { 1 })
   loop {
+    decreases spot.room(end.outward)
+
     word_length = chars.count_while(spot, end.outward, is_text)
     if word_length == 0 { return false }
     spot = spot.step(end.outward, word_length)

@@ -74,17 +74,23 @@ fn find_overhangs(chars: Page, branches: Branches) -> Set<Spot> {
 
 // Returns the trunk whose first branch is at the mark, or none if that has an earlier one.
 fn Trunk.starting_at(chars: Page, pieces: Plane<Piece>, branches: Branches, mark: Spot) -> Trunk? {
-  proved require are_on(chars, branches)
+  proved require are_on(chars, branches) and all_fit(chars, pieces)
   claim if result is some(found) { found.is_on(chars) }
 
   if pieces.at(mark) is :name | :parent { return none }
   var top = mark, bottom = mark
   while goes_down(chars, pieces, branches, top.step(:up)) {
+    decreases top.room(:up)
+
     top = top.step(:up)
     if branches.has(top) { return none }
   }
 
-  while goes_down(chars, pieces, branches, bottom) { bottom = bottom.step(:down) }
+  while goes_down(chars, pieces, branches, bottom) {
+    decreases bottom.room(:down)
+
+    bottom = bottom.step(:down)
+  }
 
   // "|-v" is an option, unless its trunk ends in a backtick branch.
   ends_in_backtick =
