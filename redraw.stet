@@ -5,7 +5,7 @@ pub module
 
 import ./src/changes { differs_only_by, is_drawn_from, may_draw, may_type }
 import ./src/layout { lay_out, rewrite }
-import ./src/misses { Miss, is_near_miss }
+import ./src/misses { Miss, are_near_misses, is_near_miss }
 import ./src/passes { Drawing, draw }
 import ./src/plane { Spot }
 import ./src/typing { typed_char }
@@ -35,6 +35,7 @@ pub NearMiss is Shown {
 // Replaces typed lines, corners and arrowheads with drawing characters, and finds the lines that
 // miss their corner by one column. The text may also hold prose, code and finished diagrams.
 export fn to_drawn(text: Str, tab_width: TabWidth = 8) -> Redrawn {
+  claim never panics
   claim terminates
 
   // Marks are swapped one for one. Every other character, such as a tab or a line feed, is kept.
@@ -73,6 +74,9 @@ export fn to_drawn(text: Str, tab_width: TabWidth = 8) -> Redrawn {
 }
 
 fn Redrawn.of(take text: Text, drawing: Drawing) -> Redrawn {
+  proved require are_near_misses(drawing.chars, drawing.misses)
+  claim never panics
+
   Redrawn { text, near_misses: drawing.misses.map(near_miss_of) }
 }
 
@@ -85,6 +89,7 @@ fn position_of(spot: Spot) -> Position { Position { row: spot.row + 1, column: s
 // Replaces drawn lines with `-`, `|` and `+`, and the arrowheads on them with `<`, `>`, `^` and
 // `v`.
 export fn to_typed(text: Str, tab_width: TabWidth = 8) -> Text {
+  claim never panics
   claim terminates
   claim differs_only_by(text.char_list(), result.char_list(), (was, now) => may_type(was, now))
 

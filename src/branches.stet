@@ -32,6 +32,7 @@ pub spec fn are_on(chars: Page, branches: Branches) -> Bool {
 
 // Returns them in reverse reading order, since a branch may lead on to a later one.
 pub fn find_branches(chars: Page) -> Branches {
+  claim never panics
   claim are_on(chars, result)
 
   var branches = Branches()
@@ -61,9 +62,14 @@ pub fn Branch.looks_like_option(self, chars: Page) -> Bool {
 
 // Returns how many columns the name takes up, stopping before anything that could be a line.
 pub fn Branch.name_length(self, chars: Page) -> Int {
+  proved require @is_on(chars)
+  claim never panics
+  claim result <= chars.rows[@name.row].size - @name.column
+
   var length = 0, hyphens = 0
   loop {
     decreases @name.room(:right) - length
+    invariant 0 <= hyphens <= length <= chars.rows[@name.row].size - @name.column
 
     spot = @name.step(:right, length)
     char = chars.at(spot)
@@ -120,6 +126,7 @@ fn starts_line(chars: Page, mark: Spot) -> Bool {
 }
 
 fn branch_at(chars: Page, later: Branches, mark: Spot) -> Branch? {
+  claim never panics
   proved require are_on(chars, later) and starts_line(chars, mark)
   claim if result is some(found) { found.mark == mark and found.is_on(chars) }
 

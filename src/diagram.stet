@@ -9,19 +9,29 @@ pub type Diagram { pub readonly chars: read Page, pieces: Plane<Piece>, is_trace
   claim all_fit(@chars, @pieces) and has_same_shape(@chars, @is_traced)
 
 pub fn Diagram.trace(chars: Page) -> Diagram {
+  claim never panics
   claim result.chars == chars
 
   pieces = find_pieces(chars)
   is_traced = filled_like(chars, false)
   var diagram = Diagram { chars, pieces, is_traced }, pending = List<Spot>()
-  diagram.chars.each((spot, _) => if diagram.is_certain(spot) { pending.push(spot) })
+  diagram.chars.each((spot, _) => {
+    invariant every waiting in pending { chars.contains(waiting) }
+
+    if diagram.is_certain(spot) { pending.push(spot) }
+  })
+
   while pending.pop() is some(spot) {
     decreases (diagram.untraced_count(), pending.size)
-    invariant diagram.chars == chars
+    invariant diagram.chars == chars and every waiting in pending { chars.contains(waiting) }
 
+    prove chars.contains(spot)
+    prove diagram.is_traced.contains(spot)
     if diagram.is_traced.at(spot) { continue }
     diagram.is_traced.set(spot, true)
     for direction in Direction.all {
+      invariant every waiting in pending { chars.contains(waiting) }
+
       if diagram.connects(spot, direction) { pending.push(spot.step(direction)) }
     }
   }
@@ -57,6 +67,8 @@ fn Diagram.hangs_from_label(self, spot: Spot) -> Bool {
 }
 
 pub fn Diagram.connects(self, spot: Spot, direction: Direction) -> Bool {
+  claim if result { @chars.contains(spot.step(direction)) }
+
   (here, there) = (@pieces.at(spot), @pieces.at(spot.step(direction)))
 
   // Joints that touch are the corners of two boxes, except along a trunk or a flat box's side.

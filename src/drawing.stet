@@ -6,6 +6,7 @@ import ./glyphs { Arms, arms_of, drawn_head }
 import ./plane { Direction, Page, Spot, has_same_shape }
 
 pub fn drawn_page(diagram: Diagram, missed_corners: Set<Spot>) -> Page {
+  claim never panics
   claim is_one_pass(diagram.chars, result)
 
   var page = copy diagram.chars

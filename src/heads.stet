@@ -8,6 +8,8 @@ import ./plane { Direction, Page, Spot, sideways }
 
 // Returns where the character points, if it's placed as an arrowhead would be.
 pub fn head_at(chars: Page, spot: Spot) -> Direction? {
+  claim never panics
+
   // The only letter that's ever an arrowhead is a v with no letter or digit next to it.
   spec is_alphanumeric = chars.at(spot) is 'a'..='z' | 'A'..='Z' | '0'..='9'
   claim if is_alphanumeric and result is not none {

@@ -6,6 +6,7 @@ import ./marks { has_long_stroke, has_stroke, is_clear, is_floor, is_indented, i
 import ./plane { Direction, Page, Spot, sideways, upright }
 
 pub fn is_joint(chars: Page, spot: Spot) -> Bool {
+  claim never panics
   claim if result {
     chars.at(spot) is '+' | '.' | ',' | '\'' | '`' | '/' | '\\'
       and not is_inside_word(chars, spot.row, spot.column)

@@ -8,6 +8,8 @@ pub type TabWidth = Int where 1 <= it <= 255
 
 // Returns the character that shows in each column of each row.
 pub fn lay_out(text: Str, tab_width: TabWidth) -> Page {
+  claim never panics
+
   var rows = List<List<Char>>(), row = List<Char>(), rest = text
   while not rest.is_empty() {
     grapheme = first_grapheme(rest)
@@ -32,6 +34,7 @@ pub fn rewrite(text: Str, tab_width: TabWidth, chars: Page, char_at: fn(Spot) ->
   var output = "", spot = Spot { row: 0, column: 0 }, rest = text
   spec var done: List<Int> = []
   while not rest.is_empty() {
+    invariant 0 <= spot.row <= text.size - rest.size and 0 <= spot.column <= 2 * Size.max_items()
     invariant utf8_chars(text) == done + utf8_chars(rest)
     invariant is_rewritten(done, utf8_chars(output), chars, char_at)
 
@@ -55,10 +58,10 @@ pub fn rewrite(text: Str, tab_width: TabWidth, chars: Page, char_at: fn(Spot) ->
     }
 
     spec done = done + utf8_chars(grapheme)
-    spot = if ends_row(grapheme) {
-      Spot { row: spot.row + 1, column: 0 }
-    } else {
-      spot.step(:right, columns)
+    if ends_row(grapheme) {
+      spot = Spot { row: spot.row + 1, column: 0 }
+    } else if chars.contains(spot) {
+      spot = spot.step(:right, columns)
     }
   }
 

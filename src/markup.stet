@@ -7,6 +7,8 @@ import ./plane { Page, Spot, sideways }
 pub fn find_markup(chars: Page) -> List<Spot> { markdown_tables(chars) + html_comment_ends(chars) }
 
 fn markdown_tables(chars: Page) -> List<Spot> {
+  claim every spot in result { chars.contains(spot) }
+
   var spots = List<Spot>(), is_in_table = false
   for row, line in chars.rows {
     is_in_table = line.has('|') and (is_in_table or is_table_header(chars.rows, row))
@@ -57,6 +59,9 @@ fn has_two_hyphens(line: [Char]) -> Bool {
 
 // Returns the hyphens of each "<!--", and the whole of the "-->" that closes it.
 fn html_comment_ends(chars: Page) -> List<Spot> {
+  claim never panics
+  claim every spot in result { chars.contains(spot) }
+
   var spots = List<Spot>(), is_in_comment = false
   chars.each((spot, _) => {
     if spells(chars, spot, if is_in_comment { "-->" } else { "<!--" }) {

@@ -44,6 +44,7 @@ spec fn is_before(first: Spot, second: Spot) -> Bool {
 
 // Returns them in the reading order of their lines' ends.
 pub fn find_misses(diagram: Diagram) -> List<Miss> {
+  claim never panics
   claim are_near_misses(diagram.chars, result)
 
   var misses = List<Miss>()

@@ -16,6 +16,7 @@ pub data Drawing { chars: Page, misses: List<Miss>, is_finished: Bool }
 
 // A paragraph that's still changing after `max_passes` is left as it was typed.
 pub fn draw(typed: Page) -> Drawing {
+  claim never panics
   claim is_drawn_from(typed, result.chars)
   claim are_near_misses(result.chars, result.misses)
   claim result == Drawing.of(result.chars)
@@ -49,6 +50,8 @@ pub fn Drawing.is_stable(self) -> Bool { @is_finished or draw(@chars).chars == @
 
 // The near misses are those that the page had before the pass.
 fn redraw_once(before: Page) -> Drawing {
+  claim never panics
+  claim terminates
   claim is_one_pass(before, result.chars) and are_near_misses(before, result.misses)
   claim result.is_finished == (result.chars == before)
 
@@ -62,7 +65,8 @@ fn redraw_once(before: Page) -> Drawing {
 // Takes each paragraph from `last` if `next` has it the same, and otherwise from `typed`. No line
 // crosses a blank row, so each paragraph is drawn just as it would be without the others.
 fn keep_settled(typed: Page, last: Page, next: Page) -> Page {
-  proved require is_drawn_from(typed, last)
+  claim never panics
+  proved require is_drawn_from(typed, last) and next.rows.size == last.rows.size
   claim is_drawn_from(typed, result)
 
   var rows = List<List<Char>>()

@@ -63,12 +63,14 @@ pub spec fn all_fit(chars: Page, pieces: Plane<Piece>) -> Bool {
 }
 
 pub fn find_pieces(chars: Page) -> Plane<Piece> {
+  claim never panics
   claim all_fit(chars, result)
 
   var pieces = filled_like(chars, Piece.text)
   chars.each((spot, char) => {
     invariant all_fit(chars, pieces)
 
+    prove pieces.contains(spot)
     if char == '-' and Run.starting_at(chars, spot, :right) is some(run) {
       place_run(edit pieces, run, judge_hyphens(chars, run))
     } else if char == '|' and Run.starting_at(chars, spot, :down) is some(run) {
@@ -86,6 +88,7 @@ pub fn find_pieces(chars: Page) -> Plane<Piece> {
   for spot in find_markup(chars) {
     invariant all_fit(chars, pieces)
 
+    prove pieces.contains(spot)
     if pieces.at(spot) is not :parent { pieces.set(spot, :text) }
   }
 
@@ -93,6 +96,7 @@ pub fn find_pieces(chars: Page) -> Plane<Piece> {
   chars.each((spot, _) => {
     invariant all_fit(chars, pieces)
 
+    prove pieces.contains(spot)
     if pieces.at(spot) is :head(heading) and pieces.at(spot.step(heading.opposite())).is_label() {
       pieces.set(spot, :text)
     }
@@ -102,6 +106,11 @@ pub fn find_pieces(chars: Page) -> Plane<Piece> {
 }
 
 fn place_run(edit pieces: Plane<Piece>, run: Run, verdict: Verdict) {
+  proved require every spot: Spot {
+    if run.covers(spot) { pieces.contains(spot) }
+  } and pieces.contains(run.first)
+
+  claim never panics
   spec stroke_piece =
     Piece.stroke(Stroke { axis: run.heading.axis, is_certain: verdict == :certain })
   proved require run.heading is :right | :down

@@ -28,6 +28,11 @@ pub fn Spot.step(self, direction: Direction, distance: Int = 1) -> Spot {
   Spot { row: @row + direction.rows * distance, column: @column + direction.columns * distance }
 }
 
+// Whether both of its numbers are that close to 0. A page has at most 2^48 rows and columns.
+pub spec fn Spot.is_within(self, limit: Int) -> Bool {
+  -limit <= @row <= limit and -limit <= @column <= limit
+}
+
 // How many steps it could take that way before it's off the largest page. Scans end by using it up.
 pub spec fn Spot.room(self, heading: Direction) -> Int {
   steps = match heading {
@@ -82,6 +87,8 @@ pub fn filled_like<T: Plain, Value: Plain>(plane: Plane<T>, value: Value) -> Pla
 
 // Counts the spots that match, from `first` up to one that doesn't or the edge of the page.
 pub fn Plane.count_while(self, first: Spot, heading: Direction, matches: fn(T) -> Bool) -> Int {
+  claim never panics
+
   var count = 0
   while @contains(first.step(heading, count)) and matches(@at(first.step(heading, count))) {
     decreases Size.max_items() - count

@@ -25,6 +25,10 @@ pub spec fn Run.covers(self, spot: Spot) -> Bool {
   }
 }
 
+pub spec fn Run.is_on(self, chars: Page) -> Bool {
+  chars.contains(@first) and 1 <= @length <= Size.max_items()
+}
+
 // Returns the run that starts at the spot, or none if the spot is partway along one.
 pub fn Run.starting_at(chars: Page, first: Spot, heading: Direction) -> Run? {
   proved require heading is :right | :down and chars.at(first) != ' '
@@ -61,6 +65,8 @@ fn End.ends_row(self, chars: Page) -> Bool {
 fn End.has_joint(self, chars: Page) -> Bool { is_joint(chars, @spot.step(@outward)) }
 
 pub fn judge_hyphens(chars: Page, run: Run) -> Verdict {
+  proved require run.is_on(chars)
+  claim never panics
   claim if run.length == 1
       and run.heading == :right
       and is_inside_word(chars, run.first.row, run.first.column) {
@@ -106,6 +112,9 @@ fn is_in_string(chars: Page, left: End, right: End) -> Bool {
 
 // Whether what's at the near end shows that these hyphens are a line.
 fn is_anchored(chars: Page, run: Run, near: End, far: End) -> Bool {
+  proved require near.spot.is_within(1 << 50) and far.spot.is_within(1 << 50)
+  claim never panics
+
   if is_wall(near.beyond)
       and (leaves_wall(chars, run, far) or leaves_trunk(chars, run, near, far)) {
     return true
@@ -139,10 +148,14 @@ fn leaves_trunk(chars: Page, run: Run, near: End, far: End) -> Bool {
 
 // Whether a label follows, and then the rest of an arrow, as in "--yes-->" and "--- not yet --->".
 fn resumes_as_arrow(chars: Page, run: Run, end: End) -> Bool {
+  proved require end.spot.is_within(1 << 50)
+  claim never panics
+
   is_spaced = end.beyond == ' '
   var spot = end.spot.step(end.outward, if is_spaced { 2 } else { 1 })
   loop {
     decreases spot.room(end.outward)
+    invariant spot.is_within(1 << 51)
 
     word_length = chars.count_while(spot, end.outward, is_text)
     if word_length == 0 { return false }
@@ -163,6 +176,9 @@ fn starts_arrow(chars: Page, spot: Spot, heading: Direction) -> Bool {
 }
 
 pub fn judge_bars(chars: Page, run: Run) -> Verdict {
+  proved require run.is_on(chars)
+  claim never panics
+
   [top, bottom] = run.ends(chars)
   is_operator = run.length == 1 and is_amid_text(chars, run.first)
   if not is_operator and (top.has_head(chars) or bottom.has_head(chars)) { return :certain }

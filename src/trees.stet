@@ -13,10 +13,15 @@ import ./plane { Direction, Page, Plane, Spot, sideways }
 data Trunk { top: Spot, bottom: Spot, branches: List<Branch> }
 
 spec fn Trunk.is_on(self, chars: Page) -> Bool {
-  every branch in @branches { branch.is_on(chars) }
+  is_upright = @top.column == @bottom.column and @top.row <= @bottom.row
+  is_upright
+    and chars.contains(@top)
+    and chars.contains(@bottom)
+    and every branch in @branches { branch.is_on(chars) }
 }
 
 pub fn place_trees(chars: Page, edit pieces: Plane<Piece>) {
+  claim never panics
   proved require all_fit(chars, pieces)
   claim all_fit(chars, pieces)
 
@@ -47,7 +52,8 @@ fn starts_elbow(chars: Page, branches: Branches, spot: Spot) -> Bool {
 
 // A name is text, even where the branches above and below make it look like part of a line.
 fn place_name(chars: Page, edit pieces: Plane<Piece>, branch: Branch) {
-  proved require all_fit(chars, pieces)
+  claim never panics
+  proved require all_fit(chars, pieces) and branch.is_on(chars)
   claim all_fit(chars, pieces)
 
   if pieces.at(branch.name) is :name { return }  // Many branches may lead on to one name.
@@ -74,13 +80,15 @@ fn find_overhangs(chars: Page, branches: Branches) -> Set<Spot> {
 
 // Returns the trunk whose first branch is at the mark, or none if that has an earlier one.
 fn Trunk.starting_at(chars: Page, pieces: Plane<Piece>, branches: Branches, mark: Spot) -> Trunk? {
-  proved require are_on(chars, branches) and all_fit(chars, pieces)
+  claim never panics
+  proved require are_on(chars, branches) and all_fit(chars, pieces) and branches.has(mark)
   claim if result is some(found) { found.is_on(chars) }
 
   if pieces.at(mark) is :name | :parent { return none }
   var top = mark, bottom = mark
   while goes_down(chars, pieces, branches, top.step(:up)) {
     decreases top.room(:up)
+    invariant chars.contains(top) and top.column == mark.column and top.row <= mark.row
 
     top = top.step(:up)
     if branches.has(top) { return none }
@@ -88,6 +96,7 @@ fn Trunk.starting_at(chars: Page, pieces: Plane<Piece>, branches: Branches, mark
 
   while goes_down(chars, pieces, branches, bottom) {
     decreases bottom.room(:down)
+    invariant chars.contains(bottom) and bottom.column == mark.column and bottom.row >= mark.row
 
     bottom = bottom.step(:down)
   }
@@ -171,6 +180,7 @@ fn has_in_word(chars: Page, start: Spot, matches: fn(Char) -> Bool) -> Bool {
 }
 
 fn place_trunk(chars: Page, edit pieces: Plane<Piece>, branches: Branches, trunk: Trunk) {
+  claim never panics
   proved require all_fit(chars, pieces) and are_on(chars, branches) and trunk.is_on(chars)
   claim all_fit(chars, pieces)
 
@@ -211,6 +221,7 @@ fn place_hyphens(chars: Page, edit pieces: Plane<Piece>, branch: Branch) {
 
 // Hangs the trunk from the name or the last hyphen above it. Returns false if there's neither.
 fn join_parent(chars: Page, edit pieces: Plane<Piece>, branches: Branches, trunk: Trunk) -> Bool {
+  claim never panics
   proved require all_fit(chars, pieces) and are_on(chars, branches) and trunk.is_on(chars)
   claim all_fit(chars, pieces)
 

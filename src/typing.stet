@@ -8,6 +8,8 @@ import ./plane { Page, Spot }
 
 // Returns none if the character stays as it is.
 pub fn typed_char(chars: Page, spot: Spot) -> Char? {
+  claim never panics
+
   // No line is left drawn, and whatever could be typed already stays as it is.
   spec now = result else chars.at(spot)
   claim arms_of(now).is_empty() and may_type(chars.at(spot), now)
