@@ -4,6 +4,7 @@
 pub module
 
 import ./src/changes { differs_only_by, is_drawn_from, may_draw, may_type }
+import ./src/diagram { Diagram }
 import ./src/layout { lay_out, rewrite }
 import ./src/misses { Miss, are_near_misses, is_near_miss }
 import ./src/passes { Drawing, draw }
@@ -37,6 +38,9 @@ pub NearMiss is Shown {
 export fn to_drawn(text: Str, tab_width: TabWidth = 8) -> Redrawn {
   claim never panics
   claim terminates
+
+  // However its marks are arranged, a text is traced only so often.
+  claim Diagram.trace.calls.size <= 67
 
   // Marks are swapped one for one. Every other character, such as a tab or a line feed, is kept.
   claim differs_only_by(text.char_list(), result.text.char_list(), (was, now) => may_draw(was, now))

@@ -17,6 +17,7 @@ pub data Drawing { chars: Page, misses: List<Miss>, is_finished: Bool }
 // A paragraph that's still changing after `max_passes` is left as it was typed.
 pub fn draw(typed: Page) -> Drawing {
   claim never panics
+  claim Diagram.trace.calls.size <= max_passes + 1
   claim is_drawn_from(typed, result.chars)
   claim are_near_misses(result.chars, result.misses)
   claim result == Drawing.of(result.chars)
@@ -24,6 +25,7 @@ pub fn draw(typed: Page) -> Drawing {
 
   var last = redraw_once(typed)
   for count in 2..=max_passes {
+    invariant Diagram.trace.calls.size == count - 1
     invariant is_drawn_from(typed, last.chars)
     invariant if last.is_finished { are_near_misses(last.chars, last.misses) }
     invariant if last.is_finished { last == Drawing.of(last.chars) }

@@ -43,7 +43,7 @@ test "a pattern that takes a pass for each copy is drawn, up to a limit" {
 
 test "beyond that limit, only its own paragraph is left as it was typed" {
   set_time_limit(120s)
-  (pattern, gap) = (slow_pattern(200), each("\n\n", "\r\n \t\r\n"))
+  (pattern, gap) = (slow_pattern(1000), each("\n\n", "\r\n \t\r\n"))
   redrawn = to_drawn(["a --> b", pattern, "+--+\n|a  |", pattern].join(gap))
   expect redrawn.text == ["a ──► b", pattern, "┌──+\n│a  |", pattern].join(gap)
   expect redrawn.near_misses.map(miss => "{miss.line_end} by {miss.corner}") == ["7:5 by 6:4"]
