@@ -39,7 +39,8 @@ export fn to_drawn(text: Str, tab_width: TabWidth = 8) -> Redrawn {
   claim never panics
   claim terminates
 
-  // However its marks are arranged, a text is traced only so often.
+  // However its marks are arranged, a text is traced only so often: at most 33 times to draw it,
+  // as many again to check that, and once more if the check fails.
   claim Diagram.trace.calls.size <= 67
 
   // Marks are swapped one for one. Every other character, such as a tab or a line feed, is kept.

@@ -37,11 +37,7 @@ pub fn find_branches(chars: Page) -> Branches {
 
   var branches = Branches()
   for row, line in reverse chars.rows {
-    invariant are_on(chars, branches)
-
     for column in reverse 0..line.size {
-      invariant are_on(chars, branches)
-
       mark = Spot { row, column }
       if starts_line(chars, mark) and branch_at(chars, branches, mark) is some(branch) {
         branches[mark] = branch
@@ -126,8 +122,8 @@ fn starts_line(chars: Page, mark: Spot) -> Bool {
 }
 
 fn branch_at(chars: Page, later: Branches, mark: Spot) -> Branch? {
-  claim never panics
   proved require are_on(chars, later) and starts_line(chars, mark)
+  claim never panics
   claim if result is some(found) { found.mark == mark and found.is_on(chars) }
 
   length = chars.count_while(mark.step(:right), :right, is_flat)

@@ -1,4 +1,4 @@
-// Says what redrawing may change, in terms that the code doesn't use. Only claims call these.
+// Says what the two calls may change. Only claims use these.
 
 import ./glyphs { arms_of }
 import ./plane { Page, Spot, has_same_shape }
@@ -58,7 +58,7 @@ pub spec fn is_inside_word(page: Page, row: Int, column: Int) -> Bool {
     and is_alphanumeric(char_at(page, row, column + 1))
 }
 
-// Whether it has a blank or a line on both sides, and isn't hyphenated to a word.
+// Whether it has a blank or a line's mark on both sides, and isn't hyphenated to a word.
 pub spec fn stands_apart(page: Page, row: Int, column: Int) -> Bool {
   is_blank_or_line(page, row, column - 1) and is_blank_or_line(page, row, column + 1)
 }

@@ -32,6 +32,8 @@ pub fn Diagram.trace(chars: Page) -> Diagram {
     for direction in Direction.all {
       invariant every waiting in pending { chars.contains(waiting) }
 
+      // Without this, it takes a long search to see that no step from here overflows.
+      prove spot.is_within(1 << 48)
       if diagram.connects(spot, direction) { pending.push(spot.step(direction)) }
     }
   }

@@ -40,27 +40,21 @@ pub fn rewrite(text: Str, tab_width: TabWidth, chars: Page, char_at: fn(Spot) ->
 
     grapheme = first_grapheme(rest)
     proof utf8_chars_cut(rest, grapheme.size)
-    prove grapheme == rest.bytes[..grapheme.size]
     rest = rest[grapheme.size..]
     columns = width(grapheme, spot.column, tab_width)
     before = chars.at(spot)
     after = if columns == 1 { char_at(spot) else before } else { before }
-    spec written = utf8_chars(output)
     if after != before and is_just(grapheme, before) {
       proof utf8_push(output, Int(after))
       output.push_char(after)
-      prove utf8_chars(output) == written + [Int(after)]
-      prove is_replaced(Int(before), Int(after), chars, char_at)
     } else {
-      proof utf8_chars_join(output, grapheme)
       output.add(grapheme)
-      prove utf8_chars(output) == written + utf8_chars(grapheme)
     }
 
     spec done = done + utf8_chars(grapheme)
     if ends_row(grapheme) {
       spot = Spot { row: spot.row + 1, column: 0 }
-    } else if chars.contains(spot) {
+    } else if chars.contains(spot) {  // Past a row's last column, nothing has any width.
       spot = spot.step(:right, columns)
     }
   }

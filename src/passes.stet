@@ -25,11 +25,8 @@ pub fn draw(typed: Page) -> Drawing {
 
   var last = redraw_once(typed)
   for count in 2..=max_passes {
-    invariant Diagram.trace.calls.size == count - 1
+    // What a pass may change is defined so that any number of them may change no more.
     invariant is_drawn_from(typed, last.chars)
-    invariant if last.is_finished { are_near_misses(last.chars, last.misses) }
-    invariant if last.is_finished { last == Drawing.of(last.chars) }
-    invariant if Drawing.of(typed).is_finished { last.is_finished and last.chars == typed }
 
     if last.is_finished { break }
     next = redraw_once(last.chars)
@@ -67,8 +64,8 @@ fn redraw_once(before: Page) -> Drawing {
 // Takes each paragraph from `last` if `next` has it the same, and otherwise from `typed`. No line
 // crosses a blank row, so each paragraph is drawn just as it would be without the others.
 fn keep_settled(typed: Page, last: Page, next: Page) -> Page {
-  claim never panics
   proved require is_drawn_from(typed, last) and next.rows.size == last.rows.size
+  claim never panics
   claim is_drawn_from(typed, result)
 
   var rows = List<List<Char>>()
@@ -80,7 +77,6 @@ fn keep_settled(typed: Page, last: Page, next: Page) -> Page {
       }
     }
 
-    invariant every done in 0..rows.size { rows[done].size == typed.rows[done].size }
     invariant rows.size == 0
       or rows.size == typed.rows.size
       or typed.rows[rows.size - 1].all(char => char == ' ')

@@ -86,9 +86,6 @@ pub fn find_pieces(chars: Page) -> Plane<Piece> {
 
   place_trees(chars, edit pieces)
   for spot in find_markup(chars) {
-    invariant all_fit(chars, pieces)
-
-    prove pieces.contains(spot)
     if pieces.at(spot) is not :parent { pieces.set(spot, :text) }
   }
 
@@ -96,7 +93,6 @@ pub fn find_pieces(chars: Page) -> Plane<Piece> {
   chars.each((spot, _) => {
     invariant all_fit(chars, pieces)
 
-    prove pieces.contains(spot)
     if pieces.at(spot) is :head(heading) and pieces.at(spot.step(heading.opposite())).is_label() {
       pieces.set(spot, :text)
     }
@@ -106,14 +102,14 @@ pub fn find_pieces(chars: Page) -> Plane<Piece> {
 }
 
 fn place_run(edit pieces: Plane<Piece>, run: Run, verdict: Verdict) {
+  proved require run.heading is :right | :down and pieces.contains(run.first)
   proved require every spot: Spot {
     if run.covers(spot) { pieces.contains(spot) }
-  } and pieces.contains(run.first)
+  }
 
-  claim never panics
   spec stroke_piece =
     Piece.stroke(Stroke { axis: run.heading.axis, is_certain: verdict == :certain })
-  proved require run.heading is :right | :down
+  claim never panics
   claim has_same_shape(old pieces, pieces) and pieces.margin == old pieces.margin
   claim every spot: Spot {
     pieces.at(spot) == (old pieces).at(spot)
@@ -123,12 +119,6 @@ fn place_run(edit pieces: Plane<Piece>, run: Run, verdict: Verdict) {
   if verdict == :punctuation { return }
   stroke = Stroke { axis: run.heading.axis, is_certain: verdict == :certain }
   for distance in 0..run.length {
-    invariant has_same_shape(old pieces, pieces) and pieces.margin == old pieces.margin
-    invariant every spot: Spot {
-      pieces.at(spot) == (old pieces).at(spot)
-        or (pieces.at(spot) == stroke_piece and run.covers(spot))
-    }
-
     pieces.set(run.first.step(run.heading, distance), :stroke(stroke))
   }
 }

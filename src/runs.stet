@@ -155,7 +155,6 @@ fn resumes_as_arrow(chars: Page, run: Run, end: End) -> Bool {
   var spot = end.spot.step(end.outward, if is_spaced { 2 } else { 1 })
   loop {
     decreases spot.room(end.outward)
-    invariant spot.is_within(1 << 51)
 
     word_length = chars.count_while(spot, end.outward, is_text)
     if word_length == 0 { return false }

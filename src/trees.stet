@@ -21,8 +21,8 @@ spec fn Trunk.is_on(self, chars: Page) -> Bool {
 }
 
 pub fn place_trees(chars: Page, edit pieces: Plane<Piece>) {
-  claim never panics
   proved require all_fit(chars, pieces)
+  claim never panics
   claim all_fit(chars, pieces)
 
   branches = find_branches(chars)
@@ -52,14 +52,12 @@ fn starts_elbow(chars: Page, branches: Branches, spot: Spot) -> Bool {
 
 // A name is text, even where the branches above and below make it look like part of a line.
 fn place_name(chars: Page, edit pieces: Plane<Piece>, branch: Branch) {
-  claim never panics
   proved require all_fit(chars, pieces) and branch.is_on(chars)
+  claim never panics
   claim all_fit(chars, pieces)
 
   if pieces.at(branch.name) is :name { return }  // Many branches may lead on to one name.
   for distance in 0..branch.name_length(chars) {
-    invariant all_fit(chars, pieces)
-
     pieces.set(branch.name.step(:right, distance), :name)
   }
 }
@@ -80,8 +78,8 @@ fn find_overhangs(chars: Page, branches: Branches) -> Set<Spot> {
 
 // Returns the trunk whose first branch is at the mark, or none if that has an earlier one.
 fn Trunk.starting_at(chars: Page, pieces: Plane<Piece>, branches: Branches, mark: Spot) -> Trunk? {
-  claim never panics
   proved require are_on(chars, branches) and all_fit(chars, pieces) and branches.has(mark)
+  claim never panics
   claim if result is some(found) { found.is_on(chars) }
 
   if pieces.at(mark) is :name | :parent { return none }
@@ -180,8 +178,8 @@ fn has_in_word(chars: Page, start: Spot, matches: fn(Char) -> Bool) -> Bool {
 }
 
 fn place_trunk(chars: Page, edit pieces: Plane<Piece>, branches: Branches, trunk: Trunk) {
-  claim never panics
   proved require all_fit(chars, pieces) and are_on(chars, branches) and trunk.is_on(chars)
+  claim never panics
   claim all_fit(chars, pieces)
 
   has_parent = join_parent(chars, edit pieces, branches, trunk)
@@ -221,8 +219,8 @@ fn place_hyphens(chars: Page, edit pieces: Plane<Piece>, branch: Branch) {
 
 // Hangs the trunk from the name or the last hyphen above it. Returns false if there's neither.
 fn join_parent(chars: Page, edit pieces: Plane<Piece>, branches: Branches, trunk: Trunk) -> Bool {
-  claim never panics
   proved require all_fit(chars, pieces) and are_on(chars, branches) and trunk.is_on(chars)
+  claim never panics
   claim all_fit(chars, pieces)
 
   (top, above) = (chars.at(trunk.top), trunk.top.step(:up))
