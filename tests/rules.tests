@@ -83,18 +83,30 @@ const palettes: List<Text> = [
   "   ---||++v>─│┌┘├┬▼\t日e\u{301}",
 ]
 
+fn scribble(edit rng: random.Rng, palette: Str, rows: Int, columns: Int) -> List<Text> {
+  marks = unicode.graphemes(palette).list()
+  List.filled_by(rows, _ => List.filled_by(columns, _ => marks[rng.below(marks.size)]).join(""))
+}
+
 test "the rules hold on scribbles" (seed: u32) {
   set_time_limit(120s)
   var rng = random.new(seed)
   for palette in palettes {
-    marks = unicode.graphemes(palette).list()
-    var text = ""
-    for _ in 0..8 {
-      for _ in 0..16 { text.add(marks[rng.below(marks.size)]) }
-      text.push('\n')
-    }
+    check_rules(scribble(edit rng, palette, 8, 16).join("\n") + "\n")
+  }
+}
 
-    check_rules(text)
+// If `to_drawn`'s check of its own answer failed, the arrow would stay typed.
+test "scribbles and repeated patterns don't affect the paragraphs around them" (seed: u32) {
+  set_time_limit(120s)
+  var rng = random.new(seed)
+  for palette in palettes {
+    (rows, columns) = (1 + rng.below(4), 1 + rng.below(6))
+    pattern = scribble(edit rng, palette, rows, columns).map(row => row.repeat(10)).join("\n")
+    paragraphs = [scribble(edit rng, palette, 4, 16).join("\n"), pattern]
+    drawn = paragraphs.map(paragraph => to_drawn(paragraph).text)
+    expect to_drawn("{paragraphs.join("\n\n")}\n\na --> b").text
+      == "{drawn.join("\n\n")}\n\na ──► b"
   }
 }
 
