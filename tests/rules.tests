@@ -80,6 +80,7 @@ const palettes: List<Text> = [
   "    -----|||++a5vV^<>`.,'/\\",
   "      ----|++`\\aaa",
   "     aaa5---|+",
+  "    aav||",
   "   ---||++v>─│┌┘├┬▼\t日e\u{301}",
 ]
 
