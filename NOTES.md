@@ -2,6 +2,7 @@
 
 ## Open questions
 - Is it right to stop after 32 passes? A few repeated patterns of stray marks give up one copy to each pass, so their time grew with the square of their size. Stopping partway would break rule 5. So a paragraph that's still changing then is left as it was typed, even if there's a tree in it, which is an exception to rule 7. Nothing tells the caller. The other paragraphs are drawn as usual.
+- Should a junction be drawn again when a later pass draws a mark beside it? It isn't, because what's drawn changes only when a typed line joins it. So about two random scribbles in a million break rule 3. With `.   |` above `|-+-/`, the first pass takes the slash for a name and hangs the bar from the dot, and the second makes the slash a corner.
 - Should a trunk that's left running beside its last branch's children count as ending in a bar? Listings that use `|--` for every branch often end with a row such as `|   |-- a`. The rule is that a trunk that ends in a bar doesn't reach up, but that would cut these off from their root. So if the first branch is typed with a bar, and the trunk stops beside a deeper branch, it keeps its arm. With a plus sign it doesn't get one.
 
 ## Rules that always hold
@@ -17,7 +18,8 @@
 ## Other rules
 - A line that ends against the side of another is joined to it, even with no plus sign. An arrow's tip joins only a corner mark.
 - Boxes whose corners touch stay separate boxes.
-- A bar that a line runs into stays a plain `│` if it has no arm up or down.
+- A bar that a line runs into stays a plain `│` if it has no arm up or down. Likewise, a hyphen or a drawn character doesn't change if it has nothing to make a junction with. The line still reaches it.
+- A typed arrowhead is drawn only if the line behind it is. A short arrow that starts at a word, as in `a->+`, is drawn if it leads into a diagram.
 - A plus sign with one horizontal line becomes half a line, such as `╴`, and one on a straight line becomes part of it. One that only ends a vertical line stays a plus sign.
 - `.` `,` `'` `` ` `` `/` and `\` are square corners where a vertical line and a clear horizontal one meet at them. Diagonals and lines of `=`, `_` or `~` aren't converted.
 - A single bar amid a box's text is a label's, unless a plus sign marks it as a wall.
@@ -27,7 +29,7 @@
 - A child under the last hyphen of its parent's branch is joined to it, if that branch has two or more. If both are drawn already, they stay apart.
 - A trunk that a line enters from the left, as in `init-+-cron`, doesn't also reach up to a name.
 - An only child has to follow indentation, a trunk or a comment's marks. `+-` before a number, as in `+- 5`, isn't one. With no space before its name, that name needs a letter, a digit or a character outside ASCII, and a backtick mustn't open a quotation.
-- A drawn character changes only when a typed line joins it, and only if it's light and square.
+- A drawn character changes only when a typed line joins it, and only if it's light and square. It never loses an arm that leads down to a `▼`.
 - A near miss is a vertical line that ends one column to the side of a plus sign or a drawn junction that lacks it, or a horizontal one that stops one space short. Each end is reported, so a misplaced wall gives two.
 - A line that leaves a box beside a complete corner isn't a near miss.
 - A plus sign that was missed stays typed, so that it can be mended, unless it's a corner even without that line.

@@ -80,12 +80,27 @@ There are some limits:
 
 ## What's proved, and what's tested
 
-Proved, for calls that return:
-- Redrawing the text that `to_drawn` returned gives the same text and the same near misses. That holds because it's checked on every call.
-- The character that's chosen for a set of arms has exactly those arms, going by a second table of the drawing characters. Finding which arms connect is only tested.
-- The only ASCII letter or digit that's taken for an arrowhead is a `v` or `V` with something above it, and no ASCII letter or digit next to it. That it ends a line, and that nothing else changes a letter, is only tested.
-- The character that `to_typed` chooses for a place is never a drawn horizontal or vertical line, and is the same one if that was printable ASCII. Putting those back into the text is only tested.
+Proved, for every text:
+- Both calls return, and never panic, unless memory runs out. `to_drawn` traces a text at most 67 times.
+- Both only swap marks, one for one, so the result has every other character just where it was. `to_drawn` swaps `-`, `|`, `+`, a corner mark or a light line for a light line, and `<`, `>`, `^`, `v` or `V` for its arrowhead. `to_typed` swaps only drawn lines and arrowheads, so it never changes ASCII.
+- In what `to_drawn` returns, the only letter that has changed is a `v` or `V` that's now a `▼`. A drawn line comes down to it, and it had only a blank or one of a line's marks on each side. A hyphen or a plus sign between two ASCII letters or digits is unchanged.
+- Each near miss has a line at one of its positions and a corner at the other, one column from where that line is heading. They're in reading order.
+- The character that's chosen for a set of arms has exactly those arms, going by a second table of the drawing characters.
+- The character that `to_typed` chooses for a place is never a drawn horizontal or vertical line.
 
-Also only tested: that every character keeps its row and column, that labels and names are left alone, that a tree's branches are drawn and hang from their parents, and which near misses are found. The tests have pictures, generated mazes and trees with known answers, every grid of 2 by 3 or 3 by 2 of the commonest marks, and random scribbles.
+Checked on every call of `to_drawn`:
+- Every character is in the row and column where it was. The claims above about a letter's line, a word's hyphen and the near misses rest on this check too.
+- Redrawing the result gives the same text and the same near misses.
 
-It isn't proved that a call never panics, or how long it takes. Ten megabytes of solid boxes took about 3 seconds and 300 MB, and of the shortest branches about 5 seconds and 600 MB.
+It's proved that no other result is returned. If the check failed, the text would come back as it was typed. No text is known to fail it.
+
+Only tested:
+- That anything is drawn at all, and which marks count as lines. So the proofs don't show that other labels and names are left alone, or that a tree's branches are drawn and hang from their parents.
+- Which arms a junction gets. About two random scribbles in a million are known to get a wrong one, which NOTES.md describes.
+- That the line at a near miss really ends there, and that no near miss is left out.
+- That columns are counted as a terminal shows them. The claims and the check use the package's own count.
+- That `to_typed` keeps every column, and puts each character that it chose into the text. Each mark that it swaps is one column wide, and is tried beside every character of Unicode's first two planes.
+
+The tests have pictures, generated mazes and trees with known answers, every grid of 2 by 3 or 3 by 2 of the commonest marks, and random scribbles. The grids and scribbles are judged by rules that use none of the package's code, and that accept either answer where a shape could be read both ways.
+
+How long one tracing takes isn't proved. Ten megabytes of solid boxes took about 2 seconds and 340 MB, and of the shortest branches about 3 seconds and 660 MB. One megabyte of a pattern that never settles took 2.5 seconds.
