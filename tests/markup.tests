@@ -33,3 +33,17 @@ test "the end of an HTML comment isn't an arrow" {
 }
 
 test "nor is the end of an empty one" { expect_redrawn("<!-->--> <!----> ¦ <!-->──► <!---->") }
+
+test "a Markdown table is left alone whatever is written above it" {
+  above = each("## C++ options", "Use --all:", "# a | b", "Options\n-------")
+  expect_unchanged("{above}\n| a | b |\n|---|---|\n| 1 | 2 |")
+}
+
+test "a Markdown table needs no words in its header" {
+  expect_unchanged("{each("|   |   |", "| ✓ | ✗ |")}\n|---|---|\n| 1 | 2 |")
+}
+
+test "a Markdown table is left alone after a semicolon or a percent sign" {
+  mark = each(";", "%")
+  expect_unchanged("{mark} | a | b |\n{mark} |---|---|\n{mark} | 1 | 2 |")
+}
