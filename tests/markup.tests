@@ -47,3 +47,28 @@ test "a Markdown table is left alone after a semicolon or a percent sign" {
   mark = each(";", "%")
   expect_unchanged("{mark} | a | b |\n{mark} |---|---|\n{mark} | 1 | 2 |")
 }
+
+test "a row of hyphens and bars isn't a table's if a line comes down to the row above it" {
+  expect_redrawn("""
+    Sizes      ¦ Sizes
+    ---------  ¦ ┌───┬───┐
+    | a | b |  ¦ │ a │ b │
+    |---|---|  ¦ ├───┼───┤
+    | 1 | 2 |  ¦ │ 1 │ 2 │
+    ---------  ¦ └───┴───┘
+               ¦
+    |    |     ¦ │    │
+    | hi |     ¦ │ hi │
+    |----|     ¦ ├────┤
+    |    |     ¦ │    │
+    """)
+}
+
+test "nor if it's in a stack that's open at the top" {
+  expect_redrawn("""
+    |      |  ¦ │      │
+    |------|  ¦ ├──────┤
+    | heap |  ¦ │ heap │
+    |------|  ¦ └──────┘
+    """)
+}

@@ -1,0 +1,47 @@
+// Builds the markup that documents are full of, which has to stay as it is.
+
+import random
+import unicode
+import ./pictures { expect_unchanged }
+
+const margins: List<Text> = [
+  "", "  ", "\t", "> ", "> > ", "// ", "/// ", "//! ", "# ", " * ", "; ", "% ", "-- ",
+]
+
+const sentences: List<Text> = [
+  "Sizes:", "## C++ options", "1 + 2", "Use --all or -v", "wait --- what", "cat a | sort", "a || b",
+  "x+-y", "2027-01-09", "日本",
+]
+
+const cells: List<Text> = ["a", "name", "a-b", "--all", "1 + 2", "a --> b", "v", "✓", "日本"]
+
+fn pick(edit rng: random.Rng, choices: [Text]) -> Text { choices[rng.below(choices.size)] }
+
+fn underlined(heading: Str) -> List<Text> { [heading, "-".repeat(unicode.display_width(heading))] }
+
+fn with_margin(rows: [Text], margin: Str) -> Text { rows.map(row => margin + row).join("\n") }
+
+// Returns the rows of a table with two to four columns, whose header may be blank.
+fn markdown_table(edit rng: random.Rng) -> List<Text> {
+  (columns, width, has_edges) = (2 + rng.below(3), 1 + rng.below(8), rng.below(3) > 0)
+  headings: List<Text> = if has_edges { ["name", "", "✓"] } else { ["name"] }
+  (heading, hyphens) = (pick(edit rng, headings), "-".repeat(width))
+  rule = pick(edit rng, ["-{hyphens}-", " {hyphens} ", ":{hyphens}-", ":{hyphens}:"])
+  rows = [List.filled(columns, " {heading.pad_end(width)} "), List.filled(columns, rule)]
+  var lines = rows.map(row => row.join("|"))
+  for _ in 0..=rng.below(3) {
+    lines.push(List.filled_by(columns, _ => " {pick(edit rng, cells).pad_end(width)} ").join("|"))
+  }
+
+  if has_edges { lines.map(line => "|{line}|") } else { lines }
+}
+
+test "a Markdown table stays as it is, under any sentence and after any margin" (seed: u32) {
+  var rng = random.new(seed)
+  for sentence in sentences {
+    above: List<Text> = [" ".repeat(rng.below(8)) + sentence]
+    expect_unchanged(with_margin(above + markdown_table(edit rng), pick(edit rng, margins)))
+  }
+
+  expect_unchanged((underlined("Options") + markdown_table(edit rng)).join("\n"))
+}
