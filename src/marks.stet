@@ -76,7 +76,19 @@ pub fn is_clear(chars: Page, spot: Spot) -> Bool {
 // The marks that start a comment don't count as text on the left.
 pub fn is_amid_text(chars: Page, spot: Spot) -> Bool {
   sideways.all(side => has_text_near(chars, spot, side))
-    and nearest(chars, spot, :left) is not '/' | '#' | '*' | ';' | '%' | '!'
+    and not is_comment_mark(nearest(chars, spot, :left))
+}
+
+fn is_comment_mark(char: Char) -> Bool { char is '/' | '#' | '*' | ';' | '%' | '!' }
+
+// Counts the columns of a row's indentation, and of the marks that start a comment or a quotation.
+pub fn margin_width(line: [Char]) -> Int {
+  claim 0 <= result <= line.size
+
+  indent = line.find_where(char => char != ' ') else line.size
+  start = if line[indent..].first_items(3) == ['-', '-', ' '] { indent + 3 } else { indent }
+  marks = line[start..].find_where(char => char is not ' ' | '>' and not is_comment_mark(char))
+  start + (marks else line.size - start)
 }
 
 // Whether the spot has space before it and doesn't follow a word, as at the start of a tree's

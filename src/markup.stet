@@ -1,7 +1,8 @@
 // Finds markup that looks like a diagram, and would stop working if it were redrawn.
 
 import ./glyphs { arms_of }
-import ./marks { is_word }
+import ./joints { is_joint }
+import ./marks { is_amid_text, is_floor, is_text, is_word, margin_width }
 import ./plane { Page, Spot, sideways }
 
 pub fn find_markup(chars: Page) -> List<Spot> { markdown_tables(chars) + html_comment_ends(chars) }
@@ -11,7 +12,7 @@ fn markdown_tables(chars: Page) -> List<Spot> {
 
   var spots = List<Spot>(), is_in_table = false
   for row, line in chars.rows {
-    is_in_table = line.has('|') and (is_in_table or is_table_header(chars.rows, row))
+    is_in_table = line.has('|') and (is_in_table or starts_table(chars, row))
     if is_in_table {
       for column in 0..line.size { spots.push(Spot { row, column }) }
     }
@@ -20,38 +21,64 @@ fn markdown_tables(chars: Page) -> List<Spot> {
   spots
 }
 
-fn is_table_header(rows: [List<Char>], row: Int) -> Bool {
-  // With a line above it, it's a row of a box or of a sequence diagram.
-  if rows.get(row - 1) is some(above) and (above.any(is_structural) or has_two_hyphens(above)) {
-    return false
-  }
+fn starts_table(chars: Page, row: Int) -> Bool {
+  proved require 0 <= row < chars.rows.size
+  claim never panics
 
-  rows[row].any(is_word) and rows.get(row + 1) is some(below) and is_delimiter_row(below)
+  if not is_delimiter_row(content(chars, row + 1)) or is_under_line(chars, row) { return false }
+  header = content(chars, row)
+
+  // With one column or no text below, a blank header is likelier to be the open top of a picture.
+  header.any(is_word)
+    or (header.count(char => char == '|') >= 3 and content(chars, row + 2).any(is_text))
 }
 
-fn is_structural(char: Char) -> Bool { char is '|' | '+' or not arms_of(char).is_empty() }
+// Returns what the row has after its margin, since markup may be in a comment or a quotation.
+fn content(chars: Page, row: Int) -> [Char] {
+  line = chars.rows.get(row) else return []
+  line[margin_width(line)..]
+}
 
-fn is_delimiter_row(line: [Char]) -> Bool {
-  // The table may be in a comment or a quotation.
-  start = line.find_where(char => char is not ' ' | '/' | '!' | '#' | '*' | '>') else return false
-  cells = line[start..]
+// Whether a line comes down to one of the row's bars, as in a box or a sequence diagram.
+fn is_under_line(chars: Page, row: Int) -> Bool {
+  proved require 0 <= row < chars.rows.size
+  claim never panics
 
+  // It's a heading's underline, unless another rule closes the box.
+  if is_rule(content(chars, row - 1)) and content(chars, row - 2).any(is_word) {
+    after = chars.rows[row..].find_where(line => not line.has('|')) else return false
+    return is_rule(content(chars, row + after))
+  }
+
+  for column, char in chars.rows[row] {
+    if char == '|' and could_top_wall(chars, Spot { row: row - 1, column }) { return true }
+  }
+
+  false
+}
+
+fn could_top_wall(chars: Page, spot: Spot) -> Bool {
+  if chars.at(spot) == '|' {
+    return not is_amid_text(chars, spot) and sideways.all(side => chars.at(spot.step(side)) != '|')
+  }
+
+  is_joint(chars, spot) or is_floor(chars, spot) or arms_of(chars.at(spot)).down
+}
+
+fn is_rule(line: [Char]) -> Bool {
+  length = line.find_where(char => char != '-') else line.size
+  length > 0 and line[length..].all(char => char == ' ')
+}
+
+fn is_delimiter_row(cells: [Char]) -> Bool {
   // "|-- -" is a branch whose name is a hyphen.
-  if cells[0] == '|' and has_gap_between_hyphens(cells) { return false }
+  if cells.first() == '|' and has_gap_between_hyphens(cells) { return false }
   cells.has('|') and cells.has('-') and cells.all(char => char is '|' | '-' | ':' | ' ')
 }
 
 fn has_gap_between_hyphens(line: [Char]) -> Bool {
   for column in 2..line.size {
     if line[column - 2..=column] == ['-', ' ', '-'] { return true }
-  }
-
-  false
-}
-
-fn has_two_hyphens(line: [Char]) -> Bool {
-  for column in 1..line.size {
-    if line[column - 1] == '-' and line[column] == '-' { return true }
   }
 
   false

@@ -72,3 +72,11 @@ test "nor if it's in a stack that's open at the top" {
     |------|  ¦ └──────┘
     """)
 }
+
+test "drawing an arrow above a Markdown table doesn't make the table a box" {
+  expect_redrawn("""
+    a  --> b   ¦ a  ──► b
+    | a | b |  ¦ | a | b |
+    |---|---|  ¦ |---|---|
+    """)
+}
