@@ -80,3 +80,17 @@ test "drawing an arrow above a Markdown table doesn't make the table a box" {
     |---|---|  ¦ |---|---|
     """)
 }
+
+test "an underlined heading is left alone in a comment or a quotation" {
+  margin = each("/// ", " * ", "> ")
+  expect_unchanged("{margin}Heading\n{margin}-------")
+}
+
+test "a heading's underline isn't joined to a tree below it" {
+  expect_redrawn("""
+    Files  ¦ Files
+    -----  ¦ -----
+    |-- a  ¦ ┌── a
+    `-- b  ¦ └── b
+    """)
+}
