@@ -1,6 +1,7 @@
 // Builds the markup that documents are full of, which has to stay as it is.
 
 import random
+import redraw { to_drawn }
 import unicode
 import ./pictures { expect_unchanged }
 
@@ -43,5 +44,21 @@ test "a Markdown table stays as it is, under any sentence and after any margin" 
     expect_unchanged(with_margin(above + markdown_table(edit rng), pick(edit rng, margins)))
   }
 
-  expect_unchanged((underlined("Options") + markdown_table(edit rng)).join("\n"))
+  rows = underlined("Options") + markdown_table(edit rng)
+  expect_unchanged(with_margin(rows, pick(edit rng, margins)))
+}
+
+test "an underlined heading stays as it is, after any margin and whatever follows it" {
+  // With a bar in it, it could be the first row of a table that has columns.
+  heading = underlined(each(sentences.filter(sentence => not sentence.has('|'))))
+  margin = each(margins)
+  below =
+    each("", "text", "|-- a\n`-- b", "+-- a\n+-- b", "+--+\n|  |\n+--+", "  |\n  v", "| a\n| b")
+  drawn = to_drawn(with_margin(heading + below.lines().map(row => "{row}"), margin)).text
+  expect drawn.lines()[..2].join("\n") == with_margin(heading, margin)
+}
+
+test "so does one that has a rule above it too, of any length" {
+  rule = "-".repeat(each(1..12))
+  expect_unchanged(with_margin([rule, "Heading", rule], each(margins)))
 }

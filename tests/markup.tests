@@ -94,3 +94,18 @@ test "a heading's underline isn't joined to a tree below it" {
     `-- b  ¦ └── b
     """)
 }
+
+test "a rule isn't an underline if it's the top of a box, or if lines come down to it" {
+  expect_redrawn("""
+    Caption  ¦ Caption
+    -------  ¦ ┌─────┐
+    | a-b |  ¦ │ a-b │
+    -------  ¦ └─────┘
+             ¦
+    |     |  ¦ │     │
+    v     v  ¦ ▼     ▼
+    -------  ¦ ───┬───
+       |     ¦    │
+       |     ¦    │
+    """)
+}
