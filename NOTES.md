@@ -24,7 +24,8 @@
 - `.` `,` `'` `` ` `` `/` and `\` are square corners where a vertical line and a clear horizontal one meet at them. Diagonals and lines of `=`, `_` or `~` aren't converted.
 - A single bar amid a box's text is a label's, unless a plus sign marks it as a wall.
 - A Markdown table may be in a comment or a quotation. It's a box instead if a line comes down to one of its header's bars, though a heading's underline counts only if another rule closes the box. A header with no words needs two columns, and text in the first row below.
-- Four or more hyphens are a line even with no corner, so `// ------` is redrawn. They aren't if they're alone on their row, touch a quote, touch a word on one side only, or are inside a branch's name.
+- A rule that's alone on its row is drawn if a line meets it, unless it ends in the same column as a heading above it. That makes it an underline, provided that the heading and the row above have no bars, and the row below has at most one.
+- Four or more hyphens are a line even with no corner, so `a ------ b` is redrawn. They aren't if they're alone on their row or in their row's comment, touch a quote, touch a word on one side only, or are inside a branch's name.
 - A branch is a line from a trunk to a name, with or without an arrowhead. A line that resumes after its label and ends at a corner is a box's side instead.
 - A mark that starts a branch's name, as in `.git`, `+page` or `v`, is text, unless a plain vertical line makes it a corner or an arrowhead, or it's a backtick or a backslash that starts another branch with a space before its name.
 - A child under the last hyphen of its parent's branch is joined to it, if that branch has two or more. If both are drawn already, they stay apart.

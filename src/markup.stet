@@ -2,10 +2,12 @@
 
 import ./glyphs { arms_of }
 import ./joints { is_joint }
-import ./marks { is_amid_text, is_floor, is_text, is_word, margin_width }
+import ./marks { is_amid_text, is_floor, is_text, is_wall, is_word, margin_width }
 import ./plane { Page, Spot, sideways }
 
-pub fn find_markup(chars: Page) -> List<Spot> { markdown_tables(chars) + html_comment_ends(chars) }
+pub fn find_markup(chars: Page) -> List<Spot> {
+  markdown_tables(chars) + underlines(chars) + html_comment_ends(chars)
+}
 
 fn markdown_tables(chars: Page) -> List<Spot> {
   claim every spot in result { chars.contains(spot) }
@@ -64,6 +66,34 @@ fn could_top_wall(chars: Page, spot: Spot) -> Bool {
 
   is_joint(chars, spot) or is_floor(chars, spot) or arms_of(chars.at(spot)).down
 }
+
+// Any rule stays typed while no line meets it. These do even if one does.
+fn underlines(chars: Page) -> List<Spot> {
+  claim every spot in result { chars.contains(spot) }
+
+  var spots = List<Spot>()
+  for row, line in chars.rows {
+    if not is_underline(chars, row) { continue }
+    for column in 0..line.size { spots.push(Spot { row, column }) }
+  }
+
+  spots
+}
+
+// Whether it's a rule that's just as wide as the heading above it, and no part of a box.
+fn is_underline(chars: Page, row: Int) -> Bool {
+  proved require 0 <= row < chars.rows.size
+  claim never panics
+
+  row > 0
+    and is_rule(content(chars, row))
+    and last_column(chars.rows[row]) == last_column(chars.rows[row - 1])
+    and content(chars, row - 1).any(is_word)
+    and not [row - 2, row - 1].any(above => content(chars, above).any(is_wall))
+    and content(chars, row + 1).count(is_wall) < 2
+}
+
+fn last_column(line: [Char]) -> Int? { line.find_last_where(char => char != ' ') }
 
 fn is_rule(line: [Char]) -> Bool {
   length = line.find_where(char => char != '-') else line.size

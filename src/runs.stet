@@ -5,7 +5,7 @@ import ./heads { head_at }
 import ./joints { is_joint }
 import ./marks {
   has_later_in_row, has_stroke, has_stroke_or_plus, is_amid_text, is_clear, is_floor, is_in_border,
-  is_indented, is_minus_sign, is_text, is_wall, is_word, longest_dash,
+  is_indented, is_minus_sign, is_text, is_wall, is_word, longest_dash, margin_width,
 }
 import ./plane { Direction, Page, Spot, sideways }
 
@@ -81,8 +81,10 @@ pub fn judge_hyphens(chars: Page, run: Run) -> Verdict {
 
   if is_in_string(chars, left, right) { return :possible }
 
-  // Alone on its row, it underlines a heading or divides a document.
-  if left.ends_row(chars) and right.ends_row(chars) { return :possible }
+  // Alone on its row, even in a comment, it underlines a heading or divides a document.
+  if right.ends_row(chars) and run.first.column == margin_width(chars.rows[run.first.row]) {
+    return :possible
+  }
 
   // A word on one side only makes it something like "drwx------" or "-----BEGIN".
   if run.length > longest_dash and is_word(left.beyond) == is_word(right.beyond) { return :certain }
