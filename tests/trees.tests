@@ -241,3 +241,29 @@ test "a trunk that a drawn corner enters from the left doesn't reach up to a nam
     └+-- b  ¦ └┴── b
     """)
 }
+
+test "a bar in a name isn't a line that misses the branch beside it" {
+  expect_redrawn("""
+    app        ¦ app
+    |-- src    ¦ ├── src
+    |   `-- a  ¦ │   └── a
+    `-- x|y    ¦ └── x|y
+    """)
+}
+
+test "bars in names aren't a line that ends at the branch below them" {
+  expect_redrawn("""
+    jobs          ¦ jobs
+    |-- ls | wc   ¦ ├── ls | wc
+    `-- ps | wc   ¦ └── ps | wc
+        `--- tee  ¦     └─── tee
+    """)
+}
+
+test "a bar in the last name isn't a wall that closes its branch in" {
+  expect_redrawn("""
+    app     ¦ app
+    |- a    ¦ ├─ a
+    |- x|y  ¦ └─ x|y
+    """)
+}
