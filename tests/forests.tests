@@ -32,7 +32,8 @@ const margins: List<Text> = [
 
 const names: List<Text> = [
   "app", "left-pad", "c++", "g++-12", "x+-y", "my--vg", "i--", "a - b", "a + b", "v", "V", "c++ v",
-  "2fa", "2*[getty]", ".git", "/usr", "@types/node", "日本",
+  "2fa", "2*[getty]", ".git", "/usr", "@types/node", "日本", "x|y", "ls | wc", "a || b",
+  "ls [-a|-l]",
 ]
 
 // Without a gap, these couldn't be told from the branch or from a quotation.
@@ -76,14 +77,29 @@ fn expect_converts(rows: [Row]) {
   expect to_drawn(expected.text) == expected
 }
 
+fn tree(edit rng: random.Rng, style: Style) -> List<Row> {
+  root = pick(edit rng, names + [".", "--flag"])
+  depth = rng.below(5)
+  var rows: List<Row> = [Row { typed: root, drawn: root }]
+  rows.append(branches(edit rng, style, depth))
+  rows
+}
+
 test "every branch is drawn and hangs from its parent, and every name is kept" (seed: u32) {
   set_time_limit(120s)
   var rng = random.new(seed)
   for style in styles {
-    root = pick(edit rng, names + [".", "--flag"])
-    var rows: List<Row> = [Row { typed: root, drawn: root }]
-    rows.append(branches(edit rng, style, rng.below(5)))
+    rows = tree(edit rng, style)
     expect_converts(indented(rows, pick(edit rng, margins)))
+  }
+}
+
+// After a word these could be logic's "G |- e", so they have no margin.
+test "so is every short branch that's typed with a bar" (seed: u32) {
+  var rng = random.new(seed)
+  for (hyphens, gap) in [(1, " "), (2, "")] {
+    style = Style { mark: "|", last_mark: "|", hyphens, gap, indent: 3 }
+    expect_converts(tree(edit rng, style))
   }
 }
 

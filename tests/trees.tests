@@ -267,3 +267,13 @@ test "a bar in the last name isn't a wall that closes its branch in" {
     |- x|y  ¦ └─ x|y
     """)
 }
+
+test "the wall after a tree's names is still a wall" {
+  expect_redrawn("""
+    +-------+---+  ¦ ┌───────┬───┐
+    | app   | 1 |  ¦ │ app   │ 1 │
+    | |-- a | 2 |  ¦ │ ├── a │ 2 │
+    | `-- b | 3 |  ¦ │ └── b │ 3 │
+    +-------+---+  ¦ └───────┴───┘
+    """)
+}
