@@ -4,7 +4,9 @@ import ./changes { is_alphanumeric }
 import ./glyphs { arms_of, pointing }
 import ./heads { head_at }
 import ./joints { is_joint, opens_code_span, opens_quotation }
-import ./marks { has_stroke, is_corner_mark, is_flat, is_text, is_wall, is_word, longest_dash }
+import ./marks {
+  has_plain_wall, has_stroke, is_corner_mark, is_flat, is_text, is_wall, is_word, longest_dash,
+}
 import ./plane { Direction, Page, Spot }
 
 // `length` counts the hyphens after the mark. Whether it's in a tree depends on its trunk.
@@ -147,7 +149,7 @@ fn branch_at(chars: Page, later: Branches, mark: Spot) -> Branch? {
 
 // With a wall above it, the place where a line carries on is the bottom of a box.
 fn onward_branch(chars: Page, later: Branches, spot: Spot) -> Branch? {
-  if has_stroke(chars, spot, :up) { none } else { later.get(spot) }
+  if has_plain_wall(chars, spot, :up) { none } else { later.get(spot) }
 }
 
 // A name may start with a mark, as ".git" and "+page" do, unless that's a corner or an arrowhead.
@@ -175,9 +177,10 @@ fn starts_name(chars: Page, spot: Spot) -> Bool {
   not (is_joint(chars, spot) and has_bare_wall(chars, spot, :up))
 }
 
-// Whether a vertical line comes to the spot, and not just the mark of a neighboring branch.
+// Whether a vertical line comes to the spot, and not just a neighboring branch's mark or name.
 fn has_bare_wall(chars: Page, spot: Spot, direction: Direction) -> Bool {
-  has_stroke(chars, spot, direction) and not is_flat(chars.at(spot.step(direction).step(:right)))
+  has_plain_wall(chars, spot, direction)
+    and not is_flat(chars.at(spot.step(direction).step(:right)))
 }
 
 // Whether the line resumes after the name and ends at a corner, as in "+-- Title --+".

@@ -1,8 +1,10 @@
 // Tells the marks at which lines meet from the same marks in labels.
 
 import ./changes { is_inside_word }
-import ./glyphs { pointing }
-import ./marks { has_long_stroke, has_stroke, is_clear, is_floor, is_indented, is_text, is_word }
+import ./marks {
+  has_arrow_tip, has_long_stroke, has_plain_wall, has_stroke, is_clear, is_floor, is_indented,
+  is_text, is_word,
+}
 import ./plane { Direction, Page, Spot, sideways, upright }
 
 pub fn is_joint(chars: Page, spot: Spot) -> Bool {
@@ -34,6 +36,11 @@ fn is_plus_a_joint(chars: Page, spot: Spot) -> Bool {
   if not sideways.any(side => touches_label(chars, spot, side)) { return true }
 
   // It's something like "C++-style" or "x+-y", unless it's plainly a corner.
+  ends_word = chars.at(spot.step(:left)) == '+' and is_word(chars.at(spot.step(:left, 2)))
+  if ends_word and not upright.any(direction => has_plain_wall(chars, spot, direction)) {
+    return false
+  }
+
   upright.any(direction => has_stroke(chars, spot, direction))
     and sideways.any(side => has_long_stroke(chars, spot, side))
 }
@@ -42,11 +49,6 @@ fn touches_label(chars: Page, spot: Spot, side: Direction) -> Bool {
   chars.at(spot.step(side)) is not ' ' | '|' | '│'
     and not has_stroke(chars, spot, side)
     and not has_arrow_tip(chars, spot, side)
-}
-
-fn has_arrow_tip(chars: Page, spot: Spot, side: Direction) -> Bool {
-  next = spot.step(side)
-  pointing(chars.at(next)) == side.opposite() and has_stroke(chars, next, side)
 }
 
 // These marks are common in labels, so they need a clear line on both of their sides.

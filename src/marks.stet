@@ -1,7 +1,8 @@
 // Simple questions about a character and the ones around it.
 
+import arrays
 import unicode
-import ./glyphs { arms_of }
+import ./glyphs { arms_of, pointing }
 import ./plane { Direction, Page, Spot, sideways }
 
 pub fn is_word(char: Char) -> Bool {
@@ -28,6 +29,11 @@ pub fn has_stroke(chars: Page, spot: Spot, direction: Direction) -> Bool {
   }
 }
 
+// Whether a vertical line comes toward the spot, and isn't just an operator in a label.
+pub fn has_plain_wall(chars: Page, spot: Spot, direction: Direction) -> Bool {
+  has_stroke(chars, spot, direction) and not is_operator(chars, spot.step(direction))
+}
+
 // Whether the hyphen at the spot is a single one that comes before a number.
 pub fn is_minus_sign(chars: Page, spot: Spot) -> Bool {
   chars.at(spot.step(:right)).is_digit() and chars.at(spot.step(:left)) != '-'
@@ -35,6 +41,11 @@ pub fn is_minus_sign(chars: Page, spot: Spot) -> Bool {
 
 pub fn has_stroke_or_plus(chars: Page, spot: Spot, direction: Direction) -> Bool {
   has_stroke(chars, spot, direction) or chars.at(spot.step(direction)) == '+'
+}
+
+pub fn has_arrow_tip(chars: Page, spot: Spot, side: Direction) -> Bool {
+  next = spot.step(side)
+  pointing(chars.at(next)) == side.opposite() and has_stroke(chars, next, side)
 }
 
 // Whether the stroke on that side carries on, unlike the hyphen in a word.
@@ -79,6 +90,27 @@ pub fn is_amid_text(chars: Page, spot: Spot) -> Bool {
     and not is_comment_mark(nearest(chars, spot, :left))
 }
 
+// Whether it's a bar that's written as in "a|b", "a || b" or "-a|--all".
+pub fn is_operator(chars: Page, spot: Spot) -> Bool {
+  claim never panics
+
+  if chars.at(spot) != '|' or sideways.any(side => has_arrow_tip(chars, spot, side)) {
+    return false
+  }
+
+  [first, last] = arrays.map(sideways, side => {
+    if chars.at(spot.step(side)) == '|' { spot.step(side) } else { spot }
+  })
+
+  if chars.at(last.step(:right)) == '-' {
+    option = last.step(:right, if chars.at(last.step(:right, 2)) == '-' { 3 } else { 2 })
+    return is_word(chars.at(first.step(:left))) and is_word(chars.at(option))
+  }
+
+  before = nearest(chars, first, :left)
+  is_text(before) and not is_comment_mark(before) and has_text_near(chars, last, :right)
+}
+
 fn is_comment_mark(char: Char) -> Bool { char is '/' | '#' | '*' | ';' | '%' | '!' }
 
 // Counts the columns of a row's indentation, and of the marks that start a comment or a quotation.
@@ -97,9 +129,14 @@ pub fn is_indented(chars: Page, spot: Spot) -> Bool {
   chars.at(spot.step(:left)) == ' ' and not is_word(nearest(chars, spot, :left))
 }
 
-pub fn has_later_in_row(chars: Page, spot: Spot, matches: fn(Char) -> Bool) -> Bool {
-  skipped = chars.count_while(spot.step(:right), :right, char => not matches(char))
-  matches(chars.at(spot.step(:right, skipped + 1)))
+pub fn has_wall_later_in_row(chars: Page, spot: Spot) -> Bool {
+  line = chars.rows.get(spot.row) else return false
+  for column in spot.column + 1..line.size {
+    later = Spot { row: spot.row, column }
+    if is_wall(chars.at(later)) and not is_operator(chars, later) { return true }
+  }
+
+  false
 }
 
 // Looks past a single space, since that's what separates the parts of one label.

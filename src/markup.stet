@@ -2,7 +2,7 @@
 
 import ./glyphs { arms_of }
 import ./joints { is_joint }
-import ./marks { is_amid_text, is_floor, is_text, is_wall, is_word, margin_width }
+import ./marks { is_floor, is_operator, is_text, is_wall, is_word, margin_width }
 import ./plane { Page, Spot, sideways }
 
 pub fn find_markup(chars: Page) -> List<Spot> {
@@ -60,10 +60,7 @@ fn is_under_line(chars: Page, row: Int) -> Bool {
 }
 
 fn could_top_wall(chars: Page, spot: Spot) -> Bool {
-  if chars.at(spot) == '|' {
-    return not is_amid_text(chars, spot) and sideways.all(side => chars.at(spot.step(side)) != '|')
-  }
-
+  if chars.at(spot) == '|' { return not is_operator(chars, spot) }
   is_joint(chars, spot) or is_floor(chars, spot) or arms_of(chars.at(spot)).down
 }
 

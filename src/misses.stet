@@ -58,7 +58,8 @@ pub fn find_misses(diagram: Diagram) -> List<Miss> {
 
       // A wall that misses both its corners connects to nothing, so the tracing never reached it.
       line_end = Spot { row, column }
-      is_line = char == '|' or diagram.piece(line_end) is :stroke(_) | :drawn(_)
+      is_line = (char == '|' and not diagram.is_name(line_end))
+        or diagram.piece(line_end) is :stroke(_) | :drawn(_)
       if is_line and not is_corner_mark(char) { misses.append(misses_at(diagram, line_end)) }
     }
   }

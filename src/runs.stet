@@ -4,8 +4,8 @@ import ./changes { is_inside_word }
 import ./heads { head_at }
 import ./joints { is_joint }
 import ./marks {
-  has_later_in_row, has_stroke, has_stroke_or_plus, is_amid_text, is_clear, is_floor, is_in_border,
-  is_indented, is_minus_sign, is_text, is_wall, is_word, longest_dash, margin_width,
+  has_stroke, has_stroke_or_plus, has_wall_later_in_row, is_amid_text, is_clear, is_floor,
+  is_in_border, is_indented, is_minus_sign, is_text, is_wall, is_word, longest_dash, margin_width,
 }
 import ./plane { Direction, Page, Spot, sideways }
 
@@ -145,7 +145,7 @@ fn leaves_trunk(chars: Page, run: Run, near: End, far: End) -> Bool {
     and (run.length >= 2 or far.beyond == ' ')
     and is_indented(chars, trunk)
     and chars.at(trunk.step(:up)) != ' '
-    and not has_later_in_row(chars, trunk, is_wall)
+    and not has_wall_later_in_row(chars, trunk)
 }
 
 // Whether a label follows, and then the rest of an arrow, as in "--yes-->" and "--- not yet --->".

@@ -6,6 +6,7 @@ import ./branches {
 import ./glyphs { Arms, arms_of }
 import ./joints { opens_quotation }
 import ./marks { has_stroke, is_flat, is_floor, is_text, is_word }
+import ./operators { place_bars_in_names }
 import ./pieces { Piece, Stroke, all_fit }
 import ./plane { Direction, Page, Plane, Spot, sideways }
 
@@ -31,6 +32,8 @@ pub fn place_trees(chars: Page, edit pieces: Plane<Piece>) {
 
     if not starts_elbow(chars, branches, branch.name) { place_name(chars, edit pieces, branch) }
   }
+
+  place_bars_in_names(chars, edit pieces, branches)
 
   // In reading order, a parent is settled before its children.
   overhangs = find_overhangs(chars, branches)

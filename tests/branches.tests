@@ -72,3 +72,11 @@ test "hyphens that are drawn for another reason are joined to the wall that they
     a----|-->  ¦ a└───┴──►
     """)
 }
+
+test "a bar between two arrows' tips is a line, even beside a branch" {
+  expect_redrawn("""
+    |<-->|<-->|        ¦ │◄──►│◄──►│
+    |<-->|<-->|        ¦ │◄──►│◄──►│
+    +------------ end  ¦ └────┴────┴── end
+    """)
+}

@@ -63,6 +63,7 @@ fn judge(page: Page, end: Place, heading: Side, corner: Place) -> Verdict {
   if is_plain
       and sideways.any(side => joins(page, corner, side))
       and not could_be_name(page, corner)
+      and not could_be_in_name(page, end)
       and not touches_label {
     :needed
   } else {
@@ -81,6 +82,22 @@ fn could_be_name(page: Page, place: Place) -> Bool {
   is_corner = page.start_of_row(place).ends_with("──") and page.at(place.go(:right)) == " "
   not is_corner
     and page.start_of_row(place).char_list().any(char => "+|│`\\┌└├┬┴┼".contains("{char}"))
+}
+
+// A typed bar that has text on both sides may be in a name, if a branch starts near it.
+fn could_be_in_name(page: Page, bar: Place) -> Bool {
+  has_text = sideways.all(side => [1, 2, 3].any(distance => page.at(bar.go(side, distance)) != " "))
+  page.at(bar) == "|" and has_text and page.places().any(mark => {
+    (mark.row - bar.row).abs() <= 2
+      and mark.column <= bar.column + 1
+      and could_start_branch(page, mark)
+  })
+}
+
+fn could_start_branch(page: Page, mark: Place) -> Bool {
+  "+|│`\\┌└├┬┴┼".contains(page.at(mark))
+    and page.at(mark.go(:right)) is "-" | "─"
+    and not page.rest_of_row(mark).replace("─", "").is_blank()
 }
 
 // What's in a Markdown table isn't traced, even if it's drawn.

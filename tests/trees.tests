@@ -277,3 +277,11 @@ test "the wall after a tree's names is still a wall" {
     +-------+---+  ¦ └───────┴───┘
     """)
 }
+
+test "a bar in a name doesn't make a corner of the plus sign below it" {
+  expect_redrawn("""
+    a-+-a || b   ¦ a─┬─a || b
+      `-c++-+-d  ¦   └─c++─┬─d
+            `-e  ¦         └─e
+    """)
+}

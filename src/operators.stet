@@ -1,0 +1,88 @@
+// Tells the bars in a tree's names from the lines that they line up with.
+
+import ./branches { Branch, Branches, are_on, is_fork }
+import ./marks { has_plain_wall, is_operator }
+import ./pieces { Piece, all_fit }
+import ./plane { Direction, Page, Plane, Spot, upright }
+
+// The bar in "x|y" is no line, even if it ends at a branch or its name, or just beside one.
+pub fn place_bars_in_names(chars: Page, edit pieces: Plane<Piece>, branches: Branches) {
+  proved require all_fit(chars, pieces) and are_on(chars, branches)
+  claim never panics
+  claim all_fit(chars, pieces)
+
+  var first_names = Map<Int, Int>()  // The column of each row's first name.
+  for mark, branch in branches { first_names[mark.row] = branch.name.column }
+
+  for mark, branch in branches {
+    invariant all_fit(chars, pieces)
+
+    if not could_be_in_tree(chars, branches, branch) { continue }
+
+    for distance in -1..=width(chars, branches, branch) + 1 {
+      invariant all_fit(chars, pieces)
+
+      for heading in upright {
+        invariant all_fit(chars, pieces)
+
+        first = mark.step(:right, distance).step(heading)
+        bars = operators_from(chars, first, heading)
+        last = bars.last() else continue
+        if leads_to_line(pieces, branches, first_names, first, heading.opposite())
+            or leads_to_line(pieces, branches, first_names, last, heading) {
+          continue
+        }
+
+        for bar in bars { pieces.set(bar, :name) }
+      }
+    }
+  }
+}
+
+// A stray line may lead to a label too, and then stop looking like a branch once it's drawn.
+fn could_be_in_tree(chars: Page, branches: Branches, branch: Branch) -> Bool {
+  has_trunk = branches.has(branch.mark.step(:down)) or has_plain_wall(chars, branch.mark, :down)
+  if is_fork(chars, branch.mark) { return has_trunk and branch.is_tight() }
+  has_trunk or chars.at(branch.mark.step(:up)) != ' '
+}
+
+// Counts the columns of the branch and its name. One that leads on to another ends at that one.
+fn width(chars: Page, branches: Branches, branch: Branch) -> Int {
+  proved require branch.is_on(chars)
+
+  if branches.has(branch.mark.step(:right, branch.length + 1)) { return branch.length + 1 }
+  branch.name.column - branch.mark.column + branch.name_length(chars)
+}
+
+// Returns the operators that line up from the spot on, or nothing if it's partway along them.
+fn operators_from(chars: Page, first: Spot, heading: Direction) -> List<Spot> {
+  claim never panics
+  claim every bar in result { chars.contains(bar) }
+
+  if not is_operator(chars, first) or is_operator(chars, first.step(heading.opposite())) {
+    return []
+  }
+
+  var bars = List<Spot>(), spot = first
+  while is_operator(chars, spot) {
+    decreases spot.room(heading)
+
+    bars.push(spot)
+    spot = spot.step(heading)
+  }
+
+  bars
+}
+
+// A bar in line with a branch's mark is its trunk, unless it's in a name on its own row.
+fn leads_to_line(
+  pieces: Plane<Piece>,
+  branches: Branches,
+  first_names: Map<Int, Int>,
+  bar: Spot,
+  heading: Direction,
+) -> Bool {
+  beyond = bar.step(heading)
+  if not branches.has(beyond) { return pieces.at(beyond).reaches(heading.opposite()) }
+  not (first_names.get(bar.row) is some(column) and column < bar.column)
+}
