@@ -41,7 +41,7 @@ fn content(chars: Page, row: Int) -> [Char] {
   line[margin_width(line)..]
 }
 
-// Whether a line comes down to one of the row's bars, as in a box or a sequence diagram.
+// Whether a line comes down to one of the row's walls, as in a box or a sequence diagram.
 fn is_under_line(chars: Page, row: Int) -> Bool {
   proved require 0 <= row < chars.rows.size
   claim never panics
@@ -53,7 +53,7 @@ fn is_under_line(chars: Page, row: Int) -> Bool {
   }
 
   for column, char in chars.rows[row] {
-    if char == '|' and could_top_wall(chars, Spot { row: row - 1, column }) { return true }
+    if is_wall(char) and could_top_wall(chars, Spot { row: row - 1, column }) { return true }
   }
 
   false

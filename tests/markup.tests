@@ -113,7 +113,7 @@ test "a rule isn't an underline if it's the top of a box, or if lines come down 
 test "a row whose wall is drawn already isn't a Markdown table's header" {
   expect_redrawn("""
     ┌──    ¦ ┌──
-    │ a|b  ¦ │ a|b
-    |--|   ¦ └──│
+    │ a|b  ¦ │ a│b
+    |--|   ¦ └──┘
     """)
 }
