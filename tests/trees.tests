@@ -285,3 +285,22 @@ test "a bar in a name doesn't make a corner of the plus sign below it" {
             `-e  ¦         └─e
     """)
 }
+
+test "a lone branch keeps the hyphens in its name" { expect_redrawn("+-- a----b ¦ ╶── a----b") }
+
+test "a last branch's name may have a code span in brackets" {
+  expect_redrawn("""
+    app               ¦ app
+    |-- a             ¦ ├── a
+    `-- out (`make`)  ¦ └── out (`make`)
+    """)
+}
+
+test "a branch that's named with a colon isn't a Markdown table's rule" {
+  expect_redrawn("""
+    sh     ¦ sh
+    |-- a  ¦ ├── a
+    |-- :  ¦ ├── :
+    `-- b  ¦ └── b
+    """)
+}
