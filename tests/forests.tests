@@ -37,9 +37,12 @@ const names: List<Text> = [
 ]
 
 // Without a gap, these couldn't be told from the branch or from a quotation.
-const spaced_names: List<Text> = ["-v", "--flag", "+page", "+", "-", "+-5", "..", "bob's"]
+const spaced_names: List<Text> = [
+  "-v", "--flag", "+page", "+", "-", "+-5", "..", "bob's", ":", "a----b", "out (`make`)",
+  "see `make`",
+]
 
-data Row { typed: Text, drawn: Text }
+data Row { typed: Text, drawn: Text, name: Text = "" }
 
 fn pick(edit rng: random.Rng, choices: [Text]) -> Text { choices[rng.below(choices.size)] }
 
@@ -56,6 +59,7 @@ fn branches(edit rng: random.Rng, style: Style, depth: Int) -> List<Row> {
     rows.push(Row {
       typed: "{mark}{"-".repeat(style.hyphens)}{name}",
       drawn: "{junction}{"─".repeat(style.hyphens - 1)}{end}{name}",
+      name,
     })
 
     if not has_children { continue }
@@ -67,7 +71,11 @@ fn branches(edit rng: random.Rng, style: Style, depth: Int) -> List<Row> {
 }
 
 fn indented(rows: [Row], indent: Str) -> List<Row> {
-  rows.map(row => Row { typed: indent + row.typed, drawn: indent.replace("|", "│") + row.drawn })
+  rows.map(row => Row {
+    ..row,
+    typed: indent + row.typed,
+    drawn: indent.replace("|", "│") + row.drawn,
+  })
 }
 
 fn expect_converts(rows: [Row]) {
@@ -91,6 +99,17 @@ test "every branch is drawn and hangs from its parent, and every name is kept" (
   for style in styles {
     rows = tree(edit rng, style)
     expect_converts(indented(rows, pick(edit rng, margins)))
+  }
+}
+
+test "the names are kept in any few rows that are cut from a tree" (seed: u32) {
+  set_time_limit(120s)
+  var rng = random.new(seed)
+  for style in styles {
+    rows = branches(edit rng, style, 2)
+    excerpt = rows[rng.below(rows.size)..].first_items(1 + rng.below(3))
+    redrawn = to_drawn(excerpt.map(row => row.typed).join("\n"))
+    for index, line in redrawn.text.lines() { expect line.ends_with(excerpt[index].name) }
   }
 }
 
