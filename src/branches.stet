@@ -113,7 +113,7 @@ pub fn is_after_margin(chars: Page, mark: Spot) -> Bool {
 pub fn is_elbow_mark(char: Char) -> Bool { char is '`' | '\\' }
 
 fn is_trunk_mark(char: Char) -> Bool {
-  char is '+' | '|' | '│' or is_elbow_mark(char) or (is_wall(char) and arms_of(char).right)
+  char is '+' | '|' | '│' | '╶' or is_elbow_mark(char) or (is_wall(char) and arms_of(char).right)
 }
 
 fn starts_line(chars: Page, mark: Spot) -> Bool {

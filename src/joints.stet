@@ -75,11 +75,11 @@ fn is_elbow(chars: Page, spot: Spot) -> Bool {
   is_text(chars.at(above)) and chars.at(gap) == ' ' and is_text(chars.at(gap.step(:right)))
 }
 
-// True of the first backtick in `--flag`.
+// True of the first backtick in `--flag`. The next one can't close it if it starts a word.
 pub fn opens_code_span(chars: Page, spot: Spot) -> Bool {
   if chars.at(spot) != '`' { return false }
   last = spot.step(:right, chars.count_while(spot.step(:right), :right, char => char != '`'))
-  chars.at(last) != ' ' and chars.at(last.step(:right)) == '`'
+  chars.at(last) is not ' ' | '(' | '[' and chars.at(last.step(:right)) == '`'
 }
 
 // True of a backtick that's closed on its row, as in `-v` and `-q'.

@@ -98,14 +98,14 @@ fn is_rule(line: [Char]) -> Bool {
 }
 
 fn is_delimiter_row(cells: [Char]) -> Bool {
-  // "|-- -" is a branch whose name is a hyphen.
-  if cells.first() == '|' and has_gap_between_hyphens(cells) { return false }
+  // "|-- -" and "|-- :" are branches, with a mark for a name.
+  if cells.first() == '|' and has_gap_after_hyphen(cells) { return false }
   cells.has('|') and cells.has('-') and cells.all(char => char is '|' | '-' | ':' | ' ')
 }
 
-fn has_gap_between_hyphens(line: [Char]) -> Bool {
+fn has_gap_after_hyphen(line: [Char]) -> Bool {
   for column in 2..line.size {
-    if line[column - 2..=column] == ['-', ' ', '-'] { return true }
+    if line[column - 2..column] == ['-', ' '] and line[column] is '-' | ':' { return true }
   }
 
   false

@@ -39,11 +39,10 @@ pub fn place_bars_in_names(chars: Page, edit pieces: Plane<Piece>, branches: Bra
   }
 }
 
-// A stray line may lead to a label too, and then stop looking like a branch once it's drawn.
+// A line may pass through a plus sign on its way to a label, and be no tree. "init-+-cron" is one.
 fn could_be_in_tree(chars: Page, branches: Branches, branch: Branch) -> Bool {
   has_trunk = branches.has(branch.mark.step(:down)) or has_plain_wall(chars, branch.mark, :down)
-  if is_fork(chars, branch.mark) { return has_trunk and branch.is_tight() }
-  has_trunk or chars.at(branch.mark.step(:up)) != ' '
+  not is_fork(chars, branch.mark) or (has_trunk and branch.is_tight())
 }
 
 // Counts the columns of the branch and its name. One that leads on to another ends at that one.

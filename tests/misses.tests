@@ -81,7 +81,7 @@ fn could_be_name(page: Page, place: Place) -> Bool {
   if page.at(place.go(:down)) is "├" | "└" { return true }
   is_corner = page.start_of_row(place).ends_with("──") and page.at(place.go(:right)) == " "
   not is_corner
-    and page.start_of_row(place).char_list().any(char => "+|│`\\┌└├┬┴┼".contains("{char}"))
+    and page.start_of_row(place).char_list().any(char => "+|│`\\╶┌└├┬┴┼".contains("{char}"))
 }
 
 // A typed bar that has text on both sides may be in a name, if a branch starts near it.
@@ -95,7 +95,7 @@ fn could_be_in_name(page: Page, bar: Place) -> Bool {
 }
 
 fn could_start_branch(page: Page, mark: Place) -> Bool {
-  "+|│`\\┌└├┬┴┼".contains(page.at(mark))
+  "+|│`\\╶┌└├┬┴┼".contains(page.at(mark))
     and page.at(mark.go(:right)) is "-" | "─"
     and not page.rest_of_row(mark).replace("─", "").is_blank()
 }
