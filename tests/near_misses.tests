@@ -87,3 +87,21 @@ test "but not if it's the wall of the next row" {
 }
 
 test "the ticks of two scales aren't lines" { expect_unchanged(" ├──┼──┤\n├──┼──┤") }
+
+test "a wall that misses a dot or a quote is pointed out too" {
+  picture = """
+    .-----.   ¦ ┌─────.
+    | wide |  ¦ │ wide |
+    '-----'   ¦ └─────'
+    """
+  expect_redrawn(picture, "2:8 by 1:7, 2:8 by 3:7")
+}
+
+test "and it isn't joined to the floor beside them" {
+  picture = """
+    .-----.   ¦ ┌─────┐
+    |  a  |   ¦ │  a  │
+    '------'  ¦ └──────'
+    """
+  expect_redrawn(picture, "2:7 by 3:8")
+}
