@@ -1,0 +1,51 @@
+// Builds boxes in every style, whose drawing is known, without the package's help.
+
+import redraw { NearMiss, Position, to_drawn }
+
+// The marks at the top left, top right, bottom left and bottom right.
+const corner_styles: List<Text> = ["++++", "..''", ",.`'", "/\\\\/"]
+
+fn corners(style: Str) -> List<Text> { style.char_list().map(char => "{char}") }
+
+test "a wall that's one column off is pointed out at both its corners, and joined to neither" {
+  marks = corners(each(corner_styles))
+  (width, height, slip) = (each(4..8), each(1..4), each(-1, 1))
+  is_left = each(true, false)
+  floor = "-".repeat(width)
+  (left, right) = if is_left { (slip, 0) } else { (0, slip) }
+  wall = "{" ".repeat(1 + left)}|{" ".repeat(width - left + right)}|\n"
+  redrawn =
+    to_drawn(" {marks[0]}{floor}{marks[1]}\n{wall.repeat(height)} {marks[2]}{floor}{marks[3]}")
+
+  line = "─".repeat(width)
+  rows = redrawn.text.lines()
+  expect (rows[0].trim(), rows[height + 1].trim())
+    == if is_left {
+      ("{marks[0]}{line}┐", "{marks[2]}{line}┘")
+    } else {
+      ("┌{line}{marks[1]}", "└{line}{marks[3]}")
+    }
+
+  column = if is_left { 2 } else { width + 3 }
+  expect redrawn.near_misses == [(2, 1), (height + 1, height + 2)].map(((end, corner)) => NearMiss {
+    line_end: Position { row: end, column: column + slip },
+    corner: Position { row: corner, column },
+  })
+}
+
+test "so is a floor that stops one column short" {
+  marks = corners(each(corner_styles))
+  redrawn = to_drawn("{marks[0]}---- {marks[1]}\n|     |\n{marks[2]} ----{marks[3]}")
+  expect redrawn.near_misses.map(miss => "{miss.line_end} by {miss.corner}")
+    == ["1:5 by 1:7", "3:3 by 3:1"]
+}
+
+test "a rounded box may have both its walls outside its corners" {
+  marks = corners(each(corner_styles[1..]))
+  text = " {marks[0]}----{marks[1]}\n|      |\n|      |\n {marks[2]}----{marks[3]}"
+  expect to_drawn(text).near_misses.is_empty()
+}
+
+test "a dot after a tree's branch is a name, and no corner" {
+  expect to_drawn("app\n|-- .\n|   |\n|   `-- a\n`-- b").near_misses.is_empty()
+}
