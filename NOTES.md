@@ -34,6 +34,7 @@
 - An only child has to follow indentation, a trunk or a comment's marks. `+-` before a number, as in `+- 5`, isn't one. With no space before its name, that name needs a letter, a digit or a character outside ASCII, and a backtick mustn't open a quotation.
 - A drawn character changes only when a typed line joins it, and only if it's light and square. It never loses an arm that leads down to a `▼`.
 - A near miss is a vertical line that ends one column to the side of a plus sign or a drawn junction that lacks it, or a horizontal one that stops one space short. Each end is reported, so a misplaced wall gives two.
+- A dot, a quote or a slash can be missed too, if it has a space on its far side. A wall just outside one counts only if the floor's other corner is square, since a rounded box has its walls there on purpose.
 - A line that leaves a box beside a complete corner isn't a near miss.
 - A plus sign that was missed stays typed, so that it can be mended, unless it's a corner even without that line.
 - `to_typed` loses a line's style, and writes each junction as `+`, apart from a tree's first branch. It types an arrowhead only if a drawn line is behind it.

@@ -1,6 +1,7 @@
 // Traces which pieces connect, starting from those that can only be part of a diagram.
 
 import ./glyphs { Arms }
+import ./joints { is_bend_without_wall }
 import ./marks { has_stroke, is_corner_mark, is_flat, is_floor, is_in_border, is_text }
 import ./pieces { Piece, all_fit, find_pieces, fits }
 import ./plane { Direction, Page, Plane, Spot, filled_like, has_same_shape, sideways }
@@ -118,11 +119,11 @@ fn Diagram.ends_against_line(self, spot: Spot, heading: Direction) -> Bool {
 // A line that lands here was probably meant for that corner, and joining it would hide the slip.
 fn Diagram.is_beside_free_corner(self, floor: Spot, toward_line: Direction) -> Bool {
   sideways.any(side => {
-    corner = floor.step(side)
+    (corner, away) = (floor.step(side), side.opposite())
+    if is_bend_without_wall(@chars, corner, toward_line, away) { return true }
     if not is_corner_mark(@chars.at(corner)) or @has_line(corner, toward_line) { return false }
 
     // A box's corner is complete, unless the wall at the floor's other end carries on.
-    away = side.opposite()
     length = @chars.count_while(floor, away, is_flat)
     not @has_line(corner, toward_line.opposite())
       or @has_line(floor.step(away, length), toward_line)

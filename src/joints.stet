@@ -16,13 +16,8 @@ pub fn is_joint(chars: Page, spot: Spot) -> Bool {
 
   match chars.at(spot) {
     '+' => is_plus_a_joint(chars, spot)
-    '.' | ',' => sideways.any(side => is_bend(chars, spot, :down, side))
-    '\'' => sideways.any(side => is_bend(chars, spot, :up, side))
-    '/' => is_bend(chars, spot, :down, :right) or is_bend(chars, spot, :up, :left)
-    '\\' => is_bend(chars, spot, :down, :left)
-      or is_bend(chars, spot, :up, :right)
-      or is_elbow(chars, spot)
-    '`' => is_bend(chars, spot, :up, :right) or is_elbow(chars, spot)
+    '.' | ',' | '\'' | '/' => is_bend(chars, spot)
+    '`' | '\\' => is_bend(chars, spot) or is_elbow(chars, spot)
     else => false
   }
 }
@@ -51,11 +46,38 @@ fn touches_label(chars: Page, spot: Spot, side: Direction) -> Bool {
     and not has_arrow_tip(chars, spot, side)
 }
 
+// Whether the mark has the shape of a corner with those two arms.
+pub table could_bend(mark: Char, vertical: Direction, side: Direction) -> Bool {
+  '.' or ','  | :down | _      => true
+  '\''        | :up   | _      => true
+  '`' or '\\' | :up   | :right => true
+  '\\'        | :down | :left  => true
+  '/'         | :down | :right => true
+  '/'         | :up   | :left  => true
+  _           | _     | _      => false
+}
+
 // These marks are common in labels, so they need a clear line on both of their sides.
-fn is_bend(chars: Page, spot: Spot, vertical: Direction, side: Direction) -> Bool {
-  if not has_stroke(chars, spot, vertical) or not has_stroke(chars, spot, side) { return false }
+fn is_bend(chars: Page, spot: Spot) -> Bool {
+  upright.any(
+    vertical => has_stroke(chars, spot, vertical) and sideways.any(side => {
+      could_bend(chars.at(spot), vertical, side) and has_clear_floor(chars, spot, side)
+    })
+  )
+}
+
+// Whether the mark ends a floor that comes from that side, and would be a corner if it had a wall.
+pub fn is_bend_without_wall(chars: Page, spot: Spot, vertical: Direction, side: Direction) -> Bool {
+  could_bend(chars.at(spot), vertical, side)
+    and not has_stroke(chars, spot, vertical)
+    and chars.at(spot.step(side.opposite())) == ' '
+    and has_clear_floor(chars, spot, side)
+}
+
+fn has_clear_floor(chars: Page, spot: Spot, side: Direction) -> Bool {
   first = spot.step(side)
-  is_floor(chars, first) or chars.count_while(first, side, char => char == '-') >= 3
+  has_stroke(chars, spot, side)
+    and (is_floor(chars, first) or chars.count_while(first, side, char => char == '-') >= 3)
 }
 
 // Whether this starts a tree's last branch, as in "`-- name" and "\- name".

@@ -3,7 +3,8 @@
 import ./changes { char_at }
 import ./diagram { Diagram }
 import ./glyphs { arms_of }
-import ./marks { has_stroke, is_corner_mark }
+import ./joints { could_bend, is_bend_without_wall }
+import ./marks { has_stroke, is_corner_mark, is_flat }
 import ./plane { Direction, Page, Spot, sideways, upright }
 
 pub data Miss { line_end: Spot, corner: Spot }
@@ -24,7 +25,7 @@ pub spec fn is_near_miss(
   heads_sideways = down == 0
     and ((right == -2 and (end == '-' or arms.left)) or (right == 2 and (end == '-' or arms.right)))
   stops_short = heads_sideways and char_at(page, row, column + right / 2) == ' '
-  (corner == '+' or arms_of(corner).turns())
+  (corner is '+' | '.' | ',' | '\'' | '`' | '/' | '\\' or arms_of(corner).turns())
     and not arms.turns()
     and (stops_short or (heads_up_or_down and right is -1 | 1))
 }
@@ -80,7 +81,8 @@ fn misses_at(diagram: Diagram, line_end: Spot) -> List<Miss> {
       invariant are_all_at(diagram.chars, line_end, misses)
 
       corner = line_end.step(heading).step(side)
-      if lacks_vertical_line(diagram, corner, heading.opposite()) {
+      if lacks_vertical_line(diagram, corner, heading.opposite())
+          or is_missed_bend(diagram, corner, heading.opposite(), side) {
         misses.push(Miss { line_end, corner })
       }
     }
@@ -92,7 +94,9 @@ fn misses_at(diagram: Diagram, line_end: Spot) -> List<Miss> {
     corner = line_end.step(heading, 2)
     stops_short =
       diagram.chars.at(line_end.step(heading)) == ' ' and is_loose(diagram, line_end, heading)
-    if stops_short and is_on_vertical_line(diagram, corner) {
+    if stops_short
+        and (is_on_vertical_line(diagram, corner)
+          or is_bend_without_floor(diagram.chars, line_end, heading)) {
       misses.push(Miss { line_end, corner })
     }
   }
@@ -123,4 +127,40 @@ fn is_on_vertical_line(diagram: Diagram, corner: Spot) -> Bool {
   is_corner_mark(diagram.chars.at(corner))
     and not diagram.is_name(corner)
     and upright.any(direction => has_stroke(diagram.chars, corner, direction))
+}
+
+// Whether a dot, a quote or a slash lacks the wall that ends one column before it, going `onward`.
+fn is_missed_bend(
+  diagram: Diagram,
+  corner: Spot,
+  toward_wall: Direction,
+  onward: Direction,
+) -> Bool {
+  chars = diagram.chars
+  if is_bend_without_wall(chars, corner, toward_wall, onward.opposite()) {
+    return not diagram.piece(corner.step(onward.opposite())).is_label()
+  }
+
+  // A rounded box has its walls outside its corners on purpose, so the other corner has to be
+  // square.
+  is_bend_without_wall(chars, corner, toward_wall, onward)
+    and is_corner_mark(past_floor(chars, corner.step(onward), onward))
+}
+
+// Whether a lone dot, quote or slash ends a wall, just past the space that the floor stops at.
+fn is_bend_without_floor(chars: Page, line_end: Spot, heading: Direction) -> Bool {
+  corner = line_end.step(heading, 2)
+  chars.at(corner.step(heading)) == ' ' and upright.any(vertical => {
+    if not could_bend(chars.at(corner), vertical, heading.opposite()) { return false }
+
+    // It may be a branch's name, with its children's trunk below it.
+    is_parent =
+      heading == :right and vertical == :down and arms_of(past_floor(chars, line_end, :left)).up
+    chars.at(corner.step(vertical)) is '|' | '│' and not is_parent
+  })
+}
+
+// Returns the first character from the spot on that's no part of a horizontal line.
+fn past_floor(chars: Page, spot: Spot, heading: Direction) -> Char {
+  chars.at(spot.step(heading, chars.count_while(spot, heading, is_flat)))
 }

@@ -37,6 +37,10 @@ pub fn wrong_misses(pages: Pages) -> List<Text> {
 
 fn judge(page: Page, end: Place, heading: Side, corner: Place) -> Verdict {
   is_plus = page.at(corner) == "+"
+  if not page.is_junction(end) and ".,'`/\\".contains(page.at(corner)) {
+    return judge_bend(page, end, heading, corner)
+  }
+
   if page.is_junction(end) or not (is_plus or page.is_junction(corner)) { return :wrong }
 
   ahead = end.go(heading)
@@ -69,6 +73,20 @@ fn judge(page: Page, end: Place, heading: Side, corner: Place) -> Verdict {
   } else {
     :allowed
   }
+}
+
+// These marks may always be text. As a corner, one has either a wall or a floor, but not both.
+fn judge_bend(page: Page, end: Place, heading: Side, corner: Place) -> Verdict {
+  walls = upright.filter(side => page.is_met(corner, side) or page.at(corner.go(side)) == "|")
+  could_be_corner = if sideways.has(heading) {
+    page.at(end.go(heading)) == " " and not walls.is_empty()
+  } else {
+    has_floor = sideways.any(side => page.is_met(corner, side) or page.at(corner.go(side)) == "-")
+    is_loose = page.at(end) == "|" or not page.is_met(end, heading)
+    is_loose and has_floor and not walls.has(opposite(heading))
+  }
+
+  if could_be_corner { :allowed } else { :wrong }
 }
 
 fn joins(page: Page, corner: Place, side: Side) -> Bool {
