@@ -304,3 +304,12 @@ test "a branch that's named with a colon isn't a Markdown table's rule" {
     `-- b  ¦ └── b
     """)
 }
+
+test "a floor that has a plus sign in it may bend" {
+  expect_redrawn("""
+    .-+-.  name    ¦ ┌───┐  name
+    | a |  |-+-\\  ¦ │ a │  │───┐
+    '-+-'      |   ¦ └─┬─┘      │
+      |            ¦   │
+    """)
+}
