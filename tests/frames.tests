@@ -49,3 +49,13 @@ test "a rounded box may have both its walls outside its corners" {
 test "a dot after a tree's branch is a name, and no corner" {
   expect to_drawn("app\n|-- .\n|   |\n|   `-- a\n`-- b").near_misses.is_empty()
 }
+
+test "a box is drawn whole, wherever its floors have a plus sign between hyphens" {
+  (marks, width, caption) = (corners(each(corner_styles)), each(3..6), each("", "Caption\n"))
+  plus = each(1..width - 1)
+  floor = "{"-".repeat(plus)}+{"-".repeat(width - plus - 1)}"
+  (line, blank) = ("─".repeat(width), " ".repeat(width))
+  expect to_drawn(
+    "{caption}{marks[0]}{floor}{marks[1]}\n|{blank}|\n{marks[2]}{floor}{marks[3]}"
+  ).text == "{caption}┌{line}┐\n│{blank}│\n└{line}┘"
+}
