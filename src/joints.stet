@@ -77,7 +77,7 @@ pub fn is_bend_without_wall(chars: Page, spot: Spot, vertical: Direction, side: 
 fn has_clear_floor(chars: Page, spot: Spot, side: Direction) -> Bool {
   first = spot.step(side)
   has_stroke(chars, spot, side)
-    and (is_floor(chars, first) or chars.count_while(first, side, char => char == '-') >= 3)
+    and (is_floor(chars, first) or chars.count_while(first, side, char => char is '-' | '+') >= 3)
 }
 
 // Whether this starts a tree's last branch, as in "`-- name" and "\- name".
