@@ -87,3 +87,11 @@ test "stacked boxes stay apart, but a trunk's branches don't" {
     | b   |  |      ¦ │ b   │  │
     """)
 }
+
+test "a title may start with a digit" {
+  expect_redrawn("""
+    +-0-+-1-+  +-8 bits-+  ¦ ┌─0─┬─1─┐  ┌─8 bits─┐
+    | a | b |  | +-5    |  ¦ │ a │ b │  │ +-5    │
+    +---+---+  +--------+  ¦ └───┴───┘  └────────┘
+    """)
+}
