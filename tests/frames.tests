@@ -59,3 +59,15 @@ test "a box is drawn whole, wherever its floors have a plus sign between hyphens
     "{caption}{marks[0]}{floor}{marks[1]}\n|{blank}|\n{marks[2]}{floor}{marks[3]}"
   ).text == "{caption}┌{line}┐\n│{blank}│\n└{line}┘"
 }
+
+test "a box is drawn whole, whatever its title is and however close the line comes to it" {
+  title = each("Title", "my-app", "1", "2027-01-09", "8 bits", "0x1f", "1.5", "é")
+  (before, after, gap) = (each(1..=3), each(1..=3), each("", " "))
+  top = "{"-".repeat(before)}{gap}{title}{gap}{"-".repeat(after)}"
+  drawn_top = "{"─".repeat(before)}{gap}{title}{gap}{"─".repeat(after)}"
+  width = top.char_count()
+  (floor, blank) = ("-".repeat(width), " ".repeat(width))
+  redrawn = to_drawn("+{top}+\n|{blank}|\n+{floor}+")
+  expect redrawn.text == "┌{drawn_top}┐\n│{blank}│\n└{"─".repeat(width)}┘"
+  expect redrawn.near_misses.is_empty()
+}
