@@ -22,6 +22,7 @@
 - A typed arrowhead is drawn only if the line behind it is. A short arrow that starts at a word, as in `a->+`, is drawn if it leads into a diagram.
 - A plus sign with one horizontal line becomes half a line, such as `╴`, and one on a straight line becomes part of it. One that only ends a vertical line stays a plus sign.
 - `.` `,` `'` `` ` `` `/` and `\` are square corners where a vertical line and a clear horizontal one meet at them. Diagonals and lines of `=`, `_` or `~` aren't converted.
+- One hyphen before a digit is a minus sign, unless it's between a corner and a title whose line resumes up to the next corner, as in `+-1-+`.
 - A single bar amid a box's text is a label's, unless a plus sign marks it as a wall.
 - A Markdown table may be in a comment or a quotation. It's a box instead if a line comes down to one of its header's bars, though a heading's underline counts only if another rule closes the box. A header with no words needs two columns, and text in the first row below.
 - A rule that's alone on its row is drawn if a line meets it, unless it ends in the same column as a heading above it. That makes it an underline, provided that the heading and the row above have no bars, and the row below has at most one.

@@ -36,7 +36,20 @@ pub fn has_plain_wall(chars: Page, spot: Spot, direction: Direction) -> Bool {
 
 // Whether the hyphen at the spot is a single one that comes before a number.
 pub fn is_minus_sign(chars: Page, spot: Spot) -> Bool {
-  chars.at(spot.step(:right)).is_digit() and chars.at(spot.step(:left)) != '-'
+  chars.at(spot.step(:right)).is_digit()
+    and chars.at(spot.step(:left)) != '-'
+    and not leads_to_title(chars, spot)
+}
+
+// Whether a corner comes just before the hyphen, and its line resumes up to the next, as in
+// "+-1-+".
+fn leads_to_title(chars: Page, hyphen: Spot) -> Bool {
+  claim never panics
+
+  if not is_corner_mark(chars.at(hyphen.step(:left))) { return false }
+  length = chars.count_while(hyphen, :right, char => char != '+' and not is_wall(char))
+  is_corner_mark(chars.at(hyphen.step(:right, length)))
+    and is_flat(chars.at(hyphen.step(:right, length - 1)))
 }
 
 pub fn has_stroke_or_plus(chars: Page, spot: Spot, direction: Direction) -> Bool {
