@@ -44,6 +44,7 @@ pub fn is_minus_sign(chars: Page, spot: Spot) -> Bool {
 // Whether a corner comes just before the hyphen, and its line resumes up to the next, as in
 // "+-1-+".
 fn leads_to_title(chars: Page, hyphen: Spot) -> Bool {
+  proved require hyphen.is_within(1 << 50)
   claim never panics
 
   if not is_corner_mark(chars.at(hyphen.step(:left))) { return false }

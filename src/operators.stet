@@ -41,6 +41,9 @@ pub fn place_bars_in_names(chars: Page, edit pieces: Plane<Piece>, branches: Bra
 
 // A line may pass through a plus sign on its way to a label, and be no tree. "init-+-cron" is one.
 fn could_be_in_tree(chars: Page, branches: Branches, branch: Branch) -> Bool {
+  proved require branch.is_on(chars)
+  claim never panics
+
   has_trunk = branches.has(branch.mark.step(:down)) or has_plain_wall(chars, branch.mark, :down)
   not is_fork(chars, branch.mark) or (has_trunk and branch.is_tight())
 }
@@ -48,6 +51,8 @@ fn could_be_in_tree(chars: Page, branches: Branches, branch: Branch) -> Bool {
 // Counts the columns of the branch and its name. One that leads on to another ends at that one.
 fn width(chars: Page, branches: Branches, branch: Branch) -> Int {
   proved require branch.is_on(chars)
+  claim never panics
+  claim result <= 1 << 50
 
   if branches.has(branch.mark.step(:right, branch.length + 1)) { return branch.length + 1 }
   branch.name.column - branch.mark.column + branch.name_length(chars)
