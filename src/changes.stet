@@ -1,6 +1,6 @@
 // Says what the two calls may change. Only claims use these.
 
-import ./glyphs { arms_of }
+import ./glyphs { Arms, arms_of }
 import ./plane { Page, Spot, has_same_shape }
 
 pub spec fn char_at(page: Page, row: Int, column: Int) -> Char {
@@ -39,7 +39,15 @@ pub spec fn may_type(was: Char, now: Char) -> Bool {
     '▼' | '↓' => now == 'v'
     '◄' | '◀' | '←' => now == '<'
     '►' | '▶' | '→' => now == '>'
-    else => '─' <= was <= '╿' and now is '-' | '|' | '+' | '`'
+    '├' => now is '+' | '|'
+    '└' => now is '+' | '`'
+    else => if arms_of(was) == Arms { left: true, right: true } {
+      now == '-'
+    } else if arms_of(was) == Arms { up: true, down: true } {
+      now == '|'
+    } else {
+      now == '+' and not arms_of(was).is_empty()
+    }
   }
 }
 
