@@ -11,6 +11,9 @@ pub fn place_bars_in_names(chars: Page, edit pieces: Plane<Piece>, branches: Bra
   claim never panics
   claim all_fit(chars, pieces)
 
+  // Few texts have one, and in a large tree the search below takes a quarter of the time.
+  if branches.is_empty() or not has_operator(chars) { return }
+
   var first_names = Map<Int, Int>()  // The column of each row's first name.
   for mark, branch in branches { first_names[mark.row] = branch.name.column }
 
@@ -37,6 +40,16 @@ pub fn place_bars_in_names(chars: Page, edit pieces: Plane<Piece>, branches: Bra
       }
     }
   }
+}
+
+fn has_operator(chars: Page) -> Bool {
+  for row, line in chars.rows {
+    for column, char in line {
+      if char == '|' and is_operator(chars, Spot { row, column }) { return true }
+    }
+  }
+
+  false
 }
 
 // A line may pass through a plus sign on its way to a label, and be no tree. "init-+-cron" is one.
