@@ -111,6 +111,13 @@ test "scribbles and repeated patterns don't affect the paragraphs around them" (
   }
 }
 
+// The claim about redrawing covers only what `to_drawn` returned, and not what was drawn by hand.
+test "a diagram that has nothing left typed stays as it is" (seed: u32) {
+  var rng = random.new(seed)
+  text = scribble(edit rng, "   aa───││┌┐└┘├┤┬┴┼╶╷▲▼◄►", 8, 16).join("\n")
+  expect to_drawn(text).text == text
+}
+
 test "a v doesn't become an arrowhead once the line beside it has turned away" {
   check_rules("  |  ||\n  +---v\n   || +<---a")
 }
