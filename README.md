@@ -37,7 +37,7 @@ fn main() {
 | `to_drawn(text, tab_width = 8)` | The redrawn `text`, and `near_misses`. Each of those has a `line_end` and a `corner`, with a `row` and a display `column` that count from 1. |
 | `to_typed(text, tab_width = 8)` | The text, with its horizontal and vertical lines and their arrowheads typed again. |
 
-Neither call can fail. Columns are counted as a terminal shows them, with tabs, wide characters and accents. You can type changes onto a diagram that's been drawn, and redraw it.
+Neither call can fail. Columns are counted as a terminal shows them, with tabs, wide characters and accents. Color codes count as text, so strip them first. You can type changes onto a diagram that's been drawn, and redraw it.
 
 demo/main.stet is a filter that uses the package:
 
@@ -51,7 +51,7 @@ Tracing starts from marks that plainly belong to a diagram, and takes in whateve
 
 | Redrawn | Left alone |
 |-|-|
-| Boxes, bordered tables and trees | Markdown tables, underlined headings and rules |
+| Boxes, bordered tables and trees | Markdown tables, underlined headings and rules, even in a comment |
 | `a --> b`, `a --yes--> b` | `a -> b`, `p->next`, `<!-- note -->` |
 | `a ---- b`, `[a]--[b]` | `well-known`, `--flag`, `a --- b`, `"-----"` |
 | `\|-sda1` on a trunk that ends in `` `-sda2 `` | `\|-v` on any other trunk, `` `-v` ``, `` `-q' `` |
@@ -76,15 +76,17 @@ There are some limits:
 - A branch of one hyphen with no space looks like an option, so it counts only where its trunk ends in a backtick branch. A backtick that opens a quotation, closed on that row by a backtick or an apostrophe, isn't such a branch. So a trunk whose last branch is `` `-bob's `` is left unfinished.
 - A trunk that ends in a bar or an arrowhead doesn't reach up to a name. NOTES.md has one exception.
 - The three hyphens in a process tree's `sshd---bash` stay typed, as they would in a name.
+- A line in a root's name, or after a bracket or a bar in another name, is drawn, as in `b (c----d)`. So is `+- b` in a name, if it lines up with another.
+- `|- a` isn't a branch right after a word, such as `REM`, unless its trunk ends in another mark.
 - An escaped option that starts a row under other text, such as Markdown's `\--all`, is taken for an only child.
 
 ## What's proved, and what's tested
 
 Proved, for every text:
 - Both calls return, and never panic, unless memory runs out. `to_drawn` traces a text at most 67 times.
-- Both only swap marks, one for one, so the result has every other character just where it was. `to_drawn` swaps `-`, `|`, `+`, a corner mark or a light line for a light line, and `<`, `>`, `^`, `v` or `V` for its arrowhead. `to_typed` swaps only drawn lines and arrowheads, so it never changes ASCII.
+- Both only swap marks, one for one, so the result has every other character just where it was. `to_drawn` swaps `-`, `|`, `+`, a corner mark or a light line for a light line, and `<`, `>`, `^`, `v` or `V` for its arrowhead. `to_typed` swaps only drawn lines and arrowheads, so it never changes ASCII. A horizontal line can only become `-`, a vertical one `|`, and any other `+`, except that `├` may become `|`, and `└` a backtick.
 - In what `to_drawn` returns, the only letter that has changed is a `v` or `V` that's now a `▼`. A drawn line comes down to it, and it had only a blank or one of a line's marks on each side. A hyphen or a plus sign between two ASCII letters or digits is unchanged.
-- Each near miss has a line at one of its positions and a corner at the other, one column from where that line is heading. They're in reading order.
+- Each near miss has a line at one of its positions and a corner's mark at the other, one column from where that line is heading. That mark is a plus sign, a drawn junction, a dot, a comma, a quote or a slash. They're in reading order.
 - The character that's chosen for a set of arms has exactly those arms, going by a second table of the drawing characters.
 - The character that `to_typed` chooses for a place is never a drawn horizontal or vertical line.
 
@@ -96,11 +98,12 @@ It's proved that no other result is returned. If the check failed, the text woul
 
 Only tested:
 - That anything is drawn at all, and which marks count as lines. So the proofs don't show that other labels and names are left alone, or that a tree's branches are drawn and hang from their parents.
-- Which arms a junction gets. About two random scribbles in a million are known to get a wrong one, which NOTES.md describes.
-- That the line at a near miss really ends there, and that no near miss is left out.
+- Which arms a junction gets. About three random scribbles in a million are known to get a wrong one, which NOTES.md describes.
+- That the line at a near miss really ends there, that the mark is really a corner, and that no near miss is left out.
+- That Markdown tables and underlined headings are left alone, and so is a finished diagram that didn't come from `to_drawn`.
 - That columns are counted as a terminal shows them. The claims and the check use the package's own count.
 - That `to_typed` keeps every column, and puts each character that it chose into the text. Each mark that it swaps is one column wide, and is tried beside every character of Unicode's first two planes.
 
-The tests have pictures, generated mazes and trees with known answers, every grid of 2 by 3 or 3 by 2 of the commonest marks, and random scribbles. The grids and scribbles are judged by rules that use none of the package's code, and that accept either answer where a shape could be read both ways.
+The tests have pictures, generated mazes, boxes, trees and Markdown tables with known answers, every grid of 2 by 3 or 3 by 2 of the commonest marks, and random scribbles. The grids and scribbles are judged by rules that use none of the package's code, and that accept either answer where a shape could be read both ways.
 
 How long one tracing takes isn't proved. Ten megabytes of solid boxes took about 2 seconds and 340 MB, and of the shortest branches about 3 seconds and 660 MB. One megabyte of a pattern that never settles took 2.5 seconds.
