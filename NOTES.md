@@ -2,7 +2,7 @@
 
 ## Open questions
 - Is it right to stop after 32 passes? A few repeated patterns of stray marks give up one copy to each pass, so their time grew with the square of their size. Stopping partway would break rule 5. So a paragraph that's still changing then is left as it was typed, even if there's a tree in it, which is an exception to rule 7. Nothing tells the caller. The other paragraphs are drawn as usual.
-- Should a junction be drawn again when a later pass draws a mark beside it? It isn't, because what's drawn changes only when a typed line joins it. So about three random scribbles in a million break rule 3. All the known ones have stray marks that pass for a branch or its name in one pass, and for a line in the next, as with `` `-aa `` above ``\- `- a``. Drawing junctions again would mean tracing a page that's part typed and part drawn differently from one that the user wrote that way.
+- Should a junction be drawn again when a later pass draws a mark beside it? It isn't, because what's drawn changes only when a typed line joins it. So about three random scribbles in a million break rule 3. Those that were looked at have marks that pass for a branch or its name in one pass, and for a line in the next. With the rows `` ` ``, `` `-aa `` and ``\- `- a``, the backslash hangs from the backtick above it, which is later drawn as a last branch. Drawing junctions again would mean tracing a page that's part typed and part drawn differently from one that the user wrote that way.
 - Should a trunk that's left running beside its last branch's children count as ending in a bar? Listings that use `|--` for every branch often end with a row such as `|   |-- a`. The rule is that a trunk that ends in a bar doesn't reach up, but that would cut these off from their root. So if the first branch is typed with a bar, and the trunk stops beside a deeper branch, it keeps its arm. With a plus sign it doesn't get one.
 - Should a rule that's alone in a comment's row be drawn if it's under no heading? It stays typed, as it does outside a comment, so that a banner's two rules match.
 - Should a terminal's color codes take no columns? They count as text, so a box with a colored label has its right wall out of line, and that wall isn't drawn.
