@@ -117,3 +117,7 @@ test "a row whose wall is drawn already isn't a Markdown table's header" {
     |--|   ¦ └──┘
     """)
 }
+
+test "a bar in the sentence above a Markdown table doesn't carry its column on" {
+  expect_unchanged("cat | sort\none | two\n-|-------\n1 | 2")
+}
