@@ -14,9 +14,28 @@ fn markdown_tables(chars: Page) -> List<Spot> {
 
   var spots = List<Spot>(), is_in_table = false
   for row, line in chars.rows {
-    is_in_table = line.has('|') and (is_in_table or starts_table(chars, row))
+    is_header = line.has('|') and not is_in_table and starts_table(chars, row)
+    if is_header { spots.append(bars_above(chars, row)) }
+    is_in_table = is_header or (is_in_table and line.has('|'))
     if is_in_table {
       for column in 0..line.size { spots.push(Spot { row, column }) }
+    }
+  }
+
+  spots
+}
+
+// A sentence's bars may line up with a header's, which mustn't make a wall of them.
+fn bars_above(chars: Page, header: Int) -> List<Spot> {
+  proved require 0 <= header < chars.rows.size
+  claim never panics
+  claim every spot in result { chars.contains(spot) }
+
+  var spots = List<Spot>()
+  for column in 0..chars.rows[header].size {
+    bar = Spot { row: header, column }
+    for distance in 1..chars.count_while(bar, :up, char => char == '|') {
+      spots.push(bar.step(:up, distance))
     }
   }
 
