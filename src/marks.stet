@@ -1,6 +1,5 @@
 // Simple questions about a character and the ones around it.
 
-import arrays
 import unicode
 import ./glyphs { arms_of, pointing }
 import ./plane { Direction, Page, Spot, sideways }
@@ -112,10 +111,8 @@ pub fn is_operator(chars: Page, spot: Spot) -> Bool {
     return false
   }
 
-  [first, last] = arrays.map(sideways, side => {
-    if chars.at(spot.step(side)) == '|' { spot.step(side) } else { spot }
-  })
-
+  first = if chars.at(spot.step(:left)) == '|' { spot.step(:left) } else { spot }
+  last = if chars.at(spot.step(:right)) == '|' { spot.step(:right) } else { spot }
   if chars.at(last.step(:right)) == '-' {
     option = last.step(:right, if chars.at(last.step(:right, 2)) == '-' { 3 } else { 2 })
     return is_word(chars.at(first.step(:left))) and is_word(chars.at(option))
