@@ -1,20 +1,12 @@
 # Notes
 
 ## Open questions
-- Is it right to stop after 32 passes? A few repeated patterns of stray marks give up one copy to each pass, so their time grew with the square of their size. Stopping partway would break rule 5. So a paragraph that's still changing then is left as it was typed, even if there's a tree in it, which is an exception to rule 7. Nothing tells the caller. The other paragraphs are drawn as usual.
 - Should a junction be drawn again when a later pass draws a mark beside it? It isn't, because what's drawn changes only when a typed line joins it. So about three random scribbles in a million break rule 3. Those that were looked at have marks that pass for a branch or its name in one pass, and for a line in the next. With the rows `` ` ``, `` `-aa `` and ``\- `- a``, the backslash hangs from the backtick above it, which is later drawn as a last branch. Drawing junctions again would mean tracing a page that's part typed and part drawn differently from one that the user wrote that way.
-- Should a trunk that's left running beside its last branch's children count as ending in a bar? Listings that use `|--` for every branch often end with a row such as `|   |-- a`. The rule is that a trunk that ends in a bar doesn't reach up, but that would cut these off from their root. So if the first branch is typed with a bar, and the trunk stops beside a deeper branch, it keeps its arm. With a plus sign it doesn't get one.
-- Should a rule that's alone in a comment's row be drawn if it's under no heading? It stays typed, as it does outside a comment, so that a banner's two rules match.
-- Should a terminal's color codes take no columns? They count as text, so a box with a colored label has its right wall out of line, and that wall isn't drawn.
-- Should a wall that's one column off in the middle of a box, or a lone `v` beside a corner, be a near miss? Neither is, since the first misses a wall and not a corner, and the second has no line.
-- Should a child that's indented past the end of its parent's name hang from it? It doesn't, since no name is directly above it, so an only child typed with a backtick stays typed.
-- Should a `<!--` that's quoted in prose open an HTML comment? It does, so the next `-->` stays typed, even paragraphs later. Otherwise a quoted `-->` after it would be drawn.
-- Should `sshd---bash` be drawn in a process tree, and `\--all` be left alone under text? Neither is, because each has the shape of something else. README.md lists these limits.
 
 ## Rules that always hold
 1. Nothing moves: every character keeps its row and its display column.
 2. My labels, and the names in my trees, are left alone, with their hyphens, bars and plus signs.
-3. A junction has exactly the arms that connect to neighboring lines, apart from a tree's first branch, which also reaches up to the name directly above it, whichever mark it was typed with. A box's corner doesn't, and nor does a trunk that ends in a bar or an arrowhead.
+3. A junction has exactly the arms that connect to neighboring lines, apart from a tree's first branch, which also reaches up to the name directly above it, whichever mark it was typed with. A box's corner doesn't. Nor does a plus sign whose trunk ends in a bar or an arrowhead, unless that trunk is left running beside its last branch's children.
 4. A letter changes only when it's the arrowhead at the end of a line.
 5. Redrawing a finished diagram changes nothing, and a tree that's already drawn stays as it is.
 6. A line that misses its corner by one column is pointed out, and never joined by a guess.
@@ -46,4 +38,5 @@
 - A plus sign that was missed stays typed, so that it can be mended, unless it's a corner even without that line.
 - `to_typed` loses a line's style, and writes each junction as `+`, apart from a tree's first branch. It types an arrowhead only if a drawn line is behind it.
 - Paragraphs, which are separated by blank rows, don't affect each other, unless an HTML comment spans them.
+- A `<!--` directly after a backtick, an apostrophe or a double quote is quoted, and its comment ends with its paragraph at the latest. Any other `<!--` spans paragraphs, even if a quoted one comes before it.
 - Rows end at a line feed. A character of ambiguous width takes one column, and a terminal's color codes count as text.

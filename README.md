@@ -37,7 +37,7 @@ fn main() {
 | `to_drawn(text, tab_width = 8)` | The redrawn `text`, and `near_misses`. Each of those has a `line_end` and a `corner`, with a `row` and a display `column` that count from 1. |
 | `to_typed(text, tab_width = 8)` | The text, with its horizontal and vertical lines and their arrowheads typed again. |
 
-Neither call can fail. Columns are counted as a terminal shows them, with tabs, wide characters and accents. Color codes count as text, so strip them first. You can type changes onto a diagram that's been drawn, and redraw it.
+Neither call can fail. Columns are counted as a terminal shows them, with tabs, wide characters and accents. Color codes count as text, so strip them first, or the wall after a colored label will be out of line and stay typed. You can type changes onto a diagram that's been drawn, and redraw it.
 
 demo/main.stet is a filter that uses the package:
 
@@ -61,7 +61,11 @@ Tracing starts from marks that plainly belong to a diagram, and takes in whateve
 
 These are judgments about shapes, and the package knows no programming language. So `-->` in a string is redrawn too, and in source code it's best to pass just the comments. NOTES.md has the finer rules.
 
-A line that's been drawn can settle a mark beside it, so tracing is repeated until nothing changes, which nearly always takes two passes. A paragraph that's still changing after 32 is left as it was typed. The only ones known are long, repeated patterns of stray marks.
+A line that's been drawn can settle a mark beside it, so tracing is repeated until nothing changes, which nearly always takes two passes. A paragraph that's still changing after 32 is left as it was typed, even if there's a tree in it, and nothing tells the caller. The only ones known are long, repeated patterns of stray marks.
+
+There are some other limits:
+- A rule that's alone in a comment's row stays typed, even if it's under no heading.
+- A wall that's one column off in the middle of a box isn't a near miss, since it misses a wall and not a corner. Nor is a lone `v` beside a corner, since it has no line.
 
 ## Trees
 
@@ -75,6 +79,7 @@ A tree's first branch reaches up to the name directly above it, and a child unde
 There are some limits:
 - A branch of one hyphen with no space looks like an option, so it counts only where its trunk ends in a backtick branch. A backtick that opens a quotation, closed on that row by a backtick or an apostrophe, isn't such a branch. So a trunk whose last branch is `` `-bob's `` is left unfinished.
 - A trunk that ends in a bar or an arrowhead doesn't reach up to a name. NOTES.md has one exception.
+- A child that's indented past the end of its parent's name doesn't hang from it, so an only child that's typed with a backtick stays typed there.
 - The three hyphens in a process tree's `sshd---bash` stay typed, as they would in a name.
 - A line in a root's name, or after a bracket or a bar in another name, is drawn, as in `b (c----d)`. So is `+- b` in a name, if it lines up with another.
 - `|- a` isn't a branch right after a word, such as `REM`, unless its trunk ends in another mark.
