@@ -105,3 +105,12 @@ test "and it isn't joined to the floor beside them" {
     """
   expect_redrawn(picture, "2:7 by 3:8")
 }
+
+test "a wall is pointed out although a note is beside it and a line leaves its corner" {
+  picture = """
+    +-------+--> out  ¦ ┌───────+──► out
+    | parser | slow   ¦ │ parser | slow
+    +-------+         ¦ └───────+
+    """
+  expect_redrawn(picture, "2:10 by 1:9, 2:10 by 3:9")
+}
