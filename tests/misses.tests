@@ -1,4 +1,4 @@
-// Says which near misses a redrawn page has, by looking only at that page.
+// Says which near misses a redrawn page has, by looking only at the pages before and after.
 
 import ./pages { Page, Pages, Place, Side, Verdict, opposite, sideways, upright }
 
@@ -19,6 +19,11 @@ pub fn wrong_misses(pages: Pages) -> List<Text> {
       }
 
       for corner in corners {
+        has_vanished = pages.before.at(corner) == "+" and page.at(corner) is "─" | "╴" | "╶"
+        if has_vanished and judge(with_plus(page, corner), end, heading, corner) == :needed {
+          faults.push("a corner that was missed has vanished, at {corner}")
+        }
+
         verdict = judge(page, end, heading, corner)
         if verdict == :wrong { continue }
         if reported.has((end, corner)) {
@@ -33,6 +38,11 @@ pub fn wrong_misses(pages: Pages) -> List<Text> {
   // These were found in reading order, and each just once.
   if reported != possible { faults.push("the near misses are wrong, at {reported}") }
   faults
+}
+
+fn with_plus(take page: Page, place: Place) -> Page {
+  page.rows[place.row - 1][place.column - 1] = "+"
+  page
 }
 
 fn judge(page: Page, end: Place, heading: Side, corner: Place) -> Verdict {
@@ -67,7 +77,7 @@ fn judge(page: Page, end: Place, heading: Side, corner: Place) -> Verdict {
   if is_plain
       and sideways.any(side => joins(page, corner, side))
       and not could_be_name(page, corner)
-      and not could_be_in_name(page, end)
+      and not could_be_in_name(page, end, corner)
       and not touches_label {
     :needed
   } else {
@@ -102,13 +112,19 @@ fn could_be_name(page: Page, place: Place) -> Bool {
     and page.start_of_row(place).char_list().any(char => "+|│`\\╶┌└├┬┴┼".contains("{char}"))
 }
 
-// A typed bar that has text on both sides may be in a name, if a branch starts near it.
-fn could_be_in_name(page: Page, bar: Place) -> Bool {
+// A typed bar that has text on both sides may be in a name, but a branch near it isn't enough. It
+// has to follow one, be in a root's name, or be in a name that has wrapped under its branch.
+fn could_be_in_name(page: Page, bar: Place, corner: Place) -> Bool {
   has_text = sideways.all(side => [1, 2, 3].any(distance => page.at(bar.go(side, distance)) != " "))
   page.at(bar) == "|" and has_text and page.places().any(mark => {
-    (mark.row - bar.row).abs() <= 2
-      and mark.column <= bar.column + 1
-      and could_start_branch(page, mark)
+    is_followed = mark.row == bar.row and mark.column + 2 < bar.column
+    is_child = mark.row == corner.row
+      and bar.row < mark.row
+      and mark.column <= corner.column
+      and (mark == corner or not page.is_met(mark, :up))
+    has_wrapped = mark == corner and mark.row < bar.row
+    starts_line = not page.has_arm(mark, :left) and page.at(mark.go(:left)) != "-"
+    (is_followed or (starts_line and (is_child or has_wrapped))) and could_start_branch(page, mark)
   })
 }
 
