@@ -27,7 +27,7 @@
 - Four or more hyphens are a line even with no corner, so `a ------ b` is redrawn. They aren't if they're alone on their row or in their row's comment, touch a quote, touch a word on one side only, or are inside a branch's name.
 - A branch is a line from a trunk to a name, with or without an arrowhead. A line that resumes after its label and ends at a corner is a box's side instead.
 - A mark that starts a branch's name, as in `.git`, `+page` or `v`, is text, unless a plain vertical line makes it a corner or an arrowhead, or it's a backtick or a backslash that starts another branch with a space before its name.
-- A bar with text on both sides, as in `x|y`, `a || b` or `-a|-l`, belongs to a name if it ends at a tree's branch or just beside one, and leads to no other line. So it's never a near miss.
+- A bar with text on both sides, as in `x|y`, `a || b` or `-a|-l`, belongs to a name if it ends at a tree's branch or just beside one, and leads to no other line. It's a misplaced line instead if it misses a box's corner. So is one that misses another corner, unless it follows a branch's name, or has no line leading up to it and could be in a root's name or one that has wrapped.
 - A child under the last hyphen of its parent's branch is joined to it, if that branch has two or more. If both are drawn already, they stay apart.
 - A trunk that a line enters from the left, as in `init-+-cron`, doesn't also reach up to a name.
 - An only child has to follow indentation, a trunk or a comment's marks. `+-` before a number, as in `+- 5`, isn't one. With no space before its name, that name needs a letter, a digit or a character outside ASCII, and a backtick mustn't open a quotation.

@@ -1,5 +1,6 @@
 // Finds the lines that lead from a mark to a name, as a tree's branches do.
 
+import ./boxes { is_box_corner }
 import ./changes { is_alphanumeric }
 import ./glyphs { arms_of, pointing }
 import ./heads { head_at }
@@ -149,7 +150,12 @@ fn branch_at(chars: Page, later: Branches, mark: Spot) -> Branch? {
 
 // With a wall above it, the place where a line carries on is the bottom of a box.
 fn onward_branch(chars: Page, later: Branches, spot: Spot) -> Branch? {
-  if has_plain_wall(chars, spot, :up) { none } else { later.get(spot) }
+  branch = try later.get(spot)
+  if has_plain_wall(chars, spot, :up) or is_box_corner(chars, spot, :up, :left) {
+    none
+  } else {
+    branch
+  }
 }
 
 // A name may start with a mark, as ".git" and "+page" do, unless that's a corner or an arrowhead.

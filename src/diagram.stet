@@ -1,5 +1,6 @@
 // Traces which pieces connect, starting from those that can only be part of a diagram.
 
+import ./boxes { far_corner, is_box_corner }
 import ./glyphs { Arms }
 import ./joints { is_bend_without_wall }
 import ./marks { has_stroke, is_corner_mark, is_flat, is_floor, is_in_border, is_text }
@@ -127,7 +128,15 @@ fn Diagram.is_beside_free_corner(self, floor: Spot, toward_line: Direction) -> B
     length = @chars.count_while(floor, away, is_flat)
     not @has_line(corner, toward_line.opposite())
       or @has_line(floor.step(away, length), toward_line)
+      or sideways.any(toward_box => @lacks_one_wall(corner, toward_line, toward_box))
   })
+}
+
+// Whether it's the corner of a box whose other wall is in its place.
+fn Diagram.lacks_one_wall(self, corner: Spot, vertical: Direction, side: Direction) -> Bool {
+  far_corner(@chars, corner, side) is some(other)
+    and @has_line(other, vertical)
+    and is_box_corner(@chars, corner, vertical, side)
 }
 
 fn Diagram.has_line(self, spot: Spot, direction: Direction) -> Bool {

@@ -1,9 +1,14 @@
 // Tells the bars in a tree's names from the lines that they line up with.
 
+import ./boxes { has_wall_near, is_bare_bend, is_box_corner }
 import ./branches { Branch, Branches, are_on, is_fork }
-import ./marks { has_plain_wall, is_operator }
+import ./glyphs { arms_of }
+import ./marks { has_plain_wall, has_stroke, is_corner_mark, is_operator }
 import ./pieces { Piece, all_fit }
-import ./plane { Direction, Page, Plane, Spot, upright }
+import ./plane { Direction, Page, Plane, Spot, sideways, upright }
+
+// The leftmost branch of each row that has one.
+type FirstBranches = Map<Int, Branch>
 
 // The bar in "x|y" is no line, even if it ends at a branch or its name, or just beside one.
 pub fn place_bars_in_names(chars: Page, edit pieces: Plane<Piece>, branches: Branches) {
@@ -14,8 +19,8 @@ pub fn place_bars_in_names(chars: Page, edit pieces: Plane<Piece>, branches: Bra
   // Few texts have one, and in a large tree the search below takes a quarter of the time.
   if branches.is_empty() or not has_operator(chars) { return }
 
-  var first_names = Map<Int, Int>()  // The column of each row's first name.
-  for mark, branch in branches { first_names[mark.row] = branch.name.column }
+  var firsts = FirstBranches()
+  for mark, branch in branches { firsts[mark.row] = branch }
 
   for mark, branch in branches {
     invariant all_fit(chars, pieces)
@@ -31,8 +36,10 @@ pub fn place_bars_in_names(chars: Page, edit pieces: Plane<Piece>, branches: Bra
         first = mark.step(:right, distance).step(heading)
         bars = operators_from(chars, first, heading)
         last = bars.last() else continue
-        if leads_to_line(pieces, branches, first_names, first, heading.opposite())
-            or leads_to_line(pieces, branches, first_names, last, heading) {
+        if leads_to_line(pieces, branches, firsts, first, heading.opposite())
+            or leads_to_line(pieces, branches, firsts, last, heading)
+            or misses_corner(chars, branches, firsts, first, heading.opposite(), last)
+            or misses_corner(chars, branches, firsts, last, heading, first) {
           continue
         }
 
@@ -95,11 +102,55 @@ fn operators_from(chars: Page, first: Spot, heading: Direction) -> List<Spot> {
 fn leads_to_line(
   pieces: Plane<Piece>,
   branches: Branches,
-  first_names: Map<Int, Int>,
+  firsts: FirstBranches,
   bar: Spot,
   heading: Direction,
 ) -> Bool {
   beyond = bar.step(heading)
   if not branches.has(beyond) { return pieces.at(beyond).reaches(heading.opposite()) }
-  not (first_names.get(bar.row) is some(column) and column < bar.column)
+  not follows_name(firsts, bar)
+}
+
+// Whether the bars that end at this one are a misplaced line, which has a note beside it.
+fn misses_corner(
+  chars: Page,
+  branches: Branches,
+  firsts: FirstBranches,
+  bar: Spot,
+  heading: Direction,
+  other_end: Spot,
+) -> Bool {
+  claim never panics
+
+  back = heading.opposite()
+  sideways.any(side => {
+    corner = bar.step(heading).step(side)
+    if has_stroke(chars, corner, back) { return false }
+    if sideways.any(floor => is_box_corner(chars, corner, back, floor)) { return true }
+
+    is_corner =
+      is_corner_mark(chars.at(corner)) or is_bare_bend(chars, corner) or branches.has(corner)
+    if not is_corner or follows_name(firsts, bar) { return false }
+
+    // Unless a line leads up to them, they may be in a root's name, or in one that has wrapped.
+    starts_branch = branches.has(corner) and not has_left_arm(chars, corner)
+    is_under_root = heading == :down and starts_tree(chars, firsts, corner)
+    has_wall_near(chars, other_end.step(back)) or not (starts_branch or is_under_root)
+  })
+}
+
+fn follows_name(firsts: FirstBranches, bar: Spot) -> Bool {
+  firsts.get(bar.row) is some(branch) and branch.name.column < bar.column
+}
+
+// Whether the spot follows a branch that no line comes to.
+fn starts_tree(chars: Page, firsts: FirstBranches, spot: Spot) -> Bool {
+  branch = firsts.get(spot.row) else return false
+  branch.mark.column < spot.column
+    and not has_left_arm(chars, branch.mark)
+    and not has_plain_wall(chars, branch.mark, :up)
+}
+
+fn has_left_arm(chars: Page, mark: Spot) -> Bool {
+  is_fork(chars, mark) or arms_of(chars.at(mark)).left
 }

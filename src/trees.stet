@@ -1,5 +1,6 @@
 // Finds the trunks that end in a branch, and settles the marks that are doubtful on their own.
 
+import ./boxes { is_box_corner }
 import ./branches {
   Branch, Branches, are_on, find_branches, is_after_margin, is_elbow_mark, is_fork,
 }
@@ -229,6 +230,9 @@ fn join_parent(chars: Page, edit pieces: Plane<Piece>, branches: Branches, trunk
   (top, above) = (chars.at(trunk.top), trunk.top.step(:up))
   is_typed = top == '|' or is_doubtful(top)
   if not is_typed and not arms_of(top).up { return false }
+
+  // A box's top has the shape of a branch if a line carries on from it.
+  if is_box_corner(chars, trunk.top, :down, :right) { return false }
 
   // If a line comes into the trunk from the left, that's where its parent is.
   for distance in 0..=trunk.bottom.row - trunk.top.row {

@@ -114,3 +114,24 @@ test "a wall is pointed out although a note is beside it and a line leaves its c
     """
   expect_redrawn(picture, "2:10 by 1:9, 2:10 by 3:9")
 }
+
+test "so is the wall after a tree's names" {
+  picture = """
+    +------+        ¦ ┌──────┐
+    | app  |        ¦ │ app  │
+    | |-- a|        ¦ │ ├── a│
+    | `-- b | note  ¦ │ └── b | note
+    +------+        ¦ └──────+
+    """
+  expect_redrawn(picture, "4:9 by 5:8")
+}
+
+test "and a line that has a label on each side, and misses a branch" {
+  picture = """
+    a --+        ¦ a ──┐
+        |        ¦     │
+     yes | no    ¦  yes | no
+        +--> b   ¦     +──► b
+    """
+  expect_redrawn(picture, "3:6 by 4:5")
+}

@@ -313,3 +313,16 @@ test "a floor that has a plus sign in it may bend" {
       |            ¦   │
     """)
 }
+
+test "a bar in a root's name, or in the row under a tree, isn't a line that misses a branch" {
+  expect_redrawn("""
+    ls | wc    ¦ ls | wc
+      |-- a    ¦   ┌── a
+      `-- b    ¦   └── b
+    ps | wc    ¦ ps | wc
+               ¦
+    abcd|e     ¦ abcd|e
+    +--+-- a   ¦ └──┬── a
+       `-- b   ¦    └── b
+    """)
+}

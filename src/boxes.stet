@@ -1,0 +1,63 @@
+// Recognizes a box by its floors, although they may have titles and its walls may be a column off.
+
+import ./glyphs { arms_of }
+import ./joints { is_bend_without_wall, is_joint }
+import ./marks { is_flat, is_operator, is_wall }
+import ./plane { Direction, Page, Spot, sideways, upright }
+
+// Whether a floor leaves the spot on that side, and both of its walls go that way to another floor.
+pub fn is_box_corner(chars: Page, corner: Spot, vertical: Direction, side: Direction) -> Bool {
+  claim never panics
+
+  other = far_corner(chars, corner, side) else return false
+  var near_wall = corner.step(vertical), far_wall = other.step(vertical)
+  if not has_wall_near(chars, near_wall) or not has_wall_near(chars, far_wall) { return false }
+
+  // Further on, a line may leave a wall by a plus sign.
+  while [near_wall, far_wall].all(wall => has_wall_near(chars, wall) or chars.at(wall) == '+') {
+    decreases near_wall.room(vertical)
+
+    near_wall = near_wall.step(vertical)
+    far_wall = far_wall.step(vertical)
+    for end in around(near_wall) {
+      if far_corner(chars, end, side) is some(far) and around(far_wall).has(far) { return true }
+    }
+  }
+
+  false
+}
+
+// Returns the corner at the other end of the floor that leaves this one on that side.
+pub fn far_corner(chars: Page, corner: Spot, side: Direction) -> Spot? {
+  claim never panics
+
+  if not could_end_floor(chars, corner) or not is_flat(chars.at(corner.step(side))) { return none }
+  var spot = corner.step(side)
+  while chars.contains(spot) and not could_end_floor(chars, spot) {
+    decreases spot.room(side)
+
+    spot = spot.step(side)
+  }
+
+  if chars.contains(spot) and is_flat(chars.at(spot.step(side.opposite()))) { spot } else { none }
+}
+
+// Whether a vertical line passes through the spot or just beside it.
+pub fn has_wall_near(chars: Page, spot: Spot) -> Bool {
+  around(spot).any(near => {
+    arms = arms_of(chars.at(near))
+    chars.at(near) == '|' or (arms.up and arms.down)
+  })
+}
+
+// Whether it's a dot, a quote or a slash that would be a corner if it had a wall.
+pub fn is_bare_bend(chars: Page, spot: Spot) -> Bool {
+  upright.any(vertical => sideways.any(side => is_bend_without_wall(chars, spot, vertical, side)))
+}
+
+fn could_end_floor(chars: Page, spot: Spot) -> Bool {
+  if is_wall(chars.at(spot)) { return not is_operator(chars, spot) }
+  is_joint(chars, spot) or is_bare_bend(chars, spot)
+}
+
+fn around(spot: Spot) -> [Spot; 3] { [spot.step(:left), spot, spot.step(:right)] }
