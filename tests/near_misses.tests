@@ -135,3 +135,23 @@ test "and a line that has a label on each side, and misses a branch" {
     """
   expect_redrawn(picture, "3:6 by 4:5")
 }
+
+test "a wall misses a corner although the title touches the line before it" {
+  picture = """
+    +--app-----+   ¦ ┌──app─────+
+    | read      |  ¦ │ read      |
+    | write    |   ¦ │ write    │
+    +----------+   ¦ └──────────┘
+    """
+  expect_redrawn(picture, "2:13 by 1:12")
+}
+
+test "or although that line is one hyphen" {
+  picture = """
+    +- app -+   ¦ ┌─ app ─+
+    | read   |  ¦ │ read   |
+    | write |   ¦ │ write │
+    +-------+   ¦ └───────┘
+    """
+  expect_redrawn(picture, "2:10 by 1:9")
+}
