@@ -71,3 +71,22 @@ test "a box is drawn whole, whatever its title is and however close the line com
   expect redrawn.text == "┌{drawn_top}┐\n│{blank}│\n└{"─".repeat(width)}┘"
   expect redrawn.near_misses.is_empty()
 }
+
+test "a wall that misses a titled floor's corner is pointed out, in every style" {
+  style = each(corner_styles + ["+.+'"])
+  marks = corners(style)
+
+  // A dot, a quote or a slash is a corner only at the end of three hyphens.
+  shortest = if style == "++++" { 1 } else { 3 }
+  (before, after, gap) = (each(shortest..=4), each(shortest..=4), each("", " "))
+  floor = "{"-".repeat(before)}{gap}{each("app", "8 bits")}{gap}{"-".repeat(after)}"
+  (slip, is_left) = (each(-1, 1), each(true, false))
+  (left, right) = if is_left { (slip, 0) } else { (0, slip) }
+  wall = "{" ".repeat(1 + left)}|{" ".repeat(floor.size - left + right)}|"
+  redrawn = to_drawn(" {marks[0]}{floor}{marks[1]}\n{wall}\n {marks[2]}{floor}{marks[3]}")
+
+  column = if is_left { 2 } else { floor.size + 3 }
+  expect redrawn.text.count(floor.replace("-", "─")) == 2
+  expect redrawn.near_misses.map(miss => "{miss.line_end} by {miss.corner}")
+    == [1, 3].map(row => "2:{column + slip} by {row}:{column}")
+}

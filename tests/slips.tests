@@ -31,8 +31,14 @@ fn pick<T: Copy>(edit rng: random.Rng, choices: [T]) -> T { choices[rng.below(ch
 
 fn floor(edit rng: random.Rng, width: Int) -> Text {
   if rng.below(2) == 0 { return "-".repeat(width) }
-  title = pick(edit rng, ["app", "my-app", "8 bits"])
-  "-- {title} ".pad_end(width, '-')
+  gaps = [pick(edit rng, ["", " "]), pick(edit rng, ["", " "])]
+  title = gaps[0] + pick(edit rng, ["app", "my-app", "8 bits"]) + gaps[1]
+  short = "-".repeat(1 + rng.below(3))
+  if rng.below(2) == 0 {
+    (short + title).pad_end(width, '-')
+  } else {
+    (title + short).pad_start(width, '-')
+  }
 }
 
 fn exit(edit rng: random.Rng) -> Exit {
@@ -41,7 +47,7 @@ fn exit(edit rng: random.Rng) -> Exit {
 
 fn Frame.random(edit rng: random.Rng) -> Frame {
   (width, height, step) = (15 + rng.below(2), 1 + rng.below(3), pick(edit rng, [-1, 1]))
-  slip = pick(edit rng, [(step, 0), (0, step)])
+  slip = pick(edit rng, [(step, 0), (0, step), (step, step)])
   only_row = pick(edit rng, [none, 0, height - 1])
   Frame {
     floors: [floor(edit rng, width), floor(edit rng, width)],
