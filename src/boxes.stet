@@ -2,7 +2,7 @@
 
 import ./glyphs { arms_of }
 import ./joints { is_bend_without_wall, is_joint }
-import ./marks { is_flat, is_operator, is_wall }
+import ./marks { has_stroke, is_flat, is_operator, is_wall }
 import ./plane { Direction, Page, Spot, sideways, upright }
 
 // Whether a floor leaves the spot on that side, and both of its walls go that way to another floor.
@@ -25,6 +25,23 @@ pub fn is_box_corner(chars: Page, corner: Spot, vertical: Direction, side: Direc
   }
 
   false
+}
+
+// Whether it's the corner of the floor on that side, and a wall ends one column beside it.
+pub fn is_missed_corner(chars: Page, corner: Spot, side: Direction) -> Bool {
+  claim never panics
+
+  if chars.at(corner) is not '+' | '.' | ',' | '\'' | '`' | '/' | '\\' { return false }
+  upright.any(vertical => {
+    if has_stroke(chars, corner, vertical) or not has_wall_near(chars, corner.step(vertical)) {
+      return false
+    }
+
+    // A rounded box has both its walls outside its corners on purpose.
+    other = far_corner(chars, corner, side) else return false
+    has_wall_near(chars, other.step(vertical))
+      and (is_joint(chars, corner) or is_joint(chars, other) or is_wall(chars.at(other)))
+  })
 }
 
 // Returns the corner at the other end of the floor that leaves this one on that side.

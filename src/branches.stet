@@ -1,6 +1,6 @@
 // Finds the lines that lead from a mark to a name, as a tree's branches do.
 
-import ./boxes { is_box_corner }
+import ./boxes { is_box_corner, is_missed_corner }
 import ./changes { is_alphanumeric }
 import ./glyphs { arms_of, pointing }
 import ./heads { head_at }
@@ -198,7 +198,8 @@ fn is_title(chars: Page, later: Branches, name: Spot) -> Bool {
     // With no wall to meet, as in "\---v---/", these marks aren't joints.
     closes_brace =
       char is '/' | '\'' and is_fork(chars, spot) and chars.at(spot.step(:right)) == ' '
-    if is_wall(char) or closes_brace or starts_line(chars, spot) or is_joint(chars, spot) {
+    is_corner = closes_brace or is_joint(chars, spot) or is_missed_corner(chars, spot, :left)
+    if is_wall(char) or is_corner or starts_line(chars, spot) {
       return is_fork(chars, spot) and onward_branch(chars, later, spot) is none
     }
   }

@@ -128,15 +128,17 @@ fn Diagram.is_beside_free_corner(self, floor: Spot, toward_line: Direction) -> B
     length = @chars.count_while(floor, away, is_flat)
     not @has_line(corner, toward_line.opposite())
       or @has_line(floor.step(away, length), toward_line)
-      or sideways.any(toward_box => @lacks_one_wall(corner, toward_line, toward_box))
+      or @lacks_wall(corner, toward_line, away)
   })
 }
 
-// Whether it's the corner of a box whose other wall is in its place.
-fn Diagram.lacks_one_wall(self, corner: Spot, vertical: Direction, side: Direction) -> Bool {
-  far_corner(@chars, corner, side) is some(other)
-    and @has_line(other, vertical)
-    and is_box_corner(@chars, corner, vertical, side)
+// Whether it's the corner of a box whose other wall is in its place, or has slipped the same way.
+fn Diagram.lacks_wall(self, corner: Spot, vertical: Direction, slip: Direction) -> Bool {
+  sideways.any(side => {
+    other = far_corner(@chars, corner, side) else return false
+    (@has_line(other, vertical) or @has_line(other.step(slip), vertical))
+      and is_box_corner(@chars, corner, vertical, side)
+  })
 }
 
 fn Diagram.has_line(self, spot: Spot, direction: Direction) -> Bool {

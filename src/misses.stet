@@ -1,5 +1,6 @@
 // Finds the lines that miss their corner by one column.
 
+import ./boxes { far_corner }
 import ./changes { char_at }
 import ./diagram { Diagram }
 import ./glyphs { arms_of }
@@ -144,7 +145,8 @@ fn is_missed_bend(
   // A rounded box has its walls outside its corners on purpose, so the other corner has to be
   // square.
   is_bend_without_wall(chars, corner, toward_wall, onward)
-    and is_corner_mark(past_floor(chars, corner.step(onward), onward))
+    and far_corner(chars, corner, onward) is some(other)
+    and is_corner_mark(chars.at(other))
 }
 
 // Whether a lone dot, quote or slash ends a wall, just past the space that the floor stops at.

@@ -1,5 +1,6 @@
 // Judges whether an unbroken run of hyphens or of bars is a line, by its length and its ends.
 
+import ./boxes { is_missed_corner }
 import ./changes { is_inside_word }
 import ./heads { head_at }
 import ./joints { is_joint }
@@ -64,6 +65,10 @@ fn End.ends_row(self, chars: Page) -> Bool {
 
 fn End.has_joint(self, chars: Page) -> Bool { is_joint(chars, @spot.step(@outward)) }
 
+fn End.has_missed_corner(self, chars: Page) -> Bool {
+  is_missed_corner(chars, @spot.step(@outward), @outward.opposite())
+}
+
 pub fn judge_hyphens(chars: Page, run: Run) -> Verdict {
   proved require run.is_on(chars)
   claim never panics
@@ -78,6 +83,9 @@ pub fn judge_hyphens(chars: Page, run: Run) -> Verdict {
   if is_anchored(chars, run, left, right) or is_anchored(chars, run, right, left) {
     return :certain
   }
+
+  // No wall leads the tracing to that corner, and a title may cut these off from the other one.
+  if left.has_missed_corner(chars) or right.has_missed_corner(chars) { return :certain }
 
   if is_in_string(chars, left, right) { return :possible }
 
