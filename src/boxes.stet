@@ -2,7 +2,7 @@
 
 import ./glyphs { arms_of }
 import ./joints { is_bend_without_wall, is_joint }
-import ./marks { has_stroke, is_flat, is_operator, is_wall }
+import ./marks { has_stroke, is_flat, is_operator, is_text, is_wall }
 import ./plane { Direction, Page, Spot, sideways, upright }
 
 // Whether a floor leaves the spot on that side, and both of its walls go that way to another floor.
@@ -74,7 +74,10 @@ pub fn is_bare_bend(chars: Page, spot: Spot) -> Bool {
 
 fn could_end_floor(chars: Page, spot: Spot) -> Bool {
   if is_wall(chars.at(spot)) { return not is_operator(chars, spot) }
-  is_joint(chars, spot) or is_bare_bend(chars, spot)
+
+  // The dot in "|---.git" may have its children's trunk below it.
+  could_start_name = chars.at(spot) != '+' and is_text(chars.at(spot.step(:right)))
+  not could_start_name and (is_joint(chars, spot) or is_bare_bend(chars, spot))
 }
 
 fn around(spot: Spot) -> [Spot; 3] { [spot.step(:left), spot, spot.step(:right)] }

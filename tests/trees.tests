@@ -326,3 +326,12 @@ test "a bar in a root's name, or in the row under a tree, isn't a line that miss
        `-- b   ¦    └── b
     """)
 }
+
+test "names that start with a corner's mark don't make a box of a tree" {
+  expect_redrawn("""
+    root         ¦ root
+    |---.git     ¦ ├───.git
+    |   |---app  ¦ │   └───app
+    |---/usr     ¦ └───/usr
+    """)
+}
