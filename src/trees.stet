@@ -42,7 +42,7 @@ pub fn place_trees(chars: Page, edit pieces: Plane<Piece>) {
     invariant all_fit(chars, pieces)
 
     trunk = Trunk.starting_at(chars, pieces, branches, mark) else continue
-    is_overhanging = chars.at(trunk.top) == '|' and overhangs.has(trunk.bottom)
+    is_overhanging = chars.at(trunk.top) is '|' | '+' and overhangs.has(trunk.bottom)
     if trunk.ends_in_branch(chars, pieces) or is_overhanging {
       place_trunk(chars, edit pieces, branches, trunk)
     }
@@ -67,7 +67,7 @@ fn place_name(chars: Page, edit pieces: Plane<Piece>, branch: Branch) {
 }
 
 // Returns the bars at which a trunk stops beside a deeper branch, like the first in "|   `-- name".
-// People who type every branch as "|--" often run the trunk on beside the last one's children.
+// People who type every branch alike often run the trunk on beside the last one's children.
 fn find_overhangs(chars: Page, branches: Branches) -> Set<Spot> {
   var bars = Set<Spot>()
   for mark, _ in branches {
@@ -188,7 +188,9 @@ fn place_trunk(chars: Page, edit pieces: Plane<Piece>, branches: Branches, trunk
 
   has_parent = join_parent(chars, edit pieces, branches, trunk)
   is_plainly_tree = match chars.at(trunk.bottom) {
-    '|' => false  // Bars also frame text, so their hyphens are judged one by one.
+    // Bars also frame text, so their hyphens are judged one by one, unless a plus sign's trunk
+    // overhangs.
+    '|' => has_parent and chars.at(trunk.top) == '+' and not branches.has(trunk.bottom)
     '`' => has_parent or trunk.top != trunk.bottom
     else => has_parent
   }

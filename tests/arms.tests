@@ -113,7 +113,7 @@ fn arm_to_parent(pages: Pages, mark: Place) -> Verdict {
   // NOTES.md has this exception, for a trunk that stops beside a deeper branch.
   overhangs =
     after.at(bottom) == "│" and ["-", "─"].any(line => after.rest_of_row(bottom).contains(line))
-  if before.at(mark) == "|" and overhangs { return :allowed }
+  if before.at(mark) is "|" | "+" and overhangs { return :allowed }
 
   ends_in_head = after.at(bottom.go(:down)) == "▼"
     and after.has_arm(bottom, :down)

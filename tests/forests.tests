@@ -4,8 +4,16 @@ import random
 import redraw { Redrawn, to_drawn }
 import unicode
 
-// `indent` is how far a child's mark is to the right of its parent's.
-data Style { mark: Text, last_mark: Text, hyphens: Int, gap: Text, indent: Int }
+// `indent` is how far a child's mark is to the right of its parent's. A trunk that overhangs is
+// left running beside its last branch's children.
+data Style {
+  mark: Text,
+  last_mark: Text,
+  hyphens: Int,
+  gap: Text,
+  indent: Int,
+  overhangs: Bool = false,
+}
 
 const styles: List<Style> = [
   Style { mark: "|", last_mark: "`", hyphens: 2, gap: " ", indent: 4 },
@@ -46,6 +54,13 @@ data Row { typed: Text, drawn: Text, name: Text = "" }
 
 fn pick(edit rng: random.Rng, choices: [Text]) -> Text { choices[rng.below(choices.size)] }
 
+// A trunk that overhangs may end just above a name, and these marks would carry it on.
+fn names_for(style: Style) -> List<Text> {
+  all = if style.gap == "" { names } else { names + spaced_names }
+  if not style.overhangs { return all }
+  all.filter(name => not "+./".has(name[0]) and not name.bytes.any(byte => "|vV".has(byte)))
+}
+
 // Returns the rows of one to three branches, with up to `depth` more levels below them.
 fn branches(edit rng: random.Rng, style: Style, depth: Int) -> List<Row> {
   var rows = List<Row>()
@@ -53,8 +68,9 @@ fn branches(edit rng: random.Rng, style: Style, depth: Int) -> List<Row> {
   for index in 0..count {
     is_last = index == count - 1
     has_children = depth > 0 and rng.below(2) == 0
-    name = style.gap + pick(edit rng, if style.gap == "" { names } else { names + spaced_names })
-    (mark, junction) = if is_last { (style.last_mark, "└") } else { (style.mark, "├") }
+    name = style.gap + pick(edit rng, names_for(style))
+    ends_trunk = is_last and not (style.overhangs and has_children)
+    (mark, junction) = if ends_trunk { (style.last_mark, "└") } else { (style.mark, "├") }
     end = if has_children and style.indent == style.hyphens { "┐" } else { "─" }
     rows.push(Row {
       typed: "{mark}{"-".repeat(style.hyphens)}{name}",
@@ -63,7 +79,7 @@ fn branches(edit rng: random.Rng, style: Style, depth: Int) -> List<Row> {
     })
 
     if not has_children { continue }
-    trunk = if is_last { " " } else { "|" }
+    trunk = if ends_trunk { " " } else { "|" }
     rows.append(indented(branches(edit rng, style, depth - 1), trunk.pad_end(style.indent)))
   }
 
@@ -98,6 +114,15 @@ test "every branch is drawn and hangs from its parent, and every name is kept" (
   var rng = random.new(seed)
   for style in styles {
     rows = tree(edit rng, style)
+    expect_converts(indented(rows, pick(edit rng, margins)))
+  }
+}
+
+test "so is every branch whose trunk is left running beside the last one's children" (seed: u32) {
+  set_time_limit(120s)
+  var rng = random.new(seed)
+  for style in styles.filter(style => style.mark == style.last_mark) {
+    rows = tree(edit rng, Style { ..style, overhangs: true })
     expect_converts(indented(rows, pick(edit rng, margins)))
   }
 }

@@ -125,6 +125,16 @@ test "a first branch that's typed with a bar keeps its arm if the trunk overhang
     """)
 }
 
+test "and so does one that's typed with a plus sign" {
+  expect_redrawn("""
+    app/         ¦ app/
+    +-- src/     ¦ ├── src/
+    |   +-- a.c  ¦ │   └── a.c
+    +-- test/    ¦ ├── test/
+    |   +-- t.c  ¦ │   └── t.c
+    """)
+}
+
 test "a branch may end in an arrowhead, or lead on to another" {
   expect_redrawn("""
     app      app       ¦ app      app
