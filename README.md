@@ -78,8 +78,8 @@ A tree's first branch reaches up to the name directly above it, and a child unde
 
 There are some limits:
 - A branch of one hyphen with no space looks like an option, so it counts only where its trunk ends in a backtick branch. A backtick that opens a quotation, closed on that row by a backtick or an apostrophe, isn't such a branch. So a trunk whose last branch is `` `-bob's `` is left unfinished.
-- A trunk that ends in a bar or an arrowhead doesn't reach up to a name, unless it's left running beside its last branch's children.
-- If such a trunk stops just above a name, a bar, a lone `v` or a corner's mark there may carry it on.
+- A first branch that's typed with a plus sign doesn't reach up to a name if its trunk ends in a bar or an arrowhead, unless that trunk is left running beside its last branch's children. One that's typed with a bar does.
+- If a trunk that's left running stops just above a name, a bar, a lone `v` or a corner's mark there may carry it on.
 - A child that's indented past the end of its parent's name doesn't hang from it, so an only child that's typed with a backtick stays typed there.
 - The three hyphens in a process tree's `sshd---bash` stay typed, as they would in a name.
 - A line in a root's name, or after a bracket or a bar in another name, is drawn, as in `b (c----d)`. So is `+- b` in a name, if it lines up with another.

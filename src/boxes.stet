@@ -10,17 +10,18 @@ pub fn is_box_corner(chars: Page, corner: Spot, vertical: Direction, side: Direc
   claim never panics
 
   other = far_corner(chars, corner, side) else return false
-  var near_wall = corner.step(vertical), far_wall = other.step(vertical)
-  if not has_wall_near(chars, near_wall) or not has_wall_near(chars, far_wall) { return false }
+  var walls = [corner.step(vertical), other.step(vertical)], has_plain_row = false
 
-  // Further on, a line may leave a wall by a plus sign.
-  while [near_wall, far_wall].all(wall => has_wall_near(chars, wall) or chars.at(wall) == '+') {
-    decreases near_wall.room(vertical)
+  // A line may leave a wall by a plus sign, but a column of nothing else is a tree's trunk.
+  while walls.all(wall => has_wall_near(chars, wall) or chars.at(wall) == '+') {
+    decreases walls[0].room(vertical)
 
-    near_wall = near_wall.step(vertical)
-    far_wall = far_wall.step(vertical)
-    for end in around(near_wall) {
-      if far_corner(chars, end, side) is some(far) and around(far_wall).has(far) { return true }
+    if walls.all(wall => has_wall_near(chars, wall)) { has_plain_row = true }
+    walls = [walls[0].step(vertical), walls[1].step(vertical)]
+    for end in around(walls[0]) {
+      if far_corner(chars, end, side) is some(far) and around(walls[1]).has(far) {
+        return has_plain_row
+      }
     }
   }
 

@@ -1,4 +1,4 @@
-// Finds the trunks that end in a branch, and settles the marks that are doubtful on their own.
+// Finds the trunks of trees, and settles the marks that are doubtful on their own.
 
 import ./boxes { is_box_corner }
 import ./branches {
@@ -6,7 +6,7 @@ import ./branches {
 }
 import ./glyphs { Arms, arms_of }
 import ./joints { opens_quotation }
-import ./marks { has_stroke, is_flat, is_floor, is_text, is_word }
+import ./marks { has_arrow_tip, has_stroke, is_flat, is_floor, is_text, is_word }
 import ./operators { place_bars_in_names }
 import ./pieces { Piece, Stroke, all_fit }
 import ./plane { Direction, Page, Plane, Spot, sideways }
@@ -45,6 +45,8 @@ pub fn place_trees(chars: Page, edit pieces: Plane<Piece>) {
     is_overhanging = chars.at(trunk.top) is '|' | '+' and overhangs.has(trunk.bottom)
     if trunk.ends_in_branch(chars, pieces) or is_overhanging {
       place_trunk(chars, edit pieces, branches, trunk)
+    } else if chars.at(trunk.top) == '|' and has_certain_line(pieces, trunk.top) {
+      _ = join_name(chars, edit pieces, trunk)
     }
   }
 }
@@ -152,11 +154,34 @@ fn Trunk.ends_in_branch(self, chars: Page, pieces: Plane<Piece>) -> Bool {
   if last.mark != @bottom { return false }
 
   // Bars also frame text, as in "|- item |", so their hyphens have to be a line on their own.
-  if chars.at(@bottom) is '|' | '│' {
-    return pieces.at(@bottom.step(:right)) is :stroke(stroke) and stroke.is_certain
-  }
+  if chars.at(@bottom) is '|' | '│' { return has_certain_line(pieces, @bottom) }
 
   @top != @bottom or can_stand_alone(chars, last)
+}
+
+fn has_certain_line(pieces: Plane<Piece>, mark: Spot) -> Bool {
+  pieces.at(mark.step(:right)) is :stroke(stroke) and stroke.is_certain
+}
+
+fn Trunk.starts_with_branch(self) -> Bool { @branches.first()?.mark == @top }
+
+fn Trunk.could_hang(self, chars: Page) -> Bool {
+  proved require @is_on(chars)
+  claim never panics
+
+  // If a line comes into the trunk from the left, that's where its parent is.
+  for distance in 0..=@bottom.row - @top.row {
+    if is_entered(chars, @top.step(:down, distance)) { return false }
+  }
+
+  // A box's top has the shape of a branch if a line carries on from it.
+  not is_box_corner(chars, @top, :down, :right)
+}
+
+fn is_entered(chars: Page, spot: Spot) -> Bool {
+  has_stroke(chars, spot, :left)
+    or arms_of(chars.at(spot)).left
+    or (chars.at(spot) == '+' and has_arrow_tip(chars, spot, :left))
 }
 
 // With no trunk to vouch for it, a branch mustn't be a sum, a quotation or part of a picture.
@@ -223,6 +248,19 @@ fn place_hyphens(chars: Page, edit pieces: Plane<Piece>, branch: Branch) {
   }
 }
 
+// Hangs the trunk from the name above its first branch. Returns false if there's none.
+fn join_name(chars: Page, edit pieces: Plane<Piece>, trunk: Trunk) -> Bool {
+  proved require all_fit(chars, pieces) and trunk.is_on(chars)
+  claim never panics
+  claim all_fit(chars, pieces)
+
+  above = trunk.top.step(:up)
+  if not trunk.starts_with_branch() or not is_name(chars, pieces, above) { return false }
+  if not trunk.could_hang(chars) { return false }
+  pieces.set(above, :parent)
+  true
+}
+
 // Hangs the trunk from the name or the last hyphen above it. Returns false if there's neither.
 fn join_parent(chars: Page, edit pieces: Plane<Piece>, branches: Branches, trunk: Trunk) -> Bool {
   proved require all_fit(chars, pieces) and are_on(chars, branches) and trunk.is_on(chars)
@@ -232,25 +270,13 @@ fn join_parent(chars: Page, edit pieces: Plane<Piece>, branches: Branches, trunk
   (top, above) = (chars.at(trunk.top), trunk.top.step(:up))
   is_typed = top == '|' or is_doubtful(top)
   if not is_typed and not arms_of(top).up { return false }
+  if join_name(chars, edit pieces, trunk) { return true }
 
-  // A box's top has the shape of a branch if a line carries on from it.
-  if is_box_corner(chars, trunk.top, :down, :right) { return false }
-
-  // If a line comes into the trunk from the left, that's where its parent is.
-  for distance in 0..=trunk.bottom.row - trunk.top.row {
-    if has_stroke(chars, trunk.top.step(:down, distance), :left) { return false }
-  }
-
-  starts_with_branch = trunk.branches.first()?.mark == trunk.top
-  if starts_with_branch and is_name(chars, pieces, above) {
-    pieces.set(above, :parent)
-    return true
-  }
-
-  if not starts_with_branch and top is not '|' | '│' { return false }
+  if not trunk.starts_with_branch() and top is not '|' | '│' { return false }
   parent = branch_ending_at(chars, branches, above) else return false
   can_change = chars.at(above) == '-' or (chars.at(above) == '─' and is_typed)
   if not can_change or pieces.at(parent.mark) is :text | :name { return false }
+  if not trunk.could_hang(chars) { return false }
   place_hyphens(chars, edit pieces, parent)
   pieces.set(above, :tree_joint(Arms { left: true, right: true, down: true }))
   true

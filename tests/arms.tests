@@ -110,10 +110,18 @@ fn arm_to_parent(pages: Pages, mark: Place) -> Verdict {
     if after.has_arm(bottom, :left) { return :wrong }
   }
 
+  // A bar reaches up whatever its trunk ends in.
+  if before.at(mark) == "|" {
+    if not leads_to_name(after, mark) or is_box(after, mark, bottom) { return :wrong }
+    is_clear = down_to(mark, bottom.go(:down)).all(place => before.at(place.go(:left)) == " ")
+    is_plain = is_under_word and is_clear and is_plain_branch(before, mark)
+    return if is_plain { :needed } else { :allowed }
+  }
+
   // NOTES.md has this exception, for a trunk that stops beside a deeper branch.
   overhangs =
     after.at(bottom) == "│" and ["-", "─"].any(line => after.rest_of_row(bottom).contains(line))
-  if before.at(mark) is "|" | "+" and overhangs { return :allowed }
+  if before.at(mark) == "+" and overhangs { return :allowed }
 
   ends_in_head = after.at(bottom.go(:down)) == "▼"
     and after.has_arm(bottom, :down)
@@ -124,6 +132,24 @@ fn arm_to_parent(pages: Pages, mark: Place) -> Verdict {
   } else {
     :allowed
   }
+}
+
+// Whether a floor and a wall lead from the trunk's bottom to the next corner in the mark's row.
+fn is_box(page: Page, mark: Place, bottom: Place) -> Bool {
+  var corner = bottom.go(:right)
+  while page.at(corner) == "─" { corner = corner.go(:right) }
+  top = Place { ..corner, row: mark.row }
+  between = page.rows[mark.row - 1][mark.column..].first_items(top.column - mark.column - 1)
+  bottom.row > mark.row + 1
+    and page.has_arm(bottom, :right)
+    and page.at(corner) == "┘"
+    and page.at(top) == "┐"
+    and down_to(top.go(:down), corner.go(:up)).all(wall => page.at(wall) == "│")
+    and between.all(cell => cell is "─" | " " | "a")
+}
+
+fn down_to(first: Place, last: Place) -> List<Place> {
+  List.filled_by(last.row - first.row + 1, distance => first.go(:down, distance))
 }
 
 // Whether a line goes right from the mark, and something follows its end.

@@ -101,7 +101,7 @@ test "a first branch that's typed with a plus sign reaches up to its parent" {
     """)
 }
 
-test "a box's corner doesn't reach up, and nor does a trunk that ends in a bar" {
+test "a box's corner doesn't reach up, and nor does a plus sign whose trunk ends in a bar" {
   expect_redrawn("""
     Parts          ¦ Parts
     +-- Title --+  ¦ ┌── Title ──┐
@@ -113,6 +113,44 @@ test "a box's corner doesn't reach up, and nor does a trunk that ends in a bar" 
     | +-- hour     ¦ │ ┌── hour
     | |            ¦ │ │
     5 4            ¦ 5 4
+    """)
+}
+
+test "a first branch that's typed with a bar reaches up, whatever its trunk ends in" {
+  expect_redrawn("""
+    app/                  ¦ app/
+    |-- src/              ¦ ├── src/
+    |                     ¦ │
+    |-- test/             ¦ ├── test/
+    |                     ¦ │
+                          ¦
+    Client        Server  ¦ Client        Server
+      |--- SYN --->|      ¦   ├─── SYN ───►│
+      |<-- ACK ----|      ¦   │◄── ACK ────┤
+      |            |      ¦   │            │
+    """)
+}
+
+test "but not if it's a box's corner, and a plus sign doesn't if its trunk ends in an arrowhead" {
+  expect_redrawn("""
+    caption    ¦ caption
+    |-- t --|  ¦ ┌── t ──┐
+    | a     |  ¦ │ a     │
+    |-------|  ¦ └───────┘
+               ¦
+    note       ¦ note
+    +-- a      ¦ ┌── a
+    |          ¦ │
+    v          ¦ ▼
+    """)
+}
+
+test "reaching up doesn't make branches of the bullets further down" {
+  expect_redrawn("""
+    app       ¦ app
+    |-- a     ¦ ├── a
+    |- b |    ¦ │- b │
+    +----+    ¦ └────┘
     """)
 }
 
@@ -249,6 +287,15 @@ test "a trunk that a drawn corner enters from the left doesn't reach up to a nam
     |app    ¦ │app
     ||-- a  ¦ │┌── a
     └+-- b  ¦ └┴── b
+    """)
+}
+
+test "nor does one that an arrow enters" {
+  expect_redrawn("""
+       app    ¦    app
+       |-- a  ¦    ┌── a
+    -->+      ¦ ──►┤
+       +-- b  ¦    └── b
     """)
 }
 
