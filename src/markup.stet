@@ -130,25 +130,44 @@ fn has_gap_after_hyphen(line: [Char]) -> Bool {
   false
 }
 
+// A comment whose "<!--" is quoted ends with its paragraph at the latest.
+type Comment = closed | quoted | open
+
 // Returns the hyphens of each "<!--", and the whole of the "-->" that closes it.
 fn html_comment_ends(chars: Page) -> List<Spot> {
   claim never panics
   claim every spot in result { chars.contains(spot) }
 
-  var spots = List<Spot>(), is_in_comment = false
-  chars.each((spot, _) => {
-    if spells(chars, spot, if is_in_comment { "-->" } else { "<!--" }) {
-      hyphen = spot.step(:right, if is_in_comment { 0 } else { 2 })
-      for side in sideways {
-        for distance in 0..chars.count_while(hyphen, side, char => char == '-') {
-          spots.push(hyphen.step(side, distance))
-        }
+  var spots = List<Spot>(), comment = Comment.closed
+  for row, line in chars.rows {
+    if comment == :quoted and line.all(char => char == ' ') { comment = :closed }
+    for column in 0..line.size {
+      spot = Spot { row, column }
+      if comment != :open and spells(chars, spot, "<!--") {
+        spots.append(hyphens_around(chars, spot.step(:right, 2)))
+        comment = if chars.at(spot.step(:left)) is '`' | '\'' | '"' { :quoted } else { :open }
+      } else if comment != :closed and spells(chars, spot, "-->") {
+        spots.append(hyphens_around(chars, spot))
+        spots.push(spot.step(:right, 2))
+        comment = :closed
       }
-
-      if is_in_comment { spots.push(spot.step(:right, 2)) }
-      is_in_comment = not is_in_comment
     }
-  })
+  }
+
+  spots
+}
+
+fn hyphens_around(chars: Page, hyphen: Spot) -> List<Spot> {
+  proved require hyphen.is_within(1 << 50)
+  claim never panics
+  claim every spot in result { chars.contains(spot) }
+
+  var spots = List<Spot>()
+  for side in sideways {
+    for distance in 0..chars.count_while(hyphen, side, char => char == '-') {
+      spots.push(hyphen.step(side, distance))
+    }
+  }
 
   spots
 }

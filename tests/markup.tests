@@ -1,3 +1,4 @@
+import redraw { to_drawn }
 import ./pictures { expect_redrawn, expect_unchanged }
 
 test "underlines, rules and front matter are left alone" {
@@ -33,6 +34,23 @@ test "the end of an HTML comment isn't an arrow" {
 }
 
 test "nor is the end of an empty one" { expect_redrawn("<!-->--> <!----> ¦ <!-->──► <!---->") }
+
+test "a quoted opening of a comment doesn't spoil a diagram in a later paragraph" {
+  (quote, gap) = (each("`", "'", "\""), each("\n\n", "\r\n \t\r\n"))
+  prose = "Write {quote}<!--{quote} to open a comment.{gap}"
+  expect to_drawn("{prose}+---+     +---+\n| a |---->| b |\n+---+     +---+").text
+    == "{prose}┌───┐     ┌───┐\n│ a ├────►│ b │\n└───┘     └───┘"
+}
+
+test "it's still closed in its own paragraph" {
+  expect_unchanged("Write `<!--` to open and{each(" ", "\n")}`-->` to close.")
+  expect_redrawn("`<!--` and `-->` a --> b ¦ `<!--` and `-->` a ──► b")
+}
+
+test "any other comment spans paragraphs, whatever is quoted before it or in it" {
+  start = each("<!-- start", "` <!-- start", "`<!--` and <!-- start", "<!-- a `<!--` b")
+  expect_unchanged("{start}\n\nend -->")
+}
 
 test "a Markdown table is left alone whatever is written above it" {
   above = each("## C++ options", "Use --all:", "# a | b", "Options\n-------")
