@@ -146,3 +146,7 @@ test "any text beside a box keeps its place" (label: Text) {
   text = "+--+{label}\n|  |{label}-->\n+--+"
   expect cells(to_drawn(text).text).keys() == cells(text).keys()
 }
+
+test "a branch doesn't keep its arm up to a mark that's later drawn without one down" {
+  check_rules("`\n`-aa\n\\- `- a")
+}
