@@ -97,6 +97,20 @@ test "the rules hold on scribbles" (seed: u32) {
   }
 }
 
+// These pass for a branch or its name in one pass, and for a line in the next.
+const scraps: List<Text> = [
+  " ", "  ", "  ", "  ", "+", "^", "--+", "--+", "+-- ", "`- a", "`-a", "\\- a", "-+-- a|a",
+]
+
+test "the rules hold on scraps of trees" {
+  set_time_limit(120s)
+  for seed in 0..10_000 {
+    var rng = random.new(u64(seed))
+    rows = List.filled_by(5, _ => List.filled_by(5, _ => scraps[rng.below(scraps.size)]).join(""))
+    check_rules(rows.join("\n"))
+  }
+}
+
 // If `to_drawn`'s check of its own answer failed, the arrow would stay typed.
 test "scribbles and repeated patterns don't affect the paragraphs around them" (seed: u32) {
   set_time_limit(120s)
