@@ -1,6 +1,7 @@
 // Tells the marks at which lines meet from the same marks in labels.
 
 import ./changes { is_inside_word }
+import ./glyphs { arms_of }
 import ./marks {
   has_arrow_tip, has_long_stroke, has_plain_wall, has_stroke, is_clear, is_flat, is_floor,
   is_indented, is_text, is_word,
@@ -29,6 +30,7 @@ fn is_plus_a_joint(chars: Page, spot: Spot) -> Bool {
   }
 
   if not sideways.any(side => touches_label(chars, spot, side)) { return true }
+  if sideways.all(side => arms_of(chars.at(spot.step(side))).turns()) { return true }
 
   // It's something like "C++-style" or "x+-y", unless it's plainly a corner.
   ends_word = chars.at(spot.step(:left)) == '+' and is_word(chars.at(spot.step(:left, 2)))

@@ -20,7 +20,9 @@ pub fn place_bars_in_names(chars: Page, edit pieces: Plane<Piece>, branches: Bra
   if branches.is_empty() or not has_operator(chars) { return }
 
   var firsts = FirstBranches()
-  for mark, branch in branches { firsts[mark.row] = branch }
+  for mark, branch in branches {
+    if not is_straight_through(chars, branches, mark) { firsts[mark.row] = branch }
+  }
 
   for mark, branch in branches {
     invariant all_fit(chars, pieces)
@@ -36,8 +38,8 @@ pub fn place_bars_in_names(chars: Page, edit pieces: Plane<Piece>, branches: Bra
         first = mark.step(:right, distance).step(heading)
         bars = operators_from(chars, first, heading)
         last = bars.last() else continue
-        if leads_to_line(pieces, branches, firsts, first, heading.opposite())
-            or leads_to_line(pieces, branches, firsts, last, heading)
+        if leads_to_line(chars, pieces, branches, firsts, first, heading.opposite())
+            or leads_to_line(chars, pieces, branches, firsts, last, heading)
             or misses_corner(chars, branches, firsts, first, heading.opposite(), last)
             or misses_corner(chars, branches, firsts, last, heading, first) {
           continue
@@ -57,6 +59,12 @@ fn has_operator(chars: Page) -> Bool {
   }
 
   false
+}
+
+// True of the plus sign in "--+-- a", which is no branch once it's drawn.
+fn is_straight_through(chars: Page, branches: Branches, mark: Spot) -> Bool {
+  is_fork(chars, mark)
+    and not upright.any(way => branches.has(mark.step(way)) or has_stroke(chars, mark, way))
 }
 
 // A line may pass through a plus sign on its way to a label, and be no tree. "init-+-cron" is one.
@@ -100,6 +108,7 @@ fn operators_from(chars: Page, first: Spot, heading: Direction) -> List<Spot> {
 
 // A bar in line with a branch's mark is its trunk, unless it's in a name on its own row.
 fn leads_to_line(
+  chars: Page,
   pieces: Plane<Piece>,
   branches: Branches,
   firsts: FirstBranches,
@@ -108,7 +117,7 @@ fn leads_to_line(
 ) -> Bool {
   beyond = bar.step(heading)
   if not branches.has(beyond) { return pieces.at(beyond).reaches(heading.opposite()) }
-  not follows_name(firsts, bar)
+  not follows_name(firsts, bar) or (chars.at(beyond) == '|' and is_fork(chars, beyond))
 }
 
 // Whether the bars that end at this one are a misplaced line, which has a note beside it.

@@ -3,6 +3,7 @@
 import ./changes { is_drawn_from, is_fair_at, is_one_pass, one_more_pass }
 import ./diagram { Diagram }
 import ./drawing { drawn_page }
+import ./mending { History }
 import ./misses { Miss, are_near_misses, find_misses }
 import ./plane { Page, Plane, Spot }
 
@@ -35,7 +36,9 @@ pub fn draw(typed: Page) -> Drawing {
       return Drawing.of(keep_settled(typed, last.chars, next.chars))
     }
 
-    last = next
+    if next.is_finished { return next }
+    history = History { typed, before: last.chars, after: next.chars }
+    last = Drawing { ..next, chars: history.mended() }
   }
 
   last

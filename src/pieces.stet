@@ -89,11 +89,12 @@ pub fn find_pieces(chars: Page) -> Plane<Piece> {
     if pieces.at(spot) is not :parent { pieces.set(spot, :text) }
   }
 
-  // The line behind an arrowhead may have turned out to be part of a name or of a table.
+  // The line behind an arrowhead may have turned out to be in a name or a table, or to turn away.
   chars.each((spot, _) => {
     invariant all_fit(chars, pieces)
 
-    if pieces.at(spot) is :head(heading) and pieces.at(spot.step(heading.opposite())).is_label() {
+    if pieces.at(spot) is :head(heading)
+        and not pieces.at(spot.step(heading.opposite())).reaches(heading) {
       pieces.set(spot, :text)
     }
   })

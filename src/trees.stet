@@ -6,7 +6,7 @@ import ./branches {
 }
 import ./glyphs { Arms, arms_of }
 import ./joints { opens_quotation }
-import ./marks { has_arrow_tip, has_stroke, is_flat, is_floor, is_text, is_word }
+import ./marks { has_arrow_tip, has_long_stroke, has_stroke, is_flat, is_floor, is_text, is_word }
 import ./operators { place_bars_in_names }
 import ./pieces { Piece, Stroke, all_fit }
 import ./plane { Direction, Page, Plane, Spot, sideways }
@@ -45,7 +45,7 @@ pub fn place_trees(chars: Page, edit pieces: Plane<Piece>) {
     is_overhanging = chars.at(trunk.top) is '|' | '+' and overhangs.has(trunk.bottom)
     if trunk.ends_in_branch(chars, pieces) or is_overhanging {
       place_trunk(chars, edit pieces, branches, trunk)
-    } else if chars.at(trunk.top) == '|' and has_certain_line(pieces, trunk.top) {
+    } else if trunk.starts_with_bar(chars, pieces) {
       _ = join_name(chars, edit pieces, trunk)
     }
   }
@@ -113,7 +113,11 @@ fn Trunk.starting_at(chars: Page, pieces: Plane<Piece>, branches: Branches, mark
     invariant trunk.is_on(chars)
 
     branch = branches.get(Spot { row, column: mark.column }) else continue
-    if ends_in_backtick or not branch.looks_like_option(chars) { trunk.branches.push(branch) }
+    if ends_in_backtick or not branch.looks_like_option(chars) {
+      trunk.branches.push(branch)
+    } else if is_elbow_mark(chars.at(branch.mark)) and pieces.at(branch.mark.step(:down)) is :text {
+      return Trunk { ..trunk, bottom: branch.mark }  // No line would be drawn through it.
+    }
   }
 
   trunk
@@ -124,8 +128,8 @@ fn goes_down(chars: Page, pieces: Plane<Piece>, branches: Branches, spot: Spot) 
   if pieces.at(spot) is :head(_) { return false }
 
   below = spot.step(:down)
-  if is_elbow_mark(chars.at(spot)) and branches.has(spot) {
-    is_sibling = branches.has(below) and not is_fork(chars, below)
+  if is_elbow_mark(chars.at(spot)) and is_flat(chars.at(spot.step(:right))) {
+    is_sibling = branches.has(spot) and branches.has(below) and not is_fork(chars, below)
     if not is_sibling and chars.at(below) is not '|' | '│' { return false }
   }
 
@@ -159,6 +163,15 @@ fn Trunk.ends_in_branch(self, chars: Page, pieces: Plane<Piece>) -> Bool {
   @top != @bottom or can_stand_alone(chars, last)
 }
 
+fn Trunk.starts_with_bar(self, chars: Page, pieces: Plane<Piece>) -> Bool {
+  // A backtick or a backslash that starts no branch is drawn on down, where a line may enter it.
+  below = @bottom.step(:down)
+  carries_on = pieces.at(@bottom) is :joint and pieces.at(below).reaches(:up)
+  chars.at(@top) == '|'
+    and has_certain_line(pieces, @top)
+    and not (carries_on and is_entered(chars, below))
+}
+
 fn has_certain_line(pieces: Plane<Piece>, mark: Spot) -> Bool {
   pieces.at(mark.step(:right)) is :stroke(stroke) and stroke.is_certain
 }
@@ -181,7 +194,7 @@ fn Trunk.could_hang(self, chars: Page) -> Bool {
 fn is_entered(chars: Page, spot: Spot) -> Bool {
   has_stroke(chars, spot, :left)
     or arms_of(chars.at(spot)).left
-    or (chars.at(spot) == '+' and has_arrow_tip(chars, spot, :left))
+    or (chars.at(spot) is not '|' | '│' and has_arrow_tip(chars, spot, :left))
 }
 
 // With no trunk to vouch for it, a branch mustn't be a sum, a quotation or part of a picture.
@@ -294,7 +307,7 @@ fn is_name(chars: Page, pieces: Plane<Piece>, spot: Spot) -> Bool {
     :name => chars.at(spot) != ' '
     // With an arm below them, these two would turn into a joint and an arrowhead.
     :text => match chars.at(spot) {
-      '+' => not has_stroke(chars, spot, :up)
+      '+' => not has_stroke(chars, spot, :up) and not is_past_floor(chars, spot)
       '^' => sideways.any(side => is_text(chars.at(spot.step(side))))
       else => chars.at(spot) != ' '
     }
@@ -302,6 +315,13 @@ fn is_name(chars: Page, pieces: Plane<Piece>, spot: Spot) -> Bool {
       chars.at(spot) == '-' and not stroke.is_certain and is_in_word(chars, pieces, spot)
     else => false
   }
+}
+
+// Whether a horizontal line stops one column short of the spot, which makes it a missed corner.
+fn is_past_floor(chars: Page, spot: Spot) -> Bool {
+  sideways.any(
+    side => chars.at(spot.step(side)) == ' ' and has_long_stroke(chars, spot.step(side), side)
+  )
 }
 
 // True of the hyphens in "my--app" and "--flag".

@@ -20,7 +20,9 @@ pub fn wrong_misses(pages: Pages) -> List<Text> {
 
       for corner in corners {
         has_vanished = pages.before.at(corner) == "+" and page.at(corner) is "─" | "╴" | "╶"
-        if has_vanished and judge(with_plus(page, corner), end, heading, corner) == :needed {
+        if has_vanished
+            and not could_be_in_name(pages.before, end, corner)
+            and judge(with_plus(page, corner), end, heading, corner) == :needed {
           faults.push("a corner that was missed has vanished, at {corner}")
         }
 

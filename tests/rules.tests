@@ -164,3 +164,34 @@ test "any text beside a box keeps its place" (label: Text) {
 test "a branch doesn't keep its arm up to a mark that's later drawn without one down" {
   check_rules("`\n`-aa\n\\- `- a")
 }
+
+test "a junction is put right when a later pass draws the marks around it" {
+  text = each(
+    "+- a | a\n   --+-a\n     ||",
+    "       a\n       |- a\n|-    a|a\n       +---    a\n          |",
+    "+--\n^\n`-- a",
+    "   |-+\n---' ^ a\n     |",
+    "+-|-    a\na `-a --+",
+    "--+- a----a\n       |- a",
+    "       |\n      |--++\n|-   a|a",
+    "     a\n     +--     a\n+-  a| a\n -+--+a",
+    "      a\n `-a  +--    a\n-+-- a| a\n     -+-- a\n      +-",
+    "a\n`-a --+\n +- a\n|",
+    "|\n--+-a\n   +- a|\n-|   |",
+  )
+  check_rules(text)
+}
+
+test "a trunk is judged as it will be drawn, and so are the marks beside it" {
+  text = each(
+    "  │ |\n┌-┌+|--\n  ├",
+    "a\n+- a\n`-\n`-a\n+- a",
+    "a\n+- a\n`-a\n`-a\n+- a",
+    " a\n |- a\n \\-a\n-+",
+    "  a\n  |- a\n->'---",
+    "a\n`- a\nv\n|-",
+    "+- a\n  +-a | a\n  +-+-|- a\n    ||",
+    "+ --+\n|- a |\n||- a",
+  )
+  check_rules(text)
+}
