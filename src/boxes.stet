@@ -32,15 +32,18 @@ pub fn is_box_corner(chars: Page, corner: Spot, vertical: Direction, side: Direc
 pub fn is_missed_corner(chars: Page, corner: Spot, side: Direction) -> Bool {
   claim never panics
 
-  if chars.at(corner) is not '+' | '.' | ',' | '\'' | '`' | '/' | '\\' { return false }
+  if chars.at(corner) > '~' or not could_be_corner(chars, corner) { return false }
   upright.any(vertical => {
     if has_stroke(chars, corner, vertical) or not has_wall_near(chars, corner.step(vertical)) {
       return false
     }
 
-    // A rounded box has both its walls outside its corners on purpose.
+    // In "+-+", one wall may be beside both corners.
     other = far_corner(chars, corner, side) else return false
-    has_wall_near(chars, other.step(vertical))
+    other_wall = if other == corner.step(side, 2) { other.step(side) } else { other }
+
+    // A rounded box has both its walls outside its corners on purpose.
+    has_wall_near(chars, other_wall.step(vertical))
       and (is_joint(chars, corner) or is_joint(chars, other) or is_wall(chars.at(other)))
   })
 }
@@ -68,17 +71,26 @@ pub fn has_wall_near(chars: Page, spot: Spot) -> Bool {
   })
 }
 
-// Whether it's a dot, a quote or a slash that would be a corner if it had a wall.
-pub fn is_bare_bend(chars: Page, spot: Spot) -> Bool {
-  upright.any(vertical => sideways.any(side => is_bend_without_wall(chars, spot, vertical, side)))
+// Whether lines meet at the spot, or would if a wall came to it.
+pub fn could_be_corner(chars: Page, spot: Spot) -> Bool {
+  claim never panics
+
+  char = chars.at(spot)
+  if char is not '+' | '.' | ',' | '\'' | '`' | '/' | '\\' { return arms_of(char).turns() }
+
+  // The dot in "|---.git" may have its children's trunk below it.
+  if char != '+' and is_text(chars.at(spot.step(:right))) { return false }
+  is_joint(chars, spot)
+    or upright.any(
+      vertical => sideways.any(side => is_bend_without_wall(chars, spot, vertical, side))
+    )
 }
 
 fn could_end_floor(chars: Page, spot: Spot) -> Bool {
-  if is_wall(chars.at(spot)) { return not is_operator(chars, spot) }
+  claim never panics
+  claim if result { chars.contains(spot) }
 
-  // The dot in "|---.git" may have its children's trunk below it.
-  could_start_name = chars.at(spot) != '+' and is_text(chars.at(spot.step(:right)))
-  not could_start_name and (is_joint(chars, spot) or is_bare_bend(chars, spot))
+  if is_wall(chars.at(spot)) { not is_operator(chars, spot) } else { could_be_corner(chars, spot) }
 }
 
 fn around(spot: Spot) -> [Spot; 3] { [spot.step(:left), spot, spot.step(:right)] }

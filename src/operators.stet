@@ -1,9 +1,9 @@
 // Tells the bars in a tree's names from the lines that they line up with.
 
-import ./boxes { has_wall_near, is_bare_bend, is_box_corner }
+import ./boxes { could_be_corner, has_wall_near, is_box_corner }
 import ./branches { Branch, Branches, are_on, is_fork }
 import ./glyphs { arms_of }
-import ./marks { has_plain_wall, has_stroke, is_corner_mark, is_operator }
+import ./marks { has_plain_wall, has_stroke, is_operator }
 import ./pieces { Piece, all_fit }
 import ./plane { Direction, Page, Plane, Spot, sideways, upright }
 
@@ -137,8 +137,7 @@ fn misses_corner(
     if has_stroke(chars, corner, back) { return false }
     if sideways.any(floor => is_box_corner(chars, corner, back, floor)) { return true }
 
-    is_corner =
-      is_corner_mark(chars.at(corner)) or is_bare_bend(chars, corner) or branches.has(corner)
+    is_corner = could_be_corner(chars, corner) or branches.has(corner)
     if not is_corner or follows_name(firsts, bar) { return false }
 
     // Unless a line leads up to them, they may be in a root's name, or in one that has wrapped.

@@ -155,3 +155,12 @@ test "or although that line is one hyphen" {
     """
   expect_redrawn(picture, "2:10 by 1:9")
 }
+
+test "the smallest box's walls are pointed out, but one bar isn't both of them" {
+  expect_redrawn("+-+   ¦ +─+\n |a|  ¦  |a|", "2:2 by 1:1, 2:2 by 1:3, 2:4 by 1:3")
+  expect_unchanged("+-+\n |")
+}
+
+test "a plus sign that's no corner doesn't make a line of a bar in the row below" {
+  expect_redrawn("+ +-- a ¦ + ╶── a\nx|y     ¦ x|y")
+}
