@@ -7,6 +7,7 @@ import ./plane { Direction, Page, Spot, sideways, upright }
 
 // Whether a floor leaves the spot on that side, and both of its walls go that way to another floor.
 pub fn is_box_corner(chars: Page, corner: Spot, vertical: Direction, side: Direction) -> Bool {
+  proved require vertical.axis == :vertical and side.axis == :horizontal
   claim never panics
 
   other = far_corner(chars, corner, side) else return false
@@ -15,6 +16,8 @@ pub fn is_box_corner(chars: Page, corner: Spot, vertical: Direction, side: Direc
   // A line may leave a wall by a plus sign, but a column of nothing else is a tree's trunk.
   while walls.all(wall => has_wall_near(chars, wall) or chars.at(wall) == '+') {
     decreases walls[0].room(vertical)
+    invariant walls[0].is_within(1 << 50) and walls[1].is_within(1 << 50)
+    invariant walls[0].row == walls[1].row
 
     if walls.all(wall => has_wall_near(chars, wall)) { has_plain_row = true }
     walls = [walls[0].step(vertical), walls[1].step(vertical)]
@@ -51,11 +54,14 @@ pub fn is_missed_corner(chars: Page, corner: Spot, side: Direction) -> Bool {
 // Returns the corner at the other end of the floor that leaves this one on that side.
 pub fn far_corner(chars: Page, corner: Spot, side: Direction) -> Spot? {
   claim never panics
+  claim if result is some(other) { chars.contains(corner) and chars.contains(other) }
+  claim if result is some(other) and side.axis == :horizontal { other.row == corner.row }
 
   if not could_end_floor(chars, corner) or not is_flat(chars.at(corner.step(side))) { return none }
   var spot = corner.step(side)
   while chars.contains(spot) and not could_end_floor(chars, spot) {
     decreases spot.room(side)
+    invariant side.axis == :vertical or spot.row == corner.row
 
     spot = spot.step(side)
   }
@@ -65,6 +71,10 @@ pub fn far_corner(chars: Page, corner: Spot, side: Direction) -> Spot? {
 
 // Whether a vertical line passes through the spot or just beside it.
 pub fn has_wall_near(chars: Page, spot: Spot) -> Bool {
+  proved require spot.is_within(1 << 51)
+  claim never panics
+  claim if result { spot.is_within(1 << 49) and 0 <= spot.row < chars.rows.size }
+
   around(spot).any(near => {
     arms = arms_of(chars.at(near))
     chars.at(near) == '|' or (arms.up and arms.down)
@@ -74,6 +84,7 @@ pub fn has_wall_near(chars: Page, spot: Spot) -> Bool {
 // Whether lines meet at the spot, or would if a wall came to it.
 pub fn could_be_corner(chars: Page, spot: Spot) -> Bool {
   claim never panics
+  claim if result { chars.contains(spot) }
 
   char = chars.at(spot)
   if char is not '+' | '.' | ',' | '\'' | '`' | '/' | '\\' { return arms_of(char).turns() }

@@ -119,6 +119,8 @@ fn Diagram.ends_against_line(self, spot: Spot, heading: Direction) -> Bool {
 
 // A line that lands here was probably meant for that corner, and joining it would hide the slip.
 fn Diagram.is_beside_free_corner(self, floor: Spot, toward_line: Direction) -> Bool {
+  proved require toward_line.axis == :vertical
+
   sideways.any(side => {
     (corner, away) = (floor.step(side), side.opposite())
     if is_bend_without_wall(@chars, corner, toward_line, away) { return true }
@@ -134,6 +136,9 @@ fn Diagram.is_beside_free_corner(self, floor: Spot, toward_line: Direction) -> B
 
 // Whether it's the corner of a box whose other wall is in its place, or has slipped the same way.
 fn Diagram.lacks_wall(self, corner: Spot, vertical: Direction, slip: Direction) -> Bool {
+  proved require vertical.axis == :vertical
+  claim never panics
+
   sideways.any(side => {
     other = far_corner(@chars, corner, side) else return false
     (@has_line(other, vertical) or @has_line(other.step(slip), vertical))

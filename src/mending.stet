@@ -116,6 +116,9 @@ fn History.can_be_run_into(self, spot: Spot) -> Bool {
 
 // Whether it reaches up to a name, and its trunk has just turned out to be one that doesn't.
 fn History.has_lost_parent(self, page: Plane<Char>, top: Spot) -> Bool {
+  proved require page.margin == ' ' and top.is_within(1 << 48)
+  claim never panics
+
   above = page.at(top.step(:up))
   is_under_name = arms_of(above).is_empty() and above is not '▲' | '▼'
   if @typed.at(top) is not '+' | '|' or not arms_of(page.at(top)).up or not is_under_name {
@@ -125,6 +128,7 @@ fn History.has_lost_parent(self, page: Plane<Char>, top: Spot) -> Bool {
   var bottom = top, is_entered = false, has_grown = false
   while arms_of(page.at(bottom)).down and arms_of(page.at(bottom.step(:down))).up {
     decreases bottom.room(:down)
+    invariant bottom.is_within(1 << 48)
 
     bottom = bottom.step(:down)
     if arms_of(page.at(bottom)).left { is_entered = true }

@@ -10,6 +10,10 @@ import ./plane { Direction, Page, Plane, Spot, sideways, upright }
 // The leftmost branch of each row that has one.
 type FirstBranches = Map<Int, Branch>
 
+spec fn are_within(chars: Page, firsts: FirstBranches) -> Bool {
+  every _, branch in firsts { chars.contains(branch.mark) }
+}
+
 // The bar in "x|y" is no line, even if it ends at a branch or its name, or just beside one.
 pub fn place_bars_in_names(chars: Page, edit pieces: Plane<Piece>, branches: Branches) {
   proved require all_fit(chars, pieces) and are_on(chars, branches)
@@ -21,6 +25,8 @@ pub fn place_bars_in_names(chars: Page, edit pieces: Plane<Piece>, branches: Bra
 
   var firsts = FirstBranches()
   for mark, branch in branches {
+    invariant are_within(chars, firsts)
+
     if not is_straight_through(chars, branches, mark) { firsts[mark.row] = branch }
   }
 
@@ -63,6 +69,9 @@ fn has_operator(chars: Page) -> Bool {
 
 // True of the plus sign in "--+-- a", which is no branch once it's drawn.
 fn is_straight_through(chars: Page, branches: Branches, mark: Spot) -> Bool {
+  proved require chars.contains(mark)
+  claim never panics
+
   is_fork(chars, mark)
     and not upright.any(way => branches.has(mark.step(way)) or has_stroke(chars, mark, way))
 }
@@ -90,6 +99,7 @@ fn width(chars: Page, branches: Branches, branch: Branch) -> Int {
 fn operators_from(chars: Page, first: Spot, heading: Direction) -> List<Spot> {
   claim never panics
   claim every bar in result { chars.contains(bar) }
+  claim result.is_empty() or chars.contains(first)
 
   if not is_operator(chars, first) or is_operator(chars, first.step(heading.opposite())) {
     return []
@@ -115,6 +125,9 @@ fn leads_to_line(
   bar: Spot,
   heading: Direction,
 ) -> Bool {
+  proved require chars.contains(bar)
+  claim never panics
+
   beyond = bar.step(heading)
   if not branches.has(beyond) { return pieces.at(beyond).reaches(heading.opposite()) }
   not follows_name(firsts, bar) or (chars.at(beyond) == '|' and is_fork(chars, beyond))
@@ -129,6 +142,8 @@ fn misses_corner(
   heading: Direction,
   other_end: Spot,
 ) -> Bool {
+  proved require chars.contains(bar) and chars.contains(other_end) and heading.axis == :vertical
+  proved require are_within(chars, firsts)
   claim never panics
 
   back = heading.opposite()
@@ -153,6 +168,9 @@ fn follows_name(firsts: FirstBranches, bar: Spot) -> Bool {
 
 // Whether the spot follows a branch that no line comes to.
 fn starts_tree(chars: Page, firsts: FirstBranches, spot: Spot) -> Bool {
+  proved require are_within(chars, firsts)
+  claim never panics
+
   branch = firsts.get(spot.row) else return false
   branch.mark.column < spot.column
     and not has_left_arm(chars, branch.mark)

@@ -164,6 +164,9 @@ fn Trunk.ends_in_branch(self, chars: Page, pieces: Plane<Piece>) -> Bool {
 }
 
 fn Trunk.starts_with_bar(self, chars: Page, pieces: Plane<Piece>) -> Bool {
+  proved require @is_on(chars)
+  claim never panics
+
   // A backtick or a backslash that starts no branch is drawn on down, where a line may enter it.
   below = @bottom.step(:down)
   carries_on = pieces.at(@bottom) is :joint and pieces.at(below).reaches(:up)
