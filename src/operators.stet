@@ -149,11 +149,10 @@ fn misses_corner(
   back = heading.opposite()
   sideways.any(side => {
     corner = bar.step(heading).step(side)
-    if has_stroke(chars, corner, back) { return false }
-    if sideways.any(floor => is_box_corner(chars, corner, back, floor)) { return true }
-
     is_corner = could_be_corner(chars, corner) or branches.has(corner)
-    if not is_corner or follows_name(firsts, bar) { return false }
+    if not is_corner or has_stroke(chars, corner, back) { return false }
+    if sideways.any(floor => is_box_corner(chars, corner, back, floor)) { return true }
+    if follows_name(firsts, bar) { return false }
 
     // Unless a line leads up to them, they may be in a root's name, or in one that has wrapped.
     starts_branch = branches.has(corner) and not has_left_arm(chars, corner)
