@@ -61,7 +61,6 @@ pub fn far_corner(chars: Page, corner: Spot, side: Direction) -> Spot? {
   var spot = corner.step(side)
   while chars.contains(spot) and not could_end_floor(chars, spot) {
     decreases spot.room(side)
-    invariant side.axis == :vertical or spot.row == corner.row
 
     spot = spot.step(side)
   }

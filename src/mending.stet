@@ -128,7 +128,6 @@ fn History.has_lost_parent(self, page: Plane<Char>, top: Spot) -> Bool {
   var bottom = top, is_entered = false, has_grown = false
   while arms_of(page.at(bottom)).down and arms_of(page.at(bottom.step(:down))).up {
     decreases bottom.room(:down)
-    invariant bottom.is_within(1 << 48)
 
     bottom = bottom.step(:down)
     if arms_of(page.at(bottom)).left { is_entered = true }

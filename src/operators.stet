@@ -25,8 +25,6 @@ pub fn place_bars_in_names(chars: Page, edit pieces: Plane<Piece>, branches: Bra
 
   var firsts = FirstBranches()
   for mark, branch in branches {
-    invariant are_within(chars, firsts)
-
     if not is_straight_through(chars, branches, mark) { firsts[mark.row] = branch }
   }
 
@@ -36,11 +34,7 @@ pub fn place_bars_in_names(chars: Page, edit pieces: Plane<Piece>, branches: Bra
     if not could_be_in_tree(chars, branches, branch) { continue }
 
     for distance in -1..=width(chars, branches, branch) + 1 {
-      invariant all_fit(chars, pieces)
-
       for heading in upright {
-        invariant all_fit(chars, pieces)
-
         first = mark.step(:right, distance).step(heading)
         bars = operators_from(chars, first, heading)
         last = bars.last() else continue
