@@ -21,6 +21,11 @@ pub fn is_box_corner(chars: Page, corner: Spot, vertical: Direction, side: Direc
 
     if walls.all(wall => has_wall_near(chars, wall)) { has_plain_row = true }
     walls = [walls[0].step(vertical), walls[1].step(vertical)]
+
+    // The floor may have no marks for its corners.
+    length = chars.count_while(walls[0].step(side), side, is_flat)
+    if length >= (other.column - corner.column).abs() { return has_plain_row }
+
     for end in around(walls[0]) {
       if far_corner(chars, end, side) is some(far) and around(walls[1]).has(far) {
         return has_plain_row

@@ -6,7 +6,8 @@ import ./glyphs { arms_of, pointing }
 import ./heads { head_at }
 import ./joints { is_joint, opens_code_span, opens_quotation }
 import ./marks {
-  has_plain_wall, has_stroke, is_corner_mark, is_flat, is_text, is_wall, is_word, longest_dash,
+  has_plain_wall, has_stroke, is_corner_mark, is_flat, is_past_floor, is_text, is_wall, is_word,
+  longest_dash,
 }
 import ./plane { Direction, Page, Spot }
 
@@ -194,6 +195,10 @@ fn is_title(chars: Page, later: Branches, name: Spot) -> Bool {
   for column in name.column + 1..chars.rows[name.row].size {
     spot = Spot { row: name.row, column }
     char = chars.at(spot)
+
+    if char == '+' and is_past_floor(chars, spot) and has_bare_wall(chars, spot, :down) {
+      return true
+    }
 
     // With no wall to meet, as in "\---v---/", these marks aren't joints.
     closes_brace =

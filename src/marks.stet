@@ -71,6 +71,13 @@ pub fn is_in_border(chars: Page, spot: Spot) -> Bool {
   sideways.all(side => has_long_stroke(chars, spot, side))
 }
 
+// Whether a horizontal line stops one column short of the spot, which makes it a missed corner.
+pub fn is_past_floor(chars: Page, spot: Spot) -> Bool {
+  sideways.any(
+    side => chars.at(spot.step(side)) == ' ' and has_stroke(chars, spot.step(side), side)
+  )
+}
+
 // Up to three hyphens are a dash in prose.
 pub const longest_dash = 3
 

@@ -6,7 +6,7 @@ import ./branches {
 }
 import ./glyphs { Arms, arms_of }
 import ./joints { opens_quotation }
-import ./marks { has_arrow_tip, has_long_stroke, has_stroke, is_flat, is_floor, is_text, is_word }
+import ./marks { has_arrow_tip, has_stroke, is_flat, is_floor, is_past_floor, is_text, is_word }
 import ./operators { place_bars_in_names }
 import ./pieces { Piece, Stroke, all_fit }
 import ./plane { Direction, Page, Plane, Spot, sideways }
@@ -101,6 +101,9 @@ fn Trunk.starting_at(chars: Page, pieces: Plane<Piece>, branches: Branches, mark
   while goes_down(chars, pieces, branches, bottom) {
     decreases bottom.room(:down)
     invariant chars.contains(bottom) and bottom.column == mark.column and bottom.row >= mark.row
+    invariant every row in mark.row..=bottom.row {
+      chars.contains(Spot { row, column: mark.column })
+    }
 
     bottom = bottom.step(:down)
   }
@@ -115,8 +118,16 @@ fn Trunk.starting_at(chars: Page, pieces: Plane<Piece>, branches: Branches, mark
     branch = branches.get(Spot { row, column: mark.column }) else continue
     if ends_in_backtick or not branch.looks_like_option(chars) {
       trunk.branches.push(branch)
-    } else if is_elbow_mark(chars.at(branch.mark)) and pieces.at(branch.mark.step(:down)) is :text {
-      return Trunk { ..trunk, bottom: branch.mark }  // No line would be drawn through it.
+      continue
+    }
+
+    // An option isn't made a branch, so no line is drawn through the text at it or below it.
+    if row > mark.row and pieces.at(branch.mark) is :text {
+      return Trunk { ..trunk, bottom: branch.mark.step(:up) }
+    }
+
+    if is_elbow_mark(chars.at(branch.mark)) and pieces.at(branch.mark.step(:down)) is :text {
+      return Trunk { ..trunk, bottom: branch.mark }
     }
   }
 
@@ -318,13 +329,6 @@ fn is_name(chars: Page, pieces: Plane<Piece>, spot: Spot) -> Bool {
       chars.at(spot) == '-' and not stroke.is_certain and is_in_word(chars, pieces, spot)
     else => false
   }
-}
-
-// Whether a horizontal line stops one column short of the spot, which makes it a missed corner.
-fn is_past_floor(chars: Page, spot: Spot) -> Bool {
-  sideways.any(
-    side => chars.at(spot.step(side)) == ' ' and has_long_stroke(chars, spot.step(side), side)
-  )
 }
 
 // True of the hyphens in "my--app" and "--flag".

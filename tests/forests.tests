@@ -205,6 +205,8 @@ test "a caption makes no difference to a figure that isn't a tree" {
     "#-- a|b --#\n|         |\n#---------#",
     "#-- Title --+\n|           |\n+-----------+\n|\n`-- a",
     "#---- +\n|     |\n#---- +",
+    "#-- Title ---- +\n|              |\n#--------------+",
+    "#---|--> a\n|   |\n#----",
     "#-- Title --#",
     "    #-- a\nx --+\n    +-- b",
   )

@@ -190,6 +190,8 @@ test "a trunk is judged as it will be drawn, and so are the marks beside it" {
     " a\n |- a\n \\-a\n-+",
     "  a\n  |- a\n->'---",
     "a\n`- a\nv\n|-",
+    "a\n+-- a\n+-5",
+    "+ ─\n│─a\n├- a",
     "+- a\n  +-a | a\n  +-+-|- a\n    ||",
     "+ --+\n|- a |\n||- a",
   )
