@@ -1,7 +1,9 @@
 # Notes
 
 ## Open questions
-- Should a junction be drawn again when a later pass draws a mark beside it? It isn't, because what's drawn changes only when a typed line joins it. So about three random scribbles in a million break rule 3. Those that were looked at have marks that pass for a branch or its name in one pass, and for a line in the next. With the rows `` ` ``, `` `-aa `` and ``\- `- a``, the backslash hangs from the backtick above it, which is later drawn as a last branch. Drawing junctions again would mean tracing a page that's part typed and part drawn differently from one that the user wrote that way.
+- Should a titled floor that stops one space short of its corner be pointed out, as in `+-- app --- +`? Rule 6 says so, but up to three hyphens that touch no mark, or any that touch a word on one side only, are a label's by rule 2. They stay typed, with no near miss.
+- Should a first branch that's typed with a bar reach up to its name if its trunk ends in the middle of a floor, or at a corner that turns left? It doesn't, because a trunk that a line enters from the left has its parent there.
+- Is `|-- Title` a box's corner if the box has no right side? It's taken for a first branch, so it reaches up to a caption.
 
 ## Rules that always hold
 1. Nothing moves: every character keeps its row and its display column.
@@ -25,11 +27,11 @@
 - A Markdown table may be in a comment or a quotation. It's a box instead if a line comes down to one of its header's bars, though a heading's underline counts only if another rule closes the box. A header with no words needs two columns, and text in the first row below.
 - A rule that's alone on its row is drawn if a line meets it, unless it ends in the same column as a heading above it. That makes it an underline, provided that the heading and the row above have no bars, and the row below has at most one.
 - Four or more hyphens are a line even with no corner, so `a ------ b` is redrawn. They aren't if they're alone on their row or in their row's comment, touch a quote, touch a word on one side only, or are inside a branch's name.
-- A branch is a line from a trunk to a name, with or without an arrowhead. A line that resumes after its label and ends at a corner is a box's side instead.
+- A branch is a line from a trunk to a name, with or without an arrowhead. A line that resumes after its label and ends at a corner is a box's side instead. So is one that carries on from a corner, if two walls lead from it to another floor, even one column off.
 - A mark that starts a branch's name, as in `.git`, `+page` or `v`, is text, unless a plain vertical line makes it a corner or an arrowhead, or it's a backtick or a backslash that starts another branch with a space before its name.
 - A bar with text on both sides, as in `x|y`, `a || b` or `-a|-l`, belongs to a name if it ends at a tree's branch or just beside one, and leads to no other line. It's a misplaced line instead if it misses a box's corner. So is one that misses another corner, unless it follows a branch's name, or has no line leading up to it and could be in a root's name or one that has wrapped.
 - A child under the last hyphen of its parent's branch is joined to it, if that branch has two or more. If both are drawn already, they stay apart.
-- A trunk that a line enters from the left, as in `init-+-cron`, doesn't also reach up to a name.
+- A trunk that a line or an arrow enters from the left, as in `init-+-cron`, doesn't also reach up to a name.
 - An only child has to follow indentation, a trunk or a comment's marks. `+-` before a number, as in `+- 5`, isn't one. With no space before its name, that name needs a letter, a digit or a character outside ASCII, and a backtick mustn't open a quotation.
 - A drawn character changes only when a typed line joins it, and only if it's light and square. It never loses an arm that leads down to a `▼`.
 - A near miss is a vertical line that ends one column to the side of a plus sign or a drawn junction that lacks it, or a horizontal one that stops one space short. Each end is reported, so a misplaced wall gives two.

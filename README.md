@@ -61,11 +61,14 @@ Tracing starts from marks that plainly belong to a diagram, and takes in whateve
 
 These are judgments about shapes, and the package knows no programming language. So `-->` in a string is redrawn too, and in source code it's best to pass just the comments. NOTES.md has the finer rules.
 
-A line that's been drawn can settle a mark beside it, so tracing is repeated until nothing changes, which nearly always takes two passes. A paragraph that's still changing after 32 is left as it was typed, even if there's a tree in it, and nothing tells the caller. The only ones known are long, repeated patterns of stray marks.
+A line that's been drawn can settle a mark beside it, so tracing is repeated until nothing changes, which nearly always takes two passes. A junction that one pass drew is put right if a later one draws the marks around it. A paragraph that's still changing after 32 is left as it was typed, even if there's a tree in it, and nothing tells the caller. The only ones known are long, repeated patterns of stray marks.
 
 There are some other limits:
 - A rule that's alone in a comment's row stays typed, even if it's under no heading.
 - A wall that's one column off in the middle of a box isn't a near miss, since it misses a wall and not a corner. Nor is a lone `v` beside a corner, since it has no line.
+- A floor that stops one space short of its corner isn't pointed out if its title cuts that part off, and the part has under four hyphens or touches the title, as in `+-- app --- +`.
+- A wall that misses a plus sign isn't pointed out there if text touches that plus sign, as in `+-------+note`.
+- A `<!--` that isn't directly after a backtick, an apostrophe or a double quote opens an HTML comment, so the next `-->` stays typed, even paragraphs later. A quoted one has that effect only in its own paragraph.
 
 ## Trees
 
@@ -78,7 +81,7 @@ A tree's first branch reaches up to the name directly above it, and a child unde
 
 There are some limits:
 - A branch of one hyphen with no space looks like an option, so it counts only where its trunk ends in a backtick branch. A backtick that opens a quotation, closed on that row by a backtick or an apostrophe, isn't such a branch. So a trunk whose last branch is `` `-bob's `` is left unfinished.
-- A first branch that's typed with a plus sign doesn't reach up to a name if its trunk ends in a bar or an arrowhead, unless that trunk is left running beside its last branch's children. One that's typed with a bar does.
+- A first branch that's typed with a plus sign doesn't reach up to a name if its trunk ends in a bar or an arrowhead, unless that trunk is left running beside its last branch's children. One that's typed with a bar does. Neither does if it's a box's corner, or if a line enters its trunk from the left.
 - If a trunk that's left running stops just above a name, a bar, a lone `v` or a corner's mark there may carry it on.
 - A child that's indented past the end of its parent's name doesn't hang from it, so an only child that's typed with a backtick stays typed there.
 - The three hyphens in a process tree's `sshd---bash` stay typed, as they would in a name.
@@ -104,12 +107,23 @@ It's proved that no other result is returned. If the check failed, the text woul
 
 Only tested:
 - That anything is drawn at all, and which marks count as lines. So the proofs don't show that other labels and names are left alone, or that a tree's branches are drawn and hang from their parents.
-- Which arms a junction gets. About three random scribbles in a million are known to get a wrong one, which NOTES.md describes.
+- Which arms a junction gets. The wrong ones that are known are listed below.
 - That the line at a near miss really ends there, that the mark is really a corner, and that no near miss is left out.
 - That Markdown tables and underlined headings are left alone, and so is a finished diagram that didn't come from `to_drawn`.
 - That columns are counted as a terminal shows them. The claims and the check use the package's own count.
 - That `to_typed` keeps every column, and puts each character that it chose into the text. Each mark that it swaps is one column wide, and is tried beside every character of Unicode's first two planes.
 
-The tests have pictures, generated mazes, boxes, trees and Markdown tables with known answers, every grid of 2 by 3 or 3 by 2 of the commonest marks, and random scribbles. The grids and scribbles are judged by rules that use none of the package's code, and that accept either answer where a shape could be read both ways.
+The tests have pictures, generated mazes, boxes, boxes with misplaced walls, trees and Markdown tables with known answers, every grid of 2 by 3 or 3 by 2 of the commonest marks, and random scribbles. The grids and scribbles are judged by rules that use none of the package's code, and that accept either answer where a shape could be read both ways.
 
-How long one tracing takes isn't proved. Ten megabytes of solid boxes took about 2 seconds and 340 MB, and of the shortest branches about 3 seconds and 660 MB. One megabyte of a pattern that never settles took 2.5 seconds.
+Of 28 million random scribbles, two got a wrong arm, and one a false near miss under a Markdown table. Of 12 million that were made from scraps of trees, three got a wrong arm. They're of three kinds, each among stray marks:
+
+    a          a                   │          │           a          a
+    +-+-\      └───┐           --├+       ┌─┬+            +--a       ┌──a
+        \- a       └─ a        | |- a     │ └─ a          ^          ▲
+                                                          |          │
+
+- A branch keeps its arm up, although a later pass draws its name as a corner.
+- A junction keeps its arm to a plus sign that's a missed corner in one pass, and a name in the next.
+- A plus sign doesn't reach up to its name if an arrow points at it from below.
+
+How long one tracing takes isn't proved. Ten megabytes of solid boxes took about 2 seconds and 340 MB, and of the shortest branches about 3 seconds and 660 MB. One megabyte of a pattern that never settles took about 2 seconds.
