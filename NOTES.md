@@ -1,19 +1,19 @@
 # Notes
 
 ## Open questions
-- Should a titled floor that stops one space short of its corner be pointed out, as in `+-- app --- +`? Rule 6 says so, but up to three hyphens that touch no mark, or any that touch a word on one side only, are a label's by rule 2. They stay typed, with no near miss.
-- Should a first branch that's typed with a bar reach up to its name if its trunk ends in the middle of a floor, or at a corner that turns left? It doesn't, because a trunk that a line enters from the left has its parent there.
-- Is `|-- Title` a box's corner if the box has no right side? It's taken for a first branch, so it reaches up to a caption.
+- Is a pair with just one empty mark ignored whole? It is, since a comment that could never close would let all the code after it be redrawn.
+- Is a `→` a drawn arrowhead in a banner such as `# ---- in → out ----`? It's one only at the end of a line, so that row stays typed. `▲`, `▼`, `◄` and `►` always are.
 
 ## Rules that always hold
-1. Nothing moves: every character keeps its row and its display column.
+1. Nothing moves: every character keeps its row and its display column, in every kind of text.
 2. My labels, and the names in my trees, are left alone, with their hyphens, bars and plus signs.
 3. A junction has exactly the arms that connect to neighboring lines, apart from a tree's first branch, which also reaches up to the name directly above it, whichever mark it was typed with. A box's corner doesn't. Nor does a plus sign whose trunk ends in a bar or an arrowhead, unless that trunk is left running beside its last branch's children.
 4. A letter changes only when it's the arrowhead at the end of a line.
-5. Redrawing a finished diagram changes nothing, and a tree that's already drawn stays as it is.
+5. Redrawing a finished diagram changes nothing, and a tree that's already drawn stays as it is. Nor does redrawing a result as the same kind of text.
 6. A line that misses its corner by one column is pointed out, and never joined by a guess.
 7. In a tree, at any depth, indented or in a comment, every branch is drawn and hangs from its parent, and there's no near miss.
 8. Markdown tables and underlined headings aren't diagrams, and stay as they are.
+9. Nothing outside my comments or diagram blocks ever changes, in either direction. Their own opening and closing marks are outside.
 
 ## Other rules
 - A line that ends against the side of another is joined to it, even with no plus sign. An arrow's tip joins only a corner mark.
@@ -42,3 +42,8 @@
 - Paragraphs, which are separated by blank rows, don't affect each other, unless an HTML comment spans them.
 - A `<!--` directly after a backtick, an apostrophe or a double quote is quoted, and its comment ends with its paragraph at the latest. Any other `<!--` spans paragraphs, even if a quoted one comes before it.
 - Rows end at a line feed. A character of ambiguous width takes one column, and a terminal's color codes count as text.
+- The inside of comments and diagram blocks gets the answer that plain text would, if everything outside were blanks of the same width. A near miss has its row and column in the whole file.
+- If typing a comment or a block back would open or close a comment, a string or a block, all of it stays drawn.
+- Source code is read from its start, and the longest mark at a place wins. Nothing opens inside a comment or a string. A row comment's mark takes in any repeats of its last character.
+- A row of source code is a banner, and is left as it was, if its redrawn comments would have no drawing character but `─`, and no drawn arrowhead.
+- A diagram block is fenced, with no label or one that starts with the word `text`, `txt`, `plain` or `ascii`, or else it's a run of indented rows that follows a blank row or starts the text.

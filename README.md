@@ -66,7 +66,7 @@ A line that's been drawn can settle a mark beside it, so tracing is repeated unt
 There are some other limits:
 - A rule that's alone in a comment's row stays typed, even if it's under no heading.
 - A wall that's one column off in the middle of a box isn't a near miss, since it misses a wall and not a corner. Nor is a lone `v` beside a corner, since it has no line.
-- A floor that stops one space short of its corner isn't pointed out if its title cuts that part off, and the part has under four hyphens or touches the title, as in `+-- app --- +`.
+- A floor that stops one space short of its corner isn't pointed out if its title cuts that part off, and the part has under four hyphens or touches the title, as in `+-- app --- +`. Those hyphens stay typed, like a label's.
 - A wall that misses a plus sign isn't pointed out there if text touches that plus sign, as in `+-------+note`.
 - A `<!--` that isn't directly after a backtick, an apostrophe or a double quote opens an HTML comment, so the next `-->` stays typed, even paragraphs later. A quoted one has that effect only in its own paragraph.
 
@@ -81,7 +81,8 @@ A tree's first branch reaches up to the name directly above it, and a child unde
 
 There are some limits:
 - A branch of one hyphen with no space looks like an option, so it counts only where its trunk ends in a backtick branch. A backtick that opens a quotation, closed on that row by a backtick or an apostrophe, isn't such a branch. So a trunk whose last branch is `` `-bob's `` is left unfinished.
-- A first branch that's typed with a plus sign doesn't reach up to a name if its trunk ends in a bar or an arrowhead, unless that trunk is left running beside its last branch's children. One that's typed with a bar does. Neither does if it's a box's corner, or if a line enters its trunk from the left.
+- A first branch that's typed with a plus sign doesn't reach up to a name if its trunk ends in a bar or an arrowhead, unless that trunk is left running beside its last branch's children. One that's typed with a bar does. Neither does if it's a box's corner, or if a line enters its trunk from the left. That includes a trunk that ends in the middle of a floor, or at a corner that turns left.
+- `|-- Title` on a box with no right side is taken for a first branch, so it reaches up to a caption.
 - If a trunk that's left running stops just above a name, a bar, a lone `v` or a corner's mark there may carry it on.
 - A child that's indented past the end of its parent's name doesn't hang from it, so an only child that's typed with a backtick stays typed there.
 - The three hyphens in a process tree's `sshd---bash` stay typed, as they would in a name.
