@@ -5,7 +5,8 @@ pub module
 
 import ./src/changes { differs_only_by, is_drawn_from, may_draw, may_type }
 import ./src/diagram { Diagram }
-import ./src/layout { lay_out, rewrite }
+import ./src/kinds { accept_changes, keeps_outside, lay_out_inside }
+import ./src/layout { rewrite }
 import ./src/misses { Miss, are_near_misses, is_near_miss }
 import ./src/passes { Drawing, draw }
 import ./src/plane { Spot }
@@ -13,6 +14,9 @@ import ./src/typing { typed_char }
 
 // The distance between tab stops, from 1 to 255 columns.
 pub type TabWidth = layout.TabWidth
+
+// What may change: all of `:plain` text, or just the inside of `:markdown`'s diagram blocks.
+pub type Kind = kinds.Kind
 
 // A place in the text. Both numbers count from 1, and the column is a display column.
 pub data Position { row: Int, column: Int }
@@ -35,7 +39,7 @@ pub NearMiss is Shown {
 
 // Replaces typed lines, corners and arrowheads with drawing characters, and finds the lines that
 // miss their corner by one column. The text may also hold prose, code and finished diagrams.
-export fn to_drawn(text: Str, tab_width: TabWidth = 8) -> Redrawn {
+export fn to_drawn(text: Str, tab_width: TabWidth = 8, kind: Kind = :plain) -> Redrawn {
   claim never panics
   claim terminates
 
@@ -45,13 +49,17 @@ export fn to_drawn(text: Str, tab_width: TabWidth = 8) -> Redrawn {
 
   // Marks are swapped one for one. Every other character, such as a tab or a line feed, is kept.
   claim differs_only_by(text.char_list(), result.text.char_list(), (was, now) => may_draw(was, now))
+  claim keeps_outside(text, kind, result.text)
 
   // Each stays in its row and column. A hyphen or a plus sign inside a word doesn't change, and a
   // letter does only if it's a v that stands apart from text, under a drawn line.
-  claim is_drawn_from(lay_out(text, tab_width), lay_out(result.text, tab_width))
+  claim is_drawn_from(
+    lay_out_inside(text, tab_width, kind),
+    lay_out_inside(result.text, tab_width, kind),
+  )
 
   // A line and a corner stand at each near miss in the returned text, and they're in reading order.
-  spec page = lay_out(result.text, tab_width)
+  spec page = lay_out_inside(result.text, tab_width, kind)
   claim every miss in result.near_misses {
     is_near_miss(
       page,
@@ -67,14 +75,15 @@ export fn to_drawn(text: Str, tab_width: TabWidth = 8) -> Redrawn {
     earlier.row < later.row or (earlier.row == later.row and earlier.column <= later.column)
   }
 
-  typed = lay_out(text, tab_width)
+  typed = lay_out_inside(text, tab_width, kind)
   drawing = draw(typed)
   if drawing.chars == typed { return Redrawn.of(text, drawing) }
 
   // No text is known to fail this check. It stands in for proofs that Unicode's rules measure a
   // drawn mark as they do a typed one, and that paragraphs don't affect each other.
-  drawn = rewrite(text, tab_width, typed, spot => drawing.chars.at(spot))
-  is_sound = lay_out(drawn, tab_width) == drawing.chars and drawing.is_stable()
+  drawn =
+    accept_changes(text, kind, rewrite(text, tab_width, typed, spot => drawing.chars.at(spot)))
+  is_sound = lay_out_inside(drawn, tab_width, kind) == drawing.chars and drawing.is_stable()
   if is_sound { Redrawn.of(drawn, drawing) } else { Redrawn.of(text, Drawing.of(typed)) }
 }
 
@@ -93,11 +102,12 @@ fn position_of(spot: Spot) -> Position { Position { row: spot.row + 1, column: s
 
 // Replaces drawn lines with `-`, `|` and `+`, and the arrowheads on them with `<`, `>`, `^` and
 // `v`.
-export fn to_typed(text: Str, tab_width: TabWidth = 8) -> Text {
+export fn to_typed(text: Str, tab_width: TabWidth = 8, kind: Kind = :plain) -> Text {
   claim never panics
   claim terminates
   claim differs_only_by(text.char_list(), result.char_list(), (was, now) => may_type(was, now))
+  claim keeps_outside(text, kind, result)
 
-  chars = lay_out(text, tab_width)
-  rewrite(text, tab_width, chars, spot => typed_char(chars, spot))
+  chars = lay_out_inside(text, tab_width, kind)
+  accept_changes(text, kind, rewrite(text, tab_width, chars, spot => typed_char(chars, spot)))
 }

@@ -1,22 +1,35 @@
 // Helpers for tests that show a diagram before and after.
 
-import redraw { Redrawn, to_drawn }
+import redraw { Kind, Redrawn, to_drawn, to_typed }
 
 // Each row of the picture is a typed row, then a ¦, then the same row as it should be drawn.
 // Near misses are listed as in "2:8 by 1:7, 2:8 by 3:7", with the line's end before its corner.
-pub fn expect_redrawn(picture: Str, near_misses: Str = "") {
-  var typed = List<Str>(), drawn = List<Str>()
-  for row in picture.lines() {
-    (before, after) = row.cut_text("¦")
-    typed.push(before.trim_end())
-    drawn.push((after else panic("every row has a ¦")).trim_prefix(" "))
-  }
-
-  redrawn = to_drawn(typed.join("\n"))
-  expect redrawn.text == drawn.join("\n")
+pub fn expect_redrawn(picture: Str, near_misses: Str = "", kind: Kind = :plain) {
+  (typed, drawn) = sides(picture)
+  redrawn = to_drawn(typed, kind: kind)
+  expect redrawn.text == drawn
   expect redrawn.near_misses.map(miss => "{miss.line_end} by {miss.corner}").join(", ")
     == near_misses
-  expect to_drawn(redrawn.text) == redrawn
+  expect to_drawn(redrawn.text, kind: kind) == redrawn
 }
 
-pub fn expect_unchanged(text: Str) { expect to_drawn(text) == Redrawn { text, near_misses: [] } }
+// This picture has the drawn rows on the left.
+pub fn expect_typed(picture: Str, kind: Kind) {
+  (drawn, typed) = sides(picture)
+  expect to_typed(drawn, kind: kind) == typed
+}
+
+pub fn expect_unchanged(text: Str, kind: Kind = :plain) {
+  expect to_drawn(text, kind: kind) == Redrawn { text, near_misses: [] }
+}
+
+fn sides(picture: Str) -> (Text, Text) {
+  var left = List<Str>(), right = List<Str>()
+  for row in picture.lines() {
+    (before, after) = row.cut_text("¦")
+    left.push(before.trim_end())
+    right.push((after else panic("every row has a ¦")).trim_prefix(" "))
+  }
+
+  (left.join("\n"), right.join("\n"))
+}

@@ -1,0 +1,114 @@
+import redraw { to_drawn }
+import ./pictures { expect_redrawn, expect_typed, expect_unchanged }
+
+// Each @ in the text is an arrow that's drawn, and each % is one that stays typed.
+fn expect_arrows(text: Str) {
+  outside = text.replace("%", "a --> b")
+  expect to_drawn(outside.replace("@", "a --> b"), kind: :markdown).text
+    == outside.replace("@", "a ──► b")
+}
+
+test "only diagram blocks are redrawn" {
+  picture = """
+    Use `a --> b` here. ¦ Use `a --> b` here.
+                        ¦
+    ```graph            ¦ ```graph
+    A --> B             ¦ A --> B
+    ```                 ¦ ```
+                        ¦
+    ~~~ Text            ¦ ~~~ Text
+    A --> B             ¦ A ──► B
+    ~~~                 ¦ ~~~
+                        ¦
+        app             ¦     app
+        `-- src         ¦     └── src
+    """
+  expect_redrawn(picture, kind: :markdown)
+}
+
+test "a short fence doesn't close a long one, and a block may never be closed" {
+  picture = """
+    ````        ¦ ````
+    ```         ¦ ```
+    a --> b     ¦ a ──► b
+    ````        ¦ ````
+    c --> d     ¦ c --> d
+        e --> f ¦     e --> f
+    ```         ¦ ```
+    g --> h     ¦ g ──► h
+    """
+  expect_redrawn(picture, kind: :markdown)
+}
+
+test "a label's first word says whether its block is a diagram" {
+  fence = each("```", "~~~")
+  for label in ["", " ", "text", "TXT", " Plain", "ascii art", "text\tx"] {
+    expect_arrows("{fence}{label}\n@\n{fence}\n%")
+  }
+
+  for label in ["c", "texts", "text,x", "sh text", "tex"] {
+    expect_arrows("{fence}{label}\n%\n\n    %\n{fence}\n%")
+  }
+}
+
+test "a fence has three marks, and no backtick after backticks" {
+  expect_arrows("{each("``", "~~", "`~~", "```a```", "``` text `", "a ```")}\n%")
+  expect_arrows("~~~ text `%`\n@")
+}
+
+test "only a bare fence of the same mark closes a block" {
+  expect_arrows("```\n{each("~~~", "``` x", "``` ```", "``")}\n@\n`````\n%")
+}
+
+test "blanks and carriage returns around a fence don't count" {
+  (before, after) = (each("", "  ", "\t", "        "), each("", " \t", "\r", " \r"))
+  expect_arrows("{before}```text{after}\n@\n{before}```{after}\n%")
+}
+
+test "nor does a byte order mark" { expect_arrows("\u{feff}```\n@\n```\n%") }
+
+test "an indented run is a block if it follows a blank row or starts the text" {
+  expect_arrows("    @\n\t@\n   %\n    %\n\n\t@\n\n    @\n%")
+  expect_arrows("%\n{each("", " ", "    ", "\t", "\r")}\n    @")
+  expect_arrows("```\n```\n    %")
+}
+
+test "an indented fence is still a fence" {
+  expect_arrows("    @\n    ```c\n    %\n    ```\n    %")
+}
+
+test "a near miss has its place in the whole document, and prose causes none" {
+  picture = """
+    +---+  ¦ +---+
+    | a  | ¦ | a  |
+    ```    ¦ ```
+    +---+  ¦ ┌───+
+    | a  | ¦ │ a  |
+    ```    ¦ ```
+    """
+  expect_redrawn(picture, "5:6 by 4:5", :markdown)
+}
+
+test "an HTML comment in the prose doesn't reach into a block" {
+  expect_arrows("<!--\n\n    @\n-->")
+}
+
+test "a table in a diagram block stays as it is" {
+  expect_unchanged("```\n| a | b |\n|---|---|\n| 1 | 2 |\n```", :markdown)
+}
+
+test "only diagram blocks are typed back" {
+  picture = """
+    a ──► b     ¦ a ──► b
+    ```sh ──►   ¦ ```sh ──►
+    a ──► b     ¦ a ──► b
+    ```         ¦ ```
+    ``` txt ──► ¦ ``` txt ──►
+    a ──► b     ¦ a --> b
+    ```         ¦ ```
+                ¦
+        app     ¦     app
+        └── src ¦     `-- src
+    """
+  expect_typed(picture, :markdown)
+}
