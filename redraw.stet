@@ -10,13 +10,58 @@ import ./src/layout { rewrite }
 import ./src/misses { Miss, are_near_misses, is_near_miss }
 import ./src/passes { Drawing, draw }
 import ./src/plane { Spot }
+import ./src/syntax
 import ./src/typing { typed_char }
 
 // The distance between tab stops, from 1 to 255 columns.
 pub type TabWidth = layout.TabWidth
 
-// What may change: all of `:plain` text, or just the inside of `:markdown`'s diagram blocks.
+// What may change: all of `:plain` text, the inside of the comments in `:source(syntax)`, or the
+// inside of `:markdown`'s diagram blocks.
 pub type Kind = kinds.Kind
+
+// How a language writes its comments and strings.
+pub type Syntax = syntax.Syntax
+pub type Pair = syntax.Pair
+pub type Quote = syntax.Quote
+
+// For languages such as C, Go and JavaScript.
+export fn slashes() -> Syntax {
+  Syntax {
+    row_comments: ["//"],
+    enclosed_comments: [Pair { open: "/*", close: "*/" }],
+    quotes: [
+      Quote { mark: "\"", spans_rows: false, has_escapes: true },
+      Quote { mark: "'", spans_rows: false, has_escapes: true },
+      Quote { mark: "`", spans_rows: true, has_escapes: true },
+    ],
+  }
+}
+
+// For languages such as Python.
+export fn hashes() -> Syntax {
+  Syntax {
+    row_comments: ["#"],
+    quotes: [
+      Quote { mark: "\"", spans_rows: false, has_escapes: true },
+      Quote { mark: "'", spans_rows: false, has_escapes: true },
+      Quote { mark: "\"\"\"", spans_rows: true, has_escapes: true },
+      Quote { mark: "'''", spans_rows: true, has_escapes: true },
+    ],
+  }
+}
+
+// For languages such as SQL.
+export fn dashes() -> Syntax {
+  Syntax {
+    row_comments: ["--"],
+    enclosed_comments: [Pair { open: "/*", close: "*/" }],
+    quotes: [
+      Quote { mark: "\"", spans_rows: true, has_escapes: false },
+      Quote { mark: "'", spans_rows: true, has_escapes: false },
+    ],
+  }
+}
 
 // A place in the text. Both numbers count from 1, and the column is a display column.
 pub data Position { row: Int, column: Int }

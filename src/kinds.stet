@@ -4,8 +4,9 @@ import ./blocks { find_blocks }
 import ./layout { TabWidth, lay_out, lay_out_where }
 import ./plane { Page }
 import ./spans { Span }
+import ./syntax { Syntax, find_comments_and_strings }
 
-pub type Kind = plain | markdown
+pub type Kind = plain | source(Syntax) | markdown
 
 // Plain text has none, since all of it may change.
 fn Kind.find_spans(self, chars: [Char]) -> List<Span> {
@@ -13,6 +14,7 @@ fn Kind.find_spans(self, chars: [Char]) -> List<Span> {
 
   match self {
     :plain => []
+    :source(syntax) => find_comments_and_strings(chars, syntax)
     :markdown => find_blocks(chars)
   }
 }

@@ -1,9 +1,12 @@
 // The stretches of a source file or a document that have rules of their own.
 
 // A sample is a block of Markdown that isn't a diagram block.
-pub table Form | may_change: Bool {
-  diagram      | true
-  sample       | false
+pub table Form     | may_change: Bool {
+  row_comment      | true
+  enclosed_comment | true
+  string           | false
+  diagram          | true
+  sample           | false
 }
 
 // Each number counts characters from the start of the text. The opening mark comes before the

@@ -1,12 +1,6 @@
-import redraw { to_drawn }
 import ./pictures { expect_redrawn, expect_typed, expect_unchanged }
 
-// Each @ in the text is an arrow that's drawn, and each % is one that stays typed.
-fn expect_arrows(text: Str) {
-  outside = text.replace("%", "a --> b")
-  expect to_drawn(outside.replace("@", "a --> b"), kind: :markdown).text
-    == outside.replace("@", "a ──► b")
-}
+fn expect_arrows(text: Str) { pictures.expect_arrows(text, :markdown) }
 
 test "only diagram blocks are redrawn" {
   picture = """

@@ -19,6 +19,15 @@ pub fn expect_typed(picture: Str, kind: Kind) {
   expect to_typed(drawn, kind: kind) == typed
 }
 
+// Each @ in the text is an arrow that's drawn and typed back, and each % is one that's left alone.
+pub fn expect_arrows(text: Str, kind: Kind) {
+  (typed, drawn) = ("a --> b", "a ──► b")
+  mixed = text.replace("%", typed).replace("@", drawn)
+  expect to_drawn(mixed.replace(drawn, typed), kind: kind).text == mixed
+  expect to_typed(mixed.replace(typed, drawn), kind: kind)
+    == text.replace("%", drawn).replace("@", typed)
+}
+
 pub fn expect_unchanged(text: Str, kind: Kind = :plain) {
   expect to_drawn(text, kind: kind) == Redrawn { text, near_misses: [] }
 }
