@@ -3,13 +3,14 @@
 
 pub module
 
+import ./src/banners { draw_except_banners }
 import ./src/changes { differs_only_by, is_drawn_from, may_draw, may_type }
 import ./src/diagram { Diagram }
 import ./src/kinds { accept_changes, keeps_outside, lay_out_inside }
 import ./src/layout { rewrite }
 import ./src/misses { Miss, are_near_misses, is_near_miss }
 import ./src/passes { Drawing, draw }
-import ./src/plane { Spot }
+import ./src/plane { Page, Spot }
 import ./src/syntax
 import ./src/typing { typed_char }
 
@@ -121,15 +122,20 @@ export fn to_drawn(text: Str, tab_width: TabWidth = 8, kind: Kind = :plain) -> R
   }
 
   typed = lay_out_inside(text, tab_width, kind)
-  drawing = draw(typed)
+  drawing = draw_as(typed, kind)
   if drawing.chars == typed { return Redrawn.of(text, drawing) }
 
   // No text is known to fail this check. It stands in for proofs that Unicode's rules measure a
   // drawn mark as they do a typed one, and that paragraphs don't affect each other.
   drawn =
     accept_changes(text, kind, rewrite(text, tab_width, typed, spot => drawing.chars.at(spot)))
-  is_sound = lay_out_inside(drawn, tab_width, kind) == drawing.chars and drawing.is_stable()
+  is_sound = lay_out_inside(drawn, tab_width, kind) == drawing.chars
+    and (drawing.is_finished or draw_as(drawing.chars, kind).chars == drawing.chars)
   if is_sound { Redrawn.of(drawn, drawing) } else { Redrawn.of(text, Drawing.of(typed)) }
+}
+
+fn draw_as(typed: Page, kind: Kind) -> Drawing {
+  if kind is :source(_) { draw_except_banners(typed) } else { draw(typed) }
 }
 
 fn Redrawn.of(take text: Text, drawing: Drawing) -> Redrawn {

@@ -47,9 +47,6 @@ pub fn draw(typed: Page) -> Drawing {
 // Takes the page as it stands.
 pub fn Drawing.of(take chars: Page) -> Drawing { Drawing { ..redraw_once(chars), chars } }
 
-// Whether drawing it again would give the same page.
-pub fn Drawing.is_stable(self) -> Bool { @is_finished or draw(@chars).chars == @chars }
-
 // The near misses are those that the page had before the pass.
 fn redraw_once(before: Page) -> Drawing {
   claim never panics

@@ -1,0 +1,60 @@
+import redraw { Kind, dashes, hashes }
+import ./pictures { expect_redrawn, expect_typed, expect_unchanged }
+
+fn python() -> Kind { :source(hashes()) }
+
+test "a banner stays typed, and so does a string" {
+  picture = [
+    `# ---- Parsing ---- ¦ # ---- Parsing ----`,
+    `s = """             ¦ s = """`,
+    `# a --> b           ¦ # a --> b`,
+    `"""                 ¦ """`,
+    `x = '日本'  # +---+ ¦ x = '日本'  # ┌───┐`,
+    `y = 1       # | a | ¦ y = 1       # │ a │`,
+    `z = 2       # +---+ ¦ z = 2       # └───┘`,
+  ]
+  expect_redrawn(picture.join("\n"), kind: python())
+}
+
+test "hyphens that open a comment are no part of a line" {
+  picture = """
+    --> see below            ¦ --> see below
+    -------- totals -------- ¦ -------- totals --------
+    --+---+                  ¦ --┌───┐
+    --| a |--> b             ¦ --│ a ├──► b
+    --+---+                  ¦ --└───┘
+    select '-- a --> b';     ¦ select '-- a --> b';
+    """
+  expect_redrawn(picture, kind: :source(dashes()))
+}
+
+test "a banner may be partly drawn, or have typed marks or an arrow in its title" {
+  expect_unchanged("# ---- {each("a ────", "a > v | b + c", "in → out")} ----", python())
+}
+
+test "drawing characters in the code don't count" { expect_unchanged("'│►' # a ---- b", python()) }
+
+test "an arrowhead or another drawing character makes it part of a diagram" {
+  picture = each(
+    "# a ---- b --> c ¦ # a ──── b ──► c",
+    "# a ----→ b      ¦ # a ────→ b",
+    "# a ---- b ▼     ¦ # a ──── b ▼",
+    "# a ---- b ═     ¦ # a ──── b ═",
+  )
+  expect_redrawn(picture, kind: python())
+}
+
+test "all of a row's comments count together" {
+  picture = "/* a ---- b */ x -- c --> d ¦ /* a ──── b */ x -- c ──► d"
+  expect_redrawn(picture, kind: :source(dashes()))
+}
+
+test "a near miss in a banner is still pointed out" {
+  expect_redrawn("# a ----- + ¦ # a ----- +\n#         | ¦ #         |", "1:9 by 1:11", python())
+}
+
+test "only source code has banners" {
+  expect_redrawn("    ---- a ---- ¦     ──── a ────", kind: each(:plain, :markdown))
+}
+
+test "a drawn banner is typed back" { expect_typed("# ──── a ──── ¦ # ---- a ----", python()) }
