@@ -4,7 +4,7 @@ import ./changes { is_drawn_from }
 import ./glyphs { drawn_head, pointing }
 import ./heads { head_at }
 import ./misses { are_near_misses }
-import ./passes { Drawing, draw }
+import ./passes { Drawing, draw, keep_settled }
 import ./plane { Page, Plane, Spot }
 
 // The near misses are those of the page with its banners drawn too.
@@ -13,7 +13,13 @@ pub fn draw_except_banners(typed: Page) -> Drawing {
   claim is_drawn_from(typed, result.chars) and are_near_misses(result.chars, result.misses)
 
   drawing = draw(typed)
-  chars = restore_banners(typed, drawing.chars)
+  restored = restore_banners(typed, drawing.chars)
+  if restored == drawing.chars { return drawing }
+
+  // Among stray marks, a banner may be read another way once the rows around it are drawn. Then
+  // it's drawn with its paragraph, since redrawing mustn't change anything.
+  again = restore_banners(restored, draw(restored).chars)
+  chars = keep_settled(drawing.chars, restored, again)
   Drawing { chars, misses: drawing.misses, is_finished: false }
 }
 

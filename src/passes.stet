@@ -63,10 +63,10 @@ fn redraw_once(before: Page) -> Drawing {
 
 // Takes each paragraph from `last` if `next` has it the same, and otherwise from `typed`. No line
 // crosses a blank row, so each paragraph is drawn just as it would be without the others.
-fn keep_settled(typed: Page, last: Page, next: Page) -> Page {
-  proved require is_drawn_from(typed, last) and next.rows.size == last.rows.size
+pub fn keep_settled(typed: Page, last: Page, next: Page) -> Page {
+  proved require typed.rows.size == last.rows.size and next.rows.size == last.rows.size
   claim never panics
-  claim is_drawn_from(typed, result)
+  claim if is_drawn_from(typed, last) { is_drawn_from(typed, result) }
 
   var rows = List<List<Char>>()
   for row, line in typed.rows {

@@ -58,3 +58,16 @@ test "only source code has banners" {
 }
 
 test "a drawn banner is typed back" { expect_typed("# ──── a ──── ¦ # ---- a ----", python()) }
+
+// Otherwise, a second call would join the typed plus sign to the trunk that's drawn under it.
+test "a banner is drawn if a second redrawing would change its paragraph" {
+  picture = """
+    # ---- kept ----      ¦ # ---- kept ----
+    x = 1                 ¦ x = 1
+    # -+-- a|a  --+       ¦ # ──── a|a  ──╴
+    # ^ ^                 ¦ # ^ ^
+    # ^\\- a-+-- a|a--+   ¦ # ^\\- a──── a|a--+
+    # -+-- a|a  \\- a     ¦ # ──── a|a  └─ a
+    """
+  expect_redrawn(picture, kind: python())
+}
