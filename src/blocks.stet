@@ -45,7 +45,7 @@ fn indented_block(chars: [Char], start: Int) -> Span {
   claim start < result.end <= chars.size
 
   end = skip_rows(chars, next_row(chars, start), row => is_indented(row) and Fence.of(row) is none)
-  Span { form: :diagram, start, inside_start: start, inside_end: end, end }
+  Span { form: :indented_diagram, start, inside_start: start, inside_end: end, end }
 }
 
 fn Fence.of(row: [Char]) -> Fence? {
@@ -65,7 +65,7 @@ fn Fence.is_closed_by(self, row: [Char]) -> Bool {
 
 fn Fence.form(self) -> Form {
   word = Text.from_chars(@label[..skip(@label, 0, char => not is_blank(char))]).lower_ascii()
-  if word is "" | "text" | "txt" | "plain" | "ascii" { :diagram } else { :sample }
+  if word is "" | "text" | "txt" | "plain" | "ascii" { :fenced_diagram } else { :sample }
 }
 
 fn is_blank(char: Char) -> Bool { char is ' ' | '\t' | '\r' }

@@ -4,7 +4,7 @@ import ./blocks { find_blocks }
 import ./layout { TabWidth, lay_out, lay_out_where }
 import ./plane { Page }
 import ./spans { Span }
-import ./syntax { Syntax, find_comments_and_strings }
+import ./syntax { Syntax, find_comments_and_strings, longest_opener }
 
 pub type Kind = plain | source(Syntax) | markdown
 
@@ -47,7 +47,8 @@ pub fn lay_out_inside(text: Str, tab_width: TabWidth, kind: Kind) -> Page {
   lay_out_where(text, tab_width, at => is_shown.get(at) == true)
 }
 
-// Returns the text with those of the changes that are inside its comments or diagram blocks.
+// Returns the text with those of the changes that are inside its comments or diagram blocks. If
+// the changes to one would open or close a comment, a string or a block, it gets none of them.
 pub fn accept_changes(text: Str, kind: Kind, take changed: Text) -> Text {
   proved require changed.char_list().size == text.char_list().size
   claim never panics
@@ -61,12 +62,31 @@ pub fn accept_changes(text: Str, kind: Kind, take changed: Text) -> Text {
   if kind is :plain { return changed }
   var chars = text.char_list()
   proposed = changed.char_list()
-  for span in kind.find_spans(chars) {
-    if not span.form.may_change { continue }
-    chars[span.inside_start..span.inside_end].copy_from(
-      proposed[span.inside_start..span.inside_end]
-    )
+  (spans, reach) = (kind.find_spans(chars), kind.longest_mark())
+  for index, span in spans {
+    (from, to) = (span.inside_start, span.inside_end)
+    if not span.form.may_change or chars[from..to] == proposed[from..to] { continue }
+
+    // A new mark could start before the span, or end after it. Reading mustn't begin partway
+    // through another span.
+    nearby = max(span.start - reach, 0)
+    start = min(nearby, spans[spans[..index].partition_point(other => other.end <= nearby)].start)
+    end = min(span.end + reach, chars.size)
+    trial = chars[start..from] + proposed[from..to] + chars[to..end]
+    if kind.outline(trial) == kind.outline(chars[start..end]) {
+      chars[from..to].copy_from(proposed[from..to])
+    }
   }
 
   Text.from_chars(chars)
+}
+
+// In bytes, which is at least its length in characters. A fence is a whole row, so it needs none.
+fn Kind.longest_mark(self) -> Size {
+  if self is :source(syntax) { longest_opener(syntax) } else { 0 }
+}
+
+// Says what opens and closes where. A row comment is the same one if its mark takes in a repeat.
+fn Kind.outline(self, chars: [Char]) -> List<Span> {
+  @find_spans(chars).map(span => Span { ..span, inside_start: span.start })
 }

@@ -5,7 +5,8 @@ pub table Form     | may_change: Bool {
   row_comment      | true
   enclosed_comment | true
   string           | false
-  diagram          | true
+  indented_diagram | true
+  fenced_diagram   | true
   sample           | false
 }
 

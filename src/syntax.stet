@@ -41,6 +41,8 @@ pub fn find_comments_and_strings(chars: [Char], syntax: Syntax) -> List<Span> {
   spans
 }
 
+pub fn longest_opener(syntax: Syntax) -> Size { syntax.openers().first()?.mark.size else 0 }
+
 // Returns the longest first.
 fn Syntax.openers(self) -> List<Opener> {
   var openers = List<Opener>()
