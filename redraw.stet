@@ -9,7 +9,7 @@ import ./src/diagram { Diagram }
 import ./src/kinds { accept_changes, keeps_outside, lay_out_inside }
 import ./src/layout { rewrite }
 import ./src/misses { Miss, are_near_misses, is_near_miss }
-import ./src/passes { Drawing, draw }
+import ./src/passes { Drawing, draw, keep_settled }
 import ./src/plane { Page, Spot }
 import ./src/syntax
 import ./src/typing { typed_char }
@@ -122,20 +122,31 @@ export fn to_drawn(text: Str, tab_width: TabWidth = 8, kind: Kind = :plain) -> R
   }
 
   typed = lay_out_inside(text, tab_width, kind)
-  drawing = draw_as(typed, kind)
+  drawing = draw_as(text, tab_width, kind, typed)
   if drawing.chars == typed { return Redrawn.of(text, drawing) }
 
   // No text is known to fail this check. It stands in for proofs that Unicode's rules measure a
   // drawn mark as they do a typed one, and that paragraphs don't affect each other.
-  drawn =
-    accept_changes(text, kind, rewrite(text, tab_width, typed, spot => drawing.chars.at(spot)))
+  drawn = with_page(text, tab_width, kind, typed, drawing.chars)
   is_sound = lay_out_inside(drawn, tab_width, kind) == drawing.chars
-    and (drawing.is_finished or draw_as(drawing.chars, kind).chars == drawing.chars)
+    and (drawing.is_finished
+      or draw_as(drawn, tab_width, kind, drawing.chars).chars == drawing.chars)
   if is_sound { Redrawn.of(drawn, drawing) } else { Redrawn.of(text, Drawing.of(typed)) }
 }
 
-fn draw_as(typed: Page, kind: Kind) -> Drawing {
-  if kind is :source(_) { draw_except_banners(typed) } else { draw(typed) }
+// Draws `typed`, which is the text's layout, as far as that kind of text allows.
+fn draw_as(text: Str, tab_width: TabWidth, kind: Kind, typed: Page) -> Drawing {
+  drawing = if kind is :source(_) { draw_except_banners(typed) } else { draw(typed) }
+  if kind is :plain or drawing.chars == typed { return drawing }
+
+  // A paragraph stays typed if the text can't take all of it, as when that would make a fence.
+  taken = lay_out_inside(with_page(text, tab_width, kind, typed, drawing.chars), tab_width, kind)
+  if taken == drawing.chars or taken.rows.size != typed.rows.size { return drawing }
+  Drawing.of(keep_settled(typed, drawing.chars, taken))
+}
+
+fn with_page(text: Str, tab_width: TabWidth, kind: Kind, typed: Page, drawn: Page) -> Text {
+  accept_changes(text, kind, rewrite(text, tab_width, typed, spot => drawn.at(spot)))
 }
 
 fn Redrawn.of(take text: Text, drawing: Drawing) -> Redrawn {

@@ -1,7 +1,7 @@
 // Swapping a mark mustn't open or close a comment, a string or a block.
 
 import redraw { Kind, Pair, Quote, Syntax, dashes, to_typed }
-import ./pictures { expect_typed }
+import ./pictures { expect_redrawn, expect_typed }
 
 fn enclosed_by(open: Str, close: Str, row_comment: Str = "") -> Kind {
   :source(Syntax { row_comments: [row_comment], enclosed_comments: [Pair { open, close }] })
@@ -62,4 +62,20 @@ test "or one that opens another" {
         └└  ─ ¦     ``  -
     """
   expect_typed(picture, :markdown)
+}
+
+// The backtick in its label is all that keeps the second row from being a fence.
+test "a block stays typed if drawing it would make a fence, and the others are drawn" {
+  picture = """
+            |     ¦         |
+        ``` `-- a ¦     ``` `-- a
+                  ¦
+        a --> b   ¦     a ──► b
+    """
+  expect_redrawn(picture, kind: :markdown)
+}
+
+test "so does a comment, if its syntax has drawing characters" {
+  expect_redrawn("(a --> b) ¦ (a --> b)", kind: enclosed_by("(", "►"))
+  expect_redrawn("(a --> b ► ¦ (a --> b ►\n ¦\n(a <-- b ¦ (a ◄── b", kind: enclosed_by("(", "►"))
 }
