@@ -17,7 +17,23 @@ test "it converts in both directions" {
   expect run(["--typed"], "a ──► b\n") == (0, "a --> b\n")
 }
 
-test "it refuses an unknown flag, and input that isn't text" {
+test "it changes just what the kind of text allows" {
+  (kind, text) = each(
+    ("plain", "@"),
+    ("slashes", "# a --> b // @"),
+    ("hashes", "// a --> b # @"),
+    ("dashes", "'a --> b' -- @"),
+    ("markdown", "a --> b\n\n    @"),
+  )
+
+  (typed, drawn) = (text.replace("@", "a --> b"), text.replace("@", "a ──► b"))
+  expect run(["--kind", kind], typed) == (0, drawn)
+  expect run(["--typed", "--kind", kind], typed.replace("-->", "──►"))
+    == (0, text.replace("-->", "──►").replace("@", "a --> b"))
+}
+
+test "it refuses an unknown flag or kind, and input that isn't text" {
   expect run(["--other"], "") == (2, "")
+  expect run(["--kind", "other"], "") == (2, "")
   expect run([], [0xff]) == (1, "")
 }
