@@ -39,12 +39,14 @@ pub fn lay_out_inside(text: Str, tab_width: TabWidth, kind: Kind) -> Page {
 
   if kind is :plain { return lay_out(text, tab_width) }
   chars = text.char_list()
-  var is_shown = List.filled(chars.size, false)
+  var may_change = List.filled(chars.size, false)
   for span in kind.find_spans(chars) {
-    is_shown[span.inside_start..span.inside_end].fill(span.form.may_change)
+    may_change[span.inside_start..span.inside_end].fill(span.form.may_change)
   }
 
-  lay_out_where(text, tab_width, at => is_shown.get(at) == true)
+  var by_byte = List<Bool>()
+  for at, char in chars { by_byte.grow_by(char.utf8_size(), may_change[at]) }
+  lay_out_where(text, tab_width, offset => by_byte.get(offset) == true)
 }
 
 // Returns the text with those of the changes that are inside its comments or diagram blocks. If

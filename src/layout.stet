@@ -9,22 +9,20 @@ pub type TabWidth = Int where 1 <= it <= 255
 // Returns the character that shows in each column of each row.
 pub fn lay_out(text: Str, tab_width: TabWidth) -> Page { lay_out_where(text, tab_width, _ => true) }
 
-// A grapheme is left blank unless `is_shown` is true of its first character's place in the text.
+// A grapheme is left blank unless `is_shown` is true of the byte offset where it starts.
 pub fn lay_out_where(text: Str, tab_width: TabWidth, is_shown: fn(Int) -> Bool) -> Page {
   claim never panics
 
-  var rows = List<List<Char>>(), row = List<Char>(), rest = text, at = 0
+  var rows = List<List<Char>>(), row = List<Char>(), rest = text
   while not rest.is_empty() {
-    grapheme = first_grapheme(rest)
+    (offset, grapheme) = (text.size - rest.size, first_grapheme(rest))
     rest = rest[grapheme.size..]
     if ends_row(grapheme) {
       rows.push(replace(edit row, []))
     } else {
-      char = if is_shown(at) { stand_in(grapheme) } else { ' ' }
+      char = if is_shown(offset) { stand_in(grapheme) } else { ' ' }
       row.grow_by(width(grapheme, row.size, tab_width), char)
     }
-
-    at += grapheme.char_count()
   }
 
   rows.push(row)

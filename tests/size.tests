@@ -1,4 +1,4 @@
-import redraw { to_drawn }
+import redraw { Kind, Pair, Syntax, slashes, to_drawn, to_typed }
 
 test "very long lines are traced" {
   set_time_limit(120s)
@@ -48,4 +48,20 @@ test "beyond that limit, only its own paragraph is left as it was typed" {
   expect redrawn.text == ["a ──► b", pattern, "┌──+\n│a  |", pattern].join(gap)
   expect redrawn.near_misses.map(miss => "{miss.line_end} by {miss.corner}") == ["7:5 by 6:4"]
   expect to_drawn(redrawn.text) == redrawn
+}
+
+test "a long file of short comments or blocks is drawn, and typed back" {
+  set_time_limit(120s)
+  (kind, unit) = each((Kind.source(slashes()), "/*-->*/"), (Kind.markdown, "\t-->\n\n"))
+  typed = unit.repeat(50_000)
+  drawn = to_drawn(typed, kind: kind).text
+  expect drawn == typed.replace("-->", "──►") and to_typed(drawn, kind: kind) == typed
+}
+
+// Each of these would open a comment that runs to the end of the text.
+test "a long file of comments that have to stay drawn is typed back" {
+  set_time_limit(120s)
+  syntax = Syntax { row_comments: ["#"], enclosed_comments: [Pair { open: "#|", close: "|#" }] }
+  drawn = "#│\n".repeat(100_000)
+  expect to_typed("{drawn}# │", kind: :source(syntax)) == "{drawn}# |"
 }
