@@ -90,8 +90,12 @@ export fn to_drawn(text: Str, tab_width: TabWidth = 8, kind: Kind = :plain) -> R
   claim terminates
 
   // However its marks are arranged, a text is traced only so often: at most 33 times to draw it,
-  // as many again to check that, and once more if the check fails.
-  claim Diagram.trace.calls.size <= 67
+  // as many again to check that, and once more if the check fails. Banners can double that.
+  claim Diagram.trace.calls.size <= match kind {
+    :plain => 67
+    :markdown => 69
+    :source(_) => 137
+  }
 
   // Marks are swapped one for one. Every other character, such as a tab or a line feed, is kept.
   claim differs_only_by(text.char_list(), result.text.char_list(), (was, now) => may_draw(was, now))

@@ -72,9 +72,17 @@ fn is_blank(char: Char) -> Bool { char is ' ' | '\t' | '\r' }
 
 fn is_indented(row: [Char]) -> Bool { row.first() == '\t' or row.starts_with([' '; 4]) }
 
-fn row_at(chars: [Char], start: Int) -> [Char] { chars[start..row_end(chars, start)] }
+fn row_at(chars: [Char], start: Int) -> [Char] {
+  proved require 0 <= start <= chars.size
 
-fn next_row(chars: [Char], start: Int) -> Int { min(row_end(chars, start) + 1, chars.size) }
+  chars[start..row_end(chars, start)]
+}
+
+fn next_row(chars: [Char], start: Int) -> Int {
+  proved require 0 <= start <= chars.size
+
+  min(row_end(chars, start) + 1, chars.size)
+}
 
 // Returns the start of the first row from `start` on that doesn't match, or else the size.
 fn skip_rows(chars: [Char], start: Int, matches: fn([Char]) -> Bool) -> Int {

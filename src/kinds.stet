@@ -66,6 +66,10 @@ pub fn accept_changes(text: Str, kind: Kind, take changed: Text) -> Text {
   proposed = changed.char_list()
   (spans, reach) = (kind.find_spans(chars), kind.longest_mark())
   for index, span in spans {
+    invariant chars.size == before.size and every at in 0..chars.size {
+      chars[at] == before[at] or (chars[at] == proposed[at] and is_inside(text, kind, at))
+    }
+
     (from, to) = (span.inside_start, span.inside_end)
     if not span.form.may_change or chars[from..to] == proposed[from..to] { continue }
 

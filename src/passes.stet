@@ -67,12 +67,14 @@ pub fn keep_settled(typed: Page, last: Page, next: Page) -> Page {
   proved require typed.rows.size == last.rows.size and next.rows.size == last.rows.size
   claim never panics
   claim if is_drawn_from(typed, last) { is_drawn_from(typed, result) }
+  claim result.rows.size == typed.rows.size and takes_rows_from(result.rows, typed, last)
 
   var rows = List<List<Char>>()
   for row, line in typed.rows {
     invariant rows.size <= row and (row < typed.rows.size or rows.size == row)
+    invariant takes_rows_from(rows, typed, last)
     invariant every spot: Spot {
-      if spot.row < rows.size {
+      if is_drawn_from(typed, last) and spot.row < rows.size {
         is_fair_at(typed, Plane { rows, margin: ' ' }, spot.row, spot.column)
       }
     }
@@ -88,4 +90,10 @@ pub fn keep_settled(typed: Page, last: Page, next: Page) -> Page {
   }
 
   Plane { rows, margin: typed.margin }
+}
+
+spec fn takes_rows_from(rows: [List<Char>], first: Page, second: Page) -> Bool {
+  every row in 0..rows.size {
+    first.rows.get(row) == rows[row] or second.rows.get(row) == rows[row]
+  }
 }
