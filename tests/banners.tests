@@ -1,4 +1,4 @@
-import redraw { Kind, dashes, hashes }
+import redraw { Kind, dashes, hashes, to_drawn }
 import ./pictures { expect_redrawn, expect_typed, expect_unchanged }
 
 fn python() -> Kind { :source(hashes()) }
@@ -70,4 +70,11 @@ test "a banner is drawn if a second redrawing would change its paragraph" {
     # -+-- a|a  \\- a     ¦ # ──── a|a  └─ a
     """
   expect_redrawn(picture, kind: python())
+}
+
+test "near misses are those of the text as it was given, even if a second call would differ" {
+  typed = "# + -++-\n# | |||\n# -"
+  once = to_drawn(typed, kind: python())
+  expect once.near_misses == to_drawn(typed.replace("#", " ")).near_misses
+  expect once.near_misses.size == 1 and to_drawn(once.text, kind: python()).text == once.text
 }
