@@ -42,8 +42,11 @@
 - Paragraphs, which are separated by blank rows, don't affect each other, unless an HTML comment spans them.
 - A `<!--` directly after a backtick, an apostrophe or a double quote is quoted, and its comment ends with its paragraph at the latest. Any other `<!--` spans paragraphs, even if a quoted one comes before it.
 - Rows end at a line feed. A character of ambiguous width takes one column, and a terminal's color codes count as text.
-- The inside of comments and diagram blocks gets the answer that plain text would, if everything outside were blanks of the same width. A near miss has its row and column in the whole file.
-- If typing a comment or a block back would open or close a comment, a string or a block, all of it stays drawn.
-- Source code is read from its start, and the longest mark at a place wins. Nothing opens inside a comment or a string. A row comment's mark takes in any repeats of its last character.
-- A row of source code is a banner, and is left as it was, if its redrawn comments would have no drawing character but `─`, and no drawn arrowhead.
-- A diagram block is fenced, with no label or one that starts with the word `text`, `txt`, `plain` or `ascii`, or else it's a run of indented rows that follows a blank row or starts the text.
+- If two of a syntax's opening marks are the same, a row comment wins, then a pair, then a quote. A row comment's repeats don't count toward the longest mark.
+- A comment is typed back even if its mark then takes in more repeats, as when `--──►` becomes `---->`, since it's still the same comment.
+- Comments and blocks are typed back in order. If two together would make a mark, the later one stays drawn.
+- A paragraph stays typed if drawing it would open or close a comment, a string or a block, or lengthen a comment's mark. That takes an indented row that would become a fence, or a syntax with drawing characters in its marks.
+- A banner is drawn after all if a second redrawing would otherwise change its paragraph. That's only known to happen among stray marks.
+- A near miss in a banner is still pointed out, and a drawn banner is typed back.
+- In Markdown, a blank is a space, a tab or a carriage return, and a byte order mark at the start doesn't count. A row is indented only if its first four characters are spaces, or its first is a tab.
+- An accent on a comment's opening mark is outside, with that mark.

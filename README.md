@@ -1,6 +1,6 @@
 # redraw
 
-A Stet package that converts diagrams typed with hyphens, bars and plus signs into box-drawing characters, and back. It leaves the punctuation in labels alone, and points out lines that miss their corner by one column.
+A Stet package that converts diagrams typed with hyphens, bars and plus signs into box-drawing characters, and back. It leaves the punctuation in labels alone, and points out lines that miss their corner by one column. It can take a whole source file or Markdown document, and change just its comments or diagram blocks.
 
     +-----------+     +-------+        ┌───────────┐     ┌───────┐
     | front-end |---->| a + b |        │ front-end ├────►│ a + b │
@@ -34,8 +34,8 @@ fn main() {
 
 | Call | What it returns |
 |-|-|
-| `to_drawn(text, tab_width = 8)` | The redrawn `text`, and `near_misses`. Each of those has a `line_end` and a `corner`, with a `row` and a display `column` that count from 1. |
-| `to_typed(text, tab_width = 8)` | The text, with its horizontal and vertical lines and their arrowheads typed again. |
+| `to_drawn(text, tab_width = 8, kind = :plain)` | The redrawn `text`, and `near_misses`. Each of those has a `line_end` and a `corner`, with a `row` and a display `column` that count from 1. |
+| `to_typed(text, tab_width = 8, kind = :plain)` | The text, with its horizontal and vertical lines and their arrowheads typed again. |
 
 Neither call can fail. Columns are counted as a terminal shows them, with tabs, wide characters and accents. Color codes count as text, so strip them first, or the wall after a colored label will be out of line and stay typed. You can type changes onto a diagram that's been drawn, and redraw it.
 
@@ -44,6 +44,79 @@ demo/main.stet is a filter that uses the package:
     stet build demo/main.stet -o tmp/demo
     echo 'a --> b' | tmp/demo
     echo 'a ──► b' | tmp/demo --typed
+    tmp/demo --kind slashes < main.c
+    tmp/demo --kind markdown --typed < guide.md
+
+Its kinds are `plain`, `slashes`, `hashes`, `dashes` and `markdown`.
+
+## Source code and Markdown
+
+| `kind` | What may change |
+|-|-|
+| `:plain` | Everything |
+| `:source(syntax)` | The inside of comments |
+| `:markdown` | The inside of diagram blocks |
+
+The inside gets the answer that plain text would, if everything outside were blanks of the same width. The marks that open and close a comment or a block are outside. So code never joins a line or causes a near miss, and a near miss has its row and column in the whole file.
+
+```stet
+import local/redraw { Pair, Quote, Syntax, slashes, to_drawn, to_typed }
+
+fn main() {
+  Console.print(to_drawn("while (x --> 0) \{  // x --> 0", kind: :source(slashes())).text)
+  Console.print(to_drawn("Use `a --> b`:\n~~~\na --> b\n~~~", kind: :markdown).text)
+
+  lua = Syntax {
+    row_comments: ["--"],
+    enclosed_comments: [Pair { open: "--[[", close: "]]" }],
+    quotes: ["'", "\""].map(mark => Quote { mark, spans_rows: false, has_escapes: true }),
+  }
+  Console.print(to_typed("s = '└─►'  -- └─►", kind: :source(lua)))
+}
+```
+
+    while (x --> 0) {  // x ──► 0
+    Use `a --> b`:
+    ~~~
+    a ──► b
+    ~~~
+    s = '└─►'  -- +->
+
+If typing a comment or a block back would open or close a comment, a string or a block, all of it stays drawn. So `<!-- a ──► b -->` stays as it is, in a syntax that has those marks.
+
+### Source code
+
+| Ready-made syntax | Comments | Quotes within a row | Quotes that span rows | Escapes |
+|-|-|-|-|-|
+| `slashes()` | `//`, `/*` to `*/` | `"`, `'` | a backtick | yes |
+| `hashes()` | `#` | `"`, `'` | `"""`, `'''` | yes |
+| `dashes()` | `--`, `/*` to `*/` | none | `"`, `'` | no |
+
+The file is read from its start, and the longest mark at a place wins. Nothing opens inside a comment or a string. One that's never closed runs to the end of the text, or of its row if it can't span rows. With escapes, a backslash protects the next character, even a row's end. A row comment's mark takes in any repeats of its last character, as in `///`. An empty mark is ignored.
+
+Banners such as `# ---- Parsing ----` stay typed: a row is left as it was if its redrawn comments would have no drawing character but `─`, and no drawn arrowhead.
+
+These rules are simpler than any real language's, so look at the diff. Where they misread a file, code can be taken for a comment, and redrawn.
+- Comments don't nest. The first `*/` ends one, and what's left of the outer one is read as code.
+- A pattern between slashes isn't a string. So in `/[/*]/` a comment opens, and in `/"/` a string does.
+- Raw strings, here-documents and code inside a string's `${…}` aren't known. A backslash at the end of Go's raw string protects its backtick.
+- A lone apostrophe, as in Rust's `&'a str`, opens a string, which hides a comment later in its row. With `dashes()` it runs on to the next apostrophe.
+- A mark opens a comment wherever it's outside a string, as the `#` in a shell's `$#` does, or the `//` of a URL with no quotes.
+- A docstring is a string, so its diagrams stay typed. Code that's commented out is a comment, so it's redrawn.
+- A backslash doesn't carry a row comment on to the next row, as it does in C.
+- A line that has a row to itself, with no corner or arrowhead, is a banner even in a diagram.
+
+### Markdown
+
+A diagram block is one of these:
+- A fenced block with no label, or one whose label's first word is `text`, `txt`, `plain` or `ascii`, in any case. A fence is a row of three or more backticks or tildes, at any indentation. After backticks, its label has no backtick. The block ends at a row with only as many or more of the same mark, or else with the text.
+- Outside fences, a run of rows that are each indented by four spaces or a tab, if it follows a blank row or starts the text.
+
+There are some limits:
+- A list's indented paragraphs are taken for diagram blocks, and so are indented rows of HTML or front matter that follow a blank row.
+- A code sample that's indented, or fenced with no label, is redrawn. Give it a label.
+- A fence after a quotation's `>` or a list's bullet isn't seen. After a bullet, the fence that closes it is taken to open a block.
+- A row of backticks or tildes is a fence even in an indented block, or under a heading.
 
 ## What counts as a line
 
@@ -59,7 +132,7 @@ Tracing starts from marks that plainly belong to a diagram, and takes in whateve
 | Bars that reach a corner, or stand clear of text | `cat \| grep`, `a \|\| b` |
 | A `v` alone under a line | `very`, `-v`, `let v = 1` |
 
-These are judgments about shapes, and the package knows no programming language. So `-->` in a string is redrawn too, and in source code it's best to pass just the comments. NOTES.md has the finer rules.
+These are judgments about shapes. In plain text, `-->` in a string is redrawn too, so give a source file its kind. NOTES.md has the finer rules.
 
 A line that's been drawn can settle a mark beside it, so tracing is repeated until nothing changes, which nearly always takes two passes. A junction that one pass drew is put right if a later one draws the marks around it. A paragraph that's still changing after 32 is left as it was typed, even if there's a tree in it, and nothing tells the caller. The only ones known are long, repeated patterns of stray marks.
 
@@ -92,29 +165,34 @@ There are some limits:
 
 ## What's proved, and what's tested
 
-Proved, for every text:
-- Both calls return, and never panic, unless memory runs out. `to_drawn` traces a text at most 67 times.
+Proved, for every text, kind and syntax:
+- Both calls return, and never panic, unless memory runs out. `to_drawn` traces plain text at most 67 times, Markdown 69 and source code 137.
+- Neither changes anything outside the comments or diagram blocks that it finds. Finding them is only tested.
 - Both only swap marks, one for one, so the result has every other character just where it was. `to_drawn` swaps `-`, `|`, `+`, a corner mark or a light line for a light line, and `<`, `>`, `^`, `v` or `V` for its arrowhead. `to_typed` swaps only drawn lines and arrowheads, so it never changes ASCII. A horizontal line can only become `-`, a vertical one `|`, and any other `+`, except that `├` may become `|`, and `└` a backtick.
 - In what `to_drawn` returns, the only letter that has changed is a `v` or `V` that's now a `▼`. A drawn line comes down to it, and it had only a blank or one of a line's marks on each side. A hyphen or a plus sign between two ASCII letters or digits is unchanged.
 - Each near miss has a line at one of its positions and a corner's mark at the other, one column from where that line is heading. That mark is a plus sign, a drawn junction, a dot, a comma, a quote or a slash. They're in reading order.
+- In source code and Markdown, those last two points count everything outside as blank.
 - The character that's chosen for a set of arms has exactly those arms, going by a second table of the drawing characters.
 - The character that `to_typed` chooses for a place is never a drawn horizontal or vertical line.
 
 Checked on every call of `to_drawn`:
-- Every character is in the row and column where it was. The claims above about a letter's line, a word's hyphen and the near misses rest on this check too.
-- Redrawing the result gives the same text and the same near misses.
+- Every character that may change is in the row and column where it was, and every row is as wide. The claims above about a letter's line, a word's hyphen and the near misses rest on this check too.
+- Redrawing the result gives the same text, and the same near misses unless it's source code. There, a banner among stray marks may have other near misses the second time.
+- A near miss in a banner still has its line. If not, the near misses would be found again in the result.
 
-It's proved that no other result is returned. If the check failed, the text would come back as it was typed. No text is known to fail it.
+It's proved that no other result is returned. If either of the first two checks failed, the text would come back as it was typed. No text is known to fail any of them.
 
 Only tested:
 - That anything is drawn at all, and which marks count as lines. So the proofs don't show that other labels and names are left alone, or that a tree's branches are drawn and hang from their parents.
 - Which arms a junction gets. The wrong ones that are known are listed below.
 - That the line at a near miss really ends there, that the mark is really a corner, and that no near miss is left out.
 - That Markdown tables and underlined headings are left alone, and so is a finished diagram that didn't come from `to_drawn`.
+- Where comments, strings and blocks start and end, and that neither call opens or closes one.
+- That the inside gets plain text's answer, that banners stay typed, and that the code beside a comment keeps its columns.
 - That columns are counted as a terminal shows them. The claims and the check use the package's own count.
 - That `to_typed` keeps every column, and puts each character that it chose into the text. Each mark that it swaps is one column wide, and is tried beside every character of Unicode's first two planes.
 
-The tests have pictures, generated mazes, boxes, boxes with misplaced walls, trees and Markdown tables with known answers, every grid of 2 by 3 or 3 by 2 of the commonest marks, and random scribbles. The grids and scribbles are judged by rules that use none of the package's code, and that accept either answer where a shape could be read both ways.
+The tests have pictures, generated mazes, boxes, boxes with misplaced walls, trees and Markdown tables with known answers, every grid of 2 by 3 or 3 by 2 of the commonest marks, and random scribbles. The grids and scribbles are judged by rules that use none of the package's code, and that accept either answer where a shape could be read both ways. Generated source files, in the ready-made syntaxes and in odd ones, and generated documents are compared with a slow model of each kind's rules.
 
 Of 28 million random scribbles, two got a wrong arm, and one a false near miss under a Markdown table. Of 12 million that were made from scraps of trees, three got a wrong arm. They're of three kinds, each among stray marks:
 
@@ -127,4 +205,4 @@ Of 28 million random scribbles, two got a wrong arm, and one a false near miss u
 - A junction keeps its arm to a plus sign that's a missed corner in one pass, and a name in the next.
 - A plus sign doesn't reach up to its name if an arrow points at it from below.
 
-How long one tracing takes isn't proved. Ten megabytes of solid boxes took about 2 seconds and 340 MB, and of the shortest branches about 3 seconds and 660 MB. One megabyte of a pattern that never settles took about 2 seconds.
+How long one tracing takes isn't proved. Ten megabytes of solid boxes took about 2 seconds and 340 MB, and of the shortest branches about 3 seconds and 660 MB. One megabyte of a pattern that never settles took about 2 seconds, or 8 in comments. Ten megabytes of source code with an arrow or a banner every few rows took about 4 seconds and 500 MB, and of the shortest Markdown blocks about 3 seconds and 780 MB.
