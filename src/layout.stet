@@ -7,7 +7,11 @@ import ./plane { Page, Plane, Spot }
 pub type TabWidth = Int where 1 <= it <= 255
 
 // Returns the character that shows in each column of each row.
-pub fn lay_out(text: Str, tab_width: TabWidth) -> Page { lay_out_where(text, tab_width, _ => true) }
+pub fn lay_out(text: Str, tab_width: TabWidth) -> Page {
+  claim never panics
+
+  lay_out_where(text, tab_width, _ => true)
+}
 
 // A grapheme is left blank unless `is_shown` is true of the byte offset where it starts.
 pub fn lay_out_where(text: Str, tab_width: TabWidth, is_shown: fn(Int) -> Bool) -> Page {
