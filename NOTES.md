@@ -1,8 +1,9 @@
 # Notes
 
 ## Open questions
-- Is a pair with just one empty mark ignored whole? It is, since a comment that could never close would let all the code after it be redrawn.
-- Is a `→` a drawn arrowhead in a banner such as `# ---- in → out ----`? It's one only at the end of a line, so that row stays typed. `▲`, `▼`, `◄` and `►` always are.
+- Is a table bordered if it has no top or no bottom? A rule of equals signs is drawn only if two of its walls lead to another floor. So one above rows that nothing closes stays typed, as does one that links two boxes.
+- Is the `=` in a tight cell, as in `|a|=|b|`, a rule? It's taken for a label, as a hyphen there is, unless its line has another `=` or it's between two corners.
+- Does an `=` become `╤`, `╧` or `╪` where a line ends against it with no plus sign? It does, although the ticket says that each becomes `═`, since a junction has to have the arms that connect.
 
 ## Rules that always hold
 1. Nothing moves: every character keeps its row and its display column, in every kind of text.
@@ -21,7 +22,10 @@
 - A bar that a line runs into stays a plain `│` if it has no arm up or down. Likewise, a hyphen or a drawn character doesn't change if it has nothing to make a junction with. The line still reaches it.
 - A typed arrowhead is drawn only if the line behind it is. A short arrow that starts at a word, as in `a->+`, is drawn if it leads into a diagram.
 - A plus sign with one horizontal line becomes half a line, such as `╴`, and one on a straight line becomes part of it. One that only ends a vertical line stays a plus sign.
-- `.` `,` `'` `` ` `` `/` and `\` are square corners where a vertical line and a clear horizontal one meet at them. Diagonals and lines of `=`, `_` or `~` aren't converted.
+- `.` `,` `'` `` ` `` `/` and `\` are square corners where a vertical line and a clear horizontal one meet at them. Diagonals, arrows such as `==>` and lines of `_` or `~` aren't converted.
+- In a box or a bordered table, a run of equals signs from one plus sign or wall to the next is a double line. Its corners and junctions are double from side to side, and single up and down. That holds where hyphens carry the line on, though they stay single themselves.
+- If part of an unbroken line is a box's floor, all such runs on that line are drawn. None is if the line has loose equals signs at both ends, as in a table with no sides.
+- A plus sign beside a `═` is drawn double too, so that a missed corner can be mended. One that would be half a double line stays typed.
 - One hyphen before a digit is a minus sign, unless it's between a corner and a title whose line resumes up to the next corner, as in `+-1-+`.
 - A single bar amid a box's text is a label's, unless a plus sign marks it as a wall.
 - A Markdown table may be in a comment or a quotation. It's a box instead if a line comes down to one of its header's bars, though a heading's underline counts only if another rule closes the box. A header with no words needs two columns, and text in the first row below.
@@ -33,12 +37,12 @@
 - A child under the last hyphen of its parent's branch is joined to it, if that branch has two or more. If both are drawn already, they stay apart.
 - A trunk that a line or an arrow enters from the left, as in `init-+-cron`, doesn't also reach up to a name.
 - An only child has to follow indentation, a trunk or a comment's marks. `+-` before a number, as in `+- 5`, isn't one. With no space before its name, that name needs a letter, a digit or a character outside ASCII, and a backtick mustn't open a quotation.
-- A drawn character changes only when a typed line joins it, and only if it's light and square. It never loses an arm that leads down to a `▼`.
+- A drawn character changes only when a typed line joins it, and only if it's light and square, or part of a double rule with single walls. A rule of equals signs makes the light junctions at its ends double. A drawn character never loses an arm that leads down to a `▼`.
 - A near miss is a vertical line that ends one column to the side of a plus sign or a drawn junction that lacks it, or a horizontal one that stops one space short. Each end is reported, so a misplaced wall gives two.
 - A dot, a quote or a slash can be missed too, if it has a space on its far side. A wall just outside one counts only if the floor's other corner is square, since a rounded box has its walls there on purpose.
 - A line that leaves a box beside a complete corner isn't a near miss.
 - A plus sign that was missed stays typed, so that it can be mended, unless it's a corner even without that line.
-- `to_typed` loses a line's style, and writes each junction as `+`, apart from a tree's first branch. It types an arrowhead only if a drawn line is behind it.
+- `to_typed` loses a line's style, except that `═` becomes `=`. It writes each junction as `+`, apart from a tree's first branch. It types an arrowhead only if a drawn line is behind it.
 - Paragraphs, which are separated by blank rows, don't affect each other, unless an HTML comment spans them.
 - A `<!--` directly after a backtick, an apostrophe or a double quote is quoted, and its comment ends with its paragraph at the latest. Any other `<!--` spans paragraphs, even if a quoted one comes before it.
 - Rows end at a line feed. A character of ambiguous width takes one column, and a terminal's color codes count as text.

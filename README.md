@@ -92,9 +92,9 @@ If typing a comment or a block back would open or close a comment, a string or a
 | `hashes()` | `#` | `"`, `'` | `"""`, `'''` | yes |
 | `dashes()` | `--`, `/*` to `*/` | none | `"`, `'` | no |
 
-The file is read from its start, and the longest mark at a place wins. Nothing opens inside a comment or a string. One that's never closed runs to the end of the text, or of its row if it can't span rows. With escapes, a backslash protects the next character, even a row's end. A row comment's mark takes in any repeats of its last character, as in `///`. An empty mark is ignored.
+The file is read from its start, and the longest mark at a place wins. Nothing opens inside a comment or a string. One that's never closed runs to the end of the text, or of its row if it can't span rows. With escapes, a backslash protects the next character, even a row's end. A row comment's mark takes in any repeats of its last character, as in `///`. An empty mark is ignored. So is the whole of a pair that has one, since a comment that could never close would let all the code after it be redrawn.
 
-Banners such as `# ---- Parsing ----` stay typed: a row is left as it was if its redrawn comments would have no drawing character but `─`, and no drawn arrowhead.
+Banners such as `# ---- Parsing ----` stay typed: a row is left as it was if its redrawn comments would have no drawing character but `─`, and no drawn arrowhead. `▲`, `▼`, `◄` and `►` always count as arrowheads. An arrow such as `→` counts only at the end of a line, so `# ---- in → out ----` stays typed.
 
 These rules are simpler than any real language's, so look at the diff. Where they misread a file, code can be taken for a comment, and redrawn.
 - Comments don't nest. The first `*/` ends one, and what's left of the outer one is read as code.
