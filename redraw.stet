@@ -166,8 +166,8 @@ fn near_miss_of(miss: Miss) -> NearMiss {
 
 fn position_of(spot: Spot) -> Position { Position { row: spot.row + 1, column: spot.column + 1 } }
 
-// Replaces drawn lines with `-`, `|` and `+`, and the arrowheads on them with `<`, `>`, `^` and
-// `v`.
+// Replaces drawn lines with `-`, `=`, `|` and `+`, and the arrowheads on them with `<`, `>`, `^`
+// and `v`.
 export fn to_typed(text: Str, tab_width: TabWidth = 8, kind: Kind = :plain) -> Text {
   claim never panics
   claim terminates

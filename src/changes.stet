@@ -41,6 +41,7 @@ pub spec fn may_type(was: Char, now: Char) -> Bool {
     '►' | '▶' | '→' => now == '>'
     '├' => now is '+' | '|'
     '└' => now is '+' | '`'
+    '═' => now == '='
     else => if arms_of(was) == Arms { left: true, right: true } {
       now == '-'
     } else if arms_of(was) == Arms { up: true, down: true } {

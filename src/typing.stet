@@ -30,6 +30,7 @@ pub fn typed_char(chars: Page, spot: Spot) -> Char? {
     return if char == '├' { '|' } else { '`' }
   }
 
+  if char == '═' { return '=' }
   arms = arms_of(char)
   if arms.is_empty() { return none }
   if arms.turns() { return '+' }

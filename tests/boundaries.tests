@@ -29,6 +29,11 @@ test "a closing mark may be partly typed already" {
   expect_typed("(│ ─-- (│ -- ¦ (│ ─-- (| --", enclosed_by("(", "--"))
 }
 
+test "a double rule stays drawn if its equals signs would open or close a comment" {
+  picture = "#══ a ¦ #══ a\n# ══ ¦ # ==\n#= ═# =# ¦ #= ═# =#"
+  expect_typed(picture, enclosed_by("#=", "=#", "#"))
+}
+
 test "a row comment stays drawn if typing it would open another kind of comment, or a string" {
   expect_typed("#│ a ¦ #│ a\n# │ ¦ # |\n#│ ¦ #│", enclosed_by("#|", "|#", "#"))
 

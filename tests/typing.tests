@@ -1,13 +1,22 @@
 import redraw { to_typed }
+import ./pictures { expect_typed }
 
-test "every style of box is typed the same way" {
-  drawn = each(
-    "┌─┬─┐\n│a│b│\n├─┼─┤\n└─┴─┘",
-    "┏━┳━┓\n┃a┃b┃\n┣━╋━┫\n┗━┻━┛",
-    "╔═╤═╗\n║a│b║\n╟─┼─╢\n╚═╧═╝",
-    "╭┄┬╌╮\n┆a╎b┊\n├┈┼─┤\n╰─┴─╯",
-  )
+test "every style of box is typed the same way, unless it's double" {
+  drawn =
+    each("┌─┬─┐\n│a│b│\n├─┼─┤\n└─┴─┘", "┏━┳━┓\n┃a┃b┃\n┣━╋━┫\n┗━┻━┛", "╭┄┬╌╮\n┆a╎b┊\n├┈┼─┤\n╰─┴─╯")
   expect to_typed(drawn) == "+-+-+\n|a|b|\n+-+-+\n+-+-+"
+}
+
+test "a double rule is typed with equals signs" {
+  picture = """
+    ╒═════╤═════╕ ¦ +=====+=====+
+    │ in  │ out │ ¦ | in  | out |
+    ╞═════╪═════╡ ¦ +=====+=====+
+    │ 0   │ 1   │ ¦ | 0   | 1   |
+    └─────┴─────┘ ¦ +-----+-----+
+    """
+  expect_typed(picture, :plain)
+  expect to_typed("╔═╤═╗\n║a│b║\n╟─┼─╢\n╚═╧═╝") == "+=+=+\n|a|b|\n+-+-+\n+=+=+"
 }
 
 test "an arrowhead on a line is typed" {
