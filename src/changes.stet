@@ -17,6 +17,10 @@ pub spec fn is_light_line(char: Char) -> Bool {
   char is '─' | '│' | '┌' | '┐' | '└' | '┘' | '├' | '┤' | '┬' | '┴' | '┼' | '╴' | '╵' | '╶' | '╷'
 }
 
+pub spec fn is_double_line(char: Char) -> Bool {
+  char is '═' | '╒' | '╤' | '╕' | '╞' | '╪' | '╡' | '╘' | '╧' | '╛'
+}
+
 pub spec fn could_be_line(char: Char) -> Bool {
   char is '-' | '|' | '+' | '.' | ',' | '\'' | '`' | '/' | '\\' or is_light_line(char)
 }
@@ -28,7 +32,11 @@ pub spec fn may_draw(was: Char, now: Char) -> Bool {
     '^' => now == '▲'
     '<' => now == '◄'
     '>' => now == '►'
-    else => could_be_line(was) and is_light_line(now)
+    else => if is_double_line(was) {
+      is_double_line(now)
+    } else {
+      could_be_line(was) and (is_light_line(now) or is_double_line(now))
+    }
   }
 }
 

@@ -2,22 +2,23 @@
 
 import ./changes { is_fair_step, is_one_pass }
 import ./diagram { Diagram }
-import ./glyphs { Arms, arms_of, drawn_head }
-import ./plane { Direction, Page, Spot, has_same_shape }
+import ./glyphs { Arms, arms_of, drawn_head, is_double }
+import ./plane { Direction, Page, Spot, has_same_shape, sideways }
 
 pub fn drawn_page(diagram: Diagram, missed_corners: Set<Spot>) -> Page {
   claim never panics
   claim is_one_pass(diagram.chars, result)
 
-  var page = copy diagram.chars
-  diagram.chars.each((spot, _) => {
+  var page = copy diagram.chars, start = ' '
+  diagram.chars.each((spot, char) => {
     invariant has_same_shape(diagram.chars, page) and page.margin == ' '
     invariant every other: Spot { is_fair_step(diagram.chars, other, page.at(other)) }
     invariant every other: Spot {
       diagram.chars.at(other) is not 'v' | 'V' or page.at(other) == diagram.chars.at(other)
     }
 
-    page.set(spot, drawn_line(diagram, missed_corners, spot))
+    if char != '═' or spot.column == 0 { start = char }
+    page.set(spot, drawn_line(diagram, missed_corners, spot, start))
   })
 
   // If an arrowhead's shaft is a corner that stays typed, it waits for that to be mended.
@@ -32,7 +33,8 @@ pub fn drawn_page(diagram: Diagram, missed_corners: Set<Spot>) -> Page {
   page
 }
 
-fn drawn_line(diagram: Diagram, missed_corners: Set<Spot>, spot: Spot) -> Char {
+// If the spot has a ═, `start` is the character that its run starts from.
+fn drawn_line(diagram: Diagram, missed_corners: Set<Spot>, spot: Spot, start: Char) -> Char {
   claim is_fair_step(diagram.chars, spot, result)
   claim if diagram.chars.at(spot) is 'v' | 'V' { result == diagram.chars.at(spot) }
 
@@ -43,22 +45,36 @@ fn drawn_line(diagram: Diagram, missed_corners: Set<Spot>, spot: Spot) -> Char {
       // A corner that was missed would turn into a straight line, so it waits to be mended.
       arms = diagram.connections(spot)
       waits = not arms.turns() and missed_corners.has(spot)
-      if waits or arms.is_empty() { char } else { arms.glyph() }
+      if waits or arms.is_empty() { return char }
+      if meets_double_line(diagram, spot) { arms.double_glyph() else char } else { arms.glyph() }
     }
     :stroke(stroke) => {
       arms = diagram.connections(spot)
       if arms.turns() { arms.glyph() } else if stroke.axis == :horizontal { '─' } else { '│' }
     }
     :drawn(arms) => {
-      // It changes only if a typed line joins it, and only the light style has every junction.
+      // It changes only if a typed line joins it, and only two styles have every junction.
       joined = diagram.connections(spot)
       has_new_arm =
         Direction.all.any(direction => joined.has(direction) and not arms.has(direction))
 
       // An arrowhead may have been a letter, so it never loses the line that it ends.
       drops_shaft = arms.down and not joined.down and diagram.chars.at(spot.step(:down)) == '▼'
-      can_change = joined.turns() and char == arms.glyph() and not drops_shaft
-      if has_new_arm and can_change { joined.glyph() } else { char }
+      if not has_new_arm or not joined.turns() or drops_shaft { return char }
+      if char == arms.glyph() { return joined.glyph() }
+
+      // A box that's double all round, as in ╔══╗, isn't in either.
+      is_on_rule = if char == '═' {
+        start != '═' and (start is '+' | '|' or is_double(start))
+      } else {
+        is_double(char) and meets_double_line(diagram, spot)
+      }
+
+      if is_on_rule { joined.double_glyph() else char } else { char }
     }
   }
+}
+
+fn meets_double_line(diagram: Diagram, spot: Spot) -> Bool {
+  sideways.any(side => diagram.chars.at(spot.step(side)) == '═' and diagram.connects(spot, side))
 }

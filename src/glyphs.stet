@@ -51,6 +51,32 @@ table light_glyph(up: Bool, down: Bool, left: Bool, right: Bool) -> Char {
   true  | true  | true  | true  => '┼'
 }
 
+// Returns the character with these arms that's double from side to side, and single up and down.
+// Half a line has none, and nor does a wall.
+pub fn Arms.double_glyph(self) -> Char? {
+  claim (result is not none) == (@turns() or (@left and @right))
+  claim if result is some(char) { arms_of(char) == self }
+
+  double_rule_glyph(@up, @down, @left, @right)
+}
+
+table double_rule_glyph(up: Bool, down: Bool, left: Bool, right: Bool) -> Char? {
+  false | false | true  | true  => '═'
+  false | true  | false | true  => '╒'
+  false | true  | true  | false => '╕'
+  false | true  | true  | true  => '╤'
+  true  | false | false | true  => '╘'
+  true  | false | true  | false => '╛'
+  true  | false | true  | true  => '╧'
+  true  | true  | false | true  => '╞'
+  true  | true  | true  | false => '╡'
+  true  | true  | true  | true  => '╪'
+  _     | _     | _     | _     => none
+}
+
+// True of ═ and of the junctions that it makes with single walls.
+pub fn is_double(char: Char) -> Bool { arms_of(char).double_glyph() == char }
+
 // Knows the light, heavy, double, dashed and rounded lines. Any other character has no arms.
 pub fn arms_of(char: Char) -> Arms {
   if char < '─' { return Arms {} }

@@ -4,7 +4,7 @@
 
 import ./branches { is_elbow_mark }
 import ./changes { is_drawn_from }
-import ./glyphs { Arms, arms_of, pointing }
+import ./glyphs { Arms, arms_of, is_double, pointing }
 import ./marks { is_flat }
 import ./plane { Direction, Page, Plane, Spot, sideways, upright }
 
@@ -39,7 +39,7 @@ pub fn History.mended(self) -> Page {
   @after.each((spot, char) => {
     invariant is_drawn_from(@typed, page) and page.margin == ' '
 
-    is_flat_plus = @typed.at(spot) == '+' and page.at(spot) is '─' | '╴' | '╶'
+    is_flat_plus = @typed.at(spot) == '+' and page.at(spot) is '─' | '═' | '╴' | '╶'
     if is_flat_plus and (page.at(spot) != char or @has_new_wall_beside(page, spot)) {
       page.set(spot, '+')
     }
@@ -63,6 +63,7 @@ fn History.with_arms(self, page: Plane<Char>, spot: Spot, arms: Arms) -> Char {
   char = match @typed.at(spot) {
     '-' if not arms.turns() => '─'
     '|' if not arms.turns() => '│'
+    mark if is_double(page.at(spot)) => arms.double_glyph() else mark
     else => arms.glyph()
   }
 
