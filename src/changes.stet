@@ -32,6 +32,7 @@ pub spec fn may_draw(was: Char, now: Char) -> Bool {
     '^' => now == '▲'
     '<' => now == '◄'
     '>' => now == '►'
+    '=' => is_double_line(now)
     else => if is_double_line(was) {
       is_double_line(now)
     } else {
@@ -91,6 +92,26 @@ pub spec fn is_under_line(page: Page, row: Int, column: Int) -> Bool {
   arms_of(char_at(page, row - 1, column)).down
 }
 
+// Whether the equals sign at the place has, on each side, a line's mark or another that's drawn
+// too. So its whole run is drawn, and goes from one such mark to the next.
+pub spec fn is_in_rule(typed: Page, drawn: Page, row: Int, column: Int) -> Bool {
+  carries_rule_on(typed, drawn, row, column - 1) and carries_rule_on(typed, drawn, row, column + 1)
+}
+
+spec fn carries_rule_on(typed: Page, drawn: Page, row: Int, column: Int) -> Bool {
+  char = char_at(typed, row, column)
+  if char == '=' { return char_at(drawn, row, column) != '=' }
+  could_be_line(char) or '─' <= char <= '╿'
+}
+
+// Whether nothing has changed but whole rules of equals signs, which are now ═.
+pub spec fn has_drawn_rules(typed: Page, drawn: Page) -> Bool {
+  has_same_shape(typed, drawn) and every spot: Spot {
+    (was, now) = (char_at(typed, spot.row, spot.column), char_at(drawn, spot.row, spot.column))
+    now == was or (was == '=' and now == '═' and is_in_rule(typed, drawn, spot.row, spot.column))
+  }
+}
+
 // What may have happened at one place.
 pub spec fn is_fair_at(typed: Page, drawn: Page, row: Int, column: Int) -> Bool {
   (was, now) = (char_at(typed, row, column), char_at(drawn, row, column))
@@ -98,6 +119,7 @@ pub spec fn is_fair_at(typed: Page, drawn: Page, row: Int, column: Int) -> Bool 
     or (may_draw(was, now) and match was {
       'v' | 'V' => stands_apart(typed, row, column) and is_under_line(drawn, row, column)
       '-' | '+' => not is_inside_word(typed, row, column)
+      '=' => is_in_rule(typed, drawn, row, column)
       else => true
     })
 }

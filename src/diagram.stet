@@ -10,11 +10,12 @@ import ./plane { Direction, Page, Plane, Spot, filled_like, has_same_shape, side
 pub type Diagram { pub readonly chars: read Page, pieces: Plane<Piece>, is_traced: Plane<Bool> }
   claim all_fit(@chars, @pieces) and has_same_shape(@chars, @is_traced)
 
-pub fn Diagram.trace(chars: Page) -> Diagram {
+// `chars` is `typed` with its rules of equals signs drawn.
+pub fn Diagram.trace(chars: Page, typed: Page) -> Diagram {
   claim never panics
   claim result.chars == chars
 
-  pieces = find_pieces(chars)
+  pieces = find_pieces(chars, typed)
   is_traced = filled_like(chars, false)
   var diagram = Diagram { chars, pieces, is_traced }, pending = List<Spot>()
   diagram.chars.each((spot, _) => {

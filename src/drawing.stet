@@ -50,7 +50,12 @@ fn drawn_line(diagram: Diagram, missed_corners: Set<Spot>, spot: Spot, start: Ch
     }
     :stroke(stroke) => {
       arms = diagram.connections(spot)
-      if arms.turns() { arms.glyph() } else if stroke.axis == :horizontal { '─' } else { '│' }
+      if not arms.turns() {
+        return if stroke.axis == :vertical { '│' } else if char == '-' { '─' } else { char }
+      }
+
+      is_on_rule = char == '═' or (char == '|' and meets_double_line(diagram, spot))
+      if is_on_rule { arms.double_glyph() else char } else { arms.glyph() }
     }
     :drawn(arms) => {
       // It changes only if a typed line joins it, and only two styles have every junction.
@@ -60,8 +65,11 @@ fn drawn_line(diagram: Diagram, missed_corners: Set<Spot>, spot: Spot, start: Ch
 
       // An arrowhead may have been a letter, so it never loses the line that it ends.
       drops_shaft = arms.down and not joined.down and diagram.chars.at(spot.step(:down)) == '▼'
-      if not has_new_arm or not joined.turns() or drops_shaft { return char }
-      if char == arms.glyph() { return joined.glyph() }
+      ends_new_rule = sideways.any(side => is_new_rule(diagram, spot.step(side)))
+      if not (has_new_arm or ends_new_rule) or not joined.turns() or drops_shaft { return char }
+      if char == arms.glyph() {
+        return if ends_new_rule { joined.double_glyph() else char } else { joined.glyph() }
+      }
 
       // A box that's double all round, as in ╔══╗, isn't in either.
       is_on_rule = if char == '═' {
@@ -77,4 +85,8 @@ fn drawn_line(diagram: Diagram, missed_corners: Set<Spot>, spot: Spot, start: Ch
 
 fn meets_double_line(diagram: Diagram, spot: Spot) -> Bool {
   sideways.any(side => diagram.chars.at(spot.step(side)) == '═' and diagram.connects(spot, side))
+}
+
+fn is_new_rule(diagram: Diagram, spot: Spot) -> Bool {
+  diagram.chars.at(spot) == '═' and diagram.piece(spot) is :stroke(_)
 }

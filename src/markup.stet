@@ -9,7 +9,7 @@ pub fn find_markup(chars: Page) -> List<Spot> {
   markdown_tables(chars) + underlines(chars) + html_comment_ends(chars)
 }
 
-fn markdown_tables(chars: Page) -> List<Spot> {
+pub fn markdown_tables(chars: Page) -> List<Spot> {
   claim every spot in result { chars.contains(spot) }
 
   var spots = List<Spot>(), is_in_table = false

@@ -48,11 +48,12 @@ pub fn History.mended(self) -> Page {
   page
 }
 
-// Whether a pass has drawn it, other than as the plain line of a hyphen or a bar. Those keep their
-// length even where they meet nothing.
+// Whether a pass has drawn it, other than as the plain line of a hyphen, an equals sign or a bar.
+// Those keep their length even where they meet nothing.
 fn History.is_junction(self, spot: Spot) -> Bool {
   (mark, char) = (@typed.at(spot), @after.at(spot))
-  char != mark and not arms_of(char).is_empty() and (mark, char) is not ('-', '─') | ('|', '│')
+  is_plain = (mark, char) is ('-', '─') | ('=', '═') | ('|', '│')
+  char != mark and not arms_of(char).is_empty() and not is_plain
 }
 
 fn History.is_new(self, spot: Spot) -> Bool { @before.at(spot) != @after.at(spot) }
@@ -62,6 +63,7 @@ fn History.with_arms(self, page: Plane<Char>, spot: Spot, arms: Arms) -> Char {
   if arms == arms_of(page.at(spot)) or arms.is_empty() { return page.at(spot) }
   char = match @typed.at(spot) {
     '-' if not arms.turns() => '─'
+    '=' if not arms.turns() => '═'
     '|' if not arms.turns() => '│'
     mark if is_double(page.at(spot)) => arms.double_glyph() else mark
     else => arms.glyph()
@@ -87,7 +89,9 @@ fn History.needs_arm(self, page: Plane<Char>, spot: Spot, direction: Direction) 
 
   // A line still reaches a lone bar or hyphen that it runs into, until that has a line of its own.
   (across, stroke) = if direction.axis == :horizontal { (upright, '|') } else { (sideways, '-') }
-  if @typed.at(spot) is '-' | '|' and @has_end(spot, direction) and @typed.at(next) == stroke {
+  if @typed.at(spot) is '-' | '=' | '|'
+      and @has_end(spot, direction)
+      and @typed.at(next) == stroke {
     return has_arm
       and not across.any(end => @typed.at(next.step(end)) == stroke and @is_new(next.step(end)))
   }
@@ -98,7 +102,7 @@ fn History.needs_arm(self, page: Plane<Char>, spot: Spot, direction: Direction) 
 // Whether the mark that was typed has an end on that side.
 fn History.has_end(self, spot: Spot, direction: Direction) -> Bool {
   match @typed.at(spot) {
-    '-' => direction.axis == :horizontal
+    '-' | '=' => direction.axis == :horizontal
     '|' => direction.axis == :vertical
     // What's below the last branch belongs to the next one up the tree.
     mark if is_elbow_mark(mark) => direction != :down or arms_of(@after.at(spot)).left
@@ -110,6 +114,7 @@ fn History.has_end(self, spot: Spot, direction: Direction) -> Bool {
 fn History.can_be_run_into(self, spot: Spot) -> Bool {
   match @typed.at(spot) {
     '-' => sideways.all(side => is_flat(@typed.at(spot.step(side))))
+    '=' => sideways.all(side => @typed.at(spot.step(side)) == '=')
     '|' | '│' => true
     else => false
   }

@@ -2,6 +2,7 @@
 
 import ./changes { is_drawn_from, is_fair_at, is_one_pass, one_more_pass }
 import ./diagram { Diagram }
+import ./doubles { draw_double_rules }
 import ./drawing { drawn_page }
 import ./mending { History }
 import ./misses { Miss, are_near_misses, find_misses }
@@ -54,7 +55,8 @@ fn redraw_once(before: Page) -> Drawing {
   claim is_one_pass(before, result.chars) and are_near_misses(before, result.misses)
   claim result.is_finished == (result.chars == before)
 
-  diagram = Diagram.trace(before)
+  ruled = draw_double_rules(before)
+  diagram = Diagram.trace(ruled else before, before)
   misses = find_misses(diagram)
   missed_corners = Set.of(misses.map(miss => miss.corner))
   chars = drawn_page(diagram, missed_corners)

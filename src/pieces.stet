@@ -9,7 +9,8 @@ import ./plane { Axis, Direction, Page, Plane, Spot, filled_like, has_same_shape
 import ./runs { Run, Verdict, judge_bars, judge_hyphens }
 import ./trees { place_trees }
 
-// A hyphen or a bar. One that's certain is drawn even if it connects to nothing.
+// A hyphen, a bar or an equals sign that has just become ═. One that's certain is drawn even if it
+// connects to nothing.
 pub data Stroke { axis: Axis, is_certain: Bool }
 
 // `text` is a blank, or part of a label. So are `name`, which follows a branch, and `parent`, which
@@ -46,7 +47,7 @@ pub spec fn fits(chars: Page, spot: Spot, piece: Piece) -> Bool {
     :stroke(stroke) => if stroke.axis == :vertical {
       char == '|'
     } else {
-      char == '-' and not is_in_word
+      char is '-' | '═' and not is_in_word
     }
     :joint | :tree_joint(_) =>
       could_be_line(char) and (char <= '~' or char == '─') and not is_in_word
@@ -62,7 +63,8 @@ pub spec fn all_fit(chars: Page, pieces: Plane<Piece>) -> Bool {
     and every spot: Spot { fits(chars, spot, pieces.at(spot)) }
 }
 
-pub fn find_pieces(chars: Page) -> Plane<Piece> {
+// `chars` is `typed` with its rules of equals signs drawn.
+pub fn find_pieces(chars: Page, typed: Page) -> Plane<Piece> {
   claim never panics
   claim all_fit(chars, result)
 
@@ -75,6 +77,8 @@ pub fn find_pieces(chars: Page) -> Plane<Piece> {
       place_run(edit pieces, run, judge_hyphens(chars, run))
     } else if char == '|' and Run.starting_at(chars, spot, :down) is some(run) {
       place_run(edit pieces, run, judge_bars(chars, run))
+    } else if char == '═' and typed.at(spot) == '=' {
+      pieces.set(spot, :stroke(Stroke { axis: :horizontal, is_certain: true }))
     } else if is_joint(chars, spot) {
       pieces.set(spot, :joint)
     } else if head_at(chars, spot) is some(direction) {

@@ -1,6 +1,78 @@
 // Rules of equals signs, and the double lines that they become.
 
+import redraw { hashes, to_drawn }
 import ./pictures { expect_redrawn, expect_unchanged }
+
+test "a header's rule is double" {
+  expect_redrawn("""
+    +------+-------+  ¦ ┌──────┬───────┐
+    | Name | Value |  ¦ │ Name │ Value │
+    +======+=======+  ¦ ╞══════╪═══════╡
+    | a    | 1     |  ¦ │ a    │ 1     │
+    +------+-------+  ¦ └──────┴───────┘
+    """)
+}
+
+test "so may a top and a bottom be" {
+  expect_redrawn("""
+    +=====+=====+  ¦ ╒═════╤═════╕
+    | in  | out |  ¦ │ in  │ out │
+    +=====+=====+  ¦ ╞═════╪═════╡
+    | 0   | 1   |  ¦ │ 0   │ 1   │
+    +-----+-----+  ¦ ├─────┼─────┤
+    | 1   | 0   |  ¦ │ 1   │ 0   │
+    +=====+=====+  ¦ ╘═════╧═════╛
+    """)
+}
+
+test "a box needs no other rule" {
+  expect_redrawn("""
+    +======+           ¦ ╒══════╕
+    | core |---> disk  ¦ │ core ├───► disk
+    +======+           ¦ ╘══════╛
+    """)
+}
+
+test "cells may span two columns" {
+  expect_redrawn("""
+    +-----------+  ¦ ┌───────────┐
+    | Totals    |  ¦ │ Totals    │
+    +=====+=====+  ¦ ╞═════╤═════╡
+    | 12  | 30  |  ¦ │ 12  │ 30  │
+    +=====+=====+  ¦ ╞═════╧═════╡
+    | 42        |  ¦ │ 42        │
+    +-----------+  ¦ └───────────┘
+    """)
+}
+
+test "a rule may go from wall to wall" {
+  expect_redrawn("""
+    +----+------+  ¦ ┌────┬──────┐
+    | id | name |  ¦ │ id │ name │
+    |====|======|  ¦ ╞════╪══════╡
+    | 7  | Ann  |  ¦ │ 7  │ Ann  │
+    +----+------+  ¦ └────┴──────┘
+    """)
+}
+
+test "it's drawn in a comment, and not in the code" {
+  picture = """
+    # +-----+  ¦ # ┌─────┐
+    # | key |  ¦ # │ key │
+    # +=====+  ¦ # ╞═════╡
+    # | a   |  ¦ # │ a   │
+    # +-----+  ¦ # └─────┘
+    n = 1      ¦ n = 1
+    """
+  expect_redrawn(picture, kind: :source(hashes()))
+  expect_unchanged("+===+\n| a |\n+===+\n# ==== Parsing ====", :source(hashes()))
+}
+
+test "it's drawn in a diagram block, and not in the prose" {
+  (typed, drawn) = ("+===+\n| a |\n+===+", "╒═══╕\n│ a │\n╘═══╛")
+  expect to_drawn("{typed}\n~~~\n{typed}\n~~~", kind: :markdown).text
+    == "{typed}\n~~~\n{drawn}\n~~~"
+}
 
 test "a plus sign on a double line is double from side to side" {
   expect_redrawn("""
@@ -28,5 +100,45 @@ test "a box that's double all round doesn't change, and nor does a junction with
     ╚═══╝          ¦ ╚═══╝
       |            ¦   │
       v            ¦   ▼
+    """)
+}
+
+test "a rule that's in no box stays typed" {
+  expect_unchanged(
+    each(
+      "+=====+",
+      "Title\n=====",
+      "a |====| b",
+      "a+=+b\nc+=+d",
+      "| a | b |\n|===|===|\n| 1 | 2 |",
+      "===+===+===\n a | b | c\n===+===+===",
+      "100% |====| a\n100% |====| b\n 50% |==  | c\n100% |====| d",
+    )
+  )
+}
+
+test "so does one in a Markdown table, or under it" {
+  expect_unchanged("| a | b |\n|---|---|\n| 1 | 2 |\n|===|===|\n| 3 | 4 |\n+===+===+")
+}
+
+test "a table with a double top isn't Markdown's" {
+  expect_redrawn("""
+    +===+===+  ¦ ╒═══╤═══╕
+    | a | b |  ¦ │ a │ b │
+    |---|---|  ¦ ├───┼───┤
+    | 1 | 2 |  ¦ │ 1 │ 2 │
+    +===+===+  ¦ ╘═══╧═══╛
+    """)
+}
+
+test "labels, arrows and links between boxes keep their equals signs" {
+  expect_redrawn("""
+    +=========+==> x +-+-+-+  ¦ ╒═════════╕==> x ┌─┬─┬─┐
+    | a == b  |======|a|=|b|  ¦ │ a == b  │======│a│=│b│
+    | x +=+ y |=====>| | | |  ¦ │ x +=+ y │=====>│ │ │ │
+    | [=====] |      +-+-+-+  ¦ │ [=====] │      └─┴─┴─┘
+    +=========+               ¦ ╞═════════╡
+    | |=====| |               ¦ │ |=====| │
+    +---------+               ¦ └─────────┘
     """)
 }

@@ -1,0 +1,168 @@
+// Finds the rules of equals signs in boxes and bordered tables, and draws them as double lines.
+//
+// Equals signs are far commoner in code and prose than in diagrams, so they're text until the box
+// around them is found. The tracing then joins the double line to that box.
+
+import ./changes { has_drawn_rules }
+import ./glyphs { arms_of }
+import ./marks { is_corner_mark, is_flat, is_wall, is_word }
+import ./markup { markdown_tables }
+import ./plane { Direction, Page, Spot, upright }
+
+// Returns none if the page has no such rule.
+pub fn draw_double_rules(typed: Page) -> Page? {
+  claim never panics
+  claim if result is some(drawn) { has_drawn_rules(typed, drawn) }
+
+  if not typed.rows.any(line => line.has('=')) { return none }
+  drawn = draw_outside(typed, Set())
+  if drawn == typed { return none }
+
+  // A Markdown table is no box. But under a double rule it's a bordered one, so that comes first.
+  table_rows = Set.of(markdown_tables(drawn).map(spot => spot.row))
+  if table_rows.is_empty() { drawn } else { draw_outside(typed, table_rows) }
+}
+
+fn draw_outside(typed: Page, table_rows: Set<Int>) -> Page {
+  claim never panics
+  claim has_drawn_rules(typed, result)
+
+  var page: Page = copy typed
+  for vertical in upright {
+    for index in 0..typed.rows.size {
+      // In this order, a rule that's stacked on another finds that one drawn already.
+      row = if vertical == :up { index } else { typed.rows.size - 1 - index }
+      if table_rows.has(row) or not page.rows[row].has('=') { continue }
+      for line in lines_in(page, row) {
+        if line.could_be_rule(page) and line.is_floor_of_box(page, vertical, table_rows) {
+          draw_runs(edit page.rows[row], line)
+        }
+      }
+    }
+  }
+
+  page
+}
+
+// An unbroken horizontal line, from its first plus sign or wall to its last.
+data Line { row: Int, first: Int, last: Int }
+
+fn Line.spot(self, column: Int) -> Spot { Spot { row: @row, column } }
+
+fn is_end_mark(char: Char) -> Bool { char == '+' or is_wall(char) }
+fn is_equals(char: Char) -> Bool { char is '=' | '═' }
+fn is_level(char: Char) -> Bool { char == '=' or is_flat(char) }
+
+// Returns those that have an equals sign.
+fn lines_in(chars: Page, row: Int) -> List<Line> {
+  var lines = List<Line>(), line: Line? = none
+  for column, char in chars.rows[row] {
+    if is_end_mark(char) {
+      line = Line { row, first: line?.first else column, last: column }
+    }
+
+    next = chars.at(Spot { row, column: column + 1 })
+    if is_end_mark(next) or is_level(next) { continue }
+    if line.take() is some(found) and chars.rows[row][found.first..found.last].has('=') {
+      lines.push(found)
+    }
+  }
+
+  lines
+}
+
+fn Line.could_be_rule(self, chars: Page) -> Bool {
+  // The middle of "===+===+===" is in a table with no sides.
+  if has_loose_run(chars, @spot(@first), :left) and has_loose_run(chars, @spot(@last), :right) {
+    return false
+  }
+
+  // Just one is a label in a tight cell, as in "|a|=|b|", unless it's between two corners.
+  marks = chars.rows[@row][@first..=@last]
+  marks.count(is_equals) > 1
+    or (marks.find('=') is some(at)
+      and [-1, 1].all(step => is_corner_mark(chars.at(@spot(@first + at + step)))))
+}
+
+// Whether equals signs go on from the mark, and end at nothing.
+fn has_loose_run(chars: Page, mark: Spot, side: Direction) -> Bool {
+  length = chars.count_while(mark.step(side), side, char => char == '=')
+  length > 0 and chars.at(mark.step(side, length + 1)) == ' '
+}
+
+// Whether two walls go that way from the line, and each comes to a floor that turns to the other.
+fn Line.is_floor_of_box(self, chars: Page, vertical: Direction, table_rows: Set<Int>) -> Bool {
+  var has_left_wall = false
+  for column in @first..=@last {
+    (mark, inward) = (@spot(column), if has_left_wall { Direction.left } else { Direction.right })
+    is_corner = is_end_mark(chars.at(mark)) and is_level(chars.at(mark.step(inward)))
+    if not is_corner or (column == @last and not has_left_wall) { continue }
+    if not leads_to_floor(chars, mark, vertical, inward, table_rows) { continue }
+    if has_left_wall { return true }
+    has_left_wall = true
+  }
+
+  false
+}
+
+// Whether a wall goes that way from the corner, even one column off, to a floor on that side.
+fn leads_to_floor(
+  chars: Page,
+  corner: Spot,
+  vertical: Direction,
+  inward: Direction,
+  table_rows: Set<Int>,
+) -> Bool {
+  var spot = corner.step(vertical), has_room = false
+  while not table_rows.has(spot.row) {
+    decreases spot.room(vertical)
+
+    // The floor may be rounded, or have no marks for its corners.
+    wall = end_mark_near(chars, spot) else return has_room and has_floor_near(chars, spot, inward)
+    (mark, inside) = (chars.at(wall), chars.at(wall.step(inward)))
+    if starts_floor(chars, wall, inward) {
+      // With no room between them, two rows of "|====|" are likelier to be progress bars.
+      is_plain_floor = inside != '=' or is_corner_mark(mark) or is_corner_mark(chars.at(corner))
+      is_in_word = is_word(chars.at(corner.step(inward.opposite())))
+      return has_room or (wall == spot and is_plain_floor and not is_in_word)
+    }
+
+    if mark is not '+' | '|' and not arms_of(mark).has(vertical) { return false }
+    if inside != '=' { has_room = true }
+    spot = spot.step(vertical)
+  }
+
+  false
+}
+
+fn end_mark_near(chars: Page, spot: Spot) -> Spot? {
+  for near in [spot, spot.step(:left), spot.step(:right)] {
+    if is_end_mark(chars.at(near)) { return near }
+  }
+
+  none
+}
+
+// From a corner, a floor may have a title. From a bar it has to reach a mark, unlike an arrow.
+fn starts_floor(chars: Page, wall: Spot, inward: Direction) -> Bool {
+  if is_corner_mark(chars.at(wall)) { return has_floor_near(chars, wall, inward) }
+  length = chars.count_while(wall.step(inward), inward, could_be_floor)
+  length > 0 and is_end_mark(chars.at(wall.step(inward, length + 1)))
+}
+
+// It may stop one space short.
+fn has_floor_near(chars: Page, spot: Spot, inward: Direction) -> Bool {
+  [1, 2].any(distance => could_be_floor(chars.at(spot.step(inward, distance))))
+}
+
+// A floor closes its box even if it's of a kind that stays typed.
+fn could_be_floor(char: Char) -> Bool { is_level(char) or char is '_' | '~' }
+
+// Draws each run of equals signs that goes from one of the line's marks to the next.
+fn draw_runs(edit chars: [Char], line: Line) {
+  for column in line.first..line.last {
+    if not is_end_mark(chars[column]) { continue }
+    length = chars[column + 1..].find_where(char => not is_equals(char)) else return
+    if is_end_mark(chars[column + 1 + length]) { chars[column + 1..column + 1 + length].fill('═') }
+  }
+}
