@@ -122,7 +122,7 @@ fn leads_to_floor(
     (mark, inside) = (chars.at(wall), chars.at(wall.step(inward)))
     if starts_floor(chars, wall, inward) {
       // With no room between them, two rows of "|====|" are likelier to be progress bars.
-      is_plain_floor = inside != '=' or is_corner_mark(mark) or is_corner_mark(chars.at(corner))
+      is_plain_floor = inside != '=' or mark == '+' or chars.at(corner) == '+'
       is_in_word = is_word(chars.at(corner.step(inward.opposite())))
       return has_room or (wall == spot and is_plain_floor and not is_in_word)
     }

@@ -2,7 +2,8 @@
 
 import ./changes { is_fair_step, is_one_pass }
 import ./diagram { Diagram }
-import ./glyphs { Arms, arms_of, drawn_head, is_double }
+import ./glyphs { Arms, arms_of, drawn_head, is_double, is_light }
+import ./marks { is_wall, meets_double_line }
 import ./plane { Direction, Page, Spot, has_same_shape, sideways }
 
 pub fn drawn_page(diagram: Diagram, missed_corners: Set<Spot>) -> Page {
@@ -46,7 +47,11 @@ fn drawn_line(diagram: Diagram, missed_corners: Set<Spot>, spot: Spot, start: Ch
       arms = diagram.connections(spot)
       waits = not arms.turns() and missed_corners.has(spot)
       if waits or arms.is_empty() { return char }
-      if meets_double_line(diagram, spot) { arms.double_glyph() else char } else { arms.glyph() }
+      if meets_double_line(diagram.chars, spot, arms) {
+        arms.double_glyph() else char
+      } else {
+        arms.glyph()
+      }
     }
     :stroke(stroke) => {
       arms = diagram.connections(spot)
@@ -54,39 +59,39 @@ fn drawn_line(diagram: Diagram, missed_corners: Set<Spot>, spot: Spot, start: Ch
         return if stroke.axis == :vertical { '│' } else if char == '-' { '─' } else { char }
       }
 
-      is_on_rule = char == '═' or (char == '|' and meets_double_line(diagram, spot))
+      is_on_rule = char == '═' or (char == '|' and meets_double_line(diagram.chars, spot, arms))
       if is_on_rule { arms.double_glyph() else char } else { arms.glyph() }
     }
-    :drawn(arms) => {
-      // It changes only if a typed line joins it, and only two styles have every junction.
-      joined = diagram.connections(spot)
-      has_new_arm =
-        Direction.all.any(direction => joined.has(direction) and not arms.has(direction))
-
-      // An arrowhead may have been a letter, so it never loses the line that it ends.
-      drops_shaft = arms.down and not joined.down and diagram.chars.at(spot.step(:down)) == '▼'
-      ends_new_rule = sideways.any(side => is_new_rule(diagram, spot.step(side)))
-      if not (has_new_arm or ends_new_rule) or not joined.turns() or drops_shaft { return char }
-      if char == arms.glyph() {
-        return if ends_new_rule { joined.double_glyph() else char } else { joined.glyph() }
-      }
-
-      // A box that's double all round, as in ╔══╗, isn't in either.
-      is_on_rule = if char == '═' {
-        start != '═' and (start is '+' | '|' or is_double(start))
-      } else {
-        is_double(char) and meets_double_line(diagram, spot)
-      }
-
-      if is_on_rule { joined.double_glyph() else char } else { char }
-    }
+    :drawn(arms) => rejoined(diagram, spot, arms, start)
   }
 }
 
-fn meets_double_line(diagram: Diagram, spot: Spot) -> Bool {
-  sideways.any(side => diagram.chars.at(spot.step(side)) == '═' and diagram.connects(spot, side))
+// A drawn character changes only if a typed line joins it. It has to be light, or on a double rule,
+// since no other style has every junction.
+fn rejoined(diagram: Diagram, spot: Spot, arms: Arms, start: Char) -> Char {
+  (char, joined) = (diagram.chars.at(spot), diagram.connections(spot))
+  has_new_arm = Direction.all.any(direction => joined.has(direction) and not arms.has(direction))
+
+  // An arrowhead may have been a letter, so it never loses the line that it ends.
+  drops_shaft = arms.down and not joined.down and diagram.chars.at(spot.step(:down)) == '▼'
+  now = if has_new_arm and joined.turns() and not drops_shaft { joined } else { arms }
+  if now == arms and not sideways.any(side => is_new_rule(diagram, spot.step(side))) { return char }
+
+  is_on_rule = if char == '═' {
+    starts_double_rule(start)
+  } else {
+    meets_double_line(diagram.chars, spot, now)
+  }
+
+  if is_on_rule and (is_light(char) or is_double(char)) { return now.double_glyph() else char }
+  if is_light(char) { now.glyph() } else { char }
 }
 
 fn is_new_rule(diagram: Diagram, spot: Spot) -> Bool {
   diagram.chars.at(spot) == '═' and diagram.piece(spot) is :stroke(_)
+}
+
+// A box that's double all round, as in ╔══╗, is in another style.
+fn starts_double_rule(char: Char) -> Bool {
+  char is '+' | '|' or (is_wall(char) and (is_light(char) or is_double(char)))
 }

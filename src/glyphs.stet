@@ -74,6 +74,8 @@ table double_rule_glyph(up: Bool, down: Bool, left: Bool, right: Bool) -> Char? 
   _     | _     | _     | _     => none
 }
 
+pub fn is_light(char: Char) -> Bool { char != ' ' and arms_of(char).glyph() == char }
+
 // True of ═ and of the junctions that it makes with single walls.
 pub fn is_double(char: Char) -> Bool { arms_of(char).double_glyph() == char }
 

@@ -5,7 +5,7 @@
 import ./branches { is_elbow_mark }
 import ./changes { is_drawn_from }
 import ./glyphs { Arms, arms_of, is_double, pointing }
-import ./marks { is_flat }
+import ./marks { is_flat, meets_double_line }
 import ./plane { Direction, Page, Plane, Spot, sideways, upright }
 
 // The page as it was typed, and as it was before and after the latest pass.
@@ -48,12 +48,12 @@ pub fn History.mended(self) -> Page {
   page
 }
 
-// Whether a pass has drawn it, other than as the plain line of a hyphen, an equals sign or a bar.
-// Those keep their length even where they meet nothing.
+// Whether a pass has given it arms, other than as the plain line of a hyphen, an equals sign or a
+// bar. Those keep their length even where they meet nothing.
 fn History.is_junction(self, spot: Spot) -> Bool {
   (mark, char) = (@typed.at(spot), @after.at(spot))
   is_plain = (mark, char) is ('-', '─') | ('=', '═') | ('|', '│')
-  char != mark and not arms_of(char).is_empty() and not is_plain
+  arms_of(char) != arms_of(mark) and not arms_of(char).is_empty() and not is_plain
 }
 
 fn History.is_new(self, spot: Spot) -> Bool { @before.at(spot) != @after.at(spot) }
@@ -65,7 +65,8 @@ fn History.with_arms(self, page: Plane<Char>, spot: Spot, arms: Arms) -> Char {
     '-' if not arms.turns() => '─'
     '=' if not arms.turns() => '═'
     '|' if not arms.turns() => '│'
-    mark if is_double(page.at(spot)) => arms.double_glyph() else mark
+    mark if is_double(page.at(spot)) or meets_double_line(page, spot, arms) =>
+      arms.double_glyph() else mark
     else => arms.glyph()
   }
 
@@ -140,9 +141,18 @@ fn History.has_lost_parent(self, page: Plane<Char>, top: Spot) -> Bool {
     if @is_new(bottom) { has_grown = true }
   }
 
+  if @has_lost_name(top) or (@typed.at(top) == '+' and @has_lost_name(bottom)) { return true }
   has_new_head = @is_new(bottom.step(:down)) and page.at(bottom.step(:down)) == '▼'
   ends_in_branch = arms_of(page.at(bottom)).right and not has_new_head
   (has_grown or has_new_head) and (is_entered or (@typed.at(top) == '+' and not ends_in_branch))
+}
+
+// Whether what passed for the branch's name, as in "|--+==+", has just been drawn as a rule.
+fn History.has_lost_name(self, mark: Spot) -> Bool {
+  length = @before.count_while(mark.step(:right), :right, char => arms_of(char).left)
+  name = mark.step(:right, length + 1)
+  equals = if @before.at(name) == '+' { name.step(:right) } else { name }
+  @before.at(equals) == '=' and @is_new(equals)
 }
 
 fn History.has_new_wall_beside(self, page: Plane<Char>, corner: Spot) -> Bool {

@@ -108,7 +108,7 @@ fn pick(edit rng: random.Rng, choices: [Text]) -> Text { choices[rng.below(choic
 
 const scraps: List<Text> = [
   " ", " ", "  ", "a", "日", "\t", "\\", "+", "|", "|", "v", "`-- a", "+--+", "-----", "-->", "<--",
-  "─", "──►", "│", "└", "└└└",
+  "─", "──►", "│", "└", "└└└", "+==+", "+==+", "═",
 ]
 
 // Most rows start with a margin, so that scraps line up under each other.
@@ -143,7 +143,7 @@ test "source files match the model" (seed: u32) {
 // These overlap with each other and with lines, in both their typed and their drawn forms.
 const odd_marks: List<Text> = [
   "", "#", "#", "#|", "|#", "#-", "-", "--", "-->", "<!--", "!", "<", "+", "'", "\\", "a+", "│",
-  "─►",
+  "─►", "=", "#=",
 ]
 
 test "so do those in any syntax" (seed: u32) {

@@ -2,6 +2,7 @@
 
 import random
 import redraw { Redrawn, to_drawn, to_typed }
+import ./pictures { doubled }
 
 // A framed lattice, with some of its inner walls and floors missing.
 data Maze { size: Int, has_floor: Set<(Int, Int)>, has_wall: Set<(Int, Int)> }
@@ -75,5 +76,24 @@ test "a maze converts exactly, in both directions" (seed: u32) {
 
   // A plus sign on a straight line doesn't come back, so the typed texts may differ.
   expect to_typed(drawn).replace("日本", "").is_ascii()
+  expect to_drawn(to_typed(drawn)).text == drawn
+}
+
+fn with_rules(picture: Str, rules: [Int]) -> Text {
+  var rows = picture.lines().map(row => "{row}")
+  for row in rules { rows[2 * row] = doubled(rows[2 * row]) }
+  rows.join("\n")
+}
+
+test "so does one whose rules from side to side may be double" (seed: u32) {
+  var rng = random.new(seed)
+  var maze = Maze.random(edit rng)
+  rules = List.filled_by(maze.size + 1, row => row).filter(_ => rng.below(2) == 0)
+  for row in rules {
+    for column in 0..maze.size { maze.has_floor.add((row, column)) }
+  }
+
+  (typed, drawn) = (with_rules(maze.picture(false), rules), with_rules(maze.picture(true), rules))
+  expect to_drawn(typed) == Redrawn { text: drawn, near_misses: [] }
   expect to_drawn(to_typed(drawn)).text == drawn
 }

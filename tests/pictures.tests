@@ -32,6 +32,17 @@ pub fn expect_unchanged(text: Str, kind: Kind = :plain) {
   expect to_drawn(text, kind: kind) == Redrawn { text, near_misses: [] }
 }
 
+// Returns the row with its horizontal lines doubled, whether they're typed or drawn.
+pub fn doubled(row: Str) -> Text { swapped(row, "-─┌┬┐├┼┤└┴┘", "=═╒╤╕╞╪╡╘╧╛") }
+
+// Returns the text with its drawn double lines made single.
+pub fn undoubled(text: Str) -> Text { swapped(text, "═╒╤╕╞╪╡╘╧╛", "─┌┬┐├┼┤└┴┘") }
+
+fn swapped(text: Str, from: Str, to: Str) -> Text {
+  (olds, news) = (from.char_list(), to.char_list())
+  Text.from_chars(text.char_list().map(char => olds.find(char).map(at => news[at]) else char))
+}
+
 fn sides(picture: Str) -> (Text, Text) {
   var left = List<Str>(), right = List<Str>()
   for row in picture.lines() {

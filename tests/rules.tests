@@ -7,7 +7,8 @@ import ./arms { wrong_arms }
 import ./arrowheads { wrong_arrowheads }
 import ./eaten { eaten_labels }
 import ./misses { wrong_misses }
-import ./pages { Page, Pages, Side }
+import ./pages { Page, Pages, Side, sideways }
+import ./pictures { undoubled }
 
 // Returns each visible grapheme by its row and display column, counted from 1.
 fn cells(text: Str) -> Map<(Int, Int), Text> {
@@ -30,9 +31,12 @@ fn check_rules(text: Str) {
   expect cells(to_typed(redrawn.text)).keys() == places
   expect to_drawn(redrawn.text) == redrawn
 
-  (before, after) = (Page.of(text), Page.of(redrawn.text))
+  // A double line is judged as the single one would be, and then for its style.
+  (single_text, single_answer) = (as_single(text, redrawn.text), undoubled(redrawn.text))
+  (before, after) = (Page.of(single_text), Page.of(single_answer))
   pages = Pages { before, after, near_misses: redrawn.near_misses }
-  faults = wrong_changes(pages)
+  faults = wrong_styles(Page.of(text), Page.of(redrawn.text))
+    + wrong_changes(pages)
     + wrong_arrowheads(pages)
     + eaten_labels(pages)
     + wrong_arms(pages)
@@ -41,6 +45,38 @@ fn check_rules(text: Str) {
   // The text is here so that a failure shows it.
   expect (text, faults) == (text, [])
 }
+
+// Puts a hyphen in place of each equals sign that was drawn.
+fn as_single(text: Str, answer: Str) -> Text {
+  var chars = undoubled(text).char_list()
+  for at, char in answer.char_list() {
+    if chars[at] == '=' and char != '=' { chars[at] = '-' }
+  }
+
+  Text.from_chars(chars)
+}
+
+// An equals sign is drawn double, and so is a junction that has an arm to it. Nothing else is,
+// unless it carries a double line on.
+fn wrong_styles(before: Page, after: Page) -> List<Text> {
+  before.places().filter_map(place => {
+    (was, now) = (before.at(place), after.at(place))
+    if was == now or (was, now) is ("-", "─") | ("|", "│") { return none }
+    arms = sideways.filter(side => side.with_arm.contains(undoubled(now)))
+    is_right = if is_double(now) {
+      was == "=" or arms.any(side => is_double(after.at(place.go(side))))
+    } else {
+      was != "="
+        and not arms.any(
+          side => before.at(place.go(side)) == "=" and after.at(place.go(side)) == "═"
+        )
+    }
+
+    if is_right { none } else { "{was} has the wrong style, at {place}" }
+  })
+}
+
+fn is_double(cell: Str) -> Bool { undoubled(cell) != cell }
 
 fn wrong_changes(pages: Pages) -> List<Text> {
   pages.changes().filter_map(place => {
@@ -111,6 +147,29 @@ test "the rules hold on scraps of trees" {
   }
 }
 
+const table_scraps: List<Text> = [
+  "+==", "+==", "+==", "|==", "+--", "+--", "|--", "|  ", "|  ", "| a", "|a ", "   ", "===", "+=+",
+  "+  ", " | ", "==>", "-->", " v ",
+]
+
+test "the rules hold on scraps of tables" {
+  set_time_limit(120s)
+  for seed in 0..10_000 {
+    var rng = random.new(u64(seed))
+    scrap_rows = List.filled_by(5, _ => List.filled_by(4, _ => rng.below(table_scraps.size)))
+    check_rules(scrap_rows.map(row => row.map(at => table_scraps[at]).join("")).join("\n"))
+  }
+}
+
+test "the rules hold on scribbles with equals signs" {
+  set_time_limit(120s)
+  palette = each("   =====--|||+++av>", " ===||++", "  ====-||++│┌┘├┬a")
+  for seed in 0..2000 {
+    var rng = random.new(u64(seed))
+    check_rules(scribble(edit rng, palette, 5, 12).join("\n"))
+  }
+}
+
 // If `to_drawn`'s check of its own answer failed, the arrow would stay typed.
 test "scribbles and repeated patterns don't affect the paragraphs around them" (seed: u32) {
   set_time_limit(120s)
@@ -178,6 +237,16 @@ test "a junction is put right when a later pass draws the marks around it" {
     "      a\n `-a  +--    a\n-+-- a| a\n     -+-- a\n      +-",
     "a\n`-a --+\n +- a\n|",
     "|\n--+-a\n   +- a|\n-|   |",
+  )
+  check_rules(text)
+}
+
+test "a branch doesn't keep its arm up if its name is later drawn as a rule" {
+  text = each(
+    " v ==>| a|==\n+  |---->+==\n|--+==|     \n|  === | ===\n|     +   | ",
+    "+  +---->|--\n+--|--+==|  \n      +==-->\n v +==+==+==\n|  +--==>+--",
+    " |  v |==+--\n| a+==+--+  \n============\n===+=+|==|--\n|--+=====|  ",
+    "-┌ ==┘┘| ┘ =\n=┘||==+-=┬┬+\n+┘= ==│++-==\n┌-a +│=┌a+|a\n|-┬| +┘+==│=",
   )
   check_rules(text)
 }
