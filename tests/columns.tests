@@ -14,7 +14,7 @@ fn chars_in(first: Int, count: Int) -> List<Char> {
 }
 
 test "every mark that's swapped is one column wide" {
-  marks = "-|+.,'`/\\^vV<>▲▼◄►◀▶↑↓←→".char_list() + chars_in(0x2500, 128)
+  marks = "-=|+.,'`/\\^vV<>▲▼◄►◀▶↑↓←→".char_list() + chars_in(0x2500, 128)
   expect marks.filter(mark => unicode.char_width(mark) != 1) == []
 }
 

@@ -142,3 +142,62 @@ test "labels, arrows and links between boxes keep their equals signs" {
     +---------+               ¦ └─────────┘
     """)
 }
+
+test "a table whose other lines are drawn already is finished" {
+  expect_redrawn("""
+    ┌───┬───┐  ¦ ┌───┬───┐
+    │ a │ b │  ¦ │ a │ b │
+    +===+===+  ¦ ╞═══╪═══╡
+    │ 1 │ 2 │  ¦ │ 1 │ 2 │
+    │===│===│  ¦ ╞═══╪═══╡
+    │ 3 │ 4 │  ¦ │ 3 │ 4 │
+    ╞═══╪══=╡  ¦ ╞═══╪═══╡
+    │ 5 │ 6 │  ¦ │ 5 │ 6 │
+    └===┴===┘  ¦ ╘═══╧═══╛
+    """)
+}
+
+test "a line that leaves a double rule is single, and is joined to it" {
+  expect_redrawn("""
+    Caption        ¦ Caption
+    +=====+---> a  ¦ ╒═════╤───► a
+    |     |        ¦ │     │
+    +=====+        ¦ ╘══╤══╛
+       |           ¦    │
+       v           ¦    ▼
+    """)
+}
+
+test "a box may be tiny, flat, rounded or have no corners" {
+  expect_redrawn("""
+    +=+  +==+  .---.  |===|  ¦ ╒═╕  ╒══╕  ┌───┐  ╒═══╕
+    |a|  +==+  | a |  | a |  ¦ │a│  ╘══╛  │ a │  │ a │
+    +=+        |===|  |===|  ¦ ╘═╛        ╞═══╡  ╘═══╛
+               | b |         ¦            │ b │
+               '---'         ¦            └───┘
+    """)
+}
+
+test "a rule with a title, a gap or other marks stays typed, but closes its box" {
+  top = each("+== a ==+", "+====== +", "+~~~~~~~+", "+===----+")
+  rows = to_drawn("{top}\n|       |\n+=======+").text.lines()
+  expect rows[0].count("=") == top.count("=") and rows[2] == "╘═══════╛"
+}
+
+test "a wall that misses a double rule's corner is pointed out, and can be mended" {
+  picture = """
+    +===+===+   ¦ ╒═══╤═══+
+    | a | b  |  ¦ │ a │ b  |
+    +===+===+   ¦ ╞═══╧═══╕
+    | 1  | 2|   ¦ │ 1  | 2│
+    +---+---+   ¦ └───+───┘
+    """
+  expect_redrawn(picture, "2:10 by 1:9, 2:10 by 3:9, 4:6 by 3:5, 4:6 by 5:5")
+  expect_redrawn("""
+    ╒═══╤═══+  ¦ ╒═══╤═══╕
+    │ a │ b |  ¦ │ a │ b │
+    ╞═══╧═══╕  ¦ ╞═══╪═══╡
+    │ 1 | 2 │  ¦ │ 1 │ 2 │
+    └───+───┘  ¦ └───┴───┘
+    """)
+}

@@ -12,6 +12,16 @@ test "every near miss of a long table is reported" {
   expect to_drawn("+---+\n| a  |\n".repeat(10_000) + "+---+").near_misses.size == 20_000
 }
 
+test "very wide and very long tables get their double rules" {
+  set_time_limit(120s)
+  (rule, blank) = ("+=".repeat(50_000), " ".repeat(99_999))
+  line = "═".repeat(99_999)
+  expect to_drawn("{rule}+\n|{blank}|\n{rule}+").text == "╒{line}╕\n│{blank}│\n╘{line}╛"
+
+  // Each of these is in the box only because the one below it is.
+  expect to_drawn("{"|==|\n".repeat(50_000)}+--+").text == "╒══╕\n{"╞══╡\n".repeat(49_999)}└──┘"
+}
+
 test "very long and very deep trees are drawn" {
   set_time_limit(120s)
   expect to_drawn("a\n{"|-b\n".repeat(50_000)}`-c").text == "a\n{"├─b\n".repeat(50_000)}└─c"

@@ -3,6 +3,7 @@
 
 import random
 import redraw { to_drawn }
+import ./pictures { undoubled }
 
 // A corner's arms, as the sum of 8 for up, 4 for down, 2 for left and 1 for right, pick its
 // character. One that doesn't turn has lost its wall, and stays typed.
@@ -141,5 +142,19 @@ test "a wall that's one column off is pointed out and never joined, whatever is 
     // The typed text is here so that a failure shows it.
     expect (typed, redrawn.text.replace("│", "|"), misses)
       == (typed, frame.picture(true), frame.near_misses())
+  }
+}
+
+test "so is one in a box whose floors are double" (seed: u32) {
+  set_time_limit(120s)
+  var rng = random.new(seed)
+  for _ in 0..20 {
+    var frame = Frame.random(edit rng)
+    frame.floors = ["=".repeat(frame.width()), "=".repeat(frame.width())]
+    typed = frame.picture(false)
+    redrawn = to_drawn(typed)
+    misses = redrawn.near_misses.map(miss => "{miss.line_end} by {miss.corner}")
+    expect (typed, undoubled(redrawn.text).replace("│", "|"), misses)
+      == (typed, frame.picture(true).replace("=", "─"), frame.near_misses())
   }
 }
