@@ -102,7 +102,8 @@ export fn to_drawn(text: Str, tab_width: TabWidth = 8, kind: Kind = :plain) -> R
   claim keeps_outside(text, kind, result.text)
 
   // Each stays in its row and column. A hyphen or a plus sign inside a word doesn't change, and a
-  // letter does only if it's a v that stands apart from text, under a drawn line.
+  // letter does only if it's a v that stands apart from text, under a drawn line. Equals signs
+  // change only as a whole run, with a line's mark at each end.
   claim is_drawn_from(
     lay_out_inside(text, tab_width, kind),
     lay_out_inside(result.text, tab_width, kind),

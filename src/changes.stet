@@ -124,7 +124,8 @@ pub spec fn is_fair_at(typed: Page, drawn: Page, row: Int, column: Int) -> Bool 
     })
 }
 
-// What one pass may put at a spot. Whether a new arrowhead has its shaft depends on the spot above.
+// What one tracing may put at a spot. Whether a new arrowhead has its shaft depends on the spot
+// above. Equals signs are drawn before that.
 pub spec fn is_fair_step(page: Page, spot: Spot, now: Char) -> Bool {
   was = char_at(page, spot.row, spot.column)
   is_shaft = arms_of(was).down and char_at(page, spot.row + 1, spot.column) == '▼'
@@ -132,13 +133,21 @@ pub spec fn is_fair_step(page: Page, spot: Spot, now: Char) -> Bool {
     or (may_draw(was, now) and match was {
       'v' | 'V' => stands_apart(page, spot.row, spot.column)
       '-' | '+' => not is_inside_word(page, spot.row, spot.column)
+      '=' => false
       else => not is_shaft or arms_of(now).down
     })
 }
 
 // Besides that, a pass leaves each arrowhead its shaft, which is why it's safe to repeat.
 pub spec fn is_one_pass(before: Page, after: Page) -> Bool {
-  is_drawn_from(before, after) and every spot: Spot { is_fair_step(before, spot, after.at(spot)) }
+  is_drawn_from(before, after) and every spot: Spot {
+    char_at(before, spot.row, spot.column) == '=' or is_fair_step(before, spot, after.at(spot))
+  }
+}
+
+pub proof fn rules_are_part_of_pass(before: Page, ruled: Page, after: Page) {
+  require has_drawn_rules(before, ruled), is_one_pass(ruled, after)
+  claim is_one_pass(before, after)
 }
 
 pub proof fn one_more_pass(typed: Page, before: Page, after: Page) {

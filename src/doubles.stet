@@ -29,11 +29,17 @@ fn draw_outside(typed: Page, table_rows: Set<Int>) -> Page {
 
   var page: Page = copy typed
   for vertical in upright {
+    invariant has_drawn_rows(typed, page)
+
     for index in 0..typed.rows.size {
+      invariant has_drawn_rows(typed, page)
+
       // In this order, a rule that's stacked on another finds that one drawn already.
       row = if vertical == :up { index } else { typed.rows.size - 1 - index }
       if table_rows.has(row) or not page.rows[row].has('=') { continue }
       for line in lines_in(page, row) {
+        invariant has_drawn_rows(typed, page)
+
         if line.could_be_rule(page) and line.is_floor_of_box(page, vertical, table_rows) {
           draw_runs(edit page.rows[row], line)
         }
@@ -47,6 +53,10 @@ fn draw_outside(typed: Page, table_rows: Set<Int>) -> Page {
 // An unbroken horizontal line, from its first plus sign or wall to its last.
 data Line { row: Int, first: Int, last: Int }
 
+spec fn Line.is_on(self, chars: Page) -> Bool {
+  0 <= @row < chars.rows.size and 0 <= @first <= @last < chars.rows[@row].size
+}
+
 fn Line.spot(self, column: Int) -> Spot { Spot { row: @row, column } }
 
 fn is_end_mark(char: Char) -> Bool { char == '+' or is_wall(char) }
@@ -55,8 +65,15 @@ fn is_level(char: Char) -> Bool { char == '=' or is_flat(char) }
 
 // Returns those that have an equals sign.
 fn lines_in(chars: Page, row: Int) -> List<Line> {
+  proved require 0 <= row < chars.rows.size
+  claim never panics
+  claim every line in result { line.row == row and line.is_on(chars) }
+
   var lines = List<Line>(), line: Line? = none
   for column, char in chars.rows[row] {
+    invariant every found in lines { found.row == row and found.is_on(chars) }
+    invariant if line is some(open) { open.row == row and 0 <= open.first <= open.last < column }
+
     if is_end_mark(char) {
       line = Line { row, first: line?.first else column, last: column }
     }
@@ -72,6 +89,9 @@ fn lines_in(chars: Page, row: Int) -> List<Line> {
 }
 
 fn Line.could_be_rule(self, chars: Page) -> Bool {
+  proved require @is_on(chars)
+  claim never panics
+
   // The middle of "===+===+===" is in a table with no sides.
   if has_loose_run(chars, @spot(@first), :left) and has_loose_run(chars, @spot(@last), :right) {
     return false
@@ -92,6 +112,9 @@ fn has_loose_run(chars: Page, mark: Spot, side: Direction) -> Bool {
 
 // Whether two walls go that way from the line, and each comes to a floor that turns to the other.
 fn Line.is_floor_of_box(self, chars: Page, vertical: Direction, table_rows: Set<Int>) -> Bool {
+  proved require @is_on(chars) and vertical.axis == :vertical
+  claim never panics
+
   var has_left_wall = false
   for column in @first..=@last {
     (mark, inward) = (@spot(column), if has_left_wall { Direction.left } else { Direction.right })
@@ -113,9 +136,13 @@ fn leads_to_floor(
   inward: Direction,
   table_rows: Set<Int>,
 ) -> Bool {
+  proved require vertical.axis == :vertical and chars.contains(corner)
+  claim never panics
+
   var spot = corner.step(vertical), has_room = false
   while not table_rows.has(spot.row) {
     decreases spot.room(vertical)
+    invariant spot.is_within(1 << 50)
 
     // The floor may be rounded, or have no marks for its corners.
     wall = end_mark_near(chars, spot) else return has_room and has_floor_near(chars, spot, inward)
@@ -136,6 +163,8 @@ fn leads_to_floor(
 }
 
 fn end_mark_near(chars: Page, spot: Spot) -> Spot? {
+  claim if result is some(near) { chars.contains(near) and near.row == spot.row }
+
   for near in [spot, spot.step(:left), spot.step(:right)] {
     if is_end_mark(chars.at(near)) { return near }
   }
@@ -160,9 +189,34 @@ fn could_be_floor(char: Char) -> Bool { is_level(char) or char is '_' | '~' }
 
 // Draws each run of equals signs that goes from one of the line's marks to the next.
 fn draw_runs(edit chars: [Char], line: Line) {
+  proved require 0 <= line.first <= line.last < chars.size
+  claim never panics
+  claim has_drawn_runs(old chars, chars)
+
   for column in line.first..line.last {
+    invariant has_drawn_runs(old chars, chars)
+
     if not is_end_mark(chars[column]) { continue }
     length = chars[column + 1..].find_where(char => not is_equals(char)) else return
     if is_end_mark(chars[column + 1 + length]) { chars[column + 1..column + 1 + length].fill('═') }
   }
 }
+
+// These say what `has_drawn_rules` does, but row by row.
+spec fn has_drawn_rows(typed: Page, drawn: Page) -> Bool {
+  drawn.rows.size == typed.rows.size
+    and every row in 0..typed.rows.size { has_drawn_runs(typed.rows[row], drawn.rows[row]) }
+}
+
+spec fn has_drawn_runs(typed: [Char], drawn: [Char]) -> Bool {
+  drawn.size == typed.size and every at in 0..typed.size {
+    drawn[at] == typed[at]
+      or (typed[at] == '='
+        and drawn[at] == '═'
+        and 0 < at < typed.size - 1
+        and could_be_in_rule(drawn[at - 1])
+        and could_be_in_rule(drawn[at + 1]))
+  }
+}
+
+spec fn could_be_in_rule(char: Char) -> Bool { char is '+' | '|' | '─'..='╿' }

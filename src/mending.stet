@@ -3,7 +3,7 @@
 // A pass can't do that itself, since it can't tell them from junctions that the user drew.
 
 import ./branches { is_elbow_mark }
-import ./changes { is_drawn_from }
+import ./changes { is_drawn_from, may_draw }
 import ./glyphs { Arms, arms_of, is_double, pointing }
 import ./marks { is_flat, meets_double_line }
 import ./plane { Direction, Page, Plane, Spot, sideways, upright }
@@ -18,7 +18,7 @@ pub fn History.mended(self) -> Page {
 
   var page = copy @after
   @after.each((spot, _) => {
-    invariant is_drawn_from(@typed, page) and page.margin == ' '
+    invariant is_drawn_from(@typed, page) and page.margin == ' ' and @keeps_rules(page)
 
     if not @is_junction(spot) { return }
     arms = Arms.toward(direction => @needs_arm(page, spot, direction))
@@ -27,7 +27,7 @@ pub fn History.mended(self) -> Page {
 
   // Only now is it known how far each trunk goes.
   @after.each((spot, _) => {
-    invariant is_drawn_from(@typed, page) and page.margin == ' '
+    invariant is_drawn_from(@typed, page) and page.margin == ' ' and @keeps_rules(page)
 
     if @is_junction(spot) and @has_lost_parent(page, spot) {
       arms = Arms { ..arms_of(page.at(spot)), up: false }
@@ -48,6 +48,11 @@ pub fn History.mended(self) -> Page {
   page
 }
 
+// Whether the same equals signs are drawn as after the latest pass.
+spec fn History.keeps_rules(self, page: Plane<Char>) -> Bool {
+  every spot: Spot { (page.at(spot) == '=') == (@after.at(spot) == '=') }
+}
+
 // Whether a pass has given it arms, other than as the plain line of a hyphen, an equals sign or a
 // bar. Those keep their length even where they meet nothing.
 fn History.is_junction(self, spot: Spot) -> Bool {
@@ -60,6 +65,11 @@ fn History.is_new(self, spot: Spot) -> Bool { @before.at(spot) != @after.at(spot
 
 // Returns the character that the junction becomes, if it's given those arms.
 fn History.with_arms(self, page: Plane<Char>, spot: Spot, arms: Arms) -> Char {
+  proved require @is_junction(spot) and may_draw(@typed.at(spot), @after.at(spot))
+  proved require may_draw(@typed.at(spot), page.at(spot)) and page.at(spot) != '='
+  claim may_draw(@typed.at(spot), result) and result != '='
+  claim if page.at(spot.step(:down)) == '▼' and arms_of(page.at(spot)).down { arms_of(result).down }
+
   if arms == arms_of(page.at(spot)) or arms.is_empty() { return page.at(spot) }
   char = match @typed.at(spot) {
     '-' if not arms.turns() => '─'

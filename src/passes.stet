@@ -1,6 +1,6 @@
 // Redraws a page over and over, until that changes nothing.
 
-import ./changes { is_drawn_from, is_fair_at, is_one_pass, one_more_pass }
+import ./changes { is_drawn_from, is_fair_at, is_one_pass, one_more_pass, rules_are_part_of_pass }
 import ./diagram { Diagram }
 import ./doubles { draw_double_rules }
 import ./drawing { drawn_page }
@@ -60,6 +60,7 @@ fn redraw_once(before: Page) -> Drawing {
   misses = find_misses(diagram)
   missed_corners = Set.of(misses.map(miss => miss.corner))
   chars = drawn_page(diagram, missed_corners)
+  proof rules_are_part_of_pass(before, diagram.chars, chars)
   Drawing { is_finished: chars == before, chars, misses }
 }
 
