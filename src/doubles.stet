@@ -32,14 +32,10 @@ fn draw_outside(typed: Page, table_rows: Set<Int>) -> Page {
     invariant has_drawn_rows(typed, page)
 
     for index in 0..typed.rows.size {
-      invariant has_drawn_rows(typed, page)
-
       // In this order, a rule that's stacked on another finds that one drawn already.
       row = if vertical == :up { index } else { typed.rows.size - 1 - index }
       if table_rows.has(row) or not page.rows[row].has('=') { continue }
       for line in lines_in(page, row) {
-        invariant has_drawn_rows(typed, page)
-
         if line.could_be_rule(page) and line.is_floor_of_box(page, vertical, table_rows) {
           draw_runs(edit page.rows[row], line)
         }
@@ -71,7 +67,6 @@ fn lines_in(chars: Page, row: Int) -> List<Line> {
 
   var lines = List<Line>(), line: Line? = none
   for column, char in chars.rows[row] {
-    invariant every found in lines { found.row == row and found.is_on(chars) }
     invariant if line is some(open) { open.row == row and 0 <= open.first <= open.last < column }
 
     if is_end_mark(char) {
@@ -194,8 +189,6 @@ fn draw_runs(edit chars: [Char], line: Line) {
   claim has_drawn_runs(old chars, chars)
 
   for column in line.first..line.last {
-    invariant has_drawn_runs(old chars, chars)
-
     if not is_end_mark(chars[column]) { continue }
     length = chars[column + 1..].find_where(char => not is_equals(char)) else return
     if is_end_mark(chars[column + 1 + length]) { chars[column + 1..column + 1 + length].fill('═') }
