@@ -4,6 +4,7 @@
 - Is a table bordered if it has no top or no bottom? A rule of equals signs is drawn only if two of its walls lead to another floor. So one above rows that nothing closes stays typed, as does one that links two boxes.
 - Is the `=` in a tight cell, as in `|a|=|b|`, a rule? It's taken for a label, as a hyphen there is, unless its line has another `=` or it's between two corners.
 - Does an `=` become `╤`, `╧` or `╪` where a line ends against it with no plus sign? It does, although the ticket says that each becomes `═`, since a junction has to have the arms that connect.
+- Is a run of equals signs that stops one space short of its corner a near miss? It isn't a line, since it doesn't reach the next plus sign, so it stays typed and isn't pointed out. A wall that misses a double rule's corner is.
 
 ## Rules that always hold
 1. Nothing moves: every character keeps its row and its display column, in every kind of text.
@@ -25,6 +26,7 @@
 - `.` `,` `'` `` ` `` `/` and `\` are square corners where a vertical line and a clear horizontal one meet at them. Diagonals, arrows such as `==>` and lines of `_` or `~` aren't converted.
 - In a box or a bordered table, a run of equals signs from one plus sign or wall to the next is a double line. Its corners and junctions are double from side to side, and single up and down. That holds where hyphens carry the line on, though they stay single themselves.
 - If part of an unbroken line is a box's floor, all such runs on that line are drawn. None is if the line has loose equals signs at both ends, as in a table with no sides.
+- Rows such as `|====|` with nothing between them are progress bars, unless the stack starts or ends at a box's floor.
 - A plus sign beside a `═` is drawn double too, so that a missed corner can be mended. One that would be half a double line stays typed.
 - One hyphen before a digit is a minus sign, unless it's between a corner and a title whose line resumes up to the next corner, as in `+-1-+`.
 - A single bar amid a box's text is a label's, unless a plus sign marks it as a wall.

@@ -128,6 +128,7 @@ Tracing starts from marks that plainly belong to a diagram, and takes in whateve
 | `a --> b`, `a --yes--> b` | `a -> b`, `p->next`, `<!-- note -->` |
 | `a ---- b`, `[a]--[b]` | `well-known`, `--flag`, `a --- b`, `"-----"` |
 | `\|-sda1` on a trunk that ends in `` `-sda2 `` | `\|-v` on any other trunk, `` `-v` ``, `` `-q' `` |
+| `+=====+` and `\|=====\|` in a box | `a == b`, `==>`, a heading's `=====` |
 | A plus sign where lines meet | `1 + 2`, `C++`, `+-5` |
 | Bars that reach a corner, or stand clear of text | `cat \| grep`, `a \|\| b` |
 | A `v` alone under a line | `very`, `-v`, `let v = 1` |
@@ -142,6 +143,21 @@ There are some other limits:
 - A floor that stops one space short of its corner isn't pointed out if its title cuts that part off, and the part has under four hyphens or touches the title, as in `+-- app --- +`. Those hyphens stay typed, like a label's.
 - A wall that misses a plus sign isn't pointed out there if text touches that plus sign, as in `+-------+note`.
 - A `<!--` that isn't directly after a backtick, an apostrophe or a double quote opens an HTML comment, so the next `-->` stays typed, even paragraphs later. A quoted one has that effect only in its own paragraph.
+
+## Double rules
+
+In a box or a bordered table, a run of equals signs from one plus sign or wall to the next is drawn as a double line. Walls and rules of hyphens stay single. `to_typed` turns every `═` back into `=`.
+
+    +------+-------+      ┌──────┬───────┐
+    | Name | Value |      │ Name │ Value │
+    +======+=======+      ╞══════╪═══════╡
+    | a    | 1     |      │ a    │ 1     │
+    +------+-------+      └──────┴───────┘
+
+There are some limits:
+- Two of the rule's walls have to lead to another floor, though they may be a column off. So a rule stays typed if it links two boxes, or if it's the only one in its table. So do arrows such as `==>`, and lines of `_` or `~`.
+- Equals signs stay typed if a title, an arrowhead, a colon, a hyphen or a space breaks their run, or if it ends at a rounded corner's dot or quote. So a double rule that stops one space short of its corner isn't pointed out.
+- Two full progress bars such as `|=====|` are taken for a box, if an empty one is between them.
 
 ## Trees
 
@@ -168,15 +184,15 @@ There are some limits:
 Proved, for every text, kind and syntax:
 - Both calls return, and never panic, unless memory runs out. `to_drawn` traces plain text at most 67 times, Markdown 69 and source code 137.
 - Neither changes anything outside the comments or diagram blocks that it finds. Finding them is only tested.
-- Both only swap marks, one for one, so the result has every other character just where it was. `to_drawn` swaps `-`, `|`, `+`, a corner mark or a light line for a light line, and `<`, `>`, `^`, `v` or `V` for its arrowhead. `to_typed` swaps only drawn lines and arrowheads, so it never changes ASCII. A horizontal line can only become `-`, a vertical one `|`, and any other `+`, except that `├` may become `|`, and `└` a backtick.
-- In what `to_drawn` returns, the only letter that has changed is a `v` or `V` that's now a `▼`. A drawn line comes down to it, and it had only a blank or one of a line's marks on each side. A hyphen or a plus sign between two ASCII letters or digits is unchanged.
+- Both only swap marks, one for one, so the result has every other character just where it was. `to_drawn` swaps `-`, `|`, `+`, a corner mark or a light line for a light or a double line, `=` or a double line for a double line, and `<`, `>`, `^`, `v` or `V` for its arrowhead. The double lines are `═` and its junctions with single walls. `to_typed` swaps only drawn lines and arrowheads, so it never changes ASCII. `═` can only become `=`, another horizontal line `-`, a vertical one `|`, and any other `+`, except that `├` may become `|`, and `└` a backtick.
+- In what `to_drawn` returns, the only letter that has changed is a `v` or `V` that's now a `▼`. A drawn line comes down to it, and it had only a blank or one of a line's marks on each side. A hyphen or a plus sign between two ASCII letters or digits is unchanged. Equals signs change only as a whole run, with a drawn line or one of a line's marks touching each end, so those in `a == b`, `x += 1` and `==>` never do.
 - Each near miss has a line at one of its positions and a corner's mark at the other, one column from where that line is heading. That mark is a plus sign, a drawn junction, a dot, a comma, a quote or a slash. They're in reading order.
 - In source code and Markdown, those last two points count everything outside as blank.
 - The character that's chosen for a set of arms has exactly those arms, going by a second table of the drawing characters.
 - The character that `to_typed` chooses for a place is never a drawn horizontal or vertical line.
 
 Checked on every call of `to_drawn`:
-- Every character that may change is in the row and column where it was, and every row is as wide. The claims above about a letter's line, a word's hyphen and the near misses rest on this check too.
+- Every character that may change is in the row and column where it was, and every row is as wide. The claims above about a letter's line, a word's hyphen, a run of equals signs and the near misses rest on this check too.
 - Redrawing the result gives the same text, and the same near misses unless it's source code. There, a banner among stray marks may have other near misses the second time.
 - A near miss in a banner still has its line. If not, the near misses would be found again in the result.
 
@@ -184,6 +200,7 @@ It's proved that no other result is returned. If either of the first two checks 
 
 Only tested:
 - That anything is drawn at all, and which marks count as lines. So the proofs don't show that other labels and names are left alone, or that a tree's branches are drawn and hang from their parents.
+- That equals signs are drawn just in boxes and bordered tables, and which junctions are double.
 - Which arms a junction gets. The wrong ones that are known are listed below.
 - That the line at a near miss really ends there, that the mark is really a corner, and that no near miss is left out.
 - That Markdown tables and underlined headings are left alone, and so is a finished diagram that didn't come from `to_drawn`.
@@ -192,7 +209,7 @@ Only tested:
 - That columns are counted as a terminal shows them. The claims and the check use the package's own count.
 - That `to_typed` keeps every column, and puts each character that it chose into the text. Each mark that it swaps is one column wide, and is tried beside every character of Unicode's first two planes.
 
-The tests have pictures, generated mazes, boxes, boxes with misplaced walls, trees and Markdown tables with known answers, every grid of 2 by 3 or 3 by 2 of the commonest marks, and random scribbles. The grids and scribbles are judged by rules that use none of the package's code, and that accept either answer where a shape could be read both ways. Generated source files, in the ready-made syntaxes and in odd ones, and generated documents are compared with a slow model of each kind's rules.
+The tests have pictures, generated mazes and boxes with misplaced walls (both with single and double rules), boxes, trees and Markdown tables with known answers, every grid of 2 by 3 or 3 by 2 of the commonest marks, and random scribbles. The grids and scribbles are judged by rules that use none of the package's code, and that accept either answer where a shape could be read both ways. Generated source files, in the ready-made syntaxes and in odd ones, and generated documents are compared with a slow model of each kind's rules.
 
 Of 28 million random scribbles, two got a wrong arm, and one a false near miss under a Markdown table. Of 12 million that were made from scraps of trees, three got a wrong arm. They're of three kinds, each among stray marks:
 
@@ -205,4 +222,6 @@ Of 28 million random scribbles, two got a wrong arm, and one a false near miss u
 - A junction keeps its arm to a plus sign that's a missed corner in one pass, and a name in the next.
 - A plus sign doesn't reach up to its name if an arrow points at it from below.
 
-How long one tracing takes isn't proved. Ten megabytes of solid boxes took about 2 seconds and 340 MB, and of the shortest branches about 3 seconds and 660 MB. One megabyte of a pattern that never settles took about 2 seconds, or 8 in comments. Ten megabytes of source code with an arrow or a banner every few rows took about 4 seconds and 500 MB, and of the shortest Markdown blocks about 3 seconds and 780 MB.
+Of 1.5 million that were made from scraps of tables with double rules, none got a wrong arm. Of 900,000 that were dense with equals signs, two did. In each, a double junction with no `═` beside it didn't gain an arm to a line that a later pass drew.
+
+How long one tracing takes isn't proved. Ten megabytes of solid boxes, single or double, took about 2 seconds and 340 MB, and of the shortest branches about 3 seconds and 660 MB. One megabyte of a pattern that never settles took about 2 seconds, or 8 in comments. Ten megabytes of source code with an arrow or a banner every few rows took about 4 seconds and 500 MB, and of the shortest Markdown blocks about 3 seconds and 780 MB. Ten megabytes of source code with a double box and a banner every five rows took about 6 seconds and 590 MB.
