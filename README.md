@@ -155,7 +155,7 @@ In a box or a bordered table, a run of equals signs from one plus sign or wall t
     +------+-------+      └──────┴───────┘
 
 There are some limits:
-- Two of the rule's walls have to lead to another floor, though they may be a column off. So a rule stays typed if it links two boxes, or if it's the only one in its table. So do arrows such as `==>`, and lines of `_` or `~`.
+- Two of the rule's walls have to lead to another floor, though they may be a column off. So a rule stays typed if it links two boxes, or if its table has no other floor. So do arrows such as `==>`, and lines of `_` or `~`.
 - Equals signs stay typed if a title, an arrowhead, a colon, a hyphen or a space breaks their run, or if it ends at a rounded corner's dot or quote. So a double rule that stops one space short of its corner isn't pointed out.
 - Two full progress bars such as `|=====|` are taken for a box, if an empty one is between them.
 
