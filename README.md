@@ -184,12 +184,17 @@ There are some limits:
 Proved, for every text, kind and syntax:
 - Both calls return, and never panic, unless memory runs out. `to_drawn` traces plain text at most 67 times, Markdown 69 and source code 137.
 - Neither changes anything outside the comments or diagram blocks that it finds. Finding them is only tested.
-- Both only swap marks, one for one, so the result has every other character just where it was. `to_drawn` swaps `-`, `|`, `+`, a corner mark or a light line for a light or a double line, `=` or a double line for a double line, and `<`, `>`, `^`, `v` or `V` for its arrowhead. The double lines are `═` and its junctions with single walls. `to_typed` swaps only drawn lines and arrowheads, so it never changes ASCII. `═` can only become `=`, another horizontal line `-`, a vertical one `|`, and any other `+`, except that `├` may become `|`, and `└` a backtick.
-- In what `to_drawn` returns, the only letter that has changed is a `v` or `V` that's now a `▼`. A drawn line comes down to it, and it had only a blank or one of a line's marks on each side. A hyphen or a plus sign between two ASCII letters or digits is unchanged. Equals signs change only as a whole run, with a drawn line or one of a line's marks touching each end, so those in `a == b`, `x += 1` and `==>` never do.
-- Each near miss has a line at one of its positions and a corner's mark at the other, one column from where that line is heading. That mark is a plus sign, a drawn junction, a dot, a comma, a quote or a slash. They're in reading order.
-- In source code and Markdown, those last two points count everything outside as blank.
-- The character that's chosen for a set of arms has exactly those arms, going by a second table of the drawing characters.
-- The character that `to_typed` chooses for a place is never a drawn horizontal or vertical line.
+- Both only swap marks, one for one. Nothing is added, dropped or put in another order.
+- `to_drawn` makes only these swaps. A hyphen, a bar, a corner's mark or a light line may become a light or a double line. An `=` or a double line may become a double line. `<`, `>`, `^`, `v` and `V` may become their arrowheads.
+- `to_typed` swaps only drawn lines and arrowheads, and never changes ASCII. `═` can only become `=`, another horizontal line `-`, a vertical one `|`, and any other `+`, except that `├` may become `|`, and `└` a backtick.
+- The only letter that `to_drawn` changes is a `v` or `V`, which becomes `▼`. It had a blank or a line's mark on each side, and in the result a drawn line comes down to it.
+- A hyphen or a plus sign between two ASCII letters or digits is never drawn.
+- Equals signs are drawn only as a whole run, with a line's mark touching each end. So those in `a == b`, `x += 1` and `==>` never are.
+- Each near miss has a hyphen, a bar or a drawn line at one position, and a corner's mark or a drawn junction at the other, one column from where that line is heading. Near misses are in reading order.
+- Once a junction's arms have been decided, the character that's picked for it has exactly those arms.
+- When `to_typed` picks the character for a place, it never picks a drawn horizontal or vertical line.
+
+Here a corner's mark is a plus sign, a dot, a comma, an apostrophe, a backtick or either slash. A line's mark is one of those, a hyphen, a bar or a box-drawing character, even if it's really part of a label. The double lines are `═` and its junctions with single walls. In source code and Markdown, everything outside the comments or diagram blocks counts as blank.
 
 Checked on every call of `to_drawn`:
 - Every character that may change is in the row and column where it was, and every row is as wide. The claims above about a letter's line, a word's hyphen, a run of equals signs and the near misses rest on this check too.
@@ -199,15 +204,17 @@ Checked on every call of `to_drawn`:
 It's proved that no other result is returned. If either of the first two checks failed, the text would come back as it was typed. No text is known to fail any of them.
 
 Only tested:
-- That anything is drawn at all, and which marks count as lines. So the proofs don't show that other labels and names are left alone, or that a tree's branches are drawn and hang from their parents.
+- That anything is drawn at all, and which marks count as lines. So the proofs don't show that other labels and names are left alone, or that a tree's branches are drawn and hang from their parents. Bars in labels can be taken for a wall if they line up, and a label's `V` under a bar for an arrowhead.
 - That equals signs are drawn just in boxes and bordered tables, and which junctions are double.
-- Which arms a junction gets. The wrong ones that are known are listed below.
+- Which arms a junction gets.
 - That the line at a near miss really ends there, that the mark is really a corner, and that no near miss is left out.
 - That Markdown tables and underlined headings are left alone, and so is a finished diagram that didn't come from `to_drawn`.
 - Where comments, strings and blocks start and end, and that neither call opens or closes one.
 - That the inside gets plain text's answer, that banners stay typed, and that the code beside a comment keeps its columns.
-- That columns are counted as a terminal shows them. The claims and the check use the package's own count.
+- That columns are counted as a terminal shows them, and that each drawing character has the arms that Unicode gives it. The claims and the checks use the package's own count and its own table.
 - That `to_typed` keeps every column, and puts each character that it chose into the text. Each mark that it swaps is one column wide, and is tried beside every character of Unicode's first two planes.
+
+REVIEWS.md has ordinary diagrams on which some of these go wrong: labels, junctions, near misses, double rules and Markdown tables.
 
 The tests have pictures, generated mazes and boxes with misplaced walls (both with single and double rules), boxes, trees and Markdown tables with known answers, every grid of 2 by 3 or 3 by 2 of the commonest marks, and random scribbles. The grids and scribbles are judged by rules that use none of the package's code, and that accept either answer where a shape could be read both ways. Generated source files, in the ready-made syntaxes and in odd ones, and generated documents are compared with a slow model of each kind's rules.
 
