@@ -1,4 +1,4 @@
-import ./pictures { expect_redrawn, expect_typed, expect_unchanged }
+import ./pictures { expect_redrawn, expect_round_trip, expect_typed, expect_unchanged }
 
 fn expect_arrows(text: Str) { pictures.expect_arrows(text, :markdown) }
 
@@ -69,6 +69,29 @@ test "an indented run is a block if it follows a blank row or starts the text" {
 
 test "an indented fence is still a fence" {
   expect_arrows("    @\n    ```c\n    %\n    ```\n    %")
+}
+
+test "a fence after a list's marker opens a block, and never closes one" {
+  picture = """
+    - ```sh       ¦ - ```sh
+      ls --> out  ¦   ls --> out
+      ```         ¦   ```
+                  ¦
+    prose a --> b ¦ prose a --> b
+                  ¦
+    ```mermaid    ¦ ```mermaid
+    A --> B       ¦ A --> B
+    ```           ¦ ```
+                  ¦
+    1. ```        ¦ 1. ```
+       c --> d    ¦    c ──► d
+       - ```      ¦    - ```
+       e --> f    ¦    e ──► f
+       ```        ¦    ```
+                  ¦
+    g --> h       ¦ g --> h
+    """
+  expect_round_trip(picture, :markdown)
 }
 
 test "a near miss has its place in the whole document, and prose causes none" {

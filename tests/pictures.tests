@@ -13,6 +13,13 @@ pub fn expect_redrawn(picture: Str, near_misses: Str = "", kind: Kind = :plain) 
   expect to_drawn(redrawn.text, kind: kind) == redrawn
 }
 
+// Expects too that typing the drawn rows back gives the typed ones.
+pub fn expect_round_trip(picture: Str, kind: Kind = :plain) {
+  expect_redrawn(picture, kind: kind)
+  (typed, drawn) = sides(picture)
+  expect to_typed(drawn, kind: kind) == typed
+}
+
 // This picture has the drawn rows on the left.
 pub fn expect_typed(picture: Str, kind: Kind) {
   (drawn, typed) = sides(picture)
