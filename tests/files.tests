@@ -170,3 +170,12 @@ test "documents match the model" (seed: u32) {
     check_file(generate(edit rng, margins, ["```", "`", "Text ", "c"]), :markdown)
   }
 }
+
+test "so do those with lists" (seed: u32) {
+  set_time_limit(120s)
+  var rng = random.new(seed)
+  margins: List<Text> = ["", "\n", "    ", "```\n", "- ```\n", "1) + ~~~", "\t* ", "    ─ ", "2."]
+  for _ in 0..3 {
+    check_file(generate(edit rng, margins, ["```", "~~~", "- ", "> ", "c"]), :markdown)
+  }
+}

@@ -72,7 +72,7 @@ fn closed_part(what: Str, text: Str, start: Int, close: Str, spans: Bool, escape
 
 fn markdown_part(before: Str, text: Str) -> Part {
   rows = text.split_inclusive('\n')
-  if fence(rows[0]) is some((marks, label)) {
+  if fence(after_markers(rows[0])) is some((marks, label)) {
     length = rows[1..].find_where(row => closes(row, marks)) else rows.size - 1
     end = rows[..=length].sum(row => row.size)
     is_diagram =
@@ -85,7 +85,8 @@ fn markdown_part(before: Str, text: Str) -> Part {
     }
   }
 
-  length = rows.find_where(row => not is_indented(row) or fence(row) is not none) else rows.size
+  length = rows.find_where(row => not is_indented(row) or fence(after_markers(row)) is not none)
+    else rows.size
   follows_blank = before.split_inclusive('\n').last()?.is_blank() else true
   if length == 0 or not follows_blank { return Part { inside: rows[0] } }
   Part { what: "indented", inside: text[..rows[..length].sum(row => row.size)] }
@@ -95,6 +96,21 @@ fn is_indented(row: Str) -> Bool { row.starts_with("    ") or row.starts_with("\
 
 fn closes(row: Str, marks: Str) -> Bool {
   fence(row) is some((others, label)) and label == "" and others.starts_with(marks)
+}
+
+// Returns what follows the row's list markers.
+fn after_markers(row: Str) -> Str {
+  var rest = row.trim_start()
+  while rest.words().first() is some(word) and is_marker(word) {
+    rest = rest[word.size..].trim_start()
+  }
+
+  rest
+}
+
+fn is_marker(word: Str) -> Bool {
+  end = word.trim_start_chars(ascii_set("0123456789"))
+  if end == word { word is "-" | "*" | "+" } else { end is "." | ")" }
 }
 
 // Returns its marks and its label.
