@@ -109,13 +109,14 @@ These rules are simpler than any real language's, so look at the diff. Where the
 ### Markdown
 
 A diagram block is one of these:
-- A fenced block with no label, or one whose label's first word is `text`, `txt`, `plain` or `ascii`, in any case. A fence is a row of three or more backticks or tildes, at any indentation. After backticks, its label has no backtick. The block ends at a row with only as many or more of the same mark, or else with the text.
+- A fenced block with no label, or one whose label's first word is `text`, `txt`, `plain` or `ascii`, in any case. A fence is a row of three or more backticks or tildes, at any indentation. After backticks, its label has no backtick. The fence that opens a block may follow list markers, each of which is `-`, `*`, `+`, or digits and then `.` or `)`, with blanks after it. The block ends at a row with only as many or more of the same mark, or else with the text.
 - Outside fences, a run of rows that are each indented by four spaces or a tab, if it follows a blank row or starts the text.
 
 There are some limits:
 - A list's indented paragraphs are taken for diagram blocks, and so are indented rows of HTML or front matter that follow a blank row.
 - A code sample that's indented, or fenced with no label, is redrawn. Give it a label.
-- A fence after a quotation's `>` or a list's bullet isn't seen. After a bullet, the fence that closes it is taken to open a block.
+- A fence after a quotation's `>` isn't seen.
+- A block doesn't end with its list item, so close its fence.
 - A row of backticks or tildes is a fence even in an indented block, or under a heading.
 
 ## What counts as a line

@@ -13,7 +13,7 @@ pub fn find_blocks(chars: [Char]) -> List<Span> {
   var spans = List<Span>(), follows_blank = true
   while at < chars.size {
     row = row_at(chars, at)
-    if Fence.of(row) is some(fence) {
+    if Fence.opened_by(row) is some(fence) {
       span = fenced_block(chars, at, fence)
       spans.push(span)
       at = span.end
@@ -44,8 +44,31 @@ fn indented_block(chars: [Char], start: Int) -> Span {
   proved require 0 <= start < chars.size
   claim start < result.end <= chars.size
 
-  end = skip_rows(chars, next_row(chars, start), row => is_indented(row) and Fence.of(row) is none)
+  end = skip_rows(
+    chars,
+    next_row(chars, start),
+    row => is_indented(row) and Fence.opened_by(row) is none,
+  )
   Span { form: :indented_diagram, start, inside_start: start, inside_end: end, end }
+}
+
+// Only a fence that opens a block may follow list markers.
+fn Fence.opened_by(row: [Char]) -> Fence? {
+  var start = skip(row, 0, is_blank)
+  while after_list_marker(row, start) is some(next) { start = next }
+  Fence.of(row[start..])
+}
+
+// Returns where the blanks end, if they follow a marker such as "-" or "12." that starts there.
+fn after_list_marker(row: [Char], start: Int) -> Int? {
+  proved require 0 <= start <= row.size
+  claim if result is some(next) { start < next <= row.size }
+
+  last = skip(row, start, char => char.is_digit())
+  mark = try row.get(last)
+  is_marker = if last == start { mark is '-' | '*' | '+' } else { mark is '.' | ')' }
+  end = skip(row, last + 1, is_blank)
+  if is_marker and end > last + 1 { end } else { none }
 }
 
 fn Fence.of(row: [Char]) -> Fence? {
