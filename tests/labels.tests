@@ -109,3 +109,43 @@ test "operators and strings in source code are left alone" {
     )
   )
 }
+
+test "bars that line up in a table's labels aren't a wall" {
+  expect_redrawn("""
+    +------+-----+  ¦ ┌──────┬─────┐
+    | mode | who |  ¦ │ mode │ who │
+    +------+-----+  ¦ ├──────┼─────┤
+    | R|W  | me  |  ¦ │ R|W  │ me  │
+    | R|X  | you |  ¦ │ R|X  │ you │
+    +------+-----+  ¦ └──────┴─────┘
+    """)
+}
+
+test "nor are pairs of bars, and a letter under a label's bar isn't an arrowhead" {
+  expect_redrawn("""
+    +--------+  +-----+  ¦ ┌────────┐  ┌─────┐
+    | a || b |  | R|W |  ¦ │ a || b │  │ R|W │
+    | c || d |  |  V  |  ¦ │ c || d │  │  V  │
+    +--------+  +-----+  ¦ └────────┘  └─────┘
+    """)
+}
+
+test "bars are a wall if a plus sign marks an end, if a space touches one, or if they miss a corner" {
+  picture = """
+    +--+--+  ¦ ┌──┬──┐
+    |ab|cd|  ¦ │ab│cd│
+    |ef|gh|  ¦ │ef│gh│
+    +-----+  ¦ └──┴──┘
+             ¦
+    +-----+  ¦ ┌──┬──┐
+    |ab|cd|  ¦ │ab│cd│
+    |e |gh|  ¦ │e │gh│
+    +-----+  ¦ └──┴──┘
+             ¦
+    +--+--+  ¦ ┌──+──┐
+    |abc|d|  ¦ │abc│d│
+    |abc|d|  ¦ │abc│d│
+    +--+--+  ¦ └──+──┘
+    """
+  expect_redrawn(picture, "12:5 by 11:4, 13:5 by 14:4")
+}
