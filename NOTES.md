@@ -30,6 +30,8 @@
 - A plus sign beside a `═` is drawn double too, so that a missed corner can be mended. One that would be half a double line stays typed.
 - One hyphen before a digit is a minus sign, unless it's between a corner and a title whose line resumes up to the next corner, as in `+-1-+`.
 - A single bar amid a box's text is a label's, unless a plus sign marks it as a wall.
+- In a column of a label's bars, a hyphen or a plus sign that's no line counts as text, as in `-a|-l`, and the other half of a `||` may be drawn. A drawn junction marks the column's end, or is missed by it, only if it has an arm that way.
+- A bar that a line or an arrow comes to from the side is no label's, even if it's half of a `||`.
 - A Markdown table may be in a comment or a quotation. It's a box instead if a line comes down to one of its header's bars, though a heading's underline counts only if another rule closes the box. A header with no words needs two columns, and text in the first row below.
 - A rule that's alone on its row is drawn if a line meets it, unless it ends in the same column as a heading above it. That makes it an underline, provided that the heading and the row above have no bars, and the row below has at most one.
 - Four or more hyphens are a line even with no corner, so `a ------ b` is redrawn. They aren't if they're alone on their row or in their row's comment, touch a quote, touch a word on one side only, or are inside a branch's name.

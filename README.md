@@ -145,6 +145,21 @@ There are some other limits:
 - A wall that misses a plus sign isn't pointed out there if text touches that plus sign, as in `+-------+note`.
 - A `<!--` that isn't directly after a backtick, an apostrophe or a double quote opens an HTML comment, so the next `-->` stays typed, even paragraphs later. A quoted one has that effect only in its own paragraph.
 
+## Bars in labels
+
+A column of bars inside a box is text if, in every row, its bar touches text on both sides or is half of a `||`. It's still a wall if a plus sign or a drawn junction marks either end.
+
+    +--------+-----+      ┌────────┬─────┐
+    | a || b | R|W |      │ a || b │ R|W │
+    | c || d | R|X |      │ c || d │ R|X │
+    +--------+-----+      └────────┴─────┘
+
+The text can't always settle this, so there are some limits:
+- A real wall stays typed if text touches it on both sides in every row, and neither end has a plus sign. Give it one. So does the inner half of a `||` that's meant as a double wall.
+- A label's bars are taken for a wall if they line up and reach a floor, and one of them has a space beside it, as in `a | b`. So are those that end at a corner, or one column from a plus sign that has no wall there, which is pointed out as a near miss.
+- A box needs both sides, a top and a bottom. Outside one, bars that line up and reach a floor are a wall, whatever touches them.
+- A label's bar is pointed out as a near miss if a line joins the floor one column beside it.
+
 ## Double rules
 
 In a box or a bordered table, a run of equals signs from one plus sign or wall to the next is drawn as a double line. Walls and rules of hyphens stay single. `to_typed` turns every `═` back into `=`.
@@ -205,7 +220,7 @@ Checked on every call of `to_drawn`:
 It's proved that no other result is returned. If either of the first two checks failed, the text would come back as it was typed. No text is known to fail any of them.
 
 Only tested:
-- That anything is drawn at all, and which marks count as lines. So the proofs don't show that other labels and names are left alone, or that a tree's branches are drawn and hang from their parents. Bars in labels can be taken for a wall if they line up, and a label's `V` under a bar for an arrowhead.
+- That anything is drawn at all, and which marks count as lines. So the proofs don't show that other labels and names are left alone, or that a tree's branches are drawn and hang from their parents. Nor do they show that a label's bars are told from a wall, or its `V` from an arrowhead.
 - That equals signs are drawn just in boxes and bordered tables, and which junctions are double.
 - Which arms a junction gets.
 - That the line at a near miss really ends there, that the mark is really a corner, and that no near miss is left out.

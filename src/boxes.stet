@@ -2,7 +2,7 @@
 
 import ./glyphs { arms_of }
 import ./joints { is_bend_without_wall, is_joint }
-import ./marks { has_stroke, is_flat, is_operator, is_text, is_wall }
+import ./marks { has_stroke, is_corner_mark, is_flat, is_operator, is_text, is_wall }
 import ./plane { Direction, Page, Spot, sideways, upright }
 
 // Whether a floor leaves the spot on that side, and both of its walls go that way to another floor.
@@ -109,3 +109,31 @@ fn could_end_floor(chars: Page, spot: Spot) -> Bool {
 }
 
 fn around(spot: Spot) -> [Spot; 3] { [spot.step(:left), spot, spot.step(:right)] }
+
+pub fn is_end_mark(char: Char) -> Bool { char == '+' or is_wall(char) }
+pub fn is_level(char: Char) -> Bool { char == '=' or is_flat(char) }
+
+pub fn end_mark_near(chars: Page, spot: Spot) -> Spot? {
+  claim if result is some(near) { chars.contains(near) and near.row == spot.row }
+
+  for near in [spot, spot.step(:left), spot.step(:right)] {
+    if is_end_mark(chars.at(near)) { return near }
+  }
+
+  none
+}
+
+// From a corner, a floor may have a title. From a bar it has to reach a mark, unlike an arrow.
+pub fn starts_floor(chars: Page, wall: Spot, inward: Direction) -> Bool {
+  if is_corner_mark(chars.at(wall)) { return has_floor_near(chars, wall, inward) }
+  length = chars.count_while(wall.step(inward), inward, could_be_floor)
+  length > 0 and is_end_mark(chars.at(wall.step(inward, length + 1)))
+}
+
+// It may stop one space short.
+pub fn has_floor_near(chars: Page, spot: Spot, inward: Direction) -> Bool {
+  [1, 2].any(distance => could_be_floor(chars.at(spot.step(inward, distance))))
+}
+
+// A floor closes its box even if it's of a kind that stays typed.
+pub fn could_be_floor(char: Char) -> Bool { is_level(char) or char is '_' | '~' }

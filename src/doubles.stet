@@ -3,9 +3,10 @@
 // Equals signs are far commoner in code and prose than in diagrams, so they're text until the box
 // around them is found. The tracing then joins the double line to that box.
 
+import ./boxes { end_mark_near, has_floor_near, is_end_mark, is_level, starts_floor }
 import ./changes { has_drawn_rules }
 import ./glyphs { arms_of }
-import ./marks { is_corner_mark, is_flat, is_wall, is_word }
+import ./marks { is_corner_mark, is_word }
 import ./markup { markdown_tables }
 import ./plane { Direction, Page, Spot, upright }
 
@@ -55,9 +56,7 @@ spec fn Line.is_on(self, chars: Page) -> Bool {
 
 fn Line.spot(self, column: Int) -> Spot { Spot { row: @row, column } }
 
-fn is_end_mark(char: Char) -> Bool { char == '+' or is_wall(char) }
 fn is_equals(char: Char) -> Bool { char is '=' | '═' }
-fn is_level(char: Char) -> Bool { char == '=' or is_flat(char) }
 
 // Returns those that have an equals sign.
 fn lines_in(chars: Page, row: Int) -> List<Line> {
@@ -156,31 +155,6 @@ fn leads_to_floor(
 
   false
 }
-
-fn end_mark_near(chars: Page, spot: Spot) -> Spot? {
-  claim if result is some(near) { chars.contains(near) and near.row == spot.row }
-
-  for near in [spot, spot.step(:left), spot.step(:right)] {
-    if is_end_mark(chars.at(near)) { return near }
-  }
-
-  none
-}
-
-// From a corner, a floor may have a title. From a bar it has to reach a mark, unlike an arrow.
-fn starts_floor(chars: Page, wall: Spot, inward: Direction) -> Bool {
-  if is_corner_mark(chars.at(wall)) { return has_floor_near(chars, wall, inward) }
-  length = chars.count_while(wall.step(inward), inward, could_be_floor)
-  length > 0 and is_end_mark(chars.at(wall.step(inward, length + 1)))
-}
-
-// It may stop one space short.
-fn has_floor_near(chars: Page, spot: Spot, inward: Direction) -> Bool {
-  [1, 2].any(distance => could_be_floor(chars.at(spot.step(inward, distance))))
-}
-
-// A floor closes its box even if it's of a kind that stays typed.
-fn could_be_floor(char: Char) -> Bool { is_level(char) or char is '_' | '~' }
 
 // Draws each run of equals signs that goes from one of the line's marks to the next.
 fn draw_runs(edit chars: [Char], line: Line) {

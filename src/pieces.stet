@@ -4,6 +4,7 @@ import ./changes { char_at, could_be_line, is_inside_word, stands_apart }
 import ./glyphs { Arms, arms_of, pointing }
 import ./heads { head_at }
 import ./joints { is_joint }
+import ./labels { place_bars_in_labels }
 import ./markup { find_markup }
 import ./plane { Axis, Direction, Page, Plane, Spot, filled_like, has_same_shape }
 import ./runs { Run, Verdict, judge_bars, judge_hyphens }
@@ -93,7 +94,9 @@ pub fn find_pieces(chars: Page, typed: Page) -> Plane<Piece> {
     if pieces.at(spot) is not :parent { pieces.set(spot, :text) }
   }
 
-  // The line behind an arrowhead may have turned out to be in a name or a table, or to turn away.
+  place_bars_in_labels(chars, edit pieces)
+
+  // The line behind an arrowhead may have turned out to be in a label or a table, or to turn away.
   chars.each((spot, _) => {
     invariant all_fit(chars, pieces)
 

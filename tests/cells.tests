@@ -6,8 +6,8 @@ import ./pictures { doubled }
 
 // The bars in these are well clear of the cell's corners, so none could have missed one.
 const labels: List<Text> = [
-  " R|W   ", " R|X   ", "ab|c|d ", "a || b ", " x||y  ", "  ||   ", "-a|-l  ", "i--|j  ", "C++|C  ",
-  "日|本  ", "  V    ", "  ^    ", " a+b   ", "       ",
+  " R|W   ", " R|X   ", "ab|c|d ", "a || b ", " x||y  ", "  ||   ", " -a|-l ", "i--|j  ", "C++|C  ",
+  "日|本  ", "  V    ", "  ^    ", " a+b   ", "my-app ", "       ",
 ]
 
 // A floor's marks at its left end, at its inner walls and at its right end, typed and then drawn.

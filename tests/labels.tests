@@ -149,3 +149,62 @@ test "bars are a wall if a plus sign marks an end, if a space touches one, or if
     """
   expect_redrawn(picture, "12:5 by 11:4, 13:5 by 14:4")
 }
+
+test "a drawn junction marks a wall too, and one that's missed is pointed out" {
+  picture = """
+    ┌──┬──┐  ┌──┬──┐  ¦ ┌──┬──┐  ┌──┬──┐
+    │ab|cd│  │abc|d│  ¦ │ab│cd│  │abc│d│
+    │ef|gh│  │abc|d│  ¦ │ef│gh│  │abc│d│
+    └─────┘  └──┴──┘  ¦ └──┴──┘  └──┴──┘
+    """
+  expect_redrawn(picture, "2:14 by 1:13, 3:14 by 4:13")
+}
+
+test "a line that leaves a box doesn't make a wall of the bars above it" {
+  expect_redrawn("""
+    +-----+  ¦ ┌─────┐
+    | R|W |  ¦ │ R|W │
+    | R|X |  ¦ │ R|X │
+    +-----+  ¦ └──┬──┘
+       |     ¦    │
+       v     ¦    ▼
+    """)
+}
+
+test "half of a pair of bars is text although the other half is a wall, unless a line joins it" {
+  expect_redrawn("""
+    +----+  +------+  ¦ ┌────┐  ┌──────┐
+    ||a  |  |app   |  ¦ │|a  │  │app   │
+    ||b  |  ||-- a |  ¦ │|b  │  │├── a │
+    +----+  ||-- b |  ¦ └────┘  │├── b │
+            +------+  ¦         └┴─────┘
+    """)
+}
+
+test "bars are a label's in a box that has no corners, a ragged wall or other labels" {
+  expect_redrawn("""
+    -------  +------------+  ¦ ┌─────┐  ┌────────────┐
+    | a|b |  | x | y  a|b |  ¦ │ a|b │  │ x | y  a|b │
+    | c|d |  | x-y    c|d  | ¦ │ c|d │  │ x-y    c|d  |
+    -------  | x + y  e|f |  ¦ └─────┘  │ x + y  e|f │
+             +------------+  ¦          └────────────┘
+    """)
+}
+
+test "or a floor that stays typed" {
+  expect_redrawn("""
+    += T ==+  ¦ += T ==+
+    | a||b |  ¦ │ a||b │
+    | c||d |  ¦ │ c||d │
+    +------+  ¦ └──────┘
+    """)
+}
+
+test "outside a box, such bars are a wall" {
+  expect_redrawn("""
+    ----------  +---+ a|b +---+  +---+  ¦ ─┬──┬──┬──  ┌───┐ a│b ┌───┐  ┌─┬─┐
+    a|bc|de|fg  |   | c|d |   |  |a|b|  ¦ a│bc│de│fg  │   │ c│d │   │  │a│b│
+    a|bc|de|fg  |   |-----|   |  |c|d|  ¦ a│bc│de│fg  │   ├──┴──┤   │  │c│d│
+    ----------  +---+     +---+         ¦ ─┴──┴──┴──  └───┘     └───┘
+    """)
+}
