@@ -392,3 +392,14 @@ test "names that start with a corner's mark don't make a box of a tree" {
     |---/usr     ¦ └───/usr
     """)
 }
+
+test "a drawn branch's name keeps its first hyphens, but the branch can be lengthened" {
+  expect_redrawn("""
+    top        ¦ top
+    ├─-.mount  ¦ ├─-.mount
+    ├─-1       ¦ ├─-1
+    ├─-- new   ¦ ├─── new
+    ├─--> far  ¦ ├───► far
+    └──--all   ¦ └──--all
+    """)
+}
