@@ -11,7 +11,7 @@
 2. My labels, and the names in my trees, are left alone, with their hyphens, bars and plus signs.
 3. A junction has exactly the arms that connect to neighboring lines, apart from a tree's first branch, which also reaches up to the name directly above it, whichever mark it was typed with. A box's corner doesn't. Nor does a plus sign whose trunk ends in a bar or an arrowhead, unless that trunk is left running beside its last branch's children.
 4. A letter changes only when it's the arrowhead at the end of a line.
-5. Redrawing a finished diagram changes nothing, and a tree that's already drawn stays as it is. Nor does redrawing a result as the same kind of text.
+5. Redrawing a finished diagram changes nothing, and a tree that's already drawn stays as it is, whatever its names start with. Nor does redrawing a result as the same kind of text.
 6. A line that misses its corner by one column is pointed out, and never joined by a guess.
 7. In a tree, at any depth, indented or in a comment, every branch is drawn and hangs from its parent, and there's no near miss.
 8. Markdown tables and underlined headings aren't diagrams, and stay as they are.
@@ -37,6 +37,7 @@
 - Four or more hyphens are a line even with no corner, so `a ------ b` is redrawn. They aren't if they're alone on their row or in their row's comment, touch a quote, touch a word on one side only, or are inside a branch's name.
 - A branch is a line from a trunk to a name, with or without an arrowhead. A line that resumes after its label and ends at a corner is a box's side instead. So is one that carries on from a corner, if two walls lead from it to another floor, even one column off.
 - A mark that starts a branch's name, as in `.git`, `+page` or `v`, is text, unless a plain vertical line makes it a corner or an arrowhead, or it's a backtick or a backslash that starts another branch with a space before its name.
+- A drawn branch may be just its junction, as in `├-1`, or a process tree's link, as in `sshd───-bash`. The hyphens that start its name are kept after a space too. They're drawn if they start a labeled arrow, as in `├──--yes-->`, or lead to a box's title.
 - A bar with text on both sides, as in `x|y`, `a || b` or `-a|-l`, belongs to a name if it ends at a tree's branch or just beside one, and leads to no other line. It's a misplaced line instead if it misses a box's corner. So is one that misses another corner, unless it follows a branch's name, or has no line leading up to it and could be in a root's name or one that has wrapped.
 - A child under the last hyphen of its parent's branch is joined to it, if that branch has two or more. If both are drawn already, they stay apart.
 - A trunk that a line or an arrow enters from the left, as in `init-+-cron`, doesn't also reach up to a name.

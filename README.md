@@ -184,7 +184,10 @@ A tree's first branch reaches up to the name directly above it, and a child unde
     | `-- core       │ └── core       `-sda2        └─sda2
     `-- c++          └── c++            `-vg-root     └─vg-root
 
+Hyphens between a drawn branch and a name that touches them are part of the name, as in `├─-.mount`. Those that end at a space, an arrowhead or a real corner are drawn, so you can lengthen a branch.
+
 There are some limits:
+- A name is taken for something that you've typed onto a drawn tree if it starts with an arrow or a branch, as in `├─>out` and `├── +- a`, or with a bar or a plus sign that a line meets.
 - A branch of one hyphen with no space looks like an option, so it counts only where its trunk ends in a backtick branch. A backtick that opens a quotation, closed on that row by a backtick or an apostrophe, isn't such a branch. So a trunk whose last branch is `` `-bob's `` is left unfinished.
 - A first branch that's typed with a plus sign doesn't reach up to a name if its trunk ends in a bar or an arrowhead, unless that trunk is left running beside its last branch's children. One that's typed with a bar does. Neither does if it's a box's corner, or if a line enters its trunk from the left. That includes a trunk that ends in the middle of a floor, or at a corner that turns left.
 - `|-- Title` on a box with no right side is taken for a first branch, so it reaches up to a caption.

@@ -1,15 +1,15 @@
 // Finds the lines that lead from a mark to a name, as a tree's branches do.
 
-import ./boxes { is_box_corner, is_missed_corner }
+import ./boxes { could_be_corner, has_wall_near, is_box_corner, is_missed_corner }
 import ./changes { is_alphanumeric }
 import ./glyphs { arms_of, pointing }
 import ./heads { head_at }
 import ./joints { is_joint, opens_code_span, opens_quotation }
 import ./marks {
-  has_plain_wall, has_stroke, is_corner_mark, is_flat, is_past_floor, is_text, is_wall, is_word,
-  longest_dash,
+  has_plain_wall, has_stroke, has_stroke_or_plus, is_corner_mark, is_flat, is_past_floor, is_text,
+  is_wall, is_word, longest_dash,
 }
-import ./plane { Direction, Page, Spot }
+import ./plane { Direction, Page, Spot, upright }
 
 // `length` counts the hyphens after the mark. Whether it's in a tree depends on its trunk.
 pub data Branch { mark: Spot, length: Int, name: Spot }
@@ -22,7 +22,7 @@ pub spec fn Branch.is_on(self, chars: Page) -> Bool {
   could_be_mark = chars.at(@mark) != ' ' and not is_alphanumeric(chars.at(@mark))
   could_be_mark
     and chars.at(@name) != ' '
-    and 1 <= @length <= Size.max_items()
+    and 0 <= @length <= Size.max_items()
     and every spot: Spot {
       if spot.row == @mark.row and @mark.column < spot.column <= @mark.column + @length {
         is_flat(chars.at(spot))
@@ -74,8 +74,9 @@ pub fn Branch.name_length(self, chars: Page) -> Int {
     spot = @name.step(:right, length)
     char = chars.at(spot)
     is_junction = char == '+' and length > 0 and (hyphens > 0 or is_joint(chars, spot))
-    is_drawn = not arms_of(char).is_empty() or (char > '~' and pointing(char) is not none)
-    if char is '|' | '<' | '>' | '[' | '(' or is_junction or is_drawn { return length - hyphens }
+    if char is '|' | '<' | '>' | '[' | '(' or is_junction or is_drawn(char) {
+      return length - hyphens
+    }
 
     if char == ' ' {
       if hyphens > longest_dash { return length - hyphens }
@@ -86,6 +87,44 @@ pub fn Branch.name_length(self, chars: Page) -> Int {
     length += 1
     hyphens = if char == '-' { hyphens + 1 } else { 0 }
   }
+}
+
+// Counts the hyphens that start a drawn branch's name, if they could be mistaken for a line.
+pub fn Branch.first_hyphens(self, chars: Page) -> Int {
+  proved require @is_on(chars)
+  claim never panics
+  claim 0 <= result <= chars.rows[@name.row].size - @name.column
+
+  if not arms_of(chars.at(@mark.step(:right, @length))).right { return 0 }
+  count = chars.count_while(@name, :right, char => char == '-')
+  could_be_line = count > if chars.at(@name.step(:left)) == ' ' { longest_dash } else { 0 }
+  if could_be_line and not takes_line(chars, @name.step(:right, count)) { count } else { 0 }
+}
+
+fn is_drawn(char: Char) -> Bool {
+  not arms_of(char).is_empty() or (char > '~' and pointing(char) is not none)
+}
+
+// Whether hyphens that end at the spot lead to an arrowhead, a real corner or another line.
+pub fn takes_line(chars: Page, spot: Spot) -> Bool {
+  proved require spot.is_within(1 << 50)
+  claim never panics
+
+  char = chars.at(spot)
+  if is_drawn(char) or head_at(chars, spot) is not none { return true }
+  if char == '|' {
+    return not is_text(chars.at(spot.step(:right)))
+      or upright.any(way => has_stroke_or_plus(chars, spot, way))
+  }
+
+  if could_be_corner(chars, spot) and not starts_name(chars, spot) {
+    return char == '+' or upright.any(way => has_wall_near(chars, spot.step(way)))
+  }
+
+  // It may be an arrow's label, as in "--yes-->".
+  shaft = spot.step(:right, chars.count_while(spot, :right, is_text))
+  length = chars.count_while(shaft, :right, is_flat)
+  length >= 2 and head_at(chars, shaft.step(:right, length)) == :right
 }
 
 // Whether a line comes into the mark from the left, as in "init-+-cron".
@@ -134,6 +173,13 @@ fn branch_at(chars: Page, later: Branches, mark: Spot) -> Branch? {
   end = mark.step(:right, length + 1)
   if onward_branch(chars, later, end) is some(onward) {
     return Branch { mark, length, name: onward.name }
+  }
+
+  // Hyphens between a drawn branch and a name that touches them are part of the name.
+  hyphens = chars.count_while(end.step(:left), :left, char => char == '-')
+  if 0 < hyphens <= length and chars.at(end) != ' ' {
+    shorter = Branch { mark, length: length - hyphens, name: end.step(:left, hyphens) }
+    if shorter.first_hyphens(chars) > 0 and not is_title(chars, later, end) { return shorter }
   }
 
   // The line may end in an arrowhead, or turn down to its children as in "+-+ name".

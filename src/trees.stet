@@ -63,7 +63,7 @@ fn place_name(chars: Page, edit pieces: Plane<Piece>, branch: Branch) {
   claim all_fit(chars, pieces)
 
   if pieces.at(branch.name) is :name { return }  // Many branches may lead on to one name.
-  for distance in 0..branch.name_length(chars) {
+  for distance in 0..max(branch.name_length(chars), branch.first_hyphens(chars)) {
     pieces.set(branch.name.step(:right, distance), :name)
   }
 }

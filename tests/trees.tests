@@ -403,3 +403,13 @@ test "a drawn branch's name keeps its first hyphens, but the branch can be lengt
     └──--all   ¦ └──--all
     """)
 }
+
+test "a drawn line can also be lengthened to a corner, a wall, a title or an arrow's label" {
+  expect_redrawn("""
+    ├─--+ a      ┌─--T--─┐  ¦ ├───┐ a      ┌───T───┐
+    │   `-- b    │       │  ¦ │   └── b    │       │
+    ├─--yes--> c ├──-----|  ¦ ├───yes──► c ├───────┤
+    └───--.      └───────┘  ¦ └─────┐      └───────┘
+          |                 ¦       │
+    """)
+}
