@@ -1,5 +1,5 @@
 import redraw { to_drawn, to_typed }
-import ./pictures { expect_redrawn, expect_unchanged }
+import ./pictures { expect_redrawn, expect_round_trip, expect_unchanged }
 
 test "a tree of folders" {
   expect_redrawn("""
@@ -411,5 +411,17 @@ test "a drawn line can also be lengthened to a corner, a wall, a title or an arr
     ├─--yes--> c ├──-----|  ¦ ├───yes──► c ├───────┤
     └───--.      └───────┘  ¦ └─────┐      └───────┘
           |                 ¦       │
+    """)
+}
+
+test "a last child isn't joined to its parent's next sibling" {
+  expect_round_trip("""
+    app      ¦ app
+    |-+ a    ¦ ├─┐ a
+    | +-- b  ¦ │ └── b
+    +-+ c    ¦ ├─┐ c
+    | +-- d  ¦ │ └── d
+    +-+ e    ¦ └─┐ e
+      +-- f  ¦   └── f
     """)
 }
