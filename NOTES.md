@@ -13,7 +13,7 @@
 4. A letter changes only when it's the arrowhead at the end of a line.
 5. Redrawing a finished diagram changes nothing, and a tree that's already drawn stays as it is, whatever its names start with. Nor does redrawing a result as the same kind of text.
 6. A line that misses its corner by one column is pointed out, and never joined by a guess.
-7. In a tree, at any depth, indented or in a comment, every branch is drawn and hangs from its parent, and there's no near miss.
+7. In a tree, at any depth, indented or in a comment, every branch is drawn and hangs from its parent, no name hangs from two, and there's no near miss.
 8. Markdown tables and underlined headings aren't diagrams, and stay as they are.
 9. Nothing outside my comments or diagram blocks ever changes, in either direction. Their own opening and closing marks are outside.
 
@@ -35,7 +35,8 @@
 - A Markdown table may be in a comment or a quotation. It's a box instead if a line comes down to one of its header's bars, though a heading's underline counts only if another rule closes the box. A header with no words needs two columns, and text in the first row below.
 - A rule that's alone on its row is drawn if a line meets it, unless it ends in the same column as a heading above it. That makes it an underline, provided that the heading and the row above have no bars, and the row below has at most one.
 - Four or more hyphens are a line even with no corner, so `a ------ b` is redrawn. They aren't if they're alone on their row or in their row's comment, touch a quote, touch a word on one side only, or are inside a branch's name.
-- A branch is a line from a trunk to a name, with or without an arrowhead. A line that resumes after its label and ends at a corner is a box's side instead. So is one that carries on from a corner, if two walls lead from it to another floor, even one column off.
+- A branch is a line from a trunk to a name, with or without an arrowhead. A line that resumes after its label and ends at a corner is a box's side instead. So is one that carries on from a corner, if two walls lead from it to another floor, even one column off, and no branch hangs from that corner.
+- A line with branches on it is a box's wall, and runs on to the row below, if it has text on its left or ends at a floor that closes the box. It also runs on in a tree that's entered partway down its trunk, where a child may be above its parent.
 - A mark that starts a branch's name, as in `.git`, `+page` or `v`, is text, unless a plain vertical line makes it a corner or an arrowhead, or it's a backtick or a backslash that starts another branch with a space before its name.
 - A drawn branch may be just its junction, as in `├-1`, or a process tree's link, as in `sshd───-bash`. The hyphens that start its name are kept after a space too. They're drawn if they start a labeled arrow, as in `├──--yes-->`, or lead to a box's title.
 - A bar with text on both sides, as in `x|y`, `a || b` or `-a|-l`, belongs to a name if it ends at a tree's branch or just beside one, and leads to no other line. It's a misplaced line instead if it misses a box's corner. So is one that misses another corner, unless it follows a branch's name, or has no line leading up to it and could be in a root's name or one that has wrapped.

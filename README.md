@@ -177,7 +177,7 @@ There are some limits:
 
 ## Trees
 
-A tree's first branch reaches up to the name directly above it, and a child under the last hyphen of its parent's branch is joined to that hyphen. A tree may be indented or in a comment.
+A tree's first branch reaches up to the name directly above it, and a child under the last hyphen of its parent's branch is joined to that hyphen. A last child's line ends at that child, whatever branch is on the row below. A tree may be indented or in a comment.
 
     app              app              sda           sda
     +-- left-pad     ├─┐ left-pad     |-sda1        ├─sda1
@@ -191,6 +191,7 @@ There are some limits:
 - A branch of one hyphen with no space looks like an option, so it counts only where its trunk ends in a backtick branch. A backtick that opens a quotation, closed on that row by a backtick or an apostrophe, isn't such a branch. So a trunk whose last branch is `` `-bob's `` is left unfinished.
 - A first branch that's typed with a plus sign doesn't reach up to a name if its trunk ends in a bar or an arrowhead, unless that trunk is left running beside its last branch's children. One that's typed with a bar does. Neither does if it's a box's corner, or if a line enters its trunk from the left. That includes a trunk that ends in the middle of a floor, or at a corner that turns left.
 - `|-- Title` on a box with no right side is taken for a first branch, so it reaches up to a caption.
+- A tree is taken for a box if it starts with a plus sign and its last row turns down to no child, as in `+-+ c`, directly under another's last child. A fork that's typed with a bar, as in `|--|-- c`, is joined to the line above it.
 - If a trunk that's left running stops just above a name, a bar, a lone `v` or a corner's mark there may carry it on.
 - A child that's indented past the end of its parent's name doesn't hang from it, so an only child that's typed with a backtick stays typed there.
 - The three hyphens in a process tree's `sshd---bash` stay typed, as they would in a name.

@@ -185,7 +185,7 @@ fn branch_at(chars: Page, later: Branches, mark: Spot) -> Branch? {
   // The line may end in an arrowhead, or turn down to its children as in "+-+ name".
   turns_down = is_corner_mark(chars.at(end))
     and (chars.at(end) != '+' or chars.at(end.step(:right)) == ' ')
-    and later.has(end.step(:down))
+    and has_children(chars, later, end)
   gap = if turns_down or head_at(chars, end) == :right { end.step(:right) } else { end }
   name = gap.step(:right, chars.count_while(gap, :right, char => char == ' '))
   branch = Branch { mark, length, name }
@@ -195,14 +195,27 @@ fn branch_at(chars: Page, later: Branches, mark: Spot) -> Branch? {
   branch
 }
 
-// With a wall above it, the place where a line carries on is the bottom of a box.
+// Whether there's a branch under the corner, even after rows that have just its trunk.
+fn has_children(chars: Page, later: Branches, corner: Spot) -> Bool {
+  proved require chars.contains(corner)
+  claim never panics
+
+  var spot = corner.step(:down)
+  while chars.at(spot) is '|' | '│' and not later.has(spot) {
+    decreases spot.room(:down)
+
+    spot = spot.step(:down)
+  }
+
+  later.has(spot)
+}
+
+// With a wall above it, the place where a line carries on is the bottom of a box. But that may be
+// the trunk of an earlier branch's children, if this one has children too.
 fn onward_branch(chars: Page, later: Branches, spot: Spot) -> Branch? {
   branch = try later.get(spot)
-  if has_plain_wall(chars, spot, :up) or is_box_corner(chars, spot, :up, :left) {
-    none
-  } else {
-    branch
-  }
+  is_under_wall = has_plain_wall(chars, spot, :up) or is_box_corner(chars, spot, :up, :left)
+  if is_under_wall and not has_children(chars, later, spot) { none } else { branch }
 }
 
 // A name may start with a mark, as ".git" and "+page" do, unless that's a corner or an arrowhead.

@@ -47,6 +47,7 @@ fn drawn_line(diagram: Diagram, missed_corners: Set<Spot>, spot: Spot, start: Ch
       arms = diagram.connections(spot)
       waits = not arms.turns() and missed_corners.has(spot)
       if waits or arms.is_empty() { return char }
+      if char == '|' and not arms.turns() { return '│' }
       if meets_double_line(diagram.chars, spot, arms) {
         arms.double_glyph() else char
       } else {

@@ -4,6 +4,7 @@ import ./boxes { is_box_corner }
 import ./branches {
   Branch, Branches, are_on, find_branches, is_after_margin, is_elbow_mark, is_fork,
 }
+import ./children { end_children }
 import ./glyphs { Arms, arms_of }
 import ./joints { opens_quotation }
 import ./marks { has_arrow_tip, has_stroke, is_flat, is_floor, is_past_floor, is_text, is_word }
@@ -12,9 +13,9 @@ import ./pieces { Piece, Stroke, all_fit }
 import ./plane { Direction, Page, Plane, Spot, sideways }
 
 // A vertical line, and the branches on it from the top down.
-data Trunk { top: Spot, bottom: Spot, branches: List<Branch> }
+pub data Trunk { top: Spot, bottom: Spot, branches: List<Branch>, could_be_wall: Bool = true }
 
-spec fn Trunk.is_on(self, chars: Page) -> Bool {
+pub spec fn Trunk.is_on(self, chars: Page) -> Bool {
   is_upright = @top.column == @bottom.column and @top.row <= @bottom.row
   is_upright
     and chars.contains(@top)
@@ -41,7 +42,8 @@ pub fn place_trees(chars: Page, edit pieces: Plane<Piece>) {
   for mark in reverse branches.keys() {
     invariant all_fit(chars, pieces)
 
-    trunk = Trunk.starting_at(chars, pieces, branches, mark) else continue
+    var trunk = Trunk.starting_at(chars, pieces, branches, mark) else continue
+    if end_children(chars, edit pieces, branches, trunk) { trunk.could_be_wall = false }
     is_overhanging = chars.at(trunk.top) is '|' | '+' and overhangs.has(trunk.bottom)
     if trunk.ends_in_branch(chars, pieces) or is_overhanging {
       place_trunk(chars, edit pieces, branches, trunk)
@@ -135,7 +137,7 @@ fn Trunk.starting_at(chars: Page, pieces: Plane<Piece>, branches: Branches, mark
 }
 
 // Whether a trunk passes from the spot to the one below it. An arrowhead ends it.
-fn goes_down(chars: Page, pieces: Plane<Piece>, branches: Branches, spot: Spot) -> Bool {
+pub fn goes_down(chars: Page, pieces: Plane<Piece>, branches: Branches, spot: Spot) -> Bool {
   if pieces.at(spot) is :head(_) { return false }
 
   below = spot.step(:down)
@@ -202,10 +204,10 @@ fn Trunk.could_hang(self, chars: Page) -> Bool {
   }
 
   // A box's top has the shape of a branch if a line carries on from it.
-  not is_box_corner(chars, @top, :down, :right)
+  not (@could_be_wall and is_box_corner(chars, @top, :down, :right))
 }
 
-fn is_entered(chars: Page, spot: Spot) -> Bool {
+pub fn is_entered(chars: Page, spot: Spot) -> Bool {
   has_stroke(chars, spot, :left)
     or arms_of(chars.at(spot)).left
     or (chars.at(spot) is not '|' | '│' and has_arrow_tip(chars, spot, :left))
@@ -252,7 +254,9 @@ fn place_trunk(chars: Page, edit pieces: Plane<Piece>, branches: Branches, trunk
     invariant all_fit(chars, pieces)
 
     place_hyphens(chars, edit pieces, branch)
-    if is_doubtful(chars.at(branch.mark)) { pieces.set(branch.mark, :joint) }
+    if is_doubtful(chars.at(branch.mark)) and pieces.at(branch.mark) is not :tree_joint(_) {
+      pieces.set(branch.mark, :joint)
+    }
   }
 
   // What's below the last branch belongs to the next one up the tree.
@@ -316,7 +320,7 @@ fn branch_ending_at(chars: Page, branches: Branches, spot: Spot) -> Branch? {
   if length < 2 { none } else { branches.get(spot.step(:left, length)) }
 }
 
-fn is_name(chars: Page, pieces: Plane<Piece>, spot: Spot) -> Bool {
+pub fn is_name(chars: Page, pieces: Plane<Piece>, spot: Spot) -> Bool {
   match pieces.at(spot) {
     :name => chars.at(spot) != ' '
     // With an arm below them, these two would turn into a joint and an arrowhead.

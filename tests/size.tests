@@ -35,6 +35,16 @@ test "very long and very deep trees are drawn" {
   expect to_drawn(typed).text == drawn
 }
 
+test "so are many siblings that have children, and many trees side by side" {
+  set_time_limit(120s)
+  expect to_drawn("a\n{"|-+ b\n| +-- c\n".repeat(20_000)}`-- d").text
+    == "a\n{"├─┐ b\n│ └── c\n".repeat(20_000)}└── d"
+
+  (typed, drawn) = (["+-- a ", "|     ", "+-- b "], ["┌── a ", "│     ", "└── b "])
+  expect to_drawn(typed.map(row => row.repeat(20_000)).join("\n")).text
+    == drawn.map(row => row.repeat(20_000)).join("\n")
+}
+
 test "a long row of last branches is drawn" {
   set_time_limit(120s)
   drawn = to_drawn([" ^->", "-- `", "`+  "].map(row => row.repeat(3600)).join("\n"))

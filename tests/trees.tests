@@ -425,3 +425,43 @@ test "a last child isn't joined to its parent's next sibling" {
       +-- f  ¦   └── f
     """)
 }
+
+test "nor in a process tree, a half-drawn tree, or one whose trunks are left running" {
+  expect_redrawn("""
+    init-+-a-+-b  app      app          ¦ init─┬─a─┬─b  app      app
+         |   +-c  ├─┐ a    +-- a        ¦      │   └─c  ├─┐ a    ├─┐ a
+         +-d-+-e  │ ├── b  | |-- b      ¦      └─d─┬─e  │ ├── b  │ ├── b
+             +-f  +-+ c    | |   |-- c  ¦          └─f  └─┐ c    │ │   └── c
+                    +-- d  +----- d     ¦                 └── d  └───── d
+    """)
+}
+
+test "nor if that sibling has no children of its own" {
+  expect_redrawn("""
+    app      app        ¦ app      app
+    +-+ a    +--+-- a   ¦ ├─┐ a    ├──┬── a
+    | +-- b  |  +-- b   ¦ │ └── b  │  └── b
+    +-+ c    +--+-- c   ¦ ├─╴ c    └───── c
+    +-- d               ¦ └── d
+    """)
+}
+
+test "a box keeps its wall, although lines leave it as branches would" {
+  expect_redrawn("""
+    +---+--> a  +----+ 0x00  +---+--> a  ¦ ┌───┬──► a  ┌────┐ 0x00  ┌───┬──► a
+    |   +--> b  |    +--> x  | x +--> b  ¦ │   ├──► b  │    ├──► x  │ x ├──► b
+    +---+--> c  +----+ 0x10  +---+--> c  ¦ └───┴──► c  ├────┤ 0x10  └───┼──► c
+                |    +--> y      +--> d  ¦             │    ├──► y      └──► d
+                +----+ 0x20              ¦             └────┘ 0x20
+    """)
+}
+
+test "a child may be above its parent, in a tree that's entered partway down" {
+  expect_redrawn("""
+        +-- a      ¦     ┌── a
+        |   +-- b  ¦     │   ┌── b
+        +---+-- c  ¦     ├───┼── c
+        |   +-- d  ¦     │   └── d
+    r --+          ¦ r ──┘
+    """)
+}

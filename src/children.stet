@@ -1,0 +1,151 @@
+// Ends a branch's children above its next sibling, whose line they would otherwise run into.
+//
+// A box with lines leaving it has much the same shape, so this looks at both ends of their trunk.
+
+import ./branches { Branches, is_fork }
+import ./glyphs { Arms, arms_of }
+import ./marks { is_flat, is_text, is_wall }
+import ./pieces { Piece, all_fit }
+import ./plane { Direction, Page, Plane, Spot }
+import ./trees { Trunk, goes_down, is_entered, is_name }
+
+// Returns whether that ends its first branch's children, which shows that the trunk is no wall.
+pub fn end_children(
+  chars: Page,
+  edit pieces: Plane<Piece>,
+  branches: Branches,
+  trunk: Trunk,
+) -> Bool {
+  proved require all_fit(chars, pieces) and trunk.is_on(chars)
+  claim never panics
+  claim all_fit(chars, pieces)
+
+  // A trunk that's entered partway down is in a tree whose children are above their parents too.
+  height = trunk.bottom.row - trunk.top.row
+  for distance in 1..=height {
+    if is_entered(chars, trunk.top.step(:down, distance)) { return false }
+  }
+
+  // From the bottom up, since whether a corner has children depends on where their trunk ends.
+  var sibling: Spot? = none, has_ended = false
+  for distance in reverse 0..=height {
+    invariant all_fit(chars, pieces)
+
+    mark = trunk.top.step(:down, distance)
+    if not is_flat(chars.at(mark.step(:right))) { continue }
+    has_ended = sibling is some(next)
+      and next.row > mark.row + 1
+      and branches.has(mark)
+      and end_above(chars, edit pieces, branches, trunk, next)
+    sibling = mark
+  }
+
+  has_ended
+}
+
+// Ends the trunks that come down to the line that starts at the mark, and says if there were any.
+fn end_above(
+  chars: Page,
+  edit pieces: Plane<Piece>,
+  branches: Branches,
+  trunk: Trunk,
+  mark: Spot,
+) -> Bool {
+  proved require all_fit(chars, pieces) and chars.contains(mark) and mark.row > 0
+  claim never panics
+  claim all_fit(chars, pieces)
+
+  // Before the last child's own mark, there may be trunks that were left running beside it.
+  var has_ended = false
+  for column in mark.column + 1..chars.rows[mark.row - 1].size {
+    invariant all_fit(chars, pieces)
+
+    end = Spot { row: mark.row - 1, column }
+    below = end.step(:down)
+    if chars.at(end) == ' ' { continue }
+    is_alongside = goes_down(chars, pieces, branches, end) and not is_fork(chars, below)
+    if is_alongside or not (branches.has(end) or chars.at(end) is '|' | '│') { break }
+
+    is_clear = chars.at(below) == ' ' and branches.has(mark)
+    if (is_clear or is_sibling_line(chars, pieces, branches, trunk, mark, below))
+        and ends_children(chars, pieces, branches, end) {
+      has_ended = true
+      if chars.at(below) == '+' {
+        pieces.set(below, :tree_joint(Arms { down: true, left: true, right: true }))
+      } else if chars.at(end) == '|' and not is_clear {
+        pieces.set(end, :tree_joint(Arms { up: true, right: true }))
+      }
+    }
+
+    if branches.has(end) { break }
+  }
+
+  has_ended
+}
+
+// Whether the spot is on the branch that starts at the mark, and not on a box's floor.
+fn is_sibling_line(
+  chars: Page,
+  pieces: Plane<Piece>,
+  branches: Branches,
+  trunk: Trunk,
+  mark: Spot,
+  spot: Spot,
+) -> Bool {
+  if pieces.at(spot).is_label() or not pieces.at(spot.step(:up)).reaches(:down) { return false }
+  if chars.at(spot) != '+' {
+    arms = arms_of(chars.at(spot))
+    return branches.has(mark) and (chars.at(spot) == '-' or (arms.left and not arms.up))
+  }
+
+  if not is_fork(chars, spot) { return false }
+  if goes_down(chars, pieces, branches, spot) {
+    last = follow(chars, pieces, branches, spot.step(:down), :down) else return false
+
+    // A line that enters from further in is a later child's, and hasn't been judged yet.
+    is_closed = goes_down(chars, pieces, branches, last)
+      and is_flat(chars.at(Spot { row: last.row + 1, column: mark.column + 1 }))
+    return branches.has(mark) and not is_closed
+  }
+
+  // With no children it's like a box's corner, so the outer trunk has to be unlike a wall.
+  has_name = branches.has(spot)
+    or (chars.at(spot.step(:right)) == ' ' and is_text(chars.at(spot.step(:right, 2))))
+  has_root = branches.has(mark) and is_name(chars, pieces, trunk.top.step(:up))
+  has_name and (has_root or mark != trunk.bottom or chars.at(trunk.top) == '|')
+}
+
+// Whether the spot is at the bottom of a trunk that hangs from something.
+fn ends_children(chars: Page, pieces: Plane<Piece>, branches: Branches, end: Spot) -> Bool {
+  follow(chars, pieces, branches, end, :up) is some(top) and chars.at(top.step(:up)) != ' '
+}
+
+// Follows a trunk until it ends or a line enters it, and returns its last spot before that. Returns
+// none if that part has no branch, or has text on its left, as a box's wall may.
+fn follow(
+  chars: Page,
+  pieces: Plane<Piece>,
+  branches: Branches,
+  start: Spot,
+  way: Direction,
+) -> Spot? {
+  claim never panics
+
+  var spot = start, has_branch = false
+  while chars.contains(spot) and not is_entered(chars, spot) {
+    decreases spot.room(way)
+
+    blanks = chars.count_while(spot.step(:left), :left, char => char == ' ')
+    if way == :up and not is_wall(chars.at(spot.step(:left, blanks + 1))) { return none }
+    if branches.has(spot) { has_branch = true }
+    next = spot.step(way)
+    if is_entered(chars, next)
+        or not goes_down(chars, pieces, branches, if way == :up { next } else { spot }) {
+      return if has_branch { spot } else { none }
+    }
+
+    spot = next
+  }
+
+  none
+}
