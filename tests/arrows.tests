@@ -1,4 +1,5 @@
-import ./pictures { expect_redrawn, expect_unchanged }
+import redraw { hashes }
+import ./pictures { expect_redrawn, expect_round_trip, expect_unchanged }
 
 test "arrows point all four ways" {
   expect_redrawn("""
@@ -110,4 +111,22 @@ test "a v under a Markdown table's bar stays a letter" {
       v    ¦   v
       +--  ¦   ╶──
     """)
+}
+
+test "an arrow may point at a plus sign in a wall" {
+  expect_round_trip("""
+    +---+   +---+   +---+  ¦ ┌───┐   ┌───┐   ┌───┐
+    | a +-->+ b +-->+ c |  ¦ │ a ├──►┤ b ├──►┤ c │
+    +---+   +---+   +---+  ¦ └───┘   └───┘   └───┘
+    """)
+}
+
+test "even in a comment, if the box's rules are double" {
+  picture = """
+    # +---+   +===+  ¦ # ┌───┐   ╒═══╕
+    # | a +-->+ b |  ¦ # │ a ├──►┤ b │
+    # +---+   +===+  ¦ # └───┘   ╘═══╛
+    x = 1            ¦ x = 1
+    """
+  expect_round_trip(picture, :source(hashes()))
 }
