@@ -19,6 +19,7 @@
 
 ## Other rules
 - A line that ends against the side of another is joined to it, even with no plus sign. An arrow's tip joins only a corner mark.
+- A plus sign that an arrow points at is a junction if it's in a wall, with bars or corners above and below it, even if a label touches it. So is the one that the arrow starts from. A floor with no marks for its corners doesn't count.
 - Boxes whose corners touch stay separate boxes.
 - A bar that a line runs into stays a plain `│` if it has no arm up or down. Likewise, a hyphen or a drawn character doesn't change if it has nothing to make a junction with. The line still reaches it.
 - A typed arrowhead is drawn only if the line behind it is. A short arrow that starts at a word, as in `a->+`, is drawn if it leads into a diagram.

@@ -130,3 +130,12 @@ test "even in a comment, if the box's rules are double" {
     """
   expect_round_trip(picture, :source(hashes()))
 }
+
+test "a plus sign that's in no wall may still start a name" {
+  expect_redrawn("""
+    app          ¦ app
+    +-->+error   ¦ ├──►+error
+    +-->+layout  ¦ ├──►+layout
+    +-->+page    ¦ └──►+page
+    """)
+}

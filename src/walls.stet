@@ -1,0 +1,80 @@
+// Finds the plus signs at which arrows meet a box's wall.
+//
+// On its own row, one may pass for part of a label, or for the start of a branch's name.
+
+import ./boxes { far_corner }
+import ./joints { is_bend_without_wall }
+import ./marks { has_arrow_tip, has_stroke, is_flat }
+import ./pieces { Piece, all_fit }
+import ./plane { Direction, Page, Plane, Spot, sideways }
+
+pub fn place_joints_in_walls(chars: Page, edit pieces: Plane<Piece>) {
+  proved require all_fit(chars, pieces)
+  claim never panics
+  claim all_fit(chars, pieces)
+
+  // Each plus sign is judged with those above and below it, which may have arrows too.
+  chars.each((top, char) => {
+    invariant all_fit(chars, pieces)
+
+    if char != '+' or chars.at(top.step(:up)) == '+' { return }
+    length = chars.count_while(top, :down, below => below == '+')
+    if not has_any_arrow(chars, top, length) { return }
+    first = wall_end(chars, top, length, :up) else return
+    last = wall_end(chars, top.step(:down, length - 1), length, :down) else return
+
+    for row in first.row..=last.row {
+      invariant all_fit(chars, pieces)
+
+      spot = Spot { row, column: top.column }
+      is_joint = if spot == first {
+        is_rounded_corner(chars, spot, :down)
+      } else if spot == last {
+        is_rounded_corner(chars, spot, :up)
+      } else {
+        has_arrow(chars, spot)
+      }
+
+      if is_joint and pieces.at(spot).is_label() { pieces.set(spot, :joint) }
+    }
+  })
+}
+
+fn has_any_arrow(chars: Page, top: Spot, length: Int) -> Bool {
+  for distance in 0..length {
+    if has_arrow(chars, top.step(:down, distance)) { return true }
+  }
+
+  false
+}
+
+// Whether an arrow points at the plus sign from the side, or goes from it to another.
+fn has_arrow(chars: Page, spot: Spot) -> Bool {
+  chars.at(spot) == '+' and sideways.any(side => {
+    length = chars.count_while(spot.step(side), side, is_flat)
+    target = spot.step(side, length + 2)
+    has_arrow_tip(chars, spot, side)
+      or (length > 0 and chars.at(target) == '+' and has_arrow_tip(chars, target, side.opposite()))
+  })
+}
+
+// Returns the wall or the corner just past that end of a column of plus signs, or else the first of
+// them from there that's a corner.
+fn wall_end(chars: Page, end: Spot, length: Int, outward: Direction) -> Spot? {
+  beyond = end.step(outward)
+  if has_stroke(chars, end, outward) or is_rounded_corner(chars, beyond, outward.opposite()) {
+    return beyond
+  }
+
+  for distance in 0..length {
+    spot = end.step(outward.opposite(), distance)
+    if sideways.any(side => far_corner(chars, spot, side) is not none) { return spot }
+  }
+
+  none
+}
+
+// Such a mark isn't known for a corner yet if its wall starts with a plus sign.
+fn is_rounded_corner(chars: Page, spot: Spot, toward_wall: Direction) -> Bool {
+  sideways.any(side => is_bend_without_wall(chars, spot, toward_wall, side))
+}
