@@ -111,13 +111,19 @@ fn is_sibling_line(
   // With no children it's like a box's corner, so the outer trunk has to be unlike a wall.
   has_name = branches.has(spot)
     or (chars.at(spot.step(:right)) == ' ' and is_text(chars.at(spot.step(:right, 2))))
-  has_root = branches.has(mark) and is_name(chars, pieces, trunk.top.step(:up))
-  has_name and (has_root or mark != trunk.bottom or chars.at(trunk.top) == '|')
+  has_root = branches.has(trunk.bottom) and is_name(chars, pieces, trunk.top.step(:up))
+  has_name and (has_root or chars.at(trunk.top) == '|')
 }
 
-// Whether the spot is at the bottom of a trunk that hangs from something.
+// Whether the spot is at the bottom of a trunk that hangs from something, and is no table's wall.
 fn ends_children(chars: Page, pieces: Plane<Piece>, branches: Branches, end: Spot) -> Bool {
-  follow(chars, pieces, branches, end, :up) is some(top) and chars.at(top.step(:up)) != ' '
+  top = follow(chars, pieces, branches, end, :up) else return false
+  (parent, above) = (top.step(:up), top.step(:up, 2))
+
+  // Only an earlier branch's children may come down to the parent.
+  is_under_wall = goes_down(chars, pieces, branches, above)
+    and follow(chars, pieces, branches, above, :up) is none
+  chars.at(parent) != ' ' and not is_under_wall
 }
 
 // Follows a trunk until it ends or a line enters it, and returns its last spot before that. Returns

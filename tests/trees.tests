@@ -465,3 +465,14 @@ test "a child may be above its parent, in a tree that's entered partway down" {
     r --+          ¦ r ──┘
     """)
 }
+
+test "an empty cell that a line leaves isn't a branch's children, if it's plainly in a box" {
+  expect_redrawn("""
+    +---+--> a  +----+ note  ¦ ┌───┬──► a  ┌────┐ note
+    |   +--> b  | x  |       ¦ │   ├──► b  │ x  │
+    +---+ note  +----+ note  ¦ ├───┘ note  ├────┤ note
+    |           |    +-- b   ¦ │           │    ├── b
+    v           +----+-- c   ¦ ▼           └────┼── c
+                     +-- d   ¦                  └── d
+    """)
+}
