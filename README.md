@@ -205,7 +205,7 @@ Proved, for every text, kind and syntax:
 - Both calls return, and never panic, unless memory runs out. `to_drawn` traces plain text at most 67 times, Markdown 69 and source code 137.
 - Neither changes anything outside the comments or diagram blocks that it finds. Finding them is only tested.
 - Both only swap marks, one for one. Nothing is added, dropped or put in another order.
-- `to_drawn` makes only these swaps. A hyphen, a bar, a corner's mark or a light line may become a light or a double line. An `=` or a double line may become a double line. `<`, `>`, `^`, `v` and `V` may become their arrowheads.
+- `to_drawn` makes only these swaps. A hyphen or a bar may become a light line or a double line's junction, but never `═`. A corner's mark or a light line may become a light or a double line. An `=` or a double line may become a double line. `<`, `>`, `^`, `v` and `V` may become their arrowheads.
 - `to_typed` swaps only drawn lines and arrowheads, and never changes ASCII. `═` can only become `=`, another horizontal line `-`, a vertical one `|`, and any other `+`, except that `├` may become `|`, and `└` a backtick.
 - The only letter that `to_drawn` changes is a `v` or `V`, which becomes `▼`. It had a blank or a line's mark on each side, and in the result a drawn line comes down to it.
 - A hyphen or a plus sign between two ASCII letters or digits is never drawn.

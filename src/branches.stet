@@ -21,6 +21,7 @@ pub type Branches = Map<Spot, Branch>
 pub spec fn Branch.is_on(self, chars: Page) -> Bool {
   could_be_mark = chars.at(@mark) != ' ' and not is_alphanumeric(chars.at(@mark))
   could_be_mark
+    and is_flat(chars.at(@mark.step(:right)))
     and chars.at(@name) != ' '
     and 0 <= @length <= Size.max_items()
     and every spot: Spot {
@@ -197,7 +198,7 @@ fn branch_at(chars: Page, later: Branches, mark: Spot) -> Branch? {
 
 // Whether there's a branch under the corner, even after rows that have just its trunk.
 fn has_children(chars: Page, later: Branches, corner: Spot) -> Bool {
-  proved require chars.contains(corner)
+  proved require corner.is_within(1 << 50)
   claim never panics
 
   var spot = corner.step(:down)
@@ -213,6 +214,8 @@ fn has_children(chars: Page, later: Branches, corner: Spot) -> Bool {
 // With a wall above it, the place where a line carries on is the bottom of a box. But that may be
 // the trunk of an earlier branch's children, if this one has children too.
 fn onward_branch(chars: Page, later: Branches, spot: Spot) -> Branch? {
+  proved require spot.is_within(1 << 50)
+
   branch = try later.get(spot)
   is_under_wall = has_plain_wall(chars, spot, :up) or is_box_corner(chars, spot, :up, :left)
   if is_under_wall and not has_children(chars, later, spot) { none } else { branch }

@@ -33,6 +33,7 @@ pub spec fn may_draw(was: Char, now: Char) -> Bool {
     '<' => now == '◄'
     '>' => now == '►'
     '=' => is_double_line(now)
+    '-' | '|' => is_light_line(now) or (is_double_line(now) and now != '═')
     else => if is_double_line(was) {
       is_double_line(now)
     } else {
@@ -125,7 +126,8 @@ pub spec fn is_fair_at(typed: Page, drawn: Page, row: Int, column: Int) -> Bool 
 }
 
 // What one tracing may put at a spot. Whether a new arrowhead has its shaft depends on the spot
-// above. Equals signs are drawn before that.
+// above. Equals signs are drawn before that. No drawn line becomes ═, since it may have been a
+// hyphen or a bar.
 pub spec fn is_fair_step(page: Page, spot: Spot, now: Char) -> Bool {
   was = char_at(page, spot.row, spot.column)
   is_shaft = arms_of(was).down and char_at(page, spot.row + 1, spot.column) == '▼'
@@ -134,7 +136,7 @@ pub spec fn is_fair_step(page: Page, spot: Spot, now: Char) -> Bool {
       'v' | 'V' => stands_apart(page, spot.row, spot.column)
       '-' | '+' => not is_inside_word(page, spot.row, spot.column)
       '=' => false
-      else => not is_shaft or arms_of(now).down
+      else => (not is_shaft or arms_of(now).down) and (was <= '~' or now != '═')
     })
 }
 

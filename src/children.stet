@@ -21,15 +21,13 @@ pub fn end_children(
   claim all_fit(chars, pieces)
 
   // A trunk that's entered partway down is in a tree whose children are above their parents too.
-  height = trunk.bottom.row - trunk.top.row
-  for distance in 1..=height {
-    if is_entered(chars, trunk.top.step(:down, distance)) { return false }
-  }
+  if is_entered_partway(chars, trunk) { return false }
 
   // From the bottom up, since whether a corner has children depends on where their trunk ends.
   var sibling: Spot? = none, has_ended = false
-  for distance in reverse 0..=height {
+  for distance in reverse 0..=trunk.bottom.row - trunk.top.row {
     invariant all_fit(chars, pieces)
+    invariant if sibling is some(next) { chars.contains(next) }
 
     mark = trunk.top.step(:down, distance)
     if not is_flat(chars.at(mark.step(:right))) { continue }
@@ -43,6 +41,17 @@ pub fn end_children(
   has_ended
 }
 
+fn is_entered_partway(chars: Page, trunk: Trunk) -> Bool {
+  proved require trunk.is_on(chars)
+  claim never panics
+
+  for row in trunk.top.row..trunk.bottom.row {
+    if is_entered(chars, Spot { row: row + 1, column: trunk.top.column }) { return true }
+  }
+
+  false
+}
+
 // Ends the trunks that come down to the line that starts at the mark, and says if there were any.
 fn end_above(
   chars: Page,
@@ -51,7 +60,10 @@ fn end_above(
   trunk: Trunk,
   mark: Spot,
 ) -> Bool {
-  proved require all_fit(chars, pieces) and chars.contains(mark) and mark.row > 0
+  proved require all_fit(chars, pieces)
+    and trunk.is_on(chars)
+    and chars.contains(mark)
+    and mark.row > 0
   claim never panics
   claim all_fit(chars, pieces)
 
@@ -92,6 +104,9 @@ fn is_sibling_line(
   mark: Spot,
   spot: Spot,
 ) -> Bool {
+  proved require chars.contains(mark) and trunk.is_on(chars) and spot.is_within(1 << 49)
+  claim never panics
+
   if pieces.at(spot).is_label() or not pieces.at(spot.step(:up)).reaches(:down) { return false }
   if chars.at(spot) != '+' {
     arms = arms_of(chars.at(spot))
@@ -117,6 +132,9 @@ fn is_sibling_line(
 
 // Whether the spot is at the bottom of a trunk that hangs from something, and is no table's wall.
 fn ends_children(chars: Page, pieces: Plane<Piece>, branches: Branches, end: Spot) -> Bool {
+  proved require end.is_within(1 << 49)
+  claim never panics
+
   top = follow(chars, pieces, branches, end, :up) else return false
   (parent, above) = (top.step(:up), top.step(:up, 2))
 
@@ -135,6 +153,7 @@ fn follow(
   start: Spot,
   way: Direction,
 ) -> Spot? {
+  claim if result is some(last) { chars.contains(last) }
   claim never panics
 
   var spot = start, has_branch = false

@@ -48,7 +48,8 @@ fn drawn_line(diagram: Diagram, missed_corners: Set<Spot>, spot: Spot, start: Ch
       waits = not arms.turns() and missed_corners.has(spot)
       if waits or arms.is_empty() { return char }
       if char == '|' and not arms.turns() { return '│' }
-      if meets_double_line(diagram.chars, spot, arms) {
+      could_be_double = arms.turns() or char is not '-' | '─'
+      if could_be_double and meets_double_line(diagram.chars, spot, arms) {
         arms.double_glyph() else char
       } else {
         arms.glyph()
@@ -76,6 +77,7 @@ fn rejoined(diagram: Diagram, spot: Spot, arms: Arms, start: Char) -> Char {
   // An arrowhead may have been a letter, so it never loses the line that it ends.
   drops_shaft = arms.down and not joined.down and diagram.chars.at(spot.step(:down)) == '▼'
   now = if has_new_arm and joined.turns() and not drops_shaft { joined } else { arms }
+  if not now.turns() { return char }
   if now == arms and not sideways.any(side => is_new_rule(diagram, spot.step(side))) { return char }
 
   is_on_rule = if char == '═' {

@@ -55,6 +55,9 @@ pub fn place_trees(chars: Page, edit pieces: Plane<Piece>) {
 
 // True of both backticks in "`-- `-- a", where the second is a branch and not the first one's name.
 fn starts_elbow(chars: Page, branches: Branches, spot: Spot) -> Bool {
+  proved require are_on(chars, branches)
+  claim never panics
+
   is_elbow_mark(chars.at(spot)) and branches.get(spot) is some(branch) and not branch.is_tight()
 }
 
@@ -321,6 +324,9 @@ fn branch_ending_at(chars: Page, branches: Branches, spot: Spot) -> Branch? {
 }
 
 pub fn is_name(chars: Page, pieces: Plane<Piece>, spot: Spot) -> Bool {
+  proved require spot.is_within(1 << 49)
+  claim never panics
+
   match pieces.at(spot) {
     :name => chars.at(spot) != ' '
     // With an arm below them, these two would turn into a joint and an arrowhead.

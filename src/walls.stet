@@ -41,6 +41,9 @@ pub fn place_joints_in_walls(chars: Page, edit pieces: Plane<Piece>) {
 }
 
 fn has_any_arrow(chars: Page, top: Spot, length: Int) -> Bool {
+  proved require chars.contains(top) and length <= Size.max_items()
+  claim never panics
+
   for distance in 0..length {
     if has_arrow(chars, top.step(:down, distance)) { return true }
   }
@@ -50,6 +53,8 @@ fn has_any_arrow(chars: Page, top: Spot, length: Int) -> Bool {
 
 // Whether an arrow points at the plus sign from the side, or goes from it to another.
 fn has_arrow(chars: Page, spot: Spot) -> Bool {
+  claim never panics
+
   chars.at(spot) == '+' and sideways.any(side => {
     length = chars.count_while(spot.step(side), side, is_flat)
     target = spot.step(side, length + 2)
@@ -61,6 +66,10 @@ fn has_arrow(chars: Page, spot: Spot) -> Bool {
 // Returns the wall or the corner just past that end of a column of plus signs, or else the first of
 // them from there that's a corner.
 fn wall_end(chars: Page, end: Spot, length: Int, outward: Direction) -> Spot? {
+  proved require end.is_within(1 << 50) and length <= Size.max_items()
+  claim never panics
+  claim if result is some(found) { found.is_within(1 << 51) }
+
   beyond = end.step(outward)
   if has_stroke(chars, end, outward) or is_rounded_corner(chars, beyond, outward.opposite()) {
     return beyond
