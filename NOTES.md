@@ -1,10 +1,9 @@
 # Notes
 
 ## Open questions
-- Is a table bordered if it has no top or no bottom? A rule of equals signs is drawn only if two of its walls lead to another floor. So one above rows that nothing closes stays typed, as does one that links two boxes.
-- Is the `=` in a tight cell, as in `|a|=|b|`, a rule? It's taken for a label, as a hyphen there is, unless its line has another `=` or it's between two corners.
-- Does an `=` become `╤`, `╧` or `╪` where a line ends against it with no plus sign? It does, although the ticket says that each becomes `═`, since a junction has to have the arms that connect.
-- Is a run of equals signs that stops one space short of its corner a near miss? It isn't a line, since it doesn't reach the next plus sign, so it stays typed and isn't pointed out. A wall that misses a double rule's corner is.
+- Does a block whose fence follows a bullet end with its list item? It doesn't, since the ticket has it open a block like any other. So if it's never closed and has no label, the prose after it is redrawn.
+- Is half of a `||` text even where a line runs into it, as in `|---||---|`? It's taken for a wall, since a tree's trunk against a box's wall has that shape, and rule 7 has its branches drawn.
+- Is the `>` in a finished tree's `├─>out` part of the name? It's drawn, like any arrowhead that's typed at the end of a line, and so is a name that starts with a typed branch. Those are the exceptions to rule 5.
 
 ## Rules that always hold
 1. Nothing moves: every character keeps its row and its display column, in every kind of text.
@@ -15,7 +14,7 @@
 6. A line that misses its corner by one column is pointed out, and never joined by a guess.
 7. In a tree, at any depth, indented or in a comment, every branch is drawn and hangs from its parent, no name hangs from two, and there's no near miss.
 8. Markdown tables and underlined headings aren't diagrams, and stay as they are.
-9. Nothing outside my comments or diagram blocks ever changes, in either direction. Their own opening and closing marks are outside.
+9. Nothing outside my comments or diagram blocks ever changes, in either direction. Their own opening and closing marks are outside. My prose and my labeled samples never change because of a fence that follows a bullet.
 
 ## Other rules
 - A line that ends against the side of another is joined to it, even with no plus sign. An arrow's tip joins only a corner mark.

@@ -142,6 +142,7 @@ There are some other limits:
 - A rule that's alone in a comment's row stays typed, even if it's under no heading.
 - A wall that's one column off in the middle of a box isn't a near miss, since it misses a wall and not a corner. Nor is a lone `v` beside a corner, since it has no line.
 - A floor that stops one space short of its corner isn't pointed out if its title cuts that part off, and the part has under four hyphens or touches the title, as in `+-- app --- +`. Those hyphens stay typed, like a label's.
+- A plus sign in a wall may break its box if it's next to a floor that has no marks for its corners, or that stays typed.
 - A wall that misses a plus sign isn't pointed out there if text touches that plus sign, as in `+-------+note`.
 - A `<!--` that isn't directly after a backtick, an apostrophe or a double quote opens an HTML comment, so the next `-->` stays typed, even paragraphs later. A quoted one has that effect only in its own paragraph.
 
@@ -162,7 +163,7 @@ The text can't always settle this, so there are some limits:
 
 ## Double rules
 
-In a box or a bordered table, a run of equals signs from one plus sign or wall to the next is drawn as a double line. Walls and rules of hyphens stay single. `to_typed` turns every `═` back into `=`.
+In a box or a bordered table, a run of equals signs from one plus sign or wall to the next is drawn as a double line. Walls and rules of hyphens stay single. Where a line ends against the rule with no plus sign, that `=` becomes `╤`, `╧` or `╪`. `to_typed` turns every `═` back into `=`.
 
     +------+-------+      ┌──────┬───────┐
     | Name | Value |      │ Name │ Value │
@@ -171,8 +172,9 @@ In a box or a bordered table, a run of equals signs from one plus sign or wall t
     +------+-------+      └──────┴───────┘
 
 There are some limits:
-- Two of the rule's walls have to lead to another floor, though they may be a column off. So a rule stays typed if it links two boxes, or if its table has no other floor. So do arrows such as `==>`, and lines of `_` or `~`.
-- Equals signs stay typed if a title, an arrowhead, a colon, a hyphen or a space breaks their run, or if it ends at a rounded corner's dot or quote. So a double rule that stops one space short of its corner isn't pointed out.
+- Two of the rule's walls have to lead to another floor, though they may be a column off. So a table with no top or no bottom is bordered only if it has another floor, and a rule stays typed above rows that nothing closes, or if it links two boxes. So do arrows such as `==>`, and lines of `_` or `~`.
+- Equals signs stay typed if a title, an arrowhead, a colon, a hyphen or a space breaks their run, or if it ends at a rounded corner's dot or quote. So a double rule that stops one space short of its corner stays typed and isn't pointed out, though a wall that misses a double rule's corner is.
+- An `=` in a tight cell, as in `|a|=|b|`, is a label, unless its line has another `=` or it's between two corners.
 - Two full progress bars such as `|=====|` are taken for a box, if an empty one is between them.
 
 ## Trees
@@ -225,6 +227,7 @@ It's proved that no other result is returned. If either of the first two checks 
 
 Only tested:
 - That anything is drawn at all, and which marks count as lines. So the proofs don't show that other labels and names are left alone, or that a tree's branches are drawn and hang from their parents. Nor do they show that a label's bars are told from a wall, or its `V` from an arrowhead.
+- That no name in a tree hangs from two parents, and that a box is drawn whole where an arrow meets its wall.
 - That equals signs are drawn just in boxes and bordered tables, and which junctions are double.
 - Which arms a junction gets.
 - That the line at a near miss really ends there, that the mark is really a corner, and that no near miss is left out.
@@ -234,9 +237,9 @@ Only tested:
 - That columns are counted as a terminal shows them, and that each drawing character has the arms that Unicode gives it. The claims and the checks use the package's own count and its own table.
 - That `to_typed` keeps every column, and puts each character that it chose into the text. Each mark that it swaps is one column wide, and is tried beside every character of Unicode's first two planes.
 
-REVIEWS.md has ordinary diagrams on which some of these go wrong: labels, junctions, near misses, double rules and Markdown tables.
+REVIEWS.md has ordinary diagrams on which some of these went wrong, and many still do: labels, junctions, near misses, double rules and Markdown tables.
 
-The tests have pictures, generated mazes and boxes with misplaced walls (both with single and double rules), boxes, trees and Markdown tables with known answers, every grid of 2 by 3 or 3 by 2 of the commonest marks, and random scribbles. The grids and scribbles are judged by rules that use none of the package's code, and that accept either answer where a shape could be read both ways. Generated source files, in the ready-made syntaxes and in odd ones, and generated documents are compared with a slow model of each kind's rules.
+The tests have pictures, generated mazes and boxes with misplaced walls (both with single and double rules), boxes, flowcharts, tables with bars in their labels, trees (typed, typed back and finished), fences in lists and Markdown tables with known answers, every grid of 2 by 3 or 3 by 2 of the commonest marks, and random scribbles. The grids and scribbles are judged by rules that use none of the package's code, and that accept either answer where a shape could be read both ways. Generated source files, in the ready-made syntaxes and in odd ones, and generated documents are compared with a slow model of each kind's rules.
 
 Of 28 million random scribbles, two got a wrong arm, and one a false near miss under a Markdown table. Of 12 million that were made from scraps of trees, three got a wrong arm. They're of three kinds, each among stray marks:
 
