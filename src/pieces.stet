@@ -9,7 +9,6 @@ import ./markup { find_markup }
 import ./plane { Axis, Direction, Page, Plane, Spot, filled_like, has_same_shape }
 import ./runs { Run, Verdict, judge_bars, judge_hyphens }
 import ./trees { place_trees }
-import ./walls { place_joints_in_walls }
 
 // A hyphen, a bar or an equals sign that has just become ═. One that's certain is drawn even if it
 // connects to nothing.
@@ -91,7 +90,6 @@ pub fn find_pieces(chars: Page, typed: Page) -> Plane<Piece> {
   })
 
   place_trees(chars, edit pieces)
-  place_joints_in_walls(chars, edit pieces)
   for spot in find_markup(chars) {
     if pieces.at(spot) is not :parent { pieces.set(spot, :text) }
   }

@@ -11,6 +11,7 @@ import ./marks { has_arrow_tip, has_stroke, is_flat, is_floor, is_past_floor, is
 import ./operators { place_bars_in_names }
 import ./pieces { Piece, Stroke, all_fit }
 import ./plane { Direction, Page, Plane, Spot, sideways }
+import ./walls { place_joints_in_walls }
 
 // A vertical line, and the branches on it from the top down.
 pub data Trunk { top: Spot, bottom: Spot, branches: List<Branch>, could_be_wall: Bool = true }
@@ -35,6 +36,8 @@ pub fn place_trees(chars: Page, edit pieces: Plane<Piece>) {
     if not starts_elbow(chars, branches, branch.name) { place_name(chars, edit pieces, branch) }
   }
 
+  // Some of those names start with a wall's plus sign, which a trunk may pass through.
+  place_joints_in_walls(chars, edit pieces)
   place_bars_in_names(chars, edit pieces, branches)
 
   // In reading order, a parent is settled before its children.

@@ -266,3 +266,7 @@ test "a trunk is judged as it will be drawn, and so are the marks beside it" {
   )
   check_rules(text)
 }
+
+test "a trunk doesn't reach up to a name if an arrow enters it at a wall's plus sign" {
+  check_rules("+ a     |a|a+<--\n| v |a|a|a||-->+\n| v +-->-->++a+-\n|a||-->+|a|||a|a")
+}
