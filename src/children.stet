@@ -26,7 +26,6 @@ pub fn end_children(
   // From the bottom up, since whether a corner has children depends on where their trunk ends.
   var sibling: Spot? = none, has_ended = false
   for distance in reverse 0..=trunk.bottom.row - trunk.top.row {
-    invariant all_fit(chars, pieces)
     invariant if sibling is some(next) { chars.contains(next) }
 
     mark = trunk.top.step(:down, distance)

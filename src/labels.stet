@@ -20,8 +20,6 @@ pub fn place_bars_in_labels(chars: Page, edit pieces: Plane<Piece>) {
   for column in columns { place_text(chars, edit others, column) }
   is_in_box = find_insides(chars, others)
   for column in columns {
-    invariant all_fit(chars, pieces)
-
     if column.any(bar => is_in_box.at(bar)) { place_text(chars, edit pieces, column) }
   }
 }
@@ -32,8 +30,6 @@ fn place_text(chars: Page, edit pieces: Plane<Piece>, bars: [Spot]) {
   claim all_fit(chars, pieces)
 
   for bar in bars {
-    invariant all_fit(chars, pieces)
-
     if pieces.at(bar) is :stroke(_) { pieces.set(bar, :text) }
   }
 }

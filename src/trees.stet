@@ -31,8 +31,6 @@ pub fn place_trees(chars: Page, edit pieces: Plane<Piece>) {
 
   branches = find_branches(chars)
   for _, branch in branches {
-    invariant all_fit(chars, pieces)
-
     if not starts_elbow(chars, branches, branch.name) { place_name(chars, edit pieces, branch) }
   }
 

@@ -5,7 +5,7 @@
 import ./boxes { far_corner }
 import ./joints { is_bend_without_wall }
 import ./marks { has_arrow_tip, has_stroke, is_flat }
-import ./pieces { Piece, all_fit }
+import ./pieces { Piece, all_fit, fits }
 import ./plane { Direction, Page, Plane, Spot, sideways }
 
 pub fn place_joints_in_walls(chars: Page, edit pieces: Plane<Piece>) {
@@ -15,8 +15,6 @@ pub fn place_joints_in_walls(chars: Page, edit pieces: Plane<Piece>) {
 
   // Each plus sign is judged with those above and below it, which may have arrows too.
   chars.each((top, char) => {
-    invariant all_fit(chars, pieces)
-
     if char != '+' or chars.at(top.step(:up)) == '+' { return }
     length = chars.count_while(top, :down, below => below == '+')
     if not has_any_arrow(chars, top, length) { return }
@@ -54,6 +52,7 @@ fn has_any_arrow(chars: Page, top: Spot, length: Int) -> Bool {
 // Whether an arrow points at the plus sign from the side, or goes from it to another.
 fn has_arrow(chars: Page, spot: Spot) -> Bool {
   claim never panics
+  claim if result { fits(chars, spot, :joint) }
 
   chars.at(spot) == '+' and sideways.any(side => {
     length = chars.count_while(spot.step(side), side, is_flat)
@@ -85,5 +84,7 @@ fn wall_end(chars: Page, end: Spot, length: Int, outward: Direction) -> Spot? {
 
 // Such a mark isn't known for a corner yet if its wall starts with a plus sign.
 fn is_rounded_corner(chars: Page, spot: Spot, toward_wall: Direction) -> Bool {
+  claim if result { fits(chars, spot, :joint) }
+
   sideways.any(side => is_bend_without_wall(chars, spot, toward_wall, side))
 }
