@@ -116,7 +116,7 @@ There are some limits:
 - A list's indented paragraphs are taken for diagram blocks, and so are indented rows of HTML or front matter that follow a blank row.
 - A code sample that's indented, or fenced with no label, is redrawn. Give it a label.
 - A fence after a quotation's `>` isn't seen.
-- A block doesn't end with its list item, so close its fence.
+- A block doesn't end with its list item. If its fence is never closed and has no label, the prose after it is redrawn to the end of the text.
 - A row of backticks or tildes is a fence even in an indented block, or under a heading.
 
 ## What counts as a line
@@ -139,6 +139,7 @@ These are judgments about shapes. In plain text, `-->` in a string is redrawn to
 A line that's been drawn can settle a mark beside it, so tracing is repeated until nothing changes, which nearly always takes two passes. A junction that one pass drew is put right if a later one draws the marks around it. A paragraph that's still changing after 32 is left as it was typed, even if there's a tree in it, and nothing tells the caller. The only ones known are long, repeated patterns of stray marks.
 
 There are some other limits:
+- Diagonals aren't converted, in either direction.
 - A rule that's alone in a comment's row stays typed, even if it's under no heading.
 - A wall that's one column off in the middle of a box isn't a near miss, since it misses a wall and not a corner. Nor is a lone `v` beside a corner, since it has no line.
 - A floor that stops one space short of its corner isn't pointed out if its title cuts that part off, and the part has under four hyphens or touches the title, as in `+-- app --- +`. Those hyphens stay typed, like a label's.
@@ -158,6 +159,7 @@ A column of bars inside a box is text if, in every row, its bar touches text on 
 The text can't always settle this, so there are some limits:
 - A real wall stays typed if text touches it on both sides in every row, and neither end has a plus sign. Give it one. So does the inner half of a `||` that's meant as a double wall.
 - A label's bars are taken for a wall if they line up and reach a floor, and one of them has a space beside it, as in `a | b`. So are those that end at a corner, or one column from a plus sign that has no wall there, which is pointed out as a near miss.
+- A bar that a line or an arrow comes to from the side is a wall, even if it's half of a `||`. So `|---||---|` makes two walls of an `a || b` above it.
 - A box needs both sides, a top and a bottom. Outside one, bars that line up and reach a floor are a wall, whatever touches them.
 - A label's bar is pointed out as a near miss if a line joins the floor one column beside it.
 
@@ -189,7 +191,7 @@ A tree's first branch reaches up to the name directly above it, and a child unde
 Hyphens between a drawn branch and a name that touches them are part of the name, as in `├─-.mount`. Those that end at a space, an arrowhead or a real corner are drawn, so you can lengthen a branch.
 
 There are some limits:
-- A name is taken for something that you've typed onto a drawn tree if it starts with an arrow or a branch, as in `├─>out` and `├── +- a`, or with a bar or a plus sign that a line meets.
+- A name is taken for something that you've typed onto a drawn tree if it starts with an arrowhead, an arrow or a branch, as in `├─>out` and `├── +- a`, or with a bar or a plus sign that a line meets.
 - A branch of one hyphen with no space looks like an option, so it counts only where its trunk ends in a backtick branch. A backtick that opens a quotation, closed on that row by a backtick or an apostrophe, isn't such a branch. So a trunk whose last branch is `` `-bob's `` is left unfinished.
 - A first branch that's typed with a plus sign doesn't reach up to a name if its trunk ends in a bar or an arrowhead, unless that trunk is left running beside its last branch's children. One that's typed with a bar does. Neither does if it's a box's corner, or if a line enters its trunk from the left. That includes a trunk that ends in the middle of a floor, or at a corner that turns left.
 - `|-- Title` on a box with no right side is taken for a first branch, so it reaches up to a caption.
