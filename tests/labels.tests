@@ -181,6 +181,15 @@ test "half of a pair of bars is text although the other half is a wall, unless a
     """)
 }
 
+test "a pair of bars is a pair of walls where lines run into it" {
+  expect_redrawn("""
+    +--------+  ¦ ┌───┬┬───┐
+    | a || b |  ¦ │ a ││ b │
+    |---||---|  ¦ ├───┤├───┤
+    +--------+  ¦ └───┴┴───┘
+    """)
+}
+
 test "bars are a label's in a box that has no corners, a ragged wall or other labels" {
   expect_redrawn("""
     -------  +------------+  ¦ ┌─────┐  ┌────────────┐

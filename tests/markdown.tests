@@ -94,6 +94,16 @@ test "a fence after a list's marker opens a block, and never closes one" {
   expect_round_trip(picture, :markdown)
 }
 
+test "a block after a bullet that's never closed runs to the end of the text" {
+  picture = """
+    - ```         ¦ - ```
+      a --> b     ¦   a ──► b
+                  ¦
+    prose c --> d ¦ prose c ──► d
+    """
+  expect_redrawn(picture, kind: :markdown)
+}
+
 test "a near miss has its place in the whole document, and prose causes none" {
   picture = """
     +---+  ¦ +---+

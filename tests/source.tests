@@ -63,6 +63,16 @@ test "it doesn't in a comment, or in a quote with no escapes" {
   expect_arrows(`'\' -- @`, :source(dashes()))
 }
 
+test "a doubled quote doesn't end its string early" {
+  picture = "select 'it''s -- a --> b' -- a --> b ¦ select 'it''s -- a --> b' -- a ──► b"
+  expect_redrawn(picture, kind: :source(dashes()))
+}
+
+test "comments don't nest" {
+  picture = "/* /* a --> b */ x --> 0 */ ¦ /* /* a ──► b */ x --> 0 */"
+  expect_redrawn(picture, kind: :source(slashes()))
+}
+
 test "the longest mark at a place wins, whatever their order" {
   expect_arrows(each("'''\n# %\n''' # @", `""" " # % """ # @`, "'' # @"), :source(hashes()))
 

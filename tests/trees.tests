@@ -404,6 +404,21 @@ test "a drawn branch's name keeps its first hyphens, but the branch can be lengt
     """)
 }
 
+test "an arrowhead that touches a drawn branch is drawn, and a hyphen isn't" {
+  expect_redrawn("""
+    top     ¦ top
+    ├─>out  ¦ ├─►out
+    └─-1    ¦ └─-1
+    """)
+}
+
+test "a process tree's link to an only child stays typed" {
+  expect_redrawn("""
+    init-+-cron         ¦ init─┬─cron
+         `-sshd---bash  ¦      └─sshd---bash
+    """)
+}
+
 test "a drawn line can also be lengthened to a corner, a wall, a title or an arrow's label" {
   expect_redrawn("""
     ├─--+ a      ┌─--T--─┐  ¦ ├───┐ a      ┌───T───┐

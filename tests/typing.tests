@@ -28,3 +28,9 @@ test "an arrow in a label isn't" {
   label = each("▲ 5%", "a → b", "► play", "café — 日本語", "")
   expect to_typed("│ {label} │") == "| {label} |"
 }
+
+test "half a line is typed as a plus sign, and diagonals stay" {
+  (rising, falling, crossed) = ("\u{2571}", "\u{2572}", "\u{2573}")
+  expect to_typed("╶─╴ ╷ {rising} {crossed}\n    ╵ {falling}")
+    == "+-+ + {rising} {crossed}\n    + {falling}"
+}
