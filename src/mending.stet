@@ -2,11 +2,11 @@
 //
 // A pass can't do that itself, since it can't tell them from junctions that the user drew.
 
-import ./branches { is_elbow_mark }
 import ./changes { is_drawn_from, may_draw }
 import ./glyphs { Arms, arms_of, is_double, pointing }
 import ./marks { is_flat, meets_double_line }
 import ./plane { Direction, Page, Plane, Spot, sideways, upright }
+import ./trees/branches { is_elbow_mark }
 
 // The page as it was typed, and as it was before and after the latest pass.
 pub data History { typed: read Page, before: read Page, after: read Page }

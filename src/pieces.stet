@@ -1,14 +1,14 @@
 // Sorts a page's characters into the pieces that a diagram could be made of.
 
+import ./bars_in_labels { place_bars_in_labels }
 import ./changes { char_at, could_be_line, is_inside_word, stands_apart }
 import ./glyphs { Arms, arms_of, pointing }
 import ./heads { head_at }
 import ./joints { is_joint }
-import ./labels { place_bars_in_labels }
 import ./markup { find_markup }
 import ./plane { Axis, Direction, Page, Plane, Spot, filled_like, has_same_shape }
 import ./runs { Run, Verdict, judge_bars, judge_hyphens }
-import ./trees { place_trees }
+import ./trees/trees { place_trees }
 
 // A hyphen, a bar or an equals sign that has just become ═. One that's certain is drawn even if it
 // connects to nothing.

@@ -1,7 +1,6 @@
 // Judges whether an unbroken run of hyphens or of bars is a line, by its length and its ends.
 
 import ./boxes { is_missed_corner }
-import ./branches { takes_line }
 import ./changes { is_inside_word }
 import ./heads { head_at }
 import ./joints { is_joint }
@@ -10,6 +9,7 @@ import ./marks {
   is_in_border, is_indented, is_minus_sign, is_text, is_wall, is_word, longest_dash, margin_width,
 }
 import ./plane { Direction, Page, Spot, sideways }
+import ./trees/branches { takes_line }
 
 // A possible line is drawn only if it connects to a diagram. Punctuation never is.
 pub type Verdict = punctuation | possible | certain

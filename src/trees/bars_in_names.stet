@@ -1,11 +1,11 @@
 // Tells the bars in a tree's names from the lines that they line up with.
 
-import ./boxes { could_be_corner, has_wall_near, is_box_corner }
+import ../boxes { could_be_corner, has_wall_near, is_box_corner }
+import ../glyphs { arms_of }
+import ../marks { has_plain_wall, has_stroke, is_operator }
+import ../pieces { Piece, all_fit }
+import ../plane { Direction, Page, Plane, Spot, sideways, upright }
 import ./branches { Branch, Branches, are_on, is_fork }
-import ./glyphs { arms_of }
-import ./marks { has_plain_wall, has_stroke, is_operator }
-import ./pieces { Piece, all_fit }
-import ./plane { Direction, Page, Plane, Spot, sideways, upright }
 
 // The leftmost branch of each row that has one.
 type FirstBranches = Map<Int, Branch>

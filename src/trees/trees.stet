@@ -1,17 +1,17 @@
 // Finds the trunks of trees, and settles the marks that are doubtful on their own.
 
-import ./boxes { is_box_corner }
+import ../boxes { is_box_corner }
+import ../glyphs { Arms, arms_of }
+import ../joints { opens_quotation }
+import ../joints_in_walls { place_joints_in_walls }
+import ../marks { has_arrow_tip, has_stroke, is_flat, is_floor, is_past_floor, is_text, is_word }
+import ../pieces { Piece, Stroke, all_fit }
+import ../plane { Direction, Page, Plane, Spot, sideways }
+import ./bars_in_names { place_bars_in_names }
 import ./branches {
   Branch, Branches, are_on, find_branches, is_after_margin, is_elbow_mark, is_fork,
 }
 import ./children { end_children }
-import ./glyphs { Arms, arms_of }
-import ./joints { opens_quotation }
-import ./marks { has_arrow_tip, has_stroke, is_flat, is_floor, is_past_floor, is_text, is_word }
-import ./operators { place_bars_in_names }
-import ./pieces { Piece, Stroke, all_fit }
-import ./plane { Direction, Page, Plane, Spot, sideways }
-import ./walls { place_joints_in_walls }
 
 // A vertical line, and the branches on it from the top down.
 pub data Trunk { top: Spot, bottom: Spot, branches: List<Branch>, could_be_wall: Bool = true }

@@ -2,11 +2,11 @@
 //
 // A box with lines leaving it has much the same shape, so this looks at both ends of their trunk.
 
+import ../glyphs { Arms, arms_of }
+import ../marks { is_flat, is_text, is_wall }
+import ../pieces { Piece, all_fit }
+import ../plane { Direction, Page, Plane, Spot }
 import ./branches { Branches, is_fork }
-import ./glyphs { Arms, arms_of }
-import ./marks { is_flat, is_text, is_wall }
-import ./pieces { Piece, all_fit }
-import ./plane { Direction, Page, Plane, Spot }
 import ./trees { Trunk, goes_down, is_entered, is_name }
 
 // Returns whether that ends its first branch's children, which shows that the trunk is no wall.
