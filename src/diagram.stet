@@ -4,8 +4,9 @@ import ./boxes { far_corner, is_box_corner }
 import ./glyphs { Arms }
 import ./joints { is_bend_without_wall }
 import ./marks { has_stroke, is_corner_mark, is_flat, is_floor, is_in_border, is_text }
-import ./pieces { Piece, all_fit, find_pieces, fits }
+import ./pieces { Piece, all_fit, fits }
 import ./plane { Direction, Page, Plane, Spot, filled_like, has_same_shape, sideways }
+import ./sorting { find_pieces }
 
 pub type Diagram { pub readonly chars: read Page, pieces: Plane<Piece>, is_traced: Plane<Bool> }
   claim all_fit(@chars, @pieces) and has_same_shape(@chars, @is_traced)

@@ -3,14 +3,10 @@
 import ../boxes { is_box_corner }
 import ../glyphs { Arms, arms_of }
 import ../joints { opens_quotation }
-import ../joints_in_walls { place_joints_in_walls }
 import ../marks { has_arrow_tip, has_stroke, is_flat, is_floor, is_past_floor, is_text, is_word }
 import ../pieces { Piece, Stroke, all_fit }
 import ../plane { Direction, Page, Plane, Spot, sideways }
-import ./bars_in_names { place_bars_in_names }
-import ./branches {
-  Branch, Branches, are_on, find_branches, is_after_margin, is_elbow_mark, is_fork,
-}
+import ./branches { Branch, Branches, are_on, is_after_margin, is_elbow_mark, is_fork }
 import ./children { end_children }
 
 // A vertical line, and the branches on it from the top down.
@@ -24,19 +20,10 @@ pub spec fn Trunk.is_on(self, chars: Page) -> Bool {
     and every branch in @branches { branch.is_on(chars) }
 }
 
-pub fn place_trees(chars: Page, edit pieces: Plane<Piece>) {
-  proved require all_fit(chars, pieces)
+pub fn place_trees(chars: Page, edit pieces: Plane<Piece>, branches: Branches) {
+  proved require all_fit(chars, pieces) and are_on(chars, branches)
   claim never panics
   claim all_fit(chars, pieces)
-
-  branches = find_branches(chars)
-  for _, branch in branches {
-    if not starts_elbow(chars, branches, branch.name) { place_name(chars, edit pieces, branch) }
-  }
-
-  // Some of those names start with a wall's plus sign, which a trunk may pass through.
-  place_joints_in_walls(chars, edit pieces)
-  place_bars_in_names(chars, edit pieces, branches)
 
   // In reading order, a parent is settled before its children.
   overhangs = find_overhangs(chars, branches)
@@ -51,26 +38,6 @@ pub fn place_trees(chars: Page, edit pieces: Plane<Piece>) {
     } else if trunk.starts_with_bar(chars, pieces) {
       _ = join_name(chars, edit pieces, trunk)
     }
-  }
-}
-
-// True of both backticks in "`-- `-- a", where the second is a branch and not the first one's name.
-fn starts_elbow(chars: Page, branches: Branches, spot: Spot) -> Bool {
-  proved require are_on(chars, branches)
-  claim never panics
-
-  is_elbow_mark(chars.at(spot)) and branches.get(spot) is some(branch) and not branch.is_tight()
-}
-
-// A name is text, even where the branches above and below make it look like part of a line.
-fn place_name(chars: Page, edit pieces: Plane<Piece>, branch: Branch) {
-  proved require all_fit(chars, pieces) and branch.is_on(chars)
-  claim never panics
-  claim all_fit(chars, pieces)
-
-  if pieces.at(branch.name) is :name { return }  // Many branches may lead on to one name.
-  for distance in 0..max(branch.name_length(chars), branch.first_hyphens(chars)) {
-    pieces.set(branch.name.step(:right, distance), :name)
   }
 }
 
