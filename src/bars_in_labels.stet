@@ -1,55 +1,53 @@
 // Tells the bars in a box's labels from its walls, even where they line up.
 
 import ./boxes { could_be_corner, could_be_floor, end_mark_near, is_end_mark, starts_floor }
+import ./draft { Draft }
 import ./glyphs { Arms, arms_of }
 import ./marks { has_stroke }
-import ./pieces { Piece, all_fit }
-import ./plane { Direction, Page, Plane, Spot, filled_like, sideways }
+import ./pieces { Piece }
+import ./plane { Direction, Plane, Spot, filled_like, sideways }
 
 // A column of bars in a box is text if each is written as in "R|W" or "a || b".
-pub fn place_bars_in_labels(chars: Page, edit pieces: Plane<Piece>) {
-  proved require all_fit(chars, pieces)
+pub fn place_bars_in_labels(edit draft: Draft) {
   claim never panics
-  claim all_fit(chars, pieces)
 
-  columns = doubtful_columns(chars, pieces)
+  columns = doubtful_columns(draft)
   if columns.is_empty() { return }
 
   // They don't make a box for each other, or a table with no sides would lose its middle walls.
-  var others = copy pieces
-  for column in columns { place_text(chars, edit others, column) }
-  is_in_box = find_insides(chars, others)
+  var others = copy draft
+  for column in columns { place_text(edit others, column) }
+  is_in_box = find_insides(others)
   for column in columns {
-    if column.any(bar => is_in_box.at(bar)) { place_text(chars, edit pieces, column) }
+    if column.any(bar => is_in_box.at(bar)) { place_text(edit draft, column) }
   }
 }
 
-fn place_text(chars: Page, edit pieces: Plane<Piece>, bars: [Spot]) {
-  proved require all_fit(chars, pieces)
+fn place_text(edit draft: Draft, bars: [Spot]) {
   claim never panics
-  claim all_fit(chars, pieces)
 
   for bar in bars {
-    if pieces.at(bar) is :stroke(_) { pieces.set(bar, :text) }
+    if draft.pieces.at(bar) is :stroke(_) { draft.place(bar, :text) }
   }
 }
 
 // Returns those that could be drawn, although they look like labels and no corner is near.
-fn doubtful_columns(chars: Page, pieces: Plane<Piece>) -> List<List<Spot>> {
+fn doubtful_columns(draft: Draft) -> List<List<Spot>> {
   claim never panics
 
+  chars = draft.chars
   var columns = List<List<Spot>>()
   chars.each((top, char) => {
     if char != '|' or chars.at(top.step(:up)) == '|' { return }
     length = chars.count_while(top, :down, below => below == '|')
     for distance in 0..length {
-      if not looks_like_label(chars, pieces, top.step(:down, distance)) { return }
+      if not looks_like_label(draft, top.step(:down, distance)) { return }
     }
 
     bottom = top.step(:down, length - 1)
-    if (could_be_drawn(pieces, top, :up) or could_be_drawn(pieces, bottom, :down))
-        and not has_corner(chars, pieces, top, :up)
-        and not has_corner(chars, pieces, bottom, :down) {
+    if (could_be_drawn(draft.pieces, top, :up) or could_be_drawn(draft.pieces, bottom, :down))
+        and not has_corner(draft, top, :up)
+        and not has_corner(draft, bottom, :down) {
       columns.push(List.filled_by(length, distance => top.step(:down, distance)))
     }
   })
@@ -66,21 +64,21 @@ fn could_be_drawn(pieces: Plane<Piece>, end: Spot, outward: Direction) -> Bool {
 // What touches a bar from one side.
 type Neighbor = blank | text | bar | line
 
-fn looks_like_label(chars: Page, pieces: Plane<Piece>, bar: Spot) -> Bool {
-  match (neighbor(chars, pieces, bar, :left), neighbor(chars, pieces, bar, :right)) {
+fn looks_like_label(draft: Draft, bar: Spot) -> Bool {
+  match (neighbor(draft, bar, :left), neighbor(draft, bar, :right)) {
     (:line, _) | (_, :line) => false
     (:text, :text) | (:bar, _) | (_, :bar) => true
     else => false
   }
 }
 
-fn neighbor(chars: Page, pieces: Plane<Piece>, bar: Spot, side: Direction) -> Neighbor {
+fn neighbor(draft: Draft, bar: Spot, side: Direction) -> Neighbor {
   next = bar.step(side)
-  if chars.at(next) == ' ' { return :blank }
+  if draft.chars.at(next) == ' ' { return :blank }
 
   // An earlier pass may have drawn the other half of a "||".
-  if chars.at(next) is '|' | '│' { return :bar }
-  match pieces.at(next) {
+  if draft.chars.at(next) is '|' | '│' { return :bar }
+  match draft.pieces.at(next) {
     :text | :name | :parent => :text
     :stroke(stroke) => if stroke.is_certain { :line } else { :text }
     :head(heading) => if heading.axis == :horizontal { :line } else { :text }
@@ -89,9 +87,12 @@ fn neighbor(chars: Page, pieces: Plane<Piece>, bar: Spot, side: Direction) -> Ne
 }
 
 // Whether the column's end leads to a corner or a drawn line, or misses a corner by one column.
-fn has_corner(chars: Page, pieces: Plane<Piece>, end: Spot, outward: Direction) -> Bool {
+fn has_corner(draft: Draft, end: Spot, outward: Direction) -> Bool {
+  chars = draft.chars
   (beyond, back) = (end.step(outward), outward.opposite())
-  if pieces.at(beyond) is not :head(_) and pieces.at(beyond).reaches(back) { return true }
+  if draft.pieces.at(beyond) is not :head(_) and draft.pieces.at(beyond).reaches(back) {
+    return true
+  }
 
   // A drawn junction with no arm this way may be where an earlier pass joined a line from outside.
   sideways.any(side => {
@@ -103,16 +104,16 @@ fn has_corner(chars: Page, pieces: Plane<Piece>, end: Spot, outward: Direction) 
 }
 
 // Marks the spots that are between two walls, each of which leads to a floor above and one below.
-fn find_insides(chars: Page, pieces: Plane<Piece>) -> Plane<Bool> {
+fn find_insides(draft: Draft) -> Plane<Bool> {
   claim never panics
 
-  (tops, bottoms) = (floors_ahead(chars, pieces, :up), floors_ahead(chars, pieces, :down))
-  var is_inside = filled_like(chars, false)
-  for row, line in chars.rows {
+  (tops, bottoms) = (floors_ahead(draft, :up), floors_ahead(draft, :down))
+  var is_inside = filled_like(draft.chars, false)
+  for row, line in draft.chars.rows {
     var depth = 0, last_wall = 0
     for column in 0..line.size {
       spot = Spot { row, column }
-      if pieces.at(spot).is_label() { continue }
+      if draft.pieces.at(spot).is_label() { continue }
       (top, bottom) = (tops.at(spot), bottoms.at(spot))
       if top.left and bottom.left and depth > 0 {
         is_inside.rows[row][last_wall..column].fill(true)
@@ -130,10 +131,11 @@ fn find_insides(chars: Page, pieces: Plane<Piece>) -> Plane<Bool> {
 }
 
 // Returns for each part of a wall the sides on which floors leave it, further on in that direction.
-fn floors_ahead(chars: Page, pieces: Plane<Piece>, vertical: Direction) -> Plane<Arms> {
+fn floors_ahead(draft: Draft, vertical: Direction) -> Plane<Arms> {
   proved require vertical.axis == :vertical
   claim never panics
 
+  chars = draft.chars
   var floors = filled_like(chars, Arms {})
   for index in 0..chars.rows.size {
     row = if vertical == :up { index } else { chars.rows.size - 1 - index }
@@ -141,8 +143,8 @@ fn floors_ahead(chars: Page, pieces: Plane<Piece>, vertical: Direction) -> Plane
       if not is_end_mark(char) { continue }
       spot = Spot { row, column }
       next = end_mark_near(chars, spot.step(vertical)) else spot.step(vertical)
-      left = floors.at(next).left or has_floor(chars, pieces, next, :left)
-      right = floors.at(next).right or has_floor(chars, pieces, next, :right)
+      left = floors.at(next).left or has_floor(draft, next, :left)
+      right = floors.at(next).right or has_floor(draft, next, :right)
       floors.set(spot, Arms { left, right })
     }
   }
@@ -150,9 +152,11 @@ fn floors_ahead(chars: Page, pieces: Plane<Piece>, vertical: Direction) -> Plane
   floors
 }
 
-fn has_floor(chars: Page, pieces: Plane<Piece>, spot: Spot, side: Direction) -> Bool {
+fn has_floor(draft: Draft, spot: Spot, side: Direction) -> Bool {
+  chars = draft.chars
+
   // The corners of "+== Title ==+" stay typed.
-  is_in_label = pieces.at(spot).is_label() and chars.at(spot.step(side)) != '='
+  is_in_label = draft.pieces.at(spot).is_label() and chars.at(spot.step(side)) != '='
   if is_end_mark(chars.at(spot)) and not is_in_label { return starts_floor(chars, spot, side) }
 
   // It may be rounded, or have no marks for its corners. But then it takes more than a label's

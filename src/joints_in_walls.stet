@@ -3,15 +3,16 @@
 // On its own row, one may pass for part of a label, or for the start of a branch's name.
 
 import ./boxes { far_corner }
+import ./draft { Draft }
 import ./joints { is_bend_without_wall }
 import ./marks { has_arrow_tip, has_stroke, is_flat }
-import ./pieces { Piece, all_fit, fits }
-import ./plane { Direction, Page, Plane, Spot, sideways }
+import ./pieces { fits }
+import ./plane { Direction, Page, Spot, sideways }
 
-pub fn place_joints_in_walls(chars: Page, edit pieces: Plane<Piece>) {
-  proved require all_fit(chars, pieces)
+pub fn place_joints_in_walls(edit draft: Draft) {
   claim never panics
-  claim all_fit(chars, pieces)
+
+  chars = draft.chars
 
   // Each plus sign is judged with those above and below it, which may have arrows too.
   chars.each((top, char) => {
@@ -22,8 +23,6 @@ pub fn place_joints_in_walls(chars: Page, edit pieces: Plane<Piece>) {
     last = wall_end(chars, top.step(:down, length - 1), length, :down) else return
 
     for row in first.row..=last.row {
-      invariant all_fit(chars, pieces)
-
       spot = Spot { row, column: top.column }
       is_joint = if spot == first {
         is_rounded_corner(chars, spot, :down)
@@ -33,7 +32,7 @@ pub fn place_joints_in_walls(chars: Page, edit pieces: Plane<Piece>) {
         has_arrow(chars, spot)
       }
 
-      if is_joint and pieces.at(spot).is_label() { pieces.set(spot, :joint) }
+      if is_joint and draft.pieces.at(spot).is_label() { draft.place(spot, :joint) }
     }
   })
 }

@@ -1,6 +1,7 @@
 // Sorts a page's characters into pieces. `find_pieces` lists every step of that, in order.
 
 import ./bars_in_labels { place_bars_in_labels }
+import ./draft { Draft }
 import ./glyphs { arms_of }
 import ./heads { head_at }
 import ./joints { is_joint }
@@ -19,24 +20,24 @@ pub fn find_pieces(chars: Page, typed: Page) -> Plane<Piece> {
   claim never panics
   claim all_fit(chars, result)
 
-  var pieces = guess_pieces(chars, typed)
   branches = find_branches(chars)
-  place_names(chars, edit pieces, branches)
+  var draft = Draft(chars, branches, guess_pieces(chars, typed))
+  place_names(edit draft)
 
   // Some of those names start with a wall's plus sign, which a trunk may pass through.
-  place_joints_in_walls(chars, edit pieces)
+  place_joints_in_walls(edit draft)
 
   // A trunk mustn't run on through a bar in a name, so those are settled before any is followed.
-  place_bars_in_names(chars, edit pieces, branches)
-  place_trees(chars, edit pieces, branches)
+  place_bars_in_names(edit draft)
+  place_trees(edit draft)
 
   // Markup stays typed whatever it looked like, and so it makes no box around a label's bars.
-  place_markup(chars, edit pieces)
-  place_bars_in_labels(chars, edit pieces)
+  place_markup(edit draft)
+  place_bars_in_labels(edit draft)
 
   // Any step may have found the line behind an arrowhead to be text, or to turn away.
-  drop_heads_without_lines(chars, edit pieces)
-  pieces
+  drop_heads_without_lines(edit draft)
+  draft.into_pieces()
 }
 
 // Judges each mark or run by the characters around it. Later steps correct that.
@@ -90,25 +91,17 @@ fn place_run(edit pieces: Plane<Piece>, run: Run, verdict: Verdict) {
 }
 
 // A tree may still hang from a name that's in markup.
-fn place_markup(chars: Page, edit pieces: Plane<Piece>) {
-  proved require all_fit(chars, pieces)
-  claim all_fit(chars, pieces)
-
-  for spot in find_markup(chars) {
-    if pieces.at(spot) is not :parent { pieces.set(spot, :text) }
+fn place_markup(edit draft: Draft) {
+  for spot in find_markup(draft.chars) {
+    if draft.pieces.at(spot) is not :parent { draft.place(spot, :text) }
   }
 }
 
-fn drop_heads_without_lines(chars: Page, edit pieces: Plane<Piece>) {
-  proved require all_fit(chars, pieces)
-  claim all_fit(chars, pieces)
-
-  chars.each((spot, _) => {
-    invariant all_fit(chars, pieces)
-
-    if pieces.at(spot) is :head(heading)
-        and not pieces.at(spot.step(heading.opposite())).reaches(heading) {
-      pieces.set(spot, :text)
+fn drop_heads_without_lines(edit draft: Draft) {
+  draft.chars.each((spot, _) => {
+    if draft.pieces.at(spot) is :head(heading)
+        and not draft.pieces.at(spot.step(heading.opposite())).reaches(heading) {
+      draft.place(spot, :text)
     }
   })
 }

@@ -1,11 +1,11 @@
 // Tells the bars in a tree's names from the lines that they line up with.
 
 import ../boxes { could_be_corner, has_wall_near, is_box_corner }
+import ../draft { Draft }
 import ../glyphs { arms_of }
 import ../marks { has_plain_wall, has_stroke, is_operator }
-import ../pieces { Piece, all_fit }
-import ../plane { Direction, Page, Plane, Spot, sideways, upright }
-import ./branches { Branch, Branches, are_on, is_fork }
+import ../plane { Direction, Page, Spot, sideways, upright }
+import ./branches { Branch, is_fork }
 
 // The leftmost branch of each row that has one.
 type FirstBranches = Map<Int, Branch>
@@ -15,37 +15,33 @@ spec fn are_within(chars: Page, firsts: FirstBranches) -> Bool {
 }
 
 // The bar in "x|y" is no line, even if it ends at a branch or its name, or just beside one.
-pub fn place_bars_in_names(chars: Page, edit pieces: Plane<Piece>, branches: Branches) {
-  proved require all_fit(chars, pieces) and are_on(chars, branches)
+pub fn place_bars_in_names(edit draft: Draft) {
   claim never panics
-  claim all_fit(chars, pieces)
 
   // Few texts have one, and in a large tree the search below takes a quarter of the time.
-  if branches.is_empty() or not has_operator(chars) { return }
+  if draft.branches.is_empty() or not has_operator(draft.chars) { return }
 
   var firsts = FirstBranches()
-  for mark, branch in branches {
-    if not is_straight_through(chars, branches, mark) { firsts[mark.row] = branch }
+  for mark, branch in draft.branches {
+    if not is_straight_through(draft, mark) { firsts[mark.row] = branch }
   }
 
-  for mark, branch in branches {
-    invariant all_fit(chars, pieces)
+  for mark, branch in draft.branches {
+    if not could_be_in_tree(draft, branch) { continue }
 
-    if not could_be_in_tree(chars, branches, branch) { continue }
-
-    for distance in -1..=width(chars, branches, branch) + 1 {
+    for distance in -1..=width(draft, branch) + 1 {
       for heading in upright {
         first = mark.step(:right, distance).step(heading)
-        bars = operators_from(chars, first, heading)
+        bars = operators_from(draft.chars, first, heading)
         last = bars.last() else continue
-        if leads_to_line(chars, pieces, branches, firsts, first, heading.opposite())
-            or leads_to_line(chars, pieces, branches, firsts, last, heading)
-            or misses_corner(chars, branches, firsts, first, heading.opposite(), last)
-            or misses_corner(chars, branches, firsts, last, heading, first) {
+        if leads_to_line(draft, firsts, first, heading.opposite())
+            or leads_to_line(draft, firsts, last, heading)
+            or misses_corner(draft, firsts, first, heading.opposite(), last)
+            or misses_corner(draft, firsts, last, heading, first) {
           continue
         }
 
-        for bar in bars { pieces.set(bar, :name) }
+        for bar in bars { draft.place(bar, :name) }
       }
     }
   }
@@ -62,31 +58,34 @@ fn has_operator(chars: Page) -> Bool {
 }
 
 // True of the plus sign in "--+-- a", which is no branch once it's drawn.
-fn is_straight_through(chars: Page, branches: Branches, mark: Spot) -> Bool {
-  proved require chars.contains(mark)
+fn is_straight_through(draft: Draft, mark: Spot) -> Bool {
+  proved require draft.chars.contains(mark)
   claim never panics
 
+  chars = draft.chars
   is_fork(chars, mark)
-    and not upright.any(way => branches.has(mark.step(way)) or has_stroke(chars, mark, way))
+    and not upright.any(way => draft.branches.has(mark.step(way)) or has_stroke(chars, mark, way))
 }
 
 // A line may pass through a plus sign on its way to a label, and be no tree. "init-+-cron" is one.
-fn could_be_in_tree(chars: Page, branches: Branches, branch: Branch) -> Bool {
-  proved require branch.is_on(chars)
+fn could_be_in_tree(draft: Draft, branch: Branch) -> Bool {
+  proved require branch.is_on(draft.chars)
   claim never panics
 
-  has_trunk = branches.has(branch.mark.step(:down)) or has_plain_wall(chars, branch.mark, :down)
+  chars = draft.chars
+  has_trunk =
+    draft.branches.has(branch.mark.step(:down)) or has_plain_wall(chars, branch.mark, :down)
   not is_fork(chars, branch.mark) or (has_trunk and branch.is_tight())
 }
 
 // Counts the columns of the branch and its name. One that leads on to another ends at that one.
-fn width(chars: Page, branches: Branches, branch: Branch) -> Int {
-  proved require branch.is_on(chars)
+fn width(draft: Draft, branch: Branch) -> Int {
+  proved require branch.is_on(draft.chars)
   claim never panics
   claim result <= 1 << 50
 
-  if branches.has(branch.mark.step(:right, branch.length + 1)) { return branch.length + 1 }
-  branch.name.column - branch.mark.column + branch.name_length(chars)
+  if draft.branches.has(branch.mark.step(:right, branch.length + 1)) { return branch.length + 1 }
+  branch.name.column - branch.mark.column + branch.name_length(draft.chars)
 }
 
 // Returns the operators that line up from the spot on, or nothing if it's partway along them.
@@ -111,45 +110,40 @@ fn operators_from(chars: Page, first: Spot, heading: Direction) -> List<Spot> {
 }
 
 // A bar in line with a branch's mark is its trunk, unless it's in a name on its own row.
-fn leads_to_line(
-  chars: Page,
-  pieces: Plane<Piece>,
-  branches: Branches,
-  firsts: FirstBranches,
-  bar: Spot,
-  heading: Direction,
-) -> Bool {
-  proved require chars.contains(bar)
+fn leads_to_line(draft: Draft, firsts: FirstBranches, bar: Spot, heading: Direction) -> Bool {
+  proved require draft.chars.contains(bar)
   claim never panics
 
   beyond = bar.step(heading)
-  if not branches.has(beyond) { return pieces.at(beyond).reaches(heading.opposite()) }
-  not follows_name(firsts, bar) or (chars.at(beyond) == '|' and is_fork(chars, beyond))
+  if not draft.branches.has(beyond) { return draft.pieces.at(beyond).reaches(heading.opposite()) }
+  not follows_name(firsts, bar) or (draft.chars.at(beyond) == '|' and is_fork(draft.chars, beyond))
 }
 
 // Whether the bars that end at this one are a misplaced line, which has a note beside it.
 fn misses_corner(
-  chars: Page,
-  branches: Branches,
+  draft: Draft,
   firsts: FirstBranches,
   bar: Spot,
   heading: Direction,
   other_end: Spot,
 ) -> Bool {
-  proved require chars.contains(bar) and chars.contains(other_end) and heading.axis == :vertical
-  proved require are_within(chars, firsts)
+  proved require draft.chars.contains(bar)
+    and draft.chars.contains(other_end)
+    and heading.axis == :vertical
+  proved require are_within(draft.chars, firsts)
   claim never panics
 
+  chars = draft.chars
   back = heading.opposite()
   sideways.any(side => {
     corner = bar.step(heading).step(side)
-    is_corner = could_be_corner(chars, corner) or branches.has(corner)
+    is_corner = could_be_corner(chars, corner) or draft.branches.has(corner)
     if not is_corner or has_stroke(chars, corner, back) { return false }
     if sideways.any(floor => is_box_corner(chars, corner, back, floor)) { return true }
     if follows_name(firsts, bar) { return false }
 
     // Unless a line leads up to them, they may be in a root's name, or in one that has wrapped.
-    starts_branch = branches.has(corner) and not has_left_arm(chars, corner)
+    starts_branch = draft.branches.has(corner) and not has_left_arm(chars, corner)
     is_under_root = heading == :down and starts_tree(chars, firsts, corner)
     has_wall_near(chars, other_end.step(back)) or not (starts_branch or is_under_root)
   })

@@ -2,23 +2,19 @@
 //
 // A box with lines leaving it has much the same shape, so this looks at both ends of their trunk.
 
+import ../draft { Draft }
 import ../glyphs { Arms, arms_of }
 import ../marks { is_flat, is_text, is_wall }
-import ../pieces { Piece, all_fit }
-import ../plane { Direction, Page, Plane, Spot }
-import ./branches { Branches, is_fork }
+import ../plane { Direction, Page, Spot }
+import ./branches { is_fork }
 import ./trees { Trunk, goes_down, is_entered, is_name }
 
 // Returns whether that ends its first branch's children, which shows that the trunk is no wall.
-pub fn end_children(
-  chars: Page,
-  edit pieces: Plane<Piece>,
-  branches: Branches,
-  trunk: Trunk,
-) -> Bool {
-  proved require all_fit(chars, pieces) and trunk.is_on(chars)
+pub fn end_children(edit draft: Draft, trunk: Trunk) -> Bool {
+  proved require trunk.is_on(draft.chars)
   claim never panics
-  claim all_fit(chars, pieces)
+
+  chars = draft.chars
 
   // A trunk that's entered partway down is in a tree whose children are above their parents too.
   if is_entered_partway(chars, trunk) { return false }
@@ -32,8 +28,8 @@ pub fn end_children(
     if not is_flat(chars.at(mark.step(:right))) { continue }
     has_ended = sibling is some(next)
       and next.row > mark.row + 1
-      and branches.has(mark)
-      and end_above(chars, edit pieces, branches, trunk, next)
+      and draft.branches.has(mark)
+      and end_above(edit draft, trunk, next)
     sibling = mark
   }
 
@@ -52,119 +48,98 @@ fn is_entered_partway(chars: Page, trunk: Trunk) -> Bool {
 }
 
 // Ends the trunks that come down to the line that starts at the mark, and says if there were any.
-fn end_above(
-  chars: Page,
-  edit pieces: Plane<Piece>,
-  branches: Branches,
-  trunk: Trunk,
-  mark: Spot,
-) -> Bool {
-  proved require all_fit(chars, pieces)
-    and trunk.is_on(chars)
-    and chars.contains(mark)
-    and mark.row > 0
+fn end_above(edit draft: Draft, trunk: Trunk, mark: Spot) -> Bool {
+  proved require trunk.is_on(draft.chars) and draft.chars.contains(mark) and mark.row > 0
   claim never panics
-  claim all_fit(chars, pieces)
+
+  chars = draft.chars
 
   // Before the last child's own mark, there may be trunks that were left running beside it.
   var has_ended = false
   for column in mark.column + 1..chars.rows[mark.row - 1].size {
-    invariant all_fit(chars, pieces)
-
     end = Spot { row: mark.row - 1, column }
     below = end.step(:down)
     if chars.at(end) == ' ' { continue }
-    is_alongside = goes_down(chars, pieces, branches, end) and not is_fork(chars, below)
-    if is_alongside or not (branches.has(end) or chars.at(end) is '|' | '│') { break }
+    is_alongside = goes_down(draft, end) and not is_fork(chars, below)
+    if is_alongside or not (draft.branches.has(end) or chars.at(end) is '|' | '│') { break }
 
-    is_clear = chars.at(below) == ' ' and branches.has(mark)
-    if (is_clear or is_sibling_line(chars, pieces, branches, trunk, mark, below))
-        and ends_children(chars, pieces, branches, end) {
+    is_clear = chars.at(below) == ' ' and draft.branches.has(mark)
+    if (is_clear or is_sibling_line(draft, trunk, mark, below)) and ends_children(draft, end) {
       has_ended = true
       if chars.at(below) == '+' {
-        pieces.set(below, :tree_joint(Arms { down: true, left: true, right: true }))
+        draft.place(below, :tree_joint(Arms { down: true, left: true, right: true }))
       } else if chars.at(end) == '|' and not is_clear {
-        pieces.set(end, :tree_joint(Arms { up: true, right: true }))
+        draft.place(end, :tree_joint(Arms { up: true, right: true }))
       }
     }
 
-    if branches.has(end) { break }
+    if draft.branches.has(end) { break }
   }
 
   has_ended
 }
 
 // Whether the spot is on the branch that starts at the mark, and not on a box's floor.
-fn is_sibling_line(
-  chars: Page,
-  pieces: Plane<Piece>,
-  branches: Branches,
-  trunk: Trunk,
-  mark: Spot,
-  spot: Spot,
-) -> Bool {
-  proved require chars.contains(mark) and trunk.is_on(chars) and spot.is_within(1 << 49)
+fn is_sibling_line(draft: Draft, trunk: Trunk, mark: Spot, spot: Spot) -> Bool {
+  proved require draft.chars.contains(mark) and trunk.is_on(draft.chars) and spot.is_within(1 << 49)
   claim never panics
 
-  if pieces.at(spot).is_label() or not pieces.at(spot.step(:up)).reaches(:down) { return false }
+  chars = draft.chars
+  if draft.pieces.at(spot).is_label() or not draft.pieces.at(spot.step(:up)).reaches(:down) {
+    return false
+  }
+
   if chars.at(spot) != '+' {
     arms = arms_of(chars.at(spot))
-    return branches.has(mark) and (chars.at(spot) == '-' or (arms.left and not arms.up))
+    return draft.branches.has(mark) and (chars.at(spot) == '-' or (arms.left and not arms.up))
   }
 
   if not is_fork(chars, spot) { return false }
-  if goes_down(chars, pieces, branches, spot) {
-    last = follow(chars, pieces, branches, spot.step(:down), :down) else return false
+  if goes_down(draft, spot) {
+    last = follow(draft, spot.step(:down), :down) else return false
 
     // A line that enters from further in is a later child's, and hasn't been judged yet.
-    is_closed = goes_down(chars, pieces, branches, last)
+    is_closed = goes_down(draft, last)
       and is_flat(chars.at(Spot { row: last.row + 1, column: mark.column + 1 }))
-    return branches.has(mark) and not is_closed
+    return draft.branches.has(mark) and not is_closed
   }
 
   // With no children it's like a box's corner, so the outer trunk has to be unlike a wall.
-  has_name = branches.has(spot)
+  has_name = draft.branches.has(spot)
     or (chars.at(spot.step(:right)) == ' ' and is_text(chars.at(spot.step(:right, 2))))
-  has_root = branches.has(trunk.bottom) and is_name(chars, pieces, trunk.top.step(:up))
+  has_root = draft.branches.has(trunk.bottom) and is_name(draft, trunk.top.step(:up))
   has_name and (has_root or chars.at(trunk.top) == '|')
 }
 
 // Whether the spot is at the bottom of a trunk that hangs from something, and is no table's wall.
-fn ends_children(chars: Page, pieces: Plane<Piece>, branches: Branches, end: Spot) -> Bool {
+fn ends_children(draft: Draft, end: Spot) -> Bool {
   proved require end.is_within(1 << 49)
   claim never panics
 
-  top = follow(chars, pieces, branches, end, :up) else return false
+  top = follow(draft, end, :up) else return false
   (parent, above) = (top.step(:up), top.step(:up, 2))
 
   // Only an earlier branch's children may come down to the parent.
-  is_under_wall = goes_down(chars, pieces, branches, above)
-    and follow(chars, pieces, branches, above, :up) is none
-  chars.at(parent) != ' ' and not is_under_wall
+  is_under_wall = goes_down(draft, above) and follow(draft, above, :up) is none
+  draft.chars.at(parent) != ' ' and not is_under_wall
 }
 
 // Follows a trunk until it ends or a line enters it, and returns its last spot before that. Returns
 // none if that part has no branch, or has text on its left, as a box's wall may.
-fn follow(
-  chars: Page,
-  pieces: Plane<Piece>,
-  branches: Branches,
-  start: Spot,
-  way: Direction,
-) -> Spot? {
-  claim if result is some(last) { chars.contains(last) }
+fn follow(draft: Draft, start: Spot, way: Direction) -> Spot? {
+  claim if result is some(last) { draft.chars.contains(last) }
   claim never panics
 
+  chars = draft.chars
   var spot = start, has_branch = false
   while chars.contains(spot) and not is_entered(chars, spot) {
     decreases spot.room(way)
 
     blanks = chars.count_while(spot.step(:left), :left, char => char == ' ')
     if way == :up and not is_wall(chars.at(spot.step(:left, blanks + 1))) { return none }
-    if branches.has(spot) { has_branch = true }
+    if draft.branches.has(spot) { has_branch = true }
     next = spot.step(way)
-    if is_entered(chars, next)
-        or not goes_down(chars, pieces, branches, if way == :up { next } else { spot }) {
+    if is_entered(chars, next) or not goes_down(draft, if way == :up { next } else { spot }) {
       return if has_branch { spot } else { none }
     }
 

@@ -1,12 +1,13 @@
 // Finds the trunks of trees, and settles the marks that are doubtful on their own.
 
 import ../boxes { is_box_corner }
+import ../draft { Draft }
 import ../glyphs { Arms, arms_of }
 import ../joints { opens_quotation }
 import ../marks { has_arrow_tip, has_stroke, is_flat, is_floor, is_past_floor, is_text, is_word }
-import ../pieces { Piece, Stroke, all_fit }
+import ../pieces { Piece, Stroke }
 import ../plane { Direction, Page, Plane, Spot, sideways }
-import ./branches { Branch, Branches, are_on, is_after_margin, is_elbow_mark, is_fork }
+import ./branches { Branch, is_after_margin, is_elbow_mark, is_fork }
 import ./children { end_children }
 
 // A vertical line, and the branches on it from the top down.
@@ -20,32 +21,29 @@ pub spec fn Trunk.is_on(self, chars: Page) -> Bool {
     and every branch in @branches { branch.is_on(chars) }
 }
 
-pub fn place_trees(chars: Page, edit pieces: Plane<Piece>, branches: Branches) {
-  proved require all_fit(chars, pieces) and are_on(chars, branches)
+pub fn place_trees(edit draft: Draft) {
   claim never panics
-  claim all_fit(chars, pieces)
 
   // In reading order, a parent is settled before its children.
-  overhangs = find_overhangs(chars, branches)
-  for mark in reverse branches.keys() {
-    invariant all_fit(chars, pieces)
-
-    var trunk = Trunk.starting_at(chars, pieces, branches, mark) else continue
-    if end_children(chars, edit pieces, branches, trunk) { trunk.could_be_wall = false }
-    is_overhanging = chars.at(trunk.top) is '|' | '+' and overhangs.has(trunk.bottom)
-    if trunk.ends_in_branch(chars, pieces) or is_overhanging {
-      place_trunk(chars, edit pieces, branches, trunk)
-    } else if trunk.starts_with_bar(chars, pieces) {
-      _ = join_name(chars, edit pieces, trunk)
+  overhangs = find_overhangs(draft)
+  for mark in reverse draft.branches.keys() {
+    var trunk = Trunk.starting_at(draft, mark) else continue
+    if end_children(edit draft, trunk) { trunk.could_be_wall = false }
+    is_overhanging = draft.chars.at(trunk.top) is '|' | '+' and overhangs.has(trunk.bottom)
+    if trunk.ends_in_branch(draft) or is_overhanging {
+      place_trunk(edit draft, trunk)
+    } else if trunk.starts_with_bar(draft) {
+      _ = join_name(edit draft, trunk)
     }
   }
 }
 
 // Returns the bars at which a trunk stops beside a deeper branch, like the first in "|   `-- name".
 // People who type every branch alike often run the trunk on beside the last one's children.
-fn find_overhangs(chars: Page, branches: Branches) -> Set<Spot> {
+fn find_overhangs(draft: Draft) -> Set<Spot> {
+  chars = draft.chars
   var bars = Set<Spot>()
-  for mark, _ in branches {
+  for mark, _ in draft.branches {
     for distance in 1..=chars.count_while(mark.step(:left), :left, char => char is ' ' | '|') {
       spot = mark.step(:left, distance)
       if chars.at(spot) == '|' and chars.at(spot.step(:down)) != '|' { bars.add(spot) }
@@ -56,22 +54,23 @@ fn find_overhangs(chars: Page, branches: Branches) -> Set<Spot> {
 }
 
 // Returns the trunk whose first branch is at the mark, or none if that has an earlier one.
-fn Trunk.starting_at(chars: Page, pieces: Plane<Piece>, branches: Branches, mark: Spot) -> Trunk? {
-  proved require are_on(chars, branches) and all_fit(chars, pieces) and branches.has(mark)
+fn Trunk.starting_at(draft: Draft, mark: Spot) -> Trunk? {
+  proved require draft.branches.has(mark)
   claim never panics
-  claim if result is some(found) { found.is_on(chars) }
+  claim if result is some(found) { found.is_on(draft.chars) }
 
-  if pieces.at(mark) is :name | :parent { return none }
+  chars = draft.chars
+  if draft.pieces.at(mark) is :name | :parent { return none }
   var top = mark, bottom = mark
-  while goes_down(chars, pieces, branches, top.step(:up)) {
+  while goes_down(draft, top.step(:up)) {
     decreases top.room(:up)
     invariant chars.contains(top) and top.column == mark.column and top.row <= mark.row
 
     top = top.step(:up)
-    if branches.has(top) { return none }
+    if draft.branches.has(top) { return none }
   }
 
-  while goes_down(chars, pieces, branches, bottom) {
+  while goes_down(draft, bottom) {
     decreases bottom.room(:down)
     invariant chars.contains(bottom) and bottom.column == mark.column and bottom.row >= mark.row
     invariant every row in mark.row..=bottom.row {
@@ -83,23 +82,23 @@ fn Trunk.starting_at(chars: Page, pieces: Plane<Piece>, branches: Branches, mark
 
   // "|-v" is an option, unless its trunk ends in a backtick branch.
   ends_in_backtick =
-    chars.at(bottom) == '`' and branches.has(bottom) and not opens_quotation(chars, bottom)
+    chars.at(bottom) == '`' and draft.branches.has(bottom) and not opens_quotation(chars, bottom)
   var trunk = Trunk { top, bottom, branches: [] }
   for row in mark.row..=bottom.row {
     invariant trunk.is_on(chars)
 
-    branch = branches.get(Spot { row, column: mark.column }) else continue
+    branch = draft.branches.get(Spot { row, column: mark.column }) else continue
     if ends_in_backtick or not branch.looks_like_option(chars) {
       trunk.branches.push(branch)
       continue
     }
 
     // An option isn't made a branch, so no line is drawn through the text at it or below it.
-    if row > mark.row and pieces.at(branch.mark) is :text {
+    if row > mark.row and draft.pieces.at(branch.mark) is :text {
       return Trunk { ..trunk, bottom: branch.mark.step(:up) }
     }
 
-    if is_elbow_mark(chars.at(branch.mark)) and pieces.at(branch.mark.step(:down)) is :text {
+    if is_elbow_mark(chars.at(branch.mark)) and draft.pieces.at(branch.mark.step(:down)) is :text {
       return Trunk { ..trunk, bottom: branch.mark }
     }
   }
@@ -108,55 +107,50 @@ fn Trunk.starting_at(chars: Page, pieces: Plane<Piece>, branches: Branches, mark
 }
 
 // Whether a trunk passes from the spot to the one below it. An arrowhead ends it.
-pub fn goes_down(chars: Page, pieces: Plane<Piece>, branches: Branches, spot: Spot) -> Bool {
-  if pieces.at(spot) is :head(_) { return false }
+pub fn goes_down(draft: Draft, spot: Spot) -> Bool {
+  chars = draft.chars
+  if draft.pieces.at(spot) is :head(_) { return false }
 
   below = spot.step(:down)
   if is_elbow_mark(chars.at(spot)) and is_flat(chars.at(spot.step(:right))) {
-    is_sibling = branches.has(spot) and branches.has(below) and not is_fork(chars, below)
+    is_sibling =
+      draft.branches.has(spot) and draft.branches.has(below) and not is_fork(chars, below)
     if not is_sibling and chars.at(below) is not '|' | '│' { return false }
   }
 
-  could_reach(chars, pieces, branches, spot, :down)
-    and could_reach(chars, pieces, branches, below, :up)
+  could_reach(draft, spot, :down) and could_reach(draft, below, :up)
 }
 
 // Unlike `Piece.reaches`, this counts the mark of a branch that was taken for text.
-fn could_reach(
-  chars: Page,
-  pieces: Plane<Piece>,
-  branches: Branches,
-  spot: Spot,
-  direction: Direction,
-) -> Bool {
-  piece = pieces.at(spot)
+fn could_reach(draft: Draft, spot: Spot, direction: Direction) -> Bool {
+  piece = draft.pieces.at(spot)
   piece.reaches(direction)
-    or (piece is :text and is_doubtful(chars.at(spot)) and branches.has(spot))
+    or (piece is :text and is_doubtful(draft.chars.at(spot)) and draft.branches.has(spot))
 }
 
 // These marks are taken for text unless something shows that they're in a diagram.
 fn is_doubtful(char: Char) -> Bool { char == '+' or is_elbow_mark(char) }
 
-fn Trunk.ends_in_branch(self, chars: Page, pieces: Plane<Piece>) -> Bool {
+fn Trunk.ends_in_branch(self, draft: Draft) -> Bool {
   last = @branches.last() else return false
   if last.mark != @bottom { return false }
 
   // Bars also frame text, as in "|- item |", so their hyphens have to be a line on their own.
-  if chars.at(@bottom) is '|' | '│' { return has_certain_line(pieces, @bottom) }
+  if draft.chars.at(@bottom) is '|' | '│' { return has_certain_line(draft.pieces, @bottom) }
 
-  @top != @bottom or can_stand_alone(chars, last)
+  @top != @bottom or can_stand_alone(draft.chars, last)
 }
 
-fn Trunk.starts_with_bar(self, chars: Page, pieces: Plane<Piece>) -> Bool {
-  proved require @is_on(chars)
+fn Trunk.starts_with_bar(self, draft: Draft) -> Bool {
+  proved require @is_on(draft.chars)
   claim never panics
 
   // A backtick or a backslash that starts no branch is drawn on down, where a line may enter it.
   below = @bottom.step(:down)
-  carries_on = pieces.at(@bottom) is :joint and pieces.at(below).reaches(:up)
-  chars.at(@top) == '|'
-    and has_certain_line(pieces, @top)
-    and not (carries_on and is_entered(chars, below))
+  carries_on = draft.pieces.at(@bottom) is :joint and draft.pieces.at(below).reaches(:up)
+  draft.chars.at(@top) == '|'
+    and has_certain_line(draft.pieces, @top)
+    and not (carries_on and is_entered(draft.chars, below))
 }
 
 fn has_certain_line(pieces: Plane<Piece>, mark: Spot) -> Bool {
@@ -206,96 +200,91 @@ fn has_in_word(chars: Page, start: Spot, matches: fn(Char) -> Bool) -> Bool {
   matches(chars.at(start.step(:right, skipped)))
 }
 
-fn place_trunk(chars: Page, edit pieces: Plane<Piece>, branches: Branches, trunk: Trunk) {
-  proved require all_fit(chars, pieces) and are_on(chars, branches) and trunk.is_on(chars)
+fn place_trunk(edit draft: Draft, trunk: Trunk) {
+  proved require trunk.is_on(draft.chars)
   claim never panics
-  claim all_fit(chars, pieces)
 
-  has_parent = join_parent(chars, edit pieces, branches, trunk)
+  chars = draft.chars
+  has_parent = join_parent(edit draft, trunk)
   is_plainly_tree = match chars.at(trunk.bottom) {
     // Bars also frame text, so their hyphens are judged one by one, unless a plus sign's trunk
     // overhangs.
-    '|' => has_parent and chars.at(trunk.top) == '+' and not branches.has(trunk.bottom)
+    '|' => has_parent and chars.at(trunk.top) == '+' and not draft.branches.has(trunk.bottom)
     '`' => has_parent or trunk.top != trunk.bottom
     else => has_parent
   }
 
   if not is_plainly_tree { return }
   for branch in trunk.branches {
-    invariant all_fit(chars, pieces)
-
-    place_hyphens(chars, edit pieces, branch)
-    if is_doubtful(chars.at(branch.mark)) and pieces.at(branch.mark) is not :tree_joint(_) {
-      pieces.set(branch.mark, :joint)
+    place_hyphens(edit draft, branch)
+    if is_doubtful(chars.at(branch.mark)) and draft.pieces.at(branch.mark) is not :tree_joint(_) {
+      draft.place(branch.mark, :joint)
     }
   }
 
   // What's below the last branch belongs to the next one up the tree.
   if is_elbow_mark(chars.at(trunk.bottom)) {
-    pieces.set(trunk.bottom, :tree_joint(Arms { up: true, right: true }))
+    draft.place(trunk.bottom, :tree_joint(Arms { up: true, right: true }))
   }
 }
 
-fn place_hyphens(chars: Page, edit pieces: Plane<Piece>, branch: Branch) {
-  proved require all_fit(chars, pieces) and branch.is_on(chars)
-  claim all_fit(chars, pieces)
+fn place_hyphens(edit draft: Draft, branch: Branch) {
+  proved require branch.is_on(draft.chars)
 
   for distance in 1..=branch.length {
-    invariant all_fit(chars, pieces)
-
     spot = branch.mark.step(:right, distance)
-    if chars.at(spot) == '-' {
-      pieces.set(spot, :stroke(Stroke { axis: :horizontal, is_certain: true }))
+    if draft.chars.at(spot) == '-' {
+      draft.place(spot, :stroke(Stroke { axis: :horizontal, is_certain: true }))
     }
   }
 }
 
 // Hangs the trunk from the name above its first branch. Returns false if there's none.
-fn join_name(chars: Page, edit pieces: Plane<Piece>, trunk: Trunk) -> Bool {
-  proved require all_fit(chars, pieces) and trunk.is_on(chars)
+fn join_name(edit draft: Draft, trunk: Trunk) -> Bool {
+  proved require trunk.is_on(draft.chars)
   claim never panics
-  claim all_fit(chars, pieces)
 
   above = trunk.top.step(:up)
-  if not trunk.starts_with_branch() or not is_name(chars, pieces, above) { return false }
-  if not trunk.could_hang(chars) { return false }
-  pieces.set(above, :parent)
+  if not trunk.starts_with_branch() or not is_name(draft, above) { return false }
+  if not trunk.could_hang(draft.chars) { return false }
+  draft.place(above, :parent)
   true
 }
 
 // Hangs the trunk from the name or the last hyphen above it. Returns false if there's neither.
-fn join_parent(chars: Page, edit pieces: Plane<Piece>, branches: Branches, trunk: Trunk) -> Bool {
-  proved require all_fit(chars, pieces) and are_on(chars, branches) and trunk.is_on(chars)
+fn join_parent(edit draft: Draft, trunk: Trunk) -> Bool {
+  proved require trunk.is_on(draft.chars)
   claim never panics
-  claim all_fit(chars, pieces)
 
+  chars = draft.chars
   (top, above) = (chars.at(trunk.top), trunk.top.step(:up))
   is_typed = top == '|' or is_doubtful(top)
   if not is_typed and not arms_of(top).up { return false }
-  if join_name(chars, edit pieces, trunk) { return true }
+  if join_name(edit draft, trunk) { return true }
 
   if not trunk.starts_with_branch() and top is not '|' | '│' { return false }
-  parent = branch_ending_at(chars, branches, above) else return false
+  parent = branch_ending_at(draft, above) else return false
   can_change = chars.at(above) == '-' or (chars.at(above) == '─' and is_typed)
-  if not can_change or pieces.at(parent.mark) is :text | :name { return false }
+  if not can_change or draft.pieces.at(parent.mark) is :text | :name { return false }
   if not trunk.could_hang(chars) { return false }
-  place_hyphens(chars, edit pieces, parent)
-  pieces.set(above, :tree_joint(Arms { left: true, right: true, down: true }))
+  place_hyphens(edit draft, parent)
+  draft.place(above, :tree_joint(Arms { left: true, right: true, down: true }))
   true
 }
 
 // Returns the branch of two or more hyphens whose last one is at the spot.
-fn branch_ending_at(chars: Page, branches: Branches, spot: Spot) -> Branch? {
-  if is_flat(chars.at(spot.step(:right))) { return none }
-  length = chars.count_while(spot, :left, is_flat)
-  if length < 2 { none } else { branches.get(spot.step(:left, length)) }
+fn branch_ending_at(draft: Draft, spot: Spot) -> Branch? {
+  if is_flat(draft.chars.at(spot.step(:right))) { return none }
+  length = draft.chars.count_while(spot, :left, is_flat)
+  if length < 2 { none } else { draft.branches.get(spot.step(:left, length)) }
 }
 
-pub fn is_name(chars: Page, pieces: Plane<Piece>, spot: Spot) -> Bool {
+pub fn is_name(draft: Draft, spot: Spot) -> Bool {
   proved require spot.is_within(1 << 49)
   claim never panics
 
-  match pieces.at(spot) {
+  chars = draft.chars
+  match draft.pieces.at(spot) {
     :name => chars.at(spot) != ' '
     // With an arm below them, these two would turn into a joint and an arrowhead.
     :text => match chars.at(spot) {
@@ -303,16 +292,16 @@ pub fn is_name(chars: Page, pieces: Plane<Piece>, spot: Spot) -> Bool {
       '^' => sideways.any(side => is_text(chars.at(spot.step(side))))
       else => chars.at(spot) != ' '
     }
-    :stroke(stroke) =>
-      chars.at(spot) == '-' and not stroke.is_certain and is_in_word(chars, pieces, spot)
+    :stroke(stroke) => chars.at(spot) == '-' and not stroke.is_certain and is_in_word(draft, spot)
     else => false
   }
 }
 
 // True of the hyphens in "my--app" and "--flag".
-fn is_in_word(chars: Page, pieces: Plane<Piece>, hyphen: Spot) -> Bool {
+fn is_in_word(draft: Draft, hyphen: Spot) -> Bool {
+  chars = draft.chars
   if is_floor(chars, hyphen) { return false }
   ends =
     sideways.map(side => hyphen.step(side, chars.count_while(hyphen, side, char => char == '-')))
-  ends.any(end => is_text(chars.at(end))) and ends.all(end => pieces.at(end).is_label())
+  ends.any(end => is_text(chars.at(end))) and ends.all(end => draft.pieces.at(end).is_label())
 }
