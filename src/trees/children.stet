@@ -7,7 +7,8 @@ import ../glyphs { Arms, arms_of }
 import ../marks { is_flat, is_text, is_wall }
 import ../plane { Direction, Page, Spot }
 import ./branches { is_fork }
-import ./trees { Trunk, goes_down, is_entered, is_name }
+import ./names { is_name }
+import ./trunks { Trunk, goes_down, is_entered }
 
 // Returns whether that ends its first branch's children, which shows that the trunk is no wall.
 pub fn end_children(edit draft: Draft, trunk: Trunk) -> Bool {

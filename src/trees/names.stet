@@ -1,7 +1,8 @@
-// Keeps the marks in a tree's names from being taken for lines.
+// Finds a tree's names, and keeps the marks in them from being taken for lines.
 
 import ../draft { Draft }
-import ../plane { Spot }
+import ../marks { has_stroke, is_floor, is_past_floor, is_text }
+import ../plane { Spot, sideways }
 import ./branches { Branch, is_elbow_mark }
 
 pub fn place_names(edit draft: Draft) {
@@ -31,4 +32,32 @@ fn place_name(edit draft: Draft, branch: Branch) {
   for distance in 0..max(branch.name_length(draft.chars), branch.first_hyphens(draft.chars)) {
     draft.place(branch.name.step(:right, distance), :name)
   }
+}
+
+// Whether a trunk could hang from the spot.
+pub fn is_name(draft: Draft, spot: Spot) -> Bool {
+  proved require spot.is_within(1 << 49)
+  claim never panics
+
+  chars = draft.chars
+  match draft.pieces.at(spot) {
+    :name => chars.at(spot) != ' '
+    // With an arm below them, these two would turn into a joint and an arrowhead.
+    :text => match chars.at(spot) {
+      '+' => not has_stroke(chars, spot, :up) and not is_past_floor(chars, spot)
+      '^' => sideways.any(side => is_text(chars.at(spot.step(side))))
+      else => chars.at(spot) != ' '
+    }
+    :stroke(stroke) => chars.at(spot) == '-' and not stroke.is_certain and is_in_word(draft, spot)
+    else => false
+  }
+}
+
+// True of the hyphens in "my--app" and "--flag".
+fn is_in_word(draft: Draft, hyphen: Spot) -> Bool {
+  chars = draft.chars
+  if is_floor(chars, hyphen) { return false }
+  ends =
+    sideways.map(side => hyphen.step(side, chars.count_while(hyphen, side, char => char == '-')))
+  ends.any(end => is_text(chars.at(end))) and ends.all(end => draft.pieces.at(end).is_label())
 }
