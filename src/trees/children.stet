@@ -1,83 +1,72 @@
-// Ends a branch's children above its next sibling, whose line they would otherwise run into.
+// Finds where a branch's children end, above the next sibling whose line they would run into.
 //
 // A box with lines leaving it has much the same shape, so this looks at both ends of their trunk.
 
 import ../draft { Draft }
-import ../glyphs { Arms, arms_of }
+import ../glyphs { arms_of }
 import ../marks { is_flat, is_text, is_wall }
 import ../plane { Direction, Page, Spot }
 import ./branches { is_fork }
 import ./names { is_name }
 import ./trunks { Trunk, goes_down, is_entered }
 
-// Returns whether that ends its first branch's children, which shows that the trunk is no wall.
-pub fn end_children(edit draft: Draft, trunk: Trunk) -> Bool {
+// The marks of a branch and of the next line that leaves its trunk, with rows for children between.
+pub data Gap { branch: Spot, sibling: Spot }
+
+// Returns them from the bottom up.
+pub fn find_gaps(draft: Draft, trunk: Trunk) -> List<Gap> {
   proved require trunk.is_on(draft.chars)
   claim never panics
+  claim every gap in result { draft.chars.contains(gap.sibling) and gap.sibling.row > 0 }
 
-  chars = draft.chars
-
-  // A trunk that's entered partway down is in a tree whose children are above their parents too.
-  if is_entered_partway(chars, trunk) { return false }
-
-  // From the bottom up, since whether a corner has children depends on where their trunk ends.
-  var sibling: Spot? = none, has_ended = false
+  var gaps = List<Gap>(), next: Spot? = none
   for distance in reverse 0..=trunk.bottom.row - trunk.top.row {
-    invariant if sibling is some(next) { chars.contains(next) }
+    invariant if next is some(sibling) { draft.chars.contains(sibling) }
 
     mark = trunk.top.step(:down, distance)
-    if not is_flat(chars.at(mark.step(:right))) { continue }
-    has_ended = sibling is some(next)
-      and next.row > mark.row + 1
-      and draft.branches.has(mark)
-      and end_above(edit draft, trunk, next)
-    sibling = mark
+    if not is_flat(draft.chars.at(mark.step(:right))) { continue }
+    if next is some(sibling) and sibling.row > mark.row + 1 and draft.branches.has(mark) {
+      gaps.push(Gap { branch: mark, sibling })
+    }
+
+    next = mark
   }
 
-  has_ended
+  // A trunk that's entered partway down is in a tree whose children are above their parents too.
+  if gaps.is_empty() or trunk.is_entered_from(draft.chars, trunk.top.row + 1) { [] } else { gaps }
 }
 
-fn is_entered_partway(chars: Page, trunk: Trunk) -> Bool {
-  proved require trunk.is_on(chars)
+// Returns the bottom of each trunk of children that comes down to the sibling's row.
+pub fn find_child_ends(draft: Draft, trunk: Trunk, sibling: Spot) -> List<Spot> {
+  proved require trunk.is_on(draft.chars) and draft.chars.contains(sibling) and sibling.row > 0
   claim never panics
-
-  for row in trunk.top.row..trunk.bottom.row {
-    if is_entered(chars, Spot { row: row + 1, column: trunk.top.column }) { return true }
-  }
-
-  false
-}
-
-// Ends the trunks that come down to the line that starts at the mark, and says if there were any.
-fn end_above(edit draft: Draft, trunk: Trunk, mark: Spot) -> Bool {
-  proved require trunk.is_on(draft.chars) and draft.chars.contains(mark) and mark.row > 0
-  claim never panics
+  claim every end in result { can_end_children(draft.chars, end) }
 
   chars = draft.chars
 
   // Before the last child's own mark, there may be trunks that were left running beside it.
-  var has_ended = false
-  for column in mark.column + 1..chars.rows[mark.row - 1].size {
-    end = Spot { row: mark.row - 1, column }
+  var ends = List<Spot>()
+  for column in sibling.column + 1..chars.rows[sibling.row - 1].size {
+    end = Spot { row: sibling.row - 1, column }
     below = end.step(:down)
     if chars.at(end) == ' ' { continue }
     is_alongside = goes_down(draft, end) and not is_fork(chars, below)
     if is_alongside or not (draft.branches.has(end) or chars.at(end) is '|' | '│') { break }
 
-    is_clear = chars.at(below) == ' ' and draft.branches.has(mark)
-    if (is_clear or is_sibling_line(draft, trunk, mark, below)) and ends_children(draft, end) {
-      has_ended = true
-      if chars.at(below) == '+' {
-        draft.place(below, :tree_joint(Arms { down: true, left: true, right: true }))
-      } else if chars.at(end) == '|' and not is_clear {
-        draft.place(end, :tree_joint(Arms { up: true, right: true }))
-      }
+    is_clear = chars.at(below) == ' ' and draft.branches.has(sibling)
+    if (is_clear or is_sibling_line(draft, trunk, sibling, below)) and ends_children(draft, end) {
+      ends.push(end)
     }
 
     if draft.branches.has(end) { break }
   }
 
-  has_ended
+  ends
+}
+
+// Whether it's on the page, and any plus sign below it is on a line, and so in no word.
+pub spec fn can_end_children(chars: Page, end: Spot) -> Bool {
+  chars.contains(end) and (chars.at(end.step(:down)) != '+' or is_fork(chars, end.step(:down)))
 }
 
 // Whether the spot is on the branch that starts at the mark, and not on a box's floor.

@@ -1,13 +1,12 @@
-// Finds the trunks of trees, and settles the marks that are doubtful on their own.
+// Places the pieces of each tree. It makes every edit, and what it calls only looks at the draft.
 
 import ../draft { Draft }
-import ../glyphs { Arms, arms_of }
-import ../marks { is_flat }
+import ../glyphs { Arms }
 import ../pieces { Stroke }
 import ../plane { Spot }
 import ./branches { Branch, is_elbow_mark }
-import ./children { end_children }
-import ./names { is_name }
+import ./children { can_end_children, find_child_ends, find_gaps }
+import ./parents { Parent, find_parent }
 import ./trunks { Trunk, find_overhangs, is_doubtful }
 
 pub fn place_trees(edit draft: Draft) {
@@ -16,32 +15,73 @@ pub fn place_trees(edit draft: Draft) {
   // In reading order, a parent is settled before its children.
   overhangs = find_overhangs(draft)
   for mark in reverse draft.branches.keys() {
-    var trunk = Trunk.starting_at(draft, mark) else continue
-    if end_children(edit draft, trunk) { trunk.could_be_wall = false }
-    is_overhanging = draft.chars.at(trunk.top) is '|' | '+' and overhangs.has(trunk.bottom)
-    if trunk.ends_in_branch(draft) or is_overhanging {
-      place_trunk(edit draft, trunk)
-    } else if trunk.starts_with_bar(draft) {
-      _ = join_name(edit draft, trunk)
+    if Trunk.starting_at(draft, mark) is some(trunk) { place_trunk(edit draft, trunk, overhangs) }
+  }
+}
+
+// Ends its branches' children, hangs it from its parent, and then places the branches themselves.
+fn place_trunk(edit draft: Draft, trunk: Trunk, overhangs: Set<Spot>) {
+  proved require trunk.is_on(draft.chars)
+  claim never panics
+
+  // From the bottom up, since whether a corner has children depends on where their trunk ends.
+  var top_has_children = false
+  for gap in find_gaps(draft, trunk) {
+    ends = find_child_ends(draft, trunk, gap.sibling)
+    if gap.branch == trunk.top { top_has_children = not ends.is_empty() }
+    for end in ends { end_children(edit draft, end) }
+  }
+
+  is_overhanging = draft.chars.at(trunk.top) is '|' | '+' and overhangs.has(trunk.bottom)
+  is_complete = trunk.ends_in_branch(draft) or is_overhanging
+  parent = find_parent(draft, trunk, is_complete, top_has_children)
+  if parent is some(found) { join_parent(edit draft, found, trunk.top.step(:up)) }
+
+  if is_complete and is_plainly_tree(draft, trunk, has_parent: parent is not none) {
+    place_branches(edit draft, trunk)
+  }
+}
+
+// Parts the bottom of a trunk of children from the line below it, if there is one.
+fn end_children(edit draft: Draft, end: Spot) {
+  proved require can_end_children(draft.chars, end)
+
+  below = end.step(:down)
+  if draft.chars.at(below) == '+' {
+    draft.place(below, :tree_joint(Arms { down: true, left: true, right: true }))
+  } else if draft.chars.at(end) == '|' and draft.chars.at(below) != ' ' {
+    draft.place(end, :tree_joint(Arms { up: true, right: true }))
+  }
+}
+
+fn join_parent(edit draft: Draft, parent: Parent, spot: Spot) {
+  proved require parent.is_at(draft.chars, spot)
+  claim never panics
+
+  match parent {
+    :name => draft.place(spot, :parent)
+    :last_hyphen(branch) => {
+      place_hyphens(edit draft, branch)
+      draft.place(spot, :tree_joint(Arms { left: true, right: true, down: true }))
     }
   }
 }
 
-fn place_trunk(edit draft: Draft, trunk: Trunk) {
+fn is_plainly_tree(draft: Draft, trunk: Trunk, has_parent: Bool) -> Bool {
+  match draft.chars.at(trunk.bottom) {
+    // Bars also frame text, so their hyphens are judged one by one, unless a plus sign's trunk
+    // overhangs.
+    '|' => has_parent and draft.chars.at(trunk.top) == '+' and not draft.branches.has(trunk.bottom)
+    '`' => has_parent or trunk.top != trunk.bottom
+    else => has_parent
+  }
+}
+
+fn place_branches(edit draft: Draft, trunk: Trunk) {
   proved require trunk.is_on(draft.chars)
   claim never panics
 
   chars = draft.chars
-  has_parent = join_parent(edit draft, trunk)
-  is_plainly_tree = match chars.at(trunk.bottom) {
-    // Bars also frame text, so their hyphens are judged one by one, unless a plus sign's trunk
-    // overhangs.
-    '|' => has_parent and chars.at(trunk.top) == '+' and not draft.branches.has(trunk.bottom)
-    '`' => has_parent or trunk.top != trunk.bottom
-    else => has_parent
-  }
-
-  if not is_plainly_tree { return }
   for branch in trunk.branches {
     place_hyphens(edit draft, branch)
     if is_doubtful(chars.at(branch.mark)) and draft.pieces.at(branch.mark) is not :tree_joint(_) {
@@ -64,44 +104,4 @@ fn place_hyphens(edit draft: Draft, branch: Branch) {
       draft.place(spot, :stroke(Stroke { axis: :horizontal, is_certain: true }))
     }
   }
-}
-
-// Hangs the trunk from the name above its first branch. Returns false if there's none.
-fn join_name(edit draft: Draft, trunk: Trunk) -> Bool {
-  proved require trunk.is_on(draft.chars)
-  claim never panics
-
-  above = trunk.top.step(:up)
-  if not trunk.starts_with_branch() or not is_name(draft, above) { return false }
-  if not trunk.could_hang(draft.chars) { return false }
-  draft.place(above, :parent)
-  true
-}
-
-// Hangs the trunk from the name or the last hyphen above it. Returns false if there's neither.
-fn join_parent(edit draft: Draft, trunk: Trunk) -> Bool {
-  proved require trunk.is_on(draft.chars)
-  claim never panics
-
-  chars = draft.chars
-  (top, above) = (chars.at(trunk.top), trunk.top.step(:up))
-  is_typed = top == '|' or is_doubtful(top)
-  if not is_typed and not arms_of(top).up { return false }
-  if join_name(edit draft, trunk) { return true }
-
-  if not trunk.starts_with_branch() and top is not '|' | '│' { return false }
-  parent = branch_ending_at(draft, above) else return false
-  can_change = chars.at(above) == '-' or (chars.at(above) == '─' and is_typed)
-  if not can_change or draft.pieces.at(parent.mark) is :text | :name { return false }
-  if not trunk.could_hang(chars) { return false }
-  place_hyphens(edit draft, parent)
-  draft.place(above, :tree_joint(Arms { left: true, right: true, down: true }))
-  true
-}
-
-// Returns the branch of two or more hyphens whose last one is at the spot.
-fn branch_ending_at(draft: Draft, spot: Spot) -> Branch? {
-  if is_flat(draft.chars.at(spot.step(:right))) { return none }
-  length = draft.chars.count_while(spot, :left, is_flat)
-  if length < 2 { none } else { draft.branches.get(spot.step(:left, length)) }
 }

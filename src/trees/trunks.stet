@@ -1,6 +1,5 @@
 // Follows the vertical lines that branches are on, and says how each starts and ends.
 
-import ../boxes { is_box_corner }
 import ../draft { Draft }
 import ../glyphs { arms_of }
 import ../joints { opens_quotation }
@@ -10,7 +9,7 @@ import ../plane { Direction, Page, Plane, Spot }
 import ./branches { Branch, is_after_margin, is_elbow_mark, is_fork }
 
 // A vertical line, and the branches on it from the top down.
-pub data Trunk { top: Spot, bottom: Spot, branches: List<Branch>, could_be_wall: Bool = true }
+pub data Trunk { top: Spot, bottom: Spot, branches: List<Branch> }
 
 pub spec fn Trunk.is_on(self, chars: Page) -> Bool {
   is_upright = @top.column == @bottom.column and @top.row <= @bottom.row
@@ -98,6 +97,18 @@ fn could_reach(draft: Draft, spot: Spot, direction: Direction) -> Bool {
 // These marks are taken for text unless something shows that they're in a diagram.
 pub fn is_doubtful(char: Char) -> Bool { char == '+' or is_elbow_mark(char) }
 
+// Whether a line comes into the trunk from the left, on that row or below it.
+pub fn Trunk.is_entered_from(self, chars: Page, first_row: Int) -> Bool {
+  proved require @is_on(chars) and first_row >= @top.row
+  claim never panics
+
+  for row in first_row..=@bottom.row {
+    if is_entered(chars, Spot { row, column: @top.column }) { return true }
+  }
+
+  false
+}
+
 pub fn is_entered(chars: Page, spot: Spot) -> Bool {
   has_stroke(chars, spot, :left)
     or arms_of(chars.at(spot)).left
@@ -116,19 +127,6 @@ pub fn Trunk.starts_with_bar(self, draft: Draft) -> Bool {
   draft.chars.at(@top) == '|'
     and has_certain_line(draft.pieces, @top)
     and not (carries_on and is_entered(draft.chars, below))
-}
-
-pub fn Trunk.could_hang(self, chars: Page) -> Bool {
-  proved require @is_on(chars)
-  claim never panics
-
-  // If a line comes into the trunk from the left, that's where its parent is.
-  for distance in 0..=@bottom.row - @top.row {
-    if is_entered(chars, @top.step(:down, distance)) { return false }
-  }
-
-  // A box's top has the shape of a branch if a line carries on from it.
-  not (@could_be_wall and is_box_corner(chars, @top, :down, :right))
 }
 
 pub fn Trunk.ends_in_branch(self, draft: Draft) -> Bool {
