@@ -9,7 +9,6 @@ import ./marks {
   is_in_border, is_indented, is_minus_sign, is_text, is_wall, is_word, longest_dash, margin_width,
 }
 import ./plane { Direction, Page, Spot, sideways }
-import ./trees/branches { takes_line }
 
 // A possible line is drawn only if it connects to a diagram. Punctuation never is.
 pub type Verdict = punctuation | possible | certain
@@ -81,7 +80,6 @@ pub fn judge_hyphens(chars: Page, run: Run) -> Verdict {
 
   [left, right] = run.ends(chars)
   if run.length == 1 and is_part_of_word(chars, left, right) { return :punctuation }
-  if starts_process_name(chars, left, right) { return :punctuation }
   if is_anchored(chars, run, left, right) or is_anchored(chars, run, right, left) {
     return :certain
   }
@@ -107,17 +105,6 @@ fn is_part_of_word(chars: Page, left: End, right: End) -> Bool {
   if is_minus_sign(chars, right.spot) { return true }
   [left, right].any(end => is_word(end.beyond))
     and not [left, right].any(end => leads_on(chars, end))
-}
-
-// True of the hyphen in "sshd───-bash", which is how a process tree shows an only child.
-fn starts_process_name(chars: Page, left: End, right: End) -> Bool {
-  proved require left.spot.is_within(1 << 50) and right.spot.is_within(1 << 49)
-  claim never panics
-
-  [1, 2, 3].all(distance => chars.at(left.spot.step(:left, distance)) == '─')
-    and is_text(chars.at(left.spot.step(:left, 4)))
-    and right.beyond != ' '
-    and not takes_line(chars, right.spot.step(:right))
 }
 
 // Whether a line carries on from the end, even if that's after an arrowhead, as in "a->+".

@@ -53,6 +53,29 @@ pub fn find_branches(chars: Page) -> Branches {
   branches
 }
 
+// A process tree links to an only child as in "sshd───-bash", which is a branch with no trunk.
+// Returns those links whose names may start with hyphens.
+pub fn find_process_links(chars: Page) -> List<Branch> {
+  claim never panics
+  claim every link in result { link.is_on(chars) }
+
+  var links = List<Branch>()
+  for row, line in chars.rows {
+    for column, char in line {
+      if char != '─' or line.get(column + 3) != '-' { continue }
+      mark = Spot { row, column }
+      link = Branch { mark, length: 2, name: mark.step(:right, 3) }
+      is_link = is_text(chars.at(mark.step(:left)))
+        and [1, 2].all(distance => chars.at(mark.step(:right, distance)) == '─')
+      if not is_link { continue }
+      hyphens = chars.count_while(link.name, :right, next => next == '-')
+      if chars.at(link.name.step(:right, hyphens)) != ' ' { links.push(link) }
+    }
+  }
+
+  links
+}
+
 // Whether the name touches the hyphens.
 pub fn Branch.is_tight(self) -> Bool { @name == @mark.step(:right, @length + 1) }
 
@@ -107,7 +130,7 @@ fn is_drawn(char: Char) -> Bool {
 }
 
 // Whether hyphens that end at the spot lead to an arrowhead, a real corner or another line.
-pub fn takes_line(chars: Page, spot: Spot) -> Bool {
+fn takes_line(chars: Page, spot: Spot) -> Bool {
   proved require spot.is_within(1 << 50)
   claim never panics
 

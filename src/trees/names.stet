@@ -3,10 +3,17 @@
 import ../draft { Draft }
 import ../marks { has_stroke, is_floor, is_past_floor, is_text }
 import ../plane { Spot, sideways }
-import ./branches { Branch, is_elbow_mark }
+import ./branches { Branch, find_process_links, is_elbow_mark }
 
 pub fn place_names(edit draft: Draft) {
   claim never panics
+
+  // With no trunk to show that it's in a tree, only the hyphens are kept from being a line.
+  for link in find_process_links(draft.chars) {
+    for distance in 0..link.first_hyphens(draft.chars) {
+      draft.place(link.name.step(:right, distance), :text)
+    }
+  }
 
   for _, branch in draft.branches {
     if not starts_elbow(draft, branch.name) { place_name(edit draft, branch) }
