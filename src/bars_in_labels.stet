@@ -1,9 +1,9 @@
 // Tells the bars in a box's labels from its walls, even where they line up.
 
-import ./boxes { could_be_corner, could_be_floor, end_mark_near, is_end_mark, starts_floor }
+import ./boxes { could_be_corner, starts_floor, wall_or_plus_near }
 import ./draft { Draft }
 import ./glyphs { Arms, arms_of }
-import ./marks { has_stroke }
+import ./marks { has_stroke, is_wall_or_plus, looks_horizontal }
 import ./pieces { Piece }
 import ./plane { Direction, Plane, Spot, filled_like, sideways }
 
@@ -140,9 +140,9 @@ fn floors_ahead(draft: Draft, vertical: Direction) -> Plane<Arms> {
   for index in 0..chars.rows.size {
     row = if vertical == :up { index } else { chars.rows.size - 1 - index }
     for column, char in chars.rows[row] {
-      if not is_end_mark(char) { continue }
+      if not is_wall_or_plus(char) { continue }
       spot = Spot { row, column }
-      next = end_mark_near(chars, spot.step(vertical)) else spot.step(vertical)
+      next = wall_or_plus_near(chars, spot.step(vertical)) else spot.step(vertical)
       left = floors.at(next).left or has_floor(draft, next, :left)
       right = floors.at(next).right or has_floor(draft, next, :right)
       floors.set(spot, Arms { left, right })
@@ -157,11 +157,11 @@ fn has_floor(draft: Draft, spot: Spot, side: Direction) -> Bool {
 
   // The corners of "+== Title ==+" stay typed.
   is_in_label = draft.pieces.at(spot).is_label() and chars.at(spot.step(side)) != '='
-  if is_end_mark(chars.at(spot)) and not is_in_label { return starts_floor(chars, spot, side) }
+  if is_wall_or_plus(chars.at(spot)) and not is_in_label { return starts_floor(chars, spot, side) }
 
   // It may be rounded, or have no marks for its corners. But then it takes more than a label's
   // hyphen.
   [1, 2].any(
-    gap => [0, 1, 2].all(distance => could_be_floor(chars.at(spot.step(side, gap + distance))))
+    gap => [0, 1, 2].all(distance => looks_horizontal(chars.at(spot.step(side, gap + distance))))
   )
 }

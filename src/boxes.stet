@@ -2,7 +2,10 @@
 
 import ./glyphs { arms_of }
 import ./joints { is_bend_without_wall, is_joint }
-import ./marks { has_stroke, is_corner_mark, is_flat, is_operator, is_text, is_wall }
+import ./marks {
+  has_stroke, is_corner_mark, is_horizontal, is_operator, is_text, is_wall, is_wall_or_plus,
+  looks_horizontal,
+}
 import ./plane { Direction, Page, Spot, sideways, upright }
 
 // Whether a floor leaves the spot on that side, and both of its walls go that way to another floor.
@@ -23,7 +26,7 @@ pub fn is_box_corner(chars: Page, corner: Spot, vertical: Direction, side: Direc
     walls = [walls[0].step(vertical), walls[1].step(vertical)]
 
     // The floor may have no marks for its corners.
-    length = chars.count_while(walls[0].step(side), side, is_flat)
+    length = chars.count_while(walls[0].step(side), side, is_horizontal)
     if length >= (other.column - corner.column).abs() { return has_plain_row }
 
     for end in around(walls[0]) {
@@ -62,7 +65,10 @@ pub fn far_corner(chars: Page, corner: Spot, side: Direction) -> Spot? {
   claim if result is some(other) { chars.contains(corner) and chars.contains(other) }
   claim if result is some(other) and side.axis == :horizontal { other.row == corner.row }
 
-  if not could_end_floor(chars, corner) or not is_flat(chars.at(corner.step(side))) { return none }
+  if not could_end_floor(chars, corner) or not is_horizontal(chars.at(corner.step(side))) {
+    return none
+  }
+
   var spot = corner.step(side)
   while chars.contains(spot) and not could_end_floor(chars, spot) {
     decreases spot.room(side)
@@ -70,7 +76,11 @@ pub fn far_corner(chars: Page, corner: Spot, side: Direction) -> Spot? {
     spot = spot.step(side)
   }
 
-  if chars.contains(spot) and is_flat(chars.at(spot.step(side.opposite()))) { spot } else { none }
+  if chars.contains(spot) and is_horizontal(chars.at(spot.step(side.opposite()))) {
+    spot
+  } else {
+    none
+  }
 }
 
 // Whether a vertical line passes through the spot or just beside it.
@@ -110,14 +120,11 @@ fn could_end_floor(chars: Page, spot: Spot) -> Bool {
 
 fn around(spot: Spot) -> [Spot; 3] { [spot.step(:left), spot, spot.step(:right)] }
 
-pub fn is_end_mark(char: Char) -> Bool { char == '+' or is_wall(char) }
-pub fn is_level(char: Char) -> Bool { char == '=' or is_flat(char) }
-
-pub fn end_mark_near(chars: Page, spot: Spot) -> Spot? {
+pub fn wall_or_plus_near(chars: Page, spot: Spot) -> Spot? {
   claim if result is some(near) { chars.contains(near) and near.row == spot.row }
 
   for near in [spot, spot.step(:left), spot.step(:right)] {
-    if is_end_mark(chars.at(near)) { return near }
+    if is_wall_or_plus(chars.at(near)) { return near }
   }
 
   none
@@ -126,14 +133,11 @@ pub fn end_mark_near(chars: Page, spot: Spot) -> Spot? {
 // From a corner, a floor may have a title. From a bar it has to reach a mark, unlike an arrow.
 pub fn starts_floor(chars: Page, wall: Spot, inward: Direction) -> Bool {
   if is_corner_mark(chars.at(wall)) { return has_floor_near(chars, wall, inward) }
-  length = chars.count_while(wall.step(inward), inward, could_be_floor)
-  length > 0 and is_end_mark(chars.at(wall.step(inward, length + 1)))
+  length = chars.count_while(wall.step(inward), inward, looks_horizontal)
+  length > 0 and is_wall_or_plus(chars.at(wall.step(inward, length + 1)))
 }
 
 // It may stop one space short.
 pub fn has_floor_near(chars: Page, spot: Spot, inward: Direction) -> Bool {
-  [1, 2].any(distance => could_be_floor(chars.at(spot.step(inward, distance))))
+  [1, 2].any(distance => looks_horizontal(chars.at(spot.step(inward, distance))))
 }
-
-// A floor closes its box even if it's of a kind that stays typed.
-pub fn could_be_floor(char: Char) -> Bool { is_level(char) or char is '_' | '~' }

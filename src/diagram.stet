@@ -3,7 +3,9 @@
 import ./boxes { far_corner, is_box_corner }
 import ./glyphs { Arms }
 import ./joints { is_bend_without_wall }
-import ./marks { has_stroke, is_corner_mark, is_flat, is_floor, is_in_border, is_text }
+import ./marks {
+  has_stroke, is_corner_mark, is_horizontal, is_in_border, is_in_long_horizontal, is_text,
+}
 import ./pieces { Piece, all_fit, fits }
 import ./plane { Direction, Page, Plane, Spot, filled_like, has_same_shape, sideways }
 import ./sorting { find_pieces }
@@ -100,7 +102,7 @@ pub fn Diagram.connects(self, spot: Spot, direction: Direction) -> Bool {
 // Whether the joint has a wall in that direction, and a floor that leads to another corner.
 fn Diagram.closes_box(self, joint: Spot, toward_wall: Direction) -> Bool {
   has_stroke(@chars, joint, toward_wall) and sideways.any(side => {
-    length = @chars.count_while(joint.step(side), side, is_flat)
+    length = @chars.count_while(joint.step(side), side, is_horizontal)
     length > 0 and is_corner_mark(@chars.at(joint.step(side, length + 1)))
   })
 }
@@ -114,7 +116,9 @@ fn Diagram.ends_against_line(self, spot: Spot, heading: Direction) -> Bool {
     :horizontal => stroke.is_certain or @is_traced.at(spot)
     :vertical => {
       is_line = stroke.is_certain or @pieces.at(spot.step(heading.opposite())).reaches(heading)
-      is_line and is_floor(@chars, ahead) and not @is_beside_free_corner(ahead, heading.opposite())
+      is_line
+        and is_in_long_horizontal(@chars, ahead)
+        and not @is_beside_free_corner(ahead, heading.opposite())
     }
   }
 }
@@ -129,7 +133,7 @@ fn Diagram.is_beside_free_corner(self, floor: Spot, toward_line: Direction) -> B
     if not is_corner_mark(@chars.at(corner)) or @has_line(corner, toward_line) { return false }
 
     // A box's corner is complete, unless the wall at the floor's other end carries on.
-    length = @chars.count_while(floor, away, is_flat)
+    length = @chars.count_while(floor, away, is_horizontal)
     not @has_line(corner, toward_line.opposite())
       or @has_line(floor.step(away, length), toward_line)
       or @lacks_wall(corner, toward_line, away)

@@ -3,10 +3,10 @@
 // Equals signs are far commoner in code and prose than in diagrams, so they're text until the box
 // around them is found. The tracing then joins the double line to that box.
 
-import ./boxes { end_mark_near, has_floor_near, is_end_mark, is_level, starts_floor }
+import ./boxes { has_floor_near, starts_floor, wall_or_plus_near }
 import ./changes { has_drawn_rules }
 import ./glyphs { arms_of }
-import ./marks { is_corner_mark, is_word }
+import ./marks { is_corner_mark, is_horizontal_or_equals, is_wall_or_plus, is_word }
 import ./markup { markdown_tables }
 import ./plane { Direction, Page, Spot, upright }
 
@@ -68,12 +68,12 @@ fn lines_in(chars: Page, row: Int) -> List<Line> {
   for column, char in chars.rows[row] {
     invariant if line is some(open) { open.row == row and 0 <= open.first <= open.last < column }
 
-    if is_end_mark(char) {
+    if is_wall_or_plus(char) {
       line = Line { row, first: line?.first else column, last: column }
     }
 
     next = chars.at(Spot { row, column: column + 1 })
-    if is_end_mark(next) or is_level(next) { continue }
+    if is_wall_or_plus(next) or is_horizontal_or_equals(next) { continue }
     if line.take() is some(found) and chars.rows[row][found.first..found.last].has('=') {
       lines.push(found)
     }
@@ -112,7 +112,8 @@ fn Line.is_floor_of_box(self, chars: Page, vertical: Direction, table_rows: Set<
   var has_left_wall = false
   for column in @first..=@last {
     (mark, inward) = (@spot(column), if has_left_wall { Direction.left } else { Direction.right })
-    is_corner = is_end_mark(chars.at(mark)) and is_level(chars.at(mark.step(inward)))
+    is_corner =
+      is_wall_or_plus(chars.at(mark)) and is_horizontal_or_equals(chars.at(mark.step(inward)))
     if not is_corner or (column == @last and not has_left_wall) { continue }
     if not leads_to_floor(chars, mark, vertical, inward, table_rows) { continue }
     if has_left_wall { return true }
@@ -139,7 +140,8 @@ fn leads_to_floor(
     invariant spot.is_within(1 << 50)
 
     // The floor may be rounded, or have no marks for its corners.
-    wall = end_mark_near(chars, spot) else return has_room and has_floor_near(chars, spot, inward)
+    wall =
+      wall_or_plus_near(chars, spot) else return has_room and has_floor_near(chars, spot, inward)
     (mark, inside) = (chars.at(wall), chars.at(wall.step(inward)))
     if starts_floor(chars, wall, inward) {
       // With no room between them, two rows of "|====|" are likelier to be progress bars.
@@ -163,9 +165,11 @@ fn draw_runs(edit chars: [Char], line: Line) {
   claim has_drawn_runs(old chars, chars)
 
   for column in line.first..line.last {
-    if not is_end_mark(chars[column]) { continue }
+    if not is_wall_or_plus(chars[column]) { continue }
     length = chars[column + 1..].find_where(char => not is_equals(char)) else return
-    if is_end_mark(chars[column + 1 + length]) { chars[column + 1..column + 1 + length].fill('═') }
+    if is_wall_or_plus(chars[column + 1 + length]) {
+      chars[column + 1..column + 1 + length].fill('═')
+    }
   }
 }
 

@@ -3,8 +3,8 @@
 import ./changes { is_inside_word }
 import ./glyphs { arms_of }
 import ./marks {
-  has_arrow_tip, has_long_stroke, has_plain_wall, has_stroke, is_clear, is_flat, is_floor,
-  is_indented, is_text, is_word,
+  has_arrow_tip, has_long_stroke, has_plain_wall, has_stroke, is_clear, is_horizontal,
+  is_in_long_horizontal, is_indented, is_text, is_word,
 }
 import ./plane { Direction, Page, Spot, sideways, upright }
 
@@ -79,8 +79,8 @@ pub fn is_bend_without_wall(chars: Page, spot: Spot, vertical: Direction, side: 
 fn has_clear_floor(chars: Page, spot: Spot, side: Direction) -> Bool {
   first = spot.step(side)
   has_stroke(chars, spot, side)
-    and (is_floor(chars, first)
-      or chars.count_while(first, side, char => char == '+' or is_flat(char)) >= 3)
+    and (is_in_long_horizontal(chars, first)
+      or chars.count_while(first, side, char => char == '+' or is_horizontal(char)) >= 3)
 }
 
 // Whether this starts a tree's last branch, as in "`-- name" and "\- name".

@@ -5,7 +5,7 @@
 import ./boxes { far_corner }
 import ./draft { Draft }
 import ./joints { is_bend_without_wall }
-import ./marks { has_arrow_tip, has_stroke, is_flat }
+import ./marks { has_arrow_tip, has_stroke, is_horizontal }
 import ./pieces { fits }
 import ./plane { Direction, Page, Spot, sideways }
 
@@ -54,7 +54,7 @@ fn has_arrow(chars: Page, spot: Spot) -> Bool {
   claim if result { fits(chars, spot, :joint) }
 
   chars.at(spot) == '+' and sideways.any(side => {
-    length = chars.count_while(spot.step(side), side, is_flat)
+    length = chars.count_while(spot.step(side), side, is_horizontal)
     target = spot.step(side, length + 2)
     has_arrow_tip(chars, spot, side)
       or (length > 0 and chars.at(target) == '+' and has_arrow_tip(chars, target, side.opposite()))

@@ -14,8 +14,35 @@ pub fn is_text(char: Char) -> Bool {
 }
 
 pub fn is_corner_mark(char: Char) -> Bool { char == '+' or arms_of(char).turns() }
-pub fn is_flat(char: Char) -> Bool { char == '-' or arms_of(char) == arms_of('─') }
 pub fn is_wall(char: Char) -> Bool { char == '|' or arms_of(char).has_vertical() }
+pub fn is_wall_or_plus(char: Char) -> Bool { char == '+' or is_wall(char) }
+
+// True of a hyphen, and of a drawn line in any style that runs straight from side to side.
+pub fn is_horizontal(char: Char) -> Bool { char == '-' or arms_of(char) == arms_of('─') }
+
+// An equals sign isn't a line until its box has been found, but may then become one.
+pub fn is_horizontal_or_equals(char: Char) -> Bool { char == '=' or is_horizontal(char) }
+
+// Lines of `_` and `~` are never drawn, but they close a box all the same.
+pub fn looks_horizontal(char: Char) -> Bool { is_horizontal_or_equals(char) or char is '_' | '~' }
+
+// Up to three hyphens are a dash in prose.
+pub const longest_dash = 3
+
+// Whether the spot is in a horizontal line that's longer than a dash, so that a vertical one could
+// end against it.
+pub fn is_in_long_horizontal(chars: Page, spot: Spot) -> Bool {
+  if chars.at(spot) != '-' and not arms_of(chars.at(spot)).has_horizontal() { return false }
+  var length = 1
+  for side in sideways {
+    for distance in 0..longest_dash {
+      if not has_stroke_or_plus(chars, spot.step(side, distance), side) { break }
+      length += 1
+    }
+  }
+
+  length > longest_dash
+}
 
 // Whether the next character that way is a hyphen, a bar or a drawn line that comes toward the
 // spot.
@@ -54,7 +81,7 @@ fn leads_to_title(chars: Page, hyphen: Spot) -> Bool {
   if not is_corner_mark(chars.at(hyphen.step(:left))) { return false }
   length = chars.count_while(hyphen, :right, char => char != '+' and not is_wall(char))
   is_corner_mark(chars.at(hyphen.step(:right, length)))
-    and is_flat(chars.at(hyphen.step(:right, length - 1)))
+    and is_horizontal(chars.at(hyphen.step(:right, length - 1)))
 }
 
 pub fn has_stroke_or_plus(chars: Page, spot: Spot, direction: Direction) -> Bool {
@@ -81,23 +108,6 @@ pub fn is_past_floor(chars: Page, spot: Spot) -> Bool {
   sideways.any(
     side => chars.at(spot.step(side)) == ' ' and has_stroke(chars, spot.step(side), side)
   )
-}
-
-// Up to three hyphens are a dash in prose.
-pub const longest_dash = 3
-
-// Whether this is part of a horizontal line that a vertical one could end against.
-pub fn is_floor(chars: Page, spot: Spot) -> Bool {
-  if chars.at(spot) != '-' and not arms_of(chars.at(spot)).has_horizontal() { return false }
-  var length = 1
-  for side in sideways {
-    for distance in 0..longest_dash {
-      if not has_stroke_or_plus(chars, spot.step(side, distance), side) { break }
-      length += 1
-    }
-  }
-
-  length > longest_dash
 }
 
 fn has_text_near(chars: Page, spot: Spot, side: Direction) -> Bool {

@@ -2,7 +2,7 @@
 
 import ./glyphs { arms_of }
 import ./joints { is_joint }
-import ./marks { is_floor, is_operator, is_text, is_wall, is_word, margin_width }
+import ./marks { is_in_long_horizontal, is_operator, is_text, is_wall, is_word, margin_width }
 import ./plane { Page, Spot, sideways }
 
 pub fn find_markup(chars: Page) -> List<Spot> {
@@ -80,7 +80,7 @@ fn is_under_line(chars: Page, row: Int) -> Bool {
 
 fn could_top_wall(chars: Page, spot: Spot) -> Bool {
   if chars.at(spot) == '|' { return not is_operator(chars, spot) }
-  is_joint(chars, spot) or is_floor(chars, spot) or arms_of(chars.at(spot)).down
+  is_joint(chars, spot) or is_in_long_horizontal(chars, spot) or arms_of(chars.at(spot)).down
 }
 
 // Any rule stays typed while no line meets it. These do even if one does.

@@ -4,7 +4,7 @@
 
 import ./changes { is_drawn_from, may_draw }
 import ./glyphs { Arms, arms_of, is_double, pointing }
-import ./marks { is_flat, meets_double_line }
+import ./marks { is_horizontal, meets_double_line }
 import ./plane { Direction, Page, Plane, Spot, sideways, upright }
 import ./trees/branches { is_elbow_mark }
 
@@ -124,7 +124,7 @@ fn History.has_end(self, spot: Spot, direction: Direction) -> Bool {
 // A line that lands on a hyphen beside a corner may have missed that corner.
 fn History.can_be_run_into(self, spot: Spot) -> Bool {
   match @typed.at(spot) {
-    '-' => sideways.all(side => is_flat(@typed.at(spot.step(side))))
+    '-' => sideways.all(side => is_horizontal(@typed.at(spot.step(side))))
     '=' => sideways.all(side => @typed.at(spot.step(side)) == '=')
     '|' | '│' => true
     else => false

@@ -5,7 +5,7 @@ import ./changes { char_at }
 import ./diagram { Diagram }
 import ./glyphs { arms_of }
 import ./joints { could_bend, is_bend_without_wall }
-import ./marks { has_stroke, is_corner_mark, is_flat }
+import ./marks { has_stroke, is_corner_mark, is_horizontal }
 import ./plane { Direction, Page, Spot, sideways, upright }
 
 pub data Miss { line_end: Spot, corner: Spot }
@@ -164,5 +164,5 @@ fn is_bend_without_floor(chars: Page, line_end: Spot, heading: Direction) -> Boo
 
 // Returns the first character from the spot on that's no part of a horizontal line.
 fn past_floor(chars: Page, spot: Spot, heading: Direction) -> Char {
-  chars.at(spot.step(heading, chars.count_while(spot, heading, is_flat)))
+  chars.at(spot.step(heading, chars.count_while(spot, heading, is_horizontal)))
 }

@@ -5,8 +5,9 @@ import ./changes { is_inside_word }
 import ./heads { head_at }
 import ./joints { is_joint }
 import ./marks {
-  has_stroke, has_stroke_or_plus, has_wall_later_in_row, is_amid_text, is_clear, is_floor,
-  is_in_border, is_indented, is_minus_sign, is_text, is_wall, is_word, longest_dash, margin_width,
+  has_stroke, has_stroke_or_plus, has_wall_later_in_row, is_amid_text, is_clear, is_in_border,
+  is_in_long_horizontal, is_indented, is_minus_sign, is_text, is_wall, is_word, longest_dash,
+  margin_width,
 }
 import ./plane { Direction, Page, Spot, sideways }
 
@@ -206,12 +207,12 @@ pub fn judge_bars(chars: Page, run: Run) -> Verdict {
 
 fn stands_on_floor(chars: Page, run: Run, near: End, far: End) -> Bool {
   floor = near.spot.step(near.outward)
-  if not is_floor(chars, floor) { return false }
+  if not is_in_long_horizontal(chars, floor) { return false }
 
   // A single bar needs more than that, since "cat | grep" in a box has a floor too.
   is_at_end = not sideways.all(side => carries_on(chars, floor, side))
-  heads_column =
-    has_stroke(chars, floor, near.outward) and not is_floor(chars, far.spot.step(far.outward))
+  heads_column = has_stroke(chars, floor, near.outward)
+    and not is_in_long_horizontal(chars, far.spot.step(far.outward))
   run.length >= 2 or is_at_end or heads_column
 }
 

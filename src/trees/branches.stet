@@ -6,8 +6,8 @@ import ../glyphs { arms_of, pointing }
 import ../heads { head_at }
 import ../joints { is_joint, opens_code_span, opens_quotation }
 import ../marks {
-  has_plain_wall, has_stroke, has_stroke_or_plus, is_corner_mark, is_flat, is_past_floor, is_text,
-  is_wall, is_word, longest_dash,
+  has_plain_wall, has_stroke, has_stroke_or_plus, is_corner_mark, is_horizontal, is_past_floor,
+  is_text, is_wall, is_word, longest_dash,
 }
 import ../plane { Direction, Page, Spot, upright }
 
@@ -21,12 +21,12 @@ pub type Branches = Map<Spot, Branch>
 pub spec fn Branch.is_on(self, chars: Page) -> Bool {
   could_be_mark = chars.at(@mark) != ' ' and not is_alphanumeric(chars.at(@mark))
   could_be_mark
-    and is_flat(chars.at(@mark.step(:right)))
+    and is_horizontal(chars.at(@mark.step(:right)))
     and chars.at(@name) != ' '
     and 0 <= @length <= Size.max_items()
     and every spot: Spot {
       if spot.row == @mark.row and @mark.column < spot.column <= @mark.column + @length {
-        is_flat(chars.at(spot))
+        is_horizontal(chars.at(spot))
       }
     }
 }
@@ -147,12 +147,12 @@ fn takes_line(chars: Page, spot: Spot) -> Bool {
 
   // It may be an arrow's label, as in "--yes-->".
   shaft = spot.step(:right, chars.count_while(spot, :right, is_text))
-  length = chars.count_while(shaft, :right, is_flat)
+  length = chars.count_while(shaft, :right, is_horizontal)
   length >= 2 and head_at(chars, shaft.step(:right, length)) == :right
 }
 
 // Whether a line comes into the mark from the left, as in "init-+-cron".
-pub fn is_fork(chars: Page, mark: Spot) -> Bool { is_flat(chars.at(mark.step(:left))) }
+pub fn is_fork(chars: Page, mark: Spot) -> Bool { is_horizontal(chars.at(mark.step(:left))) }
 
 // Whether it has nothing just before it but indentation, other trunks or a comment's marks.
 pub fn is_after_margin(chars: Page, mark: Spot) -> Bool {
@@ -182,9 +182,12 @@ fn is_trunk_mark(char: Char) -> Bool {
 }
 
 fn starts_line(chars: Page, mark: Spot) -> Bool {
-  if not is_trunk_mark(chars.at(mark)) or not is_flat(chars.at(mark.step(:right))) { return false }
+  if not is_trunk_mark(chars.at(mark)) or not is_horizontal(chars.at(mark.step(:right))) {
+    return false
+  }
+
   before = chars.at(mark.step(:left))
-  if is_flat(before) or is_wall(before) { return not is_elbow_mark(chars.at(mark)) }
+  if is_horizontal(before) or is_wall(before) { return not is_elbow_mark(chars.at(mark)) }
   before == ' ' or is_after_margin(chars, mark)
 }
 
@@ -193,7 +196,7 @@ fn branch_at(chars: Page, later: Branches, mark: Spot) -> Branch? {
   claim never panics
   claim if result is some(found) { found.mark == mark and found.is_on(chars) }
 
-  length = chars.count_while(mark.step(:right), :right, is_flat)
+  length = chars.count_while(mark.step(:right), :right, is_horizontal)
   end = mark.step(:right, length + 1)
   if onward_branch(chars, later, end) is some(onward) {
     return Branch { mark, length, name: onward.name }
@@ -251,7 +254,7 @@ fn starts_name(chars: Page, spot: Spot) -> Bool {
   (char, next) = (chars.at(spot), chars.at(spot.step(:right)))
   if char is ' ' | '|' or not arms_of(char).is_empty() { return false }
 
-  touches_line = is_flat(chars.at(spot.step(:left)))
+  touches_line = is_horizontal(chars.at(spot.step(:left)))
   if touches_line and not is_text(next) and (char is '.' | '\'' or is_joint(chars, spot)) {
     return false
   }
@@ -272,7 +275,7 @@ fn starts_name(chars: Page, spot: Spot) -> Bool {
 // Whether a vertical line comes to the spot, and not just a neighboring branch's mark or name.
 fn has_bare_wall(chars: Page, spot: Spot, direction: Direction) -> Bool {
   has_plain_wall(chars, spot, direction)
-    and not is_flat(chars.at(spot.step(direction).step(:right)))
+    and not is_horizontal(chars.at(spot.step(direction).step(:right)))
 }
 
 // Whether the line resumes after the name and ends at a corner, as in "+-- Title --+".

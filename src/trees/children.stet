@@ -4,7 +4,7 @@
 
 import ../draft { Draft }
 import ../glyphs { arms_of }
-import ../marks { is_flat, is_text, is_wall }
+import ../marks { is_horizontal, is_text, is_wall }
 import ../plane { Direction, Page, Spot }
 import ./branches { is_fork }
 import ./names { is_name }
@@ -24,7 +24,7 @@ pub fn find_gaps(draft: Draft, trunk: Trunk) -> List<Gap> {
     invariant if next is some(sibling) { draft.chars.contains(sibling) }
 
     mark = trunk.top.step(:down, distance)
-    if not is_flat(draft.chars.at(mark.step(:right))) { continue }
+    if not is_horizontal(draft.chars.at(mark.step(:right))) { continue }
     if next is some(sibling) and sibling.row > mark.row + 1 and draft.branches.has(mark) {
       gaps.push(Gap { branch: mark, sibling })
     }
@@ -90,7 +90,7 @@ fn is_sibling_line(draft: Draft, trunk: Trunk, mark: Spot, spot: Spot) -> Bool {
 
     // A line that enters from further in is a later child's, and hasn't been judged yet.
     is_closed = goes_down(draft, last)
-      and is_flat(chars.at(Spot { row: last.row + 1, column: mark.column + 1 }))
+      and is_horizontal(chars.at(Spot { row: last.row + 1, column: mark.column + 1 }))
     return draft.branches.has(mark) and not is_closed
   }
 

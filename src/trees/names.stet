@@ -1,7 +1,7 @@
 // Finds a tree's names, and keeps the marks in them from being taken for lines.
 
 import ../draft { Draft }
-import ../marks { has_stroke, is_floor, is_past_floor, is_text }
+import ../marks { has_stroke, is_in_long_horizontal, is_past_floor, is_text }
 import ../plane { Spot, sideways }
 import ./branches { Branch, find_process_links, is_elbow_mark }
 
@@ -63,7 +63,7 @@ pub fn is_name(draft: Draft, spot: Spot) -> Bool {
 // True of the hyphens in "my--app" and "--flag".
 fn is_in_word(draft: Draft, hyphen: Spot) -> Bool {
   chars = draft.chars
-  if is_floor(chars, hyphen) { return false }
+  if is_in_long_horizontal(chars, hyphen) { return false }
   ends =
     sideways.map(side => hyphen.step(side, chars.count_while(hyphen, side, char => char == '-')))
   ends.any(end => is_text(chars.at(end))) and ends.all(end => draft.pieces.at(end).is_label())

@@ -3,7 +3,7 @@
 import ../boxes { is_box_corner }
 import ../draft { Draft }
 import ../glyphs { arms_of }
-import ../marks { is_flat }
+import ../marks { is_horizontal }
 import ../plane { Page, Spot }
 import ./branches { Branch, is_fork }
 import ./names { is_name }
@@ -74,7 +74,7 @@ fn is_under_name(draft: Draft, trunk: Trunk) -> Bool {
 
 // Returns the branch of two or more hyphens whose last one is at the spot.
 fn branch_ending_at(draft: Draft, spot: Spot) -> Branch? {
-  if is_flat(draft.chars.at(spot.step(:right))) { return none }
-  length = draft.chars.count_while(spot, :left, is_flat)
+  if is_horizontal(draft.chars.at(spot.step(:right))) { return none }
+  length = draft.chars.count_while(spot, :left, is_horizontal)
   if length < 2 { none } else { draft.branches.get(spot.step(:left, length)) }
 }

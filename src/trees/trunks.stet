@@ -3,7 +3,7 @@
 import ../draft { Draft }
 import ../glyphs { arms_of }
 import ../joints { opens_quotation }
-import ../marks { has_arrow_tip, has_stroke, is_flat, is_word }
+import ../marks { has_arrow_tip, has_stroke, is_horizontal, is_word }
 import ../pieces { Piece }
 import ../plane { Direction, Page, Plane, Spot }
 import ./branches { Branch, is_after_margin, is_elbow_mark, is_fork }
@@ -78,7 +78,7 @@ pub fn goes_down(draft: Draft, spot: Spot) -> Bool {
   if draft.pieces.at(spot) is :head(_) { return false }
 
   below = spot.step(:down)
-  if is_elbow_mark(chars.at(spot)) and is_flat(chars.at(spot.step(:right))) {
+  if is_elbow_mark(chars.at(spot)) and is_horizontal(chars.at(spot.step(:right))) {
     is_sibling =
       draft.branches.has(spot) and draft.branches.has(below) and not is_fork(chars, below)
     if not is_sibling and chars.at(below) is not '|' | '│' { return false }
