@@ -1,9 +1,10 @@
 // Tells the bars in a box's labels from its walls, even where they line up.
 
-import ./boxes { could_be_corner, starts_floor, wall_or_plus_near }
+import ./boxes { starts_floor }
+import ./corners { could_be_corner }
 import ./draft { Draft }
 import ./glyphs { Arms, arms_of }
-import ./marks { has_stroke, is_wall_or_plus, looks_horizontal }
+import ./marks { has_stroke, is_wall_or_plus, looks_horizontal, wall_or_plus_near }
 import ./pieces { Piece }
 import ./plane { Direction, Plane, Spot, filled_like, sideways }
 

@@ -1,10 +1,12 @@
 // Traces which pieces connect, starting from those that can only be part of a diagram.
 
-import ./boxes { far_corner, is_box_corner }
+import ./boxes { is_box_corner }
+import ./corners { far_corner }
 import ./glyphs { Arms }
 import ./joints { is_bend_without_wall }
 import ./marks {
-  has_stroke, is_corner_mark, is_horizontal, is_in_border, is_in_long_horizontal, is_text,
+  end_of_run, has_stroke, is_corner_mark, is_horizontal, is_in_border, is_in_long_horizontal,
+  is_text,
 }
 import ./pieces { Piece, all_fit, fits }
 import ./plane { Direction, Page, Plane, Spot, filled_like, has_same_shape, sideways }
@@ -101,10 +103,10 @@ pub fn Diagram.connects(self, spot: Spot, direction: Direction) -> Bool {
 
 // Whether the joint has a wall in that direction, and a floor that leads to another corner.
 fn Diagram.closes_box(self, joint: Spot, toward_wall: Direction) -> Bool {
-  has_stroke(@chars, joint, toward_wall) and sideways.any(side => {
-    length = @chars.count_while(joint.step(side), side, is_horizontal)
-    length > 0 and is_corner_mark(@chars.at(joint.step(side, length + 1)))
-  })
+  has_stroke(@chars, joint, toward_wall)
+    and sideways.any(
+      side => end_of_run(@chars, joint, side, is_horizontal) is some(end) and is_corner_mark(end)
+    )
 }
 
 // Whether a typed line runs into the side of another line, with no plus sign to mark the place.

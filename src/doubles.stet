@@ -3,10 +3,12 @@
 // Equals signs are far commoner in code and prose than in diagrams, so they're text until the box
 // around them is found. The tracing then joins the double line to that box.
 
-import ./boxes { has_floor_near, starts_floor, wall_or_plus_near }
+import ./boxes { has_floor_near, starts_floor }
 import ./changes { has_drawn_rules }
 import ./glyphs { arms_of }
-import ./marks { is_corner_mark, is_horizontal_or_equals, is_wall_or_plus, is_word }
+import ./marks {
+  end_of_run, is_corner_mark, is_horizontal_or_equals, is_wall_or_plus, is_word, wall_or_plus_near,
+}
 import ./markup { markdown_tables }
 import ./plane { Direction, Page, Spot, upright }
 
@@ -100,8 +102,7 @@ fn Line.could_be_rule(self, chars: Page) -> Bool {
 
 // Whether equals signs go on from the mark, and end at nothing.
 fn has_loose_run(chars: Page, mark: Spot, side: Direction) -> Bool {
-  length = chars.count_while(mark.step(side), side, char => char == '=')
-  length > 0 and chars.at(mark.step(side, length + 1)) == ' '
+  end_of_run(chars, mark, side, char => char == '=') == ' '
 }
 
 // Whether two walls go that way from the line, and each comes to a floor that turns to the other.

@@ -2,7 +2,7 @@
 //
 // On its own row, one may pass for part of a label, or for the start of a branch's name.
 
-import ./boxes { far_corner }
+import ./corners { far_corner }
 import ./draft { Draft }
 import ./joints { is_bend_without_wall }
 import ./marks { has_arrow_tip, has_stroke, is_horizontal }

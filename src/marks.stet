@@ -44,6 +44,40 @@ pub fn is_in_long_horizontal(chars: Page, spot: Spot) -> Bool {
   length > longest_dash
 }
 
+// A wall may be one column off, so these are the places to look for it, the likeliest first.
+pub fn around(spot: Spot) -> [Spot; 3] { [spot, spot.step(:left), spot.step(:right)] }
+
+// Whether a vertical line passes through the spot or just beside it. A corner doesn't count.
+pub fn has_wall_near(chars: Page, spot: Spot) -> Bool {
+  proved require spot.is_within(1 << 51)
+  claim never panics
+  claim if result { spot.is_within(1 << 49) and 0 <= spot.row < chars.rows.size }
+
+  find_near(chars, spot, char => char == '|' or (arms_of(char).up and arms_of(char).down))
+    is not none
+}
+
+// Returns where a wall passes through the spot or just beside it, or ends there in a corner.
+pub fn wall_or_plus_near(chars: Page, spot: Spot) -> Spot? {
+  claim if result is some(near) { chars.contains(near) and near.row == spot.row }
+
+  find_near(chars, spot, is_wall_or_plus)
+}
+
+fn find_near(chars: Page, spot: Spot, matches: fn(Char) -> Bool) -> Spot? {
+  for near in around(spot) {
+    if matches(chars.at(near)) { return near }
+  }
+
+  none
+}
+
+// Returns what a run of matching characters leads to, if one leaves the mark on that side.
+pub fn end_of_run(chars: Page, mark: Spot, side: Direction, matches: fn(Char) -> Bool) -> Char? {
+  length = chars.count_while(mark.step(side), side, matches)
+  if length > 0 { chars.at(mark.step(side, length + 1)) } else { none }
+}
+
 // Whether the next character that way is a hyphen, a bar or a drawn line that comes toward the
 // spot.
 pub fn has_stroke(chars: Page, spot: Spot, direction: Direction) -> Bool {

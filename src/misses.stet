@@ -1,7 +1,7 @@
 // Finds the lines that miss their corner by one column.
 
-import ./boxes { far_corner }
 import ./changes { char_at }
+import ./corners { far_corner }
 import ./diagram { Diagram }
 import ./glyphs { arms_of }
 import ./joints { could_bend, is_bend_without_wall }

@@ -1,7 +1,7 @@
 // Judges whether an unbroken run of hyphens or of bars is a line, by its length and its ends.
 
-import ./boxes { is_missed_corner }
 import ./changes { is_inside_word }
+import ./corners { is_missed_corner }
 import ./heads { head_at }
 import ./joints { is_joint }
 import ./marks {

@@ -1,9 +1,10 @@
 // Tells the bars in a tree's names from the lines that they line up with.
 
-import ../boxes { could_be_corner, has_wall_near, is_box_corner }
+import ../boxes { is_box_corner }
+import ../corners { could_be_corner }
 import ../draft { Draft }
 import ../glyphs { arms_of }
-import ../marks { has_plain_wall, has_stroke, is_operator }
+import ../marks { has_plain_wall, has_stroke, has_wall_near, is_operator }
 import ../plane { Direction, Page, Spot, sideways, upright }
 import ./branches { Branch, is_fork }
 

@@ -1,13 +1,14 @@
 // Finds the lines that lead from a mark to a name, as a tree's branches do.
 
-import ../boxes { could_be_corner, has_wall_near, is_box_corner, is_missed_corner }
+import ../boxes { is_box_corner }
 import ../changes { is_alphanumeric }
+import ../corners { could_be_corner, is_missed_corner }
 import ../glyphs { arms_of, pointing }
 import ../heads { head_at }
 import ../joints { is_joint, opens_code_span, opens_quotation }
 import ../marks {
-  has_plain_wall, has_stroke, has_stroke_or_plus, is_corner_mark, is_horizontal, is_past_floor,
-  is_text, is_wall, is_word, longest_dash,
+  has_plain_wall, has_stroke, has_stroke_or_plus, has_wall_near, is_corner_mark, is_horizontal,
+  is_past_floor, is_text, is_wall, is_word, longest_dash,
 }
 import ../plane { Direction, Page, Spot, upright }
 
