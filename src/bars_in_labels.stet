@@ -1,10 +1,10 @@
 // Tells the bars in a box's labels from its walls, even where they line up.
 
-import ./boxes { starts_floor }
+import ./boxes { floors_ahead }
 import ./corners { could_be_corner }
 import ./draft { Draft }
-import ./glyphs { Arms, arms_of }
-import ./marks { has_stroke, is_wall_or_plus, looks_horizontal, wall_or_plus_near }
+import ./glyphs { arms_of }
+import ./marks { has_stroke }
 import ./pieces { Piece }
 import ./plane { Direction, Plane, Spot, filled_like, sideways }
 
@@ -108,7 +108,8 @@ fn has_corner(draft: Draft, end: Spot, outward: Direction) -> Bool {
 fn find_insides(draft: Draft) -> Plane<Bool> {
   claim never panics
 
-  (tops, bottoms) = (floors_ahead(draft, :up), floors_ahead(draft, :down))
+  tops = floors_ahead(draft.chars, draft.pieces, :up)
+  bottoms = floors_ahead(draft.chars, draft.pieces, :down)
   var is_inside = filled_like(draft.chars, false)
   for row, line in draft.chars.rows {
     var depth = 0, last_wall = 0
@@ -129,40 +130,4 @@ fn find_insides(draft: Draft) -> Plane<Bool> {
   }
 
   is_inside
-}
-
-// Returns for each part of a wall the sides on which floors leave it, further on in that direction.
-fn floors_ahead(draft: Draft, vertical: Direction) -> Plane<Arms> {
-  proved require vertical.axis == :vertical
-  claim never panics
-
-  chars = draft.chars
-  var floors = filled_like(chars, Arms {})
-  for index in 0..chars.rows.size {
-    row = if vertical == :up { index } else { chars.rows.size - 1 - index }
-    for column, char in chars.rows[row] {
-      if not is_wall_or_plus(char) { continue }
-      spot = Spot { row, column }
-      next = wall_or_plus_near(chars, spot.step(vertical)) else spot.step(vertical)
-      left = floors.at(next).left or has_floor(draft, next, :left)
-      right = floors.at(next).right or has_floor(draft, next, :right)
-      floors.set(spot, Arms { left, right })
-    }
-  }
-
-  floors
-}
-
-fn has_floor(draft: Draft, spot: Spot, side: Direction) -> Bool {
-  chars = draft.chars
-
-  // The corners of "+== Title ==+" stay typed.
-  is_in_label = draft.pieces.at(spot).is_label() and chars.at(spot.step(side)) != '='
-  if is_wall_or_plus(chars.at(spot)) and not is_in_label { return starts_floor(chars, spot, side) }
-
-  // It may be rounded, or have no marks for its corners. But then it takes more than a label's
-  // hyphen.
-  [1, 2].any(
-    gap => [0, 1, 2].all(distance => looks_horizontal(chars.at(spot.step(side, gap + distance))))
-  )
 }

@@ -1,13 +1,10 @@
 // Traces which pieces connect, starting from those that can only be part of a diagram.
 
-import ./boxes { is_box_corner }
+import ./boxes { closes_box, is_box_corner }
 import ./corners { far_corner }
 import ./glyphs { Arms }
 import ./joints { is_bend_without_wall }
-import ./marks {
-  end_of_run, has_stroke, is_corner_mark, is_horizontal, is_in_border, is_in_long_horizontal,
-  is_text,
-}
+import ./marks { is_corner_mark, is_horizontal, is_in_border, is_in_long_horizontal, is_text }
 import ./pieces { Piece, all_fit, fits }
 import ./plane { Direction, Page, Plane, Spot, filled_like, has_same_shape, sideways }
 import ./sorting { find_pieces }
@@ -84,8 +81,8 @@ pub fn Diagram.connects(self, spot: Spot, direction: Direction) -> Bool {
   // Joints that touch are the corners of two boxes, except along a trunk or a flat box's side.
   if here is :joint and there is :joint {
     return direction.axis == :vertical
-      and not (@closes_box(spot, direction.opposite())
-        and @closes_box(spot.step(direction), direction))
+      and not (closes_box(@chars, spot, direction.opposite())
+        and closes_box(@chars, spot.step(direction), direction))
   }
 
   // A border carries on through an arrowhead that sits in it.
@@ -99,14 +96,6 @@ pub fn Diagram.connects(self, spot: Spot, direction: Direction) -> Bool {
   (here.reaches(direction) and there.reaches(direction.opposite()))
     or @ends_against_line(spot, direction)
     or @ends_against_line(spot.step(direction), direction.opposite())
-}
-
-// Whether the joint has a wall in that direction, and a floor that leads to another corner.
-fn Diagram.closes_box(self, joint: Spot, toward_wall: Direction) -> Bool {
-  has_stroke(@chars, joint, toward_wall)
-    and sideways.any(
-      side => end_of_run(@chars, joint, side, is_horizontal) is some(end) and is_corner_mark(end)
-    )
 }
 
 // Whether a typed line runs into the side of another line, with no plus sign to mark the place.

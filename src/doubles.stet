@@ -3,12 +3,9 @@
 // Equals signs are far commoner in code and prose than in diagrams, so they're text until the box
 // around them is found. The tracing then joins the double line to that box.
 
-import ./boxes { has_floor_near, starts_floor }
+import ./boxes { leads_to_floor }
 import ./changes { has_drawn_rules }
-import ./glyphs { arms_of }
-import ./marks {
-  end_of_run, is_corner_mark, is_horizontal_or_equals, is_wall_or_plus, is_word, wall_or_plus_near,
-}
+import ./marks { end_of_run, is_corner_mark, is_horizontal_or_equals, is_wall_or_plus }
 import ./markup { markdown_tables }
 import ./plane { Direction, Page, Spot, upright }
 
@@ -119,41 +116,6 @@ fn Line.is_floor_of_box(self, chars: Page, vertical: Direction, table_rows: Set<
     if not leads_to_floor(chars, mark, vertical, inward, table_rows) { continue }
     if has_left_wall { return true }
     has_left_wall = true
-  }
-
-  false
-}
-
-// Whether a wall goes that way from the corner, even one column off, to a floor on that side.
-fn leads_to_floor(
-  chars: Page,
-  corner: Spot,
-  vertical: Direction,
-  inward: Direction,
-  table_rows: Set<Int>,
-) -> Bool {
-  proved require vertical.axis == :vertical and chars.contains(corner)
-  claim never panics
-
-  var spot = corner.step(vertical), has_room = false
-  while not table_rows.has(spot.row) {
-    decreases spot.room(vertical)
-    invariant spot.is_within(1 << 50)
-
-    // The floor may be rounded, or have no marks for its corners.
-    wall =
-      wall_or_plus_near(chars, spot) else return has_room and has_floor_near(chars, spot, inward)
-    (mark, inside) = (chars.at(wall), chars.at(wall.step(inward)))
-    if starts_floor(chars, wall, inward) {
-      // With no room between them, two rows of "|====|" are likelier to be progress bars.
-      is_plain_floor = inside != '=' or mark == '+' or chars.at(corner) == '+'
-      is_in_word = is_word(chars.at(corner.step(inward.opposite())))
-      return has_room or (wall == spot and is_plain_floor and not is_in_word)
-    }
-
-    if mark is not '+' | '|' and not arms_of(mark).has(vertical) { return false }
-    if inside != '=' { has_room = true }
-    spot = spot.step(vertical)
   }
 
   false
