@@ -3,7 +3,8 @@
 import ./changes { is_fair_step, is_one_pass }
 import ./diagram { Diagram }
 import ./glyphs { Arms, arms_of, drawn_head, is_double, is_light }
-import ./marks { is_wall, meets_double_line }
+import ./junctions { junction_char, meets_double_line, strands_arrowhead }
+import ./marks { is_wall }
 import ./plane { Direction, Page, Spot, has_same_shape, sideways }
 
 pub fn drawn_page(diagram: Diagram, missed_corners: Set<Spot>) -> Page {
@@ -47,23 +48,9 @@ fn drawn_line(diagram: Diagram, missed_corners: Set<Spot>, spot: Spot, start: Ch
       arms = diagram.connections(spot)
       waits = not arms.turns() and missed_corners.has(spot)
       if waits or arms.is_empty() { return char }
-      if char == '|' and not arms.turns() { return '│' }
-      could_be_double = arms.turns() or char is not '-' | '─'
-      if could_be_double and meets_double_line(diagram.chars, spot, arms) {
-        arms.double_glyph() else char
-      } else {
-        arms.glyph()
-      }
+      junction_char(diagram.chars, spot, char, :joint, arms)
     }
-    :stroke(stroke) => {
-      arms = diagram.connections(spot)
-      if not arms.turns() {
-        return if stroke.axis == :vertical { '│' } else if char == '-' { '─' } else { char }
-      }
-
-      is_on_rule = char == '═' or (char == '|' and meets_double_line(diagram.chars, spot, arms))
-      if is_on_rule { arms.double_glyph() else char } else { arms.glyph() }
-    }
+    :stroke(_) => junction_char(diagram.chars, spot, char, :stroke, diagram.connections(spot))
     :drawn(arms) => rejoined(diagram, spot, arms, start)
   }
 }
@@ -73,28 +60,27 @@ fn drawn_line(diagram: Diagram, missed_corners: Set<Spot>, spot: Spot, start: Ch
 fn rejoined(diagram: Diagram, spot: Spot, arms: Arms, start: Char) -> Char {
   (char, joined) = (diagram.chars.at(spot), diagram.connections(spot))
   has_new_arm = Direction.all.any(direction => joined.has(direction) and not arms.has(direction))
-
-  // An arrowhead may have been a letter, so it never loses the line that it ends.
-  drops_shaft = arms.down and not joined.down and diagram.chars.at(spot.step(:down)) == '▼'
-  now = if has_new_arm and joined.turns() and not drops_shaft { joined } else { arms }
+  takes_arms = has_new_arm
+    and joined.turns()
+    and not (arms.down and strands_arrowhead(diagram.chars, spot, joined))
+  now = if takes_arms { joined } else { arms }
   if not now.turns() { return char }
   if now == arms and not sideways.any(side => is_new_rule(diagram, spot.step(side))) { return char }
 
-  is_on_rule = if char == '═' {
-    starts_double_rule(start)
-  } else {
-    meets_double_line(diagram.chars, spot, now)
-  }
-
-  if is_on_rule and (is_light(char) or is_double(char)) { return now.double_glyph() else char }
-  if is_light(char) { now.glyph() } else { char }
+  can_change = is_light(char) or is_on_double_rule(diagram.chars, spot, now, start)
+  if can_change { junction_char(diagram.chars, spot, char, :drawn, now) } else { char }
 }
 
 fn is_new_rule(diagram: Diagram, spot: Spot) -> Bool {
   diagram.chars.at(spot) == '═' and diagram.piece(spot) is :stroke(_)
 }
 
-// A box that's double all round, as in ╔══╗, is in another style.
-fn starts_double_rule(char: Char) -> Bool {
-  char is '+' | '|' or (is_wall(char) and (is_light(char) or is_double(char)))
+// A box that's double all round, as in ╔══╗, is in another style. So is a junction that has no ═.
+fn is_on_double_rule(chars: Page, spot: Spot, arms: Arms, start: Char) -> Bool {
+  char = chars.at(spot)
+  if char != '═' {
+    return is_double(char) and meets_double_line(chars, spot, arms)
+  }
+
+  start is '+' | '|' or (is_wall(start) and (is_light(start) or is_double(start)))
 }

@@ -1,8 +1,8 @@
 // Simple questions about a character and the ones around it.
 
 import unicode
-import ./glyphs { Arms, arms_of, pointing }
-import ./plane { Direction, Page, Plane, Spot, sideways }
+import ./glyphs { arms_of, pointing }
+import ./plane { Direction, Page, Spot, sideways }
 
 pub fn is_word(char: Char) -> Bool {
   char == '_' or unicode.is_letter(char) or unicode.is_digit(char)
@@ -87,11 +87,6 @@ pub fn has_stroke(chars: Page, spot: Spot, direction: Direction) -> Bool {
     '|' => direction.axis == :vertical
     else => arms_of(next).has(direction.opposite())
   }
-}
-
-// Whether one of those arms would lead from the spot to a ═.
-pub fn meets_double_line(chars: Plane<Char>, spot: Spot, arms: Arms) -> Bool {
-  sideways.any(side => arms.has(side) and chars.at(spot.step(side)) == '═')
 }
 
 // Whether a vertical line comes toward the spot, and isn't just an operator in a label.

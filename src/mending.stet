@@ -3,8 +3,9 @@
 // A pass can't do that itself, since it can't tell them from junctions that the user drew.
 
 import ./changes { is_drawn_from, may_draw }
-import ./glyphs { Arms, arms_of, is_double, pointing }
-import ./marks { is_horizontal, meets_double_line }
+import ./glyphs { Arms, arms_of, pointing }
+import ./junctions { junction_char, strands_arrowhead }
+import ./marks { is_horizontal }
 import ./plane { Direction, Page, Plane, Spot, sideways, upright }
 import ./trees/branches { is_elbow_mark }
 
@@ -71,17 +72,8 @@ fn History.with_arms(self, page: Plane<Char>, spot: Spot, arms: Arms) -> Char {
   claim if page.at(spot.step(:down)) == '▼' and arms_of(page.at(spot)).down { arms_of(result).down }
 
   if arms == arms_of(page.at(spot)) or arms.is_empty() { return page.at(spot) }
-  char = match @typed.at(spot) {
-    '-' if not arms.turns() => '─'
-    '=' if not arms.turns() => '═'
-    '|' if not arms.turns() => '│'
-    mark if is_double(page.at(spot)) or meets_double_line(page, spot, arms) =>
-      arms.double_glyph() else mark
-    else => arms.glyph()
-  }
-
-  // An arrowhead may have been a letter, so it never loses the line that it ends.
-  if page.at(spot.step(:down)) == '▼' and not arms_of(char).down { page.at(spot) } else { char }
+  char = junction_char(page, spot, @typed.at(spot), :drawn, arms)
+  if strands_arrowhead(page, spot, arms_of(char)) { page.at(spot) } else { char }
 }
 
 fn History.needs_arm(self, page: Plane<Char>, spot: Spot, direction: Direction) -> Bool {

@@ -84,6 +84,29 @@ test "a plus sign on a double line is double from side to side" {
 
 test "one that would be half a double line stays typed" { expect_unchanged("+═══ a") }
 
+test "hyphens that carry a double line on stay single, even where a wall ends at the first" {
+  expect_redrawn("""
+    ═══--  ¦ ═══┬─
+       |   ¦    │
+       |   ¦    │
+    """)
+}
+
+// The second child is in a Markdown table, which is only found after its parent is.
+test "a branch's last hyphen matches a double line only if a child joins it" {
+  expect_redrawn("""
+    app          ¦ app
+    `═-> a       ¦ ╘═╤► a
+      `- b       ¦   └─ b
+                 ¦
+    app          ¦ app
+    `═-> a       ¦ ╘═─► a
+      |-- b      ¦   |-- b
+      |---|---|  ¦   |---|---|
+      `-- d      ¦   ╶── d
+    """)
+}
+
 test "a line that's typed onto a double rule is joined to it" {
   expect_redrawn("""
     ╒═══════╕--> a  ¦ ╒═══╤═══╤──► a
