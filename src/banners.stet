@@ -1,7 +1,7 @@
 // Leaves the rules that divide a source file as they were typed, so that they don't swamp a diff.
 
 import ./changes { is_drawn_from }
-import ./glyphs { drawn_head, pointing }
+import ./glyphs { drawn_head, is_typed, pointing }
 import ./heads { head_at }
 import ./misses { are_near_misses }
 import ./passes { Drawing, draw, keep_settled }
@@ -61,7 +61,7 @@ fn is_banner(drawn: Page, row: Int) -> Bool {
 fn is_drawn_head(drawn: Page, spot: Spot) -> Bool {
   char = drawn.at(spot)
   direction = pointing(char) else return false
-  char == drawn_head(direction) or (char > '~' and head_at(drawn, spot) is not none)
+  char == drawn_head(direction) or (not is_typed(char) and head_at(drawn, spot) is not none)
 }
 
 spec fn has_only_rules(row: [Char]) -> Bool {

@@ -3,7 +3,7 @@
 import ./boxes { floors_ahead }
 import ./corners { could_be_corner }
 import ./draft { Draft }
-import ./glyphs { arms_of }
+import ./glyphs { arms_of, is_typed }
 import ./marks { has_stroke }
 import ./pieces { Piece }
 import ./plane { Direction, Plane, Spot, filled_like, sideways }
@@ -100,7 +100,7 @@ fn has_corner(draft: Draft, end: Spot, outward: Direction) -> Bool {
     corner = beyond.step(side)
     could_be_corner(chars, corner)
       and not has_stroke(chars, corner, back)
-      and (chars.at(corner) <= '~' or arms_of(chars.at(corner)).has(back))
+      and (is_typed(chars.at(corner)) or arms_of(chars.at(corner)).has(back))
   })
 }
 

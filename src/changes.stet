@@ -11,6 +11,7 @@ pub spec fn char_at(page: Page, row: Int, column: Int) -> Char {
   }
 }
 
+pub spec fn is_ascii(char: Char) -> Bool { char <= '~' }
 pub spec fn is_alphanumeric(char: Char) -> Bool { char is 'a'..='z' | 'A'..='Z' | '0'..='9' }
 
 pub spec fn is_light_line(char: Char) -> Bool {
@@ -136,7 +137,7 @@ pub spec fn is_fair_step(page: Page, spot: Spot, now: Char) -> Bool {
       'v' | 'V' => stands_apart(page, spot.row, spot.column)
       '-' | '+' => not is_inside_word(page, spot.row, spot.column)
       '=' => false
-      else => (not is_shaft or arms_of(now).down) and (was <= '~' or now != '═')
+      else => (not is_shaft or arms_of(now).down) and (is_ascii(was) or now != '═')
     })
 }
 

@@ -1,7 +1,7 @@
 // Finds the corners at a floor's ends, although it may have a title and its walls may be a column
 // off.
 
-import ./glyphs { arms_of }
+import ./glyphs { arms_of, is_typed }
 import ./joints { is_bend_without_wall, is_joint }
 import ./marks { has_stroke, has_wall_near, is_horizontal, is_operator, is_text, is_wall }
 import ./plane { Direction, Page, Spot, sideways, upright }
@@ -57,7 +57,7 @@ fn could_end_floor(chars: Page, spot: Spot) -> Bool {
 pub fn is_missed_corner(chars: Page, corner: Spot, side: Direction) -> Bool {
   claim never panics
 
-  if chars.at(corner) > '~' or not could_be_corner(chars, corner) { return false }
+  if not is_typed(chars.at(corner)) or not could_be_corner(chars, corner) { return false }
   upright.any(vertical => {
     if has_stroke(chars, corner, vertical) or not has_wall_near(chars, corner.step(vertical)) {
       return false

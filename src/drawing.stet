@@ -2,7 +2,7 @@
 
 import ./changes { is_fair_step, is_one_pass }
 import ./diagram { Diagram }
-import ./glyphs { Arms, arms_of, drawn_head, is_double, is_light }
+import ./glyphs { Arms, arms_of, drawn_head, is_double, is_light, is_typed }
 import ./junctions { junction_char, meets_double_line, strands_arrowhead }
 import ./marks { is_wall }
 import ./plane { Direction, Page, Spot, has_same_shape, sideways }
@@ -29,7 +29,7 @@ pub fn drawn_page(diagram: Diagram, missed_corners: Set<Spot>) -> Page {
 
     :head(heading) = diagram.piece(spot) else return
     has_shaft = arms_of(page.at(spot.step(heading.opposite()))).has(heading)
-    if char <= '~' and has_shaft { page.set(spot, drawn_head(heading)) }
+    if is_typed(char) and has_shaft { page.set(spot, drawn_head(heading)) }
   })
 
   page

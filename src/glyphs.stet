@@ -74,6 +74,10 @@ table double_rule_glyph(up: Bool, down: Bool, left: Bool, right: Bool) -> Char? 
   _     | _     | _     | _     => none
 }
 
+// True of what's on the keyboard, which is ASCII up to its last visible character. So of a line's
+// mark or an arrowhead, it's true unless that's drawn already.
+pub fn is_typed(char: Char) -> Bool { char <= '~' }
+
 pub fn is_light(char: Char) -> Bool { char != ' ' and arms_of(char).glyph() == char }
 
 // True of ═ and of the junctions that it makes with single walls.

@@ -1,7 +1,7 @@
 // Tells arrowheads from letters and signs.
 
 import ./changes { stands_apart }
-import ./glyphs { arms_of, pointing }
+import ./glyphs { arms_of, is_typed, pointing }
 import ./joints { is_joint }
 import ./marks { has_stroke, is_amid_text, is_in_border }
 import ./plane { Direction, Page, Spot, sideways }
@@ -34,7 +34,7 @@ pub fn head_at(chars: Page, spot: Spot) -> Direction? {
 
   // One that's drawn already can't be a letter or a sign.
   follows_joint = is_joint(chars, spot.step(behind))
-  if chars.at(spot) > '~' {
+  if not is_typed(chars.at(spot)) {
     return if has_shaft or follows_joint { direction } else { none }
   }
 

@@ -95,13 +95,17 @@ fn is_just(grapheme: Str, char: Char) -> Bool {
   rest.next_char() == char and rest.is_empty()
 }
 
+const last_printable: u8 = '~'
+
+fn is_printable_ascii(byte: u8) -> Bool { ' ' <= byte <= last_printable }
+
 // Unlike the library's iterator, this is proved to move on. ASCII has a shortcut, for speed.
 fn first_grapheme(text: Str) -> Str {
   claim text.starts_with(result)
     and text.is_boundary(result.size)
     and (text.is_empty() or result.size > 0)
 
-  is_plain = text.size >= 2 and ' ' <= text[0] <= '~' and text[1] <= '~'
+  is_plain = text.size >= 2 and is_printable_ascii(text[0]) and text[1] <= last_printable
   if is_plain { text[..1] } else { unicode.first_graphemes(text, 1) }
 }
 
@@ -109,7 +113,7 @@ fn first_grapheme(text: Str) -> Str {
 fn ends_row(grapheme: Str) -> Bool { grapheme.bytes.last() == '\n' }
 
 fn width(grapheme: Str, column: Int, tab_width: TabWidth) -> Int {
-  if grapheme.size == 1 and ' ' <= grapheme[0] <= '~' { return 1 }
+  if grapheme.size == 1 and is_printable_ascii(grapheme[0]) { return 1 }
   if grapheme == "\t" { tab_width - column % tab_width } else { unicode.display_width(grapheme) }
 }
 

@@ -3,7 +3,7 @@
 // A pass can't do that itself, since it can't tell them from junctions that the user drew.
 
 import ./changes { is_drawn_from, may_draw }
-import ./glyphs { Arms, arms_of, pointing }
+import ./glyphs { Arms, arms_of, is_typed, pointing }
 import ./junctions { junction_char, strands_arrowhead }
 import ./marks { is_horizontal }
 import ./plane { Direction, Page, Plane, Spot, sideways, upright }
@@ -84,7 +84,7 @@ fn History.needs_arm(self, page: Plane<Char>, spot: Spot, direction: Direction) 
     return has_arm or (has_changed and (@has_end(spot, direction) or @can_be_run_into(spot)))
   }
 
-  if page.at(next) > '~' and pointing(page.at(next)) is some(heading) {
+  if not is_typed(page.at(next)) and pointing(page.at(next)) is some(heading) {
     is_new_arrow = @is_new(next) or @is_new(next.step(heading.opposite()))
     return has_arm
       or (is_new_arrow and heading.axis == direction.axis and @has_end(spot, direction))
@@ -109,7 +109,7 @@ fn History.has_end(self, spot: Spot, direction: Direction) -> Bool {
     '|' => direction.axis == :vertical
     // What's below the last branch belongs to the next one up the tree.
     mark if is_elbow_mark(mark) => direction != :down or arms_of(@after.at(spot)).left
-    mark => mark <= '~' or arms_of(mark).has(direction)
+    mark => is_typed(mark) or arms_of(mark).has(direction)
   }
 }
 

@@ -1,6 +1,6 @@
 // The pieces that a diagram could be made of.
 
-import ./changes { char_at, could_be_line, is_inside_word, stands_apart }
+import ./changes { char_at, could_be_line, is_ascii, is_inside_word, stands_apart }
 import ./glyphs { Arms, arms_of, pointing }
 import ./plane { Axis, Direction, Page, Plane, Spot, has_same_shape }
 
@@ -45,7 +45,7 @@ pub spec fn fits(chars: Page, spot: Spot, piece: Piece) -> Bool {
       char is '-' | '═' and not is_in_word
     }
     :joint | :tree_joint(_) =>
-      could_be_line(char) and (char <= '~' or char == '─') and not is_in_word
+      could_be_line(char) and (is_ascii(char) or char == '─') and not is_in_word
     :head(heading) => pointing(char) == heading
       and (char is not 'v' | 'V' or stands_apart(chars, spot.row, spot.column))
     :drawn(arms) => arms == arms_of(char) and not arms.is_empty()

@@ -1,7 +1,7 @@
 // Turns drawing characters back into ones on the keyboard.
 
-import ./changes { may_type }
-import ./glyphs { arms_of, pointing, typed_head }
+import ./changes { is_ascii, may_type }
+import ./glyphs { arms_of, is_typed, pointing, typed_head }
 import ./heads { head_at }
 import ./marks { is_text }
 import ./plane { Page, Spot }
@@ -13,10 +13,10 @@ pub fn typed_char(chars: Page, spot: Spot) -> Char? {
   // No line is left drawn, and whatever could be typed already stays as it is.
   spec now = result else chars.at(spot)
   claim arms_of(now).is_empty() and may_type(chars.at(spot), now)
-  claim if chars.at(spot) <= '~' { now == chars.at(spot) }
+  claim if is_ascii(chars.at(spot)) { now == chars.at(spot) }
 
   char = chars.at(spot)
-  if char <= '~' { return none }
+  if is_typed(char) { return none }
 
   if pointing(char) is some(direction) {
     // With no line behind it, it belongs to a label, as in "▲ 5%".

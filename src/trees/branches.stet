@@ -3,7 +3,7 @@
 import ../boxes { is_box_corner }
 import ../changes { is_alphanumeric }
 import ../corners { could_be_corner, is_missed_corner }
-import ../glyphs { arms_of, pointing }
+import ../glyphs { arms_of, is_typed, pointing }
 import ../heads { head_at }
 import ../joints { is_joint, opens_code_span, opens_quotation }
 import ../marks {
@@ -127,7 +127,7 @@ pub fn Branch.first_hyphens(self, chars: Page) -> Int {
 }
 
 fn is_drawn(char: Char) -> Bool {
-  not arms_of(char).is_empty() or (char > '~' and pointing(char) is not none)
+  not arms_of(char).is_empty() or (not is_typed(char) and pointing(char) is not none)
 }
 
 // Whether hyphens that end at the spot lead to an arrowhead, a real corner or another line.

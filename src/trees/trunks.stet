@@ -1,7 +1,7 @@
 // Follows the vertical lines that branches are on, and says how each starts and ends.
 
 import ../draft { Draft }
-import ../glyphs { arms_of }
+import ../glyphs { arms_of, is_typed }
 import ../joints { opens_quotation }
 import ../marks { has_arrow_tip, has_stroke, is_horizontal, is_word }
 import ../pieces { Piece }
@@ -149,7 +149,11 @@ fn can_stand_alone(chars: Page, branch: Branch) -> Bool {
   if not is_after_margin(chars, branch.mark) { return false }
   if branch.is_tight() {
     return not opens_quotation(chars, branch.mark)
-      and has_in_word(chars, branch.name, char => char != '_' and (is_word(char) or char > '~'))
+      and has_in_word(
+        chars,
+        branch.name,
+        char => char != '_' and (is_word(char) or not is_typed(char)),
+      )
   }
 
   // One hyphen could also be a tolerance such as "+- 5", or an entry in a table of escapes.
