@@ -19,7 +19,7 @@ import ./marks {
   is_word, looks_horizontal, wall_or_plus_near,
 }
 import ./pieces { Piece }
-import ./plane { Direction, Page, Plane, Spot, filled_like, sideways }
+import ./plane { Direction, Page, Plane, Spot, filled_like, one_scan_off, sideways }
 
 // Whether the joint has a wall in that direction, and a floor that leads to another corner.
 //
@@ -46,7 +46,7 @@ pub fn is_box_corner(chars: Page, corner: Spot, vertical: Direction, side: Direc
   // A line may leave a wall by a plus sign, but a column of nothing else is a tree's trunk.
   while walls.all(wall => has_wall_near(chars, wall) or chars.at(wall) == '+') {
     decreases walls[0].room(vertical)
-    invariant walls[0].is_within(1 << 50) and walls[1].is_within(1 << 50)
+    invariant walls[0].is_within(one_scan_off) and walls[1].is_within(one_scan_off)
     invariant walls[0].row == walls[1].row
 
     if walls.all(wall => has_wall_near(chars, wall)) { has_plain_row = true }
@@ -83,7 +83,7 @@ pub fn leads_to_floor(
   var spot = corner.step(vertical), has_room = false
   while not table_rows.has(spot.row) {
     decreases spot.room(vertical)
-    invariant spot.is_within(1 << 50)
+    invariant spot.is_within(one_scan_off)
 
     // The floor may be rounded, or have no marks for its corners.
     wall =

@@ -6,7 +6,7 @@ import ./glyphs { Arms }
 import ./joints { is_bend_without_wall }
 import ./marks { is_corner_mark, is_horizontal, is_in_border, is_in_long_horizontal, is_text }
 import ./pieces { Piece, all_fit, fits }
-import ./plane { Direction, Page, Plane, Spot, filled_like, has_same_shape, sideways }
+import ./plane { Direction, Page, Plane, Spot, filled_like, has_same_shape, on_page, sideways }
 import ./sorting { find_pieces }
 
 pub type Diagram { pub readonly chars: read Page, pieces: Plane<Piece>, is_traced: Plane<Bool> }
@@ -38,7 +38,7 @@ pub fn Diagram.trace(chars: Page, typed: Page) -> Diagram {
       invariant every waiting in pending { chars.contains(waiting) }
 
       // Without this, it takes a long search to see that no step from here overflows.
-      prove spot.is_within(1 << 48)
+      prove spot.is_within(on_page)
       if diagram.connects(spot, direction) { pending.push(spot.step(direction)) }
     }
   }

@@ -7,7 +7,7 @@ import ./draft { Draft }
 import ./joints { is_bend_without_wall }
 import ./marks { has_arrow_tip, has_stroke, is_horizontal }
 import ./pieces { fits }
-import ./plane { Direction, Page, Spot, sideways }
+import ./plane { Direction, Page, Spot, one_scan_off, sideways, two_scans_off }
 
 pub fn place_joints_in_walls(edit draft: Draft) {
   claim never panics
@@ -64,9 +64,9 @@ fn has_arrow(chars: Page, spot: Spot) -> Bool {
 // Returns the wall or the corner just past that end of a column of plus signs, or else the first of
 // them from there that's a corner.
 fn wall_end(chars: Page, end: Spot, length: Int, outward: Direction) -> Spot? {
-  proved require end.is_within(1 << 50) and length <= Size.max_items()
+  proved require end.is_within(one_scan_off) and length <= Size.max_items()
   claim never panics
-  claim if result is some(found) { found.is_within(1 << 51) }
+  claim if result is some(found) { found.is_within(two_scans_off) }
 
   beyond = end.step(outward)
   if has_stroke(chars, end, outward) or is_rounded_corner(chars, beyond, outward.opposite()) {

@@ -2,7 +2,7 @@
 
 import unicode
 import ./glyphs { arms_of, pointing }
-import ./plane { Direction, Page, Spot, sideways }
+import ./plane { Direction, Page, Spot, beside_page, one_scan_off, sideways, two_scans_off }
 
 pub fn is_word(char: Char) -> Bool {
   char == '_' or unicode.is_letter(char) or unicode.is_digit(char)
@@ -49,9 +49,11 @@ pub fn around(spot: Spot) -> [Spot; 3] { [spot, spot.step(:left), spot.step(:rig
 
 // Whether a vertical line passes through the spot or just beside it. A corner doesn't count.
 pub fn has_wall_near(chars: Page, spot: Spot) -> Bool {
-  proved require spot.is_within(1 << 51)
+  proved require spot.is_within(two_scans_off)
   claim never panics
-  claim if result { spot.is_within(1 << 49) and 0 <= spot.row < chars.rows.size }
+  claim if result {
+    spot.is_within(beside_page) and 0 <= spot.row < chars.rows.size
+  }
 
   find_near(chars, spot, char => char == '|' or (arms_of(char).up and arms_of(char).down))
     is not none
@@ -104,7 +106,7 @@ pub fn is_minus_sign(chars: Page, spot: Spot) -> Bool {
 // Whether a corner comes just before the hyphen, and its line resumes up to the next, as in
 // "+-1-+".
 fn leads_to_title(chars: Page, hyphen: Spot) -> Bool {
-  proved require hyphen.is_within(1 << 50)
+  proved require hyphen.is_within(one_scan_off)
   claim never panics
 
   if not is_corner_mark(chars.at(hyphen.step(:left))) { return false }

@@ -3,7 +3,7 @@
 import ./glyphs { arms_of }
 import ./joints { is_joint }
 import ./marks { is_in_long_horizontal, is_operator, is_text, is_wall, is_word, margin_width }
-import ./plane { Page, Spot, sideways }
+import ./plane { Page, Spot, one_scan_off, sideways }
 
 pub fn find_markup(chars: Page) -> List<Spot> {
   markdown_tables(chars) + underlines(chars) + html_comment_ends(chars)
@@ -158,7 +158,7 @@ fn html_comment_ends(chars: Page) -> List<Spot> {
 }
 
 fn hyphens_around(chars: Page, hyphen: Spot) -> List<Spot> {
-  proved require hyphen.is_within(1 << 50)
+  proved require hyphen.is_within(one_scan_off)
   claim never panics
   claim every spot in result { chars.contains(spot) }
 

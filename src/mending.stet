@@ -6,7 +6,7 @@ import ./changes { is_drawn_from, may_draw }
 import ./glyphs { Arms, arms_of, is_typed, pointing }
 import ./junctions { junction_char, strands_arrowhead }
 import ./marks { is_horizontal }
-import ./plane { Direction, Page, Plane, Spot, sideways, upright }
+import ./plane { Direction, Page, Plane, Spot, on_page, sideways, upright }
 import ./trees/branches { is_elbow_mark }
 
 // The page as it was typed, and as it was before and after the latest pass.
@@ -125,7 +125,7 @@ fn History.can_be_run_into(self, spot: Spot) -> Bool {
 
 // Whether it reaches up to a name, and its trunk has just turned out to be one that doesn't.
 fn History.has_lost_parent(self, page: Plane<Char>, top: Spot) -> Bool {
-  proved require page.margin == ' ' and top.is_within(1 << 48)
+  proved require page.margin == ' ' and top.is_within(on_page)
   claim never panics
 
   above = page.at(top.step(:up))

@@ -28,7 +28,15 @@ pub fn Spot.step(self, direction: Direction, distance: Int = 1) -> Spot {
   Spot { row: @row + direction.rows * distance, column: @column + direction.columns * distance }
 }
 
-// Whether both of its numbers are that close to 0. A page has at most 2^48 rows and columns.
+// Bounds on how far off the page a spot may be, which only show the prover that no step overflows.
+// They differ because a function that steps on from its spot hands its helpers one that's further
+// out. Each is twice the one before, which leaves room for a scan along the largest page.
+pub const on_page = 1 << 48  // No list is longer, so no page has more rows or columns.
+pub const beside_page = 2 * on_page
+pub const one_scan_off = 2 * beside_page
+pub const two_scans_off = 2 * one_scan_off
+
+// Whether both of its numbers are that close to 0.
 pub spec fn Spot.is_within(self, limit: Int) -> Bool {
   -limit <= @row <= limit and -limit <= @column <= limit
 }

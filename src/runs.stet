@@ -9,7 +9,7 @@ import ./marks {
   is_in_long_horizontal, is_indented, is_minus_sign, is_text, is_wall, is_word, longest_dash,
   margin_width,
 }
-import ./plane { Direction, Page, Spot, sideways }
+import ./plane { Direction, Page, Spot, one_scan_off, sideways }
 
 // A possible line is drawn only if it connects to a diagram. Punctuation never is.
 pub type Verdict = punctuation | possible | certain
@@ -123,7 +123,7 @@ fn is_in_string(chars: Page, left: End, right: End) -> Bool {
 
 // Whether what's at the near end shows that these hyphens are a line.
 fn is_anchored(chars: Page, run: Run, near: End, far: End) -> Bool {
-  proved require near.spot.is_within(1 << 50) and far.spot.is_within(1 << 50)
+  proved require near.spot.is_within(one_scan_off) and far.spot.is_within(one_scan_off)
   claim never panics
 
   if is_wall(near.beyond)
@@ -159,7 +159,7 @@ fn leaves_trunk(chars: Page, run: Run, near: End, far: End) -> Bool {
 
 // Whether a label follows, and then the rest of an arrow, as in "--yes-->" and "--- not yet --->".
 fn resumes_as_arrow(chars: Page, run: Run, end: End) -> Bool {
-  proved require end.spot.is_within(1 << 50)
+  proved require end.spot.is_within(one_scan_off)
   claim never panics
 
   is_spaced = end.beyond == ' '

@@ -5,7 +5,7 @@ import ../corners { could_be_corner }
 import ../draft { Draft }
 import ../glyphs { arms_of }
 import ../marks { has_plain_wall, has_stroke, has_wall_near, is_operator }
-import ../plane { Direction, Page, Spot, sideways, upright }
+import ../plane { Direction, Page, Spot, one_scan_off, sideways, upright }
 import ./branches { Branch, is_fork }
 
 // The leftmost branch of each row that has one.
@@ -83,7 +83,7 @@ fn could_be_in_tree(draft: Draft, branch: Branch) -> Bool {
 fn width(draft: Draft, branch: Branch) -> Int {
   proved require branch.is_on(draft.chars)
   claim never panics
-  claim result <= 1 << 50
+  claim result <= one_scan_off
 
   if draft.branches.has(branch.mark.step(:right, branch.length + 1)) { return branch.length + 1 }
   branch.name.column - branch.mark.column + branch.name_length(draft.chars)

@@ -10,7 +10,7 @@ import ../marks {
   has_plain_wall, has_stroke, has_stroke_or_plus, has_wall_near, is_corner_mark, is_horizontal,
   is_past_floor, is_text, is_wall, is_word, longest_dash,
 }
-import ../plane { Direction, Page, Spot, upright }
+import ../plane { Direction, Page, Spot, one_scan_off, upright }
 
 // `length` counts the hyphens after the mark. Whether it's in a tree depends on its trunk.
 pub data Branch { mark: Spot, length: Int, name: Spot }
@@ -132,7 +132,7 @@ fn is_drawn(char: Char) -> Bool {
 
 // Whether hyphens that end at the spot lead to an arrowhead, a real corner or another line.
 fn takes_line(chars: Page, spot: Spot) -> Bool {
-  proved require spot.is_within(1 << 50)
+  proved require spot.is_within(one_scan_off)
   claim never panics
 
   char = chars.at(spot)
@@ -225,7 +225,7 @@ fn branch_at(chars: Page, later: Branches, mark: Spot) -> Branch? {
 
 // Whether there's a branch under the corner, even after rows that have just its trunk.
 fn has_children(chars: Page, later: Branches, corner: Spot) -> Bool {
-  proved require corner.is_within(1 << 50)
+  proved require corner.is_within(one_scan_off)
   claim never panics
 
   var spot = corner.step(:down)
@@ -241,7 +241,7 @@ fn has_children(chars: Page, later: Branches, corner: Spot) -> Bool {
 // With a wall above it, the place where a line carries on is the bottom of a box. But that may be
 // the trunk of an earlier branch's children, if this one has children too.
 fn onward_branch(chars: Page, later: Branches, spot: Spot) -> Branch? {
-  proved require spot.is_within(1 << 50)
+  proved require spot.is_within(one_scan_off)
 
   branch = try later.get(spot)
   is_under_wall = has_plain_wall(chars, spot, :up) or is_box_corner(chars, spot, :up, :left)

@@ -5,7 +5,7 @@
 import ../draft { Draft }
 import ../glyphs { arms_of }
 import ../marks { is_horizontal, is_text, is_wall }
-import ../plane { Direction, Page, Spot }
+import ../plane { Direction, Page, Spot, beside_page }
 import ./branches { is_fork }
 import ./names { is_name }
 import ./trunks { Trunk, goes_down, is_entered }
@@ -71,7 +71,9 @@ pub spec fn can_end_children(chars: Page, end: Spot) -> Bool {
 
 // Whether the spot is on the branch that starts at the mark, and not on a box's floor.
 fn is_sibling_line(draft: Draft, trunk: Trunk, mark: Spot, spot: Spot) -> Bool {
-  proved require draft.chars.contains(mark) and trunk.is_on(draft.chars) and spot.is_within(1 << 49)
+  proved require draft.chars.contains(mark)
+    and trunk.is_on(draft.chars)
+    and spot.is_within(beside_page)
   claim never panics
 
   chars = draft.chars
@@ -103,7 +105,7 @@ fn is_sibling_line(draft: Draft, trunk: Trunk, mark: Spot, spot: Spot) -> Bool {
 
 // Whether the spot is at the bottom of a trunk that hangs from something, and is no table's wall.
 fn ends_children(draft: Draft, end: Spot) -> Bool {
-  proved require end.is_within(1 << 49)
+  proved require end.is_within(beside_page)
   claim never panics
 
   top = follow(draft, end, :up) else return false

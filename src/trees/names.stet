@@ -2,7 +2,7 @@
 
 import ../draft { Draft }
 import ../marks { has_stroke, is_in_long_horizontal, is_past_floor, is_text }
-import ../plane { Spot, sideways }
+import ../plane { Spot, beside_page, sideways }
 import ./branches { Branch, find_process_links, is_elbow_mark }
 
 pub fn place_names(edit draft: Draft) {
@@ -43,7 +43,7 @@ fn place_name(edit draft: Draft, branch: Branch) {
 
 // Whether a trunk could hang from the spot.
 pub fn is_name(draft: Draft, spot: Spot) -> Bool {
-  proved require spot.is_within(1 << 49)
+  proved require spot.is_within(beside_page)
   claim never panics
 
   chars = draft.chars
