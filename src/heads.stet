@@ -1,6 +1,6 @@
 // Tells arrowheads from letters and signs.
 
-import ./changes { stands_apart }
+import ./changes { is_alphanumeric, stands_apart }
 import ./glyphs { arms_of, is_typed, pointing }
 import ./joints { is_joint }
 import ./marks { has_stroke, is_amid_text, is_in_border }
@@ -10,19 +10,14 @@ import ./plane { Direction, Page, Spot, sideways }
 pub fn head_at(chars: Page, spot: Spot) -> Direction? {
   claim never panics
 
-  // The only letter that's ever an arrowhead is a v with no letter or digit next to it.
-  spec is_alphanumeric = chars.at(spot) is 'a'..='z' | 'A'..='Z' | '0'..='9'
-  claim if is_alphanumeric and result is not none {
-    chars.at(spot) is 'v' | 'V'
-      and result == :down
-      and chars.at(spot.step(:up)) != ' '
-      and chars.at(spot.step(:left)) is not 'a'..='z' | 'A'..='Z' | '0'..='9'
-      and chars.at(spot.step(:right)) is not 'a'..='z' | 'A'..='Z' | '0'..='9'
-  }
-
+  // The only letter that's ever an arrowhead is a v that stands apart from text, under something.
   claim if result is some(heading) {
-    pointing(chars.at(spot)) == heading
-      and (chars.at(spot) is not 'v' | 'V' or stands_apart(chars, spot.row, spot.column))
+    char = chars.at(spot)
+    is_lone_v = char is 'v' | 'V'
+      and heading == :down
+      and stands_apart(chars, spot.row, spot.column)
+      and chars.at(spot.step(:up)) != ' '
+    pointing(char) == heading and (is_lone_v or not is_alphanumeric(char))
   }
 
   direction = try pointing(chars.at(spot))
