@@ -15,8 +15,8 @@
 import ./corners { far_corner }
 import ./glyphs { Arms, arms_of }
 import ./marks {
-  around, end_of_run, has_stroke, has_wall_near, is_corner_mark, is_horizontal, is_wall_or_plus,
-  is_word, looks_horizontal, wall_or_plus_near,
+  around, end_of_run, has_stroke, has_wall_near, is_horizontal, is_plus_or_junction,
+  is_wall_or_plus, is_word, looks_horizontal, wall_or_plus_near,
 }
 import ./pieces { Piece }
 import ./plane { Direction, Page, Plane, Spot, filled_like, one_scan_off, sideways }
@@ -28,7 +28,8 @@ import ./plane { Direction, Page, Plane, Spot, filled_like, one_scan_off, sidewa
 pub fn closes_box(chars: Page, joint: Spot, toward_wall: Direction) -> Bool {
   has_stroke(chars, joint, toward_wall)
     and sideways.any(
-      side => end_of_run(chars, joint, side, is_horizontal) is some(end) and is_corner_mark(end)
+      side => end_of_run(chars, joint, side, is_horizontal) is some(end)
+        and is_plus_or_junction(end)
     )
 }
 
@@ -143,7 +144,7 @@ fn has_floor(chars: Page, pieces: Plane<Piece>, spot: Spot, side: Direction) -> 
 
 // From a corner, a floor may have a title. From a bar it has to reach a mark, unlike an arrow.
 fn starts_floor(chars: Page, wall: Spot, inward: Direction) -> Bool {
-  if is_corner_mark(chars.at(wall)) { return has_floor_near(chars, wall, inward) }
+  if is_plus_or_junction(chars.at(wall)) { return has_floor_near(chars, wall, inward) }
   end_of_run(chars, wall, inward, looks_horizontal) is some(end) and is_wall_or_plus(end)
 }
 

@@ -3,7 +3,9 @@
 
 import ./glyphs { arms_of, is_typed }
 import ./joints { is_bend_without_wall, is_joint }
-import ./marks { has_stroke, has_wall_near, is_horizontal, is_operator, is_text, is_wall }
+import ./marks {
+  has_stroke, has_wall_near, is_corner_mark, is_horizontal, is_operator, is_text, is_wall,
+}
 import ./plane { Direction, Page, Spot, sideways, upright }
 
 // Whether lines meet at the spot, or would if a wall came to it.
@@ -12,7 +14,7 @@ pub fn could_be_corner(chars: Page, spot: Spot) -> Bool {
   claim if result { chars.contains(spot) }
 
   char = chars.at(spot)
-  if char is not '+' | '.' | ',' | '\'' | '`' | '/' | '\\' { return arms_of(char).turns() }
+  if not is_corner_mark(char) { return arms_of(char).turns() }
 
   // The dot in "|---.git" may have its children's trunk below it.
   if char != '+' and is_text(chars.at(spot.step(:right))) { return false }

@@ -4,7 +4,7 @@ import ./boxes { closes_box, is_box_corner }
 import ./corners { far_corner }
 import ./glyphs { Arms }
 import ./joints { is_bend_without_wall }
-import ./marks { is_corner_mark, is_horizontal, is_in_border, is_in_long_horizontal, is_text }
+import ./marks { is_horizontal, is_in_border, is_in_long_horizontal, is_plus_or_junction, is_text }
 import ./pieces { Piece, all_fit, fits }
 import ./plane { Direction, Page, Plane, Spot, filled_like, has_same_shape, on_page, sideways }
 import ./sorting { find_pieces }
@@ -121,7 +121,7 @@ fn Diagram.is_beside_free_corner(self, floor: Spot, toward_line: Direction) -> B
   sideways.any(side => {
     (corner, away) = (floor.step(side), side.opposite())
     if is_bend_without_wall(@chars, corner, toward_line, away) { return true }
-    if not is_corner_mark(@chars.at(corner)) or @has_line(corner, toward_line) { return false }
+    if not is_plus_or_junction(@chars.at(corner)) or @has_line(corner, toward_line) { return false }
 
     // A box's corner is complete, unless the wall at the floor's other end carries on.
     length = @chars.count_while(floor, away, is_horizontal)

@@ -5,7 +5,7 @@
 
 import ./boxes { leads_to_floor }
 import ./changes { has_drawn_rules }
-import ./marks { end_of_run, is_corner_mark, is_horizontal_or_equals, is_wall_or_plus }
+import ./marks { end_of_run, is_horizontal_or_equals, is_plus_or_junction, is_wall_or_plus }
 import ./markup { markdown_tables }
 import ./plane { Direction, Page, Spot, upright }
 
@@ -94,7 +94,7 @@ fn Line.could_be_rule(self, chars: Page) -> Bool {
   marks = chars.rows[@row][@first..=@last]
   marks.count(is_equals) > 1
     or (marks.find('=') is some(at)
-      and [-1, 1].all(step => is_corner_mark(chars.at(@spot(@first + at + step)))))
+      and [-1, 1].all(step => is_plus_or_junction(chars.at(@spot(@first + at + step)))))
 }
 
 // Whether equals signs go on from the mark, and end at nothing.

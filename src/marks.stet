@@ -13,7 +13,11 @@ pub fn is_text(char: Char) -> Bool {
   char is not ' ' | '-' | '|' | '+' and arms_of(char).is_empty()
 }
 
-pub fn is_corner_mark(char: Char) -> Bool { char == '+' or arms_of(char).turns() }
+// True of all that README.md calls a corner's mark. Most of them are commoner in labels.
+pub fn is_corner_mark(char: Char) -> Bool { char is '+' | '.' | ',' | '\'' | '`' | '/' | '\\' }
+
+// Unlike a dot, a quote or a slash, these need no particular shape around them to be a corner.
+pub fn is_plus_or_junction(char: Char) -> Bool { char == '+' or arms_of(char).turns() }
 pub fn is_wall(char: Char) -> Bool { char == '|' or arms_of(char).has_vertical() }
 pub fn is_wall_or_plus(char: Char) -> Bool { char == '+' or is_wall(char) }
 
@@ -109,9 +113,9 @@ fn leads_to_title(chars: Page, hyphen: Spot) -> Bool {
   proved require hyphen.is_within(one_scan_off)
   claim never panics
 
-  if not is_corner_mark(chars.at(hyphen.step(:left))) { return false }
+  if not is_plus_or_junction(chars.at(hyphen.step(:left))) { return false }
   length = chars.count_while(hyphen, :right, char => char != '+' and not is_wall(char))
-  is_corner_mark(chars.at(hyphen.step(:right, length)))
+  is_plus_or_junction(chars.at(hyphen.step(:right, length)))
     and is_horizontal(chars.at(hyphen.step(:right, length - 1)))
 }
 

@@ -5,7 +5,7 @@ import ./corners { far_corner }
 import ./diagram { Diagram }
 import ./glyphs { arms_of }
 import ./joints { could_bend, is_bend_without_wall }
-import ./marks { has_stroke, is_corner_mark, is_horizontal }
+import ./marks { has_stroke, is_horizontal, is_plus_or_junction }
 import ./plane { Direction, Page, Spot, sideways, upright }
 
 pub data Miss { line_end: Spot, corner: Spot }
@@ -62,7 +62,7 @@ pub fn find_misses(diagram: Diagram) -> List<Miss> {
       line_end = Spot { row, column }
       is_line = (char == '|' and not diagram.is_name(line_end))
         or diagram.piece(line_end) is :stroke(_) | :drawn(_)
-      if is_line and not is_corner_mark(char) { misses.append(misses_at(diagram, line_end)) }
+      if is_line and not is_plus_or_junction(char) { misses.append(misses_at(diagram, line_end)) }
     }
   }
 
@@ -70,7 +70,7 @@ pub fn find_misses(diagram: Diagram) -> List<Miss> {
 }
 
 fn misses_at(diagram: Diagram, line_end: Spot) -> List<Miss> {
-  proved require not is_corner_mark(diagram.chars.at(line_end))
+  proved require not is_plus_or_junction(diagram.chars.at(line_end))
   claim are_all_at(diagram.chars, line_end, result)
 
   var misses = List<Miss>()
@@ -119,13 +119,16 @@ fn is_loose(diagram: Diagram, spot: Spot, heading: Direction) -> Bool {
 }
 
 fn lacks_vertical_line(diagram: Diagram, corner: Spot, direction: Direction) -> Bool {
-  if not is_corner_mark(diagram.chars.at(corner)) or diagram.piece(corner) is :text { return false }
+  if not is_plus_or_junction(diagram.chars.at(corner)) or diagram.piece(corner) is :text {
+    return false
+  }
+
   arms = diagram.connections(corner)
   arms.has_horizontal() and not arms.has(direction)
 }
 
 fn is_on_vertical_line(diagram: Diagram, corner: Spot) -> Bool {
-  is_corner_mark(diagram.chars.at(corner))
+  is_plus_or_junction(diagram.chars.at(corner))
     and not diagram.is_name(corner)
     and upright.any(direction => has_stroke(diagram.chars, corner, direction))
 }
@@ -146,7 +149,7 @@ fn is_missed_bend(
   // square.
   is_bend_without_wall(chars, corner, toward_wall, onward)
     and far_corner(chars, corner, onward) is some(other)
-    and is_corner_mark(chars.at(other))
+    and is_plus_or_junction(chars.at(other))
 }
 
 // Whether a lone dot, quote or slash ends a wall, just past the space that the floor stops at.

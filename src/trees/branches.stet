@@ -7,8 +7,8 @@ import ../glyphs { arms_of, is_typed, pointing }
 import ../heads { head_at }
 import ../joints { is_joint, opens_code_span, opens_quotation }
 import ../marks {
-  has_plain_wall, has_stroke, has_stroke_or_plus, has_wall_near, is_corner_mark, is_horizontal,
-  is_past_floor, is_text, is_wall, is_word, longest_dash,
+  has_plain_wall, has_stroke, has_stroke_or_plus, has_wall_near, is_horizontal, is_past_floor,
+  is_plus_or_junction, is_text, is_wall, is_word, longest_dash,
 }
 import ../plane { Direction, Page, Spot, one_scan_off, upright }
 
@@ -211,7 +211,7 @@ fn branch_at(chars: Page, later: Branches, mark: Spot) -> Branch? {
   }
 
   // The line may end in an arrowhead, or turn down to its children as in "+-+ name".
-  turns_down = is_corner_mark(chars.at(end))
+  turns_down = is_plus_or_junction(chars.at(end))
     and (chars.at(end) != '+' or chars.at(end.step(:right)) == ' ')
     and has_children(chars, later, end)
   gap = if turns_down or head_at(chars, end) == :right { end.step(:right) } else { end }
