@@ -144,6 +144,8 @@ fn has_floor(chars: Page, pieces: Plane<Piece>, spot: Spot, side: Direction) -> 
 
 // From a corner, a floor may have a title. From a bar it has to reach a mark, unlike an arrow.
 fn starts_floor(chars: Page, wall: Spot, inward: Direction) -> Bool {
+  proved require chars.contains(wall)
+
   if is_plus_or_junction(chars.at(wall)) { return has_floor_near(chars, wall, inward) }
   end_of_run(chars, wall, inward, looks_horizontal) is some(end) and is_wall_or_plus(end)
 }

@@ -99,6 +99,8 @@ fn Line.could_be_rule(self, chars: Page) -> Bool {
 
 // Whether equals signs go on from the mark, and end at nothing.
 fn has_loose_run(chars: Page, mark: Spot, side: Direction) -> Bool {
+  proved require chars.contains(mark)
+
   end_of_run(chars, mark, side, char => char == '=') == ' '
 }
 

@@ -80,6 +80,9 @@ fn find_near(chars: Page, spot: Spot, matches: fn(Char) -> Bool) -> Spot? {
 
 // Returns what a run of matching characters leads to, if one leaves the mark on that side.
 pub fn end_of_run(chars: Page, mark: Spot, side: Direction, matches: fn(Char) -> Bool) -> Char? {
+  proved require mark.is_within(one_scan_off)
+  claim never panics
+
   length = chars.count_while(mark.step(side), side, matches)
   if length > 0 { chars.at(mark.step(side, length + 1)) } else { none }
 }

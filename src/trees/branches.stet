@@ -1,7 +1,7 @@
 // Finds the lines that lead from a mark to a name, as a tree's branches do.
 
 import ../boxes { is_box_corner }
-import ../changes { is_alphanumeric }
+import ../changes { char_at, is_alphanumeric }
 import ../corners { could_be_corner, is_missed_corner }
 import ../glyphs { arms_of, is_typed, pointing }
 import ../heads { head_at }
@@ -22,7 +22,7 @@ pub type Branches = Map<Spot, Branch>
 pub spec fn Branch.is_on(self, chars: Page) -> Bool {
   could_be_mark = chars.at(@mark) != ' ' and not is_alphanumeric(chars.at(@mark))
   could_be_mark
-    and is_horizontal(chars.at(@mark.step(:right)))
+    and is_horizontal(char_at(chars, @mark.row, @mark.column + 1))
     and chars.at(@name) != ' '
     and 0 <= @length <= Size.max_items()
     and every spot: Spot {
