@@ -49,6 +49,7 @@ fn guess_pieces(chars: Page, typed: Page) -> Plane<Piece> {
   chars.each((spot, char) => {
     invariant all_fit(chars, pieces)
 
+    if char == ' ' { return }  // Blanks are the commonest character, and need no judging.
     prove pieces.contains(spot)
     if char == '-' and Run.starting_at(chars, spot, :right) is some(run) {
       place_run(edit pieces, run, judge_hyphens(chars, run))
