@@ -1,6 +1,6 @@
 // Says which arms each new junction should have, by looking only at the pages before and after.
 
-import ./pages { Page, Pages, Place, Side, Verdict, opposite, sideways, upright }
+import ../helpers/pages { Page, Pages, Place, Side, Verdict, opposite, sideways, upright }
 
 pub fn wrong_arms(pages: Pages) -> List<Text> {
   var faults = List<Text>()

@@ -2,7 +2,7 @@
 
 import random
 import redraw { Redrawn, to_drawn }
-import ./pictures { doubled }
+import ../helpers/expectations { doubled }
 
 // The bars in these are well clear of the cell's corners, so none could have missed one.
 const labels: List<Text> = [

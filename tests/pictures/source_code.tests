@@ -1,5 +1,5 @@
 import redraw { Kind, Pair, Quote, Syntax, dashes, hashes, slashes, to_drawn }
-import ./pictures { expect_arrows, expect_redrawn, expect_typed }
+import ../helpers/expectations { expect_arrows, expect_redrawn, expect_typed }
 
 test "only comments are redrawn" {
   picture = [

@@ -1,5 +1,5 @@
 import redraw { to_typed }
-import ./pictures { expect_typed }
+import ../helpers/expectations { expect_typed }
 
 test "every style of box is typed the same way, unless it's double" {
   drawn =

@@ -1,5 +1,5 @@
 import redraw { hashes }
-import ./pictures { expect_redrawn, expect_round_trip, expect_unchanged }
+import ../helpers/expectations { expect_redrawn, expect_round_trip, expect_unchanged }
 
 test "arrows point all four ways" {
   expect_redrawn("""

@@ -1,5 +1,5 @@
 import redraw { to_drawn, to_typed }
-import ./pictures { expect_redrawn, expect_round_trip, expect_unchanged }
+import ../helpers/expectations { expect_redrawn, expect_round_trip, expect_unchanged }
 
 test "a tree of folders" {
   expect_redrawn("""

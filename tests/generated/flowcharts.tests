@@ -2,7 +2,7 @@
 
 import random
 import redraw { Redrawn, to_drawn, to_typed }
-import ./pictures { doubled }
+import ../helpers/expectations { doubled }
 
 // Its corners are listed from the top left to the bottom right.
 data Frame { corners: Text, is_double: Bool }

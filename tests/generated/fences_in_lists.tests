@@ -1,7 +1,7 @@
 // Writes Markdown documents block by block, so that what may change is known without reading them.
 
 import random
-import ./pictures { expect_arrows }
+import ../helpers/expectations { expect_arrows }
 
 const markers: List<Text> = ["-", "*", "+", "1.", "23)", "007."]
 const blanks: List<Text> = [" ", "  ", "\t", " \t"]

@@ -1,6 +1,6 @@
-import ./pictures { expect_redrawn, expect_round_trip, expect_typed, expect_unchanged }
+import ../helpers/expectations { expect_redrawn, expect_round_trip, expect_typed, expect_unchanged }
 
-fn expect_arrows(text: Str) { pictures.expect_arrows(text, :markdown) }
+fn expect_arrows(text: Str) { expectations.expect_arrows(text, :markdown) }
 
 test "only diagram blocks are redrawn" {
   picture = """

@@ -3,8 +3,8 @@
 import random
 import redraw { Kind, Pair, Quote, Redrawn, Syntax, dashes, hashes, slashes, to_drawn, to_typed }
 import unicode
-import ./pages { Page }
-import ./readers { read_parts }
+import ../helpers/pages { Page }
+import ../models/file_parts { read_parts }
 
 // Says what's opened and closed where, counting in characters.
 fn outline(text: Str, kind: Kind) -> List<(Text, Int, Int)> {

@@ -1,7 +1,7 @@
 // Builds trees that are drawn already, with names that start with any punctuation.
 
 import random
-import ./pictures { expect_unchanged }
+import ../helpers/expectations { expect_unchanged }
 
 // A branch, a last branch and the trunk beside a branch's children.
 data Style { branch: Text, last: Text, trunk: Text }

@@ -1,8 +1,8 @@
 // Says which near misses a redrawn page has, by looking only at the pages before and after.
 
-import ./pages { Page, Pages, Place, Side, Verdict, opposite, sideways, upright }
+import ../helpers/pages { Page, Pages, Place, Side, Verdict, opposite, sideways, upright }
 
-pub fn wrong_misses(pages: Pages) -> List<Text> {
+pub fn wrong_near_misses(pages: Pages) -> List<Text> {
   page = pages.after
   reported = pages.near_misses.map(miss => (Place.of(miss.line_end), Place.of(miss.corner)))
   var faults = List<Text>(), possible = List<(Place, Place)>()

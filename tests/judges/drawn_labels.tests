@@ -1,8 +1,8 @@
 // Finds the marks that were drawn although nothing around them looks like a line.
 
-import ./pages { Page, Pages, Place, Side, opposite, sideways, upright }
+import ../helpers/pages { Page, Pages, Place, Side, opposite, sideways, upright }
 
-pub fn eaten_labels(pages: Pages) -> List<Text> {
+pub fn drawn_labels(pages: Pages) -> List<Text> {
   page = pages.before
   pages.changes().filter_map(place => {
     could_be_line = match page.at(place) {

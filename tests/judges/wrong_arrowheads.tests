@@ -1,6 +1,6 @@
 // Says where a new arrowhead may stand, by looking only at the pages before and after.
 
-import ./pages { Pages, Place, Side, opposite, sideways }
+import ../helpers/pages { Pages, Place, Side, opposite, sideways }
 
 pub fn wrong_arrowheads(pages: Pages) -> List<Text> {
   pages.changes().filter_map(place => {

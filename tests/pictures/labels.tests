@@ -1,6 +1,6 @@
 import redraw { to_drawn }
 import unicode
-import ./pictures { expect_redrawn, expect_unchanged }
+import ../helpers/expectations { expect_redrawn, expect_unchanged }
 
 const labels: List<Text> = [
   "well-known",

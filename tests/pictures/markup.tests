@@ -1,5 +1,5 @@
 import redraw { to_drawn }
-import ./pictures { expect_redrawn, expect_unchanged }
+import ../helpers/expectations { expect_redrawn, expect_unchanged }
 
 test "underlines, rules and front matter are left alone" {
   expect_unchanged(each("Heading\n-------\n", "a\n\n  ----------  \n\nb", "---\ntitle: x\n---"))

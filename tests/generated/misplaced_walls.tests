@@ -3,7 +3,7 @@
 
 import random
 import redraw { to_drawn }
-import ./pictures { undoubled }
+import ../helpers/expectations { undoubled }
 
 // A corner's arms, as the sum of 8 for up, 4 for down, 2 for left and 1 for right, pick its
 // character. One that doesn't turn has lost its wall, and stays typed.

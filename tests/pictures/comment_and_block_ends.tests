@@ -1,7 +1,7 @@
 // Swapping a mark mustn't open or close a comment, a string or a block.
 
 import redraw { Kind, Pair, Quote, Syntax, dashes, to_typed }
-import ./pictures { expect_redrawn, expect_typed }
+import ../helpers/expectations { expect_redrawn, expect_typed }
 
 fn enclosed_by(open: Str, close: Str, row_comment: Str = "") -> Kind {
   :source(Syntax { row_comments: [row_comment], enclosed_comments: [Pair { open, close }] })

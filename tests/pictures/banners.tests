@@ -1,5 +1,5 @@
 import redraw { Kind, dashes, hashes, to_drawn }
-import ./pictures { expect_redrawn, expect_typed, expect_unchanged }
+import ../helpers/expectations { expect_redrawn, expect_typed, expect_unchanged }
 
 fn python() -> Kind { :source(hashes()) }
 

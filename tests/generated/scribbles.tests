@@ -3,12 +3,12 @@
 import random
 import redraw { to_drawn, to_typed }
 import unicode
-import ./arms { wrong_arms }
-import ./arrowheads { wrong_arrowheads }
-import ./eaten { eaten_labels }
-import ./misses { wrong_misses }
-import ./pages { Page, Pages, Side, sideways }
-import ./pictures { undoubled }
+import ../helpers/expectations { undoubled }
+import ../helpers/pages { Page, Pages, Side, sideways }
+import ../judges/drawn_labels { drawn_labels }
+import ../judges/wrong_arms { wrong_arms }
+import ../judges/wrong_arrowheads { wrong_arrowheads }
+import ../judges/wrong_near_misses { wrong_near_misses }
 
 // Returns each visible grapheme by its row and display column, counted from 1.
 fn cells(text: Str) -> Map<(Int, Int), Text> {
@@ -38,9 +38,9 @@ fn check_rules(text: Str) {
   faults = wrong_styles(Page.of(text), Page.of(redrawn.text))
     + wrong_changes(pages)
     + wrong_arrowheads(pages)
-    + eaten_labels(pages)
+    + drawn_labels(pages)
     + wrong_arms(pages)
-    + wrong_misses(pages)
+    + wrong_near_misses(pages)
 
   // The text is here so that a failure shows it.
   expect (text, faults) == (text, [])

@@ -1,4 +1,4 @@
-import ./pictures { expect_redrawn }
+import ../helpers/expectations { expect_redrawn }
 
 test "a line that leaves a wall is joined to it, and an arrowhead isn't" {
   expect_redrawn("""

@@ -1,7 +1,7 @@
 // Rules of equals signs, and the double lines that they become.
 
 import redraw { hashes, to_drawn }
-import ./pictures { expect_redrawn, expect_unchanged }
+import ../helpers/expectations { expect_redrawn, expect_unchanged }
 
 test "a header's rule is double" {
   expect_redrawn("""

@@ -1,5 +1,5 @@
 import redraw { to_drawn }
-import ./pictures { expect_redrawn, expect_unchanged }
+import ../helpers/expectations { expect_redrawn, expect_unchanged }
 
 test "a grid has every kind of junction" {
   expect_redrawn("""

@@ -3,7 +3,7 @@
 import random
 import redraw { to_drawn }
 import unicode
-import ./pictures { expect_unchanged }
+import ../helpers/expectations { expect_unchanged }
 
 const margins: List<Text> = [
   "", "  ", "\t", "> ", "> > ", "// ", "/// ", "//! ", "# ", " * ", "; ", "% ", "-- ",
