@@ -1,8 +1,9 @@
 // Fills tables with labels whose bars often line up, and draws them without the package's help.
 
 import random
-import redraw { Redrawn, to_drawn }
-import ../helpers/expectations { doubled }
+import ../helpers/choices { pick }
+import ../helpers/expectations { expect_drawn_as }
+import ../helpers/rows { Row, doubled, drawn_text, indented, typed_text }
 
 // The bars in these are well clear of the cell's corners, so none could have missed one.
 const labels: List<Text> = [
@@ -22,10 +23,6 @@ const bottoms: List<Floor> = [
   Floor { typed: "+++", drawn: "└┴┘" },
   Floor { typed: "'+'", drawn: "└┴┘" },
 ]
-
-data Row { typed: Text, drawn: Text }
-
-fn pick<T: Copy>(edit rng: random.Rng, choices: [T]) -> T { choices[rng.below(choices.size)] }
 
 fn rule(marks: Str, line: Str, columns: Int) -> Text {
   chars = marks.char_list()
@@ -79,12 +76,10 @@ test "a table has just the walls that it was given, and its labels are kept" (se
   for _ in 0..10 {
     var rows = bordered_table(edit rng)
     if rng.below(3) == 0 { rows = in_titled_box(rows) }
-    margin = pick(edit rng, ["", "// ", "note "])
-    typed = rows.map(row => margin + row.typed).join("\n")
-    expected = Redrawn { text: rows.map(row => margin + row.drawn).join("\n"), near_misses: [] }
+    rows = indented(rows, pick(edit rng, ["", "// ", "note "]))
 
     // Some of its rows may have been drawn already.
-    mixed = rows.map(row => margin + pick(edit rng, [row.typed, row.drawn])).join("\n")
-    for text in [typed, mixed] { expect (text, to_drawn(text)) == (text, expected) }
+    mixed = rows.map(row => pick(edit rng, [row.typed, row.drawn])).join("\n")
+    for text in [typed_text(rows), mixed] { expect_drawn_as(text, drawn_text(rows)) }
   }
 }

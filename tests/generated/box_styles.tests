@@ -1,6 +1,7 @@
 // Builds boxes in every style, whose drawing is known, without the package's help.
 
-import redraw { NearMiss, Position, to_drawn }
+import redraw { to_drawn }
+import ../helpers/expectations { listed, near_miss }
 
 // The marks at the top left, top right, bottom left and bottom right.
 const corner_styles: List<Text> = ["++++", "..''", ",.`'", "/\\\\/"]
@@ -27,17 +28,15 @@ test "a wall that's one column off is pointed out at both its corners, and joine
     }
 
   column = if is_left { 2 } else { width + 3 }
-  expect redrawn.near_misses == [(2, 1), (height + 1, height + 2)].map(((end, corner)) => NearMiss {
-    line_end: Position { row: end, column: column + slip },
-    corner: Position { row: corner, column },
-  })
+  expect redrawn.near_misses == [(2, 1), (height + 1, height + 2)].map(
+    ((end, corner)) => near_miss((end, column + slip), (corner, column))
+  )
 }
 
 test "so is a floor that stops one column short" {
   marks = corners(each(corner_styles))
   redrawn = to_drawn("{marks[0]}---- {marks[1]}\n|     |\n{marks[2]} ----{marks[3]}")
-  expect redrawn.near_misses.map(miss => "{miss.line_end} by {miss.corner}")
-    == ["1:5 by 1:7", "3:3 by 3:1"]
+  expect listed(redrawn.near_misses) == "1:5 by 1:7, 3:3 by 3:1"
 }
 
 test "a rounded box may have both its walls outside its corners" {
@@ -87,6 +86,5 @@ test "a wall that misses a titled floor's corner is pointed out, in every style"
 
   column = if is_left { 2 } else { floor.size + 3 }
   expect redrawn.text.count(floor.replace("-", "─")) == 2
-  expect redrawn.near_misses.map(miss => "{miss.line_end} by {miss.corner}")
-    == [1, 3].map(row => "2:{column + slip} by {row}:{column}")
+  expect redrawn.near_misses == [1, 3].map(row => near_miss((2, column + slip), (row, column)))
 }

@@ -1,6 +1,7 @@
 // Writes Markdown documents block by block, so that what may change is known without reading them.
 
 import random
+import ../helpers/choices { pick }
 import ../helpers/expectations { expect_arrows }
 
 const markers: List<Text> = ["-", "*", "+", "1.", "23)", "007."]
@@ -25,8 +26,6 @@ const sentences: List<Text> = [
   "- > ```",
   "٣. ```",
 ]
-
-fn pick(edit rng: random.Rng, choices: [Text]) -> Text { choices[rng.below(choices.size)] }
 
 fn list_markers(edit rng: random.Rng, count: Int) -> Text {
   List.filled_by(count, _ => pick(edit rng, markers) + pick(edit rng, blanks)).join("")

@@ -1,6 +1,7 @@
 // Builds trees that are drawn already, with names that start with any punctuation.
 
 import random
+import ../helpers/choices { pick }
 import ../helpers/expectations { expect_unchanged }
 
 // A branch, a last branch and the trunk beside a branch's children.
@@ -22,8 +23,6 @@ const starts: List<Text> = [
 ]
 
 const words: List<Text> = ["mount", "1", "v", "日本", "a-b", "x y"]
-
-fn pick<T: Copy>(edit rng: random.Rng, choices: [T]) -> T { choices[rng.below(choices.size)] }
 
 fn name(edit rng: random.Rng) -> Text {
   "-".repeat(rng.below(6)) + pick(edit rng, starts) + pick(edit rng, words)

@@ -1,8 +1,10 @@
 // Builds rows of boxes with arrows between their walls, and draws them without the package's help.
 
 import random
-import redraw { Redrawn, to_drawn, to_typed }
-import ../helpers/expectations { doubled }
+import redraw { to_typed }
+import ../helpers/choices { pick }
+import ../helpers/expectations { expect_drawn_as }
+import ../helpers/rows { Row, doubled, drawn_text, typed_text }
 
 // Its corners are listed from the top left to the bottom right.
 data Frame { corners: Text, is_double: Bool }
@@ -15,15 +17,6 @@ const frames: List<Frame> = [
 
 const labels: List<Text> = ["b", " b ", "   ", "app", " a-b ", "1 + 2", " v ", "  b"]
 const arrows: List<Text> = ["->", "-->", "---->", "<-", "<--", "<->", "<-->"]
-
-data Row { typed: Text = "", drawn: Text = "" }
-
-fn Row.add(edit self, typed: Str, drawn: Str) {
-  @typed.add(typed)
-  @drawn.add(drawn)
-}
-
-fn pick<T: Copy>(edit rng: random.Rng, choices: [T]) -> T { choices[rng.below(choices.size)] }
 
 // Says for each row of labels whether an arrow is on it.
 fn links(edit rng: random.Rng, height: Int) -> List<Bool> {
@@ -69,7 +62,7 @@ fn add_arrows(edit rng: random.Rng, edit rows: List<Row>, has_arrow: [Bool]) {
 
 fn flowchart(edit rng: random.Rng) -> List<Row> {
   (height, margin) = (1 + rng.below(4), pick(edit rng, ["", "// "]))
-  var rows = List.filled(height + 2, Row { typed: margin, drawn: margin })
+  var rows = List.filled(height + 2, Row.of(margin))
   var left = List.filled(height, false)
   for _ in 0..=rng.below(3) {
     right = links(edit rng, height)
@@ -88,9 +81,7 @@ test "every box is drawn whole, and joined to each arrow that meets its walls" (
   for _ in 0..10 {
     rows = flowchart(edit rng)
     caption = pick(edit rng, ["", "Caption\n"])
-    drawn = caption + rows.map(row => row.drawn).join("\n")
-    for typed in [caption + rows.map(row => row.typed).join("\n"), to_typed(drawn)] {
-      expect (typed, to_drawn(typed)) == (typed, Redrawn { text: drawn, near_misses: [] })
-    }
+    drawn = caption + drawn_text(rows)
+    for typed in [caption + typed_text(rows), to_typed(drawn)] { expect_drawn_as(typed, drawn) }
   }
 }

@@ -1,4 +1,5 @@
 import redraw { Kind, Pair, Syntax, slashes, to_drawn, to_typed }
+import ../helpers/expectations { listed }
 
 test "very long lines are traced" {
   set_time_limit(120s)
@@ -66,7 +67,7 @@ test "beyond that limit, only its own paragraph is left as it was typed" {
   (pattern, gap) = (slow_pattern(1000), each("\n\n", "\r\n \t\r\n"))
   redrawn = to_drawn(["a --> b", pattern, "+--+\n|a  |", pattern].join(gap))
   expect redrawn.text == ["a ──► b", pattern, "┌──+\n│a  |", pattern].join(gap)
-  expect redrawn.near_misses.map(miss => "{miss.line_end} by {miss.corner}") == ["7:5 by 6:4"]
+  expect listed(redrawn.near_misses) == "7:5 by 6:4"
   expect to_drawn(redrawn.text) == redrawn
 }
 

@@ -3,6 +3,7 @@
 import random
 import redraw { to_drawn }
 import unicode
+import ../helpers/choices { pick }
 import ../helpers/expectations { expect_unchanged }
 
 const margins: List<Text> = [
@@ -15,8 +16,6 @@ const sentences: List<Text> = [
 ]
 
 const cells: List<Text> = ["a", "name", "a-b", "--all", "1 + 2", "a --> b", "v", "✓", "日本"]
-
-fn pick(edit rng: random.Rng, choices: [Text]) -> Text { choices[rng.below(choices.size)] }
 
 fn underlined(heading: Str) -> List<Text> { [heading, "-".repeat(unicode.display_width(heading))] }
 

@@ -2,7 +2,7 @@
 
 import random
 import redraw { Redrawn, to_drawn, to_typed }
-import ../helpers/expectations { doubled }
+import ../helpers/rows { doubled }
 
 // A framed lattice, with some of its inner walls and floors missing.
 data Maze { size: Int, has_floor: Set<(Int, Int)>, has_wall: Set<(Int, Int)> }

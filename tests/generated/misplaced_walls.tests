@@ -2,8 +2,10 @@
 // misses and their drawing are known without the package's help.
 
 import random
-import redraw { to_drawn }
-import ../helpers/expectations { undoubled }
+import redraw { NearMiss, to_drawn }
+import ../helpers/choices { pick }
+import ../helpers/expectations { near_miss }
+import ../helpers/rows { undoubled }
 
 // A corner's arms, as the sum of 8 for up, 4 for down, 2 for left and 1 for right, pick its
 // character. One that doesn't turn has lost its wall, and stays typed.
@@ -27,8 +29,6 @@ data Frame {
 
 // The width of what's left of the box.
 const margin = 12
-
-fn pick<T: Copy>(edit rng: random.Rng, choices: [T]) -> T { choices[rng.below(choices.size)] }
 
 fn floor(edit rng: random.Rng, width: Int) -> Text {
   if rng.below(2) == 0 { return "-".repeat(width) }
@@ -116,7 +116,7 @@ fn Frame.picture(self, is_drawn: Bool) -> Text {
   (above + [top] + walls + [bottom, @exit_row(1), @exit_row(1)]).join("\n")
 }
 
-fn Frame.near_misses(self) -> List<Text> {
+fn Frame.near_misses(self) -> List<NearMiss> {
   var misses = List<(Int, Int, Int, Int)>()
   for level, (end, corner) in [(4, 3), (3 + @rows.size, 4 + @rows.size)] {
     for side, column in [margin + 1, margin + @width() + 2] {
@@ -125,7 +125,7 @@ fn Frame.near_misses(self) -> List<Text> {
     }
   }
 
-  misses.sorted().map(miss => "{miss.0}:{miss.1} by {miss.2}:{miss.3}")
+  misses.sorted().map(miss => near_miss((miss.0, miss.1), (miss.2, miss.3)))
 }
 
 test "a wall that's one column off is pointed out and never joined, whatever is around it" (
@@ -137,10 +137,9 @@ test "a wall that's one column off is pointed out and never joined, whatever is 
     frame = Frame.random(edit rng)
     typed = frame.picture(false)
     redrawn = to_drawn(typed)
-    misses = redrawn.near_misses.map(miss => "{miss.line_end} by {miss.corner}")
 
     // The typed text is here so that a failure shows it.
-    expect (typed, redrawn.text.replace("│", "|"), misses)
+    expect (typed, redrawn.text.replace("│", "|"), redrawn.near_misses)
       == (typed, frame.picture(true), frame.near_misses())
   }
 }
@@ -153,8 +152,7 @@ test "so is one in a box whose floors are double" (seed: u32) {
     frame.floors = ["=".repeat(frame.width()), "=".repeat(frame.width())]
     typed = frame.picture(false)
     redrawn = to_drawn(typed)
-    misses = redrawn.near_misses.map(miss => "{miss.line_end} by {miss.corner}")
-    expect (typed, undoubled(redrawn.text).replace("│", "|"), misses)
+    expect (typed, undoubled(redrawn.text).replace("│", "|"), redrawn.near_misses)
       == (typed, frame.picture(true).replace("=", "─"), frame.near_misses())
   }
 }

@@ -3,6 +3,8 @@
 
 import random
 import redraw { Redrawn, to_drawn, to_typed }
+import ../helpers/choices { pick }
+import ../helpers/rows { Row }
 
 // How a branch leads to its children: "+-+ a", "+-+- a", or "+-- a" with them under its name.
 type Shape = turn | fork | plain
@@ -10,15 +12,7 @@ type Shape = turn | fork | plain
 // The marks that the branches of one tree are typed with, and the shapes that they may have.
 data Style { mark: Text, last_mark: Text, shapes: List<Shape>, has_spacers: Bool }
 
-data Row { typed: Text, drawn: Text }
-
 const names: List<Text> = ["a", "left-pad", "@types/node", "c++", "2fa"]
-
-fn pick<T: Copy>(edit rng: random.Rng, choices: [T]) -> T { choices[rng.below(choices.size)] }
-
-fn Row.after(self, typed: Str, drawn: Str) -> Row {
-  Row { typed: typed + @typed, drawn: drawn + @drawn }
-}
 
 // Returns the rows of two or three branches. The first carries on from its parent's if it forks.
 fn branches(edit rng: random.Rng, style: Style, depth: Int, is_forked: Bool) -> List<Row> {

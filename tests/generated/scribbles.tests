@@ -3,39 +3,26 @@
 import random
 import redraw { to_drawn, to_typed }
 import unicode
-import ../helpers/expectations { undoubled }
+import ../helpers/choices { pick }
 import ../helpers/pages { Page, Pages, Side, sideways }
+import ../helpers/rows { undoubled }
 import ../judges/drawn_labels { drawn_labels }
 import ../judges/wrong_arms { wrong_arms }
 import ../judges/wrong_arrowheads { wrong_arrowheads }
 import ../judges/wrong_near_misses { wrong_near_misses }
 
-// Returns each visible grapheme by its row and display column, counted from 1.
-fn cells(text: Str) -> Map<(Int, Int), Text> {
-  var found = Map<(Int, Int), Text>()
-  for row, line in text.lines() {
-    var column = 0
-    for grapheme in unicode.graphemes(line) {
-      found[(row + 1, column + 1)] = grapheme
-      column += if grapheme == "\t" { 8 - column % 8 } else { unicode.display_width(grapheme) }
-    }
-  }
-
-  found
-}
-
 fn check_rules(text: Str) {
   redrawn = to_drawn(text)
-  places = cells(text).keys()
-  expect cells(redrawn.text).keys() == places
-  expect cells(to_typed(redrawn.text)).keys() == places
+  (given, answer) = (Page.of(text), Page.of(redrawn.text))
+  expect answer.starts == given.starts
+  expect Page.of(to_typed(redrawn.text)).starts == given.starts
   expect to_drawn(redrawn.text) == redrawn
 
   // A double line is judged as the single one would be, and then for its style.
   (single_text, single_answer) = (as_single(text, redrawn.text), undoubled(redrawn.text))
   (before, after) = (Page.of(single_text), Page.of(single_answer))
   pages = Pages { before, after, near_misses: redrawn.near_misses }
-  faults = wrong_styles(Page.of(text), Page.of(redrawn.text))
+  faults = wrong_styles(given, answer)
     + wrong_changes(pages)
     + wrong_arrowheads(pages)
     + drawn_labels(pages)
@@ -122,7 +109,7 @@ const palettes: List<Text> = [
 
 fn scribble(edit rng: random.Rng, palette: Str, rows: Int, columns: Int) -> List<Text> {
   marks = unicode.graphemes(palette).list()
-  List.filled_by(rows, _ => List.filled_by(columns, _ => marks[rng.below(marks.size)]).join(""))
+  List.filled_by(rows, _ => List.filled_by(columns, _ => pick(edit rng, marks)).join(""))
 }
 
 test "the rules hold on scribbles" (seed: u32) {
@@ -142,7 +129,7 @@ test "the rules hold on scraps of trees" {
   set_time_limit(120s)
   for seed in 0..10_000 {
     var rng = random.new(u64(seed))
-    rows = List.filled_by(5, _ => List.filled_by(5, _ => scraps[rng.below(scraps.size)]).join(""))
+    rows = List.filled_by(5, _ => List.filled_by(5, _ => pick(edit rng, scraps)).join(""))
     check_rules(rows.join("\n"))
   }
 }
@@ -156,8 +143,8 @@ test "the rules hold on scraps of tables" {
   set_time_limit(120s)
   for seed in 0..10_000 {
     var rng = random.new(u64(seed))
-    scrap_rows = List.filled_by(5, _ => List.filled_by(4, _ => rng.below(table_scraps.size)))
-    check_rules(scrap_rows.map(row => row.map(at => table_scraps[at]).join("")).join("\n"))
+    rows = List.filled_by(5, _ => List.filled_by(4, _ => pick(edit rng, table_scraps)).join(""))
+    check_rules(rows.join("\n"))
   }
 }
 
@@ -217,7 +204,7 @@ test "a caret doesn't become an arrowhead by being a parent" { check_rules("+--\
 
 test "any text beside a box keeps its place" (label: Text) {
   text = "+--+{label}\n|  |{label}-->\n+--+"
-  expect cells(to_drawn(text).text).keys() == cells(text).keys()
+  expect Page.of(to_drawn(text).text).starts == Page.of(text).starts
 }
 
 test "a branch doesn't keep its arm up to a mark that's later drawn without one down" {

@@ -3,6 +3,7 @@
 import random
 import redraw { Kind, Pair, Quote, Redrawn, Syntax, dashes, hashes, slashes, to_drawn, to_typed }
 import unicode
+import ../helpers/choices { pick }
 import ../helpers/pages { Page }
 import ../models/file_parts { read_parts }
 
@@ -103,8 +104,6 @@ fn check_file(text: Str, kind: Kind) {
     expect (drawn, kind, typed) == (drawn, kind, model_typed(drawn, kind))
   }
 }
-
-fn pick(edit rng: random.Rng, choices: [Text]) -> Text { choices[rng.below(choices.size)] }
 
 const scraps: List<Text> = [
   " ", " ", "  ", "a", "日", "\t", "\\", "+", "|", "|", "v", "`-- a", "+--+", "-----", "-->", "<--",

@@ -1,8 +1,11 @@
 // Builds trees whose shape is known, and writes each one both ways without the package's help.
 
 import random
-import redraw { Redrawn, to_drawn }
+import redraw { to_drawn }
 import unicode
+import ../helpers/choices { pick }
+import ../helpers/expectations { expect_drawn_as }
+import ../helpers/rows { Row, drawn_text, indented, typed_text }
 
 // `indent` is how far a child's mark is to the right of its parent's. A trunk that overhangs is
 // left running beside its last branch's children.
@@ -50,10 +53,6 @@ const spaced_names: List<Text> = [
   "see `make`",
 ]
 
-data Row { typed: Text, drawn: Text, name: Text = "" }
-
-fn pick(edit rng: random.Rng, choices: [Text]) -> Text { choices[rng.below(choices.size)] }
-
 // A trunk that overhangs may end just above a name, and these marks would carry it on.
 fn names_for(style: Style) -> List<Text> {
   all = if style.gap == "" { names } else { names + spaced_names }
@@ -86,19 +85,8 @@ fn branches(edit rng: random.Rng, style: Style, depth: Int) -> List<Row> {
   rows
 }
 
-fn indented(rows: [Row], indent: Str) -> List<Row> {
-  rows.map(row => Row {
-    ..row,
-    typed: indent + row.typed,
-    drawn: indent.replace("|", "│") + row.drawn,
-  })
-}
-
 fn expect_converts(rows: [Row]) {
-  typed = rows.map(row => row.typed).join("\n")
-  expected = Redrawn { text: rows.map(row => row.drawn).join("\n"), near_misses: [] }
-  expect to_drawn(typed) == expected
-  expect to_drawn(expected.text) == expected
+  for text in [typed_text(rows), drawn_text(rows)] { expect_drawn_as(text, drawn_text(rows)) }
 }
 
 fn tree(edit rng: random.Rng, style: Style) -> List<Row> {
@@ -133,7 +121,7 @@ test "the names are kept in any few rows that are cut from a tree" (seed: u32) {
   for style in styles {
     rows = branches(edit rng, style, 2)
     excerpt = rows[rng.below(rows.size)..].first_items(1 + rng.below(3))
-    redrawn = to_drawn(excerpt.map(row => row.typed).join("\n"))
+    redrawn = to_drawn(typed_text(excerpt))
     for index, line in redrawn.text.lines() { expect line.ends_with(excerpt[index].name) }
   }
 }
@@ -151,7 +139,7 @@ test "so is every short branch that's typed with a bar" (seed: u32) {
 fn processes(edit rng: random.Rng, depth: Int) -> List<Row> {
   // A name that ends in a hyphen couldn't be told from the line that follows it.
   name = pick(edit rng, names.filter(name => not name.ends_with("-")))
-  if depth == 0 { return [Row { typed: name, drawn: name }] }
+  if depth == 0 { return [Row.of(name)] }
 
   var rows = List<Row>()
   blank = " ".repeat(unicode.display_width(name) + 1)

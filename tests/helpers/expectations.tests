@@ -1,15 +1,14 @@
 // Helpers for tests that show a diagram before and after.
 
-import redraw { Kind, Redrawn, to_drawn, to_typed }
+import redraw { Kind, NearMiss, Position, Redrawn, to_drawn, to_typed }
 
 // Each row of the picture is a typed row, then a ¦, then the same row as it should be drawn.
-// Near misses are listed as in "2:8 by 1:7, 2:8 by 3:7", with the line's end before its corner.
+// Near misses are written as `listed` gives them.
 pub fn expect_redrawn(picture: Str, near_misses: Str = "", kind: Kind = :plain) {
   (typed, drawn) = sides(picture)
   redrawn = to_drawn(typed, kind: kind)
   expect redrawn.text == drawn
-  expect redrawn.near_misses.map(miss => "{miss.line_end} by {miss.corner}").join(", ")
-    == near_misses
+  expect listed(redrawn.near_misses) == near_misses
   expect to_drawn(redrawn.text, kind: kind) == redrawn
 }
 
@@ -39,15 +38,22 @@ pub fn expect_unchanged(text: Str, kind: Kind = :plain) {
   expect to_drawn(text, kind: kind) == Redrawn { text, near_misses: [] }
 }
 
-// Returns the row with its horizontal lines doubled, whether they're typed or drawn.
-pub fn doubled(row: Str) -> Text { swapped(row, "-─┌┬┐├┼┤└┴┘", "=═╒╤╕╞╪╡╘╧╛") }
+// Expects that drawing, and no near miss. The text is compared too, so that a failure shows it.
+pub fn expect_drawn_as(text: Str, drawn: Str) {
+  expect (text, to_drawn(text)) == (text, Redrawn { text: drawn, near_misses: [] })
+}
 
-// Returns the text with its drawn double lines made single.
-pub fn undoubled(text: Str) -> Text { swapped(text, "═╒╤╕╞╪╡╘╧╛", "─┌┬┐├┼┤└┴┘") }
+// Gives "2:8 by 1:7, 2:8 by 3:7", with each line's end before its corner.
+pub fn listed(near_misses: [NearMiss]) -> Text {
+  near_misses.map(miss => "{miss.line_end} by {miss.corner}").join(", ")
+}
 
-fn swapped(text: Str, from: Str, to: Str) -> Text {
-  (olds, news) = (from.char_list(), to.char_list())
-  Text.from_chars(text.char_list().map(char => olds.find(char).map(at => news[at]) else char))
+// Each is a row and a column.
+pub fn near_miss(line_end: (Int, Int), corner: (Int, Int)) -> NearMiss {
+  NearMiss {
+    line_end: Position { row: line_end.0, column: line_end.1 },
+    corner: Position { row: corner.0, column: corner.1 },
+  }
 }
 
 fn sides(picture: Str) -> (Text, Text) {

@@ -35,14 +35,16 @@ pub fn Place.go(self, side: Side, distance: Int = 1) -> Place {
   Place { row: @row + side.rows * distance, column: @column + side.columns * distance }
 }
 
-// A wide grapheme is in both of its columns, and a tab is a space in each of its own.
-pub data Page { rows: List<List<Str>> }
+// A wide grapheme is in both of its columns, and a tab is a space in each of its own. `starts` has
+// the place where each grapheme begins, even one with no width.
+pub data Page { rows: List<List<Str>>, starts: List<Place> }
 
 pub fn Page.of(text: Str) -> Page {
-  var rows = List<List<Str>>()
+  var rows = List<List<Str>>(), starts = List<Place>()
   for line in text.split('\n') {
     var row = List<Str>()
     for grapheme in unicode.graphemes(line) {
+      starts.push(Place { row: rows.size + 1, column: row.size + 1 })
       if grapheme == "\t" {
         row.grow_by(8 - row.size % 8, " ")
       } else {
@@ -53,7 +55,7 @@ pub fn Page.of(text: Str) -> Page {
     rows.push(row)
   }
 
-  Page { rows }
+  Page { rows, starts }
 }
 
 pub fn Page.at(self, place: Place) -> Str {

@@ -1,0 +1,5 @@
+// Random choices for the generators.
+
+import random
+
+pub fn pick<T: Copy>(edit rng: random.Rng, choices: [T]) -> T { choices[rng.below(choices.size)] }
