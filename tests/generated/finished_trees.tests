@@ -1,20 +1,25 @@
-// Builds trees that are drawn already, with names that start with any punctuation.
+// Trees that are drawn already, with names that start with any punctuation.
 
 import random
 import ../helpers/choices { pick }
 import ../helpers/expectations { expect_unchanged }
+import ../helpers/rows { indented, typed_text }
+import ../helpers/tree_builder { Style, branches, under_root }
 
-// A branch, a last branch and the trunk beside a branch's children.
-data Style { branch: Text, last: Text, trunk: Text }
+// `marks` are a branch's, a last branch's, a horizontal line's and a trunk's.
+fn drawn_style(marks: Str, length: Int, gap: Str, indent: Int) -> Style {
+  [mark, last_mark, line, trunk] = marks.char_list().map(char => "{char}") else panic("four marks")
+  Style { ..Style.even(mark, last_mark, length, gap, indent), line, trunk }
+}
 
 const styles: List<Style> = [
-  Style { branch: "├─", last: "└─", trunk: "│ " },
-  Style { branch: "├──", last: "└──", trunk: "│  " },
-  Style { branch: "├──", last: "╰──", trunk: "│ " },
-  Style { branch: "├── ", last: "└── ", trunk: "│   " },
-  Style { branch: "┣━━", last: "┗━━", trunk: "┃   " },
-  Style { branch: "╠═", last: "╚═", trunk: "║ " },
-  Style { branch: "├", last: "└", trunk: "│" },
+  drawn_style("├└─│", length: 1, gap: "", indent: 2),
+  drawn_style("├└─│", length: 2, gap: "", indent: 3),
+  drawn_style("├╰─│", length: 2, gap: "", indent: 2),
+  drawn_style("├└─│", length: 2, gap: " ", indent: 4),
+  drawn_style("┣┗━┃", length: 2, gap: "", indent: 4),
+  drawn_style("╠╚═║", length: 1, gap: "", indent: 2),
+  drawn_style("├└─│", length: 0, gap: "", indent: 1),
 ]
 
 // Only a mark that would make an arrow or another branch is left out.
@@ -24,36 +29,23 @@ const starts: List<Text> = [
 
 const words: List<Text> = ["mount", "1", "v", "日本", "a-b", "x y"]
 
-fn name(edit rng: random.Rng) -> Text {
-  "-".repeat(rng.below(6)) + pick(edit rng, starts) + pick(edit rng, words)
-}
-
-fn branches(edit rng: random.Rng, style: Style, depth: Int) -> List<Text> {
-  var rows = List<Text>()
-  count = 1 + rng.below(3)
-  for index in 1..=count {
-    is_last = index == count
-    rows.push((if is_last { style.last } else { style.branch }) + name(edit rng))
-    if depth == 0 or rng.below(2) == 0 { continue }
-    indent = if is_last { " ".repeat(style.trunk.char_count()) } else { style.trunk }
-    rows.append(branches(edit rng, style, depth - 1).map(row => indent + row))
-  }
-
-  rows
-}
+const names: List<Text> = List
+  .filled_by(6, count => "-".repeat(count))
+  .flat_map(hyphens => starts.map(start => hyphens + start))
+  .flat_map(prefix => words.map(word => prefix + word))
 
 test "redrawing a finished tree changes nothing, whatever its names start with" (seed: u32) {
   set_time_limit(120s)
   var rng = random.new(seed)
   for style in styles {
     margin = pick(edit rng, ["", "  ", "// "])
-    rows: List<Text> = ["top"]
-    expect_unchanged((rows + branches(edit rng, style, 2)).map(row => margin + row).join("\n"))
+    rows = under_root("top", branches(edit rng, style, names, 2))
+    expect_unchanged(typed_text(indented(rows, margin)))
   }
 }
 
 test "nor does redrawing a finished process tree" (seed: u32) {
   var rng = random.new(seed)
-  names = List.filled_by(4, _ => name(edit rng))
-  expect_unchanged("init─┬─{names[0]}\n     ├─sshd───{names[1]}\n     └─{names[2]}───{names[3]}")
+  four = List.filled_by(4, _ => pick(edit rng, names))
+  expect_unchanged("init─┬─{four[0]}\n     ├─sshd───{four[1]}\n     └─{four[2]}───{four[3]}")
 }

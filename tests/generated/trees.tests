@@ -1,4 +1,4 @@
-// Builds trees whose shape is known, and writes each one both ways without the package's help.
+// Trees that are typed in the common styles, with names that are full of marks.
 
 import random
 import redraw { to_drawn }
@@ -6,35 +6,25 @@ import unicode
 import ../helpers/choices { pick }
 import ../helpers/expectations { expect_drawn_as }
 import ../helpers/rows { Row, drawn_text, indented, typed_text }
-
-// `indent` is how far a child's mark is to the right of its parent's. A trunk that overhangs is
-// left running beside its last branch's children.
-data Style {
-  mark: Text,
-  last_mark: Text,
-  hyphens: Int,
-  gap: Text,
-  indent: Int,
-  overhangs: Bool = false,
-}
+import ../helpers/tree_builder { Style, branches, under_root }
 
 const styles: List<Style> = [
-  Style { mark: "|", last_mark: "`", hyphens: 2, gap: " ", indent: 4 },
-  Style { mark: "|", last_mark: "|", hyphens: 2, gap: " ", indent: 4 },
-  Style { mark: "+", last_mark: "`", hyphens: 2, gap: " ", indent: 4 },
-  Style { mark: "+", last_mark: "+", hyphens: 2, gap: " ", indent: 4 },
-  Style { mark: "+", last_mark: "\\", hyphens: 1, gap: " ", indent: 3 },
-  Style { mark: "+", last_mark: "+", hyphens: 1, gap: " ", indent: 3 },
-  Style { mark: "+", last_mark: "\\", hyphens: 3, gap: " ", indent: 5 },
-  Style { mark: "+", last_mark: "\\", hyphens: 3, gap: "", indent: 4 },
-  Style { mark: "+", last_mark: "+", hyphens: 3, gap: "", indent: 4 },
-  Style { mark: "|", last_mark: "`", hyphens: 2, gap: "", indent: 3 },
-  Style { mark: "+", last_mark: "`", hyphens: 2, gap: " ", indent: 2 },
-  Style { mark: "+", last_mark: "+", hyphens: 2, gap: " ", indent: 2 },
-  Style { mark: "|", last_mark: "|", hyphens: 2, gap: " ", indent: 2 },
-  Style { mark: "|", last_mark: "\\", hyphens: 2, gap: "", indent: 2 },
-  Style { mark: "|", last_mark: "`", hyphens: 1, gap: "", indent: 2 },
-  Style { mark: "+", last_mark: "`", hyphens: 1, gap: "", indent: 2 },
+  Style.even("|", "`", length: 2, gap: " ", indent: 4),
+  Style.even("|", "|", length: 2, gap: " ", indent: 4),
+  Style.even("+", "`", length: 2, gap: " ", indent: 4),
+  Style.even("+", "+", length: 2, gap: " ", indent: 4),
+  Style.even("+", "\\", length: 1, gap: " ", indent: 3),
+  Style.even("+", "+", length: 1, gap: " ", indent: 3),
+  Style.even("+", "\\", length: 3, gap: " ", indent: 5),
+  Style.even("+", "\\", length: 3, gap: "", indent: 4),
+  Style.even("+", "+", length: 3, gap: "", indent: 4),
+  Style.even("|", "`", length: 2, gap: "", indent: 3),
+  Style.even("+", "`", length: 2, gap: " ", indent: 2),
+  Style.even("+", "+", length: 2, gap: " ", indent: 2),
+  Style.even("|", "|", length: 2, gap: " ", indent: 2),
+  Style.even("|", "\\", length: 2, gap: "", indent: 2),
+  Style.even("|", "`", length: 1, gap: "", indent: 2),
+  Style.even("+", "`", length: 1, gap: "", indent: 2),
 ]
 
 const margins: List<Text> = [
@@ -60,41 +50,13 @@ fn names_for(style: Style) -> List<Text> {
   all.filter(name => not "+./".has(name[0]) and not name.bytes.any(byte => "|vV".has(byte)))
 }
 
-// Returns the rows of one to three branches, with up to `depth` more levels below them.
-fn branches(edit rng: random.Rng, style: Style, depth: Int) -> List<Row> {
-  var rows = List<Row>()
-  count = 1 + rng.below(3)
-  for index in 0..count {
-    is_last = index == count - 1
-    has_children = depth > 0 and rng.below(2) == 0
-    name = style.gap + pick(edit rng, names_for(style))
-    ends_trunk = is_last and not (style.overhangs and has_children)
-    (mark, junction) = if ends_trunk { (style.last_mark, "└") } else { (style.mark, "├") }
-    end = if has_children and style.indent == style.hyphens { "┐" } else { "─" }
-    rows.push(Row {
-      typed: "{mark}{"-".repeat(style.hyphens)}{name}",
-      drawn: "{junction}{"─".repeat(style.hyphens - 1)}{end}{name}",
-      name,
-    })
-
-    if not has_children { continue }
-    trunk = if ends_trunk { " " } else { "|" }
-    rows.append(indented(branches(edit rng, style, depth - 1), trunk.pad_end(style.indent)))
-  }
-
-  rows
-}
-
 fn expect_converts(rows: [Row]) {
   for text in [typed_text(rows), drawn_text(rows)] { expect_drawn_as(text, drawn_text(rows)) }
 }
 
 fn tree(edit rng: random.Rng, style: Style) -> List<Row> {
-  root = pick(edit rng, names + [".", "--flag"])
-  depth = rng.below(5)
-  var rows: List<Row> = [Row { typed: root, drawn: root }]
-  rows.append(branches(edit rng, style, depth))
-  rows
+  (root, depth) = (pick(edit rng, names + [".", "--flag"]), rng.below(5))
+  under_root(root, branches(edit rng, style, names_for(style), depth))
 }
 
 test "every branch is drawn and hangs from its parent, and every name is kept" (seed: u32) {
@@ -119,7 +81,7 @@ test "the names are kept in any few rows that are cut from a tree" (seed: u32) {
   set_time_limit(120s)
   var rng = random.new(seed)
   for style in styles {
-    rows = branches(edit rng, style, 2)
+    rows = branches(edit rng, style, names_for(style), 2)
     excerpt = rows[rng.below(rows.size)..].first_items(1 + rng.below(3))
     redrawn = to_drawn(typed_text(excerpt))
     for index, line in redrawn.text.lines() { expect line.ends_with(excerpt[index].name) }
@@ -129,9 +91,8 @@ test "the names are kept in any few rows that are cut from a tree" (seed: u32) {
 // After a word these could be logic's "G |- e", so they have no margin.
 test "so is every short branch that's typed with a bar" (seed: u32) {
   var rng = random.new(seed)
-  for (hyphens, gap) in [(1, " "), (2, "")] {
-    style = Style { mark: "|", last_mark: "|", hyphens, gap, indent: 3 }
-    expect_converts(tree(edit rng, style))
+  for (length, gap) in [(1, " "), (2, "")] {
+    expect_converts(tree(edit rng, Style.even("|", "|", length, gap, indent: 3)))
   }
 }
 
