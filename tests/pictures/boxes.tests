@@ -95,3 +95,27 @@ test "a title may start with a digit" {
     +---+---+  +--------+  ¦ └───┴───┘  └────────┘
     """)
 }
+
+test "dots, quotes and slashes may be corners" {
+  expect_redrawn("""
+    .-----.  /----\\  ¦ ┌─────┐  ┌────┐
+    | a.b |  | c/ |   ¦ │ a.b │  │ c/ │
+    '-----'  \\----/  ¦ └─────┘  └────┘
+    """)
+}
+
+test "a short line may bend at a slash" {
+  expect_redrawn("""
+    a <---\\  ¦ a ◄───┐
+          |   ¦       │
+    """)
+}
+
+test "a floor that has a plus sign in it may bend" {
+  expect_redrawn("""
+    .-+-.  name    ¦ ┌───┐  name
+    | a |  |-+-\\  ¦ │ a │  │───┐
+    '-+-'      |   ¦ └─┬─┘      │
+      |            ¦   │
+    """)
+}

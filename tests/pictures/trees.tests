@@ -44,25 +44,10 @@ test "a drawn tree survives being typed" {
   expect to_drawn(to_typed(tree)).text == tree
 }
 
-test "dots, quotes and slashes may be corners" {
-  expect_redrawn("""
-    .-----.  /----\\  ¦ ┌─────┐  ┌────┐
-    | a.b |  | c/ |   ¦ │ a.b │  │ c/ │
-    '-----'  \\----/  ¦ └─────┘  └────┘
-    """)
-}
-
 test "quotes and escapes aren't branches" {
   expect_unchanged(
     each("pass\n`-- x` to it", "a name\nls \\- list", "rule\n|-x| = x", "given\nG |- e")
   )
-}
-
-test "a short line may bend at a slash" {
-  expect_redrawn("""
-    a <---\\  ¦ a ◄───┐
-          |   ¦       │
-    """)
 }
 
 test "a name isn't joined to the branches above and below it" {
@@ -359,15 +344,6 @@ test "a branch that's named with a colon isn't a Markdown table's rule" {
     |-- a  ¦ ├── a
     |-- :  ¦ ├── :
     `-- b  ¦ └── b
-    """)
-}
-
-test "a floor that has a plus sign in it may bend" {
-  expect_redrawn("""
-    .-+-.  name    ¦ ┌───┐  name
-    | a |  |-+-\\  ¦ │ a │  │───┐
-    '-+-'      |   ¦ └─┬─┘      │
-      |            ¦   │
     """)
 }
 
