@@ -12,12 +12,12 @@ fn run(arguments: List<Text>, input: [u8]) -> (u8, Text) {
   (code, stdout.out.utf8_lossy())
 }
 
-test "it converts in both directions" {
+test "the demo converts in both directions" {
   expect run([], "a --> b\n") == (0, "a ──► b\n")
   expect run(["--typed"], "a ──► b\n") == (0, "a --> b\n")
 }
 
-test "it changes just what the kind of text allows" {
+test "the demo changes just what the kind of text allows" {
   (kind, text) = each(
     ("plain", "@"),
     ("slashes", "# a --> b // @"),
@@ -32,7 +32,7 @@ test "it changes just what the kind of text allows" {
     == (0, text.replace("-->", "──►").replace("@", "a --> b"))
 }
 
-test "it refuses an unknown flag or kind, and input that isn't text" {
+test "the demo refuses an unknown flag or kind, and input that isn't text" {
   expect run(["--other"], "") == (2, "")
   expect run(["--kind", "other"], "") == (2, "")
   expect run([], [0xff]) == (1, "")

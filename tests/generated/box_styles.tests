@@ -33,7 +33,7 @@ test "a wall that's one column off is pointed out at both its corners, and joine
   )
 }
 
-test "so is a floor that stops one column short" {
+test "a floor that stops one column short is pointed out, in every style" {
   marks = corners(each(corner_styles))
   redrawn = to_drawn("{marks[0]}---- {marks[1]}\n|     |\n{marks[2]} ----{marks[3]}")
   expect listed(redrawn.near_misses) == "1:5 by 1:7, 3:3 by 3:1"

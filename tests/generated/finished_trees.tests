@@ -44,7 +44,7 @@ test "redrawing a finished tree changes nothing, whatever its names start with" 
   }
 }
 
-test "nor does redrawing a finished process tree" (seed: u32) {
+test "redrawing a finished process tree changes nothing" (seed: u32) {
   var rng = random.new(seed)
   four = List.filled_by(4, _ => pick(edit rng, names))
   expect_unchanged("init─┬─{four[0]}\n     ├─sshd───{four[1]}\n     └─{four[2]}───{four[3]}")

@@ -36,7 +36,7 @@ test "very long and very deep trees are drawn" {
   expect to_drawn(typed).text == drawn
 }
 
-test "so are many siblings that have children, and many trees side by side" {
+test "many siblings that have children are drawn, and so are many trees side by side" {
   set_time_limit(120s)
   expect to_drawn("a\n{"|-+ b\n| +-- c\n".repeat(20_000)}`-- d").text
     == "a\n{"├─┐ b\n│ └── c\n".repeat(20_000)}└── d"
@@ -62,7 +62,7 @@ test "a pattern that takes a pass for each copy is drawn, up to a limit" {
   expect to_drawn(slow_pattern(33)).text == slow_pattern(33)
 }
 
-test "beyond that limit, only its own paragraph is left as it was typed" {
+test "a pattern that needs too many passes leaves only its own paragraph typed" {
   set_time_limit(120s)
   (pattern, gap) = (slow_pattern(1000), each("\n\n", "\r\n \t\r\n"))
   redrawn = to_drawn(["a --> b", pattern, "+--+\n|a  |", pattern].join(gap))

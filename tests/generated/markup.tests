@@ -57,7 +57,7 @@ test "an underlined heading stays as it is, after any margin and whatever follow
   expect drawn.lines()[..2].join("\n") == with_margin(heading, margin)
 }
 
-test "so does one that has a rule above it too, of any length" {
+test "a heading stays as it is between two rules of any length" {
   rule = "-".repeat(each(1..12))
   expect_unchanged(with_margin([rule, "Heading", rule], each(margins)))
 }

@@ -85,7 +85,7 @@ fn with_rules(picture: Str, rules: [Int]) -> Text {
   rows.join("\n")
 }
 
-test "so does one whose rules from side to side may be double" (seed: u32) {
+test "a maze with double rules converts exactly, in both directions" (seed: u32) {
   var rng = random.new(seed)
   var maze = Maze.random(edit rng)
   rules = List.filled_by(maze.size + 1, row => row).filter(_ => rng.below(2) == 0)

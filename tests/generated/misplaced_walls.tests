@@ -144,7 +144,7 @@ test "a wall that's one column off is pointed out and never joined, whatever is 
   }
 }
 
-test "so is one in a box whose floors are double" (seed: u32) {
+test "a wall that's one column off is pointed out in a box whose floors are double" (seed: u32) {
   set_time_limit(120s)
   var rng = random.new(seed)
   for _ in 0..20 {

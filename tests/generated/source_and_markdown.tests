@@ -74,7 +74,7 @@ const odd_marks: List<Text> = [
   "─►", "=", "#=",
 ]
 
-test "so do those in any syntax" (seed: u32) {
+test "source files in any syntax match the model" (seed: u32) {
   set_time_limit(120s)
   var rng = random.new(seed)
   for _ in 0..3 {
@@ -99,7 +99,7 @@ test "documents match the model" (seed: u32) {
   }
 }
 
-test "so do those with lists" (seed: u32) {
+test "documents with lists match the model" (seed: u32) {
   set_time_limit(120s)
   var rng = random.new(seed)
   margins: List<Text> = ["", "\n", "    ", "```\n", "- ```\n", "1) + ~~~", "\t* ", "    ─ ", "2."]

@@ -68,7 +68,7 @@ test "every branch is drawn and hangs from its parent, and every name is kept" (
   }
 }
 
-test "so is every branch whose trunk is left running beside the last one's children" (seed: u32) {
+test "a tree is drawn whole if its trunks are left running beside their last children" (seed: u32) {
   set_time_limit(120s)
   var rng = random.new(seed)
   for style in styles.filter(style => style.mark == style.last_mark) {
@@ -89,7 +89,7 @@ test "the names are kept in any few rows that are cut from a tree" (seed: u32) {
 }
 
 // After a word these could be logic's "G |- e", so they have no margin.
-test "so is every short branch that's typed with a bar" (seed: u32) {
+test "a tree of short branches that are typed with bars is drawn whole" (seed: u32) {
   var rng = random.new(seed)
   for (length, gap) in [(1, " "), (2, "")] {
     expect_converts(tree(edit rng, Style.even("|", "|", length, gap, indent: 3)))
@@ -124,7 +124,7 @@ fn processes(edit rng: random.Rng, depth: Int) -> List<Row> {
   rows
 }
 
-test "so is every branch of a process tree" (seed: u32) {
+test "a process tree is drawn whole" (seed: u32) {
   set_time_limit(120s)
   var rng = random.new(seed)
   rows = processes(edit rng, 4)

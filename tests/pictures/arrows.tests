@@ -121,7 +121,7 @@ test "an arrow may point at a plus sign in a wall" {
     """)
 }
 
-test "even in a comment, if the box's rules are double" {
+test "an arrow may point at a plus sign in a double box's wall, in a comment" {
   picture = """
     # +---+   +===+  ¦ # ┌───┐   ╒═══╕
     # | a +-->+ b |  ¦ # │ a ├──►┤ b │

@@ -32,9 +32,11 @@ test "a banner may be partly drawn, or have typed marks or an arrow in its title
   expect_unchanged("# ---- {each("a ────", "a > v | b + c", "in → out")} ----", python())
 }
 
-test "drawing characters in the code don't count" { expect_unchanged("'│►' # a ---- b", python()) }
+test "drawing characters in the code don't make a diagram of a banner" {
+  expect_unchanged("'│►' # a ---- b", python())
+}
 
-test "an arrowhead or another drawing character makes it part of a diagram" {
+test "an arrowhead or another drawing character makes a banner part of a diagram" {
   picture = each(
     "# a ---- b --> c ¦ # a ──── b ──► c",
     "# a ----→ b      ¦ # a ────→ b",
@@ -44,7 +46,7 @@ test "an arrowhead or another drawing character makes it part of a diagram" {
   expect_redrawn(picture, kind: python())
 }
 
-test "all of a row's comments count together" {
+test "all of a row's comments count together in judging a banner" {
   picture = "/* a ---- b */ x -- c --> d ¦ /* a ──── b */ x -- c ──► d"
   expect_redrawn(picture, kind: :source(dashes()))
 }

@@ -20,7 +20,7 @@ test "a comment stays drawn if typing it would close it early" {
   expect_typed(picture, enclosed_by("<!--", "-->"))
 }
 
-test "or close one that never was" {
+test "a comment that's never closed stays drawn if typing it would close it" {
   expect_typed("<!-- a ──► ¦ <!-- a ──►", enclosed_by("<!--", "-->"))
 }
 
@@ -41,7 +41,7 @@ test "a row comment stays drawn if typing it would open another kind of comment,
   expect_typed("#┌─ ¦ #┌─\n#─┐ ¦ #-+", :source(Syntax { row_comments: ["#"], quotes: [quote] }))
 }
 
-test "that mark may start before the comment, or end after it" {
+test "a comment stays drawn if typing it would make a mark that overlaps either of its ends" {
   expect_typed("<!── a ¦ <!── a\n !── a ¦  !-- a", enclosed_by("<!--", "-->", "!"))
 
   pairs: List<Pair> = [Pair { open: "(", close: ")" }, Pair { open: "(-)(-)x", close: "x" }]
@@ -58,7 +58,7 @@ test "a block stays drawn if typing it would make a fence that closes it" {
     == "~~~\nabc\n```\n~~~\n```\nabc\n└└└{end}"
 }
 
-test "or one that opens another" {
+test "an indented block stays drawn if typing it would make a fence that opens another" {
   picture = """
         abc   ¦     abc
         └└└ ─ ¦     └└└ ─
@@ -80,7 +80,7 @@ test "a block stays typed if drawing it would make a fence, and the others are d
   expect_redrawn(picture, kind: :markdown)
 }
 
-test "so does a comment, if its syntax has drawing characters" {
+test "a comment stays typed if drawing it would make its closing mark" {
   expect_redrawn("(a --> b) ¦ (a --> b)", kind: enclosed_by("(", "►"))
   expect_redrawn("(a --> b ► ¦ (a --> b ►\n ¦\n(a <-- b ¦ (a ◄── b", kind: enclosed_by("(", "►"))
 }

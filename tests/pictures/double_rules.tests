@@ -13,7 +13,7 @@ test "a header's rule is double" {
     """)
 }
 
-test "so may a top and a bottom be" {
+test "a table's top and bottom may be double" {
   expect_redrawn("""
     +=====+=====+  ¦ ╒═════╤═════╕
     | in  | out |  ¦ │ in  │ out │
@@ -25,7 +25,7 @@ test "so may a top and a bottom be" {
     """)
 }
 
-test "a box needs no other rule" {
+test "a box may have only double rules" {
   expect_redrawn("""
     +======+           ¦ ╒══════╕
     | core |---> disk  ¦ │ core ├───► disk
@@ -33,7 +33,7 @@ test "a box needs no other rule" {
     """)
 }
 
-test "cells may span two columns" {
+test "cells beside a double rule may span two columns" {
   expect_redrawn("""
     +-----------+  ¦ ┌───────────┐
     | Totals    |  ¦ │ Totals    │
@@ -45,7 +45,7 @@ test "cells may span two columns" {
     """)
 }
 
-test "a rule may go from wall to wall" {
+test "a double rule may go from wall to wall" {
   expect_redrawn("""
     +----+------+  ¦ ┌────┬──────┐
     | id | name |  ¦ │ id │ name │
@@ -55,7 +55,7 @@ test "a rule may go from wall to wall" {
     """)
 }
 
-test "it's drawn in a comment, and not in the code" {
+test "a double rule is drawn in a comment, and not in the code" {
   picture = """
     # +-----+  ¦ # ┌─────┐
     # | key |  ¦ # │ key │
@@ -68,7 +68,7 @@ test "it's drawn in a comment, and not in the code" {
   expect_unchanged("+===+\n| a |\n+===+\n# ==== Parsing ====", :source(hashes()))
 }
 
-test "it's drawn in a diagram block, and not in the prose" {
+test "a double rule is drawn in a diagram block, and not in the prose" {
   (typed, drawn) = ("+===+\n| a |\n+===+", "╒═══╕\n│ a │\n╘═══╛")
   expect to_drawn("{typed}\n~~~\n{typed}\n~~~", kind: :markdown).text
     == "{typed}\n~~~\n{drawn}\n~~~"
@@ -82,7 +82,7 @@ test "a plus sign on a double line is double from side to side" {
     """)
 }
 
-test "one that would be half a double line stays typed" { expect_unchanged("+═══ a") }
+test "a plus sign that would be half a double line stays typed" { expect_unchanged("+═══ a") }
 
 test "hyphens that carry a double line on stay single, even where a wall ends at the first" {
   expect_redrawn("""
@@ -126,7 +126,7 @@ test "a box that's double all round doesn't change, and nor does a junction with
     """)
 }
 
-test "a rule that's in no box stays typed" {
+test "a double rule that's in no box stays typed" {
   expect_unchanged(
     each(
       "+=====+",
@@ -140,7 +140,7 @@ test "a rule that's in no box stays typed" {
   )
 }
 
-test "so does one in a Markdown table, or under it" {
+test "a double rule stays typed in a Markdown table, or under it" {
   expect_unchanged("| a | b |\n|---|---|\n| 1 | 2 |\n|===|===|\n| 3 | 4 |\n+===+===+")
 }
 
@@ -191,7 +191,7 @@ test "a line that leaves a double rule is single, and is joined to it" {
     """)
 }
 
-test "a box may be tiny, flat, rounded or have no corners" {
+test "a box with a double rule may be tiny, flat, rounded or have no corners" {
   expect_redrawn("""
     +=+  +==+  .---.  |===|  ¦ ╒═╕  ╒══╕  ┌───┐  ╒═══╕
     |a|  +==+  | a |  | a |  ¦ │a│  ╘══╛  │ a │  │ a │

@@ -29,7 +29,7 @@ test "a box needs no plus signs" {
     """)
 }
 
-test "a sequence diagram" {
+test "a sequence diagram's arrows are joined to the lifelines that they leave" {
   expect_redrawn("""
     client      server  ¦ client      server
       |           |     ¦   │           │

@@ -121,7 +121,7 @@ test "bars that line up in a table's labels aren't a wall" {
     """)
 }
 
-test "nor are pairs of bars, and a letter under a label's bar isn't an arrowhead" {
+test "pairs of bars in labels aren't walls, and a letter under a label's bar isn't an arrowhead" {
   expect_redrawn("""
     +--------+  +-----+  ¦ ┌────────┐  ┌─────┐
     | a || b |  | R|W |  ¦ │ a || b │  │ R|W │
@@ -200,7 +200,7 @@ test "bars are a label's in a box that has no corners, a ragged wall or other la
     """)
 }
 
-test "or a floor that stays typed" {
+test "bars are a label's in a box that has a floor that stays typed" {
   expect_redrawn("""
     += T ==+  ¦ += T ==+
     | a||b |  ¦ │ a||b │
@@ -209,7 +209,7 @@ test "or a floor that stays typed" {
     """)
 }
 
-test "outside a box, such bars are a wall" {
+test "bars that line up outside a box are a wall, although text touches them" {
   expect_redrawn("""
     ----------  +---+ a|b +---+  +---+  ¦ ─┬──┬──┬──  ┌───┐ a│b ┌───┐  ┌─┬─┐
     a|bc|de|fg  |   | c|d |   |  |a|b|  ¦ a│bc│de│fg  │   │ c│d │   │  │a│b│

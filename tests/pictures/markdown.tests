@@ -59,7 +59,7 @@ test "blanks and carriage returns around a fence don't count" {
   expect_arrows("{before}```text{after}\n@\n{before}```{after}\n%")
 }
 
-test "nor does a byte order mark" { expect_arrows("\u{feff}```\n@\n```\n%") }
+test "a byte order mark doesn't hide a fence" { expect_arrows("\u{feff}```\n@\n```\n%") }
 
 test "an indented run is a block if it follows a blank row or starts the text" {
   expect_arrows("    @\n\t@\n   %\n    %\n\n\t@\n\n    @\n%")

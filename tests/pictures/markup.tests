@@ -33,7 +33,9 @@ test "the end of an HTML comment isn't an arrow" {
     """)
 }
 
-test "nor is the end of an empty one" { expect_redrawn("<!-->--> <!----> ¦ <!-->──► <!---->") }
+test "the end of an empty HTML comment isn't an arrow" {
+  expect_redrawn("<!-->--> <!----> ¦ <!-->──► <!---->")
+}
 
 test "a quoted opening of a comment doesn't spoil a diagram in a later paragraph" {
   (quote, gap) = (each("`", "'", "\""), each("\n\n", "\r\n \t\r\n"))
@@ -42,12 +44,12 @@ test "a quoted opening of a comment doesn't spoil a diagram in a later paragraph
     == "{prose}┌───┐     ┌───┐\n│ a ├────►│ b │\n└───┘     └───┘"
 }
 
-test "it's still closed in its own paragraph" {
+test "an HTML comment whose opening is quoted is still closed in its own paragraph" {
   expect_unchanged("Write `<!--` to open and{each(" ", "\n")}`-->` to close.")
   expect_redrawn("`<!--` and `-->` a --> b ¦ `<!--` and `-->` a ──► b")
 }
 
-test "any other comment spans paragraphs, whatever is quoted before it or in it" {
+test "an unquoted HTML comment spans paragraphs, whatever is quoted before it or in it" {
   start = each("<!-- start", "` <!-- start", "`<!--` and <!-- start", "<!-- a `<!--` b")
   expect_unchanged("{start}\n\nend -->")
 }
@@ -82,7 +84,7 @@ test "a row of hyphens and bars isn't a table's if a line comes down to the row 
     """)
 }
 
-test "nor if it's in a stack that's open at the top" {
+test "a row of hyphens and bars isn't a table's in a stack that's open at the top" {
   expect_redrawn("""
     |      |  ¦ │      │
     |------|  ¦ ├──────┤

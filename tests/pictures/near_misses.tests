@@ -1,7 +1,7 @@
 import redraw { to_drawn }
 import ../helpers/expectations { expect_redrawn, expect_unchanged }
 
-test "a wall that's one column too far" {
+test "a wall that's one column too far is pointed out" {
   picture = """
     +-----+   ¦ ┌─────+
     | wide |  ¦ │ wide |
@@ -20,7 +20,7 @@ test "a wall that's one column short isn't joined to the floor" {
   expect_redrawn(picture, "2:6 by 1:7, 3:6 by 4:7")
 }
 
-test "an arrow that misses its tee" {
+test "an arrow that misses its tee is pointed out" {
   picture = """
     +---+---+  ¦ ┌───+───┐
     |    |  |  ¦ │    │  │
@@ -38,7 +38,7 @@ test "a missed junction keeps the arms that do connect" {
   expect_redrawn(picture, "3:6 by 2:5")
 }
 
-test "a horizontal line that stops one column short" {
+test "a horizontal line that stops one column short is pointed out" {
   picture = """
     +---- +  ¦ ┌──── +
     |     |  ¦ │     │
@@ -47,7 +47,9 @@ test "a horizontal line that stops one column short" {
   expect_redrawn(picture, "1:5 by 1:7, 3:3 by 3:1")
 }
 
-test "a finished diagram is checked too" { expect_redrawn("┌─┐ ¦ ┌─┐\n│  │ ¦ │  │", "2:4 by 1:3") }
+test "a near miss in a finished diagram is pointed out" {
+  expect_redrawn("┌─┐ ¦ ┌─┐\n│  │ ¦ │  │", "2:4 by 1:3")
+}
 
 test "two columns is no near miss, and nor is a corner that has its line" {
   expect_redrawn("""
@@ -56,7 +58,7 @@ test "two columns is no near miss, and nor is a corner that has its line" {
     """)
 }
 
-test "positions are display columns" {
+test "a near miss's positions are display columns" {
   misses = to_drawn("\t+---+\n\t|日本|", tab_width: 4).near_misses
   expect misses.map(miss => "{miss}") == ["2:10: this line misses the corner at 1:9 by one column"]
 }
@@ -75,7 +77,7 @@ test "a line may leave a box right beside its corner" {
     """)
 }
 
-test "but not if it's the wall of the next row" {
+test "a line beside a corner is a near miss if it's the wall of a table's next row" {
   picture = """
     |     |  ¦ │     │
     +-----+  ¦ ├─────┘
@@ -88,7 +90,7 @@ test "but not if it's the wall of the next row" {
 
 test "the ticks of two scales aren't lines" { expect_unchanged(" ├──┼──┤\n├──┼──┤") }
 
-test "a wall that misses a dot or a quote is pointed out too" {
+test "a wall that misses a dot or a quote is pointed out" {
   picture = """
     .-----.   ¦ ┌─────.
     | wide |  ¦ │ wide |
@@ -97,7 +99,7 @@ test "a wall that misses a dot or a quote is pointed out too" {
   expect_redrawn(picture, "2:8 by 1:7, 2:8 by 3:7")
 }
 
-test "and it isn't joined to the floor beside them" {
+test "a wall that misses a quote isn't joined to the floor beside it" {
   picture = """
     .-----.   ¦ ┌─────┐
     |  a  |   ¦ │  a  │
@@ -115,7 +117,7 @@ test "a wall is pointed out although a note is beside it and a line leaves its c
   expect_redrawn(picture, "2:10 by 1:9, 2:10 by 3:9")
 }
 
-test "so is the wall after a tree's names" {
+test "a misplaced wall after a tree's names is pointed out" {
   picture = """
     +------+        ¦ ┌──────┐
     | app  |        ¦ │ app  │
@@ -126,7 +128,7 @@ test "so is the wall after a tree's names" {
   expect_redrawn(picture, "4:9 by 5:8")
 }
 
-test "and a line that has a label on each side, and misses a branch" {
+test "a line that misses a branch is pointed out, although it has a label on each side" {
   picture = """
     a --+        ¦ a ──┐
         |        ¦     │
@@ -146,7 +148,7 @@ test "a wall misses a corner although the title touches the line before it" {
   expect_redrawn(picture, "2:13 by 1:12")
 }
 
-test "or although that line is one hyphen" {
+test "a wall misses a corner although the line after the title is one hyphen" {
   picture = """
     +- app -+   ¦ ┌─ app ─+
     | read   |  ¦ │ read   |

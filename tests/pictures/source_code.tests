@@ -58,7 +58,7 @@ test "a backslash protects the next character, even a row's end" {
   expect_arrows(text, :source(slashes()))
 }
 
-test "it doesn't in a comment, or in a quote with no escapes" {
+test "a backslash protects nothing in a comment, or in a quote with no escapes" {
   expect_arrows(each("// \\\n%", `/* \*/ %`), :source(slashes()))
   expect_arrows(`'\' -- @`, :source(dashes()))
 }

@@ -1,7 +1,7 @@
 import redraw { to_drawn, to_typed }
 import ../helpers/expectations { expect_redrawn, expect_round_trip, expect_unchanged }
 
-test "a tree of folders" {
+test "a tree of folders is drawn, and its names are kept" {
   expect_redrawn("""
     .                   ¦ .
     |-- my-lib          ¦ ├── my-lib
@@ -12,7 +12,7 @@ test "a tree of folders" {
     """)
 }
 
-test "short branches" {
+test "short branches are drawn, whichever mark they're typed with" {
   expect_redrawn("""
     root    ¦ root
     |- a    ¦ ├─ a
@@ -116,7 +116,7 @@ test "a first branch that's typed with a bar reaches up, whatever its trunk ends
     """)
 }
 
-test "but not if it's a box's corner, and a plus sign doesn't if its trunk ends in an arrowhead" {
+test "a bar at a box's corner doesn't reach up, nor a plus sign whose trunk ends in an arrowhead" {
   expect_redrawn("""
     caption    ¦ caption
     |-- t --|  ¦ ┌── t ──┐
@@ -148,7 +148,7 @@ test "a first branch that's typed with a bar keeps its arm if the trunk overhang
     """)
 }
 
-test "and so does one that's typed with a plus sign" {
+test "a first branch that's typed with a plus sign keeps its arm if the trunk overhangs" {
   expect_redrawn("""
     app/         ¦ app/
     +-- src/     ¦ ├── src/
@@ -275,7 +275,7 @@ test "a trunk that a drawn corner enters from the left doesn't reach up to a nam
     """)
 }
 
-test "nor does one that an arrow enters" {
+test "a trunk that an arrow enters doesn't reach up to a name" {
   expect_redrawn("""
        app    ¦    app
        |-- a  ¦    ┌── a
@@ -417,7 +417,7 @@ test "a last child isn't joined to its parent's next sibling" {
     """)
 }
 
-test "nor in a process tree, a half-drawn tree, or one whose trunks are left running" {
+test "a last child ends its line in a process tree, a half-drawn one or one that overhangs" {
   expect_redrawn("""
     init-+-a-+-b  app      app          ¦ init─┬─a─┬─b  app      app
          |   +-c  ├─┐ a    +-- a        ¦      │   └─c  ├─┐ a    ├─┐ a
@@ -427,7 +427,7 @@ test "nor in a process tree, a half-drawn tree, or one whose trunks are left run
     """)
 }
 
-test "nor if that sibling has no children of its own" {
+test "a last child isn't joined to its parent's next sibling, if that has no children" {
   expect_redrawn("""
     app      app        ¦ app      app
     +-+ a    +--+-- a   ¦ ├─┐ a    ├──┬── a

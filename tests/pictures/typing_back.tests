@@ -24,7 +24,7 @@ test "an arrowhead on a line is typed" {
   expect to_typed("日▲\n\t│\n  ▼", tab_width: 2) == "日^\n\t|\n  v"
 }
 
-test "an arrow in a label isn't" {
+test "an arrow in a label isn't typed" {
   label = each("▲ 5%", "a → b", "► play", "café — 日本語", "")
   expect to_typed("│ {label} │") == "| {label} |"
 }
