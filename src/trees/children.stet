@@ -13,27 +13,42 @@ import ./trunks { Trunk, goes_down, is_entered }
 // The marks of a branch and of the next line that leaves its trunk, with rows for children between.
 pub data Gap { branch: Spot, sibling: Spot }
 
-// Returns them from the bottom up.
-pub fn find_gaps(draft: Draft, trunk: Trunk) -> List<Gap> {
+pub spec fn Gap.is_on(self, chars: Page, trunk: Trunk) -> Bool {
+  chars.contains(@sibling) and trunk.top.row <= @branch.row < @sibling.row <= trunk.bottom.row
+}
+
+pub fn lowest_gap(draft: Draft, trunk: Trunk) -> Gap? {
   proved require trunk.is_on(draft.chars)
   claim never panics
-  claim every gap in result { draft.chars.contains(gap.sibling) and gap.sibling.row > 0 }
+  claim if result is some(gap) { gap.is_on(draft.chars, trunk) }
 
-  var gaps = List<Gap>(), next: Spot? = none
-  for distance in reverse 0..=trunk.bottom.row - trunk.top.row {
-    invariant if next is some(sibling) { draft.chars.contains(sibling) }
+  // A trunk that's entered partway down is in a tree whose children are above their parents too.
+  gap = try gap_above(draft, trunk, trunk.bottom.row)
+  if trunk.is_entered_from(draft.chars, trunk.top.row + 1) { none } else { gap }
+}
 
-    mark = trunk.top.step(:down, distance)
+// Returns the lowest one whose sibling is on that row or above it.
+pub fn gap_above(draft: Draft, trunk: Trunk, last_row: Int) -> Gap? {
+  proved require trunk.is_on(draft.chars) and last_row <= trunk.bottom.row
+  claim never panics
+  claim if result is some(gap) {
+    gap.is_on(draft.chars, trunk) and gap.sibling.row <= last_row
+  }
+
+  var next: Spot? = none
+  for row in reverse trunk.top.row..last_row + 1 {
+    invariant if next is some(sibling) { draft.chars.contains(sibling) and sibling.row <= last_row }
+
+    mark = Spot { row, column: trunk.top.column }
     if not is_horizontal(draft.chars.at(mark.step(:right))) { continue }
-    if next is some(sibling) and sibling.row > mark.row + 1 and draft.branches.has(mark) {
-      gaps.push(Gap { branch: mark, sibling })
+    if next is some(sibling) and sibling.row > row + 1 and draft.branches.has(mark) {
+      return Gap { branch: mark, sibling }
     }
 
     next = mark
   }
 
-  // A trunk that's entered partway down is in a tree whose children are above their parents too.
-  if gaps.is_empty() or trunk.is_entered_from(draft.chars, trunk.top.row + 1) { [] } else { gaps }
+  none
 }
 
 // Returns the bottom of each trunk of children that comes down to the sibling's row.

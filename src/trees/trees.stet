@@ -5,7 +5,7 @@ import ../glyphs { Arms }
 import ../pieces { Stroke }
 import ../plane { Spot }
 import ./branches { Branch, is_elbow_mark }
-import ./children { can_end_children, find_child_ends, find_gaps }
+import ./children { can_end_children, find_child_ends, gap_above, lowest_gap }
 import ./parents { Parent, find_parent }
 import ./trunks { Trunk, find_overhangs, is_doubtful }
 
@@ -25,11 +25,15 @@ fn place_trunk(edit draft: Draft, trunk: Trunk, overhangs: Set<Spot>) {
   claim never panics
 
   // From the bottom up, since whether a corner has children depends on where their trunk ends.
-  var top_has_children = false
-  for gap in find_gaps(draft, trunk) {
+  var next = lowest_gap(draft, trunk), top_has_children = false
+  while next is some(gap) {
+    decreases next?.sibling.row else 0
+    invariant if next is some(later) { later.is_on(draft.chars, trunk) }
+
     ends = find_child_ends(draft, trunk, gap.sibling)
     if gap.branch == trunk.top { top_has_children = not ends.is_empty() }
     for end in ends { end_children(edit draft, end) }
+    next = gap_above(draft, trunk, gap.branch.row)
   }
 
   is_overhanging = draft.chars.at(trunk.top) is '|' | '+' and overhangs.has(trunk.bottom)
