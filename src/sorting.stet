@@ -57,12 +57,12 @@ fn guess_pieces(chars: Page, typed: Page) -> Plane<Piece> {
       place_run(edit pieces, run, judge_bars(chars, run))
     } else if char == '═' and typed.at(spot) == '=' {
       pieces.set(spot, :stroke(Stroke { axis: :horizontal, is_certain: true }))
+    } else if not arms_of(char).is_empty() {
+      pieces.set(spot, :drawn(arms_of(char)))
     } else if is_joint(chars, spot) {
       pieces.set(spot, :joint)
     } else if head_at(chars, spot) is some(direction) {
       pieces.set(spot, :head(direction))
-    } else if not arms_of(char).is_empty() {
-      pieces.set(spot, :drawn(arms_of(char)))
     }
   })
 

@@ -62,15 +62,12 @@ pub fn find_process_links(chars: Page) -> List<Branch> {
 
   var links = List<Branch>()
   for row, line in chars.rows {
-    for column, char in line {
-      if char != '─' or line.get(column + 3) != '-' { continue }
-      mark = Spot { row, column }
-      link = Branch { mark, length: 2, name: mark.step(:right, 3) }
-      is_link = is_text(chars.at(mark.step(:left)))
-        and [1, 2].all(distance => chars.at(mark.step(:right, distance)) == '─')
-      if not is_link { continue }
-      hyphens = chars.count_while(link.name, :right, next => next == '-')
-      if chars.at(link.name.step(:right, hyphens)) != ' ' { links.push(link) }
+    for column in 4..line.size {
+      is_link =
+        line[column] == '-' and line[column - 3..column] == ['─'; 3] and is_text(line[column - 4])
+      if not is_link or line[column..].first_where(char => char != '-') is none | ' ' { continue }
+      name = Spot { row, column }
+      links.push(Branch { mark: name.step(:left, 3), length: 2, name })
     }
   }
 
