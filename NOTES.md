@@ -7,7 +7,7 @@ README.md's limits list the shapes on which the program is known to fall short o
 2. My labels, and the names in my trees, are left alone, with their hyphens, bars and plus signs.
 3. A junction has exactly the arms that connect to neighboring lines, apart from a tree's first branch, which also reaches up to the name directly above it, whichever mark it was typed with. A box's corner doesn't. Nor does a plus sign whose trunk ends in a bar or an arrowhead, unless that trunk is left running beside its last branch's children.
 4. A letter changes only when it's the arrowhead at the end of a line.
-5. Redrawing a finished diagram changes nothing, and nor does redrawing a result as the same kind of text. A tree that's already drawn stays as it is, whatever its names start with, unless that's an arrowhead, an arrow, a typed branch, or a bar or a plus sign that a line meets. Those count as typed onto the tree, and are drawn.
+5. Redrawing a finished diagram changes nothing, and nor does redrawing a result as the same kind of text. A tree that's already drawn stays as it is, whatever its names start with, unless that's a `>` that touches its branch, an arrow, a typed branch, or a bar or a plus sign that a line meets. Those count as typed onto the tree, and are drawn.
 6. A line that misses its corner by one column is pointed out, and never joined by a guess.
 7. In a tree, at any depth, indented or in a comment, every branch is drawn and hangs from its parent, no name hangs from two, and there's no near miss.
 8. Markdown tables and underlined headings aren't diagrams, and stay as they are.
@@ -44,7 +44,7 @@ README.md's limits list the shapes on which the program is known to fall short o
 - A mark that starts a branch's name, as in `.git`, `+page` or `v`, is text, unless a plain vertical line makes it a corner or an arrowhead, or it's a backtick or a backslash that starts another branch with a space before its name.
 - A drawn branch may be just its junction, as in `├-1`, or a process tree's link, as in `sshd───-bash`. The hyphens that start its name are kept after a space too. They're drawn if they start a labeled arrow, as in `├──--yes-->`, or lead to a box's title.
 - A child is joined to the last hyphen of its parent's branch only if that branch has two or more. If both are drawn already, they stay apart.
-- An only child has to follow indentation, a trunk or a comment's marks. `+-` before a number, as in `+- 5`, isn't one. With no space before its name, that name needs a letter, a digit or a character outside ASCII.
+- An only child has to follow indentation, a trunk or a comment's marks. `+-` before a number, as in `+- 5`, isn't one. With no space before its name, that name needs a letter, a digit or a character outside ASCII, and a backtick mustn't open a quotation.
 
 ### Near misses
 - A near miss is a vertical line that ends one column to the side of a plus sign or a drawn junction that lacks it, or a horizontal one that stops one space short. Each end is reported, so a misplaced wall gives two. A line that leaves a box beside a complete corner isn't one.
@@ -66,5 +66,5 @@ README.md's limits list the shapes on which the program is known to fall short o
 - A near miss in a banner is still pointed out. A banner is drawn after all if a second redrawing would otherwise change its paragraph, which is only known to happen among stray marks.
 
 ### Typing back
-- `to_typed` loses a line's style, except that `═` becomes `=`. It writes each junction and half line as `+`, apart from a tree's first branch. It types a drawn banner too.
+- `to_typed` writes each junction and half line as `+`, apart from a tree's first branch. It types a drawn banner too.
 - Comments and blocks are typed back in order. If two together would make a mark, the later one stays drawn. A comment is typed back even if its own mark then takes in more repeats, as when `--──►` becomes `---->`, since it's still the same comment.
